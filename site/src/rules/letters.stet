@@ -1,0 +1,84 @@
+// Letters, and the marks that scribes add to tell them apart.
+import ./likeness { Percent, Shape, likeness, too_similar }
+
+pub table Sign | label: Str       | is_above: Bool {
+  dot          | "a dot above"    | true
+  underdot     | "a dot below"    | false
+  bar          | "a bar above"    | true
+  two_dots     | "two dots above" | true
+  slash        | "a slash above"  | true
+  underbar     | "a bar below"    | false
+  hook         | "a hook above"   | true
+  underhook    | "a hook below"   | false
+}
+
+// Something that one generation of scribes did to a letter's strokes.
+pub table Change | label: Str {
+  joined         | "Joined two strokes"
+  straightened   | "Straightened a stroke"
+  dropped        | "Dropped a stroke"
+}
+
+// `changes` are those since the previous generation, but `marks` are all that it has ever had.
+pub data Letter { sound: Text, shape: Shape, marks: List<Sign> = [], changes: List<Change> = [] }
+
+// Two letters can be mistaken when their shapes are too similar and no mark tells them apart.
+pub fn are_confusable(a: Letter, b: Letter) -> Bool {
+  a.marks == b.marks and likeness(a.shape, b.shape) >= too_similar
+}
+
+pub spec fn are_distinct(letters: [Letter]) -> Bool {
+  every later in 0..letters.size {
+    every earlier in 0..later { not are_confusable(letters[earlier], letters[later]) }
+  }
+}
+
+// Whether `marked` is `plain` with no other change than more marks, each of which was needed: with
+// just the marks before that one, the letter was confusable with one of `others`.
+pub spec fn is_fairly_marked(marked: Letter, plain: Letter, others: [Letter]) -> Bool {
+  marked.sound == plain.sound
+    and marked.shape == plain.shape
+    and marked.changes == plain.changes
+    and marked.marks.size >= plain.marks.size
+    and marked.marks[..plain.marks.size] == plain.marks
+    and every added in plain.marks.size..marked.marks.size {
+      any other in others {
+        other.marks == marked.marks[..added] and likeness(other.shape, marked.shape) >= too_similar
+      }
+    }
+}
+
+// Goes through an alphabet in order, and marks each letter that's confusable with an earlier one.
+pub fn tell_apart(letters: [Letter]) -> List<Letter> {
+  claim result.size == letters.size
+  claim every i in 0..letters.size { is_fairly_marked(result[i], letters[i], result[..i]) }
+  claim are_distinct(result)
+
+  var done = List<Letter>()
+  for letter in letters { done.push(marked_apart_from(done, letter)) }
+  done
+}
+
+fn marked_apart_from(others: [Letter], plain: Letter) -> Letter {
+  claim is_fairly_marked(result, plain, others)
+  claim every other in others { not are_confusable(other, result) }
+
+  var letter = plain
+  while others.any(other => are_confusable(other, letter)) {
+    letter.marks.push(best_sign(letter, others))
+  }
+
+  letter
+}
+
+// Picks a sign that settles the matter if one does, and of those, one that's least used so far.
+fn best_sign(letter: Letter, others: [Letter]) -> Sign {
+  best = Sign.all.min_by(sign => {
+    var trial = copy letter
+    trial.marks.push(sign)
+    times_used = others.count(other => other.marks.get(letter.marks.size) == sign)
+    (others.any(other => are_confusable(other, trial)), times_used)
+  })
+
+  best else panic("there's always a sign")
+}

@@ -1,0 +1,42 @@
+import ./geometry { point }
+import ./strokes { Stroke, sketch }
+
+const stem = "30 36"
+const shorter_stem = "30 35"
+const ring = "~30 ~63 ~36 ~03 ~30"
+
+fn letter(drawing: Str, marks: List<Sign> = []) -> Letter {
+  Letter { sound: "a", shape: Shape(sketch(drawing)), marks }
+}
+
+fn marks_given(letters: [Letter]) -> List<List<Sign>> { tell_apart(letters).map(it => it.marks) }
+
+test "only the later of two similar letters is marked" {
+  expect marks_given([letter(stem), letter(ring), letter(shorter_stem)]) == [[], [], [:dot]]
+  expect marks_given([]) == []
+}
+
+fn stem_down_to(y: F64) -> Letter {
+  line = Stroke.line(point(500.0, 20.0), point(500.0, y))
+  Letter { sound: "a", shape: Shape([line]) }
+}
+
+test "80% alike earns a mark, and 79% doesn't" {
+  // A stem of 15 cells is near 16 of another's 20, and one of 18 is near 19 of 24.
+  expect marks_given([stem_down_to(600.0), stem_down_to(810.0)]) == [[], [:dot]]
+  expect marks_given([stem_down_to(730.0), stem_down_to(980.0)]) == [[], []]
+}
+
+test "an inherited mark is kept, and is enough" {
+  expect marks_given([letter(stem), letter(stem, marks: [:bar])]) == [[], [:bar]]
+}
+
+test "similar letters with the same mark need another" {
+  barred = letter(stem, marks: [:bar])
+  expect marks_given([barred, barred]) == [[:bar], [:bar, :dot]]
+}
+
+test "fifty copies of one letter all get different marks, and at most two each" {
+  marks = marks_given(List.filled(50, letter(stem)))
+  expect Set.of(marks).size == 50 and marks.all(signs => signs.size <= 2)
+}
