@@ -1,5 +1,6 @@
 // Letters, and the marks that scribes add to tell them apart.
 import ./likeness { Percent, Shape, likeness, too_similar }
+import ./school { Habit }
 
 pub table Sign | label: Str       | is_above: Bool {
   dot          | "a dot above"    | true
@@ -19,8 +20,16 @@ pub table Change | label: Str {
   dropped        | "Dropped a stroke"
 }
 
-// `changes` are those since the previous generation, but `marks` are all that it has ever had.
-pub data Letter { sound: Text, shape: Shape, marks: List<Sign> = [], changes: List<Change> = [] }
+// `habit` and `changes` are those of the generation that wrote it, but `marks` are inherited too.
+pub data Letter {
+  sound: Text,
+  shape: Shape,
+  marks: List<Sign> = [],
+  habit: Habit = :plain,
+  changes: List<Change> = [],
+}
+
+pub type Alphabet = List<Letter>
 
 // Two letters can be mistaken when their shapes are too similar and no mark tells them apart.
 pub fn are_confusable(a: Letter, b: Letter) -> Bool {
@@ -38,6 +47,7 @@ pub spec fn are_distinct(letters: [Letter]) -> Bool {
 pub spec fn is_fairly_marked(marked: Letter, plain: Letter, others: [Letter]) -> Bool {
   marked.sound == plain.sound
     and marked.shape == plain.shape
+    and marked.habit == plain.habit
     and marked.changes == plain.changes
     and marked.marks.size >= plain.marks.size
     and marked.marks[..plain.marks.size] == plain.marks
