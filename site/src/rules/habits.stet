@@ -50,7 +50,8 @@ pub fn flourish(body: [Stroke], habit: Habit, is_round: Bool) -> Stroke? {
 fn highest_end(body: [Stroke]) -> List<Point> {
   both_ways = body + body.map(stroke => stroke.reversed())
   best = both_ways.min_by(it => (it.is_closed(), 2 * it.knots[0].y + it.knots[0].x))
-  best?.path() else panic("a letter with bounds has a stroke")
+    else panic("a letter with bounds has a stroke")
+  best.path()
 }
 
 fn lowest_point(body: [Stroke]) -> Point {

@@ -12,7 +12,7 @@ pub fn remove_clutter(edit strokes: List<Stroke>) {
 
   var kept = List<Stroke>()
   for i, stroke in strokes {
-    others = kept + strokes[i + 1..]
+    others = kept[..] + strokes[i + 1..]
     if others.is_empty() or shows_among(stroke, others) { kept.push(without_crowded_knots(stroke)) }
   }
 

@@ -47,7 +47,7 @@ fn with_roundness(stroke: Stroke, is_round: Bool) -> Stroke {
 
 // Rounds the gentler corners, where the cosine of the turn is over `least_cosine`.
 fn softened(stroke: Stroke, least_cosine: F64) -> Stroke {
-  var knots = stroke.knots
+  var knots = copy stroke.knots
   for i in 1..knots.size - 1 {
     arriving = geometry.direction(knots[i - 1].place(), knots[i].place())
     leaving = geometry.direction(knots[i].place(), knots[i + 1].place())

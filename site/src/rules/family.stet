@@ -1,0 +1,129 @@
+// A family is all that the writer has decided: the ancestor's letters, and the tree of branches.
+import json { Json }
+import ./ancestor { Drawing, Original, max_letters }
+import ./school { School }
+
+pub type ScriptId = Size
+
+pub const ancestor_id = 0
+
+// This limit keeps a whole family quick to work out again after each edit.
+pub const max_branches = 24
+
+pub data Branch is Json { name: Text, parent: ScriptId, school: School }
+
+pub type Family {
+  pub readonly ancestor_name: Text,
+  pub readonly originals: List<Original> = [],
+  pub readonly branches: Map<ScriptId, Branch> = Map(),
+  next_id: ScriptId = 1,
+}
+  claim @next_id > ancestor_id and @branches.size <= max_branches and @originals.size <= max_letters
+  // Each branch has one parent, which is in the family and is older. So no script is its own
+  // forebear.
+  claim every id, branch in @branches {
+    branch.parent < id < @next_id and (branch.parent == ancestor_id or @branches.has(branch.parent))
+  }
+  // No two letters have the same sound.
+  // allow(slow-guard): The first claim limits the number of letters.
+  claim every later in 0..@originals.size {
+    every earlier in 0..later { @originals[earlier].sound != @originals[later].sound }
+  }
+
+pub Family is Json
+
+pub fn Family.new(ancestor_name: Str) -> Family { Family { ancestor_name } }
+
+pub fn Family.has(self, id: ScriptId) -> Bool { id == ancestor_id or @branches.has(id) }
+
+pub fn Family.name_of(self, id: ScriptId) -> Text { @branches.get(id)?.name else @ancestor_name }
+
+// Whether `id` is `founder` or descends from it.
+pub fn Family.is_within(self, id: ScriptId, founder: ScriptId) -> Bool {
+  claim terminates
+  decreases id
+
+  if id == founder { return true }
+  branch = @branches.get(id) else return false
+  @is_within(branch.parent, founder)
+}
+
+pub fn Family.daughters_of(self, parent: ScriptId) -> List<ScriptId> {
+  @branches.keys().filter(id => @branches.get(id)?.parent == parent).sorted()
+}
+
+// Lists a script and its descendants, with each one's daughters right after it.
+pub fn Family.subtree(self, founder: ScriptId) -> List<ScriptId> {
+  [founder] + @daughters_of(founder).flat_map(daughter => @subtree(daughter))
+}
+
+// Lists the scripts from the ancestor down to this one.
+pub fn Family.lineage(self, id: ScriptId) -> List<ScriptId> {
+  branch = @branches.get(id) else return [ancestor_id]
+  @lineage(branch.parent) + [id]
+}
+
+// Returns none if the family is full, or the parent has gone.
+pub fn Family.add_branch(edit self, branch: Branch) -> ScriptId? {
+  claim @originals == old @originals
+  claim every id, other in old @branches { @branches.get(id) == other }
+  claim (result is not none) == (old @has(branch.parent) and old @branches.size < max_branches)
+  claim if result is some(id) { @branches.get(id) == branch }
+
+  if not @has(branch.parent) or @branches.size >= max_branches { return none }
+  added = @next_id
+  @branches[added] = branch
+  @next_id += 1
+  added
+}
+
+pub fn Family.set_school(edit self, id: ScriptId, school: School) {
+  claim differs_only_within(old self, self, id)
+  claim if (old @branches).has(id) { @branches.get(id)?.school == school }
+
+  if edit @branches.get(id) is some(branch) { branch.school = school }
+}
+
+pub fn Family.rename(edit self, id: ScriptId, name: Str) {
+  claim differs_only_within(old self, self, id)
+
+  if id == ancestor_id { @ancestor_name = name }
+  if edit @branches.get(id) is some(branch) { branch.name = name }
+}
+
+// Removes a branch with all its descendants. The ancestor can't be removed.
+pub fn Family.remove_branch(edit self, id: ScriptId) {
+  claim differs_only_within(old self, self, id)
+  claim not @branches.has(id)
+
+  if id == ancestor_id { return }
+  before = copy self
+  @branches.retain((other, _) => not before.is_within(other, id))
+}
+
+// Whether `after` has the letters of `before`, and each of its branches apart from `changed` and
+// that one's descendants.
+pub spec fn differs_only_within(before: Family, after: Family, changed: ScriptId) -> Bool {
+  after.originals == before.originals and every id, branch in before.branches {
+    before.is_within(id, changed) or after.branches.get(id) == branch
+  }
+}
+
+pub fn Family.find_letter(self, sound: Str) -> Size? {
+  @originals.find_where(original => original.sound == sound)
+}
+
+// Returns false if the alphabet is full, or already has that sound.
+pub fn Family.add_letter(edit self, letter: Original) -> Bool {
+  if @originals.size >= max_letters or @find_letter(letter.sound) is not none { return false }
+  @originals.push(letter)
+  true
+}
+
+pub fn Family.redraw(edit self, sound: Str, drawing: Drawing) {
+  if @find_letter(sound) is some(at) { @originals[at].drawing = drawing }
+}
+
+pub fn Family.remove_letter(edit self, sound: Str) {
+  if @find_letter(sound) is some(at) { _ = @originals.remove(at) }
+}
