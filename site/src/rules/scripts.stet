@@ -1,0 +1,112 @@
+// The alphabets that follow from a family's tree.
+import ./ancestor { Original }
+import ./copying { hand_down, has_same_letters }
+import ./family { Branch, Family, ScriptId, ancestor_id, differs_only_within }
+import ./letters { Alphabet, Letter, are_distinct }
+import ./likeness { Shape }
+import ./school { School }
+
+// One school's work on the alphabet that it was given, which is the first of `alphabets`.
+pub type Descent { pub readonly school: School, pub readonly alphabets: List<Alphabet> }
+  claim @alphabets.size >= 2 and @alphabets == hand_down(@alphabets[0], @school)
+
+fn Descent.new(parent: [Letter], school: School) -> Descent {
+  Descent { school, alphabets: hand_down(parent, school) }
+}
+
+pub type Scripts { pub readonly family: Family, ancestor: Alphabet, descents: Descents }
+  claim @ancestor == ancestral_letters(@family.originals)
+  // Each branch shows its own school's work on its parent's alphabet, so nothing is out of date.
+  claim every id, branch in @family.branches { is_current(@ancestor, @descents, id, branch) }
+
+type Descents = Map<ScriptId, Frozen<Descent>>
+
+spec fn is_current(first: [Letter], descents: Descents, id: ScriptId, branch: Branch) -> Bool {
+  descents.get(id) is some(descent)
+    and descent.school == branch.school
+    and descent.alphabets[0] == final_alphabet(first, descents, branch.parent)
+}
+
+pub fn Scripts.new(family: Family) -> Scripts { grow(family, Map()) }
+
+// Works out the scripts of a changed family, reusing the branches that the change didn't reach.
+pub fn Scripts.updated(self, family: Family) -> Scripts {
+  claim identical(result.family, family)
+
+  grow(family, @descents)
+}
+
+pub fn Scripts.alphabet(self, id: ScriptId) -> [Letter] { final_alphabet(@ancestor, @descents, id) }
+
+// Returns a script as it was after some generations of its own school. After none, it's the parent.
+pub fn Scripts.alphabet_after(self, id: ScriptId, generations: Int) -> [Letter] {
+  descent = @descents.get(id) else return @ancestor
+  descent.alphabets[generations]
+}
+
+fn ancestral_letters(originals: [Original]) -> Alphabet {
+  originals.map(original => Letter { sound: original.sound, shape: Shape(original.drawing) })
+}
+
+fn final_alphabet(first: [Letter], descents: Descents, id: ScriptId) -> [Letter] {
+  if id == ancestor_id { return first }
+  descent = descents.get(id) else return []
+  descent.alphabets[descent.alphabets.size - 1]
+}
+
+fn grow(family: Family, earlier: Descents) -> Scripts {
+  claim identical(result.family, family)
+
+  first = ancestral_letters(family.originals)
+  var descents = Map<ScriptId, Frozen<Descent>>()
+
+  // A parent's id is less than its daughters', so it's worked out before them.
+  ids = family.branches.keys().sorted()
+  for at, id in ids {
+    invariant every done, branch in family.branches {
+      if at == ids.size or done < ids[at] { is_current(first, descents, done, branch) }
+    }
+
+    branch = family.branches.get(id) else panic("the id is one of the keys")
+    descent =
+      descend(final_alphabet(first, descents, branch.parent), branch.school, earlier.get(id))
+    descents[id] = descent
+  }
+
+  Scripts { family, ancestor: first, descents }
+}
+
+fn descend(parent: [Letter], school: School, earlier: Frozen<Descent>?) -> Frozen<Descent> {
+  claim result.school == school and result.alphabets[0] == parent
+
+  if earlier is some(known) and known.school == school and known.alphabets[0] == parent {
+    return known
+  }
+
+  Frozen.of(Descent(parent, school))
+}
+
+// Changing or removing one branch leaves every script that doesn't descend from it as it was.
+pub proof fn relatives_are_untouched(
+  before: Scripts,
+  after: Scripts,
+  changed: ScriptId,
+  id: ScriptId,
+) {
+  require differs_only_within(before.family, after.family, changed)
+  require before.family.has(id) and not before.family.is_within(id, changed)
+  claim after.alphabet(id) == before.alphabet(id)
+  decreases id
+
+  if before.family.branches.get(id) is some(branch) {
+    relatives_are_untouched(before, after, changed, branch.parent)
+  }
+}
+
+// A daughter has one letter for each of its parent's, and no two of them are confusable.
+pub proof fn daughters_are_complete(scripts: Scripts, id: ScriptId) {
+  claim if scripts.family.branches.get(id) is some(branch) {
+    has_same_letters(scripts.alphabet(id), scripts.alphabet(branch.parent))
+      and are_distinct(scripts.alphabet(id))
+  }
+}
