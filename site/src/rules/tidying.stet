@@ -63,7 +63,8 @@ pub fn close_gaps(edit strokes: [Stroke]) {
   }
 }
 
-fn nearest_ink(place: Point, paths: [List<Point>], within: F64) -> Point? {
+// Returns the point of `paths` that's nearest to `place`, unless that's too far away.
+pub fn nearest_ink(place: Point, paths: [List<Point>], within: F64) -> Point? {
   var nearest: Point? = none
   var smallest_gap = within
   for path in paths {

@@ -1,0 +1,108 @@
+// A glyph is a letter in ink: its strokes and marks as a school's tool leaves them.
+import ../rules/geometry { Bounds, Point, point }
+import ../rules/letters { Letter, Sign }
+import ../rules/school { School, Tool }
+import ../rules/strokes { Stroke, baseline, bounds_of, headline, middle, sketch, warp }
+import ../rules/tidying { nearest_ink }
+import ./outlines { Contour }
+
+// In a line of writing, a glyph takes up the room from `left` to `right`.
+pub data Glyph { body: List<Contour>, marks: List<Contour>, left: Int, right: Int }
+
+// The ancestor has no school, and is painted with a fingertip.
+pub fn Glyph.new(letter: Letter, school: School?) -> Glyph {
+  strokes = letter.shape.strokes
+  bounds = bounds_of(strokes) else return Glyph { body: [], marks: [], left: 300, right: 700 }
+  tool = school?.tool
+  lean = school.map(it => lean_of(it)) else 0.0
+
+  // Letters that share a line overlap slightly, so that it runs unbroken through a word.
+  margin = if letter.habit is :headline | :baseline { -6.0 } else { 100.0 }
+  Glyph {
+    body: leaning(ink(strokes, tool, 1.0), lean),
+    marks: leaning(ink_marks(letter.marks, bounds, tool), lean),
+    left: whole(bounds.left - margin),
+    right: whole(bounds.right + margin),
+  }
+}
+
+fn ink(strokes: [Stroke], tool: Tool?, weight: F64) -> List<Contour> {
+  strokes.flat_map(stroke => match tool {
+    none => outlines.even_line(stroke, 64.0 * weight)
+    some(:needle) => outlines.even_line(stroke, 40.0)
+    some(:brush) => outlines.brush_line(stroke, weight)
+    some(:quill) => outlines.nib_line(stroke, weight)
+    some(:knife) => outlines.knife_cuts(stroke, weight)
+    some(:stylus) => outlines.wedges(stroke, weight)
+    some(:chisel) => outlines.chisel_cuts(stroke, weight, end => {
+      strokes.count(other => nearest_ink(end, [other.path()], 50.0) is not none) == 1
+    })
+  })
+}
+
+fn lean_of(school: School) -> F64 {
+  match school.tool {
+    :brush => 0.05 + 0.2 * school.hurry()
+    :quill => 0.2 * school.hurry().powi(2)
+    :chisel | :knife | :stylus | :needle => 0.0
+  }
+}
+
+fn leaning(contours: [Contour], lean: F64) -> List<Contour> {
+  contours.map(
+    contour => Contour(contour.points.map(it => it + point(lean * (middle - it.y), 0.0)))
+  )
+}
+
+// Sets the marks in one row above the letter and one below it.
+fn ink_marks(marks: [Sign], letter: Bounds, tool: Tool?) -> List<Contour> {
+  var contours = List<Contour>()
+  for is_above in [true, false] {
+    row = marks.filter(sign => sign.is_above == is_above)
+    y = if is_above {
+      min(letter.top - 100.0, headline - 150.0)
+    } else {
+      max(letter.bottom + 100.0, baseline + 150.0)
+    }
+
+    for i, sign in row {
+      x = letter.center().x + 280.0 * (F64(i) - F64(row.size - 1) / 2.0)
+      contours.append(ink_sign(sign, point(x, y), tool))
+    }
+  }
+
+  contours
+}
+
+fn ink_sign(sign: Sign, center: Point, tool: Tool?) -> List<Contour> {
+  var strokes = match sign {
+    :dot | :underdot => return [outlines.disc(center, 105.0)]
+    :two_dots => return [-70.0, 70.0].map(x => outlines.disc(center + point(x, 0.0), 92.0))
+    :bar | :underbar => sketch("03 63")
+    :slash => sketch("14 51")
+    :hook => sketch("04 ~32 64")
+    :underhook => sketch("02 ~34 62")
+  }
+
+  warp(edit strokes, place => (place - middle) * 0.36 + middle)
+
+  // A mark may lie outside the square, where a knot can't go, so it's moved after it's inked.
+  ink(strokes, tool, 0.7).map(contour => Contour(contour.points.map(it => it - middle + center)))
+}
+
+pub fn whole(coordinate: F64) -> Int { coordinate.round().to_int() else panic("ink is finite") }
+
+// Returns the `d` attribute of an SVG path.
+pub fn path_data(contours: [Contour]) -> Text {
+  var path = ""
+  for contour in contours {
+    for i, place in contour.points {
+      path.add(if i == 0 { "M" } else { " " })
+      path.add("{whole(place.x)} {whole(place.y)}")
+    }
+
+    path.add("Z")
+  }
+
+  path
+}

@@ -1,0 +1,47 @@
+import ../rules/likeness { Shape }
+
+fn using(tool: Tool) -> School {
+  School { tool, habit: :plain, haste: 0, generations: 1, seed: 0 }
+}
+
+fn stem(marks: List<Sign> = []) -> Letter {
+  Letter { sound: "i", shape: Shape(sketch("30 36")), marks }
+}
+
+fn extent(contours: [Contour]) -> Bounds {
+  Bounds.around(contours.flat_map(contour => contour.points)) else panic("there's no ink")
+}
+
+test "a knife's cut, worked out by hand" {
+  glyph = Glyph(stem(), using(:knife))
+  expect path_data(glyph.body)
+    == "M508 178 529 380 529 620 508 822 492 822 471 620 471 380 492 178Z"
+  expect (glyph.left, glyph.right) == (400, 600) and glyph.marks.is_empty()
+}
+
+test "each tool leaves its own trace" {
+  expect Set.of(Tool.all.map(tool => path_data(Glyph(stem(), using(tool)).body))).size == 6
+}
+
+test "each sign looks different, and is clear of its letter on the side that it names" {
+  school = using(Tool.all[each(0..Tool.all.size)])
+  var seen = Set<Text>()
+  for sign in Sign.all {
+    glyph = Glyph(stem(marks: [sign]), school)
+    (mark, body) = (extent(glyph.marks), extent(glyph.body))
+    expect if sign.label.ends_with("above") {
+      mark.bottom < body.top
+    } else {
+      mark.top > body.bottom
+    }
+
+    seen.add(path_data(glyph.marks))
+  }
+
+  expect seen.size == Sign.all.size
+}
+
+test "any stroke can be inked, and stays near its square" (stroke: Stroke, school: School?) {
+  body = extent(Glyph(Letter { sound: "a", shape: Shape([stroke]) }, school).body)
+  expect body.left > -1000.0 and body.right < 2000.0 and body.top > -1000.0 and body.bottom < 2000.0
+}
