@@ -38,6 +38,9 @@ pub fn Family.has(self, id: ScriptId) -> Bool { id == ancestor_id or @branches.h
 
 pub fn Family.name_of(self, id: ScriptId) -> Text { @branches.get(id)?.name else @ancestor_name }
 
+// The ancestor has no school.
+pub fn Family.school_of(self, id: ScriptId) -> School? { @branches.get(id)?.school }
+
 // Whether `id` is `founder` or descends from it.
 pub fn Family.is_within(self, id: ScriptId, founder: ScriptId) -> Bool {
   claim terminates

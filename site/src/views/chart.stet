@@ -1,0 +1,60 @@
+// The comparison chart has a row for each letter and a column for each script.
+import fields
+import extra/data_table
+import ../rules/family { ScriptId }
+import ../studio
+import ./letter { LetterPicture }
+
+pub data ChartRow { sound: Text, index: Size }
+pub ChartRow is fields.Fields
+
+pub view Chart() {
+  live rows = List.filled_by(studio.family.originals.size, index => {
+    ChartRow { sound: studio.family.originals[index].sound, index }
+  })
+
+  live columns = [data_table.column("sound", "Sound")] + studio.script_ids.map(id => {
+    data_table.column("{id}", studio.family.name_of(id), has_data: false)
+  })
+
+  live table = data_table.table(@rows, row => row.sound, @columns, is_paged: false)
+
+  <div class="panel-intro">
+    <p>
+      "Each script follows its parent. "
+      <span class="mark-key">"Red marks"</span>
+      " were added to tell look-alikes apart."
+    </p>
+    <data_table.ColumnChooser table={@table}/>
+  </div>
+  <data_table.Table
+    table={@table}
+    label="Every letter in every script"
+    cards={false}
+    class="chart pin-first"
+  >
+    view cell(row, field) {
+      if field.to_int() is some(id) {
+        <Cell id={id} index={row.index}/>
+      } else {
+        <i class="sound">{row.sound}</i>
+      }
+    }
+  </data_table.Table>
+}
+
+view Cell(id: ScriptId, index: Size) {
+  letter = studio.scripts.alphabet(id).get(index) else return
+
+  <button
+    class="plain tile"
+    aria-label="{letter.sound} in {studio.family.name_of(id)}"
+    aria-pressed={id == studio.selected_id and index == studio.letter_index}
+    on.click={
+      studio.select_script(id)
+      studio.select_letter(letter.sound)
+    }
+  >
+    <LetterPicture letter={letter} school={studio.family.school_of(id)}/>
+  </button>
+}
