@@ -74,7 +74,7 @@ fn comes_first(a: Point, b: Point) -> Bool { a.x + 2.0 * a.y <= b.x + 2.0 * b.y 
 
 // A broad nib is held at one angle, so it's thick across that angle and a hairline along it.
 pub fn nib_line(stroke: Stroke, weight: F64) -> List<Contour> {
-  nib = heading(-0.62) * (54.0 * weight)
+  nib = heading(-0.62) * (46.0 * weight)
   path = stroke.path(steps: curve_steps)
   var contours = stroke.smooth_runs(curve_steps).map(run => ribbon(run, _ => 20.0))
   var start = 0

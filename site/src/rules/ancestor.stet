@@ -19,7 +19,7 @@ pub type Drawing = List<Stroke>
 pub data Original is Json { sound: Sound, drawing: Drawing }
 
 // An invented letter should be less alike than this, so that it has room to drift.
-const clearly_different = 68
+const clearly_different = 55
 
 // A letter is invented by picking a body and some of the extras that suit it.
 data Pattern { body: Str, extras: Str }

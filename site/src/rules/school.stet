@@ -5,7 +5,7 @@ pub table Tool | label: Str | surface: Str | can_curve: Bool | effect: Str {
   chisel       | "Chisel"   | "stone"      | false           | "Curves break into straight cuts, squared up."
   knife        | "Knife"    | "wood"       | false           | "Level cuts would split the grain, so they tilt."
   stylus       | "Stylus"   | "clay"       | false           | "Each line is pressed in as a wedge."
-  quill        | "Quill"    | "vellum"     | true            | "Letters grow narrow and upright, thick and thin."
+  quill        | "Quill"    | "vellum"     | true            | "Letters stand upright, in thick lines and thin."
   brush        | "Brush"    | "paper"      | true            | "Corners soften, and strokes lean and run together."
   needle       | "Needle"   | "palm leaf"  | true            | "Straight lines would tear the leaf, so they bend."
 }

@@ -24,8 +24,8 @@ pub fn suit_to_tool(edit strokes: [Stroke], tool: Tool) {
 }
 
 table usual_width(tool: Tool) -> F64 {
-  :knife             => 340.0
-  :quill             => 400.0
+  :knife             => 400.0
+  :quill             => 500.0
   :chisel            => 480.0
   :brush             => 520.0
   :needle or :stylus => 620.0
