@@ -62,3 +62,37 @@ button.tile {
   th, td { padding: 0.2rem 0.5rem; text-align: center }
   .tile { margin-inline: auto }
 }
+
+.results [role="tabpanel"] { padding-top: 1rem }
+
+/* Each tool has its own surface and ink. */
+
+.surface {
+  border-radius: var(--radius);
+  box-shadow: inset 0 0 0 1px #0000001c, 0 1px 2px #3a240826;
+
+  small { color: inherit; opacity: 0.85 }
+}
+
+.on-rock { background: radial-gradient(at 30% 20%, #54433a, #2f2622); color: #f6d9a8 }
+.on-chisel { background: linear-gradient(160deg, #dddfdc, #c1c6c5 60%, #cdd0cc); color: #2d3538 }
+.on-stylus { background: radial-gradient(at 40% 30%, #e9b892, #d5986e); color: #47200d; --mark: #a3160a }
+.on-quill { background: radial-gradient(#faefd2 45%, #ecd9a9); color: #2e1d10 }
+.on-brush { background: repeating-linear-gradient(90deg, #fffefa 0 22px, #f8f5ec 22px 23px); color: #14151a }
+
+.on-knife {
+  background:
+    repeating-linear-gradient(179deg, #0000 0 7px, #7a4a1417 8px, #0000 10px 17px, #7a4a140f 19px),
+    linear-gradient(#e6c88f, #d8b475);
+  color: #40260c;
+}
+
+.on-needle {
+  background:
+    repeating-linear-gradient(#0000 0 4px, #4a5a1410 4px 5px),
+    linear-gradient(#ced49b, #e1e3b4 50%, #c9d096);
+  color: #232a12;
+}
+
+/* Light catches the lower edge of a cut. */
+:is(.on-chisel, .on-knife, .on-stylus) :is(.letter, .writing) { filter: drop-shadow(0 1px 0 #fff9) }

@@ -1,4 +1,11 @@
+import widgets/tabs
 import ./views/chart { Chart }
+import ./views/sentence { Sentences }
+
+table Panel | label: Str {
+  sentence  | "Your sentence"
+  chart     | "Comparison chart"
+}
 
 view Page() {
   <div class="page light">
@@ -8,6 +15,28 @@ view Page() {
         <p>"Invent a script, hand it down, and see what the scribes make of it."</p>
       </hgroup>
     </header>
-    <main><Chart/></main>
+    <main><Results/></main>
   </div>
+}
+
+view Results() {
+  var panel = Panel.sentence
+
+  <section class="results">
+    <tabs.Tabs
+      id="results"
+      aria-label="Results"
+      items={Panel.all}
+      selected={@panel}
+      on.select={@panel = value}
+    >
+      view label(item) { {item.label} }
+    </tabs.Tabs>
+    <tabs.Panel id="results">
+      match @panel {
+        :sentence => <Sentences/>
+        :chart => <Chart/>
+      }
+    </tabs.Panel>
+  </section>
 }

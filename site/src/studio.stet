@@ -1,4 +1,5 @@
 // The page's state: the family that's open, and what's selected in it.
+import ./ink/writing { spell }
 import ./rules/example { example_family }
 import ./rules/family { ScriptId, ancestor_id }
 import ./rules/scripts { Scripts }
@@ -7,6 +8,11 @@ pub var scripts = Scripts(example_family())
 
 pub live family = @scripts.family
 pub live script_ids = @family.subtree(ancestor_id)
+
+pub var sentence = "The river keeps every name"
+pub live spelling = spell(@sentence, @family.originals.map(original => "{original.sound}"))
+
+pub fn set_sentence(text: Str) { @sentence = text }
 
 var chosen_id: ScriptId = 2
 var chosen_sound = "a"

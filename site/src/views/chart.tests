@@ -7,6 +7,7 @@ with test_tabs
 
 test "each cell shows its own script's letter, in that script's ink" {
   tab = open_tab("/")
+  tab.click("Comparison chart")
   family = example_family()
   scripts = Scripts(family)
   expect tab.texts(css(".chart thead th")) == [

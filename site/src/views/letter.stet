@@ -17,3 +17,8 @@ pub view Ink(glyph: Glyph) {
   }
   if not glyph.marks.is_empty() { <path class="mark" d={path_data(glyph.marks)}/> }
 }
+
+// Returns the classes that color an element like what a school writes on.
+pub fn surface_of(school: School?) -> HtmlName {
+  if school is some(known) { "surface on-{known.tool.name}" } else { "surface on-rock" }
+}

@@ -1,0 +1,67 @@
+// The writer's own sentence, in every script.
+import ../ink/writing { Word, is_leftward, write }
+import ../rules/family { ScriptId }
+import ../rules/letters { Letter }
+import ../rules/school { School }
+import ../studio
+import ./letter { Ink, surface_of }
+
+pub view Sentences() {
+  <label class="sentence-field">
+    <span class="sr-only">"Sentence to write"</span>
+    <input
+      maxlength="200"
+      placeholder="Write something here"
+      value={studio.sentence}
+      on.input={studio.set_sentence(value)}
+    />
+  </label>
+  <p class="spelling-note" role="status">
+    if not studio.spelling.missing.is_empty() {
+      "Left out, for want of a letter: {studio.spelling.missing.join(" ")}"
+    } else {
+      "Type anything, and every script will write it."
+    }
+  </p>
+  <div class="inscriptions">
+    for id in studio.script_ids { <Inscription id={id}/> }
+  </div>
+}
+
+view Inscription(id: ScriptId) {
+  live name = studio.family.name_of(id)
+  live school = studio.family.school_of(id)
+
+  <figure class={surface_of(@school)} aria-label="Written in {@name}">
+    <figcaption>
+      <strong>{@name}</strong>
+      <small>
+        if @school is some(known) {
+          "{known.tool.label} on {known.tool.surface}"
+        } else {
+          "The ancestor"
+        }
+      </small>
+    </figcaption>
+    <Writing words={studio.spelling.words} alphabet={studio.scripts.alphabet(id)} school={@school}/>
+  </figure>
+}
+
+// Each word is a picture of its own, so that the browser can wrap the lines.
+pub view Writing(words: [Word], alphabet: [Letter], school: School?) {
+  <span class="writing" class.leftward={is_leftward(school)}>
+    for i, word in words key i {
+      written = write(word, alphabet, school)
+      <svg
+        viewBox="0 0 {written.width} 1000"
+        style.width="{F64(written.width) / 1000.0}em"
+        role="img"
+        aria-label={word.text}
+      >
+        for at, letter in written.letters key at {
+          <g transform="translate({letter.x})"><Ink glyph={letter.glyph}/></g>
+        }
+      </svg>
+    }
+  </span>
+}

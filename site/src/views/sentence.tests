@@ -1,0 +1,26 @@
+import test_tabs { css, open_tab }
+import ../helpers { expected_ink, first_word }
+import ../rules/example { example_family }
+import ../rules/scripts { Scripts }
+
+with test_tabs
+
+test "every script writes what's typed, with its own letters" {
+  tab = open_tab("/")
+  tab.type("Sentence to write", "Fox den")
+  scripts = Scripts(example_family())
+  expect tab.count(css("figure .writing svg")) == 7 * 2
+  for id in 0..7 {
+    expected = ["f", "o", "x"].map(sound => expected_ink(scripts, id, sound))
+    expect first_word(tab, scripts.family.name_of(id)) == expected
+  }
+}
+
+test "the page says what it can't write, and copes with nothing to write" {
+  tab = open_tab("/")
+  tab.type("Sentence to write", "9 rings!")
+  expect tab.is_visible("Left out, for want of a letter: 9 !")
+  tab.type("Sentence to write", "")
+  expect tab.count(css("figure .writing svg")) == 0
+  expect tab.is_visible("Type anything, and every script will write it.")
+}
