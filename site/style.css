@@ -12,7 +12,7 @@
   --rubric: #b5341a;
 }
 
-body { background: var(--desk); color: var(--ink) }
+html, body { background: var(--desk); color: var(--ink) }
 
 .page { max-width: 105rem; margin-inline: auto; padding: 0 1.5rem 3rem; background: none }
 

@@ -1,6 +1,7 @@
 import widgets/tabs
 import ./views/chart { Chart }
 import ./views/sentence { Sentences }
+import ./views/tree { Tree }
 
 table Panel | label: Str {
   sentence  | "Your sentence"
@@ -15,7 +16,10 @@ view Page() {
         <p>"Invent a script, hand it down, and see what the scribes make of it."</p>
       </hgroup>
     </header>
-    <main><Results/></main>
+    <main>
+      <Tree/>
+      <Results/>
+    </main>
   </div>
 }
 

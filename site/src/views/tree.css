@@ -1,0 +1,51 @@
+.family { position: relative; margin-bottom: 0.5rem }
+.scroller { overflow-x: auto; padding: 0.5rem 0 1.1rem }
+
+.tree {
+  position: relative;
+  min-width: calc(var(--columns) * 9rem);
+  max-width: calc(var(--columns) * 15rem);
+  margin-inline: auto;
+}
+
+.lines { width: 100%; height: 100%; fill: none; stroke: #2e1d1040; stroke-width: 1.5 }
+.lines path { vector-effect: non-scaling-stroke }
+.lines .followed { stroke: var(--rubric); stroke-width: 2.5 }
+
+.node { position: absolute; width: calc(100% / var(--columns) - 0.9rem); translate: -50% }
+
+.script-card {
+  display: grid;
+  grid-template-columns: minmax(0, 1fr);
+  align-content: center;
+  gap: 0;
+  width: 100%;
+  height: 100%;
+  padding: 0 0.4rem;
+  line-height: 1.25;
+  text-align: center;
+  transition: box-shadow 0.15s;
+}
+
+.script-card:hover { box-shadow: 0 3px 10px #3a240850 }
+.script-card[aria-pressed="true"] { box-shadow: 0 0 0 2px var(--desk), 0 0 0 4px var(--rubric) }
+.script-card:focus-visible { outline-offset: 5px }
+.script-card small { font-size: 0.75rem }
+
+.script-card strong {
+  overflow: hidden;
+  font: 600 1.05rem var(--font-heading);
+  text-overflow: ellipsis;
+  white-space: nowrap;
+}
+
+.specimen { display: flex; justify-content: center; --letter-size: min(25%, 3.1rem) }
+
+/* On a phone, a card has room for one letter and its name. */
+@media (max-width: 40rem) {
+  .tree { min-width: calc(var(--columns) * 5.2rem); max-width: calc(var(--columns) * 8rem) }
+  .node { width: calc(100% / var(--columns) - 0.6rem) }
+  .specimen { --letter-size: 3.2rem }
+  .specimen :global(.letter + .letter), .script-card small { display: none }
+  .script-card strong { max-height: 2.3em; font-size: 0.85rem; white-space: normal }
+}

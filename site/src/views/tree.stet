@@ -1,0 +1,84 @@
+// The family tree, with a card for each script.
+import ../rules/family { ScriptId }
+import ../rules/tree_layout { Place, lay_out }
+import ../studio
+import ./letter { LetterPicture, surface_of }
+
+// These are in pixels. A column's width depends on the window, so the lines are stretched to fit.
+const card_height = 96
+const row_height = 138
+
+const letters_on_card = 4
+
+pub view Tree() {
+  live places = lay_out(studio.family)
+  live columns = @places[0].columns
+  live height = (@places.map(place => place.row).max() else 0) * row_height + card_height
+  live lineage = studio.family.lineage(studio.selected_id)
+
+  <section class="family" aria-label="Family tree">
+    <div class="scroller">
+      <div class="tree" style.height="{@height}px" style.--columns="{@columns}">
+        <svg
+          class="lines"
+          viewBox="0 0 {@columns} {@height}"
+          preserveAspectRatio="none"
+          aria-hidden="true"
+        >
+          for place in @places {
+            parent_id = studio.family.branches.get(place.id)?.parent
+            parent = @places.first_where(other => other.id == parent_id) else continue
+            <path class.followed={@lineage.has(place.id)} d={line_between(parent, place)}/>
+          }
+        </svg>
+        for place in @places {
+          <div
+            class="node"
+            style.left="{100.0 * place.center() / F64(@columns)}%"
+            style.top="{place.row * row_height}px"
+            style.height="{card_height}px"
+          >
+            <Card id={place.id}/>
+          </div>
+        }
+      </div>
+    </div>
+  </section>
+}
+
+fn line_between(parent: Place, daughter: Place) -> Text {
+  (from, to) = (parent.center(), daughter.center())
+  (top, bottom) = (parent.row * row_height + card_height, daughter.row * row_height)
+  "M{from} {top}V{bottom - 17}H{to}V{bottom}"
+}
+
+view Card(id: ScriptId) {
+  live name = studio.family.name_of(id)
+  live school = studio.family.school_of(id)
+
+  <button
+    class="plain script-card {surface_of(@school)}"
+    aria-label={@name}
+    aria-pressed={id == studio.selected_id}
+    on.click={studio.select_script(id)}
+  >
+    <span class="specimen">
+      // The selected letter comes first, so that the tree shows what becomes of it.
+      alphabet = studio.scripts.alphabet(id)
+      for i in 0..min(letters_on_card, alphabet.size) {
+        <LetterPicture
+          letter={alphabet[(studio.letter_index + i) % alphabet.size]}
+          school={@school}
+        />
+      }
+    </span>
+    <strong>{@name}</strong>
+    <small>
+      if @school is some(known) {
+        "{known.tool.label} · {known.haste}% haste"
+      } else {
+        "The ancestor"
+      }
+    </small>
+  </button>
+}

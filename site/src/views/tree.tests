@@ -1,0 +1,27 @@
+import test_tabs { css, open_tab }
+import ../helpers { expected_ink, ink_in, labeled }
+import ../rules/example { example_family }
+import ../rules/scripts { Scripts }
+
+with test_tabs
+
+test "choosing a script traces its line back to the ancestor" {
+  tab = open_tab("/")
+  tab.click("Skarn Runes")
+  expect tab.texts(css(".script-card[aria-pressed=true] small")) == ["Knife · 60% haste"]
+  expect tab.count(css(".lines path")) == 6 and tab.count(css(".lines .followed")) == 2
+  expect tab.attribute(css(".followed:nth-child(1)"), "d") == "M2 96V121H1V138"
+  expect tab.attribute(css(".followed:nth-child(2)"), "d") == "M1 234V259H0.5V276"
+}
+
+test "the cards begin with the letter that's chosen in the chart" {
+  tab = open_tab("/")
+  tab.click("Comparison chart")
+  tab.click("c in Isle Round")
+  expect tab.attribute("Isle Round", "aria-pressed") == "true"
+  scripts = Scripts(example_family())
+  for id in 0..7 {
+    first = ".script-card{labeled(scripts.family.name_of(id))} .letter:first-child"
+    expect ink_in(tab, first) == expected_ink(scripts, id, "c")
+  }
+}
