@@ -27,6 +27,26 @@ html, body { background: var(--desk); color: var(--ink) }
   h1 { font-size: 1.9rem; font-weight: 500; line-height: 1.1 }
 }
 
+.toolbar { --gap: 0.1rem }
+
+main { display: grid; grid-template-columns: minmax(0, 1fr); gap: 0.5rem 1.5rem; align-items: start }
+
+@media (min-width: 60rem) {
+  main { grid-template-columns: minmax(0, 1fr) 21.5rem; grid-template-rows: auto 1fr }
+
+  main > aside {
+    position: sticky;
+    top: 0.75rem;
+    grid-area: 1 / 2 / 3;
+    max-height: calc(100dvh - 1.5rem);
+    overflow-y: auto;
+  }
+}
+
+@media (max-width: 40rem) {
+  .page { padding-inline: 0.75rem }
+}
+
 .panel-intro {
   display: flex;
   flex-wrap: wrap;

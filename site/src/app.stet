@@ -1,4 +1,10 @@
+import widgets/shortcuts
 import widgets/tabs
+import widgets/toasts
+import widgets/tooltips
+import ./studio
+import ./views/inspector { Inspector }
+import ./views/toolbar { Toolbar }
 import ./views/chart { Chart }
 import ./views/sentence { Sentences }
 import ./views/tree { Tree }
@@ -8,18 +14,39 @@ table Panel | label: Str {
   chart     | "Comparison chart"
 }
 
+type Command = undo | redo
+
+const commands = [
+  shortcuts.Command { id: Command.undo, label: "Undo", keys: "mod+z" },
+  shortcuts.Command { id: Command.redo, label: "Redo", keys: "mod+shift+z" },
+]
+
 view Page() {
-  <div class="page light">
+  var listener = shortcuts.Listener()
+
+  fn press(key: KeyEvent) {
+    match @listener.press(key, commands) {
+      some(:undo) => studio.undo_change()
+      some(:redo) => studio.redo_change()
+      none => {}
+    }
+  }
+
+  <div class="page light" on.keydown={press(event)}>
     <header class="masthead">
       <hgroup>
         <h1>"Daughters of an Alphabet"</h1>
         <p>"Invent a script, hand it down, and see what the scribes make of it."</p>
       </hgroup>
+      <Toolbar/>
     </header>
     <main>
       <Tree/>
+      <Inspector id={studio.selected_id}/>
       <Results/>
     </main>
+    <toasts.ToastList/>
+    <tooltips.Tooltips/>
   </div>
 }
 

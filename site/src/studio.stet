@@ -1,7 +1,10 @@
-// The page's state: the family that's open, and what's selected in it.
+// The page's state: the family that's open, what's selected in it, and its history.
+import random { Rng }
+import extra/undo
 import ./ink/writing { spell }
 import ./rules/example { example_family }
-import ./rules/family { ScriptId, ancestor_id }
+import ./rules/family { Family, ScriptId, ancestor_id, max_branches }
+import ./rules/founding { new_daughter }
 import ./rules/scripts { Scripts }
 
 pub var scripts = Scripts(example_family())
@@ -9,7 +12,7 @@ pub var scripts = Scripts(example_family())
 pub live family = @scripts.family
 pub live script_ids = @family.subtree(ancestor_id)
 
-pub var sentence = "The river keeps every name"
+pub var sentence = "Ink outlives kings"
 pub live spelling = spell(@sentence, @family.originals.map(original => "{original.sound}"))
 
 pub fn set_sentence(text: Str) { @sentence = text }
@@ -23,3 +26,51 @@ pub live letter_index: Size = @family.find_letter(@chosen_sound) else 0
 
 pub fn select_script(id: ScriptId) { @chosen_id = id }
 pub fn select_letter(sound: Str) { @chosen_sound = sound }
+
+// Dragging a slider or typing a name makes many changes, which are undone as one.
+pub type Gesture = name(ScriptId) | haste(ScriptId) | generations(ScriptId)
+
+var history = undo.History<Family>.new(max_steps: 200)
+var gesture: Gesture? = none
+
+pub live can_undo = @history.can_undo()
+pub live can_redo = @history.can_redo()
+
+// Every edit of the family is made here.
+pub fn change(make_change: fn(edit Family), during: Gesture? = none) {
+  var changed = copy @family
+  make_change(edit changed)
+  if changed == @family { return }
+  if during is none or during != @gesture { @history.record(@family) }
+  show(changed)
+  @gesture = during
+}
+
+pub fn end_gesture() { @gesture = none }
+
+pub fn undo_change() {
+  var earlier = copy @family
+  if @history.undo(edit earlier) { show(earlier) }
+}
+
+pub fn redo_change() {
+  var later = copy @family
+  if @history.redo(edit later) { show(later) }
+}
+
+fn show(next: Family) {
+  end_gesture()
+  @scripts = @scripts.updated(next)
+}
+
+pub fn fresh_luck() -> Rng { random.new(Random.below(1 << 32)) }
+
+pub live has_room_for_branch = @family.branches.size < max_branches
+
+pub fn add_daughter(parent: ScriptId) {
+  var luck = fresh_luck()
+  daughter = new_daughter(@family, parent, edit luck)
+  var added: ScriptId? = none
+  change(it => added = it.add_branch(daughter))
+  if added is some(id) { select_script(id) }
+}

@@ -36,7 +36,10 @@ pub fn Family.new(ancestor_name: Str) -> Family { Family { ancestor_name } }
 
 pub fn Family.has(self, id: ScriptId) -> Bool { id == ancestor_id or @branches.has(id) }
 
-pub fn Family.name_of(self, id: ScriptId) -> Text { @branches.get(id)?.name else @ancestor_name }
+pub fn Family.name_of(self, id: ScriptId) -> Text {
+  name = @branches.get(id)?.name else @ancestor_name
+  if name.is_blank() { "Unnamed script" } else { name }
+}
 
 // The ancestor has no school.
 pub fn Family.school_of(self, id: ScriptId) -> School? { @branches.get(id)?.school }

@@ -1,5 +1,5 @@
-.family { position: relative; margin-bottom: 0.5rem }
-.scroller { overflow-x: auto; padding: 0.5rem 0 1.1rem }
+.family { position: relative }
+.scroller { overflow-x: auto; padding: 0.5rem 0 1.7rem }
 
 .tree {
   position: relative;
@@ -38,6 +38,22 @@
   text-overflow: ellipsis;
   white-space: nowrap;
 }
+
+.add {
+  position: absolute;
+  top: calc(100% - 1px);
+  left: calc(50% - 12px);
+  display: grid;
+  place-content: center;
+  width: 24px;
+  height: 24px;
+  min-height: 0;
+  border: 1px solid #2e1d1050;
+  border-radius: 50%;
+  background: var(--sheet);
+}
+
+.add:hover { background: var(--rubric); color: white }
 
 .specimen { display: flex; justify-content: center; --letter-size: min(25%, 3.1rem) }
 

@@ -1,4 +1,5 @@
 // The family tree, with a card for each script.
+import icons { Icon }
 import ../rules/family { ScriptId }
 import ../rules/tree_layout { Place, lay_out }
 import ../studio
@@ -6,7 +7,7 @@ import ./letter { LetterPicture, surface_of }
 
 // These are in pixels. A column's width depends on the window, so the lines are stretched to fit.
 const card_height = 96
-const row_height = 138
+const row_height = 142
 
 const letters_on_card = 4
 
@@ -39,6 +40,7 @@ pub view Tree() {
             style.height="{card_height}px"
           >
             <Card id={place.id}/>
+            if studio.has_room_for_branch { <AddButton parent={place.id}/> }
           </div>
         }
       </div>
@@ -49,7 +51,18 @@ pub view Tree() {
 fn line_between(parent: Place, daughter: Place) -> Text {
   (from, to) = (parent.center(), daughter.center())
   (top, bottom) = (parent.row * row_height + card_height, daughter.row * row_height)
-  "M{from} {top}V{bottom - 17}H{to}V{bottom}"
+  "M{from} {top}V{bottom - 15}H{to}V{bottom}"
+}
+
+view AddButton(parent: ScriptId) {
+  <button
+    class="plain add"
+    aria-label="Add a daughter of {studio.family.name_of(parent)}"
+    data-tip="Add a daughter"
+    on.click={studio.add_daughter(parent)}
+  >
+    <Icon name={icons.plus}/>
+  </button>
 }
 
 view Card(id: ScriptId) {

@@ -1,0 +1,99 @@
+import test_tabs { BrowserTab, css, open_tab }
+import ../helpers { expected_ink, first_word, ink_in }
+import ../rules/example { example_family }
+import ../rules/school { School }
+import ../rules/scripts { Scripts }
+
+with test_tabs
+
+const names: List<Text> = [
+  "Old Aru", "Temple Aru", "Skarn Runes", "Ledger Wedge", "River Hand", "Court Veshti",
+  "Isle Round",
+]
+
+fn scripts_changed_by(tab: BrowserTab, step: fn()) -> List<Text> {
+  before = Map.of(names, name => (name, first_word(tab, name)))
+  step()
+  before.keys().filter(name => before.get(name) != first_word(tab, name))
+}
+
+test "each control changes its branch and that one's daughters, and nobody else" {
+  tab = open_tab("/")
+  branch: List<Text> = ["River Hand", "Court Veshti", "Isle Round"]
+  expect scripts_changed_by(tab, () => tab.click("Knife")) == branch
+  expect scripts_changed_by(tab, () => tab.type("Haste", "90")) == branch
+  expect scripts_changed_by(tab, () => tab.type("Generations of copying", "3")) == branch
+  expect scripts_changed_by(tab, () => tab.type("Habit", "End letters with a tail")) == branch
+  tab.click("Court Veshti")
+  expect scripts_changed_by(tab, () => tab.click("Try other scribes")) == ["Court Veshti"]
+}
+
+test "the sentence is written by the school that the controls describe" {
+  tab = open_tab("/")
+  tab.type("Haste", "90")
+  tab.type("Generations of copying", "3")
+  tab.type("Habit", "Write from right to left")
+  preview = ink_in(tab, ".tools .on-quill")
+  tab.click("Quill")
+  expect tab.texts(css(".reading span")) == ["90%, frantic", "3"]
+
+  var family = example_family()
+  family.set_school(2, School {
+    tool: :quill,
+    habit: :leftward,
+    haste: 90,
+    generations: 3,
+    seed: 1,
+  })
+
+  scripts = Scripts(family)
+  expect first_word(tab, "River Hand") == ["k", "n", "i"].map(it => expected_ink(scripts, 2, it))
+  expect tab.count(css(".writing.leftward")) == 1
+  expect preview == expected_ink(scripts, 2, "a")
+}
+
+test "a daughter is added under her parent, and naming her is one step to undo" {
+  tab = open_tab("/")
+  tab.click("Add a daughter of Skarn Runes")
+  expect tab.is_visible("Daughter of Skarn Runes")
+  given_name = tab.value("Name")
+  tab.type("Name", "Frost")
+  expect tab.texts(css(".script-card strong"))[2..5] == ["Skarn Runes", "Frost", "Ledger Wedge"]
+  tab.click("Undo")
+  expect tab.value("Name") == given_name
+  tab.press("ctrl+z")
+  expect tab.texts(css(".script-card strong")) == names and tab.is_disabled("Undo")
+  tab.click("Redo")
+  tab.type("Name", " ")
+  expect tab.texts(css(".script-card strong"))[3] == "Unnamed script" and tab.is_disabled("Redo")
+}
+
+test "removing a branch removes its descendants, until that's undone" {
+  tab = open_tab("/")
+  before = first_word(tab, "Isle Round")
+  tab.click("Remove branch")
+  expect tab.is_visible("Removed River Hand and 2 descendants. You can undo that.")
+  expect tab.texts(css(".script-card strong")) == names[..4]
+  expect tab.value("Name") == "Old Aru" and not tab.is_visible("Remove branch")
+  tab.click("Undo")
+  expect first_word(tab, "Isle Round") == before
+}
+
+test "each drag of a slider is one step to undo" {
+  tab = open_tab("/")
+  tab.type("Haste", "10")
+  tab.point_at("Haste", 100.0, 8.0)
+  tab.pointer_down()
+  for x in [150.0, 200.0, 330.0] { tab.point_at("Haste", x, 8.0) }
+  tab.pointer_up()
+  expect tab.value("Haste") == "100"
+  tab.click("Undo")
+  expect tab.value("Haste") == "10"
+}
+
+test "a full family says so" {
+  tab = open_tab("/")
+  for _ in 6..24 { tab.click("Add a daughter") }
+  expect tab.is_disabled("Add a daughter") and tab.count(css(".script-card")) == 25
+  expect tab.is_visible("A family has room for 24 descendants.")
+}
