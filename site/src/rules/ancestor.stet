@@ -11,7 +11,8 @@ pub const max_strokes = 10
 pub const max_knots = 32
 
 // What is typed to write a letter, such as "k" or "th".
-pub type Sound = Text where 1 <= it.char_count() <= 3, "must be 1 to 3 characters"
+pub type Sound = Text
+  where 1 <= it.char_count() <= 3 and not it.has(' '), "must be 1 to 3 characters, with no spaces"
 
 pub type Drawing = List<Stroke>
   where it.size <= max_strokes and it.all(stroke => stroke.knots.size <= max_knots)

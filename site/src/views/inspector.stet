@@ -3,6 +3,7 @@ import icons { Icon }
 import widgets/toasts
 import ../rules/family { ScriptId, max_branches }
 import ../studio
+import ./ancestor_form { AncestorForm }
 import ./school_form { SchoolForm }
 
 pub view Inspector(id: ScriptId) {
@@ -26,7 +27,7 @@ pub view Inspector(id: ScriptId) {
         }
       </p>
     </header>
-    if @branch is some(branch) { <SchoolForm id={id} branch={branch}/> }
+    if @branch is some(branch) { <SchoolForm id={id} branch={branch}/> } else { <AncestorForm/> }
     <footer>
       <button
         class="primary"

@@ -48,6 +48,7 @@
   width: 24px;
   height: 24px;
   min-height: 0;
+  padding: 0;
   border: 1px solid #2e1d1050;
   border-radius: 50%;
   background: var(--sheet);

@@ -1,0 +1,107 @@
+import test_tabs { BrowserTab, css, open_tab }
+import ../helpers { expected_ink, first_word, ink_in }
+import ../rules/example { example_family }
+import ../rules/scripts { Scripts }
+import ../rules/strokes { sketch }
+
+with test_tabs
+
+const square = css(".pad")
+const letter_l = [(200.0, 200.0), (200.0, 800.0), (600.0, 800.0)]
+
+fn open_ancestor() -> BrowserTab {
+  tab = open_tab("/")
+  tab.click("Old Aru")
+  tab
+}
+
+fn draw(tab: BrowserTab, points: [(F64, F64)]) {
+  for i, (x, y) in points {
+    tab.point_at(square, x, y)
+    if i == 0 { tab.pointer_down() }
+  }
+
+  tab.pointer_up()
+}
+
+test "a letter that's drawn is handed down to every script" {
+  tab = open_ancestor()
+  tab.type("Sentence to write", "k")
+  tab.click("Edit k")
+  tab.click("Clear")
+  expect tab.count(css("figure .undrawn")) == 7 and tab.is_disabled("Lift stroke")
+  draw(tab, letter_l)
+
+  var family = example_family()
+  family.redraw("k", sketch("00 06 46"))
+  scripts = Scripts(family)
+  for id in 0..7 {
+    expect first_word(tab, family.name_of(id)) == [expected_ink(scripts, id, "k")]
+  }
+}
+
+test "a click draws nothing, and nor does a second finger" {
+  tab = open_ancestor()
+  draw(tab, [(500.0, 500.0)])
+  tab.finger_down(square, 300.0, 300.0)
+  tab.finger_down(square, 700.0, 300.0, finger: 2)
+  tab.finger_move(square, 700.0, 800.0, finger: 2)
+  tab.finger_up(finger: 2)
+  expect tab.is_disabled("Undo")
+  tab.finger_move(square, 300.0, 1100.0)
+  tab.finger_up()
+  expect not tab.is_disabled("Undo") and tab.count(css(".trail")) == 0
+}
+
+test "the pad warns of a look-alike, and refuses an eleventh stroke" {
+  tab = open_ancestor()
+  for sound in ["a", "b"] {
+    tab.click("Edit {sound}")
+    tab.click("Clear")
+    draw(tab, letter_l)
+  }
+
+  expect tab.is_visible("This is 100% like “a”, so scribes may add a mark.")
+  for _ in 0..10 { draw(tab, letter_l[..2]) }
+  expect tab.is_visible("A letter can have at most 10 strokes.")
+  for _ in 0..10 { tab.click("Lift stroke") }
+  expect tab.is_disabled("Lift stroke")
+}
+
+test "inventing a letter can be undone" {
+  tab = open_ancestor()
+  before = ink_in(tab, ".pad")
+  tab.click("Invent")
+  expect ink_in(tab, ".pad") != before
+  tab.click("Undo")
+  expect ink_in(tab, ".pad") == before
+}
+
+fn add_sound(tab: BrowserTab, sound: Str) -> List<Text> {
+  tab.type("New sound", sound)
+  tab.click("Add letter")
+  tab.texts(css("form [role=alert]"))
+}
+
+test "a new sound is written as one letter, until it's deleted" {
+  tab = open_ancestor()
+  tab.type("Sentence to write", "thorn")
+  expect add_sound(tab, " TH") == [] and tab.value("New sound") == ""
+  expect first_word(tab, "Isle Round").size == 4
+  expect first_word(tab, "Old Aru")[0] == ink_in(tab, ".pad")
+  expect add_sound(tab, "th") == ["There’s already a letter for “th”."]
+  expect add_sound(tab, each("t h", "thorn")) == ["A sound is 1 to 3 characters, with no spaces."]
+  tab.click("Delete")
+  expect first_word(tab, "Isle Round").size == 5
+}
+
+test "an alphabet can be filled, and emptied" {
+  set_time_limit(180s)
+  tab = open_ancestor()
+  for number in 26..48 { expect add_sound(tab, "{number}") == [] }
+  expect add_sound(tab, "!") == ["An alphabet has room for 48 letters."]
+  for _ in 0..48 { tab.click("Delete") }
+  expect tab.is_visible("This alphabet has no letters. Add one below.")
+  tab.click("River Hand")
+  expect tab.is_visible("Chisel")
+}
