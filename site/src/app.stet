@@ -40,6 +40,11 @@ view Page() {
       </hgroup>
       <Toolbar/>
     </header>
+    if studio.is_save_unreadable {
+      <p class="alert warning">
+        "The family in this browser couldn’t be read, so this is the example."
+      </p>
+    }
     <main>
       <Tree/>
       <Inspector id={studio.selected_id}/>

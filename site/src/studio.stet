@@ -1,5 +1,6 @@
 // The page's state: the family that's open, what's selected in it, and its history.
 import random { Rng }
+import storage
 import extra/undo
 import ./ink/writing { spell }
 import ./rules/example { example_family }
@@ -7,15 +8,22 @@ import ./rules/family { Family, ScriptId, ancestor_id, max_branches }
 import ./rules/founding { new_daughter }
 import ./rules/scripts { Scripts }
 
-pub var scripts = Scripts(example_family())
+live saved_family = storage.slot("family", example_family(), on.outside_change: follow_other_tab())
+live saved_sentence = storage.slot<Text>("sentence", "Ink outlives kings")
+
+pub live is_save_unreadable = @saved_family.is_unreadable
+
+// This is a var, and not a live value, so that each change can reuse the branches that it left
+// alone.
+pub var scripts = Scripts(@saved_family.value)
 
 pub live family = @scripts.family
 pub live script_ids = @family.subtree(ancestor_id)
 
-pub var sentence = "Ink outlives kings"
+pub live sentence = @saved_sentence.value
 pub live spelling = spell(@sentence, @family.originals.map(original => "{original.sound}"))
 
-pub fn set_sentence(text: Str) { @sentence = text }
+pub fn set_sentence(text: Str) { @saved_sentence.set(text) }
 
 var chosen_id: ScriptId = 2
 var chosen_sound = "a"
@@ -61,6 +69,19 @@ pub fn redo_change() {
 fn show(next: Family) {
   end_gesture()
   @scripts = @scripts.updated(next)
+  @saved_family.set(next)
+}
+
+fn follow_other_tab() {
+  // An undo here would erase the other tab's work.
+  @history.clear()
+  end_gesture()
+  @scripts = @scripts.updated(@saved_family.value)
+}
+
+pub fn open_family(opened: Family) {
+  change(it => it = copy opened)
+  select_script(ancestor_id)
 }
 
 pub fn fresh_luck() -> Rng { random.new(Random.below(1 << 32)) }

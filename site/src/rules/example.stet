@@ -1,11 +1,17 @@
 // The families that a writer can start from.
-import ./ancestor { invent_alphabet, latin_sounds }
+import ./ancestor { Original, invent_alphabet, latin_sounds }
 import ./family { Branch, Family, ScriptId, ancestor_id }
 import ./school { Generations, Habit, Haste, School, Tool }
 
 pub fn lone_ancestor(name: Str, seed: Int) -> Family {
   var family = Family(name)
   for letter in invent_alphabet(latin_sounds, seed) { _ = family.add_letter(letter) }
+  family
+}
+
+pub fn blank_ancestor(name: Str) -> Family {
+  var family = Family(name)
+  for sound in latin_sounds { _ = family.add_letter(Original { sound, drawing: [] }) }
   family
 }
 

@@ -1,5 +1,7 @@
-// Makes up the names and schools of new scripts, so that each is worth looking at straight away.
+// Makes up the names, letters and schools of new scripts, so that each is worth looking at straight
+// away.
 import random { Rng }
+import ./ancestor { invent_alphabet }
 import ./family { Branch, Family, ScriptId, ancestor_id }
 import ./school { Habit, School, Tool }
 
@@ -13,6 +15,12 @@ pub fn unused_name(family: Family, edit rng: Rng) -> Text {
   used = family.subtree(ancestor_id).map(id => family.name_of(id))
   names = beginnings.flat_map(beginning => endings.map(ending => "{beginning}{ending}"))
   rng.choice(names.filter(name => not used.has(name))) else panic("names outnumber scripts")
+}
+
+// Gives every ancestral letter a new drawing, and keeps the sounds and the tree.
+pub fn reinvent_letters(edit family: Family, seed: Int) {
+  alphabet = invent_alphabet(family.originals.map(original => original.sound), seed)
+  for letter in alphabet { family.redraw(letter.sound, letter.drawing) }
 }
 
 // A new daughter has a tool that neither her parent nor her sisters use, if there's one left.

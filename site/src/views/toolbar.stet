@@ -1,8 +1,18 @@
 // The commands that apply to the whole family.
 import icons { Icon }
+import json
+import widgets/dialog
+import widgets/menus
+import widgets/toasts
+import ../downloads
+import ../rules/example { blank_ancestor, example_family, lone_ancestor }
+import ../rules/family { Family }
+import ../rules/founding { reinvent_letters, unused_name }
 import ../studio
 
 pub view Toolbar() {
+  var is_opening = false
+
   <div class="toolbar row">
     <button class="ghost" disabled={not studio.can_undo} on.click={studio.undo_change()}>
       <Icon name={icons.undo_2}/>"Undo"
@@ -10,5 +20,79 @@ pub view Toolbar() {
     <button class="ghost" disabled={not studio.can_redo} on.click={studio.redo_change()}>
       <Icon name={icons.redo_2}/>"Redo"
     </button>
+    <button class="ghost" on.click={reinvent()}><Icon name={icons.dices}/>"New letters"</button>
+    <menus.Menu class="ghost">
+      view label() { "Family" <Icon name={icons.chevron_down}/> }
+      <menus.MenuItem on.click={start(lone_ancestor(new_name(), Random.below(1 << 32)))}>
+        "Start from an invented alphabet"
+      </menus.MenuItem>
+      <menus.MenuItem on.click={start(blank_ancestor(new_name()))}>
+        "Start from a blank alphabet"
+      </menus.MenuItem>
+      <menus.MenuItem on.click={start(example_family())}>"Start from the example"</menus.MenuItem>
+      <hr/>
+      <menus.MenuItem on.click={downloads.save_family(studio.family)}>
+        "Save to a file"
+      </menus.MenuItem>
+      <menus.MenuItem on.click={@is_opening = true}>"Open a file…"</menus.MenuItem>
+    </menus.Menu>
   </div>
+  if @is_opening { <OpenDialog on.close={@is_opening = false}/> }
+}
+
+fn new_name() -> Text {
+  var luck = studio.fresh_luck()
+  "Old {unused_name(studio.family, edit luck)}"
+}
+
+fn reinvent() {
+  seed = Random.below(1 << 32)
+  studio.change(it => reinvent_letters(edit it, seed))
+  toasts.show("The ancestor has all new letters. Undo brings the old ones back.")
+}
+
+fn start(next: Family) {
+  if next != studio.family {
+    toasts.show("Undo brings back the family that you had before.")
+  }
+
+  studio.open_family(next)
+}
+
+view OpenDialog(on.close) {
+  var refusals = 0
+
+  action open(file: File) {
+    restart if running
+
+    text = await Files.read_text(file)
+    if json.try_decode<Family>(text else "") is some(opened) {
+      start(opened)
+      await on.close()
+    } else {
+      @refusals += 1
+    }
+  }
+
+  <dialog.Dialog aria-label="Open a family" on.close={on.close()}>
+    <div class="stack">
+      <h2>"Open a family"</h2>
+      <label>
+        "A file that was saved from this page"
+        // A new key empties the field, so that the same file can be chosen again.
+        <input
+          type="file"
+          accept=".json"
+          key={@refusals}
+          on.change={for file in event.files { open(file) }}
+        />
+      </label>
+      if @refusals > 0 {
+        <p class="alert danger" role="alert">
+          "That isn’t a family from this page, so nothing has changed."
+        </p>
+      }
+      <button on.click={on.close()}>"Cancel"</button>
+    </div>
+  </dialog.Dialog>
 }

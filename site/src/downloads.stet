@@ -1,0 +1,15 @@
+// The files that a writer can take away.
+import json
+import unicode
+import ./rules/family { Family, ancestor_id }
+
+pub fn save_family(family: Family) {
+  download("{family.name_of(ancestor_id)} family", "json", "application/json", json.encode(family))
+}
+
+fn download(title: Str, extension: Str, content_type: Str, contents: [u8]) {
+  lower = unicode.lower(title)
+  words = unicode.split_where(lower, c => not unicode.is_word_char(c))
+  name = words.filter(word => not word.is_empty()).join("-")
+  Files.download(Files.from_bytes("{name}.{extension}", content_type, contents))
+}
