@@ -116,3 +116,10 @@ button.tile {
 
 /* Light catches the lower edge of a cut. */
 :is(.on-chisel, .on-knife, .on-stylus) :is(.letter, .writing) { filter: drop-shadow(0 1px 0 #fff9) }
+
+.script-heading {
+  margin-bottom: 0.3rem;
+  font-size: 1.1rem;
+
+  small { margin-inline-start: 0.6rem; color: var(--muted-foreground); font: 0.85rem var(--font-sans) }
+}

@@ -6,12 +6,14 @@ import ./studio
 import ./views/inspector { Inspector }
 import ./views/toolbar { Toolbar }
 import ./views/chart { Chart }
+import ./views/marks { Marks }
 import ./views/sentence { Sentences }
 import ./views/tree { Tree }
 
 table Panel | label: Str {
   sentence  | "Your sentence"
   chart     | "Comparison chart"
+  marks     | "Marks"
 }
 
 type Command = undo | redo
@@ -72,6 +74,7 @@ view Results() {
       match @panel {
         :sentence => <Sentences/>
         :chart => <Chart/>
+        :marks => <Marks/>
       }
     </tabs.Panel>
   </section>
