@@ -8,11 +8,13 @@ import ./views/toolbar { Toolbar }
 import ./views/chart { Chart }
 import ./views/marks { Marks }
 import ./views/sentence { Sentences }
+import ./views/story { Story }
 import ./views/tree { Tree }
 
 table Panel | label: Str {
   sentence  | "Your sentence"
   chart     | "Comparison chart"
+  story     | "Life of a letter"
   marks     | "Marks"
 }
 
@@ -74,6 +76,7 @@ view Results() {
       match @panel {
         :sentence => <Sentences/>
         :chart => <Chart/>
+        :story => <Story/>
         :marks => <Marks/>
       }
     </tabs.Panel>

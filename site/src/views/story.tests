@@ -1,0 +1,41 @@
+import test_tabs { css, open_tab }
+import ../helpers { expected_ink, family_with_twins, ink_in, labeled, open_with }
+import ../ink/glyphs { Glyph, path_data }
+import ../rules/example { example_family }
+import ../rules/scripts { Scripts }
+
+with test_tabs
+
+fn frame(name: Str, generation: Int) -> Text {
+  "{labeled("Generations of {name}")} li:nth-child({generation})"
+}
+
+test "a letter is followed through each generation of its own line" {
+  tab = open_tab("/")
+  tab.click("Life of a letter")
+  tab.click("Skarn Runes")
+  tab.click("Follow m")
+  expect tab.texts(css(".script-heading small")) == ["6 generations", "8 generations"]
+  expect tab.count(css(".frames li")) == 1 + 6 + 8 and tab.count(css(".frames small")) > 0
+
+  scripts = Scripts(example_family())
+  expect ink_in(tab, frame("Old Aru", 1)) == expected_ink(scripts, 0, "m")
+  expect ink_in(tab, frame("Temple Aru", 6)) == expected_ink(scripts, 1, "m")
+  for generation in 1..=8 {
+    letter = scripts.alphabet_after(3, generation)[12]
+    shown = frame("Skarn Runes", generation)
+    expect ink_in(tab, shown) == path_data(Glyph(letter, scripts.family.school_of(3)).body)
+    expect tab.texts(css("{shown} small")).filter(it => it.contains("stroke"))
+      == letter.changes.map(it => "{it.label}")
+  }
+}
+
+test "a mark is noted once, on the letter that got it" {
+  tab = open_with(family_with_twins())
+  tab.click("Life of a letter")
+  tab.click("Follow l")
+  expect tab.texts(css(".frames small")) == ["Marked apart from “i”"]
+  expect tab.count(css("{frame("Daughter", 1)} small")) == 1
+  tab.click("Follow i")
+  expect tab.texts(css(".frames small")) == []
+}
