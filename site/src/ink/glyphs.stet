@@ -54,21 +54,16 @@ fn leaning(contours: [Contour], lean: F64) -> List<Contour> {
   )
 }
 
-// Sets the marks in one row above the letter and one below it.
-fn ink_marks(marks: [Sign], letter: Bounds, tool: Tool?) -> List<Contour> {
-  var contours = List<Contour>()
-  for is_above in [true, false] {
-    row = marks.filter(sign => sign.is_above == is_above)
-    y = if is_above {
-      min(letter.top - 100.0, headline - 150.0)
-    } else {
-      max(letter.bottom + 100.0, baseline + 150.0)
-    }
+const mark_width = 250.0
 
-    for i, sign in row {
-      x = letter.center().x + 280.0 * (F64(i) - F64(row.size - 1) / 2.0)
-      contours.append(ink_sign(sign, point(x, y), tool))
-    }
+// Each mark has a column to itself, so that the same marks in another order look different.
+fn ink_marks(marks: [Sign], letter: Bounds, tool: Tool?) -> List<Contour> {
+  above = min(letter.top - 100.0, headline - 150.0)
+  below = max(letter.bottom + 100.0, baseline + 150.0)
+  var contours = List<Contour>()
+  for i, sign in marks {
+    x = letter.center().x + mark_width * (F64(i) - F64(marks.size - 1) / 2.0)
+    contours.append(ink_sign(sign, point(x, if sign.is_above { above } else { below }), tool))
   }
 
   contours
@@ -77,7 +72,7 @@ fn ink_marks(marks: [Sign], letter: Bounds, tool: Tool?) -> List<Contour> {
 fn ink_sign(sign: Sign, center: Point, tool: Tool?) -> List<Contour> {
   var strokes = match sign {
     :dot | :underdot => return [outlines.disc(center, 105.0)]
-    :two_dots => return [-70.0, 70.0].map(x => outlines.disc(center + point(x, 0.0), 92.0))
+    :cross => sketch("13 53, 31 35")
     :bar | :underbar => sketch("03 63")
     :slash => sketch("14 51")
     :hook => sketch("04 ~32 64")

@@ -41,6 +41,13 @@ test "each sign looks different, and is clear of its letter on the side that it 
   expect seen.size == Sign.all.size
 }
 
+test "different pairs of marks never look the same" {
+  pairs = Sign.all.flat_map(first => Sign.all.map(second => stem(marks: [first, second])))
+  drawn =
+    pairs.map(letter => Glyph(letter, none).marks.map(contour => path_data([contour])).sorted())
+  expect Set.of(drawn).size == 64
+}
+
 test "any stroke can be inked, and stays near its square" (stroke: Stroke, school: School?) {
   body = extent(Glyph(Letter { sound: "a", shape: Shape([stroke]) }, school).body)
   expect body.left > -1000.0 and body.right < 2000.0 and body.top > -1000.0 and body.bottom < 2000.0

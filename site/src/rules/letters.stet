@@ -2,15 +2,15 @@
 import ./likeness { Percent, Shape, likeness, too_similar }
 import ./school { Habit }
 
-pub table Sign | label: Str       | is_above: Bool {
-  dot          | "a dot above"    | true
-  underdot     | "a dot below"    | false
-  bar          | "a bar above"    | true
-  two_dots     | "two dots above" | true
-  slash        | "a slash above"  | true
-  underbar     | "a bar below"    | false
-  hook         | "a hook above"   | true
-  underhook    | "a hook below"   | false
+pub table Sign | label: Str      | is_above: Bool {
+  dot          | "a dot above"   | true
+  underdot     | "a dot below"   | false
+  bar          | "a bar above"   | true
+  cross        | "a cross above" | true
+  slash        | "a slash above" | true
+  underbar     | "a bar below"   | false
+  hook         | "a hook above"  | true
+  underhook    | "a hook below"  | false
 }
 
 // Something that one generation of scribes did to a letter's strokes.
