@@ -5,6 +5,7 @@ import ../rules/letters { Letter }
 import ../rules/school { School }
 import ../studio
 import ./letter { Ink, surface_of }
+import ./replay
 
 pub view Sentences() {
   <label class="sentence-field">
@@ -30,20 +31,27 @@ pub view Sentences() {
 
 view Inscription(id: ScriptId) {
   live name = studio.family.name_of(id)
-  live school = studio.family.school_of(id)
+  live stage = replay.stage_of(id)
+  live school = studio.family.school_of(@stage.id)
 
   <figure class={surface_of(@school)} aria-label="Written in {@name}">
     <figcaption>
       <strong>{@name}</strong>
       <small>
-        if @school is some(known) {
+        if @stage.id != id {
+          "Still {studio.family.name_of(@stage.id)}"
+        } else if @school is some(known) {
           "{known.tool.label} on {known.tool.surface}"
         } else {
           "The ancestor"
         }
       </small>
     </figcaption>
-    <Writing words={studio.spelling.words} alphabet={studio.scripts.alphabet(id)} school={@school}/>
+    <Writing
+      words={studio.spelling.words}
+      alphabet={studio.scripts.alphabet_after(@stage.id, @stage.generation)}
+      school={@school}
+    />
   </figure>
 }
 

@@ -24,9 +24,10 @@
   padding: 0 0.4rem;
   line-height: 1.25;
   text-align: center;
-  transition: box-shadow 0.15s;
+  transition: box-shadow 0.15s, opacity 0.4s;
 }
 
+.script-card.unborn { opacity: 0.3 }
 .script-card:hover { box-shadow: 0 3px 10px #3a240850 }
 .script-card[aria-pressed="true"] { box-shadow: 0 0 0 2px var(--desk), 0 0 0 4px var(--rubric) }
 .script-card:focus-visible { outline-offset: 5px }

@@ -4,6 +4,7 @@ import ../rules/family { ScriptId }
 import ../rules/tree_layout { Place, lay_out }
 import ../studio
 import ./letter { LetterPicture, surface_of }
+import ./replay
 
 // These are in pixels. A column's width depends on the window, so the lines are stretched to fit.
 const card_height = 96
@@ -45,6 +46,7 @@ pub view Tree() {
         }
       </div>
     </div>
+    <replay.Controls/>
   </section>
 }
 
@@ -67,17 +69,19 @@ view AddButton(parent: ScriptId) {
 
 view Card(id: ScriptId) {
   live name = studio.family.name_of(id)
-  live school = studio.family.school_of(id)
+  live stage = replay.stage_of(id)
+  live school = studio.family.school_of(@stage.id)
 
   <button
     class="plain script-card {surface_of(@school)}"
+    class.unborn={@stage.id != id}
     aria-label={@name}
     aria-pressed={id == studio.selected_id}
     on.click={studio.select_script(id)}
   >
     <span class="specimen">
       // The selected letter comes first, so that the tree shows what becomes of it.
-      alphabet = studio.scripts.alphabet(id)
+      alphabet = studio.scripts.alphabet_after(@stage.id, @stage.generation)
       for i in 0..min(letters_on_card, alphabet.size) {
         <LetterPicture
           letter={alphabet[(studio.letter_index + i) % alphabet.size]}
@@ -87,7 +91,9 @@ view Card(id: ScriptId) {
     </span>
     <strong>{@name}</strong>
     <small>
-      if @school is some(known) {
+      if @stage.id != id {
+        "Yet to come"
+      } else if @school is some(known) {
         "{known.tool.label} · {known.haste}% haste"
       } else {
         "The ancestor"

@@ -1,0 +1,30 @@
+import test_tabs { css, open_tab, wait }
+import ../helpers { first_word }
+
+with test_tabs
+
+test "the scripts start out the same, part ways, and end as they were" {
+  tab = open_tab("/")
+  finished = first_word(tab, "Isle Round")
+  tab.click("Watch it drift")
+  expect first_word(tab, "Isle Round") == first_word(tab, "Old Aru")
+  expect tab.count(css(".script-card.unborn")) == 6
+  wait(1600ms)
+  tab.click("Pause")
+  wait(5s)
+  expect tab.is_visible("Generation 3 of 14") and tab.count(css(".script-card.unborn")) == 4
+  expect first_word(tab, "Isle Round") == first_word(tab, "River Hand")
+  expect first_word(tab, "Isle Round") != first_word(tab, "Temple Aru")
+  tab.click("Watch it drift")
+  wait(6s)
+  expect first_word(tab, "Isle Round") == finished and tab.is_visible("Watch it drift")
+}
+
+test "an edit in the middle of a replay returns to the present" {
+  tab = open_tab("/")
+  tab.type("Time", "7")
+  if each(true, false) { tab.click("Watch it drift") }
+  tab.type("Generations of copying", "20")
+  expect tab.is_visible("Generation 26 of 26") and tab.value("Time") == "26"
+  expect tab.is_visible("Watch it drift")
+}
