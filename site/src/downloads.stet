@@ -7,6 +7,8 @@ pub fn save_family(family: Family) {
   download("{family.name_of(ancestor_id)} family", "json", "application/json", json.encode(family))
 }
 
+pub fn save_picture(title: Str, svg: Str) { download(title, "svg", "image/svg+xml", svg) }
+
 fn download(title: Str, extension: Str, content_type: Str, contents: [u8]) {
   lower = unicode.lower(title)
   words = unicode.split_where(lower, c => not unicode.is_word_char(c))

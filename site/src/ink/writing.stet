@@ -45,6 +45,8 @@ fn longest_sound(text: Str, sounds: [Text]) -> Size? {
   positions.filter(i => text.starts_with(sounds[i])).max_by(i => sounds[i].size)
 }
 
+pub const word_space = 400
+
 // A glyph, and how far to the right its square is moved.
 pub data Placed { sound: Text, glyph: Glyph, x: Int }
 pub data WrittenWord { letters: List<Placed> = [], width: Int = 0 }

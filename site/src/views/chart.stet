@@ -1,7 +1,10 @@
 // The comparison chart has a row for each letter and a column for each script.
 import fields
+import icons { Icon }
 import extra/data_table
-import ../rules/family { ScriptId }
+import ../downloads
+import ../ink/pictures { chart_picture }
+import ../rules/family { ScriptId, ancestor_id }
 import ../studio
 import ./letter { LetterPicture }
 
@@ -19,6 +22,14 @@ pub view Chart() {
 
   live table = data_table.table(@rows, row => row.sound, @columns, is_paged: false)
 
+  fn download() {
+    shown = @table.visible_columns.filter_map(column => script_of(column.field))
+    downloads.save_picture(
+      "{studio.family.name_of(ancestor_id)} chart",
+      chart_picture(studio.scripts, shown),
+    )
+  }
+
   <div class="panel-intro">
     <p>
       "Each script follows its parent. "
@@ -26,6 +37,7 @@ pub view Chart() {
       " were added to tell look-alikes apart."
     </p>
     <data_table.ColumnChooser table={@table}/>
+    <button on.click={download()}><Icon name={icons.download}/>"Download chart"</button>
   </div>
   <data_table.Table
     table={@table}
@@ -34,7 +46,7 @@ pub view Chart() {
     class="chart pin-first"
   >
     view cell(row, field) {
-      if field.to_int() is some(id) {
+      if script_of(field) is some(id) {
         <Cell id={id} index={row.index}/>
       } else {
         <i class="sound">{row.sound}</i>
@@ -42,6 +54,9 @@ pub view Chart() {
     }
   </data_table.Table>
 }
+
+// A script's column is known by the script's id.
+fn script_of(field: Str) -> ScriptId? { ScriptId.of(try field.to_int()) }
 
 view Cell(id: ScriptId, index: Size) {
   letter = studio.scripts.alphabet(id).get(index) else return

@@ -1,4 +1,8 @@
 // The writer's own sentence, in every script.
+import icons { Icon }
+import widgets/menus
+import ../downloads
+import ../ink/pictures { sentence_picture }
 import ../ink/writing { Word, is_leftward, write }
 import ../rules/family { ScriptId }
 import ../rules/letters { Letter }
@@ -33,6 +37,14 @@ view Inscription(id: ScriptId) {
   live name = studio.family.name_of(id)
   live stage = replay.stage_of(id)
   live school = studio.family.school_of(@stage.id)
+  live alphabet: List<Letter> = studio.scripts.alphabet_after(@stage.id, @stage.generation)
+
+  fn download_picture() {
+    downloads.save_picture(
+      "{@name} sentence",
+      sentence_picture(studio.spelling.words, @alphabet, @school),
+    )
+  }
 
   <figure class={surface_of(@school)} aria-label="Written in {@name}">
     <figcaption>
@@ -47,16 +59,18 @@ view Inscription(id: ScriptId) {
         }
       </small>
     </figcaption>
-    <Writing
-      words={studio.spelling.words}
-      alphabet={studio.scripts.alphabet_after(@stage.id, @stage.generation)}
-      school={@school}
-    />
+    <Writing words={studio.spelling.words} alphabet={@alphabet} school={@school}/>
+    <menus.Menu class="ghost icon" aria-label="Download {@name}" data-tip="Download">
+      view label() { <Icon name={icons.download}/> }
+      <menus.MenuItem disabled={studio.spelling.words.is_empty()} on.click={download_picture()}>
+        "This sentence, as a picture (SVG)"
+      </menus.MenuItem>
+    </menus.Menu>
   </figure>
 }
 
 // Each word is a picture of its own, so that the browser can wrap the lines.
-pub view Writing(words: [Word], alphabet: [Letter], school: School?) {
+view Writing(words: [Word], alphabet: [Letter], school: School?) {
   <span class="writing" class.leftward={is_leftward(school)}>
     for i, word in words key i {
       written = write(word, alphabet, school)

@@ -1,0 +1,29 @@
+import test_tabs { css, role }
+import ./helpers { family_with_twins, first_word, labeled, open_with }
+
+with test_tabs
+
+test "a downloaded sentence has the letters and marks that are on the screen" {
+  tab = open_with(family_with_twins())
+  tab.type("Sentence to write", "oil")
+  tab.click("Download Daughter")
+  tab.click("This sentence, as a picture (SVG)")
+  [file] = tab.downloads() else panic("there should be one download")
+  expect file.name == "daughter-sentence.svg"
+  expect first_word(tab, "Daughter").count(outline => file.text().contains(outline)) == 3
+  mark = tab.attribute(css("{labeled("Written in Daughter")} .mark"), "d") else panic("no mark")
+  expect file.text().contains(mark)
+}
+
+test "a downloaded chart has the columns that are showing, whatever their names" {
+  tab = open_with(family_with_twins())
+  tab.type("Name", "<Salt & Ash>")
+  tab.click("Comparison chart")
+  tab.click("Columns")
+  tab.click(role(:checkbox, "Daughter"))
+  tab.press("escape")
+  tab.click("Download chart")
+  picture = tab.downloads()[0].text()
+  expect picture.contains(">&lt;Salt &amp; Ash&gt;<") and picture.contains(">Mother<")
+  expect not picture.contains(">Daughter<") and picture.split_text("<path").list().size == 1 + 2 * 3
+}

@@ -1,0 +1,79 @@
+// SVG files of a sentence and of the comparison chart, for use outside the page.
+import markup
+import ../rules/family { ScriptId }
+import ../rules/letters { Letter }
+import ../rules/school { School }
+import ../rules/scripts { Scripts }
+import ./glyphs { Glyph, path_data }
+import ./writing { Word, is_leftward, word_space, write }
+
+// These are in the units of a letter's square.
+const margin = 400
+const line_height = 1250
+const longest_line = 18_000
+
+// The picture is in one color on a clear background, to suit a map or a book's page.
+pub fn sentence_picture(words: [Word], alphabet: [Letter], school: School?) -> Text {
+  written = words.map(word => write(word, alphabet, school))
+  starts = wrap(written.map(word => word.width))
+  width = List.filled_by(written.size, i => starts[i].0 + written[i].width).max() else 0
+  var shapes = List<Html>()
+  for i, word in written {
+    (start, y) = starts[i]
+    x = if is_leftward(school) { width - start - word.width } else { start }
+    for letter in word.letters { shapes.push(placed(letter.glyph, x + letter.x, y)) }
+  }
+
+  svg_file(width, (starts.last()?.1 else 0) + 1000, shapes)
+}
+
+// Returns how far along its line each word starts, and how far down that line is.
+fn wrap(widths: [Int]) -> List<(Int, Int)> {
+  var starts = List<(Int, Int)>(), x = 0, y = 0
+  for width in widths {
+    if x > 0 and x + width > longest_line { (x, y) = (0, y + line_height) }
+    starts.push((x, y))
+    x += width + word_space
+  }
+
+  starts
+}
+
+pub fn chart_picture(scripts: Scripts, columns: [ScriptId]) -> Text {
+  var shapes = List<Html>(), x = 1000
+  for row, original in scripts.family.originals {
+    shapes.push(caption(original.sound, 500, (row + 1) * line_height))
+  }
+
+  for id in columns {
+    name = scripts.family.name_of(id)
+    width = max(2000, 220 * name.char_count())
+    shapes.push(caption(name, x + width / 2, 0))
+    for row, letter in scripts.alphabet(id) {
+      glyph = Glyph(letter, scripts.family.school_of(id))
+      shapes.push(placed(glyph, x + width / 2 - 500, (row + 1) * line_height))
+    }
+
+    x += width
+  }
+
+  svg_file(x, (scripts.family.originals.size + 1) * line_height, shapes)
+}
+
+fn placed(glyph: Glyph, x: Int, y: Int) -> Html {
+  "<path transform='translate({x} {y})' d='{path_data(glyph.body)}{path_data(glyph.marks)}'/>"
+}
+
+fn caption(text: Str, center: Int, top: Int) -> Html {
+  "<text x='{center}' y='{top + 620}'>{text}</text>"
+}
+
+fn svg_file(width: Int, height: Int, shapes: List<Html>) -> Text {
+  (across, down) = (width + 2 * margin, height + 2 * margin)
+  file: Html = """
+    <svg xmlns="http://www.w3.org/2000/svg" viewBox="{-margin} {-margin} {across} {down}"
+      width="{across / 16}" height="{down / 16}" fill="#271e16"
+      font-family="Georgia, serif" font-size="360" text-anchor="middle">{shapes}</svg>
+    """
+  file.text()
+}
