@@ -1,13 +1,20 @@
 // The files that a writer can take away.
 import json
 import unicode
+import ./font/truetype { font_file }
 import ./rules/family { Family, ancestor_id }
+import ./rules/letters { Letter }
+import ./rules/school { School }
 
 pub fn save_family(family: Family) {
   download("{family.name_of(ancestor_id)} family", "json", "application/json", json.encode(family))
 }
 
 pub fn save_picture(title: Str, svg: Str) { download(title, "svg", "image/svg+xml", svg) }
+
+pub fn save_font(name: Str, alphabet: [Letter], school: School?) {
+  download(name, "ttf", "font/ttf", font_file(name, alphabet, school))
+}
 
 fn download(title: Str, extension: Str, content_type: Str, contents: [u8]) {
   lower = unicode.lower(title)

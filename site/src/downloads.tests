@@ -1,5 +1,6 @@
 import test_tabs { css, role }
 import ./helpers { family_with_twins, first_word, labeled, open_with }
+import ./rules/scripts { Scripts }
 
 with test_tabs
 
@@ -26,4 +27,14 @@ test "a downloaded chart has the columns that are showing, whatever their names"
   picture = tab.downloads()[0].text()
   expect picture.contains(">&lt;Salt &amp; Ash&gt;<") and picture.contains(">Mother<")
   expect not picture.contains(">Daughter<") and picture.split_text("<path").list().size == 1 + 2 * 3
+}
+
+test "each script downloads as its own font" {
+  family = family_with_twins()
+  tab = open_with(family)
+  tab.click("Download Daughter")
+  tab.click("This script, as a font (TTF)")
+  scripts = Scripts(family)
+  expect tab.downloads()[0].name == "daughter.ttf"
+  expect tab.downloads()[0].body == font_file("Daughter", scripts.alphabet(1), family.school_of(1))
 }

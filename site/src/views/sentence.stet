@@ -65,6 +65,9 @@ view Inscription(id: ScriptId) {
       <menus.MenuItem disabled={studio.spelling.words.is_empty()} on.click={download_picture()}>
         "This sentence, as a picture (SVG)"
       </menus.MenuItem>
+      <menus.MenuItem on.click={downloads.save_font(@name, @alphabet, @school)}>
+        "This script, as a font (TTF)"
+      </menus.MenuItem>
     </menus.Menu>
   </figure>
 }

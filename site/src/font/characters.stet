@@ -1,0 +1,55 @@
+// The tables of a font that say which glyph is shown for what's typed.
+import ./sfnt { Table, longs, search_hints, words, zero_words }
+
+// Format 4 is the one that every program reads, and format 12 has the characters beyond 16 bits.
+pub fn character_map(glyph_of: Map<Char, Int>) -> Table {
+  pairs = glyph_of.map((character, glyph) => (Int(character), glyph)).sorted()
+  short = format_4(pairs.filter(((code, _)) => code < 0xffff) + [(0xffff, 0)])
+  header = words([0, 2, 3, 1, 0, 20, 3, 10, 0, 20 + short.size])
+  Table { tag: "cmap", bytes: header + short + format_12(pairs) }
+}
+
+// Each character is a range by itself.
+fn format_4(pairs: [(Int, Int)]) -> List<u8> {
+  codes = words(pairs.map(((code, _)) => code))
+  concat([
+    words([4, 16 + 8 * pairs.size, 0, 2 * pairs.size]),
+    search_hints(pairs.size, 2),
+    codes,
+    zero_words(1),
+    codes,
+    words(pairs.map(((code, glyph)) => glyph - code)),
+    zero_words(pairs.size),
+  ])
+}
+
+fn format_12(pairs: [(Int, Int)]) -> List<u8> {
+  header = words([12, 0]) + longs([16 + 12 * pairs.size, 0, pairs.size])
+  header + pairs.flat_map(((code, glyph)) => longs([code, code, glyph]))
+}
+
+// A sound such as "th" is a ligature, whose glyph replaces those of its parts.
+pub data Ligature { parts: List<Int>, glyph: Int }
+
+// Every language has one feature, whose one lookup tries each ligature, the longest first.
+pub fn substitutions(ligatures: [Ligature]) -> Table {
+  scripts = concat([words([2]), "DFLT", words([14]), "latn", words([14, 4, 0, 0, 0xffff, 1, 0])])
+  features = concat([words([1]), "liga", words([8, 0, 1, 0])])
+  var lookups = words([1, 4, 4, 0, ligatures.size]), rules = List<u8>()
+  for ligature in ligatures.sorted_by(it => -it.parts.size) {
+    lookups.append(words([6 + 2 * ligatures.size + rules.size]))
+    rules.append(ligature_rule(ligature))
+  }
+
+  header = words([1, 0, 10, 10 + scripts.size, 10 + scripts.size + features.size])
+  Table { tag: "GSUB", bytes: concat([header, scripts, features, lookups, rules]) }
+}
+
+fn ligature_rule(ligature: Ligature) -> List<u8> {
+  header = words([1, 8, 1, 14])
+  coverage = words([1, 1, ligature.parts[0]])
+  header
+    + coverage
+    + words([1, 4, ligature.glyph, ligature.parts.size])
+    + words(ligature.parts[1..])
+}

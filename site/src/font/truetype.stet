@@ -1,0 +1,144 @@
+// Makes a script into a TrueType font. The tables' fields are in the OpenType specification's
+// order.
+import unicode
+import ../ink/glyphs { Glyph }
+import ../ink/writing { word_space }
+import ../rules/letters { Letter }
+import ../rules/school { School }
+import ../rules/strokes { square_size }
+import ./characters { Ligature, character_map, substitutions }
+import ./drawings { Extent, FontGlyph }
+import ./sfnt { Table, assemble, longs, words, zero_words }
+
+const ascent = 900
+const descent = 350
+
+// Glyph 0 is for characters that the font lacks, and glyph 1 is the space.
+const first_letter = 2
+
+pub fn font_file(name: Str, alphabet: [Letter], school: School?) -> List<u8> {
+  var drawn = List.filled(first_letter, FontGlyph { advance: word_space })
+  drawn.append(alphabet.map(letter => FontGlyph(Glyph(letter, school))))
+  var glyph_of = single_characters(alphabet), ligatures = List<Ligature>()
+  for i, letter in alphabet {
+    if letter.sound.char_count() == 1 { continue }
+    var parts = List<Int>()
+    for character in letter.sound.chars {
+      // A part that isn't a letter by itself still needs a glyph, for the ligature to replace.
+      part = glyph_of.get(character) else drawn.size
+      if part == drawn.size { drawn.push(FontGlyph { advance: 0 }) }
+      assign(edit glyph_of, character, part)
+      parts.push(part)
+    }
+
+    ligatures.push(Ligature { parts, glyph: first_letter + i })
+  }
+
+  var tables = outline_tables(drawn) + metric_tables(drawn)
+  tables.append([character_map(glyph_of), names(name), style(), postscript()])
+  if not ligatures.is_empty() { tables.push(substitutions(ligatures)) }
+  assemble(tables)
+}
+
+fn single_characters(alphabet: [Letter]) -> Map<Char, Int> {
+  var glyph_of = Map<Char, Int>()
+  glyph_of[' '] = 1
+  for i, letter in alphabet {
+    if letter.sound.char_count() > 1 { continue }
+    for character in letter.sound.chars { assign(edit glyph_of, character, first_letter + i) }
+  }
+
+  glyph_of
+}
+
+fn assign(edit glyph_of: Map<Char, Int>, character: Char, glyph: Int) {
+  glyph_of[character] = glyph
+  capital = unicode.upper_char(character)
+  if not glyph_of.has(capital) { glyph_of[capital] = glyph }
+}
+
+fn outline_tables(drawn: [FontGlyph]) -> List<Table> {
+  var outlines = List<u8>()
+  var offsets: List<Int> = [0]
+  for glyph in drawn {
+    outlines.append(glyph.bytes())
+    offsets.push(outlines.size)
+  }
+
+  most_points = drawn.map(glyph => glyph.points.size).max() else 0
+  most_contours = drawn.map(glyph => glyph.contour_ends.size).max() else 0
+  limits = words([1, 0, drawn.size, most_points, most_contours, 0, 0, 2]) + zero_words(8)
+  [
+    Table { tag: "glyf", bytes: outlines },
+    Table { tag: "loca", bytes: longs(offsets) },
+    Table { tag: "maxp", bytes: limits },
+  ]
+}
+
+fn metric_tables(drawn: [FontGlyph]) -> List<Table> {
+  extent = Extent.around(drawn.flat_map(glyph => glyph.points))
+  head = concat([
+    longs([0x1_0000, 0x1_0000, 0, 0x5f0f_3cf5]),  // These are versions, a checksum and a signature.
+    words([3, square_size]),
+    zero_words(8),  // It has no dates, so that a script always gives the same file.
+    extent.bytes(),
+    words([0, 8, 2, 1, 0]),  // The 1 says that the offsets in loca have 32 bits.
+  ])
+
+  widest = drawn.map(glyph => glyph.advance).max() else 0
+  least_gap = drawn.map(glyph => glyph.advance - glyph.extent().right).min() else 0
+  line = words([1, 0, ascent, -descent, 0, widest, extent.left, least_gap, extent.right, 1])
+  widths = drawn.flat_map(glyph => words([glyph.advance, glyph.extent().left]))
+  [
+    Table { tag: "head", bytes: head },
+    Table { tag: "hhea", bytes: line + zero_words(7) + words([drawn.size]) },
+    Table { tag: "hmtx", bytes: widths },
+  ]
+}
+
+fn style() -> Table {
+  bytes = concat([
+    words([4, 700, 400, 5, 0]),  // The weight and width are regular, and anyone may embed it.
+    words([650, 600, 0, 75, 650, 600, 0, 350, 50, 300]),  // These place subscripts and the like.
+    zero_words(6),
+    longs([1, 0, 0, 0]),  // It covers Basic Latin.
+    "NONE",
+    words([0x40, 0x20, 0xffff, ascent, -descent, 0, ascent, descent]),
+    longs([1, 0]),
+    words([600, 600, 0, 0x20, 3]),
+  ])
+
+  Table { tag: "OS/2", bytes }
+}
+
+fn postscript() -> Table {
+  Table { tag: "post", bytes: words([3, 0, 0, 0, -100, 50]) + zero_words(10) }
+}
+
+// The names are numbered from 1, and are labeled as American English, in UTF-16.
+fn names(name: Str) -> Table {
+  plain = name.bytes.filter(byte => byte is 'a'..='z' | 'A'..='Z' | '0'..='9').utf8_lossy()
+  texts: List<Text> = [name, "Regular", "{name} Regular", name, "Version 1.0", "Daughters-{plain}"]
+  var records = words([0, texts.size, 6 + 12 * texts.size]), strings = List<u8>()
+  for i, text in texts {
+    encoded = utf16(text)
+    records.append(words([3, 1, 0x409, i + 1, encoded.size, strings.size]))
+    strings.append(encoded)
+  }
+
+  Table { tag: "name", bytes: records + strings }
+}
+
+fn utf16(text: Str) -> List<u8> {
+  var units = List<Int>()
+  for character in text.chars {
+    beyond = Int(character) - 0x1_0000
+    if beyond < 0 {
+      units.push(Int(character))
+    } else {
+      units.extend([0xd800 + beyond / 0x400, 0xdc00 + beyond % 0x400])
+    }
+  }
+
+  words(units)
+}

@@ -1,0 +1,40 @@
+import ../rules/likeness { Shape }
+import ../rules/strokes { sketch }
+
+fn font_of(sounds: [Str]) -> List<u8> {
+  school = School { tool: :knife, habit: :plain, haste: 0, generations: 1, seed: 0 }
+  font_file("Skarn", sounds.map(sound => Letter { sound, shape: Shape(sketch("30 36")) }), school)
+}
+
+fn table_in(font: [u8], tag: Str) -> [u8] {
+  entry = font.find_bytes(tag) else return []
+  offset = Int(font.be32(entry + 8) else panic("no offset"))
+  font[offset..offset + (font.be32(entry + 12) else panic("no size"))]
+}
+
+test "the checksum and the fixed tables' sizes are as the specification says" {
+  font = if each(true, false) { font_of(["a", "th"]) } else { font_of([]) }
+  expect sfnt.checksum(font) == 0xb1b0_afba
+  expect ["head", "hhea", "maxp", "OS/2", "post"].map(tag => Int(table_in(font, tag).size))
+    == [54, 36, 32, 96, 32]
+}
+
+test "a knife's cut stands on the baseline, worked out by hand" {
+  font = font_of(["i"])
+  header = words([1, 71, -22, 129, 622, 7, 0]) + List.filled(8, u8(1))
+  moves = words([108, 21, 0, -21, -16, -21, 0, 21, 622, -202, -240, -202, 0, 202, 240, 202])
+  expect table_in(font, "glyf") == header + moves + zero_words(1)
+  expect table_in(font, "loca") == longs([0, 0, 0, 56])
+  expect table_in(font, "hmtx") == words([400, 0, 400, 0, 200, 71])
+}
+
+test "a capital shares its letter's glyph, and a longer sound is a ligature" {
+  font = font_of(["t", "th"])
+  for (character, glyph) in [(0x74, 2), (0x54, 2), (0x68, 4), (0x20, 1)] {
+    expect table_in(font, "cmap").contains(longs([character, character, glyph]))
+  }
+
+  expect table_in(font, "GSUB").ends_with(words([1, 1, 2, 1, 4, 3, 2, 4]))
+}
+
+expect utf16("é🐉") == words([0xe9, 0xd83d, 0xdc09])
