@@ -45,6 +45,8 @@ main { display: grid; grid-template-columns: minmax(0, 1fr); gap: 0.5rem 1.5rem;
 
 @media (max-width: 40rem) {
   .page { padding-inline: 0.75rem }
+  .results [role="tablist"] { gap: 0; justify-content: space-between }
+  .results [role="tab"] { padding-inline: 0; font-size: 0.82rem }
 }
 
 .panel-intro {
@@ -54,7 +56,7 @@ main { display: grid; grid-template-columns: minmax(0, 1fr); gap: 0.5rem 1.5rem;
   align-items: center;
   margin-bottom: 1rem;
 
-  > p { flex: 1 1 20rem; color: var(--muted-foreground) }
+  > p { flex: 1 1 20rem; margin: 0; color: var(--muted-foreground) }
 }
 
 /* Letters */
@@ -77,6 +79,11 @@ button.tile {
 
 .chart {
   max-height: 80vh;
+  margin: 0;
+  padding: 0;
+  border: 1px solid var(--rule);
+  border-radius: var(--radius);
+  background: var(--sheet);
   --row-background: var(--sheet);
 
   th, td { padding: 0.2rem 0.5rem; text-align: center }
@@ -119,7 +126,7 @@ button.tile {
 
 .script-heading {
   margin-bottom: 0.3rem;
-  font-size: 1.1rem;
+  font: 600 1.15rem var(--font-heading);
 
   small { margin-inline-start: 0.6rem; color: var(--muted-foreground); font: 0.85rem var(--font-sans) }
 }

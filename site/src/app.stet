@@ -40,7 +40,9 @@ view Page() {
     <header class="masthead">
       <hgroup>
         <h1>"Daughters of an Alphabet"</h1>
-        <p>"Invent a script, hand it down, and see what the scribes make of it."</p>
+        <p>
+          "Invent a script, hand it down, and see what the scribes make of it. Pick any script to change it."
+        </p>
       </hgroup>
       <Toolbar/>
     </header>

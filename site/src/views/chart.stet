@@ -16,8 +16,8 @@ pub view Chart() {
     ChartRow { sound: studio.family.originals[index].sound, index }
   })
 
-  live columns = [data_table.column("sound", "Sound")] + studio.script_ids.map(id => {
-    data_table.column("{id}", studio.family.name_of(id), has_data: false)
+  live columns = [data_table.column("sound", "Sound", width: 84)] + studio.script_ids.map(id => {
+    data_table.column("{id}", studio.family.name_of(id), width: 110, has_data: false)
   })
 
   live table = data_table.table(@rows, row => row.sound, @columns, is_paged: false)
@@ -42,6 +42,7 @@ pub view Chart() {
   <data_table.Table
     table={@table}
     label="Every letter in every script"
+    empty="The ancestor has no letters."
     cards={false}
     class="chart pin-first"
   >

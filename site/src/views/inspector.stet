@@ -46,12 +46,11 @@ pub view Inspector(id: ScriptId) {
   </aside>
 }
 
+// The selection falls back to the ancestor and not the parent, which a double click would remove.
 fn remove_branch(id: ScriptId) {
-  parent = studio.family.branches.get(id)?.parent else return
   name = studio.family.name_of(id)
   descendants = studio.family.subtree(id).size - 1
   studio.change(it => it.remove_branch(id))
-  studio.select_script(parent)
   others = if descendants == 0 {
     ""
   } else {

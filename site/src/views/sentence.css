@@ -18,14 +18,15 @@ figure {
   padding: 0.6rem 0.6rem 0.6rem 1rem;
 }
 
+figure .download { color: inherit }
 figcaption { display: grid; color: inherit; overflow-wrap: anywhere }
 figcaption strong { font: 600 1.1rem var(--font-heading) }
 
-.writing { display: flex; flex-wrap: wrap; gap: 0.1em 0.4em; font-size: var(--writing-size, 2.9rem) }
+.writing { display: flex; flex-wrap: wrap; gap: 0.1em 0.4em; font-size: var(--writing-size, clamp(2.3rem, 3.3vw, 3.4rem)) }
 .writing.leftward { direction: rtl }
 .writing svg { flex: none; max-width: 100%; height: auto; overflow: visible; fill: currentColor }
 
 @media (max-width: 40rem) {
-  figure { grid-template-columns: minmax(0, 1fr) auto; --writing-size: 2.3rem }
+  figure { grid-template-columns: minmax(0, 1fr) auto; --writing-size: 2.1rem }
   figure .writing { grid-area: 2 / 1 / 3 / 3 }
 }

@@ -60,7 +60,11 @@ view Inscription(id: ScriptId) {
       </small>
     </figcaption>
     <Writing words={studio.spelling.words} alphabet={@alphabet} school={@school}/>
-    <menus.Menu class="ghost icon" aria-label="Download {@name}" data-tip="Download">
+    <menus.Menu
+      class="ghost icon download"
+      aria-label="Download {@name}"
+      data-tip="Download a picture or a font"
+    >
       view label() { <Icon name={icons.download}/> }
       <menus.MenuItem disabled={studio.spelling.words.is_empty()} on.click={download_picture()}>
         "This sentence, as a picture (SVG)"

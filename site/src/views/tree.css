@@ -44,8 +44,9 @@
   position: absolute;
   top: calc(100% - 1px);
   left: calc(50% - 12px);
-  display: grid;
-  place-content: center;
+  display: flex;
+  align-items: center;
+  justify-content: center;
   width: 24px;
   height: 24px;
   min-height: 0;
@@ -55,6 +56,7 @@
   background: var(--sheet);
 }
 
+.add :global(svg) { margin: 0 }
 .add:hover { background: var(--rubric); color: white }
 
 .specimen { display: flex; justify-content: center; --letter-size: min(25%, 3.1rem) }

@@ -14,9 +14,18 @@ const letters_on_card = 4
 
 pub view Tree() {
   live places = lay_out(studio.family)
+  live script_count = @places.size
   live columns = @places[0].columns
   live height = (@places.map(place => place.row).max() else 0) * row_height + card_height
   live lineage = studio.family.lineage(studio.selected_id)
+
+  // A wide tree scrolls, and a new daughter may be out of sight. Only a change in the tree's size
+  // moves it, since scripts are also selected from further down the page.
+  task reveal_newcomer {
+    restart on @script_count
+
+    Window.scroll_into_view("script-{studio.selected_id}")
+  }
 
   <section class="family" aria-label="Family tree">
     <div class="scroller">
@@ -35,6 +44,7 @@ pub view Tree() {
         </svg>
         for place in @places {
           <div
+            id="script-{place.id}"
             class="node"
             style.left="{100.0 * place.center() / F64(@columns)}%"
             style.top="{place.row * row_height}px"
@@ -96,7 +106,7 @@ view Card(id: ScriptId) {
       } else if @school is some(known) {
         "{known.tool.label} · {known.haste}% haste"
       } else {
-        "The ancestor"
+        "Draw its letters"
       }
     </small>
   </button>

@@ -1,4 +1,4 @@
-import test_tabs { css, open_tab }
+import test_tabs { css, open_tab, wait }
 import ../helpers { expected_ink, ink_in, labeled }
 import ../rules/example { example_family }
 import ../rules/scripts { Scripts }
@@ -24,4 +24,13 @@ test "the cards begin with the letter that's chosen in the chart" {
     first = ".script-card{labeled(scripts.family.name_of(id))} .letter:first-child"
     expect ink_in(tab, first) == expected_ink(scripts, id, "c")
   }
+}
+
+test "a new daughter at the edge of a wide tree is brought into view" {
+  tab = open_tab("/")
+  tab.resize(390, 800)
+  tab.click("Add a daughter of Old Aru")
+  wait(1s)
+  card = tab.bounding_box(css(".script-card[aria-pressed=true]"))
+  expect card.x >= 0.0 and card.x + card.width <= 390.0
 }

@@ -1,0 +1,31 @@
+import test_tabs { css, open_tab }
+import ./helpers { family_with_twins, open_with }
+import ./rules/family { Family }
+
+with test_tabs
+
+test "every panel fits a phone" {
+  tab = open_tab("/")
+  tab.resize(360, 740)
+  for label in Panel.all.map(panel => panel.label) + ["Old Aru"] {
+    tab.click(label)
+    expect not tab.overflows_horizontally(css("html"))
+  }
+}
+
+test "every panel has something to say about a family with no letters or daughters" {
+  tab = open_with(Family("Silence"))
+  expect tab.is_visible("Press + under the ancestor to hand it down to its first daughter.")
+  expect tab.is_visible("Left out, for want of a letter: i n k o u t l v e s g")
+  tab.click("Comparison chart")
+  expect tab.is_visible("The ancestor has no letters.")
+  tab.click("Life of a letter")
+  expect tab.is_visible("Give the ancestor a letter, and you can follow it here.")
+  tab.click("Marks")
+  expect tab.is_visible("Add a daughter, and her scribes’ marks will be listed here.")
+}
+
+test "nothing breaks under random use" {
+  set_time_limit(300s)
+  open_with(family_with_twins()).run_random_steps(200)
+}
