@@ -17,6 +17,8 @@ test "hasty scribes take every shortcut, calmer ones fewer, and unhurried ones n
   changes = all_changes(school)
   expect Change.all.all(change => changes.has(change))
   expect 0 < all_changes(School { ..school, haste: 30 }).size < changes.size
+
+  // Even without haste, a tool can lay one stroke along another, which counts as dropping it.
   expect not all_changes(School { ..school, haste: 0 }).any(change => change is not :dropped)
 }
 

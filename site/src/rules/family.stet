@@ -46,12 +46,26 @@ pub fn Family.school_of(self, id: ScriptId) -> School? { @branches.get(id)?.scho
 
 // Whether `id` is `founder` or descends from it.
 pub fn Family.is_within(self, id: ScriptId, founder: ScriptId) -> Bool {
+  claim if result { id >= founder }
   claim terminates
   decreases id
 
   if id == founder { return true }
   branch = @branches.get(id) else return false
   @is_within(branch.parent, founder)
+}
+
+// A branch holds none of its own forebears, and nothing that descends from one of its sisters or
+// cousins. So the claims that speak of what's outside a branch do cover all of those.
+pub proof fn branches_dont_overlap(family: Family, id: ScriptId, a: ScriptId, b: ScriptId) {
+  claim if family.is_within(a, b) and family.is_within(b, a) { a == b }
+  claim if family.is_within(id, a) and family.is_within(id, b) {
+    family.is_within(a, b) or family.is_within(b, a)
+  }
+
+  decreases id
+
+  if family.branches.get(id) is some(branch) { branches_dont_overlap(family, branch.parent, a, b) }
 }
 
 pub fn Family.daughters_of(self, parent: ScriptId) -> List<ScriptId> {
@@ -75,6 +89,10 @@ pub fn Family.add_branch(edit self, branch: Branch) -> ScriptId? {
   claim every id, other in old @branches { @branches.get(id) == other }
   claim (result is not none) == (old @has(branch.parent) and old @branches.size < max_branches)
   claim if result is some(id) { @branches.get(id) == branch }
+  claim if result is some(id) {
+    differs_only_within(old self, self, id)
+      and every other, _ in old @branches { not (old self).is_within(other, id) }
+  }
 
   if not @has(branch.parent) or @branches.size >= max_branches { return none }
   added = @next_id
