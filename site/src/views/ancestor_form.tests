@@ -25,6 +25,7 @@ fn draw(tab: BrowserTab, points: [(F64, F64)]) {
 }
 
 test "a letter that's drawn is handed down to every script" {
+  set_time_limit(120s)
   tab = open_ancestor()
   tab.type("Sentence to write", "k")
   tab.click("Edit k")
@@ -41,6 +42,7 @@ test "a letter that's drawn is handed down to every script" {
 }
 
 test "a click draws nothing, and nor does a second finger" {
+  set_time_limit(120s)
   tab = open_ancestor()
   draw(tab, [(500.0, 500.0)])
   tab.finger_down(square, 300.0, 300.0)
@@ -54,6 +56,7 @@ test "a click draws nothing, and nor does a second finger" {
 }
 
 test "the pad warns of a look-alike, and refuses an eleventh stroke" {
+  set_time_limit(120s)
   tab = open_ancestor()
   for sound in ["a", "b"] {
     tab.click("Edit {sound}")

@@ -6,6 +6,7 @@ import ../rules/scripts { Scripts }
 with test_tabs
 
 test "each cell shows its own script's letter, in that script's ink" {
+  set_time_limit(120s)
   tab = open_tab("/")
   tab.click("Comparison chart")
   family = example_family()

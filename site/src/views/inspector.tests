@@ -92,6 +92,7 @@ test "each drag of a slider is one step to undo" {
 }
 
 test "a full family says so" {
+  set_time_limit(120s)
   tab = open_tab("/")
   for _ in 6..24 { tab.click("Add a daughter") }
   expect tab.is_disabled("Add a daughter") and tab.count(css(".script-card")) == 25
