@@ -41,6 +41,14 @@ test "a letter that's drawn is handed down to every script" {
   }
 }
 
+test "the stroke that's lifted is the latest" {
+  tab = open_ancestor()
+  before = ink_in(tab, ".pad")
+  draw(tab, letter_l)
+  tab.click("Lift stroke")
+  expect ink_in(tab, ".pad") == before
+}
+
 test "a click draws nothing, and nor does a second finger" {
   set_time_limit(120s)
   tab = open_ancestor()

@@ -1,5 +1,8 @@
 import test_tabs { css, open_tab }
 import ../helpers { family_with_twins, open_with }
+import ../rules/example { example_family }
+import ../rules/likeness { likeness }
+import ../rules/scripts { Scripts }
 
 with test_tabs
 
@@ -17,4 +20,9 @@ test "every mark in the example has a likeness of at least 80%" {
   tab.click("Marks")
   figures = tab.texts(css(".markings strong")).filter_map(text => text.replace("%", "").to_int())
   expect figures.size >= 5 and figures.all(percent => 80 <= percent <= 100)
+
+  // The first is Temple Aru's, and is measured on the letters as they were when it was added.
+  early = Scripts(example_family()).alphabet_after(1, 1).map(letter => letter.shape)
+  expect tab.texts(css(".markings p"))[0]
+    == "In generation 1, “z” was {likeness(early[25], early[1])}% like “b”, and was given a dot above."
 }

@@ -1,5 +1,8 @@
 import test_tabs { css, open_tab, wait }
-import ../helpers { first_word }
+import ../helpers { expected_ink, first_word, ink_in, labeled }
+import ../rules/example { example_family }
+import ../rules/school { School }
+import ../rules/scripts { Scripts }
 
 with test_tabs
 
@@ -18,6 +21,18 @@ test "the scripts start out the same, part ways, and end as they were" {
   tab.click("Watch it drift")
   wait(6s)
   expect first_word(tab, "Isle Round") == finished and tab.is_visible("Watch it drift")
+}
+
+test "partway through, a script looks as if its scribes had stopped there" {
+  tab = open_tab("/")
+  tab.type("Time", "10")
+  var family = example_family()
+  school = family.school_of(6) else panic("Isle Round has a school")
+  family.set_school(6, School { ..school, generations: 2 })
+  scripts = Scripts(family)
+  expect first_word(tab, "Isle Round")[0] == expected_ink(scripts, 6, "i")
+  card = ".script-card{labeled("Isle Round")}"
+  expect ink_in(tab, "{card} .letter:first-child") == expected_ink(scripts, 6, "a")
 }
 
 test "an edit in the middle of a replay returns to the present" {
