@@ -1,6 +1,7 @@
 // The commands that apply to the whole family.
 import icons { Icon }
 import json
+import uploads
 import widgets/dialog
 import widgets/menus
 import widgets/toasts
@@ -60,7 +61,7 @@ fn start(next: Family) {
 }
 
 view OpenDialog(on.close) {
-  var refusals = 0
+  var is_refused = false
 
   action open(file: File) {
     restart if running
@@ -70,24 +71,20 @@ view OpenDialog(on.close) {
       start(opened)
       await on.close()
     } else {
-      @refusals += 1
+      @is_refused = true
     }
   }
 
   <dialog.Dialog aria-label="Open a family" on.close={on.close()}>
     <div class="stack">
       <h2>"Open a family"</h2>
-      <label>
-        "A file that was saved from this page"
-        // A new key empties the field, so that the same file can be chosen again.
-        <input
-          type="file"
-          accept=".json"
-          key={@refusals}
-          on.change={for file in event.files { open(file) }}
-        />
-      </label>
-      if @refusals > 0 {
+      <uploads.DropZone class="empty" on.files={for file in value { open(file) }}>
+        <p>"Drop a file here that was saved from this page."</p>
+        <uploads.FileButton accept=".json" on.files={for file in value { open(file) }}>
+          "Choose a file"
+        </uploads.FileButton>
+      </uploads.DropZone>
+      if @is_refused {
         <p class="alert danger" role="alert">
           "That isn’t a family from this page, so nothing has changed."
         </p>

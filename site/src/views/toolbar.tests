@@ -61,10 +61,10 @@ test "a saved file opens in another browser, and a damaged one changes nothing" 
   other.add_file("cut.json", "application/json", saved.body[..500])
   other.add_file("whole.json", "application/json", saved.body)
   choose(other, "Open a file…")
-  other.type("A file that was saved from this page", "cut.json")
+  other.drop_files(css(".drop-zone"), ["cut.json"])
   expect other.is_visible("That isn’t a family from this page, so nothing has changed.")
   expect other.stored(:local, "family") is none
-  other.type("A file that was saved from this page", "whole.json")
+  other.type("Choose a file", "whole.json")
   expect other.count(css("dialog")) == 0
   expect first_word(other, "Isle Round") == first_word(tab, "Isle Round")
   other.click("Undo")
