@@ -46,6 +46,12 @@ or removing a branch leaves the alphabet of every script outside it exactly as i
 branch which is reused, and not worked out again, is never out of date. It's also proved that the
 tree has no cycles or orphans, and that no two letters share a sound. (`scripts.stet`, `family.stet`)
 
+**A saved family always gives the same strokes and the same marks,** in every generation of every
+script, since a writer may have printed them. Only her choices are saved, so no later change may
+alter what the copying makes of them, though it may move where a mark is drawn. This is only tested,
+against fingerprints of one saved family and of every tool with every habit. Those must never be
+updated to fit new code. (`scripts.tests`)
+
 Everything else is only tested: the ink, the spelling, the controls, what the page draws, saving and
 the downloads. The fonts and pictures were also opened by hand in Chromium, but not in a word
 processor.
@@ -55,8 +61,7 @@ processor.
 - Of two look-alikes, the later in the alphabet gets the mark, and keeps it even if they drift apart.
   The ancestor is never marked, though the pad warns of a look-alike.
 - A letter that hasn't been drawn stays blank in every script, and is like no other.
-- Chance is seeded, so a family always gives the same scripts. *Try other scribes* changes one
-  branch's seed. Only the choices are saved, so a change to the copying code changes saved families.
+- Chance is seeded. *Try other scribes* changes one branch's seed.
 - A daughter doesn't inherit a habit, only the shapes that it made. Letters turn round whenever the
   direction of writing changes. A font is always typed from left to right.
 - A sentence is spelled with the longest sounds that fit. Capitals are ignored, and so is an accent

@@ -1,4 +1,7 @@
 // How a school hands an alphabet down, a generation at a time.
+//
+// A saved family is worked out again each time that it's opened. So nothing here, or called from
+// here, may change the strokes or the marks that it gives.
 import random { Rng }
 import ./geometry { pi }
 import ./habits

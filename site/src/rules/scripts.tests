@@ -1,4 +1,8 @@
+import codec
+import json
+import sha256
 import ./example { example_family }
+import ./school { Habit, Tool }
 import ./strokes { sketch }
 
 fn changed_scripts(before: Scripts, after: Scripts) -> List<ScriptId> {
@@ -23,4 +27,65 @@ test "redrawing one ancestral letter reshapes that letter alone, in every script
       expect (letter.shape != before.alphabet(id)[i].shape) == (letter.sound == "k")
     }
   }
+}
+
+// A saved family has to give the same strokes and marks for good, since its writer may have printed
+// them. So if a test below fails, mend the code, and never the file or a fingerprint.
+const saved_file: [u8] = embed "saved_family.json"
+
+fn saved_family() -> Family {
+  json.try_decode<Family>(saved_file.utf8_lossy()) else panic("a saved family no longer opens")
+}
+
+// Sums up every knot and mark of some alphabets.
+fn fingerprint(alphabets: [Alphabet]) -> Text {
+  var text = ""
+  for alphabet in alphabets {
+    for letter in alphabet {
+      text.add("\n{letter.sound} {letter.marks.map(sign => sign.name).join(" ")}")
+      for stroke in letter.shape.strokes {
+        text.add(";")
+        for knot in stroke.knots { text.add(" {knot.x},{knot.y},{knot.is_round}") }
+      }
+    }
+  }
+
+  codec.hex(sha256.sha256(text)[..4])
+}
+
+test "a saved family gives the strokes and marks that it always has, in every generation" {
+  scripts = Scripts(saved_family())
+  prints = List.filled_by(25, id => {
+    generations = scripts.family.school_of(id)?.generations else 0
+    fingerprint(List.filled_by(generations + 1, n => scripts.alphabet_after(id, n).list()))
+  })
+
+  expect prints == [
+    "3f614867", "d0bff217", "d939c800", "74992f3f", "48b4d167", "32c85037", "827ae180", "dd5ca9f3",
+    "a9103982", "66752974", "b0b34205", "4d455092", "7cbbe578", "e5478163", "6e6f386c", "321a5d5f",
+    "51f8fa34", "5b1878af", "2241daa6", "d264a24c", "f5c4adfd", "f54f8bb8", "01ff6ff6", "ef1a96de",
+    "5fd89fb2",
+  ]
+}
+
+test "each tool copies as it always has, with each habit after each other" {
+  ancestor = ancestral_letters(saved_family().originals)
+  prints = Tool.all.map(tool => fingerprint(Habit.all.flat_map(earlier => {
+    school = School { tool, habit: earlier, haste: 85, generations: 2, seed: u32(Int(earlier)) }
+    parent = hand_down(ancestor, school)[2]
+    Habit.all.flat_map(habit => hand_down(parent, School {
+      ..school,
+      habit,
+      seed: school.seed + 7,
+    }))
+  })))
+
+  expect prints == ["a1feffff", "6fe0bc3d", "ecc9a55d", "a9f399b1", "90ae32b1", "271d2d10"]
+}
+
+// The example isn't saved until it's changed, but it may have been printed all the same.
+test "the example is still the family that the saved one grew from" {
+  (example, saved) = (example_family(), saved_family())
+  expect example.originals == saved.originals[..26] and example.branches.size == 6
+  expect example.branches.all((id, branch) => saved.branches.get(id) == branch)
 }
