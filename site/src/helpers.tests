@@ -1,10 +1,10 @@
 // What the page tests share.
 import json
-import test_tabs { BrowserTab, css, open_blank_tab }
+import test_tabs { BoundingBox, BrowserTab, css, open_blank_tab, open_tab }
 import ./ink/glyphs { Glyph, path_data }
-import ./rules/ancestor { Original }
+import ./rules/ancestor { Original, latin_sounds }
 import ./rules/family { Branch, Family, ScriptId }
-import ./rules/school { School }
+import ./rules/school { Habit, School, Tool }
 import ./rules/scripts { Scripts }
 import ./rules/strokes { sketch }
 
@@ -50,4 +50,49 @@ pub fn family_with_twins() -> Family {
   })
 
   family
+}
+
+// Every letter is the same P, so all but the first are marked, and those after the ninth twice.
+// There's a daughter for each tool, which is named after it.
+pub fn family_of_look_alikes(habit: Habit, letter_count: Size) -> Family {
+  var family = Family("Mother")
+  for sound in latin_sounds[..letter_count] {
+    _ = family.add_letter(Original { sound, drawing: sketch("10 16, 10 ~52 14") })
+  }
+
+  for tool in Tool.all {
+    school = School { tool, habit, haste: 0, generations: 1, seed: 0 }
+    _ = family.add_branch(Branch { name: tool.label, parent: 0, school })
+  }
+
+  family
+}
+
+// Opens the example in a window of this width, and gives Isle Round tails.
+pub fn open_with_tails(width: Int) -> BrowserTab {
+  tab = open_tab("/")
+  tab.resize(width, 900)
+  tab.click("Isle Round")
+  tab.type("Habit", "End letters with a tail")
+  tab
+}
+
+// Returns a box with a pixel more on every side, so that it overlaps whatever the box touches.
+pub fn with_rim(box: BoundingBox) -> BoundingBox {
+  BoundingBox { x: box.x - 1.0, y: box.y - 1.0, width: box.width + 2.0, height: box.height + 2.0 }
+}
+
+pub fn is_inside(inner: BoundingBox, outer: BoundingBox) -> Bool {
+  outer.x < inner.x
+    and outer.y < inner.y
+    and inner.x + inner.width < outer.x + outer.width
+    and inner.y + inner.height < outer.y + outer.height
+}
+
+pub fn is_above(upper: BoundingBox, lower: BoundingBox) -> Bool { upper.y + upper.height < lower.y }
+
+// Whether all that `upper` selects is above all that `lower` does, and doesn't touch it.
+pub fn is_clear_above(tab: BrowserTab, upper: Str, lower: Str) -> Bool {
+  below = tab.bounding_boxes(css(lower))
+  tab.bounding_boxes(css(upper)).all(box => below.all(other => is_above(with_rim(box), other)))
 }

@@ -1,4 +1,7 @@
 import test_tabs { css, open_tab }
+import ../helpers {
+  family_of_look_alikes, is_clear_above, is_inside, labeled, open_with, open_with_tails, with_rim,
+}
 import ../ink/glyphs { Glyph, path_data }
 import ../rules/example { example_family }
 import ../rules/scripts { Scripts }
@@ -23,4 +26,26 @@ test "each cell shows its own script's letter, in that script's ink" {
       expect tab.count(css("{cell} .mark")) == min(letter.marks.size, 1)
     }
   }
+}
+
+test "the marks below tailed letters are whole, and inside their own cells" {
+  set_time_limit(120s)
+  tab = open_with_tails(each(1400, 390))
+  tab.click("Comparison chart")
+  for sound in ["v", "h", "i"] {
+    cell = "td:has({labeled("{sound} in Isle Round")})"
+    expect is_inside(with_rim(tab.bounding_box(css("{cell} .mark"))), tab.bounding_box(css(cell)))
+    expect is_clear_above(tab, "{cell} .body", "{cell} .mark")
+  }
+}
+
+test "every tool's eight marks are whole, with tails and with loops" {
+  set_time_limit(120s)
+  tab = open_with(family_of_look_alikes(each(:tails, :loops), 9))
+  tab.resize(each(1400, 390), 900)
+  tab.click("Comparison chart")
+  marks = tab.bounding_boxes(css(".chart .mark"))
+  cells = tab.bounding_boxes(css(".chart td:has(.mark)"))
+  expect marks.size == 48
+  for i, mark in marks { expect is_inside(with_rim(mark), cells[i]) }
 }

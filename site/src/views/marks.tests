@@ -1,5 +1,5 @@
 import test_tabs { css, open_tab }
-import ../helpers { family_with_twins, open_with }
+import ../helpers { family_with_twins, labeled, open_with, open_with_tails }
 import ../rules/example { example_family }
 import ../rules/likeness { likeness }
 import ../rules/scripts { Scripts }
@@ -25,4 +25,14 @@ test "every mark in the example has a likeness of at least 80%" {
   early = Scripts(example_family()).alphabet_after(1, 1).map(letter => letter.shape)
   expect tab.texts(css(".markings p"))[0]
     == "In generation 1, “z” was {likeness(early[25], early[1])}% like “b”, and was given a dot above."
+}
+
+test "with tails, Isle Round has eight new marks" {
+  set_time_limit(120s)
+  tab = open_with_tails(1400)
+  tab.click("Marks")
+  causes = tab.texts(css("{labeled("Marks added in Isle Round")} p"))
+  expect causes.map(cause => "{cause.words().list()[3]}").join(" ")
+    == "“g” “i” “n” “r” “h” “t” “v” “f”"
+  expect causes[6] == "In generation 3, “v” was 82% like “d”, and was given a bar below."
 }

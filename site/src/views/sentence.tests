@@ -1,5 +1,5 @@
 import test_tabs { css, open_tab }
-import ../helpers { expected_ink, first_word }
+import ../helpers { expected_ink, first_word, is_clear_above, labeled, open_with_tails }
 import ../rules/example { example_family }
 import ../rules/scripts { Scripts }
 
@@ -23,4 +23,12 @@ test "the page says what it can't write, and copes with nothing to write" {
   tab.type("Sentence to write", "")
   expect tab.count(css("figure .writing svg")) == 0
   expect tab.is_visible("Type anything, and every script will write it.")
+}
+
+test "all the ink of one line is above all the ink of the next" {
+  set_time_limit(120s)
+  tab = open_with_tails(each(1400, 390))
+  tab.type("Sentence to write", "mvmvmvmvmvmv rtnrtnrtnrtn")
+  word = "{labeled("Written in Isle Round")} .writing svg"
+  expect is_clear_above(tab, "{word}:first-child path", "{word}:last-child path")
 }

@@ -1,5 +1,7 @@
 import test_tabs { css, open_tab }
-import ../helpers { expected_ink, family_with_twins, ink_in, labeled, open_with }
+import ../helpers {
+  expected_ink, family_with_twins, ink_in, is_clear_above, labeled, open_with, open_with_tails,
+}
 import ../ink/glyphs { Glyph, path_data }
 import ../rules/example { example_family }
 import ../rules/scripts { Scripts }
@@ -38,4 +40,24 @@ test "a mark is noted once, on the letter that got it" {
   expect tab.count(css("{frame("Daughter", 1)} small")) == 1
   tab.click("Follow i")
   expect tab.texts(css(".frames small")) == []
+}
+
+test "a mark below a tail is clear of its caption, its label and its script's name" {
+  set_time_limit(120s)
+  tab = open_with_tails(each(1400, 390))
+  tab.click("Life of a letter")
+  tab.click("Follow v")
+  third = frame("Isle Round", 3)
+  expect tab.texts(css("{third} small"))[0] == "Dropped a stroke"
+  expect is_clear_above(tab, "{third} .mark", "{third} small")
+  for tile in ["h", "i", "v"].map(sound => labeled("Follow {sound}")) {
+    expect is_clear_above(tab, "{tile} .mark", "{tile} .sound")
+  }
+
+  // On a phone, a card only shows the letter that's followed.
+  card = ".script-card{labeled("Isle Round")}"
+  for sound in ["t", "v"] {
+    tab.click("Follow {sound}")
+    expect is_clear_above(tab, "{card} .mark", "{card} strong")
+  }
 }
