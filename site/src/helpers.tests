@@ -6,7 +6,7 @@ import ./rules/ancestor { Original, latin_sounds }
 import ./rules/family { Branch, Family, ScriptId }
 import ./rules/school { Habit, School, Tool }
 import ./rules/scripts { Scripts }
-import ./rules/strokes { sketch }
+import ./rules/strokes { Coordinate, Knot, Stroke, sketch }
 
 pub fn labeled(label: Str) -> Text { "[aria-label='{label}']" }
 
@@ -95,4 +95,10 @@ pub fn is_above(upper: BoundingBox, lower: BoundingBox) -> Bool { upper.y + uppe
 pub fn is_clear_above(tab: BrowserTab, upper: Str, lower: Str) -> Bool {
   below = tab.bounding_boxes(css(lower))
   tab.bounding_boxes(css(upper)).all(box => below.all(other => is_above(with_rim(box), other)))
+}
+
+// A ring through the four corners of the square, which bulges far outside it.
+pub fn sprawl() -> Stroke {
+  corners: List<(Coordinate, Coordinate)> = [(0, 0), (1000, 0), (1000, 1000), (0, 1000), (0, 0)]
+  Stroke { knots: corners.map(((x, y)) => Knot { x, y, is_round: true }) }
 }

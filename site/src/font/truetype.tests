@@ -1,5 +1,6 @@
+import ../rules/letters { Sign }
 import ../rules/likeness { Shape }
-import ../rules/strokes { sketch }
+import ../rules/strokes { Stroke, sketch }
 
 fn font_of(sounds: [Str]) -> List<u8> {
   school = School { tool: :knife, habit: :plain, haste: 0, generations: 1, seed: 0 }
@@ -35,6 +36,22 @@ test "a capital shares its letter's glyph, and a longer sound is a ligature" {
   }
 
   expect table_in(font, "GSUB").ends_with(words([1, 1, 2, 1, 4, 3, 2, 4]))
+}
+
+fn signed_word(font: [u8], tag: Str, at: Size) -> Int {
+  Int(i16.wrap(table_in(font, tag).be16(at) else panic("the table is too short")))
+}
+
+test "a font's lines have room for all its ink, by each of its three sets of metrics" (
+  drawn: List<(Stroke, List<Sign>)>,
+  school: School?,
+) {
+  alphabet = drawn.map(((stroke, marks)) => Letter { sound: "a", shape: Shape([stroke]), marks })
+  font = font_file("Skarn", alphabet, school)
+  (lowest, highest) = (signed_word(font, "head", 38), signed_word(font, "head", 42))
+  expect signed_word(font, "hhea", 4) > highest and signed_word(font, "hhea", 6) < lowest
+  expect signed_word(font, "OS/2", 68) > highest and signed_word(font, "OS/2", 70) < lowest
+  expect signed_word(font, "OS/2", 74) > highest and -signed_word(font, "OS/2", 76) < lowest
 }
 
 expect utf16("é🐉") == words([0xe9, 0xd83d, 0xdc09])

@@ -1,5 +1,9 @@
+import ../rules/ancestor { Drawing, Original, latin_sounds }
+import ../rules/family { Branch, Family }
+import ../rules/geometry { Bounds, point }
+import ../rules/letters { Sign }
 import ../rules/likeness { Shape }
-import ../rules/strokes { sketch }
+import ../rules/strokes { Stroke, sketch }
 
 test "words wrap, and one that's too long has a line to itself" {
   expect wrap([20_000, 9000, 8000, 900]) == [(0, 0), (0, 1250), (9400, 1250), (0, 2500)]
@@ -14,4 +18,68 @@ test "a leftward script begins at the right" {
   // The L takes 600 and the space 400. The stem's room begins 400 into its own square.
   expect picture.contains("translate(600 0)' d='{path_data(Glyph(alphabet[0], school).body)}'")
   expect picture.contains(`viewBox="-400 -400 2000 1800"`)
+}
+
+// Returns the numbers that follow each `opening`, as far as the next `closing`.
+fn numbers_in(picture: Str, opening: Str, closing: Str) -> List<List<F64>> {
+  picture.split_text(opening).list()[1..].map(rest => {
+    digits = rest.cut_text(closing).0.bytes.map(c => if c is '0'..='9' | '-' { c } else { ' ' })
+    digits.utf8_lossy().words().list().filter_map(word => word.to_float())
+  })
+}
+
+// Reads back where a picture puts the ink of each letter.
+fn ink_of(picture: Str) -> List<Bounds> {
+  numbers_in(picture, "<path", ">").filter_map(numbers => {
+    points = numbers.chunks(2).map(pair => point(pair[0], pair[1]))
+    Bounds.around(points[1..].map(place => place + points[0]))
+  })
+}
+
+fn shows_all_its_ink(picture: Str) -> Bool {
+  [x, y, width, height] = numbers_in(picture, `viewBox="`, `"`)[0] else return false
+  ink_of(picture)
+    .all(ink => x < ink.left and ink.right < x + width and y < ink.top and ink.bottom < y + height)
+}
+
+fn are_apart(a: Bounds, b: Bounds) -> Bool {
+  a.right < b.left or b.right < a.left or a.bottom < b.top or b.bottom < a.top
+}
+
+test "a sentence's picture has all its ink, with each line above the next" (
+  first: (Stroke, List<Sign>),
+  second: (Stroke, List<Sign>),
+  school: School?,
+) {
+  alphabet =
+    [first, second].map(((stroke, marks)) => Letter { sound: "", shape: Shape([stroke]), marks })
+
+  // The narrow stems make each word too long to share its line.
+  stem = Letter { sound: "", shape: Shape(sketch("32 34")) }
+  words =
+    [Size(0), 1].map(letter => Word { text: "", letters: [letter] + List.filled(49, Size(2)) })
+  picture = sentence_picture(words, alphabet + [stem], school)
+  ink = ink_of(picture)
+  expect shows_all_its_ink(picture)
+  expect ink.size == 100
+    and ink[..50].all(upper => ink[50..].all(lower => upper.bottom < lower.top))
+}
+
+test "the chart's picture has all its ink, with each letter clear of the others and the captions" (
+  drawing: Drawing,
+  school: School,
+) {
+  var family = Family("M")
+  for sound in latin_sounds[..10] { _ = family.add_letter(Original { sound, drawing }) }
+  _ = family.add_branch(Branch { name: "D", parent: 0, school })
+  picture = chart_picture(Scripts(family), [0, 1])
+
+  // Each caption is one character, in a font whose size is 360.
+  captions = numbers_in(picture, "<text", ">").map(at => {
+    Bounds { left: at[0] - 180.0, top: at[1] - 360.0, right: at[0] + 180.0, bottom: at[1] + 120.0 }
+  })
+
+  parts = ink_of(picture) + captions
+  expect shows_all_its_ink(picture) and parts.size == if drawing.is_empty() { 12 } else { 32 }
+  for i, part in parts { expect parts[..i].all(other => are_apart(part, other)) }
 }
