@@ -61,7 +61,7 @@ main { display: grid; grid-template-columns: minmax(0, 1fr); gap: 0.5rem 1.5rem;
 
 /* Letters */
 
-svg.letter { display: block; width: var(--letter-size, 3.5rem); overflow: visible; fill: currentColor }
+svg.letter { display: block; width: var(--letter-size, 3.5rem); aspect-ratio: 5 / 7; fill: currentColor }
 .mark { fill: var(--mark, var(--rubric)) }
 .mark-key { color: var(--rubric); font-weight: 600 }
 .undrawn { fill: none; stroke: currentColor; stroke-width: 20; stroke-dasharray: 50; opacity: 0.4 }

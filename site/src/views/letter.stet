@@ -1,11 +1,18 @@
+import ../ink/frames { Frame }
 import ../ink/glyphs { Glyph, path_data }
 import ../rules/letters { Letter }
 import ../rules/school { School }
 
-// One letter on its square, in the color of the text around it.
+// A letter's square, with room for a mark over a loop or under a tail. The style sheet gives every
+// picture these proportions, so rows stay even, and a letter that needs more is drawn smaller.
+pub const usual_frame = Frame { left: 0, top: -200, right: 1000, bottom: 1200 }
+
+// One letter, in the color of the text around it.
 pub view LetterPicture(letter: Letter, school: School?) {
-  <svg class="letter" viewBox="0 0 1000 1000" aria-hidden="true">
-    <Ink glyph={Glyph(letter, school)}/>
+  glyph = Glyph(letter, school)
+
+  <svg class="letter" viewBox={usual_frame.holding(glyph).view_box()} aria-hidden="true">
+    <Ink glyph={glyph}/>
   </svg>
 }
 

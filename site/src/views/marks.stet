@@ -5,7 +5,7 @@ import ../rules/family { ScriptId }
 import ../rules/likeness { grid_size, too_similar }
 import ../rules/school { School }
 import ../studio
-import ./letter { LetterPicture, surface_of }
+import ./letter { LetterPicture, surface_of, usual_frame }
 
 pub view Marks() {
   <div class="panel-intro">
@@ -41,17 +41,19 @@ view ScriptMarks(id: ScriptId) {
 }
 
 view Case(marking: Marking, school: School?) {
+  (glyph, rival) = (Glyph(marking.letter, school), Glyph(marking.rival, school))
+
   <li class={surface_of(school)}>
     <div class="pair">
       <LetterPicture letter={marking.letter} school={school}/>
       <svg
         class="letter overlaid"
-        viewBox="0 0 1000 1000"
+        viewBox={usual_frame.holding(glyph).holding(rival).view_box()}
         role="img"
         aria-label="Both letters, overlaid"
       >
-        <path d={path_data(Glyph(marking.letter, school).body)}/>
-        <path d={path_data(Glyph(marking.rival, school).body)}/>
+        <path d={path_data(glyph.body)}/>
+        <path d={path_data(rival.body)}/>
       </svg>
       <LetterPicture letter={marking.rival} school={school}/>
     </div>

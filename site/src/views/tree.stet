@@ -7,8 +7,8 @@ import ./letter { LetterPicture, surface_of }
 import ./replay
 
 // These are in pixels. A column's width depends on the window, so the lines are stretched to fit.
-const card_height = 96
-const row_height = 142
+const card_height = 116
+const row_height = 162
 
 const letters_on_card = 4
 

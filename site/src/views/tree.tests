@@ -10,8 +10,8 @@ test "choosing a script traces its line back to the ancestor" {
   tab.click("Skarn Runes")
   expect tab.texts(css(".script-card[aria-pressed=true] small")) == ["Knife · 60% haste"]
   expect tab.count(css(".lines path")) == 6 and tab.count(css(".lines .followed")) == 2
-  expect tab.attribute(css(".followed:nth-child(1)"), "d") == "M2 96V127H1V142"
-  expect tab.attribute(css(".followed:nth-child(2)"), "d") == "M1 238V269H0.5V284"
+  expect tab.attribute(css(".followed:nth-child(1)"), "d") == "M2 116V147H1V162"
+  expect tab.attribute(css(".followed:nth-child(2)"), "d") == "M1 278V309H0.5V324"
 }
 
 test "the cards begin with the letter that's chosen in the chart" {
