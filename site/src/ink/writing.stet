@@ -2,6 +2,7 @@
 import unicode
 import ../rules/letters { Letter }
 import ../rules/school { School }
+import ./frames { Frame, square }
 import ./glyphs { Glyph }
 
 // `letters` are positions in the alphabet, which are the same in every script of a family.
@@ -64,4 +65,29 @@ pub fn write(word: Word, alphabet: [Letter], school: School?) -> WrittenWord {
   }
 
   written
+}
+
+// Returns a frame for each word of a sentence. They all have the same top and bottom, so that words
+// stand level, and lines stay apart, wherever the sentence wraps.
+pub fn frame_words(words: [WrittenWord]) -> List<Frame> {
+  claim result.size == words.size and every i in 0..words.size {
+    every letter in words[i].letters { result[i].holds(letter.glyph, letter.x) }
+  }
+
+  claim every frame in result {
+    frame.top == result[0].top and frame.bottom == result[0].bottom
+  }
+
+  fitted = words.map(word => frame_word(word))
+  top = fitted.map(frame => frame.top).min() else return []
+  bottom = fitted.map(frame => frame.bottom).max() else return []
+  fitted.map(frame => Frame { ..frame, top, bottom })
+}
+
+fn frame_word(word: WrittenWord) -> Frame {
+  claim every letter in word.letters { result.holds(letter.glyph, letter.x) }
+
+  var frame = Frame { ..square, right: word.width }
+  for letter in word.letters { frame = frame.holding(letter.glyph, x: letter.x) }
+  frame
 }

@@ -24,7 +24,7 @@ figcaption strong { font: 600 1.1rem var(--font-heading) }
 
 .writing { display: flex; flex-wrap: wrap; gap: 0.1em 0.4em; font-size: var(--writing-size, clamp(2.3rem, 3.3vw, 3.4rem)) }
 .writing.leftward { direction: rtl }
-.writing svg { flex: none; max-width: 100%; height: auto; overflow: visible; fill: currentColor }
+.writing svg { flex: none; max-width: 100%; height: auto; fill: currentColor }
 
 @media (max-width: 40rem) {
   figure { grid-template-columns: minmax(0, 1fr) auto; --writing-size: 2.1rem }

@@ -3,7 +3,7 @@ import icons { Icon }
 import widgets/menus
 import ../downloads
 import ../ink/pictures { sentence_picture }
-import ../ink/writing { Word, is_leftward, write }
+import ../ink/writing { Word, frame_words, is_leftward, write }
 import ../rules/family { ScriptId }
 import ../rules/letters { Letter }
 import ../rules/school { School }
@@ -78,16 +78,17 @@ view Inscription(id: ScriptId) {
 
 // Each word is a picture of its own, so that the browser can wrap the lines.
 view Writing(words: [Word], alphabet: [Letter], school: School?) {
+  written = words.map(word => write(word, alphabet, school))
+
   <span class="writing" class.leftward={is_leftward(school)}>
-    for i, word in words key i {
-      written = write(word, alphabet, school)
+    for i, frame in frame_words(written) key i {
       <svg
-        viewBox="0 0 {written.width} 1000"
-        style.width="{F64(written.width) / 1000.0}em"
+        viewBox={frame.view_box()}
+        style.width="{F64(frame.width()) / 1000.0}em"
         role="img"
-        aria-label={word.text}
+        aria-label={words[i].text}
       >
-        for at, letter in written.letters key at {
+        for at, letter in written[i].letters key at {
           <g transform="translate({letter.x})"><Ink glyph={letter.glyph}/></g>
         }
       </svg>
