@@ -1,24 +1,29 @@
 // Makes a script into a TrueType font. The tables' fields are in the OpenType specification's
 // order.
 import unicode
-import ../ink/glyphs { Glyph }
+import ../ink/frames { Frame, square }
+import ../ink/glyphs { Glyph, whole }
 import ../ink/writing { word_space }
 import ../rules/letters { Letter }
 import ../rules/school { School }
-import ../rules/strokes { square_size }
+import ../rules/strokes { baseline, square_size }
 import ./characters { Ligature, character_map, substitutions }
 import ./drawings { Extent, FontGlyph }
 import ./sfnt { Table, assemble, longs, words, zero_words }
 
-const ascent = 900
-const descent = 350
+// A line is this tall, unless some letter needs more.
+const usual_line = Frame { ..square, top: -100, bottom: 1150 }
 
 // Glyph 0 is for characters that the font lacks, and glyph 1 is the space.
 const first_letter = 2
 
 pub fn font_file(name: Str, alphabet: [Letter], school: School?) -> List<u8> {
+  glyphs = alphabet.map(letter => Glyph(letter, school))
+  line = usual_line.holding_all(glyphs)
+  (ascent, descent) = (whole(baseline) - line.top, line.bottom - whole(baseline))
+
   var drawn = List.filled(first_letter, FontGlyph { advance: word_space })
-  drawn.append(alphabet.map(letter => FontGlyph(Glyph(letter, school))))
+  drawn.append(glyphs.map(glyph => FontGlyph(glyph)))
   var glyph_of = single_characters(alphabet), ligatures = List<Ligature>()
   for i, letter in alphabet {
     if letter.sound.char_count() == 1 { continue }
@@ -34,8 +39,8 @@ pub fn font_file(name: Str, alphabet: [Letter], school: School?) -> List<u8> {
     ligatures.push(Ligature { parts, glyph: first_letter + i })
   }
 
-  var tables = outline_tables(drawn) + metric_tables(drawn)
-  tables.append([character_map(glyph_of), names(name), style(), postscript()])
+  var tables = outline_tables(drawn) + metric_tables(drawn, ascent, descent)
+  tables.append([character_map(glyph_of), names(name), style(ascent, descent), postscript()])
   if not ligatures.is_empty() { tables.push(substitutions(ligatures)) }
   assemble(tables)
 }
@@ -75,7 +80,7 @@ fn outline_tables(drawn: [FontGlyph]) -> List<Table> {
   ]
 }
 
-fn metric_tables(drawn: [FontGlyph]) -> List<Table> {
+fn metric_tables(drawn: [FontGlyph], ascent: Int, descent: Int) -> List<Table> {
   extent = Extent.around(drawn.flat_map(glyph => glyph.points))
   head = concat([
     longs([0x1_0000, 0x1_0000, 0, 0x5f0f_3cf5]),  // These are versions, a checksum and a signature.
@@ -96,7 +101,7 @@ fn metric_tables(drawn: [FontGlyph]) -> List<Table> {
   ]
 }
 
-fn style() -> Table {
+fn style(ascent: Int, descent: Int) -> Table {
   bytes = concat([
     words([4, 700, 400, 5, 0]),  // The weight and width are regular, and anyone may embed it.
     words([650, 600, 0, 75, 650, 600, 0, 350, 50, 300]),  // These place subscripts and the like.

@@ -8,7 +8,8 @@ fn font_of(sounds: [Str]) -> List<u8> {
 }
 
 fn table_in(font: [u8], tag: Str) -> [u8] {
-  entry = font.find_bytes(tag) else return []
+  entries = List.filled_by(font.be16(4) else panic("no directory"), i => 12 + 16 * i)
+  entry = entries.first_where(at => font[at..].starts_with(tag)) else return []
   offset = Int(font.be32(entry + 8) else panic("no offset"))
   font[offset..offset + (font.be32(entry + 12) else panic("no size"))]
 }

@@ -41,6 +41,14 @@ pub fn Frame.holding(self, glyph: Glyph, x: Int = 0) -> Frame {
   @surrounding(glyph.body, x).surrounding(glyph.marks, x)
 }
 
+pub fn Frame.holding_all(self, glyphs: [Glyph]) -> Frame {
+  claim result.covers(self) and every glyph in glyphs { result.holds(glyph, 0) }
+
+  var frame = self
+  for glyph in glyphs { frame = frame.holding(glyph) }
+  frame
+}
+
 fn Frame.surrounding(self, ink: [Contour], x: Int) -> Frame {
   var frame = self
   for contour in ink {

@@ -4,31 +4,34 @@ import ../rules/family { ScriptId }
 import ../rules/letters { Letter }
 import ../rules/school { School }
 import ../rules/scripts { Scripts }
+import ./frames { square }
 import ./glyphs { Glyph, path_data }
-import ./writing { Word, is_leftward, word_space, write }
+import ./writing { Word, frame_words, is_leftward, word_space, write }
 
 // These are in the units of a letter's square.
 const margin = 400
-const line_height = 1250
+const gap = 250
 const longest_line = 18_000
 
 // The picture is in one color on a clear background, to suit a map or a book's page.
 pub fn sentence_picture(words: [Word], alphabet: [Letter], school: School?) -> Text {
   written = words.map(word => write(word, alphabet, school))
-  starts = wrap(written.map(word => word.width))
-  width = List.filled_by(written.size, i => starts[i].0 + written[i].width).max() else 0
+  frames = frame_words(written)
+  line = frames.first() else square
+  starts = wrap(frames.map(frame => frame.width()), line.height() + gap)
+  width = List.filled_by(written.size, i => starts[i].0 + frames[i].width()).max() else 0
   var shapes = List<Html>()
   for i, word in written {
     (start, y) = starts[i]
-    x = if is_leftward(school) { width - start - word.width } else { start }
-    for letter in word.letters { shapes.push(placed(letter.glyph, x + letter.x, y)) }
+    x = if is_leftward(school) { width - start - frames[i].width() } else { start }
+    for letter in word.letters { shapes.push(placed(letter.glyph, x - frames[i].left + letter.x, y - line.top)) }
   }
 
-  svg_file(width, (starts.last()?.1 else 0) + 1000, shapes)
+  svg_file(width, (starts.last()?.1 else 0) + line.height(), shapes)
 }
 
 // Returns how far along its line each word starts, and how far down that line is.
-fn wrap(widths: [Int]) -> List<(Int, Int)> {
+fn wrap(widths: [Int], line_height: Int) -> List<(Int, Int)> {
   var starts = List<(Int, Int)>(), x = 0, y = 0
   for width in widths {
     if x > 0 and x + width > longest_line { (x, y) = (0, y + line_height) }
@@ -40,24 +43,32 @@ fn wrap(widths: [Int]) -> List<(Int, Int)> {
 }
 
 pub fn chart_picture(scripts: Scripts, columns: [ScriptId]) -> Text {
+  alphabets = columns.map(id => {
+    scripts.alphabet(id).map(letter => Glyph(letter, scripts.family.school_of(id)))
+  })
+
+  var cell = square
+  for glyphs in alphabets { cell = cell.holding_all(glyphs) }
+  row_height = cell.height() + gap
+
   var shapes = List<Html>(), x = 1000
   for row, original in scripts.family.originals {
-    shapes.push(caption(original.sound, 500, (row + 1) * line_height))
+    shapes.push(caption(original.sound, 500, (row + 1) * row_height - cell.top))
   }
 
-  for id in columns {
+  for column, id in columns {
     name = scripts.family.name_of(id)
-    width = max(2000, 220 * name.char_count())
+    width = max(cell.width() + 4 * gap, 220 * name.char_count())
     shapes.push(caption(name, x + width / 2, 0))
-    for row, letter in scripts.alphabet(id) {
-      glyph = Glyph(letter, scripts.family.school_of(id))
-      shapes.push(placed(glyph, x + width / 2 - 500, (row + 1) * line_height))
+    left = x + (width - cell.width()) / 2
+    for row, glyph in alphabets[column] {
+      shapes.push(placed(glyph, left - cell.left, (row + 1) * row_height - cell.top))
     }
 
     x += width
   }
 
-  svg_file(x, (scripts.family.originals.size + 1) * line_height, shapes)
+  svg_file(x, (scripts.family.originals.size + 1) * row_height, shapes)
 }
 
 fn placed(glyph: Glyph, x: Int, y: Int) -> Html {

@@ -6,7 +6,7 @@ import ../rules/likeness { Shape }
 import ../rules/strokes { Stroke, sketch }
 
 test "words wrap, and one that's too long has a line to itself" {
-  expect wrap([20_000, 9000, 8000, 900]) == [(0, 0), (0, 1250), (9400, 1250), (0, 2500)]
+  expect wrap([20_000, 9000, 8000, 900], 1250) == [(0, 0), (0, 1250), (9400, 1250), (0, 2500)]
 }
 
 test "a leftward script begins at the right" {
