@@ -52,3 +52,17 @@ test "any stroke can be inked, and stays near its square" (stroke: Stroke, schoo
   body = extent(Glyph(Letter { sound: "a", shape: Shape([stroke]) }, school).body)
   expect body.left > -1000.0 and body.right < 2000.0 and body.top > -1000.0 and body.bottom < 2000.0
 }
+
+test "a mark doesn't touch the head of a wedge, or the mark beside it" {
+  tall = Stroke.line(point(500.0, 100.0), point(800.0, 100.0))
+  wedge = Glyph(Letter { sound: "t", shape: Shape([tall]), marks: [:cross] }, using(:stylus))
+  expect extent(wedge.marks).bottom < extent(wedge.body).top
+
+  bars = Glyph(stem(marks: [:bar, :bar]), using(:knife)).marks
+  expect extent(bars[..1]).right < extent(bars[1..]).left
+}
+
+test "a narrow letter's marks don't reach over the letters beside it" {
+  glyph = Glyph(stem(marks: [:dot, :dot]), using(:knife))
+  expect F64(glyph.left) < extent(glyph.marks).left and extent(glyph.marks).right < F64(glyph.right)
+}
