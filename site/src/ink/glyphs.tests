@@ -1,4 +1,5 @@
 import ../rules/likeness { Shape }
+import ../rules/school { Habit }
 
 fn using(tool: Tool) -> School {
   School { tool, habit: :plain, haste: 0, generations: 1, seed: 0 }
@@ -65,4 +66,25 @@ test "a mark doesn't touch the head of a wedge, or the mark beside it" {
 test "a narrow letter's marks don't reach over the letters beside it" {
   glyph = Glyph(stem(marks: [:dot, :dot]), using(:knife))
   expect F64(glyph.left) < extent(glyph.marks).left and extent(glyph.marks).right < F64(glyph.right)
+}
+
+test "any marks are clear of their letter, of each other and of the letters beside them" (
+  stroke: Stroke,
+  marks: List<Sign>,
+  habit: Habit,
+  school: School,
+) {
+  glyph = Glyph(Letter { sound: "a", shape: Shape([stroke]), marks, habit }, school)
+  body = extent(glyph.body)
+
+  // A whole line leans alike, so ink that's apart when upright stays apart.
+  pieces = leaning(glyph.marks, -lean_of(school)).map(contour => extent([contour]))
+  var separate_marks = 0, reached = F64(glyph.left)
+  for piece in pieces.sorted_by(it => whole(it.left)) {
+    expect piece.bottom < body.top or piece.top > body.bottom
+    if piece.left > reached + 10.0 { separate_marks += 1 }
+    reached = max(reached, piece.right)
+  }
+
+  expect separate_marks == marks.size and (marks.is_empty() or reached < F64(glyph.right))
 }
