@@ -1,3 +1,4 @@
+import ../rules/ancestor { max_letters }
 import ../rules/letters { Sign }
 import ../rules/likeness { Shape }
 import ../rules/strokes { Stroke, sketch }
@@ -43,8 +44,18 @@ fn signed_word(font: [u8], tag: Str, at: Size) -> Int {
   Int(i16.wrap(table_in(font, tag).be16(at) else panic("the table is too short")))
 }
 
+// A letter only gains a mark when an earlier one has the same marks, so the nth has fewer than n.
+type Marks = List<Sign> where it.size < max_letters
+
+test "a font can hold the most marks that a letter can have" {
+  marks = List.filled(max_letters - 1, Sign.bar)
+  font = font_file("Skarn", [Letter { sound: "a", shape: Shape(sketch("30 36")), marks }], none)
+  (left, right) = (signed_word(font, "head", 36), signed_word(font, "head", 40))
+  expect 0 < left and 10_000 < right < signed_word(font, "hhea", 10)
+}
+
 test "a font's lines have room for all its ink, by each of its three sets of metrics" (
-  drawn: List<(Stroke, List<Sign>)>,
+  drawn: List<(Stroke, Marks)>,
   school: School?,
 ) {
   alphabet = drawn.map(((stroke, marks)) => Letter { sound: "a", shape: Shape([stroke]), marks })

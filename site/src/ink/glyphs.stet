@@ -15,14 +15,24 @@ pub fn Glyph.new(letter: Letter, school: School?) -> Glyph {
   bounds = bounds_of(strokes) else return Glyph { body: [], marks: [], left: 300, right: 700 }
   tool = school?.tool
   lean = school.map(it => lean_of(it)) else 0.0
+  body = ink(strokes, tool, 1.0)
+  marks = ink_marks(letter.marks, body, bounds.center().x, tool)
 
   // Letters that share a line overlap slightly, so that it runs unbroken through a word.
   margin = if letter.habit is :headline | :baseline { -6.0 } else { 100.0 }
+  var left = bounds.left - margin, right = bounds.right + margin
+
+  // Marks that are wider than their letter take more room, even if that breaks the line.
+  if not marks.is_empty() {
+    (row, beside) = (extent(marks), max(margin, mark_gap / 2.0))
+    (left, right) = (min(left, row.left - beside), max(right, row.right + beside))
+  }
+
   Glyph {
-    body: leaning(ink(strokes, tool, 1.0), lean),
-    marks: leaning(ink_marks(letter.marks, bounds, tool), lean),
-    left: whole(bounds.left - margin),
-    right: whole(bounds.right + margin),
+    body: leaning(body, lean),
+    marks: leaning(marks, lean),
+    left: whole(left),
+    right: whole(right),
   }
 }
 
@@ -54,24 +64,40 @@ fn leaning(contours: [Contour], lean: F64) -> List<Contour> {
   )
 }
 
-const mark_width = 250.0
-
-// Each mark has a column to itself, so that the same marks in another order look different.
-fn ink_marks(marks: [Sign], letter: Bounds, tool: Tool?) -> List<Contour> {
-  above = min(letter.top - 100.0, headline - 150.0)
-  below = max(letter.bottom + 100.0, baseline + 150.0)
-  var contours = List<Contour>()
-  for i, sign in marks {
-    x = letter.center().x + mark_width * (F64(i) - F64(marks.size - 1) / 2.0)
-    contours.append(ink_sign(sign, point(x, if sign.is_above { above } else { below }), tool))
-  }
-
-  contours
+fn moved(contours: [Contour], offset: Point) -> List<Contour> {
+  contours.map(contour => Contour(contour.points.map(it => it + offset)))
 }
 
-fn ink_sign(sign: Sign, center: Point, tool: Tool?) -> List<Contour> {
+fn extent(contours: [Contour]) -> Bounds {
+  Bounds.around(contours.flat_map(contour => contour.points)) else panic("there's no ink")
+}
+
+// This much is left clear between a mark and its letter, or the next mark.
+const mark_gap = 50.0
+
+// Each mark has a column to itself, so that the same marks in another order look different.
+fn ink_marks(marks: [Sign], body: [Contour], center: F64, tool: Tool?) -> List<Contour> {
+  var row = List<Contour>(), x = 0.0
+  for sign in marks {
+    contours = ink_sign(sign, tool)
+    (mark, letter) = (extent(contours), extent(body))
+    y = if sign.is_above {
+      min(letter.top - mark_gap - mark.bottom, headline - 150.0)
+    } else {
+      max(letter.bottom + mark_gap - mark.top, baseline + 150.0)
+    }
+
+    row.append(moved(contours, point(x - mark.left, y)))
+    x += mark.width() + mark_gap
+  }
+
+  moved(row, point(center - (x - mark_gap) / 2.0, 0.0))
+}
+
+// Returns a sign's ink, centered on the origin.
+fn ink_sign(sign: Sign, tool: Tool?) -> List<Contour> {
   var strokes = match sign {
-    :dot | :underdot => return [outlines.disc(center, 105.0)]
+    :dot | :underdot => return [outlines.disc(point(0.0, 0.0), 105.0)]
     :cross => sketch("13 53, 31 35")
     :bar | :underbar => sketch("03 63")
     :slash => sketch("14 51")
@@ -82,7 +108,7 @@ fn ink_sign(sign: Sign, center: Point, tool: Tool?) -> List<Contour> {
   warp(edit strokes, place => (place - middle) * 0.36 + middle)
 
   // A mark may lie outside the square, where a knot can't go, so it's moved after it's inked.
-  ink(strokes, tool, 0.7).map(contour => Contour(contour.points.map(it => it - middle + center)))
+  moved(ink(strokes, tool, 0.7), point(-middle, -middle))
 }
 
 pub fn whole(coordinate: F64) -> Int { coordinate.round().to_int() else panic("ink is finite") }

@@ -9,10 +9,6 @@ fn stem(marks: List<Sign> = []) -> Letter {
   Letter { sound: "i", shape: Shape(sketch("30 36")), marks }
 }
 
-fn extent(contours: [Contour]) -> Bounds {
-  Bounds.around(contours.flat_map(contour => contour.points)) else panic("there's no ink")
-}
-
 test "a knife's cut, worked out by hand" {
   glyph = Glyph(stem(), using(:knife))
   expect path_data(glyph.body)
