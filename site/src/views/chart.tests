@@ -1,4 +1,4 @@
-import test_tabs { css, open_tab }
+import test_tabs { BrowserTab, css, open_tab }
 import ../helpers {
   family_of_look_alikes, is_clear_above, is_inside, labeled, open_with, open_with_tails, with_rim,
 }
@@ -48,4 +48,33 @@ test "every tool's eight marks are whole, with tails and with loops" {
   cells = tab.bounding_boxes(css(".chart td:has(.mark)"))
   expect marks.size == 48
   for i, mark in marks { expect is_inside(with_rim(mark), cells[i]) }
+}
+
+fn expect_equal_columns(tab: BrowserTab, count: Int) {
+  cells = tab.bounding_boxes(css(".chart td:has([aria-label^='a in '])"))
+  expect cells.size == count
+  expect cells.all(cell => cells.all(other => cell.width - other.width <= 1.0))
+}
+
+test "the example's seven columns are equally wide" {
+  tab = open_tab("/")
+  tab.resize(1400, 900)
+  tab.click("Comparison chart")
+  expect_equal_columns(tab, 7)
+}
+
+fn expect_whole_heading(tab: BrowserTab, name: Str) {
+  expect not tab.overflows_horizontally(css(".chart th, .chart th *"))
+  heading = tab.bounding_box(css(".chart th", text: name))
+  expect is_inside(tab.bounding_box(css(".chart th > *", text: name)), heading)
+}
+
+test "a long name shows whole in its heading" {
+  set_time_limit(120s)
+  tab = open_tab("/")
+  tab.resize(each(1400, 390), 900)
+  tab.click("Old Aru")
+  tab.type("Name", "The Very Old Tongue of the North")
+  tab.click("Comparison chart")
+  expect_whole_heading(tab, "The Very Old Tongue of the North")
 }
