@@ -83,3 +83,16 @@ test "the chart's picture has all its ink, with each letter clear of the others 
   expect shows_all_its_ink(picture) and parts.size == if drawing.is_empty() { 12 } else { 32 }
   for i, part in parts { expect parts[..i].all(other => are_apart(part, other)) }
 }
+
+test "the chart's picture has room for names whose every character is as wide as it's tall" {
+  name = each("W", "m", "語").repeat(32)
+  school = School { tool: :knife, habit: :plain, haste: 0, generations: 1, seed: 0 }
+  var family = Family(name)
+  _ = family.add_branch(Branch { name, parent: 0, school })
+  picture = chart_picture(Scripts(family), [0, 1])
+  box = numbers_in(picture, `viewBox="`, `"`)[0]
+  centers = numbers_in(picture, "<text", ">").map(at => at[0])
+  half = 16.0 * 360.0
+  expect box[0] < centers[0] - half and centers[1] + half < box[0] + box[2]
+  expect centers[0] + half < centers[1] - half
+}

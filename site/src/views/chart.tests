@@ -1,4 +1,4 @@
-import test_tabs { BrowserTab, css, open_tab }
+import test_tabs { BrowserTab, css, open_tab, role }
 import ../helpers {
   family_of_look_alikes, is_clear_above, is_inside, labeled, open_with, open_with_tails, with_rim,
 }
@@ -77,4 +77,20 @@ test "a long name shows whole in its heading" {
   tab.type("Name", "The Very Old Tongue of the North")
   tab.click("Comparison chart")
   expect_whole_heading(tab, "The Very Old Tongue of the North")
+}
+
+test "columns are equal and names whole, whatever the window, the names and the columns shown" {
+  set_time_limit(120s)
+  names: List<Text> = ["W".repeat(32), "I", "a b c d e f g h i j k l m n o p", "Ж".repeat(20)]
+  var family = family_of_look_alikes(:plain, 1)
+  for id, name in names { family.rename(id, name) }
+  tab = open_with(family)
+  tab.resize(each(390, 1400, 1900), 900)
+  tab.click("Comparison chart")
+  tab.click("Columns")
+  for i, hidden in ["Needle", "Quill", "Brush"] {
+    tab.click(role(:checkbox, hidden))
+    expect_equal_columns(tab, 6 - i)
+    for name in names { expect_whole_heading(tab, name) }
+  }
 }
