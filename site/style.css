@@ -88,6 +88,10 @@ button.tile {
 
   th, td { padding: 0.2rem 0.5rem; text-align: center }
   .tile { margin-inline: auto }
+
+  /* The scripts share the spare width, all of which the table would give to the last. */
+  thead th + th { width: auto }
+  thead th + th, thead th + th > * { white-space: normal; overflow-wrap: anywhere }
 }
 
 .results [role="tabpanel"] { padding-top: 1rem }

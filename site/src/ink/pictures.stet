@@ -58,7 +58,7 @@ pub fn chart_picture(scripts: Scripts, columns: [ScriptId]) -> Text {
 
   for column, id in columns {
     name = scripts.family.name_of(id)
-    width = max(cell.width() + 4 * gap, 220 * name.char_count())
+    width = max(cell.width() + 4 * gap, room_for(name))
     shapes.push(caption(name, x + width / 2, 0))
     left = x + (width - cell.width()) / 2
     for row, glyph in alphabets[column] {
@@ -69,6 +69,12 @@ pub fn chart_picture(scripts: Scripts, columns: [ScriptId]) -> Text {
   }
 
   svg_file(x, (scripts.family.originals.size + 1) * row_height, shapes)
+}
+
+// The picture's font depends on what opens it, so this is a generous guess at a caption's width.
+fn room_for(text: Str) -> Int {
+  narrow = text.bytes.count(c => c is 'a'..='z' | ' ' and c is not 'm' | 'w')
+  220 * narrow + 450 * (text.char_count() - narrow)
 }
 
 fn placed(glyph: Glyph, x: Int, y: Int) -> Html {
