@@ -22,7 +22,7 @@ figure .download { color: inherit }
 figcaption { display: grid; color: inherit; overflow-wrap: anywhere }
 figcaption strong { font: 600 1.1rem var(--font-heading) }
 
-.writing { display: flex; flex-wrap: wrap; gap: 0.1em 0.4em; font-size: var(--writing-size, clamp(2.3rem, 3.3vw, 3.4rem)) }
+.writing { display: flex; flex-wrap: wrap; gap: 0.25em 0.4em; font-size: var(--writing-size, clamp(2.3rem, 3.3vw, 3.4rem)) }
 .writing.leftward { direction: rtl }
 .writing svg { flex: none; max-width: 100%; height: auto; fill: currentColor }
 
