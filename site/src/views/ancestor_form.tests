@@ -116,3 +116,11 @@ test "an alphabet can be filled, and emptied" {
   tab.click("River Hand")
   expect tab.is_visible("Chisel")
 }
+
+test "the letter's name is off the pad, where no stroke can touch it" {
+  tab = open_tab("/")
+  tab.resize(each(1400, 390), 900)
+  tab.click("Old Aru")
+  tab.click("Edit k")
+  expect not tab.bounding_box(css(".name", showing: "k")).overlaps(tab.bounding_box(square))
+}
