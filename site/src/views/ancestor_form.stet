@@ -31,6 +31,7 @@ view LetterEditor(letter: Letter) {
   }
 
   <div class="letter-editor">
+    <p class="name">"The letter “{letter.sound}”"</p>
     <Pad letter={letter} on.stroke={redraw(@strokes + [value])}/>
     <div class="actions">
       <button class="ghost small" disabled={@strokes.is_empty()} on.click={redraw([])}>

@@ -40,7 +40,6 @@ pub view Pad(letter: Letter, on.stroke: Stroke) {
     on.pointercancel={if @trail?.pointer == event.id { @trail = none }}
   >
     <path class="guide" d="M0 {headline}H{square_size}M0 {baseline}H{square_size}"/>
-    <text class="name" x="40" y="130">{letter.sound}</text>
     if not letter.shape.strokes.is_empty() {
       <Ink glyph={Glyph(letter, none)}/>
     } else if @trail is none {
