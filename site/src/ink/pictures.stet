@@ -6,7 +6,7 @@ import ../rules/school { School }
 import ../rules/scripts { Scripts }
 import ./frames { square }
 import ./glyphs { Glyph, path_data }
-import ./writing { Word, frame_words, is_leftward, word_space, write }
+import ./writing { Word, is_leftward, letters_in, line_frame, word_space, write }
 
 // These are in the units of a letter's square.
 const margin = 400
@@ -16,15 +16,17 @@ const longest_line = 18_000
 // The picture is in one color on a clear background, to suit a map or a book's page.
 pub fn sentence_picture(words: [Word], alphabet: [Letter], school: School?) -> Text {
   written = words.map(word => write(word, alphabet, school))
-  frames = frame_words(written)
-  line = frames.first() else square
+  line = line_frame(letters_in(words), alphabet, school)
+  frames = written.map(word => word.frame_on(line))
   starts = wrap(frames.map(frame => frame.width()), line.height() + gap)
   width = List.filled_by(written.size, i => starts[i].0 + frames[i].width()).max() else 0
   var shapes = List<Html>()
   for i, word in written {
     (start, y) = starts[i]
     x = if is_leftward(school) { width - start - frames[i].width() } else { start }
-    for letter in word.letters { shapes.push(placed(letter.glyph, x - frames[i].left + letter.x, y - line.top)) }
+    for letter in word.letters {
+      shapes.push(placed(letter.glyph, x - frames[i].left + letter.x, y - line.top))
+    }
   }
 
   svg_file(width, (starts.last()?.1 else 0) + line.height(), shapes)

@@ -67,27 +67,24 @@ pub fn write(word: Word, alphabet: [Letter], school: School?) -> WrittenWord {
   written
 }
 
-// Returns a frame for each word of a sentence. They all have the same top and bottom, so that words
-// stand level, and lines stay apart, wherever the sentence wraps.
-pub fn frame_words(words: [WrittenWord]) -> List<Frame> {
-  claim result.size == words.size and every i in 0..words.size {
-    every letter in words[i].letters { result[i].holds(letter.glyph, letter.x) }
-  }
-
-  claim every frame in result {
-    frame.top == result[0].top and frame.bottom == result[0].bottom
-  }
-
-  fitted = words.map(word => frame_word(word))
-  top = fitted.map(frame => frame.top).min() else return []
-  bottom = fitted.map(frame => frame.bottom).max() else return []
-  fitted.map(frame => Frame { ..frame, top, bottom })
+// Lists each letter that a sentence uses, once.
+pub fn letters_in(words: [Word]) -> List<Size> {
+  Set.of(words.flat_map(word => word.letters)).keys()
 }
 
-fn frame_word(word: WrittenWord) -> Frame {
-  claim every letter in word.letters { result.holds(letter.glyph, letter.x) }
+// Every line has room for all of a sentence's letters, so words stand level wherever they wrap.
+pub fn line_frame(letters: [Size], alphabet: [Letter], school: School?) -> Frame {
+  square.holding_all(letters.map(index => Glyph(alphabet[index], school)))
+}
 
-  var frame = Frame { ..square, right: word.width }
-  for letter in word.letters { frame = frame.holding(letter.glyph, x: letter.x) }
+// Returns the room that a word takes on a line.
+pub fn WrittenWord.frame_on(self, line: Frame) -> Frame {
+  claim every letter in @letters { result.holds(letter.glyph, letter.x) }
+  claim if every letter in @letters { line.holds(letter.glyph, 0) } {
+    result.top == line.top and result.bottom == line.bottom
+  }
+
+  var frame = Frame { ..line, left: 0, right: @width }
+  for letter in @letters { frame = frame.holding(letter.glyph, x: letter.x) }
   frame
 }

@@ -2,8 +2,9 @@
 import icons { Icon }
 import widgets/menus
 import ../downloads
+import ../ink/frames { Frame }
 import ../ink/pictures { sentence_picture }
-import ../ink/writing { Word, frame_words, is_leftward, write }
+import ../ink/writing { Word, is_leftward, letters_in, line_frame, write }
 import ../rules/family { ScriptId }
 import ../rules/letters { Letter }
 import ../rules/school { School }
@@ -78,20 +79,30 @@ view Inscription(id: ScriptId) {
 
 // Each word is a picture of its own, so that the browser can wrap the lines.
 view Writing(words: [Word], alphabet: [Letter], school: School?) {
-  written = words.map(word => write(word, alphabet, school))
+  // Most keystrokes bring no new letter, so the line isn't measured again.
+  live letters = letters_in(words)
+  live line = line_frame(@letters, alphabet, school)
 
   <span class="writing" class.leftward={is_leftward(school)}>
-    for i, frame in frame_words(written) key i {
-      <svg
-        viewBox={frame.view_box()}
-        style.width="{F64(frame.width()) / 1000.0}em"
-        role="img"
-        aria-label={words[i].text}
-      >
-        for at, letter in written[i].letters key at {
-          <g transform="translate({letter.x})"><Ink glyph={letter.glyph}/></g>
-        }
-      </svg>
+    for i, word in words key i {
+      <WordPicture word={word} alphabet={alphabet} school={school} line={@line}/>
     }
   </span>
+}
+
+view WordPicture(word: Word, alphabet: [Letter], school: School?, line: Frame) {
+  // This is live, so that typing one word doesn't ink all the others again.
+  live written = write(word, alphabet, school)
+  live frame = @written.frame_on(line)
+
+  <svg
+    viewBox={@frame.view_box()}
+    style.width="{F64(@frame.width()) / 1000.0}em"
+    role="img"
+    aria-label={word.text}
+  >
+    for at, letter in @written.letters key at {
+      <g transform="translate({letter.x})"><Ink glyph={letter.glyph}/></g>
+    }
+  </svg>
 }

@@ -32,3 +32,12 @@ test "all the ink of one line is above all the ink of the next" {
   word = "{labeled("Written in Isle Round")} .writing svg"
   expect is_clear_above(tab, "{word}:first-child path", "{word}:last-child path")
 }
+
+test "a word with marks stands level with one that has none" {
+  set_time_limit(120s)
+  tab = open_with_tails(1400)
+  tab.type("Sentence to write", "m mr mv")
+  first_letters = css("{labeled("Written in Isle Round")} g:first-child .body")
+  tops = tab.bounding_boxes(first_letters).map(box => box.y)
+  expect tops.size == 3 and tops.all(top => (top - tops[0]).abs() < 0.1)
+}
