@@ -52,6 +52,12 @@ alter what the copying makes of them, though it may move where a mark is drawn. 
 against fingerprints of one saved family and of every tool with every habit. Those must never be
 updated to fit new code. (`scripts.tests`)
 
+**Wherever a letter is shown, all its marks show whole,** clear of captions and of other rows and
+lines. It's proved that the frame which is worked out for a letter, a word or an alphabet holds every
+stroke and mark, with space to spare. That the page, the pictures and the fonts keep those frames
+clear is only tested, and so is the gap between a mark and any other ink. (`frames.stet`,
+`writing.stet`)
+
 Everything else is only tested: the ink, the spelling, the controls, what the page draws, saving and
 the downloads. The fonts and pictures were also opened by hand in Chromium, but not in a word
 processor.
@@ -64,6 +70,10 @@ processor.
 - Chance is seeded. *Try other scribes* changes one branch's seed.
 - A daughter doesn't inherit a habit, only the shapes that it made. Letters turn round whenever the
   direction of writing changes. A font is always typed from left to right.
+- A letter that's too big for its cell or card is drawn smaller. The lines of a sentence or a font,
+  and the rows of a downloaded chart, grow to fit instead. The pad shows just the square.
+- In a word, a letter is at least as wide as its marks, even if that leaves a break in the line that
+  its script hangs from or stands on.
 - A sentence is spelled with the longest sounds that fit. Capitals are ignored, and so is an accent
   that has no letter. Anything else with no letter is left out, and listed.
 - A family has up to 48 letters and 24 descendants, each of up to 20 generations. A drawn letter has
