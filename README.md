@@ -24,8 +24,9 @@ until the page is reloaded or another tab changes it.
 
 ## The rules
 
-The proofs are about calls that return. That copying a letter never panics, and that marking always
-finishes, is only tested.
+It's proved that working out a family's scripts never panics and always finishes, whatever has been
+drawn. That covers the copying, the measure and the marking. The other proofs are about calls that
+return.
 
 **Every letter descends from exactly one letter of the parent script.** It's proved that in each
 generation, each letter's strokes are the scribes' copy of the one letter in its place in the

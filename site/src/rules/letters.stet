@@ -75,6 +75,9 @@ fn marked_apart_from(others: [Letter], plain: Letter) -> Letter {
 
   var letter = plain
   while others.any(other => are_confusable(other, letter)) {
+    // Each mark leaves a rival behind for good, since that one now has fewer marks.
+    decreases others.count(other => other.marks.size >= letter.marks.size)
+
     letter.marks.push(best_sign(letter, others))
   }
 

@@ -27,11 +27,20 @@ spec fn is_current(first: [Letter], descents: Descents, id: ScriptId, branch: Br
     and descent.alphabets[0] == final_alphabet(first, descents, branch.parent)
 }
 
-pub fn Scripts.new(family: Family) -> Scripts { grow(family, Map()) }
+// Any family can be worked out: no drawing makes the copying panic, and the marking always ends.
+pub fn Scripts.new(family: Family) -> Scripts {
+  claim identical(result.family, family)
+  claim never panics
+  claim terminates
+
+  grow(family, Map())
+}
 
 // Works out the scripts of a changed family, reusing the branches that the change didn't reach.
 pub fn Scripts.updated(self, family: Family) -> Scripts {
   claim identical(result.family, family)
+  claim never panics
+  claim terminates
 
   grow(family, @descents)
 }

@@ -75,6 +75,8 @@ fn square_up(edit strokes: [Stroke], within: F64) {
 }
 
 fn cluster_centers(take values: List<F64>, within: F64) -> List<F64> {
+  claim result.is_empty() == (old values).is_empty()
+
   values.sort_with((a, b) => a < b)
   var centers = List<F64>(), start = 0
   for end in 1..=values.size {
