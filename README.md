@@ -47,6 +47,12 @@ or removing a branch leaves the alphabet of every script outside it exactly as i
 branch which is reused, and not worked out again, is never out of date. It's also proved that the
 tree has no cycles or orphans, and that no two letters share a sound. (`scripts.stet`, `family.stet`)
 
+**Changing one ancestral letter leaves the others' strokes alone.** It's proved that adding,
+redrawing or removing a letter does just that, and leaves the other letters, their order and the
+tree as they were. A new letter is refused only if its sound is taken or the alphabet is full. It's
+also proved that a letter which is left alone keeps its strokes in every script. Its marks can
+change, since it may gain or lose a look-alike. (`family.stet`, `scripts.stet`)
+
 **A saved family always gives the same strokes and the same marks,** in every generation of every
 script, since a writer may have printed them. Only her choices are saved, so no later change may
 alter what the copying makes of them, though it may move where a mark is drawn. This is only tested,

@@ -17,7 +17,8 @@ import ./tools
 // added only where one was needed, and no two letters left confusable.
 pub spec fn is_copy_of(next: [Letter], model: [Letter], school: School, generation: Int) -> Bool {
   next.size == model.size and are_distinct(next) and every i in 0..model.size {
-    is_fairly_marked(next[i], copy_letter(model[i], school, generation), next[..i])
+    copy_letter(model[i], school, generation) returns _
+      and is_fairly_marked(next[i], copy_letter(model[i], school, generation), next[..i])
   }
 }
 
@@ -59,8 +60,21 @@ pub fn copy_letter(model: Letter, school: School, generation: Int) -> Letter {
   claim result.shape.strokes.is_empty() == model.shape.strokes.is_empty()
 
   if model.shape.strokes.is_empty() { return model }
-  var luck = luck_of(model.sound, school, generation)
-  var strokes = habits.as_read(model.shape.strokes, model.habit, school.habit)
+  as_read = habits.as_read(model.shape.strokes, model.habit, school.habit)
+  (strokes, changes) = copy_strokes(as_read, model.sound, school, generation)
+  Letter { ..model, shape: Shape(strokes), habit: school.habit, changes }
+}
+
+// This isn't given the letter's marks, so other letters can't affect its strokes through those.
+fn copy_strokes(
+  take strokes: List<Stroke>,
+  sound: Str,
+  school: School,
+  generation: Int,
+) -> (List<Stroke>, List<Change>) {
+  claim if not (old strokes).is_empty() { not result.0.is_empty() }
+
+  var luck = luck_of(sound, school, generation)
   slip(edit strokes, school, edit luck)
   var changes = take_shortcuts(edit strokes, school, edit luck)
   tools.suit_to_tool(edit strokes, school.tool)
@@ -75,7 +89,7 @@ pub fn copy_letter(model: Letter, school: School, generation: Int) -> Letter {
     strokes.push(flourish)
   }
 
-  Letter { ..model, shape: Shape(strokes), habit: school.habit, changes }
+  (strokes, changes)
 }
 
 // Each copying of each letter has random numbers of its own, so that adding a letter or a
@@ -132,4 +146,30 @@ fn take_shortcuts(edit strokes: List<Stroke>, school: School, edit luck: Rng) ->
   }
 
   changes
+}
+
+// Whether two letters are the same, apart from their marks.
+pub spec fn is_same_but_for_marks(a: Letter, b: Letter) -> Bool {
+  a.sound == b.sound and a.shape == b.shape and a.habit == b.habit
+}
+
+// What a school makes of a letter's strokes doesn't depend on the alphabet that it's in.
+pub proof fn drifts_alone(a: [Letter], i: Size, b: [Letter], j: Size, school: School, n: Size) {
+  require i < a.size and j < b.size and n <= school.generations
+  require is_same_but_for_marks(a[i], b[j])
+  claim is_same_but_for_marks(hand_down(a, school)[n][i], hand_down(b, school)[n][j])
+  decreases n
+
+  if n > 0 {
+    drifts_alone(a, i, b, j, school, n - 1)
+    copying_ignores_marks(hand_down(a, school)[n - 1][i], hand_down(b, school)[n - 1][j], school, n)
+  }
+}
+
+proof fn copying_ignores_marks(a: Letter, b: Letter, school: School, generation: Int) {
+  require is_same_but_for_marks(a, b)
+  claim is_same_but_for_marks(
+    copy_letter(a, school, generation),
+    copy_letter(b, school, generation),
+  )
 }

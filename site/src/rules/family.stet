@@ -133,21 +133,40 @@ pub spec fn differs_only_within(before: Family, after: Family, changed: ScriptId
   }
 }
 
+// Whether two families have the same scripts, by the same names and with the same schools.
+pub spec fn has_same_tree(a: Family, b: Family) -> Bool {
+  a.ancestor_name == b.ancestor_name and identical(a.branches, b.branches)
+}
+
 pub fn Family.find_letter(self, sound: Str) -> Size? {
   @originals.find_where(original => original.sound == sound)
 }
 
 // Returns false if the alphabet is full, or already has that sound.
 pub fn Family.add_letter(edit self, letter: Original) -> Bool {
+  spec is_new = every other in old @originals { other.sound != letter.sound }
+  claim result == (is_new and old @originals.size < max_letters)
+  claim if result { @originals == old @originals + [letter] } else { identical(self, old self) }
+  claim has_same_tree(self, old self)
+
   if @originals.size >= max_letters or @find_letter(letter.sound) is not none { return false }
   @originals.push(letter)
   true
 }
 
 pub fn Family.redraw(edit self, sound: Str, drawing: Drawing) {
+  claim @originals.size == old @originals.size and every i, was in old @originals {
+    @originals[i] == if was.sound == sound { Original { ..was, drawing } } else { was }
+  }
+
+  claim has_same_tree(self, old self)
+
   if @find_letter(sound) is some(at) { @originals[at].drawing = drawing }
 }
 
 pub fn Family.remove_letter(edit self, sound: Str) {
+  claim @originals == (old @originals).filter(original => original.sound != sound)
+  claim has_same_tree(self, old self)
+
   if @find_letter(sound) is some(at) { _ = @originals.remove(at) }
 }

@@ -2,7 +2,7 @@
 // away.
 import random { Rng }
 import ./ancestor { invent_alphabet }
-import ./family { Branch, Family, ScriptId, ancestor_id }
+import ./family { Branch, Family, ScriptId, ancestor_id, has_same_tree }
 import ./school { Habit, School, Tool }
 
 const beginnings = [
@@ -19,6 +19,10 @@ pub fn unused_name(family: Family, edit rng: Rng) -> Text {
 
 // Gives every ancestral letter a new drawing, and keeps the sounds and the tree.
 pub fn reinvent_letters(edit family: Family, seed: Int) {
+  claim family.originals.size == old family.originals.size
+  claim every i, was in old family.originals { family.originals[i].sound == was.sound }
+  claim has_same_tree(family, old family)
+
   alphabet = invent_alphabet(family.originals.map(original => original.sound), seed)
   for letter in alphabet { family.redraw(letter.sound, letter.drawing) }
 }

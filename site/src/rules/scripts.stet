@@ -1,7 +1,7 @@
 // The alphabets that follow from a family's tree.
 import ./ancestor { Original }
-import ./copying { hand_down, has_same_letters }
-import ./family { Branch, Family, ScriptId, ancestor_id, differs_only_within }
+import ./copying { drifts_alone, hand_down, has_same_letters, is_same_but_for_marks }
+import ./family { Branch, Family, ScriptId, ancestor_id, differs_only_within, has_same_tree }
 import ./letters { Alphabet, Letter, are_distinct }
 import ./likeness { Shape }
 import ./school { School }
@@ -16,10 +16,21 @@ fn Descent.new(parent: [Letter], school: School) -> Descent {
 
 pub type Scripts { pub readonly family: Family, ancestor: Alphabet, descents: Descents }
   claim @ancestor == ancestral_letters(@family.originals)
+  claim is_as_drawn(@ancestor, @family.originals)
   // Each branch shows its own school's work on its parent's alphabet, so nothing is out of date.
   claim every id, branch in @family.branches { is_current(@ancestor, @descents, id, branch) }
 
 type Descents = Map<ScriptId, Frozen<Descent>>
+
+// The ancestor has just the letters that the writer drew, and no marks.
+spec fn is_as_drawn(letters: [Letter], originals: [Original]) -> Bool {
+  letters.size == originals.size and every i, letter in letters {
+    letter.sound == originals[i].sound
+      and letter.shape.strokes == originals[i].drawing
+      and letter.marks.is_empty()
+      and letter.habit is :plain
+  }
+}
 
 spec fn is_current(first: [Letter], descents: Descents, id: ScriptId, branch: Branch) -> Bool {
   descents.get(id) is some(descent)
@@ -54,6 +65,8 @@ pub fn Scripts.alphabet_after(self, id: ScriptId, generations: Int) -> [Letter] 
 }
 
 fn ancestral_letters(originals: [Original]) -> Alphabet {
+  claim is_as_drawn(result, originals)
+
   originals.map(original => Letter { sound: original.sound, shape: Shape(original.drawing) })
 }
 
@@ -117,5 +130,51 @@ pub proof fn daughters_are_complete(scripts: Scripts, id: ScriptId) {
   claim if scripts.family.branches.get(id) is some(branch) {
     has_same_letters(scripts.alphabet(id), scripts.alphabet(branch.parent))
       and are_distinct(scripts.alphabet(id))
+  }
+}
+
+// Every script has the ancestor's sounds, in the ancestor's order.
+pub proof fn sounds_keep_their_places(scripts: Scripts, id: ScriptId) {
+  require scripts.family.has(id)
+  claim scripts.alphabet(id).size == scripts.family.originals.size
+  claim every i, letter in scripts.alphabet(id) {
+    letter.sound == scripts.family.originals[i].sound
+  }
+
+  decreases id
+
+  daughters_are_complete(scripts, id)
+  if scripts.family.branches.get(id) is some(branch) {
+    sounds_keep_their_places(scripts, branch.parent)
+  }
+}
+
+// However other letters are added, redrawn or removed, one that's left alone keeps its strokes in
+// every script. Its marks may change, since it may gain or lose a look-alike.
+pub proof fn other_letters_keep_their_strokes(
+  before: Scripts,
+  i: Size,
+  after: Scripts,
+  j: Size,
+  id: ScriptId,
+) {
+  require has_same_tree(before.family, after.family) and before.family.has(id)
+  require i < before.family.originals.size and j < after.family.originals.size
+  require before.family.originals[i] == after.family.originals[j]
+  claim before.alphabet(id).get(i) is some(was)
+    and after.alphabet(id).get(j) is some(now)
+    and is_same_but_for_marks(was, now)
+  decreases id
+
+  if before.family.branches.get(id) is some(branch) {
+    other_letters_keep_their_strokes(before, i, after, j, branch.parent)
+    drifts_alone(
+      before.alphabet(branch.parent),
+      i,
+      after.alphabet(branch.parent),
+      j,
+      branch.school,
+      branch.school.generations,
+    )
   }
 }
