@@ -44,7 +44,8 @@ tested. (`likeness.stet`)
 
 **Changing one branch leaves its ancestors and cousins untouched.** It's proved that adding, changing
 or removing a branch leaves the alphabet of every script outside it exactly as it was, and that a
-branch which is reused, and not worked out again, is never out of date. It's also proved that the
+branch which is reused, and not worked out again, is never out of date. It's also proved that each
+of those edits does just what was asked, that a name makes no difference to any alphabet, that the
 tree has no cycles or orphans, and that no two letters share a sound. (`scripts.stet`, `family.stet`)
 
 **Changing one ancestral letter leaves the others' strokes alone.** It's proved that adding,

@@ -87,6 +87,12 @@ pub fn Family.lineage(self, id: ScriptId) -> List<ScriptId> {
 pub fn Family.add_branch(edit self, branch: Branch) -> ScriptId? {
   claim @originals == old @originals
   claim every id, other in old @branches { @branches.get(id) == other }
+  claim if result is some(id) {
+    not (old self).has(id) and differs_only_at(old self, self, id)
+  } else {
+    identical(self, old self)
+  }
+
   claim (result is not none) == (old @has(branch.parent) and old @branches.size < max_branches)
   claim if result is some(id) { @branches.get(id) == branch }
   claim if result is some(id) {
@@ -102,14 +108,20 @@ pub fn Family.add_branch(edit self, branch: Branch) -> ScriptId? {
 }
 
 pub fn Family.set_school(edit self, id: ScriptId, school: School) {
-  claim differs_only_within(old self, self, id)
-  claim if (old @branches).has(id) { @branches.get(id)?.school == school }
+  claim differs_only_at(old self, self, id)
+  claim if (old @branches).get(id) is some(was) {
+    @branches.get(id) == Branch { ..was, school }
+  } else {
+    identical(self, old self)
+  }
 
   if edit @branches.get(id) is some(branch) { branch.school = school }
 }
 
 pub fn Family.rename(edit self, id: ScriptId, name: Str) {
-  claim differs_only_within(old self, self, id)
+  claim differs_only_at(old self, self, id) and differs_only_in_names(old self, self)
+  claim if id == ancestor_id { @ancestor_name == name }
+  claim if @branches.get(id) is some(renamed) { renamed.name == name }
 
   if id == ancestor_id { @ancestor_name = name }
   if edit @branches.get(id) is some(branch) { branch.name = name }
@@ -119,6 +131,13 @@ pub fn Family.rename(edit self, id: ScriptId, name: Str) {
 pub fn Family.remove_branch(edit self, id: ScriptId) {
   claim differs_only_within(old self, self, id)
   claim not @branches.has(id)
+  claim if id == ancestor_id {
+    identical(self, old self)
+  } else {
+    every kept, _ in @branches { (old self).has(kept) and not (old self).is_within(kept, id) }
+  }
+
+  claim @ancestor_name == old @ancestor_name
 
   if id == ancestor_id { return }
   before = copy self
@@ -130,6 +149,23 @@ pub fn Family.remove_branch(edit self, id: ScriptId) {
 pub spec fn differs_only_within(before: Family, after: Family, changed: ScriptId) -> Bool {
   after.originals == before.originals and every id, branch in before.branches {
     before.is_within(id, changed) or after.branches.get(id) == branch
+  }
+}
+
+// Whether nothing differs but the entry of one script. Even its descendants keep their names and
+// their schools.
+pub spec fn differs_only_at(before: Family, after: Family, changed: ScriptId) -> Bool {
+  differs_only_within(before, after, changed)
+    and (changed == ancestor_id or after.ancestor_name == before.ancestor_name)
+    and every id: ScriptId {
+      id == changed or after.branches.get(id) == before.branches.get(id)
+    }
+}
+
+pub spec fn differs_only_in_names(before: Family, after: Family) -> Bool {
+  after.originals == before.originals and every id: ScriptId {
+    after.branches.get(id)?.parent == before.branches.get(id)?.parent
+      and after.school_of(id) == before.school_of(id)
   }
 }
 

@@ -1,7 +1,9 @@
 // The alphabets that follow from a family's tree.
 import ./ancestor { Original }
 import ./copying { drifts_alone, hand_down, has_same_letters, is_same_but_for_marks }
-import ./family { Branch, Family, ScriptId, ancestor_id, differs_only_within, has_same_tree }
+import ./family {
+  Branch, Family, ScriptId, ancestor_id, differs_only_in_names, differs_only_within, has_same_tree,
+}
 import ./letters { Alphabet, Letter, are_distinct }
 import ./likeness { Shape }
 import ./school { School }
@@ -122,6 +124,18 @@ pub proof fn relatives_are_untouched(
 
   if before.family.branches.get(id) is some(branch) {
     relatives_are_untouched(before, after, changed, branch.parent)
+  }
+}
+
+// A name makes no difference to any alphabet. Nor does anything outside the family, such as the
+// changes that led to it, so an undo or a reload brings back the very same letters.
+pub proof fn choices_decide_alphabets(before: Scripts, after: Scripts, id: ScriptId) {
+  require differs_only_in_names(before.family, after.family) and before.family.has(id)
+  claim after.alphabet(id) == before.alphabet(id)
+  decreases id
+
+  if before.family.branches.get(id) is some(branch) {
+    choices_decide_alphabets(before, after, branch.parent)
   }
 }
 
