@@ -46,6 +46,7 @@ pub live can_redo = @history.can_redo()
 
 // Every edit of the family is made here.
 pub fn change(make_change: fn(edit Family), during: Gesture? = none) {
+  catch_up()
   var changed = copy @family
   make_change(edit changed)
   if changed == @family { return }
@@ -57,11 +58,13 @@ pub fn change(make_change: fn(edit Family), during: Gesture? = none) {
 pub fn end_gesture() { @gesture = none }
 
 pub fn undo_change() {
+  catch_up()
   var earlier = copy @family
   if @history.undo(edit earlier) { show(earlier) }
 }
 
 pub fn redo_change() {
+  catch_up()
   var later = copy @family
   if @history.redo(edit later) { show(later) }
 }
@@ -71,6 +74,9 @@ fn show(next: Family) {
   @scripts = @scripts.updated(next)
   @saved_family.set(next)
 }
+
+// Word of another tab's save can come late, if this one has been busy or frozen.
+fn catch_up() { @saved_family.read_again() }
 
 fn follow_other_tab() {
   // An undo here would erase the other tab's work.
