@@ -54,6 +54,12 @@ tree as they were. A new letter is refused only if its sound is taken or the alp
 also proved that a letter which is left alone keeps its strokes in every script. Its marks can
 change, since it may gain or lose a look-alike. (`family.stet`, `scripts.stet`)
 
+**The family shown is the one that's saved.** It's proved that no handler turns the page to a family
+without first saving or loading it, and that each one that's saved is also shown. That includes an
+undo and another tab's change. That the browser keeps it, that a tab hears of another's change and
+that Undo picks the right family are only tested. If the browser refuses a save, the page says so
+and keeps the change on the screen. (`app.stet`, `studio.stet`)
+
 **A saved family always gives the same strokes and the same marks,** in every generation of every
 script, since a writer may have printed them. Only her choices are saved, so no later change may
 alter what the copying makes of them, though it may move where a mark is drawn. This is only tested,

@@ -2,6 +2,7 @@ import widgets/shortcuts
 import widgets/tabs
 import widgets/toasts
 import widgets/tooltips
+import ./rules/scripts { Scripts }
 import ./studio
 import ./views/inspector { Inspector }
 import ./views/toolbar { Toolbar }
@@ -10,6 +11,13 @@ import ./views/marks { Marks }
 import ./views/sentence { Sentences }
 import ./views/story { Story }
 import ./views/tree { Tree }
+
+// The page only turns to a family that it has just saved or loaded, and shows each that it saves.
+claim before studio.draw(shown) { studio.save(shown) returned _ or studio.load returned shown }
+
+claim never uses Scripts.updated except [studio.draw]
+claim never uses studio.save except [studio.show]
+claim never uses Storage.set except [studio.save, studio.set_sentence]
 
 table Panel | label: Str {
   sentence  | "Your sentence"

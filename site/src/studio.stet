@@ -20,6 +20,9 @@ pub var scripts = Scripts(@saved_family.value)
 pub live family = @scripts.family
 pub live script_ids = @family.subtree(ancestor_id)
 
+// This is checked after every event of every page test.
+tested claim @family == @saved_family.value
+
 pub live sentence = @saved_sentence.value
 pub live spelling = spell(@sentence, @family.originals.map(original => "{original.sound}"))
 
@@ -70,10 +73,17 @@ pub fn redo_change() {
 }
 
 fn show(next: Family) {
+  claim draw(next) called and save(next) called
+
   end_gesture()
-  @scripts = @scripts.updated(next)
-  @saved_family.set(next)
+  save(next)
+  draw(next)
 }
+
+// The claims in app.stet name these three calls.
+fn draw(next: Family) { @scripts = @scripts.updated(next) }
+fn save(next: Family) { @saved_family.set(next) }
+fn load() -> Family { @saved_family.value }
 
 // Word of another tab's save can come late, if this one has been busy or frozen.
 fn catch_up() { @saved_family.read_again() }
@@ -82,7 +92,7 @@ fn follow_other_tab() {
   // An undo here would erase the other tab's work.
   @history.clear()
   end_gesture()
-  @scripts = @scripts.updated(@saved_family.value)
+  draw(load())
 }
 
 pub fn open_family(opened: Family) {

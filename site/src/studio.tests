@@ -1,6 +1,7 @@
 import json
 import test_tabs { BrowserTab, css, open_tab, role }
-import ./helpers { family_with_twins, open_with }
+import ./helpers { expected_ink, family_with_twins, first_word, open_with }
+import ./rules/school { School, Tool }
 
 with test_tabs
 
@@ -48,4 +49,87 @@ test "changes that can't be saved are reported, stay on the page, and are saved 
   tab.type("Haste", "10")
   tab.reload()
   expect tab.is_visible("Quill · 10% haste")
+}
+
+type Step = use(Tool) | rename | undo | redo | reload | switch_tab
+
+// What one tab can undo and redo.
+data Memory { past: List<Family> = [], future: List<Family> = [] }
+
+// Takes some steps in two tabs, and in a plain model of them. Both have Granddaughter selected.
+fn compare_with_model(steps: [Step]) {
+  var model = family_with_twins(), memories = [Memory {}, Memory {}], active = 0
+  tabs = [open_with(model), open_tab("/")]
+  tabs[0].type("Sentence to write", "oil")
+  for number, step in steps {
+    (tab, before) = (tabs[active], copy model)
+    match step {
+      :use(tool) => {
+        tab.click(tool.label)
+        model.set_school(2, School { tool, habit: :plain, haste: 0, generations: 2, seed: 0 })
+      }
+      :rename => {
+        tab.type("Name", "Name {number}")
+        tab.focus("Sentence to write")
+        model.rename(2, "Name {number}")
+      }
+      :undo => if memories[active].past.pop() is some(earlier) {
+        tab.click("Undo")
+        memories[active].future.push(replace(edit model, earlier))
+      }
+      :redo => if memories[active].future.pop() is some(later) {
+        tab.click("Redo")
+        memories[active].past.push(replace(edit model, later))
+      }
+      :reload => {
+        tab.reload()
+        memories[active] = Memory {}
+      }
+      :switch_tab => active = 1 - active
+    }
+
+    if model != before {
+      memories[1 - active] = Memory {}
+      if step is :use(_) | :rename {
+        memories[active] = Memory { past: memories[active].past + [before] }
+      }
+    }
+
+    expect stored_family(tab) == model
+    ink = ["o", "i", "l"].map(sound => expected_ink(Scripts(model), 2, sound))
+    for i, shown in tabs {
+      expect first_word(shown, model.name_of(2)) == ink
+      expect shown.is_disabled("Undo") == memories[i].past.is_empty()
+      expect shown.is_disabled("Redo") == memories[i].future.is_empty()
+    }
+  }
+}
+
+test "two tabs show the family that's saved, after an undo, a redo or a reload in either" {
+  set_time_limit(120s)
+  compare_with_model([
+    :use(:quill), :rename, :undo, :undo, :redo, :switch_tab, :use(:brush), :undo, :reload, :rename,
+    :switch_tab, :rename, :undo,
+  ])
+}
+
+test "two tabs show the family that's saved, after steps in a random order" {
+  set_time_limit(120s)
+  steps: List<Step> = [
+    :use(:quill), :use(:knife), :rename, :undo, :undo, :redo, :reload, :switch_tab,
+  ]
+  var rng = random.new(each(0..4))
+  compare_with_model(List.filled_by(25, _ => steps[rng.below(steps.size)]))
+}
+
+test "the last 200 changes can be undone" {
+  set_time_limit(120s)
+  tab = open_with(Family("0"))
+  for number in 1..=201 {
+    tab.type("Name", "{number}")
+    tab.focus("Sentence to write")
+  }
+
+  for _ in 0..200 { tab.click("Undo") }
+  expect tab.is_disabled("Undo") and stored_family(tab).ancestor_name == "1"
 }
