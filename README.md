@@ -48,6 +48,11 @@ branch which is reused, and not worked out again, is never out of date. It's als
 of those edits does just what was asked, that a name makes no difference to any alphabet, that the
 tree has no cycles or orphans, and that no two letters share a sound. (`scripts.stet`, `family.stet`)
 
+Each control says how far its change may reach, such as one branch's school. It's proved of every
+handler on the page that it stays within that, and that a branch's reach spares its ancestors and
+cousins. Only opening or starting a family, Undo and Redo may replace it all. That a control names
+the script that's selected, and sets what its label says, is only tested. (`reach.stet`, `app.stet`)
+
 **Changing one ancestral letter leaves the others' strokes alone.** It's proved that adding,
 redrawing or removing a letter does just that, and leaves the other letters, their order and the
 tree as they were. A new letter is refused only if its sound is taken or the alphabet is full. It's

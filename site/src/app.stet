@@ -12,6 +12,18 @@ import ./views/sentence { Sentences }
 import ./views/story { Story }
 import ./views/tree { Tree }
 
+// Every control changes no more than it says. Only opening a family, undo and redo replace it all.
+claim before studio.take_step_within(reach, before, after, _) { reach.allows(before, after) }
+
+claim never uses studio.show except [
+  studio.take_step_within,
+  studio.open_family,
+  studio.undo_change,
+  studio.redo_change,
+]
+
+claim never uses studio.open_family except [toolbar.start]
+
 // The page only turns to a family that it has just saved or loaded, and shows each that it saves.
 claim before studio.draw(shown) { studio.save(shown) returned _ or studio.load returned shown }
 

@@ -35,6 +35,10 @@ pub fn open_with(family: Family) -> BrowserTab {
   tab
 }
 
+pub fn stored_family(tab: BrowserTab) -> Family {
+  json.try_decode<Family>(tab.stored(:local, "family") else "") else panic("no family is saved")
+}
+
 // A family small enough to work out by hand. Its "i" and "l" are the same stem, and "o" is a ring.
 pub fn family_with_twins() -> Family {
   var family = Family("Mother")

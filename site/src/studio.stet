@@ -6,6 +6,7 @@ import ./ink/writing { spell }
 import ./rules/example { example_family }
 import ./rules/family { Family, ScriptId, ancestor_id, max_branches }
 import ./rules/founding { new_daughter }
+import ./rules/reach { Reach }
 import ./rules/scripts { Scripts }
 
 live saved_family = storage.slot("family", example_family(), on.outside_change: follow_other_tab())
@@ -48,13 +49,23 @@ pub live can_undo = @history.can_undo()
 pub live can_redo = @history.can_redo()
 
 // Every edit of the family is made here.
-pub fn change(make_change: fn(edit Family), during: Gesture? = none) {
+pub fn change(reach: Reach, make_change: fn(edit Family), during: Gesture? = none) {
   catch_up()
-  var changed = copy @family
-  make_change(edit changed)
-  if changed == @family { return }
-  if during is none or during != @gesture { @history.record(@family) }
-  show(changed)
+  before = copy @family
+  var after = copy before
+  make_change(edit after)
+  take_step_within(reach, before, after, during)
+}
+
+// A claim in app.stet names this call, and so holds every edit to its reach.
+fn take_step_within(_reach: Reach, before: Family, after: Family, during: Gesture?) {
+  take_step(before, after, during)
+}
+
+fn take_step(before: Family, after: Family, during: Gesture?) {
+  if after == before { return }
+  if during is none or during != @gesture { @history.record(before) }
+  show(after)
   @gesture = during
 }
 
@@ -96,7 +107,8 @@ fn follow_other_tab() {
 }
 
 pub fn open_family(opened: Family) {
-  change(it => it = copy opened)
+  catch_up()
+  take_step(@family, opened, none)
   select_script(ancestor_id)
 }
 
@@ -108,6 +120,6 @@ pub fn add_daughter(parent: ScriptId) {
   var luck = fresh_luck()
   daughter = new_daughter(@family, parent, edit luck)
   var added: ScriptId? = none
-  change(it => added = it.add_branch(daughter))
+  change(:new_daughter, it => added = it.add_branch(daughter))
   if added is some(id) { select_script(id) }
 }

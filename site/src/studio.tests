@@ -1,13 +1,9 @@
 import json
 import test_tabs { BrowserTab, css, open_tab, role }
-import ./helpers { expected_ink, family_with_twins, first_word, open_with }
+import ./helpers { expected_ink, family_with_twins, first_word, open_with, stored_family }
 import ./rules/school { School, Tool }
 
 with test_tabs
-
-fn stored_family(tab: BrowserTab) -> Family {
-  json.try_decode<Family>(tab.stored(:local, "family") else "") else panic("no family is saved")
-}
 
 fn names_shown(tab: BrowserTab) -> List<Text> { tab.texts(css(".script-card strong")) }
 

@@ -27,7 +27,7 @@ view LetterEditor(letter: Letter) {
   fn redraw(take changed: List<Stroke>) {
     drawing = Drawing.of(changed)
       else return toasts.show("A letter can have at most {max_strokes} strokes.")
-    studio.change(it => it.redraw(letter.sound, drawing))
+    studio.change(:letters, it => it.redraw(letter.sound, drawing))
   }
 
   <div class="letter-editor">
@@ -47,7 +47,10 @@ view LetterEditor(letter: Letter) {
       <button class="ghost small" on.click={redraw(invented())}>
         <Icon name={icons.dices}/>"Invent"
       </button>
-      <button class="ghost small" on.click={studio.change(it => it.remove_letter(letter.sound))}>
+      <button
+        class="ghost small"
+        on.click={studio.change(:letters, it => it.remove_letter(letter.sound))}
+      >
         <Icon name={icons.trash_2}/>"Delete"
       </button>
     </div>
@@ -102,7 +105,7 @@ fn add_letter(typed: Str) -> Text? {
   }
 
   letter = Original { sound, drawing: invented() }
-  studio.change(it => _ = it.add_letter(letter))
+  studio.change(:letters, it => _ = it.add_letter(letter))
   studio.select_letter(sound)
   none
 }

@@ -1,5 +1,5 @@
 import test_tabs { BrowserTab, css, open_tab }
-import ../helpers { expected_ink, first_word, ink_in }
+import ../helpers { expected_ink, first_word, ink_in, stored_family }
 import ../rules/example { example_family }
 import ../rules/scripts { Scripts }
 import ../rules/strokes { sketch }
@@ -104,6 +104,16 @@ test "a new sound is written as one letter, until it's deleted" {
   expect add_sound(tab, each("t h", "thorn")) == ["A sound is 1 to 3 characters, with no spaces."]
   tab.click("Delete")
   expect first_word(tab, "Isle Round").size == 5
+}
+
+test "each of a letter's controls changes that letter alone" {
+  tab = open_ancestor()
+  tab.click("Edit k")
+  control = each("Clear", "Lift stroke", "Invent", "Delete")
+  tab.click(control)
+  (before, after) = (example_family().originals, stored_family(tab).originals)
+  expect after.filter(it => it.sound != "k") == before.filter(it => it.sound != "k")
+  expect after != before and after.size == if control == "Delete" { 25 } else { 26 }
 }
 
 test "an alphabet can be filled, and emptied" {

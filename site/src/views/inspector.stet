@@ -16,7 +16,7 @@ pub view Inspector(id: ScriptId) {
         maxlength="32"
         placeholder="Name this script"
         value={@branch?.name else studio.family.ancestor_name}
-        on.input={studio.change(it => it.rename(id, value), during: :name(id))}
+        on.input={studio.change(:name(id), it => it.rename(id, value), during: :name(id))}
         on.blur={studio.end_gesture()}
       />
       <p class="muted">
@@ -50,7 +50,7 @@ pub view Inspector(id: ScriptId) {
 fn remove_branch(id: ScriptId) {
   name = studio.family.name_of(id)
   descendants = studio.family.subtree(id).size - 1
-  studio.change(it => it.remove_branch(id))
+  studio.change(:removal(id), it => it.remove_branch(id))
   others = if descendants == 0 {
     ""
   } else {

@@ -1,6 +1,7 @@
 import test_tabs { BrowserTab, css, open_tab }
-import ../helpers { expected_ink, first_word, ink_in }
+import ../helpers { expected_ink, first_word, ink_in, stored_family }
 import ../rules/example { example_family }
+import ../rules/family { ScriptId }
 import ../rules/school { School }
 import ../rules/scripts { Scripts }
 
@@ -26,6 +27,54 @@ test "each control changes its branch and that one's daughters, and nobody else"
   expect scripts_changed_by(tab, () => tab.type("Habit", "End letters with a tail")) == branch
   tab.click("Court Veshti")
   expect scripts_changed_by(tab, () => tab.click("Try other scribes")) == ["Court Veshti"]
+}
+
+test "each control saves one setting of the script that's selected, and nothing else" {
+  set_time_limit(120s)
+  var family = example_family()
+  id = ScriptId(each(1, 4))
+  var school = family.school_of(id) else panic("a daughter has a school")
+  tab = open_tab("/")
+  tab.click(family.name_of(id))
+  for control in [
+    "Brush",
+    "Haste",
+    "Generations of copying",
+    "Habit",
+    "Try other scribes",
+    "Name",
+  ] {
+    match control {
+      "Brush" => {
+        tab.click(control)
+        school.tool = :brush
+      }
+      "Haste" => {
+        tab.type(control, "90")
+        school.haste = 90
+      }
+      "Generations of copying" => {
+        tab.type(control, "3")
+        school.generations = 3
+      }
+      "Habit" => {
+        tab.type(control, "End letters with a tail")
+        school.habit = :tails
+      }
+      "Try other scribes" => {
+        tab.click(control)
+        seed = stored_family(tab).school_of(id)?.seed else panic("a daughter has a school")
+        expect replace(edit school.seed, seed) != seed
+      }
+      else => {
+        tab.type(control, "Frost")
+        family.rename(id, "Frost")
+      }
+    }
+
+    family.set_school(id, school)
+    expect stored_family(tab) == family
+  }
 }
 
 test "the sentence is written by the school that the controls describe" {

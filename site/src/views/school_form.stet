@@ -18,9 +18,7 @@ table pace(haste: Haste) -> Str {
 pub view SchoolForm(id: ScriptId, branch: Branch) {
   live school = branch.school
 
-  fn set(changed: School, during: Gesture? = none) {
-    studio.change(it => it.set_school(id, changed), during: during)
-  }
+  fn set(changed: School, during: Gesture? = none) { set_school(id, changed, during) }
 
   <fieldset>
     <legend>"Tool"</legend>
@@ -75,6 +73,10 @@ pub view SchoolForm(id: ScriptId, branch: Branch) {
   <button on.click={set(School { ..@school, seed: u32(Random.below(1 << 32)) })}>
     <Icon name={icons.dices}/>"Try other scribes"
   </button>
+}
+
+fn set_school(id: ScriptId, school: School, during: Gesture?) {
+  studio.change(:school(id), it => it.set_school(id, school), during: during)
 }
 
 // Shows what a school would make of one letter.

@@ -48,7 +48,7 @@ fn new_name() -> Text {
 
 fn reinvent() {
   seed = Random.below(1 << 32)
-  studio.change(it => reinvent_letters(edit it, seed))
+  studio.change(:letters, it => reinvent_letters(edit it, seed))
   toasts.show("The ancestor has all new letters. Undo brings the old ones back.")
 }
 

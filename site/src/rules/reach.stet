@@ -1,0 +1,40 @@
+// How far a control's change to the family may go.
+import ./family {
+  Family, ScriptId, ancestor_id, differs_only_at, differs_only_in_names, differs_only_within,
+  has_same_tree,
+}
+import ./scripts { Scripts, choices_decide_alphabets, relatives_are_untouched }
+
+pub type Reach = name(ScriptId) | school(ScriptId) | removal(ScriptId) | new_daughter | letters
+
+pub spec fn Reach.allows(self, before: Family, after: Family) -> Bool {
+  match self {
+    :name(id) => differs_only_at(before, after, id) and differs_only_in_names(before, after)
+    :school(id) => differs_only_at(before, after, id)
+    :removal(id) => differs_only_within(before, after, id)
+    :new_daughter => after.originals == before.originals
+      and every id, branch in before.branches { after.branches.get(id) == branch }
+    :letters => has_same_tree(before, after)
+  }
+}
+
+// Whether a change must leave this script's alphabet alone.
+pub spec fn Reach.spares(self, family: Family, id: ScriptId) -> Bool {
+  match self {
+    :name(_) | :new_daughter => true
+    :school(changed) | :removal(changed) => not family.is_within(id, changed)
+    :letters => false
+  }
+}
+
+// A branch's controls can't alter a letter or a mark of its ancestors or its cousins.
+pub proof fn controls_spare_relatives(reach: Reach, before: Scripts, after: Scripts, id: ScriptId) {
+  require reach.allows(before.family, after.family)
+  require before.family.has(id) and reach.spares(before.family, id)
+  claim after.alphabet(id) == before.alphabet(id)
+  decreases id
+
+  if before.family.branches.get(id) is some(branch) {
+    controls_spare_relatives(reach, before, after, branch.parent)
+  }
+}
