@@ -67,9 +67,10 @@ and keeps the change on the screen. (`app.stet`, `studio.stet`)
 
 **A saved family always gives the same strokes and the same marks,** in every generation of every
 script, since a writer may have printed them. Only her choices are saved, so no later change may
-alter what the copying makes of them, though it may move where a mark is drawn. This is only tested,
-against fingerprints of one saved family and of every tool with every habit. Those must never be
-updated to fit new code. (`scripts.tests`)
+alter what the copying makes of them, or the shape in which a stroke or a mark is inked, though it
+may move where a mark is drawn. This is only tested, against fingerprints of one saved family, of
+every tool with every habit, and of every mark in every tool's ink. Those must never be updated to
+fit new code. (`scripts.tests`)
 
 **Wherever a letter is shown, all its marks show whole,** clear of captions and of other rows and
 lines. It's proved that the frame which is worked out for a letter, a word or an alphabet holds every

@@ -38,6 +38,74 @@ test "each sign looks different, and is clear of its letter on the side that it 
   expect seen.size == Sign.all.size
 }
 
+// Whether a line from `place` to the right crosses the outline an odd number of times.
+fn encloses(contour: Contour, place: Point) -> Bool {
+  var crossings = 0
+  for i, from in contour.points {
+    to = contour.points[(i + 1) % contour.points.size]
+    if (from.y > place.y) == (to.y > place.y) { continue }
+    if from.mix(to, (place.y - from.y) / (to.y - from.y)).x > place.x { crossings += 1 }
+  }
+
+  crossings % 2 == 1
+}
+
+// Draws the needle's mark with a character for each 30 units, across and down.
+fn drawn_in_text(sign: Sign) -> Text {
+  mark = Glyph(stem(marks: [sign]), using(:needle)).marks
+  center = extent(mark).center()
+  rows = List.filled_by(
+    9,
+    row => List
+      .filled_by(9, column => {
+        place = center + point(F64(column - 4), F64(row - 4)) * 30.0
+        if mark.any(contour => encloses(contour, place)) { "#" } else { "." }
+      })
+      .join(""),
+  )
+
+  rows.filter(row => row.has('#')).join("\n")
+}
+
+test "each sign looks like its name" {
+  expect drawn_in_text(:dot) == """
+    ...###...
+    ...###...
+    ...###...
+    """
+  expect drawn_in_text(:bar) == """
+    #########
+    """
+  expect drawn_in_text(:cross) == """
+    ....#....
+    ....#....
+    ....#....
+    .#######.
+    ....#....
+    ....#....
+    ....#....
+    """
+  expect drawn_in_text(:slash) == """
+    ......##.
+    .....##..
+    ...###...
+    ..##.....
+    .##......
+    """
+  expect drawn_in_text(:hook) == """
+    ..#####..
+    .##...##.
+    ##.....##
+    """
+  expect drawn_in_text(:underhook) == """
+    ##.....##
+    .##...##.
+    ..#####..
+    """
+  expect drawn_in_text(:underdot) == drawn_in_text(:dot)
+  expect drawn_in_text(:underbar) == drawn_in_text(:bar)
+}
+
 test "different pairs of marks never look the same" {
   pairs = Sign.all.flat_map(first => Sign.all.map(second => stem(marks: [first, second])))
   drawn =

@@ -1,6 +1,9 @@
 import codec
 import json
 import sha256
+import ../ink/glyphs { Glyph, path_data, whole }
+import ../ink/outlines { Contour }
+import ./letters { Sign }
 import ./example { example_family }
 import ./school { Habit, Tool }
 import ./strokes { sketch }
@@ -50,8 +53,10 @@ fn fingerprint(alphabets: [Alphabet]) -> Text {
     }
   }
 
-  codec.hex(sha256.sha256(text)[..4])
+  digest(text)
 }
+
+fn digest(text: Str) -> Text { codec.hex(sha256.sha256(text)[..4]) }
 
 test "a saved family gives the strokes and marks that it always has, in every generation" {
   scripts = Scripts(saved_family())
@@ -81,6 +86,66 @@ test "each tool copies as it always has, with each habit after each other" {
   })))
 
   expect prints == ["a1feffff", "6fe0bc3d", "ecc9a55d", "a9f399b1", "90ae32b1", "271d2d10"]
+}
+
+// Writes out a letter's outlines. A mark may be moved, so each is measured from its own first
+// point.
+fn outlines_of(letter: Letter, school: School?) -> Text {
+  glyph = Glyph(letter, school)
+  var text = path_data(glyph.body), start = 0
+  for sign in letter.marks {
+    end = start + Glyph(Letter { ..letter, marks: [sign] }, school).marks.size
+    text.add("|{shape_of(glyph.marks[start..end])}")
+    start = end
+  }
+
+  expect start == glyph.marks.size
+  text
+}
+
+// Many lengths end in exactly a half, and without this, a move could change which way they round.
+const tie_breaker = 0.0123
+
+fn shape_of(mark: [Contour]) -> Text {
+  origin = mark[0].points[0] - tie_breaker
+  mark
+    .map(
+      contour => contour.points
+        .map(it => "{whole(it.x - origin.x)},{whole(it.y - origin.y)}")
+        .join(" ")
+    )
+    .join(";")
+}
+
+test "a saved family's strokes and marks are inked in the shapes that they always have been" {
+  scripts = Scripts(saved_family())
+  prints = List.filled_by(25, id => {
+    digest(scripts.alphabet(id).map(it => outlines_of(it, scripts.family.school_of(id))).join("\n"))
+  })
+
+  expect prints == [
+    "448c0c86", "12feda6c", "9a7085d0", "dc6290a4", "795f5236", "ad148032", "43c17310", "857564d4",
+    "9dc024d5", "32bdb8d6", "0df7e6dc", "e2ea3b36", "367e07c5", "bcf72b43", "46b1c1aa", "67d326d5",
+    "e48b5bb0", "1ed2f957", "c68f191f", "ad406ab7", "d495c905", "fb14f203", "19541705", "d75ba128",
+    "2eb558bc",
+  ]
+}
+
+test "each mark is inked in the shape that it always has been, by every tool at any haste" {
+  prints = Sign.all.map(sign => {
+    letter = Letter { sound: "i", shape: Shape(sketch("30 36")), marks: [sign, sign] }
+    digest(
+      Tool.all
+        .flat_map(tool => List.filled_by(101, haste => {
+          outlines_of(letter, School { tool, habit: :plain, haste, generations: 1, seed: 0 })
+        }))
+        .join("\n")
+    )
+  })
+
+  expect prints == [
+    "86f262cc", "86f262cc", "f3883e4b", "77f1cfe6", "2badfd39", "f3883e4b", "28b7d095", "f842da4f",
+  ]
 }
 
 // The example isn't saved until it's changed, but it may have been printed all the same.
