@@ -1,5 +1,6 @@
 import test_tabs { css, role }
 import ./helpers { family_with_twins, first_word, labeled, open_with }
+import ./ink/pictures { chart_picture }
 import ./rules/scripts { Scripts }
 
 with test_tabs
@@ -37,4 +38,16 @@ test "each script downloads as its own font" {
   scripts = Scripts(family)
   expect tab.downloads()[0].name == "daughter.ttf"
   expect tab.downloads()[0].body == font_file("Daughter", scripts.alphabet(1), family.school_of(1))
+}
+
+const saved_file: [u8] = embed "rules/saved_family.json"
+
+// Its fingerprints are checked on native code, but a writer's browser runs JavaScript.
+test "the page draws the family that has fingerprints just as the other tests do" {
+  set_time_limit(180s)
+  family = json.decode<Family>(saved_file.utf8_lossy())
+  tab = open_with(family)
+  tab.click("Comparison chart")
+  tab.click("Download chart")
+  expect tab.downloads()[0].text() == chart_picture(Scripts(family), family.subtree(ancestor_id))
 }

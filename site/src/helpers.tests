@@ -4,21 +4,30 @@ import test_tabs { BoundingBox, BrowserTab, css, open_blank_tab, open_tab }
 import ./ink/glyphs { Glyph, path_data }
 import ./rules/ancestor { Original, latin_sounds }
 import ./rules/family { Branch, Family, ScriptId }
+import ./rules/letters { Letter, Sign }
 import ./rules/school { Habit, School, Tool }
 import ./rules/scripts { Scripts }
 import ./rules/strokes { Coordinate, Knot, Stroke, sketch }
 
 pub fn labeled(label: Str) -> Text { "[aria-label='{label}']" }
 
-// Returns the outline of the one letter that's drawn within `selector`.
+// Returns the outlines of the one letter that's drawn within `selector`: its strokes, then its
+// marks.
 pub fn ink_in(tab: BrowserTab, selector: Str) -> Text {
-  tab.attribute(css("{selector} .body"), "d") else ""
+  (body, mark) = (css("{selector} .body"), css("{selector} .mark"))
+  marks = if tab.count(mark) > 0 { tab.attribute(mark, "d") } else { none }
+  (tab.attribute(body, "d") else "") + (marks else "")
 }
 
-// Returns the outline that the rules give a letter.
+pub fn ink_of(letter: Letter, school: School?) -> Text {
+  glyph = Glyph(letter, school)
+  path_data(glyph.body) + path_data(glyph.marks)
+}
+
+// Returns the outlines that the rules give a letter.
 pub fn expected_ink(scripts: Scripts, id: ScriptId, sound: Str) -> Text {
   letter = scripts.alphabet(id).first_where(it => it.sound == sound) else panic("no such letter")
-  path_data(Glyph(letter, scripts.family.school_of(id)).body)
+  ink_of(letter, scripts.family.school_of(id))
 }
 
 // Returns the outlines of the sentence's first word in a script, from left to right.
@@ -70,6 +79,30 @@ pub fn family_of_look_alikes(habit: Habit, letter_count: Size) -> Family {
   }
 
   family
+}
+
+// The marks of the first eleven look-alikes in any daughter, worked out by hand. Each takes the
+// least used sign in each place, until it's set apart.
+const look_alike_marks: List<List<Sign>> = [
+  [],
+  [:dot],
+  [:underdot],
+  [:bar],
+  [:cross],
+  [:slash],
+  [:underbar],
+  [:hook],
+  [:underhook],
+  [:dot, :dot],
+  [:underdot, :underdot],
+]
+
+// Returns their outlines, without asking the rules which marks they have.
+pub fn ink_of_look_alikes(family: Family, id: ScriptId) -> List<Text> {
+  scripts = Scripts(family)
+  List.filled_by(look_alike_marks.size, i => {
+    ink_of(Letter { ..scripts.alphabet(id)[i], marks: look_alike_marks[i] }, family.school_of(id))
+  })
 }
 
 // Opens the example in a window of this width, and gives Isle Round tails.

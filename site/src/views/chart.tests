@@ -1,6 +1,7 @@
 import test_tabs { BrowserTab, css, open_tab, role }
 import ../helpers {
-  family_of_look_alikes, is_clear_above, is_inside, labeled, open_with, open_with_tails, with_rim,
+  family_of_look_alikes, ink_in, ink_of, ink_of_look_alikes, is_clear_above, is_inside, labeled,
+  open_with, open_with_tails, with_rim,
 }
 import ../ink/glyphs { Glyph, path_data }
 import ../rules/example { example_family }
@@ -24,7 +25,19 @@ test "each cell shows its own script's letter, in that script's ink" {
       glyph = Glyph(letter, family.school_of(id))
       expect tab.attribute(css("{cell} .body"), "d") == path_data(glyph.body)
       expect tab.count(css("{cell} .mark")) == min(letter.marks.size, 1)
+      expect ink_in(tab, cell) == ink_of(letter, family.school_of(id))
     }
+  }
+}
+
+test "each of the eight marks is drawn in the cell that it belongs to, by every tool" {
+  set_time_limit(120s)
+  family = family_of_look_alikes(:plain, 11)
+  tab = open_with(family)
+  tab.click("Comparison chart")
+  for id, branch in family.branches {
+    cells = family.originals.map(original => labeled("{original.sound} in {branch.name}"))
+    expect cells.map(cell => ink_in(tab, cell)) == ink_of_look_alikes(family, id)
   }
 }
 

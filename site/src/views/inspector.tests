@@ -1,5 +1,6 @@
 import test_tabs { BrowserTab, css, open_tab }
 import ../helpers { expected_ink, first_word, ink_in, stored_family }
+import ../rules/ancestor { latin_sounds }
 import ../rules/example { example_family }
 import ../rules/family { ScriptId }
 import ../rules/school { School }
@@ -12,6 +13,14 @@ const names: List<Text> = [
   "Isle Round",
 ]
 
+// The sentence is the whole alphabet in one word, so that it shows every stroke and every mark.
+fn open_with_every_letter() -> BrowserTab {
+  tab = open_tab("/")
+  tab.type("Sentence to write", latin_sounds.join(""))
+  expect tab.count(css(".writing .body")) == 7 * 26 and tab.count(css(".writing:has(.mark)")) == 6
+  tab
+}
+
 fn scripts_changed_by(tab: BrowserTab, step: fn()) -> List<Text> {
   before = Map.of(names, name => (name, first_word(tab, name)))
   step()
@@ -19,7 +28,8 @@ fn scripts_changed_by(tab: BrowserTab, step: fn()) -> List<Text> {
 }
 
 test "each control changes its branch and that one's daughters, and nobody else" {
-  tab = open_tab("/")
+  set_time_limit(180s)
+  tab = open_with_every_letter()
   branch: List<Text> = ["River Hand", "Court Veshti", "Isle Round"]
   expect scripts_changed_by(tab, () => tab.click("Knife")) == branch
   expect scripts_changed_by(tab, () => tab.type("Haste", "90")) == branch
@@ -27,6 +37,15 @@ test "each control changes its branch and that one's daughters, and nobody else"
   expect scripts_changed_by(tab, () => tab.type("Habit", "End letters with a tail")) == branch
   tab.click("Court Veshti")
   expect scripts_changed_by(tab, () => tab.click("Try other scribes")) == ["Court Veshti"]
+}
+
+test "adding, naming and removing a branch changes no stroke or mark outside it" {
+  set_time_limit(180s)
+  tab = open_with_every_letter()
+  expect scripts_changed_by(tab, () => tab.click("Add a daughter of Temple Aru")) == []
+  expect scripts_changed_by(tab, () => tab.type("Name", "Frost")) == []
+  tab.click("Temple Aru")
+  expect scripts_changed_by(tab, () => tab.click("Remove branch")) == names[1..4]
 }
 
 test "each control saves one setting of the script that's selected, and nothing else" {

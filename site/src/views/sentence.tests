@@ -1,6 +1,10 @@
 import test_tabs { css, open_tab }
-import ../helpers { expected_ink, first_word, is_clear_above, labeled, open_with_tails }
+import ../helpers {
+  expected_ink, family_of_look_alikes, first_word, ink_of_look_alikes, is_clear_above, labeled,
+  open_with, open_with_tails,
+}
 import ../rules/example { example_family }
+import ../rules/school { Habit }
 import ../rules/scripts { Scripts }
 
 with test_tabs
@@ -13,6 +17,16 @@ test "every script writes what's typed, with its own letters" {
   for id in 0..7 {
     expected = ["f", "o", "x"].map(sound => expected_ink(scripts, id, sound))
     expect first_word(tab, scripts.family.name_of(id)) == expected
+  }
+}
+
+test "each of the eight marks is written on the letter that it belongs to, in either direction" {
+  habit: Habit = each(:plain, :leftward)
+  family = family_of_look_alikes(habit, 11)
+  tab = open_with(family)
+  tab.type("Sentence to write", if habit is :leftward { "kjihgfedcba" } else { "abcdefghijk" })
+  for id, branch in family.branches {
+    expect first_word(tab, branch.name) == ink_of_look_alikes(family, id)
   }
 }
 

@@ -1,8 +1,8 @@
 import test_tabs { css, open_tab }
 import ../helpers {
-  expected_ink, family_with_twins, ink_in, is_clear_above, labeled, open_with, open_with_tails,
+  expected_ink, family_with_twins, ink_in, ink_of, is_clear_above, labeled, open_with,
+  open_with_tails,
 }
-import ../ink/glyphs { Glyph, path_data }
 import ../rules/example { example_family }
 import ../rules/scripts { Scripts }
 
@@ -26,7 +26,7 @@ test "a letter is followed through each generation of its own line" {
   for generation in 1..=8 {
     letter = scripts.alphabet_after(3, generation)[12]
     shown = frame("Skarn Runes", generation)
-    expect ink_in(tab, shown) == path_data(Glyph(letter, scripts.family.school_of(3)).body)
+    expect ink_in(tab, shown) == ink_of(letter, scripts.family.school_of(3))
     expect tab.texts(css("{shown} small")).filter(it => it.contains("stroke"))
       == letter.changes.map(it => "{it.label}")
   }
