@@ -37,6 +37,10 @@ or left with no strokes. What a copy looks like is only tested. (`copying.stet`)
 a letter that was at least 80% like an earlier one with the same marks, that marks are inherited, and
 that no daughter is left with two such letters. (`letters.stet`)
 
+It's also proved that the list behind the Marks panel has each new mark exactly once, oldest first,
+with an earlier letter of that generation which had the same marks and was at least 80% like it.
+That the panel shows that list is only tested. (`chronicle.stet`)
+
 The measure lays both letters' strokes on a grid of 24 by 24, finds what share of each runs beside
 the other at about the same slope, and takes the smaller share. It's proved to be the same both ways
 round. That it gives the figures just described, and that different marks look different, is only

@@ -5,7 +5,7 @@
 import random { Rng }
 import ./geometry { pi }
 import ./habits
-import ./letters { Alphabet, Change, Letter, are_distinct, is_fairly_marked, tell_apart }
+import ./letters { Alphabet, Change, Letter, are_distinct, has_rival, is_fairly_marked, tell_apart }
 import ./likeness { Shape }
 import ./school { School, Tool }
 import ./shortcuts
@@ -146,6 +146,20 @@ fn take_shortcuts(edit strokes: List<Stroke>, school: School, edit luck: Rng) ->
   }
 
   changes
+}
+
+// A mark that a letter didn't inherit is there because of an earlier letter.
+pub proof fn marks_have_rivals(
+  next: [Letter],
+  model: [Letter],
+  school: School,
+  generation: Int,
+  i: Size,
+  mark: Size,
+) {
+  require is_copy_of(next, model, school, generation)
+  require i < next.size and model[i].marks.size <= mark < next[i].marks.size
+  claim has_rival(next[i], mark, next[..i])
 }
 
 // Whether two letters are the same, apart from their marks.

@@ -51,11 +51,15 @@ pub spec fn is_fairly_marked(marked: Letter, plain: Letter, others: [Letter]) ->
     and marked.changes == plain.changes
     and marked.marks.size >= plain.marks.size
     and marked.marks[..plain.marks.size] == plain.marks
-    and every added in plain.marks.size..marked.marks.size {
-      any other in others {
-        other.marks == marked.marks[..added] and likeness(other.shape, marked.shape) >= too_similar
-      }
-    }
+    and every added in plain.marks.size..marked.marks.size { has_rival(marked, added, others) }
+}
+
+// Whether a letter, with just the marks before the one at `mark`, is too like one of `others`.
+// The figure is written out, so that a change to `too_similar` can't loosen the claims with it.
+pub spec fn has_rival(letter: Letter, mark: Int, others: [Letter]) -> Bool {
+  0 <= mark <= letter.marks.size and any other in others {
+    other.marks == letter.marks[..mark] and likeness(other.shape, letter.shape) >= 80
+  }
 }
 
 // Goes through an alphabet in order, and marks each letter that's confusable with an earlier one.

@@ -1,6 +1,6 @@
 // The alphabets that follow from a family's tree.
 import ./ancestor { Original }
-import ./copying { drifts_alone, hand_down, has_same_letters, is_same_but_for_marks }
+import ./copying { drifts_alone, hand_down, has_same_letters, is_copy_of, is_same_but_for_marks }
 import ./family {
   Branch, Family, ScriptId, ancestor_id, differs_only_in_names, differs_only_within, has_same_tree,
 }
@@ -11,6 +11,8 @@ import ./school { School }
 // One school's work on the alphabet that it was given, which is the first of `alphabets`.
 pub type Descent { pub readonly school: School, pub readonly alphabets: List<Alphabet> }
   claim @alphabets.size >= 2 and @alphabets == hand_down(@alphabets[0], @school)
+  claim @alphabets.size == @school.generations + 1
+  claim every n in 1..@alphabets.size { is_copy_of(@alphabets[n], @alphabets[n - 1], @school, n) }
 
 fn Descent.new(parent: [Letter], school: School) -> Descent {
   Descent { school, alphabets: hand_down(parent, school) }
@@ -64,6 +66,24 @@ pub fn Scripts.alphabet(self, id: ScriptId) -> [Letter] { final_alphabet(@ancest
 pub fn Scripts.alphabet_after(self, id: ScriptId, generations: Int) -> [Letter] {
   descent = @descents.get(id) else return @ancestor
   descent.alphabets[generations]
+}
+
+// Returns the parent's alphabet, and then that of each generation. The ancestor has none.
+pub fn Scripts.history(self, id: ScriptId) -> [Alphabet] {
+  claim if @family.school_of(id) is some(school) {
+    result.size == school.generations + 1
+      and result[school.generations] == @alphabet(id)
+      and every n in 1..result.size { is_copy_of(result[n], result[n - 1], school, n) }
+  } else {
+    result.is_empty()
+  }
+
+  claim if @family.branches.get(id) is some(branch) { result[0] == @alphabet(branch.parent) }
+  claim every n, alphabet in result { alphabet == @alphabet_after(id, n) }
+
+  if not @family.branches.has(id) { return [] }
+  descent = @descents.get(id) else panic("every branch has been worked out")
+  descent.alphabets
 }
 
 fn ancestral_letters(originals: [Original]) -> Alphabet {

@@ -58,7 +58,7 @@ view Case(marking: Marking, school: School?) {
       <LetterPicture letter={marking.rival} school={school}/>
     </div>
     <p>
-      "In generation {marking.generation}, “{marking.letter.sound}” was "
+      "In generation {marking.site.generation}, “{marking.letter.sound}” was "
       <strong>"{marking.likeness()}%"</strong>
       " like “{marking.rival.sound}”, and was given {marking.sign.label}."
     </p>

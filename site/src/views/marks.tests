@@ -1,5 +1,8 @@
 import test_tabs { css, open_tab }
-import ../helpers { family_with_twins, labeled, open_with, open_with_tails }
+import ../helpers {
+  family_of_look_alikes, family_with_twins, ink_in, ink_of_look_alikes, labeled, open_with,
+  open_with_tails,
+}
 import ../rules/example { example_family }
 import ../rules/likeness { likeness }
 import ../rules/scripts { Scripts }
@@ -13,6 +16,28 @@ test "a mark is explained where it was added, and not again where it's inherited
   expect tab.texts(css(".markings p"))
     == ["In generation 1, “l” was 100% like “i”, and was given a dot above."]
   expect tab.count(css(".pair .mark")) == 1 and tab.count(css(".pair > :first-child .mark")) == 1
+}
+
+test "a letter that's marked twice is listed twice, each time beside its own look-alike" {
+  family = family_of_look_alikes(:plain, 11)
+  tab = open_with(family)
+  tab.click("Marks")
+  cases = [
+    (1, 0, "a dot above"), (2, 0, "a dot below"), (3, 0, "a bar above"), (4, 0, "a cross above"),
+    (5, 0, "a slash above"), (6, 0, "a bar below"), (7, 0, "a hook above"), (8, 0, "a hook below"),
+    (9, 0, "a dot above"), (9, 1, "a dot above"), (10, 0, "a dot below"), (10, 2, "a dot below"),
+  ]
+  (alphabet, ink) = (Scripts(family).alphabet(1).list(), ink_of_look_alikes(family, 1))
+  items = "{labeled("Marks added in Chisel")} li"
+  expect tab.count(css(items)) == cases.size
+  for i, (marked, rival, sign) in cases {
+    item = "{items}:nth-child({i + 1})"
+    (a, b) = (alphabet[marked], alphabet[rival])
+    cause = "“{a.sound}” was {likeness(a.shape, b.shape)}% like “{b.sound}”"
+    expect tab.texts(css("{item} p")) == ["In generation 1, {cause}, and was given {sign}."]
+    expect ink_in(tab, "{item} .pair > :first-child") == ink[marked]
+    expect ink_in(tab, "{item} .pair > :last-child") == ink[rival]
+  }
 }
 
 test "every mark in the example has a likeness of at least 80%" {

@@ -42,7 +42,7 @@ view Chapter(id: ScriptId) {
           <LetterPicture letter={letter} school={@school}/>
           for i, change in letter.changes key i { <small>{change.label}</small> }
           for i, marking in @markings key i {
-            if marking.generation == generation and marking.letter.sound == letter.sound {
+            if marking.site.generation == generation and marking.letter.sound == letter.sound {
               <small><b>"Marked apart from “{marking.rival.sound}”"</b></small>
             }
           }
