@@ -17,11 +17,31 @@ pub fn normalized(text: Str) -> Text { unicode.nfc(unicode.lower(unicode.trim(te
 pub fn spell(sentence: Str, sounds: [Text]) -> Spelling {
   var spelling = Spelling {}
   for word in unicode.words(sentence) {
-    letters = spell_word(normalized(word), sounds, edit spelling.missing)
+    letters =
+      spell_word(without_spare_accents(normalized(word), sounds), sounds, edit spelling.missing)
     if not letters.is_empty() { spelling.words.push(Word { text: word, letters }) }
   }
 
   spelling
+}
+
+// Takes off each accent that no sound has on that character.
+fn without_spare_accents(word: Str, sounds: [Text]) -> Text {
+  var kept = "", cluster = ""
+  for character in unicode.nfd(word).chars {
+    if character is not '\u{300}'..='\u{36f}' {
+      cluster.clear()
+    } else if not sounds.any(
+      it => it == "{character}" or unicode.nfd(it).contains("{cluster}{character}")
+    ) {
+      continue
+    }
+
+    kept.push_char(character)
+    cluster.push_char(character)
+  }
+
+  unicode.nfc(kept)
 }
 
 fn spell_word(word: Str, sounds: [Text], edit missing: List<Text>) -> List<Size> {
