@@ -2,7 +2,7 @@
 import random { Rng }
 import storage
 import extra/undo
-import ./ink/writing { spell }
+import ./ink/spelling { spell }
 import ./rules/example { example_family }
 import ./rules/family { Family, ScriptId, ancestor_id, max_branches }
 import ./rules/founding { new_daughter }

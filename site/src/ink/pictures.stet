@@ -6,7 +6,8 @@ import ../rules/school { School }
 import ../rules/scripts { Scripts }
 import ./frames { square }
 import ./glyphs { Glyph, path_data }
-import ./writing { Word, is_leftward, letters_in, line_frame, word_space, write }
+import ./spelling { Word }
+import ./writing { is_leftward, letters_in, line_frame, word_space, write }
 
 // These are in the units of a letter's square.
 const margin = 400

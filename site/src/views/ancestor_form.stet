@@ -1,7 +1,7 @@
 // The controls for the ancestral alphabet.
 import icons { Icon }
 import widgets/toasts
-import ../ink/writing { normalized }
+import ../ink/spelling { normalized }
 import ../rules/ancestor { Drawing, Original, Sound, invent_drawing, max_letters, max_strokes }
 import ../rules/family { ancestor_id }
 import ../rules/letters { Letter, are_confusable }

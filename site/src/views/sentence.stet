@@ -4,7 +4,8 @@ import widgets/menus
 import ../downloads
 import ../ink/frames { Frame }
 import ../ink/pictures { sentence_picture }
-import ../ink/writing { Word, is_leftward, letters_in, line_frame, write }
+import ../ink/spelling { Word }
+import ../ink/writing { is_leftward, letters_in, line_frame, write }
 import ../rules/family { ScriptId }
 import ../rules/letters { Letter }
 import ../rules/school { School }
