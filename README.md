@@ -82,9 +82,15 @@ stroke and mark, with space to spare. That the page, the pictures and the fonts 
 clear is only tested, and so is the gap between a mark and any other ink. (`frames.stet`,
 `writing.stet`)
 
-Everything else is only tested: the ink, the spelling, the controls, what the page draws, saving and
-the downloads. The fonts and pictures were also opened by hand in Chromium, but not in a word
-processor.
+**A sentence is spelled with the longest sounds that fit.** It's proved that each word is cut up from
+its start with nothing skipped or used twice, that each piece is the longest sound that fits there
+or else one character, and that the words keep their order. Whatever has no letter is left out, and
+is proved to be listed once. Capitals are ignored, and so is an accent that has no letter. Setting
+those aside comes first, and is only tested. (`spelling.stet`)
+
+Everything else is only tested: the ink, the pad, the replay, the order and layout of the tree, what
+the page draws, and the downloads. The fonts and pictures were also opened by hand in Chromium, but
+not in a word processor.
 
 ## Where the brief was silent
 
@@ -98,8 +104,7 @@ processor.
   and the rows of a downloaded chart, grow to fit instead. The pad shows just the square.
 - In a word, a letter is at least as wide as its marks, even if that leaves a break in the line that
   its script hangs from or stands on.
-- A sentence is spelled with the longest sounds that fit. Capitals are ignored, and so is an accent
-  that has no letter. Anything else with no letter is left out, and listed.
+- Since an accent that has no letter is ignored, it doesn't split a sound: "aë" is written as "ae".
 - A family has up to 48 letters and 24 descendants, each of up to 20 generations. A drawn letter has
   up to 10 strokes. Redrawing a letter takes about a tenth of a second in the example, and about a
   second near those limits.

@@ -25,7 +25,7 @@ pub live script_ids = @family.subtree(ancestor_id)
 tested claim @family == @saved_family.value
 
 pub live sentence = @saved_sentence.value
-pub live spelling = spell(@sentence, @family.originals.map(original => "{original.sound}"))
+pub live spelling = spell(@sentence, @family.originals.map(original => original.sound))
 
 pub fn set_sentence(text: Str) { @saved_sentence.set(text) }
 

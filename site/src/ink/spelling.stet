@@ -1,5 +1,6 @@
 // Spells a sentence with an alphabet's sounds.
 import unicode
+import ../rules/ancestor { Sound }
 
 // `letters` are positions in the alphabet, which are the same in every script of a family.
 pub data Word { text: Text, letters: List<Size> }
@@ -10,19 +11,62 @@ pub data Spelling { words: List<Word> = [], missing: List<Text> = [] }
 // Capitals make no difference to a sound, and nor does the way that an accent was typed.
 pub fn normalized(text: Str) -> Text { unicode.nfc(unicode.lower(unicode.trim(text))) }
 
-pub fn spell(sentence: Str, sounds: [Text]) -> Spelling {
-  var spelling = Spelling {}
-  for word in unicode.words(sentence) {
-    letters =
-      spell_word(without_spare_accents(normalized(word), sounds), sounds, edit spelling.missing)
-    if not letters.is_empty() { spelling.words.push(Word { text: word, letters }) }
+// Some bytes of a word, and the letter that stands for them, if there is one.
+data Piece { start: Size, text: Text, letter: Size? }
+
+pub fn spell(sentence: Str, sounds: [Sound]) -> Spelling {
+  spec typed = unicode.words(sentence)
+
+  // Every word is written, in order, unless none of it can be.
+  claim result.words
+    == typed.map(word => spell_word(word, sounds)).filter(word => not word.letters.is_empty())
+  claim every word in result.words {
+    every letter in word.letters { letter < sounds.size }
   }
 
-  spelling
+  // Whatever is left out is listed once, and nothing else is.
+  claim every word in typed {
+    every piece in pieces_of(word, sounds) {
+      piece.letter is not none or result.missing.has(piece.text)
+    }
+  }
+
+  claim every text in result.missing {
+    any word in typed {
+      any piece in pieces_of(word, sounds) { piece.letter is none and piece.text == text }
+    }
+  }
+
+  claim every i, text in result.missing { not result.missing[..i].has(text) }
+
+  words = unicode.words(sentence)
+  var missing = List<Text>()
+  for word in words {
+    for piece in pieces_of(word, sounds) {
+      if piece.letter is none and not missing.has(piece.text) { missing.push(piece.text) }
+    }
+  }
+
+  Spelling {
+    words: words.map(word => spell_word(word, sounds)).filter(word => not word.letters.is_empty()),
+    missing,
+  }
+}
+
+fn spell_word(typed: Str, sounds: [Sound]) -> Word {
+  claim result.text == typed
+    and result.letters == pieces_of(typed, sounds).filter_map(piece => piece.letter)
+  claim every letter in result.letters { letter < sounds.size }
+
+  Word { text: typed, letters: pieces_of(typed, sounds).filter_map(piece => piece.letter) }
+}
+
+fn pieces_of(typed: Str, sounds: [Sound]) -> List<Piece> {
+  cut_up(without_spare_accents(normalized(typed), sounds), sounds)
 }
 
 // Takes off each accent that no sound has on that character.
-fn without_spare_accents(word: Str, sounds: [Text]) -> Text {
+fn without_spare_accents(word: Str, sounds: [Sound]) -> Text {
   var kept = "", cluster = ""
   for character in unicode.nfd(word).chars {
     if character is not '\u{300}'..='\u{36f}' {
@@ -40,24 +84,70 @@ fn without_spare_accents(word: Str, sounds: [Text]) -> Text {
   unicode.nfc(kept)
 }
 
-fn spell_word(word: Str, sounds: [Text], edit missing: List<Text>) -> List<Size> {
-  var letters = List<Size>(), next = 0
-  for (at, character) in unicode.char_indices(word) {
-    if at < next { continue }
-    if longest_sound(word[at..], sounds) is some(letter) {
-      letters.push(letter)
-      next = at + sounds[letter].size
-    } else if longest_sound(unicode.nfd("{character}"), sounds) is some(unaccented) {
-      letters.push(unaccented)
-    } else if not missing.has("{character}") {
-      missing.push("{character}")
-    }
+fn cut_up(word: Str, sounds: [Sound]) -> List<Piece> {
+  // No part of the word is skipped, or used twice.
+  claim are_end_to_end(result, word.size)
+  claim every piece in result { piece.is_rightly_cut(word, sounds) }
+  claim never panics
+  claim terminates
+
+  var pieces = List<Piece>(), start: Size = 0
+  while start < word.size {
+    invariant start <= word.size and are_end_to_end(pieces, start)
+    invariant every piece in pieces { piece.is_rightly_cut(word, sounds) }
+
+    piece = piece_at(word, start, sounds)
+    start += piece.text.size
+    pieces.push(piece)
   }
 
-  letters
+  pieces
 }
 
-fn longest_sound(text: Str, sounds: [Text]) -> Size? {
+spec fn are_end_to_end(pieces: [Piece], size: Int) -> Bool {
+  (pieces.first()?.start else size) == 0 and every i, piece in pieces {
+    piece.start + piece.text.size == (pieces.get(i + 1)?.start else size)
+  }
+}
+
+// A piece is the longest sound that fits there. If none does, it's one character, which has the
+// letter of its unaccented form if there is one.
+spec fn Piece.is_rightly_cut(self, word: Str, sounds: [Sound]) -> Bool {
+  if @start > word.size { return false }
+  rest = word.bytes[@start..]
+  rest.starts_with(@text)
+    and if any sound in sounds { rest.starts_with(sound) } {
+      @letter is some(letter) and is_longest(@letter, rest, sounds) and @text == sounds[letter]
+    } else {
+      @text.char_count() == 1 and is_longest(@letter, unicode.nfd(@text), sounds)
+    }
+}
+
+// Whether `letter` has the longest sound that `text` begins with. It's none if there's no such
+// sound.
+spec fn is_longest(letter: Size?, text: [u8], sounds: [Sound]) -> Bool {
+  found = letter else return every sound in sounds { not text.starts_with(sound) }
+  found < sounds.size and text.starts_with(sounds[found]) and every sound in sounds {
+    if text.starts_with(sound) { sound.size <= sounds[found].size }
+  }
+}
+
+fn piece_at(word: Str, start: Size, sounds: [Sound]) -> Piece {
+  require start < word.size
+  claim result.start == start and result.is_rightly_cut(word, sounds)
+
+  rest = word[start..]
+  if longest_sound(rest, sounds) is some(letter) {
+    return Piece { start, text: sounds[letter], letter }
+  }
+
+  character = rest.first_chars(1)
+  Piece { start, text: character, letter: longest_sound(unicode.nfd(character), sounds) }
+}
+
+fn longest_sound(text: Str, sounds: [Sound]) -> Size? {
+  claim is_longest(result, text, sounds)
+
   positions = List.filled_by(sounds.size, i => Size(i))
   positions.filter(i => text.starts_with(sounds[i])).max_by(i => sounds[i].size)
 }

@@ -1,4 +1,4 @@
-const sounds: List<Text> = ["t", "h", "e", "th", "ñ", "n"]
+const sounds: List<Sound> = ["t", "h", "e", "th", "ñ", "n"]
 
 fn letters_of(sentence: Str) -> List<List<Size>> {
   spell(sentence, sounds).words.map(word => word.letters)
@@ -26,4 +26,39 @@ test "an accent that has no letter makes no difference, wherever it stands" {
 test "what has no letter is left out, and reported once" {
   expect spell("ten? 🐉 ?", sounds)
     == Spelling { words: [Word { text: "ten?", letters: [0, 2, 5] }], missing: ["?", "🐉"] }
+}
+
+test "an accent that only a longer sound has is dropped where that sound doesn't fit" {
+  expect spell("éa ét", ["e", "t", "éa"]).words.map(word => word.letters) == [[2], [0, 1]]
+}
+
+// What's typed, and what that counts as in `sounds`.
+table Key        | typed: Str | plain: Str {
+  t              | "t"        | "t"
+  capital_t      | "Ţ"        | "t"
+  h              | "h"        | "h"
+  accented_h     | "h\u{303}" | "h"
+  e              | "é"        | "e"
+  n              | "N"        | "n"
+  enye           | "N\u{303}" | "ñ"
+  dragon         | "🐉"       | "🐉"
+  x              | "X"        | "x"
+  space          | " "        | " "
+  no_break_space | "\u{a0}"   | " "
+}
+
+test "spelling agrees with replacing each sound by its number, the longest first" (
+  keys: List<Key>,
+) {
+  var model = keys.map(key => key.plain).join("")
+  for letter in [3, 0, 1, 2, 4, 5] { model = model.replace(sounds[letter], "{letter}") }
+  spelling = spell(keys.map(key => key.typed).join(""), sounds)
+  numbers = spelling.words.map(word => word.letters.map(letter => "{letter}").join(""))
+  expect numbers == model.replace("🐉", "").replace("x", "").words().list().map(word => "{word}")
+  expect spelling.missing
+    == Set.of(keys.filter(key => key is :dragon | :x).map(key => "{key.plain}")).keys()
+}
+
+test "any text can be spelled with any sounds" (sentence: Text, any_sounds: List<Sound>) {
+  expect spell(sentence, any_sounds).words.all(word => sentence.contains(word.text))
 }
