@@ -88,6 +88,11 @@ or else one character, and that the words keep their order. Whatever has no lett
 is proved to be listed once. Capitals are ignored, and so is an accent that has no letter. Setting
 those aside comes first, and is only tested. (`spelling.stet`)
 
+**All the words of a sentence stand level.** It's proved that each word has its own letters' ink, in
+the direction of writing, and that its frame has the same top and bottom as the sentence's line.
+That the page frames every word on that line, and draws them at one size, is only tested. A word
+that's wider than the page has a line to itself, and is drawn smaller. (`writing.stet`)
+
 Everything else is only tested: the ink, the pad, the replay, the order and layout of the tree, what
 the page draws, and the downloads. The fonts and pictures were also opened by hand in Chromium, but
 not in a word processor.

@@ -65,6 +65,20 @@ test "a sentence's picture has all its ink, with each line above the next" (
     and ink[..50].all(upper => ink[50..].all(lower => upper.bottom < lower.top))
 }
 
+test "a picture's words stand level, whatever their marks" (
+  first: Sign?,
+  second: Sign?,
+  school: School?,
+) {
+  alphabet = [first, second].map(sign => {
+    Letter { sound: "", shape: Shape(sketch("30 36")), marks: [sign].filter_map(it => it) }
+  })
+
+  words = [Size(0), 1].map(letter => Word { text: "", letters: [letter] })
+  places = numbers_in(sentence_picture(words, alphabet, school), "translate(", ")")
+  expect places.size == 2 and places[0][1] == places[1][1]
+}
+
 test "the chart's picture has all its ink, with each letter clear of the others and the captions" (
   drawing: Drawing,
   school: School,

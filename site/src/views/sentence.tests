@@ -4,7 +4,7 @@ import ../helpers {
   open_with, open_with_tails,
 }
 import ../rules/example { example_family }
-import ../rules/school { Habit }
+import ../rules/school { Habit, Tool }
 import ../rules/scripts { Scripts }
 
 with test_tabs
@@ -54,4 +54,25 @@ test "a word with marks stands level with one that has none" {
   first_letters = css("{labeled("Written in Isle Round")} g:first-child .body")
   tops = tab.bounding_boxes(first_letters).map(box => box.y)
   expect tops.size == 3 and tops.all(top => (top - tops[0]).abs() < 0.1)
+}
+
+test "with any tool, habit and mark, all of a script's words have the same top and height" {
+  set_time_limit(120s)
+  family = family_of_look_alikes(Habit.all[each(0..Habit.all.size)], 10)
+  tab = open_with(family)
+
+  // Each brings a new mark to another word, or takes one away, so the rest have to follow it.
+  for sentence in ["a a a", "a a e", "i a e", "i a a", "a bcdefghij a", "a a a"] {
+    tab.type("Sentence to write", sentence)
+    for tool in Tool.all {
+      words = "{labeled("Written in {tool.label}")} .writing svg"
+      lines = [1, 2, 3].map(n => {
+        box = tab.attribute(css("{words}:nth-child({n})"), "viewBox") else panic("no view box")
+        [_, top, _, height] = box.words().list() else panic("a view box has four numbers")
+        "{top} {height}"
+      })
+
+      expect Set.of(lines).size == 1
+    }
+  }
 }
