@@ -1,9 +1,20 @@
+import ../helpers { TreeEdit, family_after }
 import ./example { example_family }
 
 test "the tree is listed with daughters after their parent" {
   family = example_family()
   expect family.subtree(0) == [0, 1, 3, 4, 2, 5, 6]
   expect family.lineage(5) == [0, 2, 5]
+}
+
+test "any tree lists each of its scripts once, after all its forebears" (edits: List<TreeEdit>) {
+  family = family_after(edits)
+  listed = family.subtree(ancestor_id)
+  expect listed[0] == ancestor_id and listed[1..].sorted() == family.branches.keys().sorted()
+  for id in listed {
+    expect family.lineage(id) == listed.filter(other => family.is_within(id, other))
+    expect family.subtree(id) == listed.filter(other => family.is_within(other, id))
+  }
 }
 
 test "a branch takes its descendants with it, and the ancestor stays" {

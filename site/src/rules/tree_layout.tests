@@ -1,3 +1,4 @@
+import ../helpers { TreeEdit, family_after }
 import ./example { example_family }
 
 test "a parent is centered over its descendants, and cousins don't overlap" {
@@ -5,4 +6,16 @@ test "a parent is centered over its descendants, and cousins don't overlap" {
   family.remove_branch(3)
   places = lay_out(family).map(place => (place.id, place.row, place.center()))
   expect places == [(0, 0, 1.5), (1, 1, 0.5), (4, 2, 0.5), (2, 1, 2.0), (5, 2, 1.5), (6, 2, 2.5)]
+}
+
+test "in any tree, each script has one card, and no two overlap" (edits: List<TreeEdit>) {
+  family = family_after(edits)
+  places = lay_out(family)
+  expect places.map(place => place.id) == family.subtree(ancestor_id)
+  for i, place in places {
+    expect place.row == family.lineage(place.id).size - 1
+    expect places[..i].all(
+      other => other.row != place.row or other.center() + 1.0 <= place.center()
+    )
+  }
 }
