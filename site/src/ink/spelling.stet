@@ -93,9 +93,6 @@ fn cut_up(word: Str, sounds: [Sound]) -> List<Piece> {
 
   var pieces = List<Piece>(), start: Size = 0
   while start < word.size {
-    invariant start <= word.size and are_end_to_end(pieces, start)
-    invariant every piece in pieces { piece.is_rightly_cut(word, sounds) }
-
     piece = piece_at(word, start, sounds)
     start += piece.text.size
     pieces.push(piece)

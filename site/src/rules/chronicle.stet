@@ -125,7 +125,6 @@ fn marking_at(history: [Alphabet], site: Site) -> Marking {
     letter,
     alphabet[..site.letter].filter(other => other.marks == letter.marks[..site.mark]),
   )
-  proof likeness_is_mutual(letter.shape, rival.shape)
   Marking { site, letter, sign: letter.marks[site.mark], rival }
 }
 

@@ -39,8 +39,9 @@ pub fn hand_down(parent: [Letter], school: School) -> List<Alphabet> {
 
   var alphabets: List<Alphabet> = [parent]
   for generation in 1..=school.generations {
+    // Each generation so far has copied the one before it.
     invariant alphabets.size == generation
-    invariant every n in 1..generation { is_copy_of(alphabets[n], alphabets[n - 1], school, n) }
+      and every n in 1..generation { is_copy_of(alphabets[n], alphabets[n - 1], school, n) }
 
     alphabets.push(copy_alphabet(alphabets[generation - 1], school, generation))
   }

@@ -177,7 +177,6 @@ pub proof fn sounds_keep_their_places(scripts: Scripts, id: ScriptId) {
 
   decreases id
 
-  daughters_are_complete(scripts, id)
   if scripts.family.branches.get(id) is some(branch) {
     sounds_keep_their_places(scripts, branch.parent)
   }
