@@ -62,6 +62,9 @@ fn spell_word(typed: Str, sounds: [Sound]) -> Word {
 }
 
 fn pieces_of(typed: Str, sounds: [Sound]) -> List<Piece> {
+  spec word = without_spare_accents(normalized(typed), sounds)
+  claim are_pieces_of(result, word, sounds)
+
   cut_up(without_spare_accents(normalized(typed), sounds), sounds)
 }
 
@@ -85,20 +88,28 @@ fn without_spare_accents(word: Str, sounds: [Sound]) -> Text {
 }
 
 fn cut_up(word: Str, sounds: [Sound]) -> List<Piece> {
-  // No part of the word is skipped, or used twice.
-  claim are_end_to_end(result, word.size)
-  claim every piece in result { piece.is_rightly_cut(word, sounds) }
+  claim are_pieces_of(result, word, sounds)
   claim never panics
   claim terminates
 
   var pieces = List<Piece>(), start: Size = 0
   while start < word.size {
+    // The pieces so far are those of the word as far as `start`.
+    invariant start <= word.size
+      and are_end_to_end(pieces, start)
+      and every piece in pieces { piece.is_rightly_cut(word, sounds) }
+
     piece = piece_at(word, start, sounds)
     start += piece.text.size
     pieces.push(piece)
   }
 
   pieces
+}
+
+// No part of the word is skipped, or used twice.
+spec fn are_pieces_of(pieces: [Piece], word: Str, sounds: [Sound]) -> Bool {
+  are_end_to_end(pieces, word.size) and every piece in pieces { piece.is_rightly_cut(word, sounds) }
 }
 
 spec fn are_end_to_end(pieces: [Piece], size: Int) -> Bool {

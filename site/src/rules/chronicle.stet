@@ -2,7 +2,7 @@
 import ./copying { marks_have_rivals }
 import ./family { ScriptId }
 import ./letters { Alphabet, Letter, Sign, has_rival }
-import ./likeness { Percent, likeness, likeness_is_mutual }
+import ./likeness { Percent, likeness }
 import ./scripts { Scripts }
 
 // Picks out one mark of one letter in one generation, by their positions.

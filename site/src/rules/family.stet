@@ -134,7 +134,9 @@ pub fn Family.remove_branch(edit self, id: ScriptId) {
   claim if id == ancestor_id {
     identical(self, old self)
   } else {
-    every kept, _ in @branches { (old self).has(kept) and not (old self).is_within(kept, id) }
+    every kept, branch in @branches {
+      (old @branches).get(kept) == branch and not (old self).is_within(kept, id)
+    }
   }
 
   claim @ancestor_name == old @ancestor_name

@@ -1,9 +1,8 @@
 // How far a control's change to the family may go.
 import ./family {
-  Family, ScriptId, ancestor_id, differs_only_at, differs_only_in_names, differs_only_within,
-  has_same_tree,
+  Family, ScriptId, differs_only_at, differs_only_in_names, differs_only_within, has_same_tree,
 }
-import ./scripts { Scripts, choices_decide_alphabets, relatives_are_untouched }
+import ./scripts { Scripts }
 
 pub type Reach = name(ScriptId) | school(ScriptId) | removal(ScriptId) | new_daughter | letters
 
@@ -11,11 +10,20 @@ pub spec fn Reach.allows(self, before: Family, after: Family) -> Bool {
   match self {
     :name(id) => differs_only_at(before, after, id) and differs_only_in_names(before, after)
     :school(id) => differs_only_at(before, after, id)
-    :removal(id) => differs_only_within(before, after, id)
-    :new_daughter => after.originals == before.originals
-      and every id, branch in before.branches { after.branches.get(id) == branch }
+      and after.ancestor_name == before.ancestor_name
+      and after.branches.get(id)?.name == before.branches.get(id)?.name
+      and after.branches.get(id)?.parent == before.branches.get(id)?.parent
+    :removal(id) => differs_only_within(before, after, id) and is_part_of(after, before)
+    :new_daughter => is_part_of(before, after)
     :letters => has_same_tree(before, after)
   }
+}
+
+// Whether `whole` is the same as `smaller`, except that it may have more branches.
+spec fn is_part_of(smaller: Family, whole: Family) -> Bool {
+  whole.ancestor_name == smaller.ancestor_name
+    and whole.originals == smaller.originals
+    and every id, branch in smaller.branches { whole.branches.get(id) == branch }
 }
 
 // Whether a change must leave this script's alphabet alone.
