@@ -9,7 +9,13 @@ pub data Word { text: Text, letters: List<Size> }
 pub data Spelling { words: List<Word> = [], missing: List<Text> = [] }
 
 // Capitals make no difference to a sound, and nor does the way that an accent was typed.
-pub fn normalized(text: Str) -> Text { unicode.nfc(unicode.lower(unicode.trim(text))) }
+fn normalized(text: Str) -> Text { unicode.nfc(unicode.lower(unicode.trim(text))) }
+
+// Any kind of space ends a word, so a sound that had one could never be written.
+pub fn sound_from(typed: Str) -> Sound? {
+  [word] = unicode.words(typed) else return none
+  Sound.of(normalized(word))
+}
 
 // Some bytes of a word, and the letter that stands for them, if there is one.
 data Piece { start: Size, text: Text, letter: Size? }

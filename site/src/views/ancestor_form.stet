@@ -1,8 +1,8 @@
 // The controls for the ancestral alphabet.
 import icons { Icon }
 import widgets/toasts
-import ../ink/spelling { normalized }
-import ../rules/ancestor { Drawing, Original, Sound, invent_drawing, max_letters, max_strokes }
+import ../ink/spelling { sound_from }
+import ../rules/ancestor { Drawing, Original, invent_drawing, max_letters, max_strokes }
 import ../rules/family { ancestor_id }
 import ../rules/letters { Letter, are_confusable }
 import ../rules/likeness { likeness }
@@ -95,7 +95,7 @@ view NewLetterForm() {
 
 // Returns what's wrong, if the letter can't be added.
 fn add_letter(typed: Str) -> Text? {
-  sound = Sound.of(normalized(typed)) else return "A sound is 1 to 3 characters, with no spaces."
+  sound = sound_from(typed) else return "A sound is 1 to 3 characters, with no spaces."
   if studio.family.find_letter(sound) is not none {
     return "There’s already a letter for “{sound}”."
   }

@@ -101,7 +101,8 @@ test "a new sound is written as one letter, until it's deleted" {
   expect first_word(tab, "Isle Round").size == 4
   expect first_word(tab, "Old Aru")[0] == ink_in(tab, ".pad")
   expect add_sound(tab, "th") == ["There’s already a letter for “th”."]
-  expect add_sound(tab, each("t h", "thorn")) == ["A sound is 1 to 3 characters, with no spaces."]
+  expect add_sound(tab, each("t h", "t\u{a0}h", "thorn"))
+    == ["A sound is 1 to 3 characters, with no spaces."]
   tab.click("Delete")
   expect first_word(tab, "Isle Round").size == 5
 }
