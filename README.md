@@ -20,13 +20,16 @@ in Stet, whose pages are experimental, and it has only been tried in Chromium.
 - **Take it with you.** A sentence or the chart downloads as SVG, and any script as a TrueType font.
 
 The family is kept in the browser, and can be saved to a file. Its last 200 changes can be undone,
-until the page is reloaded or another tab changes it.
+until the page is reloaded or another tab changes it. If two tabs change the same school or letter
+at once, the later one wins. A browser has no lock on its storage, so of any two saves within a few
+milliseconds, one may be lost.
 
 ## The rules
 
 It's proved that working out a family's scripts never panics and always finishes, whatever has been
-drawn. That covers the copying, the measure and the marking. The other proofs are about calls that
-return.
+drawn. That covers the copying, the measure and the marking. Most of the other proofs are about
+calls that return, and it's only tested that inking a letter and drawing the page never panic. Those
+about the page's handlers rest on Stet's model of a page, which is experimental.
 
 **Every letter descends from exactly one letter of the parent script.** It's proved that in each
 generation, each letter's strokes are the scribes' copy of the one letter in its place in the
@@ -65,9 +68,11 @@ change, since it may gain or lose a look-alike. (`family.stet`, `scripts.stet`)
 
 **The family shown is the one that's saved.** It's proved that no handler turns the page to a family
 without first saving or loading it, and that each one that's saved is also shown. That includes an
-undo and another tab's change. That the browser keeps it, that a tab hears of another's change and
-that Undo picks the right family are only tested. If the browser refuses a save, the page says so
-and keeps the change on the screen. (`app.stet`, `studio.stet`)
+undo and another tab's change. The proof stops at the three one-line functions that save, load and
+show, so the page tests also compare the two families after every event. That the browser keeps it,
+that a tab catches up with another before it makes a change, and that Undo picks the right family
+are only tested. If the browser refuses a save, the page says so and keeps the change on the screen.
+(`app.stet`, `studio.stet`)
 
 **A saved family always gives the same strokes and the same marks,** in every generation of every
 script, since a writer may have printed them. Only her choices are saved, so no later change may
@@ -86,7 +91,8 @@ clear is only tested, and so is the gap between a mark and any other ink. (`fram
 its start with nothing skipped or used twice, that each piece is the longest sound that fits there
 or else one character, and that the words keep their order. Whatever has no letter is left out, and
 is proved to be listed once. Capitals are ignored, and so is an accent that has no letter. Setting
-those aside comes first, and is only tested. (`spelling.stet`)
+those aside comes first, and is only tested. It's also proved that a sound has the same place in
+every script, so one spelling serves for all. (`spelling.stet`, `scripts.stet`)
 
 **All the words of a sentence stand level.** It's proved that each word has its own letters' ink, in
 the direction of writing, and that its frame has the same top and bottom as the sentence's line.

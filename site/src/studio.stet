@@ -87,6 +87,8 @@ fn show(next: Family) {
   claim draw(next) called and save(next) called
 
   end_gesture()
+
+  // Drawing can take a second, in which another tab might save, so that comes last.
   save(next)
   draw(next)
 }
