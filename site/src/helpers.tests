@@ -105,27 +105,6 @@ pub fn ink_of_look_alikes(family: Family, id: ScriptId) -> List<Text> {
   })
 }
 
-// The number picks one of the scripts that there are by then.
-pub type TreeEdit = add(u8, School) | add_two(u8, School) | remove(u8)
-
-pub fn family_after(edits: [TreeEdit]) -> Family {
-  var family = Family("Mother")
-  for step in edits {
-    ids = [ScriptId(0)] + family.branches.keys()
-    match step {
-      :add(pick, school) | :add_two(pick, school) => {
-        branch = Branch { name: "", parent: ids[pick % ids.size], school }
-        if family.add_branch(branch) is some(parent) and step is :add_two(_, _) {
-          _ = family.add_branch(Branch { ..branch, parent })
-        }
-      }
-      :remove(pick) => family.remove_branch(ids[pick % ids.size])
-    }
-  }
-
-  family
-}
-
 // Opens the example in a window of this width, and gives Isle Round tails.
 pub fn open_with_tails(width: Int) -> BrowserTab {
   tab = open_tab("/")

@@ -1,5 +1,5 @@
-import ../helpers { TreeEdit, family_after }
 import ./example { example_family }
+import ./trees { TreeEdit, family_after }
 
 test "the tree is listed with daughters after their parent" {
   family = example_family()

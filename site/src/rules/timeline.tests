@@ -1,5 +1,5 @@
-import ../helpers { TreeEdit, family_after }
 import ./example { example_family }
+import ./trees { TreeEdit, family_after }
 
 test "Court Veshti has 6 generations, after River Hand's 8" {
   family = example_family()

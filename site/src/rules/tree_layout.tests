@@ -1,5 +1,5 @@
-import ../helpers { TreeEdit, family_after }
 import ./example { example_family }
+import ./trees { TreeEdit, family_after }
 
 test "a parent is centered over its descendants, and cousins don't overlap" {
   var family = example_family()
