@@ -1,17 +1,23 @@
 import json
 import test_tabs { BrowserTab, css, open_tab, role }
 import ./helpers { expected_ink, family_with_twins, first_word, open_with, stored_family }
+import ./rules/ancestor { Drawing, Original, Sound, max_letters }
 import ./rules/school { School, Tool }
+import ./rules/strokes { sketch }
 
 with test_tabs
 
 fn names_shown(tab: BrowserTab) -> List<Text> { tab.texts(css(".script-card strong")) }
 
 // Saves a change as another tab would, but before this one has had word of it.
-fn rename_unheard(tab: BrowserTab, name: Str) {
+fn change_unheard(tab: BrowserTab, make_change: fn(edit Family)) {
   var theirs = stored_family(tab)
-  theirs.rename(ancestor_id, name)
+  make_change(edit theirs)
   tab.store(:local, "family", json.encode(theirs), is_heard: false)
+}
+
+fn rename_unheard(tab: BrowserTab, name: Str) {
+  change_unheard(tab, it => it.rename(ancestor_id, name))
 }
 
 test "a change keeps another tab's work, even if this tab hasn't yet heard of that" {
@@ -32,6 +38,68 @@ test "undo and redo keep another tab's work, even if this tab hasn't yet heard o
   tab.click(each("Undo", "Redo"))
   expect stored_family(tab) == theirs and names_shown(tab)[0] == "Theirs"
   expect tab.is_disabled("Undo") and tab.is_disabled("Redo")
+}
+
+test "changing one of a school's settings keeps another tab's changes to the others" {
+  tab = open_with(family_with_twins())
+  theirs = School { tool: :brush, habit: :loops, haste: 70, generations: 5, seed: 9 }
+  change_unheard(tab, it => it.set_school(2, theirs))
+  var expected = copy theirs
+  match each("Quill", "Haste", "Generations", "Habit", "Seed") {
+    "Quill" => {
+      tab.click("Quill")
+      expected.tool = :quill
+    }
+    "Haste" => {
+      tab.type("Haste", "5")
+      expected.haste = 5
+    }
+    "Generations" => {
+      tab.type("Generations of copying", "3")
+      expected.generations = 3
+    }
+    "Habit" => {
+      tab.type("Habit", "End letters with a tail")
+      expected.habit = :tails
+    }
+    else => {
+      tab.click("Try other scribes")
+      expected.seed = stored_family(tab).school_of(2)?.seed else panic("a daughter has a school")
+    }
+  }
+
+  expect stored_family(tab).school_of(2) == expected
+}
+
+test "drawing or lifting a stroke keeps those that another tab has drawn" {
+  tab = open_with(family_with_twins())
+  tab.click("Mother")
+  change_unheard(tab, it => it.redraw("o", Drawing(sketch("00 60, 03 63, 06 66"))))
+  if each(true, false) {
+    tab.point_at(css(".pad"), 200.0, 200.0)
+    tab.pointer_down()
+    tab.point_at(css(".pad"), 200.0, 800.0)
+    tab.pointer_up()
+    expect stored_family(tab).originals[0].drawing == sketch("00 60, 03 63, 06 66, 00 06")
+  } else {
+    tab.click("Lift stroke")
+    expect stored_family(tab).originals[0].drawing == sketch("00 60, 03 63")
+  }
+}
+
+test "a letter is refused aloud if another tab has just filled the alphabet" {
+  tab = open_with(family_with_twins())
+  tab.click("Mother")
+  tab.type("New sound", "th")
+  change_unheard(
+    tab,
+    it => for number in 0..max_letters {
+      _ = it.add_letter(Original { sound: Sound("{number}"), drawing: [] })
+    },
+  )
+
+  tab.click("Add letter")
+  expect tab.is_visible("An alphabet has room for 48 letters.") and tab.value("New sound") == "th"
 }
 
 test "changes that can't be saved are reported, stay on the page, and are saved with the next" {
