@@ -2,21 +2,55 @@
 import ./family {
   Family, ScriptId, differs_only_at, differs_only_in_names, differs_only_within, has_same_tree,
 }
+import ./school { School }
 import ./scripts { Scripts }
+import ./strokes { Stroke }
 
-pub type Reach = name(ScriptId) | school(ScriptId) | removal(ScriptId) | new_daughter | letters
+pub type Setting = tool | habit | haste | generations | seed
+
+pub type Reach =
+  | name(ScriptId)
+  | school(ScriptId, Setting)
+  | removal(ScriptId)
+  | new_daughter
+  | letters
+  | last_stroke(sound: Text)
 
 pub spec fn Reach.allows(self, before: Family, after: Family) -> Bool {
   match self {
     :name(id) => differs_only_at(before, after, id) and differs_only_in_names(before, after)
-    :school(id) => differs_only_at(before, after, id)
+    :school(id, setting) => differs_only_at(before, after, id)
       and after.ancestor_name == before.ancestor_name
       and after.branches.get(id)?.name == before.branches.get(id)?.name
       and after.branches.get(id)?.parent == before.branches.get(id)?.parent
+      and if before.school_of(id) is some(was) {
+        after.school_of(id) is some(now) and differs_only_in(setting, was, now)
+      }
     :removal(id) => differs_only_within(before, after, id) and is_part_of(after, before)
     :new_daughter => is_part_of(before, after)
     :letters => has_same_tree(before, after)
+    :last_stroke(sound) => has_same_tree(before, after)
+      and after.originals.size == before.originals.size
+      and every i, was in before.originals {
+        now = after.originals[i]
+        now == was
+          or (now.sound == was.sound == sound and differ_by_last_stroke(was.drawing, now.drawing))
+      }
   }
+}
+
+spec fn differs_only_in(setting: Setting, was: School, now: School) -> Bool {
+  match setting {
+    :tool => now == School { ..was, tool: now.tool }
+    :habit => now == School { ..was, habit: now.habit }
+    :haste => now == School { ..was, haste: now.haste }
+    :generations => now == School { ..was, generations: now.generations }
+    :seed => now == School { ..was, seed: now.seed }
+  }
+}
+
+spec fn differ_by_last_stroke(a: [Stroke], b: [Stroke]) -> Bool {
+  (a.size == b.size + 1 and a[..b.size] == b) or (b.size == a.size + 1 and b[..a.size] == a)
 }
 
 // Whether `whole` is the same as `smaller`, except that it may have more branches.
@@ -30,8 +64,8 @@ spec fn is_part_of(smaller: Family, whole: Family) -> Bool {
 pub spec fn Reach.spares(self, family: Family, id: ScriptId) -> Bool {
   match self {
     :name(_) | :new_daughter => true
-    :school(changed) | :removal(changed) => not family.is_within(id, changed)
-    :letters => false
+    :school(changed, _) | :removal(changed) => not family.is_within(id, changed)
+    :letters | :last_stroke(_) => false
   }
 }
 

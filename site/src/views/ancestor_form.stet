@@ -6,6 +6,7 @@ import ../rules/ancestor { Drawing, Original, invent_drawing, max_letters, max_s
 import ../rules/family { ancestor_id }
 import ../rules/letters { Letter, are_confusable }
 import ../rules/likeness { likeness }
+import ../rules/reach { Reach }
 import ../rules/strokes { Stroke }
 import ../studio
 import ./letter_picker { LetterPicker }
@@ -24,27 +25,27 @@ pub view AncestorForm() {
 view LetterEditor(letter: Letter) {
   live strokes = letter.shape.strokes
 
-  fn redraw(take changed: List<Stroke>) {
+  fn redraw(reach: Reach, take changed: List<Stroke>) {
     drawing = Drawing.of(changed)
       else return toasts.show("A letter can have at most {max_strokes} strokes.")
-    studio.change(:letters, it => it.redraw(letter.sound, drawing))
+    studio.change(reach, it => it.redraw(letter.sound, drawing))
   }
 
   <div class="letter-editor">
     <p class="name">"The letter “{letter.sound}”"</p>
-    <Pad letter={letter} on.stroke={redraw(@strokes + [value])}/>
+    <Pad letter={letter} on.stroke={redraw(:last_stroke(letter.sound), @strokes + [value])}/>
     <div class="actions">
-      <button class="ghost small" disabled={@strokes.is_empty()} on.click={redraw([])}>
+      <button class="ghost small" disabled={@strokes.is_empty()} on.click={redraw(:letters, [])}>
         <Icon name={icons.eraser}/>"Clear"
       </button>
       <button
         class="ghost small"
         disabled={@strokes.is_empty()}
-        on.click={redraw(@strokes[..@strokes.size - 1])}
+        on.click={redraw(:last_stroke(letter.sound), @strokes[..@strokes.size - 1])}
       >
         <Icon name={icons.delete}/>"Lift stroke"
       </button>
-      <button class="ghost small" on.click={redraw(invented())}>
+      <button class="ghost small" on.click={redraw(:letters, invented())}>
         <Icon name={icons.dices}/>"Invent"
       </button>
       <button

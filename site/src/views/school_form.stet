@@ -3,6 +3,7 @@ import icons { Icon }
 import ../rules/copying { hand_down }
 import ../rules/family { Branch, ScriptId }
 import ../rules/letters { Letter }
+import ../rules/reach { Setting }
 import ../rules/school { Habit, Haste, School, Tool, max_generations }
 import ../studio { Gesture }
 import ./letter { LetterPicture, surface_of }
@@ -18,7 +19,9 @@ table pace(haste: Haste) -> Str {
 pub view SchoolForm(id: ScriptId, branch: Branch) {
   live school = branch.school
 
-  fn set(changed: School, during: Gesture? = none) { set_school(id, changed, during) }
+  fn set(setting: Setting, changed: School, during: Gesture? = none) {
+    set_school(id, setting, changed, during)
+  }
 
   <fieldset>
     <legend>"Tool"</legend>
@@ -28,7 +31,7 @@ pub view SchoolForm(id: ScriptId, branch: Branch) {
         <button
           class="plain {surface_of(trial)}"
           aria-pressed={tool == @school.tool}
-          on.click={set(trial)}
+          on.click={set(:tool, trial)}
         >
           if studio.scripts.alphabet(branch.parent).get(studio.letter_index) is some(model) {
             <Preview model={model} school={trial}/>
@@ -48,7 +51,7 @@ pub view SchoolForm(id: ScriptId, branch: Branch) {
       max="100"
       step="5"
       value={@school.haste}
-      on.input={set(School { ..@school, haste: value }, during: :haste(id))}
+      on.input={set(:haste, School { ..@school, haste: value }, during: :haste(id))}
       on.change={studio.end_gesture()}
     />
   </label>
@@ -60,23 +63,27 @@ pub view SchoolForm(id: ScriptId, branch: Branch) {
       min="1"
       max={max_generations}
       value={@school.generations}
-      on.input={set(School { ..@school, generations: value }, during: :generations(id))}
+      on.input={set(
+        :generations,
+        School { ..@school, generations: value },
+        during: :generations(id),
+      )}
       on.change={studio.end_gesture()}
     />
   </label>
   <label>
     "Habit"
-    <select value={@school.habit} on.change={set(School { ..@school, habit: value })}>
+    <select value={@school.habit} on.change={set(:habit, School { ..@school, habit: value })}>
       for habit in Habit.all { <option value={habit.name}>{habit.label}</option> }
     </select>
   </label>
-  <button on.click={set(School { ..@school, seed: u32(Random.below(1 << 32)) })}>
+  <button on.click={set(:seed, School { ..@school, seed: u32(Random.below(1 << 32)) })}>
     <Icon name={icons.dices}/>"Try other scribes"
   </button>
 }
 
-fn set_school(id: ScriptId, school: School, during: Gesture?) {
-  studio.change(:school(id), it => it.set_school(id, school), during: during)
+fn set_school(id: ScriptId, setting: Setting, school: School, during: Gesture?) {
+  studio.change(:school(id, setting), it => it.set_school(id, school), during: during)
 }
 
 // Shows what a school would make of one letter.
