@@ -20,9 +20,9 @@ in Stet, whose pages are experimental, and it has only been tried in Chromium.
 - **Take it with you.** A sentence or the chart downloads as SVG, and any script as a TrueType font.
 
 The family is kept in the browser, and can be saved to a file. Its last 200 changes can be undone,
-until the page is reloaded or another tab changes it. If two tabs change the same school or letter
-at once, the later one wins. A browser has no lock on its storage, so of any two saves within a few
-milliseconds, one may be lost.
+until the page is reloaded or another tab changes it. Each change is made to the newest saved family,
+so two tabs can work on one school or letter. A browser has no lock on its storage, so of any two
+saves within a few milliseconds, one may be lost.
 
 ## The rules
 
@@ -55,10 +55,12 @@ branch which is reused, and not worked out again, is never out of date. It's als
 of those edits does just what was asked, that a name makes no difference to any alphabet, that the
 tree has no cycles or orphans, and that no two letters share a sound. (`scripts.stet`, `family.stet`)
 
-Each control says how far its change may reach, such as one branch's school. It's proved of every
-handler on the page that it stays within that, and that a branch's reach spares its ancestors and
-cousins. Only opening or starting a family, Undo and Redo may replace it all. That a control names
-the script that's selected, and sets what its label says, is only tested. (`reach.stet`, `app.stet`)
+Each control says how far its change may reach, such as one branch's tool or one letter's last
+stroke. It's proved of every handler on the page that it stays within that, and that a branch's
+reach spares its ancestors and cousins. Only opening or starting a family, Undo and Redo may replace
+it all. That a control names the script that's selected, and sets what its label says, is only
+tested. So is that clearing, inventing or deleting a letter reaches no other. (`reach.stet`,
+`app.stet`)
 
 **Changing one ancestral letter leaves the others' strokes alone.** It's proved that adding,
 redrawing or removing a letter does just that, and leaves the other letters, their order and the

@@ -6,7 +6,6 @@ import ../rules/ancestor { Drawing, Original, invent_drawing, max_letters, max_s
 import ../rules/family { ancestor_id }
 import ../rules/letters { Letter, are_confusable }
 import ../rules/likeness { likeness }
-import ../rules/reach { Reach }
 import ../rules/strokes { Stroke }
 import ../studio
 import ./letter_picker { LetterPicker }
@@ -25,27 +24,25 @@ pub view AncestorForm() {
 view LetterEditor(letter: Letter) {
   live strokes = letter.shape.strokes
 
-  fn redraw(reach: Reach, take changed: List<Stroke>) {
-    drawing = Drawing.of(changed)
-      else return toasts.show("A letter can have at most {max_strokes} strokes.")
-    studio.change(reach, it => it.redraw(letter.sound, drawing))
+  fn redraw(drawing: Drawing) {
+    studio.change(:letters, it => it.redraw(letter.sound, drawing))
   }
 
   <div class="letter-editor">
     <p class="name">"The letter “{letter.sound}”"</p>
-    <Pad letter={letter} on.stroke={redraw(:last_stroke(letter.sound), @strokes + [value])}/>
+    <Pad letter={letter} on.stroke={add_stroke(letter.sound, value)}/>
     <div class="actions">
-      <button class="ghost small" disabled={@strokes.is_empty()} on.click={redraw(:letters, [])}>
+      <button class="ghost small" disabled={@strokes.is_empty()} on.click={redraw([])}>
         <Icon name={icons.eraser}/>"Clear"
       </button>
       <button
         class="ghost small"
         disabled={@strokes.is_empty()}
-        on.click={redraw(:last_stroke(letter.sound), @strokes[..@strokes.size - 1])}
+        on.click={lift_stroke(letter.sound)}
       >
         <Icon name={icons.delete}/>"Lift stroke"
       </button>
-      <button class="ghost small" on.click={redraw(:letters, invented())}>
+      <button class="ghost small" on.click={redraw(invented())}>
         <Icon name={icons.dices}/>"Invent"
       </button>
       <button
@@ -65,6 +62,31 @@ view LetterEditor(letter: Letter) {
       }
     </small>
   </div>
+}
+
+// These start from the letter that's saved, which another tab may have changed since it was drawn.
+fn add_stroke(sound: Str, stroke: Stroke) {
+  var is_refused = false
+  studio.change(:last_stroke(sound), family => {
+    at = family.find_letter(sound) else return
+    match Drawing.of(family.originals[at].drawing + [stroke]) {
+      some(drawing) => family.redraw(sound, drawing)
+      none => is_refused = true
+    }
+  })
+
+  if is_refused {
+    toasts.show("A letter can have at most {max_strokes} strokes.")
+  }
+}
+
+fn lift_stroke(sound: Str) {
+  studio.change(:last_stroke(sound), family => {
+    at = family.find_letter(sound) else return
+    var strokes: List<Stroke> = family.originals[at].drawing
+    _ = strokes.pop()
+    family.redraw(sound, Drawing(strokes))
+  })
 }
 
 fn invented() -> Drawing {
@@ -97,16 +119,15 @@ view NewLetterForm() {
 // Returns what's wrong, if the letter can't be added.
 fn add_letter(typed: Str) -> Text? {
   sound = sound_from(typed) else return "A sound is 1 to 3 characters, with no spaces."
-  if studio.family.find_letter(sound) is not none {
-    return "There’s already a letter for “{sound}”."
-  }
-
-  if studio.family.originals.size >= max_letters {
-    return "An alphabet has room for {max_letters} letters."
-  }
-
   letter = Original { sound, drawing: invented() }
-  studio.change(:letters, it => _ = it.add_letter(letter))
-  studio.select_letter(sound)
-  none
+  var is_added = false
+  studio.change(:letters, it => is_added = it.add_letter(letter))
+  if is_added {
+    studio.select_letter(sound)
+    none
+  } else if studio.family.find_letter(sound) is not none {
+    "There’s already a letter for “{sound}”."
+  } else {
+    "An alphabet has room for {max_letters} letters."
+  }
 }

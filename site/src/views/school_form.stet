@@ -19,10 +19,6 @@ table pace(haste: Haste) -> Str {
 pub view SchoolForm(id: ScriptId, branch: Branch) {
   live school = branch.school
 
-  fn set(setting: Setting, changed: School, during: Gesture? = none) {
-    set_school(id, setting, changed, during)
-  }
-
   <fieldset>
     <legend>"Tool"</legend>
     <div class="tools">
@@ -31,7 +27,7 @@ pub view SchoolForm(id: ScriptId, branch: Branch) {
         <button
           class="plain {surface_of(trial)}"
           aria-pressed={tool == @school.tool}
-          on.click={set(:tool, trial)}
+          on.click={change_school(id, :tool, it => it.tool = tool)}
         >
           if studio.scripts.alphabet(branch.parent).get(studio.letter_index) is some(model) {
             <Preview model={model} school={trial}/>
@@ -51,7 +47,7 @@ pub view SchoolForm(id: ScriptId, branch: Branch) {
       max="100"
       step="5"
       value={@school.haste}
-      on.input={set(:haste, School { ..@school, haste: value }, during: :haste(id))}
+      on.input={change_school(id, :haste, it => it.haste = value, during: :haste(id))}
       on.change={studio.end_gesture()}
     />
   </label>
@@ -63,9 +59,10 @@ pub view SchoolForm(id: ScriptId, branch: Branch) {
       min="1"
       max={max_generations}
       value={@school.generations}
-      on.input={set(
+      on.input={change_school(
+        id,
         :generations,
-        School { ..@school, generations: value },
+        it => it.generations = value,
         during: :generations(id),
       )}
       on.change={studio.end_gesture()}
@@ -73,17 +70,27 @@ pub view SchoolForm(id: ScriptId, branch: Branch) {
   </label>
   <label>
     "Habit"
-    <select value={@school.habit} on.change={set(:habit, School { ..@school, habit: value })}>
+    <select value={@school.habit} on.change={change_school(id, :habit, it => it.habit = value)}>
       for habit in Habit.all { <option value={habit.name}>{habit.label}</option> }
     </select>
   </label>
-  <button on.click={set(:seed, School { ..@school, seed: u32(Random.below(1 << 32)) })}>
+  <button on.click={change_school(id, :seed, it => it.seed = u32(Random.below(1 << 32)))}>
     <Icon name={icons.dices}/>"Try other scribes"
   </button>
 }
 
-fn set_school(id: ScriptId, setting: Setting, school: School, during: Gesture?) {
-  studio.change(:school(id, setting), it => it.set_school(id, school), during: during)
+// This starts from the school that's saved, which another tab may have changed since it was drawn.
+fn change_school(
+  id: ScriptId,
+  setting: Setting,
+  make_change: fn(edit School),
+  during: Gesture? = none,
+) {
+  studio.change(:school(id, setting), family => {
+    var school = family.school_of(id) else return
+    make_change(edit school)
+    family.set_school(id, school)
+  }, during: during)
 }
 
 // Shows what a school would make of one letter.
