@@ -29,3 +29,13 @@ test "nothing breaks under random use" {
   set_time_limit(300s)
   open_with(family_with_twins()).run_random_steps(200)
 }
+
+test "whatever the page saves is in the one area that outlasts a crash of the browser" {
+  set_time_limit(300s)
+  tab = open_tab("/")
+  tab.type("Sentence to write", "Kept")
+  tab.click("Quill")
+  tab.run_random_steps(40)
+  expect tab.stored_keys(:local) == [] and tab.stored_keys(:session) == []
+  expect tab.stored_keys(:unsent).has("family") and tab.stored_keys(:unsent).has("sentence")
+}
