@@ -19,10 +19,10 @@ in Stet, whose pages are experimental, and it has only been tried in Chromium.
   and the sentences.
 - **Take it with you.** A sentence or the chart downloads as SVG, and any script as a TrueType font.
 
-The family is kept in the browser, and can be saved to a file. Its last 200 changes can be undone,
-until the page is reloaded or another tab changes it. Each change is made to the newest saved family,
-so two tabs can work on one school or letter. A browser has no lock on its storage, so of any two
-saves within a few milliseconds, one may be lost.
+The family is kept in the browser, where it outlasts a crash, and can be saved to a file. Its last
+200 changes can be undone, until the page is reloaded or another tab changes it. Each change is made
+to the newest saved family, so two tabs can work on one school or letter. A browser has no lock on
+its storage, so of any two saves within a few milliseconds, one may be lost.
 
 ## The rules
 

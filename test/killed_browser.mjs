@@ -9,7 +9,7 @@ import os from "node:os"
 import path from "node:path"
 import { setTimeout as sleep } from "node:timers/promises"
 
-const { SITE, PORT, CHROME_PATH = "chromium" } = process.env
+const { SITE, CHROME_PATH = "chromium" } = process.env
 const types = { ".html": "text/html", ".js": "text/javascript", ".css": "text/css" }
 const profile = fs.mkdtempSync(path.join(os.tmpdir(), "killed-browser-"))
 
@@ -42,7 +42,8 @@ async function visitAndKill(use) {
   })
 
   try {
-    const { targetId } = await send("Target.createTarget", { url: `http://127.0.0.1:${PORT}/` })
+    const url = `http://127.0.0.1:${server.address().port}/`
+    const { targetId } = await send("Target.createTarget", { url })
     const { sessionId } = await send("Target.attachToTarget", { targetId, flatten: true })
     await use(async expression => (await send("Runtime.evaluate", { expression }, sessionId))?.result.value)
   } finally {
@@ -60,7 +61,7 @@ async function expectFields(run, expected) {
   assert.equal(await read(), expected)
 }
 
-await once(server.listen(PORT, "127.0.0.1"), "listening")
+await once(server.listen(0, "127.0.0.1"), "listening")
 try {
   await visitAndKill(async run => {
     await expectFields(run, "River Hand,Ink outlives kings")

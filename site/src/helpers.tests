@@ -1,6 +1,6 @@
 // What the page tests share.
 import json
-import test_tabs { BoundingBox, BrowserTab, css, open_blank_tab, open_tab }
+import test_tabs { BoundingBox, BrowserTab, css, open_tab }
 import ./ink/glyphs { Glyph, path_data }
 import ./rules/ancestor { Original, latin_sounds }
 import ./rules/family { Branch, Family, ScriptId }
@@ -38,14 +38,14 @@ pub fn first_word(tab: BrowserTab, name: Str) -> List<Text> {
 
 // Opens the page as someone who has saved this family would find it.
 pub fn open_with(family: Family) -> BrowserTab {
-  tab = open_blank_tab()
-  tab.store(:local, "family", json.encode(family))
-  tab.visit("/")
+  tab = open_tab("/")
+  tab.store(:unsent, "family", json.encode(family), is_heard: false)
+  tab.reload()
   tab
 }
 
 pub fn stored_family(tab: BrowserTab) -> Family {
-  json.try_decode<Family>(tab.stored(:local, "family") else "") else panic("no family is saved")
+  json.try_decode<Family>(tab.stored(:unsent, "family") else "") else panic("no family is saved")
 }
 
 // A family small enough to work out by hand. Its "i" and "l" are the same stem, and "o" is a ring.

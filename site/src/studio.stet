@@ -9,10 +9,17 @@ import ./rules/founding { new_daughter }
 import ./rules/reach { Reach }
 import ./rules/scripts { Scripts }
 
-live saved_family = storage.slot("family", example_family(), on.outside_change: follow_other_tab())
-live saved_sentence = storage.slot<Text>("sentence", "Ink outlives kings")
+// Earlier versions of the page saved in :local. What's there stands in until the next save.
+live older_family = storage.slot("family", example_family(), on.outside_change: follow_other_tab())
+live older_sentence = storage.slot<Text>("sentence", "Ink outlives kings")
 
-pub live is_save_unreadable = @saved_family.is_unreadable
+live saved_family =
+  storage.slot("family", @older_family.value, area: :unsent, on.outside_change: follow_other_tab())
+
+live saved_sentence = storage.slot<Text>("sentence", @older_sentence.value, area: :unsent)
+
+pub live is_save_unreadable =
+  @saved_family.is_unreadable or (@saved_family.found is none and @older_family.is_unreadable)
 
 // This is a var, and not a live value, so that each change can reuse the branches that it left
 // alone.

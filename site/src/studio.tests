@@ -1,5 +1,5 @@
 import json
-import test_tabs { BrowserTab, css, open_tab, role }
+import test_tabs { BrowserTab, css, open_blank_tab, open_tab, role }
 import ./helpers { expected_ink, family_with_twins, first_word, open_with, stored_family }
 import ./rules/ancestor { Drawing, Original, Sound, max_letters }
 import ./rules/school { School, Tool }
@@ -13,7 +13,7 @@ fn names_shown(tab: BrowserTab) -> List<Text> { tab.texts(css(".script-card stro
 fn change_unheard(tab: BrowserTab, make_change: fn(edit Family)) {
   var theirs = stored_family(tab)
   make_change(edit theirs)
-  tab.store(:local, "family", json.encode(theirs), is_heard: false)
+  tab.store(:unsent, "family", json.encode(theirs), is_heard: false)
 }
 
 fn rename_unheard(tab: BrowserTab, name: Str) {
@@ -113,6 +113,19 @@ test "changes that can't be saved are reported, stay on the page, and are saved 
   tab.type("Haste", "10")
   tab.reload()
   expect tab.is_visible("Quill · 10% haste")
+}
+
+test "what an earlier version of the page saved is still there, and can be built on" {
+  tab = open_blank_tab()
+  tab.store(:local, "family", json.encode(family_with_twins()))
+  tab.store(:local, "sentence", json.encode("oil"))
+  tab.visit("/")
+  expect tab.is_visible("Knife · 0% haste") and tab.value("Sentence to write") == "oil"
+  tab.click("Quill")
+  tab.type("Sentence to write", "")
+  tab.reload()
+  expect names_shown(tab) == ["Mother", "Daughter", "Granddaughter"]
+  expect tab.is_visible("Quill · 0% haste") and tab.value("Sentence to write") == ""
 }
 
 type Step = use(Tool) | rename | undo | redo | reload | switch_tab

@@ -1,4 +1,4 @@
-import test_tabs { BrowserTab, css, open_blank_tab, open_tab, wait }
+import test_tabs { BrowserTab, css, open_tab, wait }
 import ../helpers { first_word }
 
 with test_tabs
@@ -31,10 +31,13 @@ test "two tabs build on each other's changes, and can't undo them" {
 }
 
 test "a save that can't be read is reported" {
-  tab = open_blank_tab()
-  tab.store(:local, "family", "[]")
-  tab.visit("/")
-  expect tab.is_visible("The family in this browser couldn’t be read, so this is the example.")
+  tab = open_tab("/")
+  tab.store(each(:unsent, :local), "family", "[]", is_heard: false)
+  tab.reload()
+  warning = "The family in this browser couldn’t be read, so this is the example."
+  expect tab.is_visible(warning)
+  tab.click("Quill")
+  expect not tab.is_visible(warning)
 }
 
 test "starting again can be undone" {
@@ -63,7 +66,7 @@ test "a saved file opens in another browser, and a damaged one changes nothing" 
   choose(other, "Open a file…")
   other.drop_files(css(".drop-zone"), ["cut.json"])
   expect other.is_visible("That isn’t a family from this page, so nothing has changed.")
-  expect other.stored(:local, "family") is none
+  expect other.stored(:unsent, "family") is none
   other.type("Choose a file", "whole.json")
   expect other.count(css("dialog")) == 0
   expect first_word(other, "Isle Round") == first_word(tab, "Isle Round")
