@@ -41,6 +41,15 @@ test "a letter that's drawn is handed down to every script" {
   }
 }
 
+test "a letter can be drawn with the keyboard alone" {
+  tab = open_ancestor()
+  tab.focus("Name")
+  tab.press("tab")
+  expect tab.is_focused("Drawing pad")
+  for key in ["space", "down", "down", "space", "right", "right", "enter"] { tab.press(key) }
+  expect stored_family(tab).originals[0].drawing[3..] == sketch("33 34 44")
+}
+
 test "the stroke that's lifted is the latest" {
   tab = open_ancestor()
   before = ink_in(tab, ".pad")
