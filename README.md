@@ -11,7 +11,8 @@ in Stet, whose pages are experimental, and it has only been tried in Chromium.
 ## Using it
 
 - **Seed the ancestor.** Pick the top card to draw its letters, have them invented, or add sounds
-  such as "th". *New letters* reinvents them all, and *Family* starts again.
+  such as "th". The pad takes a pointer or the keyboard. *New letters* reinvents them all, and
+  *Family* starts again.
 - **Grow the tree.** Press + under any script. Give the daughter one of six tools, a degree of haste,
   a number of generations and perhaps a habit, such as hanging letters from a line.
 - **See what happened.** Type a sentence, compare the scripts in the chart, follow one letter through

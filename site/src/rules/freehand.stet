@@ -1,4 +1,4 @@
-// Turns the shaky trail of a pointer into a stroke with a few knots, which scribes can work on.
+// Turns what the writer does on the pad into a stroke with a few knots, which scribes can work on.
 import ./ancestor { max_knots }
 import ./geometry { Point, direction, distance, distance_to_segment, length_of }
 import ./strokes { Knot, Stroke }
@@ -22,12 +22,13 @@ pub fn stroke_from(take trail: List<Point>) -> Stroke? {
   }
 
   inner = bends.map(at => Knot.at(trail[at], is_round: not is_corner(trail, at)))
-  is_round = is_ring and inner.all(knot => knot.is_round)
-  Stroke {
-    knots: [Knot.at(start, is_round: is_round)]
-      + inner
-      + [Knot.at(trail[last], is_round: is_round)],
-  }
+  stroke_through(Knot.at(start), inner, Knot.at(trail[last]))
+}
+
+// The ends are round only in a ring that has no corners.
+pub fn stroke_through(first: Knot, inner: [Knot], last: Knot) -> Stroke {
+  is_round = first.place() == last.place() and inner.all(knot => knot.is_round)
+  Stroke { knots: [Knot { ..first, is_round }] + inner + [Knot { ..last, is_round }] }
 }
 
 // Returns the positions that a line can't do without, by the method of Ramer, Douglas and Peucker.

@@ -1,4 +1,4 @@
-.letter-editor { display: grid; grid-template-columns: minmax(0, 22rem) auto; gap: 0.4rem; justify-content: start }
+.letter-editor { display: grid; grid-template-columns: minmax(0, 22rem) min-content; gap: 0.4rem; justify-content: start }
 .letter-editor small { grid-column: 1 / -1; color: var(--muted-foreground) }
 .name { grid-column: 1 / -1; font: italic 1.1rem var(--font-heading) }
 

@@ -9,7 +9,7 @@ import ../rules/likeness { likeness }
 import ../rules/strokes { Stroke }
 import ../studio
 import ./letter_picker { LetterPicker }
-import ./pad { Pad }
+import ./pad { Pad, PadKeys }
 
 pub view AncestorForm() {
   if studio.scripts.alphabet(ancestor_id).get(studio.letter_index) is some(letter) {
@@ -61,6 +61,7 @@ view LetterEditor(letter: Letter) {
         "Draw on the square to add a stroke."
       }
     </small>
+    <PadKeys/>
   </div>
 }
 
