@@ -1,5 +1,5 @@
 import test_tabs { BrowserTab, css, open_tab }
-import ../helpers { expected_ink, first_word, ink_in, stored_family }
+import ../helpers { expected_ink, first_word, ink_in, labeled, stored_family }
 import ../rules/example { example_family }
 import ../rules/scripts { Scripts }
 import ../rules/strokes { sketch }
@@ -86,6 +86,18 @@ test "the pad warns of a look-alike, and refuses an eleventh stroke" {
   expect tab.is_visible("A letter can have at most 10 strokes.")
   for _ in 0..10 { tab.click("Lift stroke") }
   expect tab.is_disabled("Lift stroke")
+}
+
+test "the page says so if a letter is drawn too small to survive" {
+  tab = open_ancestor()
+  tab.click("Edit k")
+  tab.click("Clear")
+  draw(tab, [(500.0, 700.0), (500.0, 770.0)])
+  expect tab.is_visible("This wears away to nothing in Temple Aru, so draw it larger.")
+  expect tab.has_text(css(labeled("Written in Temple Aru")), "Worn away: k")
+  draw(tab, letter_l)
+  expect tab.is_visible("Draw on the square to add a stroke.")
+  expect not tab.has_text(css(labeled("Written in Temple Aru")), "Worn away")
 }
 
 test "inventing a letter can be undone" {
