@@ -1,11 +1,16 @@
+import random
 import test_tabs { css, open_tab }
 import ../helpers {
   expected_ink, family_of_look_alikes, first_word, ink_of_look_alikes, is_clear_above, labeled,
   open_with, open_with_tails,
 }
+import ../ink/glyphs { Glyph }
+import ../rules/ancestor { Drawing, Original, latin_sounds }
 import ../rules/example { example_family }
+import ../rules/family { Branch, Family }
 import ../rules/school { Habit, Tool }
 import ../rules/scripts { Scripts }
+import ../rules/strokes { Knot, Stroke }
 
 with test_tabs
 
@@ -75,4 +80,45 @@ test "with any tool, habit and mark, all of a script's words have the same top a
       expect Set.of(lines).size == 1
     }
   }
+}
+
+// Whether any outline has some breadth, and doesn't lie along one line.
+fn can_be_seen(glyph: Glyph) -> Bool {
+  glyph.body.any(contour => contour.points.any(a => contour.points.any(b => {
+    (a - contour.points[0]).cross(b - contour.points[0]).abs() > 1.0
+  })))
+}
+
+test "every letter that's drawn can be seen in each script, or else is listed as worn away" {
+  set_time_limit(120s)
+  var rng = random.new(each(0..4)), family = Family("Mother")
+  for sound in latin_sounds {
+    span = rng.between(10, 250)
+    drawing = List.filled_by(rng.below(3), _ => Stroke {
+      knots: List.filled_by(Size(rng.between(2, 5)), _ => {
+        Knot { x: 400 + rng.below(span), y: 400 + rng.below(span), is_round: rng.chance(0.5) }
+      }),
+    })
+
+    _ = family.add_letter(Original { sound, drawing: Drawing(drawing) })
+  }
+
+  for tool in Tool.all {
+    school = School { tool, habit: :plain, haste: rng.below(101), generations: 4, seed: 0 }
+    parent = ScriptId(rng.below(family.branches.size + 1))
+    _ = family.add_branch(Branch { name: tool.label, parent, school })
+  }
+
+  (tab, scripts) = (open_with(family), Scripts(family))
+  for id, branch in family.branches {
+    unseen = scripts.alphabet(id).filter(letter => {
+      not letter.shape.strokes.is_empty() and not can_be_seen(Glyph(letter, branch.school))
+    })
+
+    listed = tab.texts(css("{labeled("Written in {branch.name}")} .worn"))
+    expect listed.join("").replace("Worn away: ", "")
+      == unseen.map(letter => letter.sound).join(" ")
+  }
+
+  expect tab.count(css(".worn")) > 0
 }
