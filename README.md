@@ -35,7 +35,9 @@ about the page's handlers rest on Stet's model of a page, which is experimental.
 **Every letter descends from exactly one letter of the parent script.** It's proved that in each
 generation, each letter's strokes are the scribes' copy of the one letter in its place in the
 generation before, made without sight of any other. No letter is lost, gained, given another's sound
-or left with no strokes. What a copy looks like is only tested. (`copying.stet`)
+or left with no strokes. What a copy looks like is only tested. A letter that's drawn under about a
+tenth of the square's size can shrink to a point that leaves no ink. Mending that would change saved
+families, so the pad and the script's caption say that it has worn away. (`copying.stet`)
 
 **A mark is added only when two letters become too similar.** It's proved that each new mark goes on
 a letter that was at least 80% like an earlier one with the same marks, that marks are inherited, and

@@ -36,6 +36,14 @@ pub fn Glyph.new(letter: Letter, school: School?) -> Glyph {
   }
 }
 
+// A very small letter can shrink to a point, where most tools leave no trace.
+pub fn has_worn_away(letter: Letter, school: School?) -> Bool {
+  strokes = letter.shape.strokes
+  not strokes.is_empty()
+    and strokes.all(stroke => stroke.knots.all(knot => knot.place() == stroke.start()))
+    and ink(strokes, school?.tool, 1.0).all(contour => contour.is_flat())
+}
+
 fn ink(strokes: [Stroke], tool: Tool?, weight: F64) -> List<Contour> {
   strokes.flat_map(stroke => match tool {
     none => outlines.even_line(stroke, 64.0 * weight)

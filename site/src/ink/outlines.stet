@@ -6,10 +6,16 @@ import ../rules/strokes { Stroke }
 pub type Contour { pub readonly points: List<Point> }
 
 pub fn Contour.new(take points: List<Point>) -> Contour {
-  var twice_area = 0.0
-  for i, here in points { twice_area += here.cross(points[(i + 1) % points.size]) }
-  if twice_area < 0.0 { points.reverse() }
+  if twice_area(points) < 0.0 { points.reverse() }
   Contour { points }
+}
+
+pub fn Contour.is_flat(self) -> Bool { twice_area(@points) < 1.0 }
+
+fn twice_area(points: [Point]) -> F64 {
+  var sum = 0.0
+  for i, here in points { sum += here.cross(points[(i + 1) % points.size]) }
+  sum
 }
 
 const curve_steps = 10

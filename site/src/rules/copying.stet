@@ -34,7 +34,7 @@ pub fn hand_down(parent: [Letter], school: School) -> List<Alphabet> {
   claim result.size == school.generations + 1 and result[0] == parent
   claim every n in 1..result.size { is_copy_of(result[n], result[n - 1], school, n) }
 
-  // No letter is ever lost, gained, given another's sound or worn away to nothing.
+  // No letter is ever lost, gained, given another's sound or left with no strokes.
   claim every alphabet in result { has_same_letters(alphabet, parent) }
 
   var alphabets: List<Alphabet> = [parent]

@@ -1,9 +1,10 @@
 // The controls for the ancestral alphabet.
 import icons { Icon }
 import widgets/toasts
+import ../ink/glyphs { has_worn_away }
 import ../ink/spelling { sound_from }
 import ../rules/ancestor { Drawing, Original, invent_drawing, max_letters, max_strokes }
-import ../rules/family { ancestor_id }
+import ../rules/family { ScriptId, ancestor_id }
 import ../rules/letters { Letter, are_confusable }
 import ../rules/likeness { likeness }
 import ../rules/strokes { Stroke }
@@ -54,7 +55,9 @@ view LetterEditor(letter: Letter) {
     </div>
     <small role="status">
       alphabet = studio.scripts.alphabet(ancestor_id)
-      if alphabet.first_where(it => it.sound != letter.sound and are_confusable(it, letter))
+      if studio.script_ids.first_where(id => is_worn_away_in(id)) is some(id) {
+        "This wears away to nothing in {studio.family.name_of(id)}, so draw it larger."
+      } else if alphabet.first_where(it => it.sound != letter.sound and are_confusable(it, letter))
           is some(twin) {
         "This is {likeness(letter.shape, twin.shape)}% like “{twin.sound}”, so scribes may add a mark."
       } else {
@@ -63,6 +66,11 @@ view LetterEditor(letter: Letter) {
     </small>
     <PadKeys/>
   </div>
+}
+
+fn is_worn_away_in(id: ScriptId) -> Bool {
+  studio.scripts.alphabet(id).get(studio.letter_index) is some(letter)
+    and has_worn_away(letter, studio.family.school_of(id))
 }
 
 // These start from the letter that's saved, which another tab may have changed since it was drawn.

@@ -3,6 +3,7 @@ import icons { Icon }
 import widgets/menus
 import ../downloads
 import ../ink/frames { Frame }
+import ../ink/glyphs { has_worn_away }
 import ../ink/pictures { sentence_picture }
 import ../ink/spelling { Word }
 import ../ink/writing { is_leftward, letters_in, line_frame, write }
@@ -40,6 +41,7 @@ view Inscription(id: ScriptId) {
   live stage = replay.stage_of(id)
   live school = studio.family.school_of(@stage.id)
   live alphabet: List<Letter> = studio.scripts.alphabet_after(@stage.id, @stage.generation)
+  live worn = @alphabet.filter(letter => has_worn_away(letter, @school)).map(letter => letter.sound)
 
   fn download_picture() {
     downloads.save_picture(
@@ -60,6 +62,7 @@ view Inscription(id: ScriptId) {
           "The ancestor"
         }
       </small>
+      if not @worn.is_empty() { <small class="worn">"Worn away: {@worn.join(" ")}"</small> }
     </figcaption>
     <Writing words={studio.spelling.words} alphabet={@alphabet} school={@school}/>
     <menus.Menu
