@@ -1,7 +1,7 @@
 import test_tabs { BrowserTab, css, open_tab, role }
 import ../helpers {
-  family_of_look_alikes, ink_in, ink_of, ink_of_look_alikes, is_clear_above, is_inside, labeled,
-  open_with, open_with_tails, with_rim,
+  family_of_look_alikes, family_with_twins, ink_in, ink_of, ink_of_look_alikes, is_clear_above,
+  is_inside, labeled, open_with, open_with_tails, with_rim,
 }
 import ../ink/glyphs { Glyph, path_data }
 import ../rules/example { example_family }
@@ -106,4 +106,19 @@ test "columns are equal and names whole, whatever the window, the names and the 
     expect_equal_columns(tab, 6 - i)
     for name in names { expect_whole_heading(tab, name) }
   }
+}
+
+fn hide_column(tab: BrowserTab, name: Str) {
+  tab.click("Columns")
+  tab.click(role(:checkbox, name))
+  tab.press("escape")
+}
+
+test "hiding a script's column doesn't hide a script of the next family" {
+  tab = open_with(family_with_twins())
+  tab.click("Comparison chart")
+  hide_column(tab, "Daughter")
+  tab.click("Family")
+  tab.click("Start from the example")
+  expect tab.texts(css("thead th"))[..3] == ["Sound", "Old Aru", "Temple Aru"]
 }
