@@ -1,3 +1,4 @@
+import random
 import test_tabs { BrowserTab, css, open_tab, role }
 import ../helpers {
   family_of_look_alikes, family_with_twins, ink_in, ink_of, ink_of_look_alikes, is_clear_above,
@@ -121,4 +122,32 @@ test "hiding a script's column doesn't hide a script of the next family" {
   tab.click("Family")
   tab.click("Start from the example")
   expect tab.texts(css("thead th"))[..3] == ["Sound", "Old Aru", "Temple Aru"]
+}
+
+test "however the tree changes, the chart has a column for every script but those that were hidden" {
+  set_time_limit(180s)
+  tab = open_with(family_with_twins())
+  tab.click("Comparison chart")
+  var hidden = List<Text>(), rng = random.new(each(0..3))
+  for _ in 0..12 {
+    // The newest script is always hidden, so that whatever takes its place could be mistaken for
+    // it.
+    newest = tab.value("Name")
+    if tab.is_visible("Remove branch") and tab.texts(css("thead th")).has(newest) {
+      hide_column(tab, newest)
+      hidden.push(newest)
+    }
+
+    match rng.below(4) {
+      0 => if tab.is_enabled("Undo") { tab.click("Undo") }
+      1 => {
+        tab.click("Family")
+        tab.click("Start from a blank alphabet")
+      }
+      else => tab.click("Add a daughter")
+    }
+
+    names = tab.texts(css(".script-card strong"))
+    expect tab.texts(css("thead th"))[1..] == names.filter(name => not hidden.has(name))
+  }
 }
