@@ -17,7 +17,7 @@ pub view Chart() {
   })
 
   live columns = [data_table.column("sound", "Sound", width: 84)] + studio.script_ids.map(id => {
-    data_table.column("{id}", studio.family.name_of(id), width: 110, has_data: false)
+    data_table.column(field_of(id), studio.family.name_of(id), width: 110, has_data: false)
   })
 
   live table = data_table.table(@rows, row => row.sound, @columns, is_paged: false)
@@ -56,8 +56,10 @@ pub view Chart() {
   </data_table.Table>
 }
 
-// A script's column is known by the script's id.
-fn script_of(field: Str) -> ScriptId? { ScriptId.of(try field.to_int()) }
+// An id can be used again, after an undo or in another family. So a column is known by its script's
+// name too, or hiding one script could hide the next that has its id.
+fn field_of(id: ScriptId) -> Text { "{id} {studio.family.name_of(id)}" }
+fn script_of(field: Str) -> ScriptId? { ScriptId.of(try field.cut(' ').0.to_int()) }
 
 view Cell(id: ScriptId, index: Size) {
   letter = studio.scripts.alphabet(id).get(index) else return
