@@ -40,6 +40,14 @@ test "each script downloads as its own font" {
   expect tab.downloads()[0].body == font_file("Daughter", scripts.alphabet(1), family.school_of(1))
 }
 
+test "a font from partway through a replay isn't passed off as the finished script's" {
+  tab = open_with(family_with_twins())
+  tab.type("Time", "1")
+  tab.click("Download Granddaughter")
+  tab.click("This script, as a font (TTF)")
+  expect tab.downloads()[0].name == "daughter-generation-1.ttf"
+}
+
 const saved_file: [u8] = embed "rules/saved_family.json"
 
 // Its fingerprints are checked on native code, but a writer's browser runs JavaScript.
