@@ -1,4 +1,4 @@
-import test_tabs { css, role }
+import test_tabs { TestFile, css, role }
 import ./helpers { family_with_twins, first_word, labeled, open_with }
 import ./ink/pictures { chart_picture }
 import ./rules/scripts { Scripts }
@@ -46,6 +46,27 @@ test "a font from partway through a replay isn't passed off as the finished scri
   tab.click("Download Granddaughter")
   tab.click("This script, as a font (TTF)")
   expect tab.downloads()[0].name == "daughter-generation-1.ttf"
+}
+
+test "downloads with the same name have the same letters, from any script at any time" {
+  set_time_limit(120s)
+  item = each("This script, as a font (TTF)", "This sentence, as a picture (SVG)")
+  var files = List<TestFile>()
+  for time in 0..=4 {
+    // One tab drops some downloads if there are over ten in a burst.
+    tab = open_with(family_with_twins())
+    tab.type("Sentence to write", "oil")
+    tab.type("Time", "{time}")
+    for name in ["Mother", "Daughter", "Granddaughter"] {
+      tab.click("Download {name}")
+      tab.click(item)
+    }
+
+    files = tab.downloads()  // This has the earlier tabs' files too.
+  }
+
+  ambiguous = files.filter(a => files.any(b => a.name == b.name and a.body != b.body))
+  expect files.size == 15 and ambiguous.map(file => file.name) == []
 }
 
 const saved_file: [u8] = embed "rules/saved_family.json"
