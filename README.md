@@ -19,6 +19,7 @@ in Stet, whose pages are experimental, and it has only been tried in Chromium.
   the generations, or see why each mark was added. *Watch it drift* replays the history on the tree
   and the sentences.
 - **Take it with you.** A sentence or the chart downloads as SVG, and any script as a TrueType font.
+  In a replay, a sentence or a font is named for the script and the generation that it shows.
 
 The family is kept in the browser, where it outlasts a crash, and can be saved to a file. Its last
 200 changes can be undone, until the page is reloaded or another tab changes it. Each change is made
