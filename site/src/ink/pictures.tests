@@ -110,3 +110,10 @@ test "the chart's picture has room for names whose every character is as wide as
   expect box[0] < centers[0] - half and centers[1] + half < box[0] + box[2]
   expect centers[0] + half < centers[1] - half
 }
+
+test "a control character in a name or a sound doesn't spoil the chart's XML" {
+  var family = Family("Old\u{b}Aru")
+  _ = family.add_letter(Original { sound: "\u{1}", drawing: [] })
+  picture = chart_picture(Scripts(family), [0])
+  expect picture.contains(">Old\u{fffd}Aru<") and picture.contains(">\u{fffd}<")
+}
