@@ -95,5 +95,5 @@ fn svg_file(width: Int, height: Int, shapes: List<Html>) -> Text {
       width="{across / 16}" height="{down / 16}" fill="#271e16"
       font-family="Georgia, serif" font-size="360" text-anchor="middle">{shapes}</svg>
     """
-  file.text()
+  file.xml()
 }
