@@ -69,6 +69,14 @@ test "downloads with the same name have the same letters, from any script at any
   expect files.size == 15 and ambiguous.map(file => file.name) == []
 }
 
+test "a script with no letters in its name still gets a file with a name" {
+  tab = open_with(family_with_twins())
+  tab.type("Name", "???")
+  tab.click("Download ???")
+  tab.click("This script, as a font (TTF)")
+  expect tab.downloads()[0].name == "script.ttf"
+}
+
 const saved_file: [u8] = embed "rules/saved_family.json"
 
 // Its fingerprints are checked on native code, but a writer's browser runs JavaScript.

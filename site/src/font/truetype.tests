@@ -44,6 +44,23 @@ fn signed_word(font: [u8], tag: Str, at: Size) -> Int {
   Int(i16.wrap(table_in(font, tag).be16(at) else panic("the table is too short")))
 }
 
+// Returns one of a font's names. The first is the one in menus, and the sixth is its PostScript
+// name.
+fn name_in(font: [u8], number: Size) -> [u8] {
+  record = 6 + 12 * (number - 1)
+  start = signed_word(font, "name", 4) + signed_word(font, "name", record + 10)
+  table_in(font, "name")[start..start + signed_word(font, "name", record + 8)]
+}
+
+test "scripts whose names aren't in Latin letters can be installed side by side" {
+  expect name_in(font_file("Эльф", [], none), 6) != name_in(font_file("Гном", [], none), 6)
+}
+
+// A family's file may have been edited by hand.
+test "a script with a very long name still has a font" {
+  expect name_in(font_file("Aru".repeat(9000), [], none), 1).starts_with(utf16("AruAru"))
+}
+
 // A letter only gains a mark when an earlier one has the same marks, so the nth has fewer than n.
 type Marks = List<Sign> where it.size < max_letters
 

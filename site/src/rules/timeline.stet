@@ -7,7 +7,11 @@ pub data Stage { id: ScriptId, generation: Int }
 // Only a script that's finished goes by its plain name.
 pub fn Stage.name(self, family: Family) -> Text {
   name = family.name_of(@id)
-  if @generation < (family.school_of(@id)?.generations else 0) { "{name} generation {@generation}" } else { name }
+  if @generation < (family.school_of(@id)?.generations else 0) {
+    "{name} generation {@generation}"
+  } else {
+    name
+  }
 }
 
 fn finishing_time(family: Family, id: ScriptId) -> Int {

@@ -74,7 +74,9 @@ view Inscription(id: ScriptId) {
       <menus.MenuItem disabled={studio.spelling.words.is_empty()} on.click={download_picture()}>
         "This sentence, as a picture (SVG)"
       </menus.MenuItem>
-      <menus.MenuItem on.click={downloads.save_font(@stage.name(studio.family), @alphabet, @school)}>
+      <menus.MenuItem
+        on.click={downloads.save_font(@stage.name(studio.family), @alphabet, @school)}
+      >
         "This script, as a font (TTF)"
       </menus.MenuItem>
     </menus.Menu>
