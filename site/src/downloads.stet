@@ -17,8 +17,13 @@ pub fn save_font(name: Str, alphabet: [Letter], school: School?) {
 }
 
 fn download(title: Str, extension: Str, content_type: Str, contents: [u8]) {
+  Files.download(Files.from_bytes("{file_stem(title)}.{extension}", content_type, contents))
+}
+
+fn file_stem(title: Str) -> Text {
+  claim not result.is_empty()
+
   lower = unicode.lower(title)
   words = unicode.split_where(lower, c => not unicode.is_word_char(c))
-  name = words.filter(word => not word.is_empty()).join("-")
-  Files.download(Files.from_bytes("{name}.{extension}", content_type, contents))
+  words.filter(word => not word.is_empty()).join("-")
 }

@@ -56,6 +56,14 @@ test "scripts whose names aren't in Latin letters can be installed side by side"
   expect name_in(font_file("Эльф", [], none), 6) != name_in(font_file("Гном", [], none), 6)
 }
 
+test "any name gives a valid PostScript name of its own" (name: Text, extra: Char, repeats: u8) {
+  long = name.repeat(repeats)
+  first = name_in(font_file(long, [], none), 6).list()
+  second = name_in(font_file("{long}{extra}", [], none), 6).list()
+  expect first != second and first.size <= 2 * 63
+  expect first.all(byte => byte is 0 | '-' | 'a'..='z' | 'A'..='Z' | '0'..='9')
+}
+
 // A family's file may have been edited by hand.
 test "a script with a very long name still has a font" {
   expect name_in(font_file("Aru".repeat(9000), [], none), 1).starts_with(utf16("AruAru"))
