@@ -25,5 +25,6 @@ fn file_stem(title: Str) -> Text {
 
   lower = unicode.lower(title)
   words = unicode.split_where(lower, c => not unicode.is_word_char(c))
-  words.filter(word => not word.is_empty()).join("-")
+  stem = words.filter(word => not word.is_empty()).join("-")
+  if stem.is_empty() { "script" } else { stem }
 }

@@ -1,5 +1,7 @@
 // Makes a script into a TrueType font. The tables' fields are in the OpenType specification's
 // order.
+import codec
+import sha256
 import unicode
 import ../ink/frames { Frame, square }
 import ../ink/glyphs { Glyph, whole }
@@ -120,10 +122,20 @@ fn postscript() -> Table {
   Table { tag: "post", bytes: words([3, 0, 0, 0, -100, 50]) + zero_words(10) }
 }
 
+// The table's sizes have 16 bits, and a name that's read from a file has no limit.
+const longest_name = 63
+
 // The names are numbered from 1, and are labeled as American English, in UTF-16.
-fn names(name: Str) -> Table {
-  plain = name.bytes.filter(byte => byte is 'a'..='z' | 'A'..='Z' | '0'..='9').utf8_lossy()
-  texts: List<Text> = [name, "Regular", "{name} Regular", name, "Version 1.0", "Daughters-{plain}"]
+fn names(script_name: Str) -> Table {
+  name = script_name.first_chars(longest_name)
+  texts: List<Text> = [
+    name,
+    "Regular",
+    "{name} Regular",
+    name,
+    "Version 1.0",
+    postscript_name(script_name),
+  ]
   var records = words([0, texts.size, 6 + 12 * texts.size]), strings = List<u8>()
   for i, text in texts {
     encoded = utf16(text)
@@ -132,6 +144,13 @@ fn names(name: Str) -> Table {
   }
 
   Table { tag: "name", bytes: records + strings }
+}
+
+// Systems tell fonts apart by this. It may only have 63 ASCII characters, so it ends with a hash of
+// the whole name.
+fn postscript_name(name: Str) -> Text {
+  plain = name.bytes.filter(byte => byte is 'a'..='z' | 'A'..='Z' | '0'..='9').utf8_lossy()
+  "Daughters-{plain.first_chars(40)}-{codec.hex(sha256.sha256(name)[..4])}"
 }
 
 fn utf16(text: Str) -> List<u8> {
