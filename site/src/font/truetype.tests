@@ -40,6 +40,10 @@ test "a capital shares its letter's glyph, and a longer sound is a ligature" {
   expect table_in(font, "GSUB").ends_with(words([1, 1, 2, 1, 4, 3, 2, 4]))
 }
 
+test "a capital I is the letter i, even if a dotless one comes first" {
+  expect table_in(font_of(["ı", "i"]), "cmap").contains(longs([0x49, 0x49, 3]))
+}
+
 fn signed_word(font: [u8], tag: Str, at: Size) -> Int {
   Int(i16.wrap(table_in(font, tag).be16(at) else panic("the table is too short")))
 }

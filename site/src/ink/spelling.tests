@@ -9,6 +9,11 @@ test "the longest sound wins, whatever its case" {
   expect letters_of("") == []
 }
 
+test "a capital sigma has its letter at the end of a word too" {
+  expect spell("ΟΔΟΣ", ["ο", "δ", "σ"])
+    == Spelling { words: [Word { text: "ΟΔΟΣ", letters: [0, 1, 0, 2] }] }
+}
+
 test "an accent is dropped unless it has a letter of its own" {
   expect letters_of("ÉÑ n\u{303}") == [[2, 4], [4]]
 }
