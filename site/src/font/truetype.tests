@@ -1,4 +1,5 @@
-import ../rules/ancestor { max_letters }
+import ../ink/spelling { sound_from, spell }
+import ../rules/ancestor { Sound, max_letters }
 import ../rules/letters { Sign }
 import ../rules/likeness { Shape }
 import ../rules/strokes { Stroke, sketch }
@@ -42,6 +43,19 @@ test "a capital shares its letter's glyph, and a longer sound is a ligature" {
 
 test "a capital I is the letter i, even if a dotless one comes first" {
   expect table_in(font_of(["ı", "i"]), "cmap").contains(longs([0x49, 0x49, 3]))
+}
+
+test "whichever two letters share a capital, the font and the page write it with the same one" {
+  cased = Set.of(unicode.case_pairs() + [0x131]).keys().map(code => Char(code))
+  for small in cased.filter(it => sound_from("{it}") == "{it}") {
+    capital = unicode.upper_char(small)
+    usual = sound_from("{capital}") else panic("one character is a sound")
+    if usual == "{small}" { continue }
+    sounds: List<Sound> = [Sound("{small}"), usual]
+    glyph = first_letter + spell("{capital}", sounds).words[0].letters[0]
+    font = font_of(sounds.map(sound => sound[..]))
+    expect table_in(font, "cmap").contains(longs([Int(capital), Int(capital), glyph]))
+  }
 }
 
 fn signed_word(font: [u8], tag: Str, at: Size) -> Int {

@@ -14,6 +14,16 @@ test "a capital sigma has its letter at the end of a word too" {
     == Spelling { words: [Word { text: "ΟΔΟΣ", letters: [0, 1, 0, 2] }] }
 }
 
+test "any character that has a case is written by the same letter, wherever it stands in a word" {
+  for code in Set.of(unicode.case_pairs()).keys() {
+    typed = "{Char(code)}"
+    sound = sound_from(typed) else panic("one character is a sound")
+    if sound == "x" or unicode.mark_category(Char(code)) is not none { continue }
+    spelling = spell("{typed} {typed}x x{typed}x x{typed}", ["x", sound])
+    expect spelling.words.map(word => word.letters) == [[1], [1, 0], [0, 1, 0], [0, 1]]
+  }
+}
+
 test "an accent is dropped unless it has a letter of its own" {
   expect letters_of("ÉÑ n\u{303}") == [[2, 4], [4]]
 }
