@@ -60,8 +60,12 @@ fn single_characters(alphabet: [Letter]) -> Map<Char, Int> {
 
 fn assign(edit glyph_of: Map<Char, Int>, character: Char, glyph: Int) {
   glyph_of[character] = glyph
+
+  // Two letters can share a capital, as i and ı do. It goes to the one that a sentence gives it.
   capital = unicode.upper_char(character)
-  if not glyph_of.has(capital) { glyph_of[capital] = glyph }
+  if unicode.lower_char(capital) == character and not glyph_of.has(capital) {
+    glyph_of[capital] = glyph
+  }
 }
 
 fn outline_tables(drawn: [FontGlyph]) -> List<Table> {

@@ -8,8 +8,11 @@ pub data Word { text: Text, letters: List<Size> }
 // `missing` has the characters that were left out, because no letter stands for them.
 pub data Spelling { words: List<Word> = [], missing: List<Text> = [] }
 
-// Capitals make no difference to a sound, and nor does the way that an accent was typed.
-fn normalized(text: Str) -> Text { unicode.nfc(unicode.lower(unicode.trim(text))) }
+// Capitals make no difference to a sound, and nor does the way that an accent was typed. Left to
+// itself, `lower` would turn a Σ that ends a word into another letter, ς.
+fn normalized(text: Str) -> Text {
+  unicode.nfc(unicode.lower(unicode.trim(text).replace("Σ", "σ")))
+}
 
 // Any kind of space ends a word, so a sound that had one could never be written.
 pub fn sound_from(typed: Str) -> Sound? {
