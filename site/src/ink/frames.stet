@@ -11,6 +11,9 @@ pub const square = Frame { left: 0, top: 0, right: square_size, bottom: square_s
 // No ink comes nearer than this to the edge of its frame, so it can't touch what lies outside.
 const clearance = 40
 
+// The claims below use the same figure, so this stops it from shrinking them to nothing.
+claim clearance >= 40
+
 pub fn Frame.width(self) -> Int { @right - @left }
 pub fn Frame.height(self) -> Int { @bottom - @top }
 pub fn Frame.view_box(self) -> Text { "{@left} {@top} {@width()} {@height()}" }

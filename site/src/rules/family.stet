@@ -141,6 +141,11 @@ pub fn Family.remove_branch(edit self, id: ScriptId) {
 
   claim @ancestor_name == old @ancestor_name
 
+  // No other script is lost unless its parent is. This doesn't rely on `is_within`, as the rest do.
+  claim every other, branch in old @branches {
+    if other != id and @has(branch.parent) { @branches.get(other) == branch }
+  }
+
   if id == ancestor_id { return }
   before = copy self
   @branches.retain((other, _) => not before.is_within(other, id))
