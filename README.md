@@ -5,19 +5,30 @@ drift into a family of alphabets. It's a web page made of HTML and SVG, with no 
 in Stet, whose pages are experimental, and it has only been tried in Chromium.
 
     stet run --watch    # serves the page, and needs Node 22.15 or later
-    stet test           # some of the page tests need Chromium
+    stet test --scripts # some of the page tests need Chromium, as does the script in test/
     stet prove
+
+## Questions for the owner
+
+- **Should a letter that has worn away leave a dot?** One that's drawn under about a tenth of the
+  square's size can shrink to a point, where most tools leave no ink. A dot would change the look of
+  a saved family, so for now the pad and the script's caption only say that it has worn away.
+- **Should the page ask before it replaces a family, or keep the old one?** After *Start from…* or
+  *Open a file*, only Undo has the family from before. So a reload, or a change in another tab,
+  loses it unless it was saved to a file.
+- **Should a font ignore accents, as a sentence does?** It only has the alphabet's sounds and their
+  capitals, so "é" comes out in some other font unless it has a letter.
 
 ## Using it
 
 - **Seed the ancestor.** Pick the top card to draw its letters, have them invented, or add sounds
   such as "th". The pad takes a pointer or the keyboard. *New letters* reinvents them all, and
   *Family* starts again.
-- **Grow the tree.** Press + under any script. Give the daughter one of six tools, a degree of haste,
-  a number of generations and perhaps a habit, such as hanging letters from a line.
-- **See what happened.** Type a sentence, compare the scripts in the chart, follow one letter through
-  the generations, or see why each mark was added. *Watch it drift* replays the history on the tree
-  and the sentences.
+- **Grow the tree.** Press + under any script. Give the daughter one of six tools, a degree of
+  haste, a number of generations and perhaps a habit, such as hanging letters from a line.
+- **See what happened.** Type a sentence, compare the scripts in the chart, follow one letter
+  through the generations, or see why each mark was added. *Watch it drift* replays the history on
+  the tree and the sentences.
 - **Take it with you.** A sentence or the chart downloads as SVG, and any script as a TrueType font.
   In a replay, a sentence or a font is named for the script and the generation that it shows.
 
@@ -36,13 +47,12 @@ about the page's handlers rest on Stet's model of a page, which is experimental.
 **Every letter descends from exactly one letter of the parent script.** It's proved that in each
 generation, each letter's strokes are the scribes' copy of the one letter in its place in the
 generation before, made without sight of any other. No letter is lost, gained, given another's sound
-or left with no strokes. What a copy looks like is only tested. A letter that's drawn under about a
-tenth of the square's size can shrink to a point that leaves no ink. Mending that would change saved
-families, so the pad and the script's caption say that it has worn away. (`copying.stet`)
+or left with no strokes. What a copy looks like is only tested. A stroke may have no length, and
+it's only tested that the page reports each letter that has worn away like that. (`copying.stet`)
 
 **A mark is added only when two letters become too similar.** It's proved that each new mark goes on
-a letter that was at least 80% like an earlier one with the same marks, that marks are inherited, and
-that no daughter is left with two such letters. (`letters.stet`)
+a letter that was at least 80% like an earlier one with the same marks, that marks are inherited,
+and that no daughter is left with two such letters. (`letters.stet`)
 
 It's also proved that the list behind the Marks panel has each new mark exactly once, oldest first,
 with an earlier letter of that generation which had the same marks and was at least 80% like it.
@@ -53,11 +63,12 @@ the other at about the same slope, and takes the smaller share. It's proved to b
 round. That it gives the figures just described, and that different marks look different, is only
 tested. (`likeness.stet`)
 
-**Changing one branch leaves its ancestors and cousins untouched.** It's proved that adding, changing
-or removing a branch leaves the alphabet of every script outside it exactly as it was, and that a
-branch which is reused, and not worked out again, is never out of date. It's also proved that each
-of those edits does just what was asked, that a name makes no difference to any alphabet, that the
-tree has no cycles or orphans, and that no two letters share a sound. (`scripts.stet`, `family.stet`)
+**Changing one branch leaves its ancestors and cousins untouched.** It's proved that adding,
+changing or removing a branch leaves the alphabet of every script outside it exactly as it was, and
+that a branch which is reused, and not worked out again, is never out of date. It's also proved that
+each of those edits does just what was asked, that a name makes no difference to any alphabet, that
+the tree has no cycles or orphans, and that no two letters share a sound. (`scripts.stet`,
+`family.stet`)
 
 Each control says how far its change may reach, such as one branch's tool or one letter's last
 stroke. It's proved of every handler on the page that it stays within that, and that a branch's
@@ -75,7 +86,7 @@ change, since it may gain or lose a look-alike. (`family.stet`, `scripts.stet`)
 **The family shown is the one that's saved.** It's proved that no handler turns the page to a family
 without first saving or loading it, and that each one that's saved is also shown. That includes an
 undo and another tab's change. The proof stops at the three one-line functions that save, load and
-show, so the page tests also compare the two families after every event. That the browser keeps it,
+show, so the page tests also compare the two families after every event. That it outlasts a crash,
 that a tab catches up with another before it makes a change, and that Undo picks the right family
 are only tested. If the browser refuses a save, the page says so and keeps the change on the screen.
 (`app.stet`, `studio.stet`)
@@ -88,17 +99,18 @@ every tool with every habit, and of every mark in every tool's ink. Those must n
 fit new code. (`scripts.tests`)
 
 **Wherever a letter is shown, all its marks show whole,** clear of captions and of other rows and
-lines. It's proved that the frame which is worked out for a letter, a word or an alphabet holds every
-stroke and mark, with space to spare. That the page, the pictures and the fonts keep those frames
-clear is only tested, and so is the gap between a mark and any other ink. (`frames.stet`,
+lines. It's proved that the frame which is worked out for a letter, a word or an alphabet holds
+every stroke and mark, with space to spare. That the page, the pictures and the fonts keep those
+frames clear is only tested, and so is the gap between a mark and any other ink. (`frames.stet`,
 `writing.stet`)
 
-**A sentence is spelled with the longest sounds that fit.** It's proved that each word is cut up from
-its start with nothing skipped or used twice, that each piece is the longest sound that fits there
-or else one character, and that the words keep their order. Whatever has no letter is left out, and
-is proved to be listed once. Capitals are ignored, and so is an accent that has no letter. Setting
-those aside comes first, and is only tested. It's also proved that a sound has the same place in
-every script, so one spelling serves for all. (`spelling.stet`, `scripts.stet`)
+**A sentence is spelled with the longest sounds that fit.** It's proved that each word is cut up
+from its start with nothing skipped or used twice, that each piece is the longest sound that fits
+there or else one character, and that the words keep their order. A character with no letter takes
+that of its first part, as "が" takes "か". Failing that it's left out, and is proved to be listed
+once. Capitals are ignored, and so is an accent that no sound has on that character. Setting those
+aside comes first, and is only tested. It's also proved that a sound has the same place in every
+script, so one spelling serves for all. (`spelling.stet`, `scripts.stet`)
 
 **All the words of a sentence stand level.** It's proved that each word has its own letters' ink, in
 the direction of writing, and that its frame has the same top and bottom as the sentence's line.
@@ -111,8 +123,8 @@ not in a word processor.
 
 ## Where the brief was silent
 
-- Of two look-alikes, the later in the alphabet gets the mark, and keeps it even if they drift apart.
-  The ancestor is never marked, though the pad warns of a look-alike.
+- Of two look-alikes, the later in the alphabet gets the mark, and keeps it even if they drift
+  apart. The ancestor is never marked, though the pad warns of a look-alike.
 - A letter that hasn't been drawn stays blank in every script, and is like no other.
 - Chance is seeded. *Try other scribes* changes one branch's seed.
 - A daughter doesn't inherit a habit, only the shapes that it made. Letters turn round whenever the
@@ -121,10 +133,14 @@ not in a word processor.
   and the rows of a downloaded chart, grow to fit instead. The pad shows just the square.
 - In a word, a letter is at least as wide as its marks, even if that leaves a break in the line that
   its script hangs from or stands on.
-- Since an accent that has no letter is ignored, it doesn't split a sound: "aë" is written as "ae".
+- An accent that's ignored doesn't split a sound: "aë" is written as "ae", unless some sound has
+  "ë".
+- A column of the chart stays hidden until its script is renamed or the chart is left. The
+  downloaded chart has the alphabet's own order, however the table is sorted.
 - A family has up to 48 letters and 24 descendants, each of up to 20 generations. A drawn letter has
-  up to 10 strokes. Redrawing a letter takes about a tenth of a second in the example, and about a
-  second near those limits.
+  up to 10 strokes. Opening the page or redrawing a letter works out every script again. That takes
+  about a tenth of a second in the example. At those limits it takes a second with three strokes to
+  a letter, five seconds with ten, and up to two minutes if every stroke is a long scribble.
 
 ## The code
 
