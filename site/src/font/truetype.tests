@@ -1,19 +1,15 @@
 import ../ink/spelling { sound_from, spell }
-import ../rules/ancestor { Sound, max_letters }
+import ../rules/ancestor { Sound, latin_sounds, max_letters }
+import ../rules/example { example_family }
 import ../rules/letters { Sign }
 import ../rules/likeness { Shape }
+import ../rules/scripts { Scripts }
 import ../rules/strokes { Stroke, sketch }
+import ./reader { CharacterTable, table_in, written_by }
 
 fn font_of(sounds: [Str]) -> List<u8> {
   school = School { tool: :knife, habit: :plain, haste: 0, generations: 1, seed: 0 }
   font_file("Skarn", sounds.map(sound => Letter { sound, shape: Shape(sketch("30 36")) }), school)
-}
-
-fn table_in(font: [u8], tag: Str) -> [u8] {
-  entries = List.filled_by(font.be16(4) else panic("no directory"), i => 12 + 16 * i)
-  entry = entries.first_where(at => font[at..].starts_with(tag)) else return []
-  offset = Int(font.be32(entry + 8) else panic("no offset"))
-  font[offset..offset + (font.be32(entry + 12) else panic("no size"))]
 }
 
 test "the checksum and the fixed tables' sizes are as the specification says" {
@@ -56,6 +52,47 @@ test "whichever two letters share a capital, the font and the page write it with
     font = font_of(sounds.map(sound => sound[..]))
     expect table_in(font, "cmap").contains(longs([Int(capital), Int(capital), glyph]))
   }
+}
+
+// Gives each sound a stroke that's unlike the others'.
+fn alphabet_of(sounds: [Sound]) -> List<Letter> {
+  List.filled_by(sounds.size, i => {
+    Letter { sound: sounds[i], shape: Shape(sketch("00 {i % 7}{i / 7} 36")) }
+  })
+}
+
+// Returns the sounds that the page writes for a word, as in "b-ea-d".
+fn written_by_page(word: Str, sounds: [Sound]) -> Text {
+  spell(word, sounds).words.flat_map(it => it.letters).map(letter => sounds[letter]).join("-")
+}
+
+// Expects that the page writes each word as given, and that a font of these sounds does too.
+fn expect_written(sounds: [Sound], cases: [(Str, Str)]) {
+  alphabet = alphabet_of(sounds)
+  font = font_file("Skarn", alphabet, none)
+  for (word, letters) in cases {
+    expect written_by_page(word, sounds) == letters
+    for characters in CharacterTable.all {
+      expect written_by(font, characters, word, alphabet, none) == letters
+    }
+  }
+}
+
+test "each font of the example gives each character its own letter, by either table" {
+  scripts = Scripts(example_family())
+  for id in 0..7 {
+    (alphabet, school) = (scripts.alphabet(id), scripts.family.school_of(id))
+    font = font_file("Skarn", alphabet, school)
+    for characters in CharacterTable.all {
+      expect written_by(font, characters, "abc", alphabet, school) == "a-b-c"
+      expect written_by(font, characters, "Zebra!", alphabet, school) == "z-e-b-r-a-?"
+    }
+  }
+}
+
+test "a font takes the longest sound, whichever comes first in the alphabet" {
+  longer: List<Sound> = if each(true, false) { ["sc", "sch"] } else { ["sch", "sc"] }
+  expect_written(latin_sounds + longer, [("schism", "sch-i-s-m"), ("scar", "sc-a-r")])
 }
 
 fn signed_word(font: [u8], tag: Str, at: Size) -> Int {
