@@ -1,6 +1,7 @@
 import test_tabs { BrowserTab, css, open_tab }
 import ../helpers { expected_ink, first_word, ink_in, labeled, stored_family }
 import ../rules/example { example_family }
+import ../rules/likeness { Shape }
 import ../rules/scripts { Scripts }
 import ../rules/strokes { sketch }
 
@@ -109,6 +110,25 @@ test "inventing a letter can be undone" {
   expect ink_in(tab, ".pad") == before
 }
 
+// Returns the sounds of the other saved letters that are at least 80% like this one.
+fn look_alikes(tab: BrowserTab, sound: Str) -> List<Text> {
+  letters = stored_family(tab).originals
+  own = Shape(letters.first_where(it => it.sound == sound)?.drawing else panic("no such letter"))
+  letters
+    .filter(it => it.sound != sound and likeness(own, Shape(it.drawing)) >= 80)
+    .map(it => "{it.sound}")
+}
+
+test "an invented letter is unlike all the others" {
+  set_time_limit(120s)
+  tab = open_ancestor()
+  tab.click("Edit k")
+  for _ in 0..20 {
+    tab.click("Invent")
+    expect look_alikes(tab, "k") == []
+  }
+}
+
 fn add_sound(tab: BrowserTab, sound: Str) -> List<Text> {
   tab.type("New sound", sound)
   tab.click("Add letter")
@@ -141,7 +161,10 @@ test "each of a letter's controls changes that letter alone" {
 test "an alphabet can be filled, and emptied" {
   set_time_limit(180s)
   tab = open_ancestor()
-  for number in 26..48 { expect add_sound(tab, "{number}") == [] }
+  for number in 26..48 {
+    expect add_sound(tab, "{number}") == [] and look_alikes(tab, "{number}") == []
+  }
+
   expect add_sound(tab, "!") == ["An alphabet has room for 48 letters."]
   for _ in 0..48 { tab.click("Delete") }
   expect tab.is_visible("This alphabet has no letters. Add one below.")
