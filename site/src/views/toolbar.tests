@@ -8,6 +8,15 @@ fn choose(tab: BrowserTab, item: Str) {
   tab.click(item)
 }
 
+fn names_shown(tab: BrowserTab) -> List<Text> { tab.texts(css(".script-card strong")) }
+
+// Opens the example, and renames River Hand.
+fn open_mine() -> BrowserTab {
+  tab = open_tab("/")
+  tab.type("Name", "Mine")
+  tab
+}
+
 test "the family and the sentence are the same after a reload" {
   tab = open_tab("/")
   tab.type("Sentence to write", "quartz")
@@ -38,6 +47,13 @@ test "a save that can't be read is reported" {
   expect tab.is_visible(warning)
   tab.click("Quill")
   expect not tab.is_visible(warning)
+}
+
+test "choosing to start again, and then reloading, doesn't lose the family" {
+  tab = open_mine()
+  choose(tab, "Start from a blank alphabet")
+  tab.reload()
+  expect names_shown(tab).size == 7 and names_shown(tab).has("Mine")
 }
 
 test "starting again can be undone" {
