@@ -2,6 +2,7 @@ import widgets/shortcuts
 import widgets/tabs
 import widgets/toasts
 import widgets/tooltips
+import ./rules/example { example_family }
 import ./rules/scripts { Scripts }
 import ./studio
 import ./views/inspector { Inspector }
@@ -17,12 +18,13 @@ claim before studio.take_step_within(reach, before, after, _) { reach.allows(bef
 
 claim never uses studio.show except [
   studio.take_step_within,
-  studio.open_family,
+  studio.replace_family,
   studio.undo_change,
   studio.redo_change,
 ]
 
-claim never uses studio.open_family except [toolbar.start]
+// Starting or opening a family never replaces the writer's work without her say.
+claim before studio.replace_family(before, after) { before == after or before == example_family() }
 
 // The page only turns to a family that it has just saved or loaded, and shows each that it saves.
 claim before studio.draw(shown) { studio.save(shown) returned _ or studio.load returned shown }

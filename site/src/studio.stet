@@ -117,7 +117,12 @@ fn follow_other_tab() {
 
 pub fn open_family(opened: Family) {
   catch_up()
-  take_step(@family, opened, none)
+  replace_family(@family, opened)
+}
+
+// A claim in app.stet names this call, and says when it may be made.
+fn replace_family(before: Family, after: Family) {
+  take_step(before, after, none)
   select_script(ancestor_id)
 }
 

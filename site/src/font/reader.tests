@@ -55,8 +55,9 @@ fn looks_like(font: [u8], glyph: Int, drawn: FontGlyph) -> Bool {
 fn glyph_for(font: [u8], characters: CharacterTable, code: Int) -> Int {
   cmap = table_in(font, "cmap")
   records = List.filled_by(word(cmap, 2), i => 4 + 8 * i)
-  record = records.first_where(at => word(cmap, at) == 3 and word(cmap, at + 2) == characters.encoding)
-    else panic("the font lacks that table")
+  record = records.first_where(
+    at => word(cmap, at) == 3 and word(cmap, at + 2) == characters.encoding
+  ) else panic("the font lacks that table")
   ranges = cmap[long(cmap, record + 4)..]
   match characters {
     :format_4 => glyph_in_format_4(ranges, code)
