@@ -13,9 +13,6 @@ in Stet, whose pages are experimental, and it has only been tried in Chromium.
 - **Should a letter that has worn away leave a dot?** One that's drawn under about a tenth of the
   square's size can shrink to a point, where most tools leave no ink. A dot would change the look of
   a saved family, so for now the pad and the script's caption only say that it has worn away.
-- **Should the page ask before it replaces a family, or keep the old one?** After *Start from…* or
-  *Open a file*, only Undo has the family from before. So a reload, or a change in another tab,
-  loses it unless it was saved to a file.
 - **Should a font ignore accents, as a sentence does?** It only has the alphabet's sounds and their
   capitals, so "é" comes out in some other font unless it has a letter.
 
@@ -90,6 +87,13 @@ show, so the page tests also compare the two families after every event. That it
 that a tab catches up with another before it makes a change, and that Undo picks the right family
 are only tested. If the browser refuses a save, the page says so and keeps the change on the screen.
 (`app.stet`, `studio.stet`)
+
+**Starting or opening a family never replaces the writer's work without her say.** The page asks
+first, unless the open family is the unchanged example or the same as the new one. It's proved of
+every handler that any other family is only replaced once that question has been answered with
+*Replace*, or with *Save to a file and replace* and a download of the very family that's replaced.
+That each button gives the answer on its label, that nothing changes while the question is open, and
+that the file has another tab's latest changes are only tested. (`app.stet`, `studio.stet`)
 
 **A saved family always gives the same strokes and the same marks,** in every generation of every
 script, since a writer may have printed them. Only her choices are saved, so no later change may

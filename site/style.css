@@ -29,6 +29,9 @@ html, body { background: var(--desk); color: var(--ink) }
 
 .toolbar { --gap: 0.1rem }
 
+/* A question can hold a long name. */
+dialog h2 { overflow-wrap: anywhere }
+
 main { display: grid; grid-template-columns: minmax(0, 1fr); gap: 0.5rem 1.5rem; align-items: start }
 
 @media (min-width: 60rem) {

@@ -2,6 +2,7 @@ import widgets/shortcuts
 import widgets/tabs
 import widgets/toasts
 import widgets/tooltips
+import ./downloads
 import ./rules/example { example_family }
 import ./rules/scripts { Scripts }
 import ./studio
@@ -24,7 +25,15 @@ claim never uses studio.show except [
 ]
 
 // Starting or opening a family never replaces the writer's work without her say.
-claim before studio.replace_family(before, after) { before == after or before == example_family() }
+claim before studio.replace_family(before, after) {
+  before == after
+    or before == example_family()
+    or studio.close_question(:replace) returned some(after)
+    or (studio.close_question(:save_and_replace) returned some(after)
+      and downloads.save_family(before) returned _)
+}
+
+claim never uses studio.close_question except [toolbar.ReplaceDialog]
 
 // The page only turns to a family that it has just saved or loaded, and shows each that it saves.
 claim before studio.draw(shown) { studio.save(shown) returned _ or studio.load returned shown }

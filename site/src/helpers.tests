@@ -48,6 +48,15 @@ pub fn stored_family(tab: BrowserTab) -> Family {
   json.try_decode<Family>(tab.stored(:unsent, "family") else "") else panic("no family is saved")
 }
 
+pub fn names_shown(tab: BrowserTab) -> List<Text> { tab.texts(css(".script-card strong")) }
+
+// Saves a change as another tab would, but before this one has had word of it.
+pub fn change_unheard(tab: BrowserTab, make_change: fn(edit Family)) {
+  var theirs = stored_family(tab)
+  make_change(edit theirs)
+  tab.store(:unsent, "family", json.encode(theirs), is_heard: false)
+}
+
 // A family small enough to work out by hand. Its "i" and "l" are the same stem, and "o" is a ring.
 pub fn family_with_twins() -> Family {
   var family = Family("Mother")

@@ -2,6 +2,8 @@
 import random { Rng }
 import storage
 import extra/undo
+import widgets/toasts
+import ./downloads
 import ./ink/spelling { spell }
 import ./rules/example { example_family }
 import ./rules/family { Family, ScriptId, ancestor_id, max_branches }
@@ -115,13 +117,43 @@ fn follow_other_tab() {
   draw(load())
 }
 
+// The family that will replace this one, if the writer agrees.
+var offered: Family? = none
+
+pub live is_asking = @offered is not none
+
+pub type Answer = save_and_replace | replace | cancel
+
+// Asks first, unless there's no work to lose.
 pub fn open_family(opened: Family) {
   catch_up()
-  replace_family(@family, opened)
+  if @family == opened or @family == example_family() {
+    replace_family(@family, opened)
+  } else {
+    @offered = opened
+  }
+}
+
+pub fn answer(choice: Answer) {
+  opened = close_question(choice) else return
+  catch_up()
+  before = copy @family
+  if choice is :save_and_replace { downloads.save_family(before) }
+  replace_family(before, opened)
+}
+
+// Returns the family that the writer has agreed to open, if she has.
+fn close_question(choice: Answer) -> Family? {
+  opened = @offered.take()
+  if choice is :cancel { none } else { opened }
 }
 
 // A claim in app.stet names this call, and says when it may be made.
 fn replace_family(before: Family, after: Family) {
+  if after != before {
+    toasts.show("Undo brings back the family that you had before.")
+  }
+
   take_step(before, after, none)
   select_script(ancestor_id)
 }

@@ -1,20 +1,14 @@
 import json
 import test_tabs { BrowserTab, css, open_blank_tab, open_tab, role }
-import ./helpers { expected_ink, family_with_twins, first_word, open_with, stored_family }
+import ./helpers {
+  change_unheard, expected_ink, family_with_twins, first_word, names_shown, open_with,
+  stored_family,
+}
 import ./rules/ancestor { Drawing, Original, Sound, max_letters }
 import ./rules/school { School, Tool }
 import ./rules/strokes { sketch }
 
 with test_tabs
-
-fn names_shown(tab: BrowserTab) -> List<Text> { tab.texts(css(".script-card strong")) }
-
-// Saves a change as another tab would, but before this one has had word of it.
-fn change_unheard(tab: BrowserTab, make_change: fn(edit Family)) {
-  var theirs = stored_family(tab)
-  make_change(edit theirs)
-  tab.store(:unsent, "family", json.encode(theirs), is_heard: false)
-}
 
 fn rename_unheard(tab: BrowserTab, name: Str) {
   change_unheard(tab, it => it.rename(ancestor_id, name))

@@ -121,6 +121,7 @@ test "hiding a script's column doesn't hide a script of the next family" {
   hide_column(tab, "Daughter")
   tab.click("Family")
   tab.click("Start from the example")
+  tab.click("Replace")
   expect tab.texts(css("thead th"))[..3] == ["Sound", "Old Aru", "Temple Aru"]
 }
 
@@ -143,6 +144,7 @@ test "however the tree changes, the chart has a column for every script but thos
       1 => {
         tab.click("Family")
         tab.click("Start from a blank alphabet")
+        tab.click("Replace")
       }
       else => tab.click("Add a daughter")
     }

@@ -7,7 +7,7 @@ import widgets/menus
 import widgets/toasts
 import ../downloads
 import ../rules/example { blank_ancestor, example_family, lone_ancestor }
-import ../rules/family { Family }
+import ../rules/family { Family, ancestor_id }
 import ../rules/founding { reinvent_letters, unused_name }
 import ../studio
 
@@ -24,13 +24,17 @@ pub view Toolbar() {
     <button class="ghost" on.click={reinvent()}><Icon name={icons.dices}/>"New letters"</button>
     <menus.Menu class="ghost">
       view label() { "Family" <Icon name={icons.chevron_down}/> }
-      <menus.MenuItem on.click={start(lone_ancestor(new_name(), Random.below(1 << 32)))}>
+      <menus.MenuItem
+        on.click={studio.open_family(lone_ancestor(new_name(), Random.below(1 << 32)))}
+      >
         "Start from an invented alphabet"
       </menus.MenuItem>
-      <menus.MenuItem on.click={start(blank_ancestor(new_name()))}>
+      <menus.MenuItem on.click={studio.open_family(blank_ancestor(new_name()))}>
         "Start from a blank alphabet"
       </menus.MenuItem>
-      <menus.MenuItem on.click={start(example_family())}>"Start from the example"</menus.MenuItem>
+      <menus.MenuItem on.click={studio.open_family(example_family())}>
+        "Start from the example"
+      </menus.MenuItem>
       <hr/>
       <menus.MenuItem on.click={downloads.save_family(studio.family)}>
         "Save to a file"
@@ -39,6 +43,7 @@ pub view Toolbar() {
     </menus.Menu>
   </div>
   if @is_opening { <OpenDialog on.close={@is_opening = false}/> }
+  if studio.is_asking { <ReplaceDialog/> }
 }
 
 fn new_name() -> Text {
@@ -52,12 +57,24 @@ fn reinvent() {
   toasts.show("The ancestor has all new letters. Undo brings the old ones back.")
 }
 
-fn start(next: Family) {
-  if next != studio.family {
-    toasts.show("Undo brings back the family that you had before.")
-  }
+view ReplaceDialog() {
+  live question = "Replace the family of {studio.family.name_of(ancestor_id)}?"
 
-  studio.open_family(next)
+  <dialog.AlertDialog aria-label={@question} on.close={studio.answer(:cancel)}>
+    <div class="stack">
+      <h2>{@question}</h2>
+      <p>
+        "Undo can bring it back, but not once the page is reloaded or another tab makes a change."
+      </p>
+      <div class="row">
+        <button class="primary" on.click={studio.answer(:save_and_replace)}>
+          "Save to a file and replace"
+        </button>
+        <button on.click={studio.answer(:replace)}>"Replace"</button>
+        <button on.click={studio.answer(:cancel)}>"Cancel"</button>
+      </div>
+    </div>
+  </dialog.AlertDialog>
 }
 
 view OpenDialog(on.close) {
@@ -68,7 +85,7 @@ view OpenDialog(on.close) {
 
     text = await Files.read_text(file)
     if json.try_decode<Family>(text else "") is some(opened) {
-      start(opened)
+      studio.open_family(opened)
       await on.close()
     } else {
       @is_refused = true

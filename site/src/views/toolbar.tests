@@ -1,5 +1,7 @@
 import test_tabs { BrowserTab, css, open_tab, wait }
-import ../helpers { first_word }
+import ../helpers {
+  change_unheard, family_with_twins, first_word, names_shown, open_with, stored_family,
+}
 
 with test_tabs
 
@@ -8,14 +10,34 @@ fn choose(tab: BrowserTab, item: Str) {
   tab.click(item)
 }
 
-fn names_shown(tab: BrowserTab) -> List<Text> { tab.texts(css(".script-card strong")) }
-
 // Opens the example, and renames River Hand.
 fn open_mine() -> BrowserTab {
   tab = open_tab("/")
   tab.type("Name", "Mine")
   tab
 }
+
+fn open_file(tab: BrowserTab, text: Str) {
+  tab.add_file("family.json", "application/json", text)
+  choose(tab, "Open a file…")
+  tab.type("Choose a file", "family.json")
+}
+
+table Start | label: Str {
+  invented  | "Start from an invented alphabet"
+  blank     | "Start from a blank alphabet"
+  example   | "Start from the example"
+  file      | "Open a file…"
+}
+
+// The file has the unchanged example.
+fn start(tab: BrowserTab, how: Start) {
+  if how is :file { open_file(tab, json.encode(example_family())) } else { choose(tab, how.label) }
+}
+
+fn dialog_titles(tab: BrowserTab) -> List<Text> { tab.texts(css("dialog h2")) }
+
+const question = "Replace the family of Old Aru?"
 
 test "the family and the sentence are the same after a reload" {
   tab = open_tab("/")
@@ -56,14 +78,104 @@ test "choosing to start again, and then reloading, doesn't lose the family" {
   expect names_shown(tab).size == 7 and names_shown(tab).has("Mine")
 }
 
+test "every way to start again asks first, and changes nothing if it's canceled" {
+  set_time_limit(120s)
+  tab = open_mine()
+  mine = stored_family(tab)
+  start(tab, Start.all[each(0..Start.all.size)])
+  expect dialog_titles(tab) == [question] and stored_family(tab) == mine
+  expect tab.texts(css("dialog button")) == ["Save to a file and replace", "Replace", "Cancel"]
+  if each(true, false) { tab.click("Cancel") } else { tab.press("escape") }
+  expect dialog_titles(tab) == [] and stored_family(tab) == mine and tab.downloads().is_empty()
+  expect names_shown(tab).size == 7 and tab.value("Name") == "Mine"
+}
+
+test "the keys for undo and redo change nothing while the question is open" {
+  tab = open_mine()
+  for label in ["Quill", "Undo"] { tab.click(label) }
+  mine = stored_family(tab)
+  start(tab, :blank)
+  key = each("ctrl+z", "ctrl+shift+z")
+  tab.press(key)
+  expect stored_family(tab) == mine
+  tab.click("Cancel")
+  tab.press(key)
+  expect stored_family(tab) != mine
+}
+
+test "nothing is asked if the family is the unchanged example" {
+  tab = open_tab("/")
+  how = Start.all[each(0..Start.all.size)]
+  start(tab, how)
+  expect dialog_titles(tab) == []
+  expect names_shown(tab).size == if how is :invented | :blank { 1 } else { 7 }
+}
+
+test "nothing is asked if the new family is the same as the open one" {
+  tab = open_with(family_with_twins())
+  open_file(tab, json.encode(family_with_twins()))
+  expect dialog_titles(tab) == [] and tab.is_disabled("Undo")
+  open_file(tab, json.encode(example_family()))
+  expect dialog_titles(tab) == ["Replace the family of Mother?"]
+  tab.click("Replace")
+  expect dialog_titles(tab) == [] and stored_family(tab) == example_family()
+}
+
+test "another tab's work on the example is asked about, even if this tab hasn't yet heard of it" {
+  tab = open_with(example_family())
+  change_unheard(tab, it => it.rename(ancestor_id, "Theirs"))
+  start(tab, each(:blank, :example))
+  expect dialog_titles(tab) == ["Replace the family of Theirs?"]
+}
+
+test "the file and the undo have what another tab changed while the question was open" {
+  set_time_limit(120s)
+  tab = open_mine()
+  start(tab, :blank)
+  if each(true, false) {
+    other = open_tab("/")
+    other.click("Temple Aru")
+    other.type("Name", "Theirs")
+  } else {
+    change_unheard(tab, it => it.rename(1, "Theirs"))
+  }
+
+  var both = example_family()
+  both.rename(1, "Theirs")
+  both.rename(2, "Mine")
+  if each(true, false) {
+    tab.click("Save to a file and replace")
+    [file] = tab.downloads() else panic("there should be one download")
+    expect file.name == "old-aru-family.json" and json.try_decode<Family>(file.text()) == both
+  } else {
+    tab.click("Replace")
+    expect tab.downloads().is_empty()
+  }
+
+  expect dialog_titles(tab) == [] and names_shown(tab).size == 1
+  expect tab.count(css(".originals .undrawn")) == 26
+  tab.click("Undo")
+  expect names_shown(tab).size == 7 and stored_family(tab) == both
+}
+
+test "the question fits a phone, however long the ancestor's name" {
+  tab = open_with(Family("W".repeat(32)))
+  tab.resize(360, 740)
+  start(tab, :blank)
+  expect not tab.overflows_horizontally(css("dialog"))
+}
+
 test "starting again can be undone" {
   tab = open_tab("/")
   tab.type("Name", "Mine")
   choose(tab, "Start from a blank alphabet")
+  tab.click("Replace")
   expect tab.count(css(".script-card")) == 1 and tab.count(css(".originals .undrawn")) == 26
   choose(tab, "Start from an invented alphabet")
+  tab.click("Replace")
   expect tab.count(css(".script-card")) == 1 and tab.count(css(".originals .body")) == 26
   choose(tab, "Start from the example")
+  tab.click("Replace")
   expect tab.texts(css(".script-card strong"))[4] == "River Hand"
   for _ in 0..3 { tab.click("Undo") }
   expect tab.texts(css(".script-card strong"))[4] == "Mine"
