@@ -61,14 +61,23 @@ test "two tabs build on each other's changes, and can't undo them" {
   expect first.is_disabled("Undo")
 }
 
+const warning = "The family in this browser couldn’t be read, so this is the example."
+
 test "a save that can't be read is reported" {
   tab = open_tab("/")
   tab.store(each(:unsent, :local), "family", "[]", is_heard: false)
   tab.reload()
-  warning = "The family in this browser couldn’t be read, so this is the example."
   expect tab.is_visible(warning)
   tab.click("Quill")
   expect not tab.is_visible(warning)
+}
+
+test "a save that can't be read can be downloaded, and the warning stays" {
+  tab = open_tab("/")
+  tab.store(:unsent, "family", "[1,2", is_heard: false)
+  tab.reload()
+  tab.click("Download the saved text")
+  expect tab.downloads().map(file => file.text()) == ["[1,2"] and tab.is_visible(warning)
 }
 
 test "choosing to start again, and then reloading, doesn't lose the family" {
