@@ -80,6 +80,20 @@ test "a save that can't be read can be downloaded, and the warning stays" {
   expect tab.downloads().map(file => file.text()) == ["[1,2"] and tab.is_visible(warning)
 }
 
+test "whatever can't be read is downloaded exactly, wherever it was saved" (
+  text: Text,
+  is_from_earlier_version: Bool,
+) {
+  set_time_limit(120s)
+  damaged = "\u{feff} {text}\r\n"
+  tab = open_tab("/")
+  tab.store(:local, "family", if is_from_earlier_version { damaged } else { "out of date" })
+  if not is_from_earlier_version { tab.store(:unsent, "family", damaged) }
+  tab.reload()
+  for _ in 0..2 { tab.click("Download the saved text") }
+  expect tab.downloads().map(file => file.body) == [damaged.bytes.list(), damaged.bytes.list()]
+}
+
 test "choosing to start again, and then reloading, doesn't lose the family" {
   tab = open_mine()
   choose(tab, "Start from a blank alphabet")
