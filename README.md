@@ -32,7 +32,9 @@ in Stet, whose pages are experimental, and it has only been tried in Chromium.
 The family is kept in the browser, where it outlasts a crash, and can be saved to a file. Its last
 200 changes can be undone, until the page is reloaded or another tab changes it. Each change is made
 to the newest saved family, so two tabs can work on one school or letter. A browser has no lock on
-its storage, so of any two saves within a few milliseconds, one may be lost.
+its storage, so of any two saves within a few milliseconds, one may be lost. If the save can't be read,
+the page shows the example, with a warning whose button downloads the saved text exactly as it is.
+Both go when the family is next changed or replaced.
 
 ## The rules
 

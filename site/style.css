@@ -28,6 +28,7 @@ html, body { background: var(--desk); color: var(--ink) }
 }
 
 .toolbar { --gap: 0.1rem }
+.page > .alert { margin-bottom: 0.75rem }
 
 /* A question can hold a long name. */
 dialog h2 { overflow-wrap: anywhere }

@@ -78,9 +78,10 @@ view Page() {
       <Toolbar/>
     </header>
     if studio.is_save_unreadable {
-      <p class="alert warning">
-        "The family in this browser couldn’t be read, so this is the example."
-      </p>
+      <div class="alert warning row">
+        <p>"The family in this browser couldn’t be read, so this is the example."</p>
+        <button class="small" on.click={studio.download_unreadable_save()}>"Download the saved text"</button>
+      </div>
     }
     <main>
       <Tree/>

@@ -10,6 +10,10 @@ pub fn save_family(family: Family) {
   download("{family.name_of(ancestor_id)} family", "json", "application/json", json.encode(family))
 }
 
+pub fn save_unreadable_family(text: Str) {
+  download("unreadable family", "json", "application/json", text)
+}
+
 pub fn save_picture(title: Str, svg: Str) { download(title, "svg", "image/svg+xml", svg) }
 
 pub fn save_font(name: Str, alphabet: [Letter], school: School?) {

@@ -23,6 +23,11 @@ live saved_sentence = storage.slot<Text>("sentence", @older_sentence.value, area
 pub live is_save_unreadable =
   @saved_family.is_unreadable or (@saved_family.found is none and @older_family.is_unreadable)
 
+pub fn download_unreadable_save() {
+  text = Storage.get(:unsent, "family") else Storage.get(:local, "family") else return
+  downloads.save_unreadable_family(text)
+}
+
 // This is a var, and not a live value, so that each change can reuse the branches that it left
 // alone.
 pub var scripts = Scripts(@saved_family.value)

@@ -1,3 +1,4 @@
+import random
 import test_tabs { BrowserTab, css, open_tab, wait }
 import ../helpers {
   change_unheard, family_with_twins, first_word, names_shown, open_with, stored_family,
@@ -80,18 +81,20 @@ test "a save that can't be read can be downloaded, and the warning stays" {
   expect tab.downloads().map(file => file.text()) == ["[1,2"] and tab.is_visible(warning)
 }
 
-test "whatever can't be read is downloaded exactly, wherever it was saved" (
-  text: Text,
-  is_from_earlier_version: Bool,
-) {
+test "whatever can't be read is downloaded exactly, wherever it was saved" {
   set_time_limit(120s)
-  damaged = "\u{feff} {text}\r\n"
   tab = open_tab("/")
-  tab.store(:local, "family", if is_from_earlier_version { damaged } else { "out of date" })
-  if not is_from_earlier_version { tab.store(:unsent, "family", damaged) }
-  tab.reload()
-  for _ in 0..2 { tab.click("Download the saved text") }
-  expect tab.downloads().map(file => file.body) == [damaged.bytes.list(), damaged.bytes.list()]
+  tab.store(:local, "family", "out of date")
+  area = each<test_tabs.TabStorageArea>(:unsent, :local)
+  pieces: List<Text> = ["\u{feff}", " ", "\r\n", "\u{0}", `"`, `\`, "\{", "e\u{301}", "🐉", "null"]
+  var rng = random.new(0)
+  for size in 0..20 {
+    damaged = List.filled_by(size, _ => pieces[rng.below(pieces.size)]).join("")
+    tab.store(area, "family", damaged)
+    wait(1s)
+    tab.click("Download the saved text")
+    expect tab.downloads()[size].body == damaged.bytes and tab.stored(area, "family") == damaged
+  }
 }
 
 test "choosing to start again, and then reloading, doesn't lose the family" {
