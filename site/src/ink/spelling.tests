@@ -38,6 +38,11 @@ test "an accent that has no letter makes no difference, wherever it stands" {
   expect spell("ñg ãe", ["ñ", "g", "ng", "ae"]).words.map(word => word.letters) == [[0, 1], [3]]
 }
 
+test "a diaeresis splits a sound" {
+  expect spell("Fëanor", ["f", "e", "a", "n", "o", "r", "ea"]).words[0].letters
+    == [0, 1, 2, 3, 4, 5]
+}
+
 test "what has no letter is left out, and reported once" {
   expect spell("ten? 🐉 ?", sounds)
     == Spelling { words: [Word { text: "ten?", letters: [0, 2, 5] }], missing: ["?", "🐉"] }
