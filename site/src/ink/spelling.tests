@@ -43,6 +43,27 @@ test "a diaeresis splits a sound" {
     == [0, 1, 2, 3, 4, 5]
 }
 
+test "any letter with a diaeresis stands alone, unless some sound has that very character" {
+  for code in 0xc0..0x2000 {
+    (typed, apart) = ("{Char(code)}", unicode.nfd("{Char(code)}"))
+    if not unicode.is_letter(Char(code)) or not apart.contains("\u{308}") { continue }
+    (plain, own) = (unicode.lower(apart.first_chars(1)), unicode.lower(typed))
+    usual: List<Sound> = [
+      "q",
+      Sound(plain),
+      Sound("q{plain}"),
+      Sound("{plain}q"),
+      Sound("q{plain}q"),
+    ]
+    for word in ["q{typed}q", "q{apart}q"] {
+      expect spell(word, usual) == Spelling { words: [Word { text: word, letters: [0, 1, 0] }] }
+      expect spell(word, usual + [Sound(own)]).words[0].letters == [0, 5, 0]
+      expect spell(word, usual + [Sound("{own}q")]).words[0].letters == [0, 5]
+      expect spell(word, usual + [Sound("{own}z")]).words[0].letters == [0, 1, 0]
+    }
+  }
+}
+
 test "what has no letter is left out, and reported once" {
   expect spell("ten? 🐉 ?", sounds)
     == Spelling { words: [Word { text: "ten?", letters: [0, 2, 5] }], missing: ["?", "🐉"] }
@@ -52,7 +73,7 @@ test "an accent that only a longer sound has is dropped where that sound doesn't
   expect spell("éa ét", ["e", "t", "éa"]).words.map(word => word.letters) == [[2], [0, 1]]
 }
 
-// What's typed, and what that counts as in `sounds`.
+// What's typed, and what that counts as in `sounds`. No sound reaches across a |.
 table Key        | typed: Str | plain: Str {
   t              | "t"        | "t"
   capital_t      | "Ţ"        | "t"
@@ -61,6 +82,10 @@ table Key        | typed: Str | plain: Str {
   e              | "é"        | "e"
   n              | "N"        | "n"
   enye           | "N\u{303}" | "ñ"
+  lone_t         | "T\u{308}" | "|t|"
+  lone_h         | "ḧ"        | "|h|"
+  lone_enye      | "ñ\u{308}" | "|ñ|"
+  lone_x         | "ẍ"        | "|x|"
   dragon         | "🐉"       | "🐉"
   x              | "X"        | "x"
   space          | " "        | " "
@@ -72,11 +97,14 @@ test "spelling agrees with replacing each sound by its number, the longest first
 ) {
   var model = keys.map(key => key.plain).join("")
   for letter in [3, 0, 1, 2, 4, 5] { model = model.replace(sounds[letter], "{letter}") }
+  model = model.replace("|", "")
   spelling = spell(keys.map(key => key.typed).join(""), sounds)
   numbers = spelling.words.map(word => word.letters.map(letter => "{letter}").join(""))
   expect numbers == model.replace("🐉", "").replace("x", "").words().list().map(word => "{word}")
   expect spelling.missing
-    == Set.of(keys.filter(key => key is :dragon | :x).map(key => "{key.plain}")).keys()
+    == Set.of(
+      keys.filter(key => key is :dragon | :x | :lone_x).map(key => key.plain.replace("|", ""))
+    ).keys()
 }
 
 test "any text can be spelled with any sounds" (sentence: Text, any_sounds: List<Sound>) {
