@@ -110,13 +110,15 @@ every stroke and mark, with space to spare. That the page, the pictures and the 
 frames clear is only tested, and so is the gap between a mark and any other ink. (`frames.stet`,
 `writing.stet`)
 
-**A sentence is spelled with the longest sounds that fit.** It's proved that each word is cut up
-from its start with nothing skipped or used twice, that each piece is the longest sound that fits
+**A sentence is spelled with the longest sounds that fit.** Capitals are ignored, and so is an
+accent that no sound has on that character. But if that accent is a diaeresis, the character takes
+its plain letter and stands alone, so "Fëanor" has no "ea". Setting those aside, and parting a word
+into runs around such a character, come first and are only tested. It's proved that each run is cut
+up from its start with nothing skipped or used twice, that each piece is the longest sound that fits
 there or else one character, and that the words keep their order. A character with no letter takes
 that of its first part, as "が" takes "か". Failing that it's left out, and is proved to be listed
-once. Capitals are ignored, and so is an accent that no sound has on that character. Setting those
-aside comes first, and is only tested. It's also proved that a sound has the same place in every
-script, so one spelling serves for all. (`spelling.stet`, `scripts.stet`)
+once. It's also proved that a sound has the same place in every script, so one spelling serves for
+all. (`spelling.stet`, `scripts.stet`)
 
 **All the words of a sentence stand level.** It's proved that each word has its own letters' ink, in
 the direction of writing, and that its frame has the same top and bottom as the sentence's line.
@@ -139,8 +141,8 @@ not in a word processor.
   and the rows of a downloaded chart, grow to fit instead. The pad shows just the square.
 - In a word, a letter is at least as wide as its marks, even if that leaves a break in the line that
   its script hangs from or stands on.
-- An accent that's ignored doesn't split a sound: "aë" is written as "ae", unless some sound has
-  "ë".
+- An accent that's ignored doesn't split a sound: "aé" is written as "ae", unless some sound has
+  "é". Then it only joins the sounds that have it, and elsewhere takes its plain letter.
 - A column of the chart stays hidden until its script is renamed or the chart is left. The
   downloaded chart has the alphabet's own order, however the table is sorted.
 - A family has up to 48 letters and 24 descendants, each of up to 20 generations. A drawn letter has

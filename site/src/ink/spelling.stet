@@ -20,7 +20,7 @@ pub fn sound_from(typed: Str) -> Sound? {
   Sound.of(normalized(word))
 }
 
-// Some bytes of a word, and the letter that stands for them, if there is one.
+// Some bytes of a run, and the letter that stands for them, if there is one.
 data Piece { start: Size, text: Text, letter: Size? }
 
 pub fn spell(sentence: Str, sounds: [Sound]) -> Spelling {
@@ -71,11 +71,34 @@ fn spell_word(typed: Str, sounds: [Sound]) -> Word {
 }
 
 fn pieces_of(typed: Str, sounds: [Sound]) -> List<Piece> {
-  spec word = without_spare_accents(normalized(typed), sounds)
-  claim are_pieces_of(result, word, sounds)
+  claim result == runs_of(typed, sounds).flat_map(run => cut_up(run.text, sounds))
+  claim every piece in result {
+    any run in runs_of(typed, sounds) { piece.is_rightly_cut(run.text, sounds) }
+  }
 
-  cut_up(without_spare_accents(normalized(typed), sounds), sounds)
+  runs_of(typed, sounds).flat_map(run => cut_up(run.text, sounds))
 }
+
+// A stretch of a word, without its capitals and spare accents. No sound reaches beyond it.
+data Run { text: Text, stands_alone: Bool }
+
+// A character whose diaeresis is spare is a run by itself.
+fn runs_of(typed: Str, sounds: [Sound]) -> List<Run> {
+  var runs = List<Run>()
+  for character in unicode.graphemes(normalized(typed)) {
+    text = without_spare_accents(character, sounds)
+    stands_alone = has_diaeresis(character) and not has_diaeresis(text)
+    if stands_alone or runs.last()?.stands_alone != false {
+      runs.push(Run { text, stands_alone })
+    } else {
+      runs[runs.size - 1].text.add(text)
+    }
+  }
+
+  runs
+}
+
+fn has_diaeresis(text: Str) -> Bool { unicode.nfd(text).contains("\u{308}") }
 
 // Takes off each accent that no sound has on that character.
 fn without_spare_accents(word: Str, sounds: [Sound]) -> Text {

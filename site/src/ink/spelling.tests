@@ -31,7 +31,7 @@ test "an accent is dropped unless it has a letter of its own" {
 test "an accent that has no letter makes no difference, wherever it stands" {
   // No one character is an h with a tilde, or the small form of İ.
   expect spell("h\u{303} İ", ["h", "i"]).missing == []
-  expect letters_of("ţhe tḧe") == letters_of("the the")
+  expect letters_of("ţhe tĥe") == letters_of("the the")
 
   // Of two accents, the one that has a letter still counts.
   expect spell("ếệ", ["e", "ê"]).words[0].letters == [1, 1]
@@ -47,7 +47,7 @@ test "any letter with a diaeresis stands alone, unless some sound has that very 
   for code in 0xc0..0x2000 {
     (typed, apart) = ("{Char(code)}", unicode.nfd("{Char(code)}"))
     if not unicode.is_letter(Char(code)) or not apart.contains("\u{308}") { continue }
-    (plain, own) = (unicode.lower(apart.first_chars(1)), unicode.lower(typed))
+    (plain, own) = (unicode.lower(apart.first_chars(1)), unicode.nfc(unicode.lower(typed)))
     usual: List<Sound> = [
       "q",
       Sound(plain),
