@@ -85,6 +85,8 @@ test "each font of the example gives each character its own letter, by either ta
     font = font_file("Skarn", alphabet, school)
     for characters in CharacterTable.all {
       expect written_by(font, characters, "abc", alphabet, school) == "a-b-c"
+      expect written_by(font, characters, "Númenor", alphabet, school) == "n-u-m-e-n-o-r"
+      expect written_by(font, characters, "Éowyn", alphabet, school) == "e-o-w-y-n"
       expect written_by(font, characters, "Zebra!", alphabet, school) == "z-e-b-r-a-?"
     }
   }
@@ -93,6 +95,25 @@ test "each font of the example gives each character its own letter, by either ta
 test "a font takes the longest sound, whichever comes first in the alphabet" {
   longer: List<Sound> = if each(true, false) { ["sc", "sch"] } else { ["sch", "sc"] }
   expect_written(latin_sounds + longer, [("schism", "sch-i-s-m"), ("scar", "sc-a-r")])
+}
+
+test "a diaeresis splits a sound in a font as on the page, and other accents don't" {
+  expect_written(latin_sounds + ["ea", "ae"], [
+    ("Fëanor", "f-e-a-n-o-r"),
+    ("EÄRENDIL", "e-a-r-e-n-d-i-l"),
+    ("aë", "a-e"),
+    ("aé", "ae"),
+    ("áe", "ae"),
+    ("bead", "b-ea-d"),
+  ])
+
+  expect_written(latin_sounds + ["ea", "ae", "ë"], [("Fëanor", "f-ë-a-n-o-r")])
+}
+
+test "an accent that only a longer sound has counts just where that sound fits" {
+  expect_written(latin_sounds + ["sc", "sch", "án"], [
+    ("schism", "sch-i-s-m"), ("scar", "sc-a-r"), ("tán", "t-án"), ("tan", "t-a-n"), ("tá", "t-a"),
+  ])
 }
 
 fn signed_word(font: [u8], tag: Str, at: Size) -> Int {
