@@ -80,7 +80,9 @@ view Page() {
     if studio.is_save_unreadable {
       <div class="alert warning row">
         <p>"The family in this browser couldn’t be read, so this is the example."</p>
-        <button class="small" on.click={studio.download_unreadable_save()}>"Download the saved text"</button>
+        <button class="small" on.click={studio.download_unreadable_save()}>
+          "Download the saved text"
+        </button>
       </div>
     }
     <main>

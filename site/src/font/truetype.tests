@@ -67,7 +67,7 @@ fn written_by_page(word: Str, sounds: [Sound]) -> Text {
 }
 
 // Expects that the page writes each word as given, and that a font of these sounds does too.
-fn expect_written(sounds: [Sound], cases: [(Str, Str)]) {
+fn expect_written(sounds: [Sound], cases: [(Text, Text)]) {
   alphabet = alphabet_of(sounds)
   font = font_file("Skarn", alphabet, none)
   for (word, letters) in cases {
@@ -114,6 +114,73 @@ test "an accent that only a longer sound has counts just where that sound fits" 
   expect_written(latin_sounds + ["sc", "sch", "án"], [
     ("schism", "sch-i-s-m"), ("scar", "sc-a-r"), ("tán", "t-án"), ("tan", "t-a-n"), ("tá", "t-a"),
   ])
+}
+
+// Expects that a font has the page's letters for each of these words that the page can write whole.
+fn expect_same_as_page(typed_sounds: [Text], typed_words: [Text]) {
+  sounds = Set.of(typed_sounds.filter_map(typed => sound_from(typed))).keys()
+  whole_words = typed_words.filter(word => spell(word, sounds).missing.is_empty())
+  expect_written(sounds, whole_words.map(word => (word, written_by_page(word, sounds))))
+}
+
+test "a font treats each accented Latin letter as the page does, whichever sounds have it" {
+  set_time_limit(120s)
+  template = each(
+    "q P",
+    "q A",
+    "q P A",
+    "q P qP Pq",
+    "q qP Pq",
+    "q P A qP Pq",
+    "q P qP Aq",
+    "q P qA Pq",
+    "q A qAq AA",
+  )
+  for code in 0xc0..=0x17f {
+    accented = "{Char(code)}"
+    plain = unicode.nfd(accented).first_chars(1)
+    fill = ["{template}", "A qA Aq qAq AA AP PA qP Pq"].map(text => {
+      text.words()
+        .list()
+        .map(
+          word => word.chars
+            .map(it => match it {
+              'A' => accented
+              'P' => plain
+              else => "q"
+            })
+            .join("")
+        )
+    })
+
+    expect_same_as_page(fill[0], fill[1])
+  }
+}
+
+// There are few enough of these that sounds overlap. The small form of İ is an i and then a dot.
+const keys: List<Text> = ["a", "e", "i", "E", "I", "á", "é", "ë", "Ë", "ä", "İ", "ı", "\u{307}"]
+
+type Key = Int where 0 <= it < keys.size
+type Keys = List<Key> where 1 <= it.size <= 3
+type SoundKeys = List<Keys> where it.size <= 20
+
+test "a font writes any Latin word as the page does, with any sounds" (
+  sound_keys: SoundKeys,
+  word_keys: List<Key>,
+  has_plain_vowels: Bool,
+) {
+  sounds = sound_keys.map(sound => sound.map(key => keys[key]).join(""))
+  word = word_keys.map(key => keys[key]).join("")
+
+  // Words that are made of the sounds are likelier to need a ligature.
+  typed_words =
+    [word] + sounds.flat_map(sound => sounds.map(next => "{sound}{next}{word.first_chars(1)}"))
+  expect_same_as_page(
+    sounds + if has_plain_vowels { keys[..3] } else { [] },
+    typed_words
+      .map(it => it.replace("i\u{307}", "İ").replace("\u{307}", ""))
+      .filter(it => not it.is_empty()),
+  )
 }
 
 fn signed_word(font: [u8], tag: Str, at: Size) -> Int {
