@@ -13,8 +13,6 @@ in Stet, whose pages are experimental, and it has only been tried in Chromium.
 - **Should a letter that has worn away leave a dot?** One that's drawn under about a tenth of the
   square's size can shrink to a point, where most tools leave no ink. A dot would change the look of
   a saved family, so for now the pad and the script's caption only say that it has worn away.
-- **Should a font ignore accents, as a sentence does?** It only has the alphabet's sounds and their
-  capitals, so "é" comes out in some other font unless it has a letter.
 
 ## Using it
 
@@ -119,6 +117,12 @@ there or else one character, and that the words keep their order. A character wi
 that of its first part, as "が" takes "か". Failing that it's left out, and is proved to be listed
 once. It's also proved that a sound has the same place in every script, so one spelling serves for
 all. (`spelling.stet`, `scripts.stet`)
+
+**A font writes a Latin word with the letters that the page does,** whenever the page can write all
+of it. That covers a to z and each letter from U+00C0 to U+017F that's typed as one character, with
+capitals, longer sounds and the diaeresis. A longer sound is a ligature, so a program has to have
+those turned on. This is only tested, by reading fonts back through both of their character tables,
+for each of those letters and for generated alphabets. (`typing.stet`, `truetype.tests`)
 
 **All the words of a sentence stand level.** It's proved that each word has its own letters' ink, in
 the direction of writing, and that its frame has the same top and bottom as the sentence's line.

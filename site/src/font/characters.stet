@@ -31,25 +31,45 @@ fn format_12(pairs: [(Int, Int)]) -> List<u8> {
 // A sound such as "th" is a ligature, whose glyph replaces those of its parts.
 pub data Ligature { parts: List<Int>, glyph: Int }
 
-// Every language has one feature, whose one lookup tries each ligature, the longest first.
-pub fn substitutions(ligatures: [Ligature]) -> Table {
-  scripts = concat([words([2]), "DFLT", words([14]), "latn", words([14, 4, 0, 0, 0xffff, 1, 0])])
-  features = concat([words([1]), "liga", words([8, 0, 1, 0])])
-  var lookups = words([1, 4, 4, 0, ligatures.size]), rules = List<u8>()
-  for ligature in ligatures.sorted_by(it => -it.parts.size) {
-    lookups.append(words([6 + 2 * ligatures.size + rules.size]))
-    rules.append(ligature_rule(ligature))
+// A character that counts as several has a glyph that's replaced by theirs.
+pub data Split { glyph: Int, parts: List<Int> }
+
+// Every language has one feature, which makes the splits and then tries each ligature, the longest
+// first. A font that has neither needs no table.
+pub fn substitutions(splits: [Split], ligatures: [Ligature]) -> Table? {
+  var lookups = List<List<u8>>()
+  if not splits.is_empty() { lookups.push(listed([2, 0], splits.map(split_rule))) }
+  if not ligatures.is_empty() {
+    lookups.push(listed([4, 0], ligatures.sorted_by(it => -it.parts.size).map(ligature_rule)))
   }
 
+  if lookups.is_empty() { return none }
+  scripts = concat([words([2]), "DFLT", words([14]), "latn", words([14, 4, 0, 0, 0xffff, 1, 0])])
+  every_lookup = words([lookups.size] + List.filled_by(lookups.size, i => Int(i)))
+  features = concat([words([1]), "liga", words([8, 0]), every_lookup])
   header = words([1, 0, 10, 10 + scripts.size, 10 + scripts.size + features.size])
-  Table { tag: "GSUB", bytes: concat([header, scripts, features, lookups, rules]) }
+  Table { tag: "GSUB", bytes: concat([header, scripts, features, listed([], lookups)]) }
 }
 
+// Writes a header, the number of items, where each one starts, and then the items.
+fn listed(header: [Int], items: [List<u8>]) -> List<u8> {
+  var index = words(header + [items.size]), contents = List<u8>()
+  for item in items {
+    index.append(words([2 * (header.size + 1 + items.size) + contents.size]))
+    contents.extend(item)
+  }
+
+  index + contents
+}
+
+fn split_rule(split: Split) -> List<u8> { rule_for(split.glyph, [split.parts.size] + split.parts) }
+
 fn ligature_rule(ligature: Ligature) -> List<u8> {
+  rule_for(ligature.parts[0], [1, 4, ligature.glyph, ligature.parts.size] + ligature.parts[1..])
+}
+
+fn rule_for(glyph: Int, replacement: [Int]) -> List<u8> {
   header = words([1, 8, 1, 14])
-  coverage = words([1, 1, ligature.parts[0]])
-  header
-    + coverage
-    + words([1, 4, ligature.glyph, ligature.parts.size])
-    + words(ligature.parts[1..])
+  coverage = words([1, 1, glyph])
+  header + coverage + words(replacement)
 }

@@ -120,11 +120,13 @@ fn after_lookup(lookup: [u8], glyphs: [Int]) -> List<Int> {
 
 // Returns how many glyphs are replaced by the first rule that fits, and by what.
 fn first_match(lookup: [u8], glyphs: [Int]) -> (Int, List<Int>) {
-  if word(lookup, 0) != 4 { panic("that kind of lookup isn't read here") }
+  kind = word(lookup, 0)
+  if kind is not 2 | 4 { panic("only splits and ligatures are read here") }
   for offset in counted(lookup, 4) {
     subtable = lookup[offset..]
     covered = counted(subtable[word(subtable, 2)..], 2).find(glyphs[0]) else continue
     rules = subtable[counted(subtable, 4)[covered]..]
+    if kind == 2 { return (1, counted(rules, 0)) }
     for rule in counted(rules, 0) {
       size = word(rules, rule + 2)
       if every i in 1..size { glyphs.get(i) == word(rules, rule + 2 + 2 * i) } {

@@ -2,70 +2,38 @@
 // order.
 import codec
 import sha256
-import unicode
 import ../ink/frames { Frame, square }
 import ../ink/glyphs { Glyph, whole }
 import ../ink/writing { word_space }
+import ../rules/ancestor { Sound }
 import ../rules/letters { Letter }
 import ../rules/school { School }
 import ../rules/strokes { baseline, square_size }
-import ./characters { Ligature, character_map, substitutions }
+import ./characters { character_map, substitutions }
 import ./drawings { Extent, FontGlyph }
 import ./sfnt { Table, assemble, longs, words, zero_words }
+import ./typing { Typing, first_letter }
 
 // A line is this tall, unless some letter needs more.
 const usual_line = Frame { ..square, top: -100, bottom: 1150 }
-
-// Glyph 0 is for characters that the font lacks, and glyph 1 is the space.
-const first_letter = 2
 
 pub fn font_file(name: Str, alphabet: [Letter], school: School?) -> List<u8> {
   glyphs = alphabet.map(letter => Glyph(letter, school))
   line = usual_line.holding_all(glyphs)
   (ascent, descent) = (whole(baseline) - line.top, line.bottom - whole(baseline))
 
+  typed = Typing(alphabet.map(letter => Sound(letter.sound)))
   var drawn = List.filled(first_letter, FontGlyph { advance: word_space })
-  drawn.append(glyphs.map(glyph => FontGlyph(glyph)))
-  var glyph_of = single_characters(alphabet), ligatures = List<Ligature>()
-  for i, letter in alphabet {
-    if letter.sound.char_count() == 1 { continue }
-    var parts = List<Int>()
-    for character in letter.sound.chars {
-      // A part that isn't a letter by itself still needs a glyph, for the ligature to replace.
-      part = glyph_of.get(character) else drawn.size
-      if part == drawn.size { drawn.push(FontGlyph { advance: 0 }) }
-      assign(edit glyph_of, character, part)
-      parts.push(part)
-    }
-
-    ligatures.push(Ligature { parts, glyph: first_letter + i })
+  for look in typed.looks {
+    drawn.push(
+      if look is some(letter) { FontGlyph(glyphs[letter]) } else { FontGlyph { advance: 0 } }
+    )
   }
 
   var tables = outline_tables(drawn) + metric_tables(drawn, ascent, descent)
-  tables.append([character_map(glyph_of), names(name), style(ascent, descent), postscript()])
-  if not ligatures.is_empty() { tables.push(substitutions(ligatures)) }
+  tables.append([character_map(typed.glyph_of), names(name), style(ascent, descent), postscript()])
+  if substitutions(typed.splits, typed.ligatures) is some(rules) { tables.push(rules) }
   assemble(tables)
-}
-
-fn single_characters(alphabet: [Letter]) -> Map<Char, Int> {
-  var glyph_of = Map<Char, Int>()
-  glyph_of[' '] = 1
-  for i, letter in alphabet {
-    if letter.sound.char_count() > 1 { continue }
-    for character in letter.sound.chars { assign(edit glyph_of, character, first_letter + i) }
-  }
-
-  glyph_of
-}
-
-fn assign(edit glyph_of: Map<Char, Int>, character: Char, glyph: Int) {
-  glyph_of[character] = glyph
-
-  // Two letters can share a capital, as i and ı do. It goes to the one that a sentence gives it.
-  capital = unicode.upper_char(character)
-  if unicode.lower_char(capital) == character and not glyph_of.has(capital) {
-    glyph_of[capital] = glyph
-  }
 }
 
 fn outline_tables(drawn: [FontGlyph]) -> List<Table> {
@@ -112,7 +80,7 @@ fn style(ascent: Int, descent: Int) -> Table {
     words([4, 700, 400, 5, 0]),  // The weight and width are regular, and anyone may embed it.
     words([650, 600, 0, 75, 650, 600, 0, 350, 50, 300]),  // These place subscripts and the like.
     zero_words(6),
-    longs([1, 0, 0, 0]),  // It covers Basic Latin.
+    longs([7, 0, 0, 0]),  // It covers Basic Latin, Latin-1 and Latin Extended-A.
     "NONE",
     words([0x40, 0x20, 0xffff, ascent, -descent, 0, ascent, descent]),
     longs([1, 0]),

@@ -1,5 +1,6 @@
+import unicode
 import ../ink/spelling { sound_from, spell }
-import ../rules/ancestor { Sound, latin_sounds, max_letters }
+import ../rules/ancestor { latin_sounds, max_letters }
 import ../rules/example { example_family }
 import ../rules/letters { Sign }
 import ../rules/likeness { Shape }
@@ -114,6 +115,13 @@ test "an accent that only a longer sound has counts just where that sound fits" 
   expect_written(latin_sounds + ["sc", "sch", "án"], [
     ("schism", "sch-i-s-m"), ("scar", "sc-a-r"), ("tán", "t-án"), ("tan", "t-a-n"), ("tá", "t-a"),
   ])
+}
+
+test "İ is an i and a dot in a font too, if some sound has that dot" {
+  expect_written(["i", "n", "in"], [("İn", "in")])
+  expect_written(["i", "n", "in", "i\u{307}"], [("İn", "i\u{307}-n"), ("In", "in")])
+  expect_written(["i", "n", "i\u{307}n"], [("İn", "i\u{307}n"), ("in", "i-n")])
+  expect_written(["i", "\u{307}"], [("İ", "i-\u{307}")])
 }
 
 // Expects that a font has the page's letters for each of these words that the page can write whole.

@@ -80,10 +80,10 @@ fn pieces_of(typed: Str, sounds: [Sound]) -> List<Piece> {
 }
 
 // A stretch of a word, without its capitals and spare accents. No sound reaches beyond it.
-data Run { text: Text, stands_alone: Bool }
+pub data Run { text: Text, stands_alone: Bool }
 
 // A character whose diaeresis is spare is a run by itself.
-fn runs_of(typed: Str, sounds: [Sound]) -> List<Run> {
+pub fn runs_of(typed: Str, sounds: [Sound]) -> List<Run> {
   var runs = List<Run>()
   for character in unicode.graphemes(normalized(typed)) {
     text = without_spare_accents(character, sounds)
