@@ -227,3 +227,18 @@ test "a saved file opens in another browser, and a damaged one changes nothing" 
   other.click("Undo")
   expect first_word(other, "Isle Round") != first_word(tab, "Isle Round")
 }
+
+test "a damaged file is refused without a question, and changes nothing" {
+  set_time_limit(120s)
+  tab = open_mine()
+  (mine, whole) = (stored_family(tab), json.encode(example_family()))
+  open_file(tab, match each("cut short", "id", "sound") {
+    "cut short" => whole.first_bytes(500)
+    "id" => whole.replace(`"next_id":7`, `"next_id":72057594037927936`)
+    else => whole.replace(`"sound":"o"`, `"sound":"O"`)
+  })
+
+  expect dialog_titles(tab) == ["Open a family"]
+  expect tab.is_visible("That isn’t a family from this page, so nothing has changed.")
+  expect stored_family(tab) == mine
+}
