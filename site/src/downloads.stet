@@ -1,13 +1,13 @@
 // The files that a writer can take away.
-import json
 import unicode
+import ./family_file { family_text }
 import ./font/truetype { font_file }
 import ./rules/family { Family, ancestor_id }
 import ./rules/letters { Letter }
 import ./rules/school { School }
 
 pub fn save_family(family: Family) {
-  download("{family.name_of(ancestor_id)} family", "json", "application/json", json.encode(family))
+  download("{family.name_of(ancestor_id)} family", "json", "application/json", family_text(family))
 }
 
 pub fn save_unreadable_family(text: Str) {

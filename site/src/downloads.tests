@@ -1,3 +1,4 @@
+import json
 import test_tabs { TestFile, css, role }
 import ./helpers { family_with_twins, first_word, labeled, open_with }
 import ./ink/pictures { chart_picture }

@@ -8,9 +8,9 @@ import ./characters { Ligature, Split }
 // Glyph 0 is for characters that the font lacks, and glyph 1 is the space.
 pub const first_letter = 2
 
-// `looks` has the letter that each glyph looks like, from `first_letter` on. After the alphabet come
-// stand-ins, which differ from its glyphs in the ligatures that they join. One with no letter is
-// blank.
+// `looks` has the letter that each glyph looks like, from `first_letter` on. After the alphabet
+// come stand-ins, which differ from its glyphs in the ligatures that they join. One with no letter
+// is blank.
 pub data Typing {
   looks: List<Size?>,
   glyph_of: Map<Char, Int> = Map(),

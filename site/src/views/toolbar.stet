@@ -1,13 +1,13 @@
 // The commands that apply to the whole family.
 import icons { Icon }
-import json
 import uploads
 import widgets/dialog
 import widgets/menus
 import widgets/toasts
 import ../downloads
+import ../family_file { read_family }
 import ../rules/example { blank_ancestor, example_family, lone_ancestor }
-import ../rules/family { Family, ancestor_id }
+import ../rules/family { ancestor_id }
 import ../rules/founding { reinvent_letters, unused_name }
 import ../studio
 
@@ -84,7 +84,7 @@ view OpenDialog(on.close) {
     restart if running
 
     text = await Files.read_text(file)
-    if json.try_decode<Family>(text else "") is some(opened) {
+    if read_family(text else "") is some(opened) {
       studio.open_family(opened)
       await on.close()
     } else {

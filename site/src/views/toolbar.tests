@@ -1,8 +1,10 @@
+import json
 import random
 import test_tabs { BrowserTab, css, open_tab, wait }
 import ../helpers {
   change_unheard, family_with_twins, first_word, names_shown, open_with, stored_family,
 }
+import ../rules/family { Family }
 
 with test_tabs
 

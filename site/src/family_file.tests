@@ -1,0 +1,49 @@
+import unicode
+import ./ink/spelling { sound_from, spell }
+import ./rules/ancestor { Original, Sound }
+import ./rules/family { Branch, ScriptId, ancestor_id, max_branches }
+import ./rules/school { School }
+
+fn family_with(sound: Sound) -> Family {
+  var family = Family("Mother")
+  _ = family.add_letter(Original { sound, drawing: [] })
+  family
+}
+
+fn file_with_next_id(next_id: Int) -> Text { `{"ancestor_name":"Mother","next_id":` + "{next_id}}" }
+
+fn expect_writable_if_opened(sound: Sound) {
+  if read_family(json.encode(family_with(sound))) is not none {
+    expect spell(sound, [sound]).words.map(word => word.letters) == [[0]]
+  }
+}
+
+fn expect_opened_if_added(typed: Str) {
+  if sound_from(typed) is some(sound) {
+    expect read_family(family_text(family_with(sound))) == family_with(sound)
+  }
+}
+
+test "any letter of a file that opens can be written" (sound: Sound) {
+  expect_writable_if_opened(sound)
+}
+
+test "any letter that was added on the page opens again" (typed: Text) {
+  expect_opened_if_added(typed.first_chars(3))
+}
+
+test "both of those hold for each capital, accent and kind of space" {
+  for code in Set.of(unicode.case_pairs() + List.filled_by(0x400, i => Int(i)) + [0x2003, 0xfeff]) {
+    for typed in ["{Char(code)}", "e{Char(code)}", "Α{Char(code)}\u{308}"] {
+      if Sound.of(typed) is some(sound) { expect_writable_if_opened(sound) }
+      expect_opened_if_added(typed)
+    }
+  }
+}
+
+test "any file that opens has room for all its daughters" (next_id: ScriptId, school: School) {
+  var family = read_family(file_with_next_id(next_id)) else return
+  for _ in 0..max_branches {
+    expect family.add_branch(Branch { name: "", parent: ancestor_id, school }) is not none
+  }
+}
