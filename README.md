@@ -95,6 +95,11 @@ every handler that any other family is only replaced once that question has been
 That each button gives the answer on its label, that nothing changes while the question is open, and
 that the file has another tab's latest changes are only tested. (`app.stet`, `studio.stet`)
 
+**A file is refused if it can't be used,** and then nothing is asked or changed. That includes one
+whose `next_id` is above a billion, or with a sound that *Add letter* wouldn't make, such as "O". A
+family that's already in the browser opens all the same, though a file of it that has such a sound
+won't until that's mended. This is only tested. (`family_file.stet`)
+
 **A saved family always gives the same strokes and the same marks,** in every generation of every
 script, since a writer may have printed them. Only her choices are saved, so no later change may
 alter what the copying makes of them, or the shape in which a stroke or a mark is inked, though it

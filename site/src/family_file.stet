@@ -1,7 +1,16 @@
 // A family as it's kept in a file.
 import json
+import ./ink/spelling { sound_from }
 import ./rules/family { Family }
 
-pub fn read_family(text: Str) -> Family? { json.try_decode<Family>(text) }
+const max_next_id = 1_000_000_000
+
+// These aren't rules of Family itself, since a family that's saved in the browser has to open even
+// if it breaks them.
+pub fn read_family(text: Str) -> Family? {
+  family = try json.try_decode<Family>(text)
+  has_usable_sounds = family.originals.all(letter => sound_from(letter.sound) == letter.sound)
+  if has_usable_sounds and family.next_id <= max_next_id { family } else { none }
+}
 
 pub fn family_text(family: Family) -> Text { json.encode(family) }

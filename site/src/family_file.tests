@@ -1,5 +1,5 @@
 import unicode
-import ./ink/spelling { sound_from, spell }
+import ./ink/spelling { spell }
 import ./rules/ancestor { Original, Sound }
 import ./rules/family { Branch, ScriptId, ancestor_id, max_branches }
 import ./rules/school { School }
@@ -46,4 +46,21 @@ test "any file that opens has room for all its daughters" (next_id: ScriptId, sc
   for _ in 0..max_branches {
     expect family.add_branch(Branch { name: "", parent: ancestor_id, school }) is not none
   }
+}
+
+test "a next_id may be a billion, and no more" {
+  expect read_family(file_with_next_id(1_000_000_000)) is not none
+  expect read_family(file_with_next_id(1_000_000_001)) is none
+}
+
+test "a sound has to be just as Add letter would have left it" {
+  for sound in ["O", "tH", "e\u{301}", "t\u{a0}h", "a\t", "\u{feff}a"] {
+    expect read_family(json.encode(family_with(Sound(sound)))) is none
+  }
+}
+
+const saved_file: [u8] = embed "rules/saved_family.json"
+
+test "the file that has fingerprints opens as the same family" {
+  expect read_family(saved_file.utf8_lossy()) == json.decode<Family>(saved_file.utf8_lossy())
 }

@@ -122,6 +122,16 @@ test "what an earlier version of the page saved is still there, and can be built
   expect tab.is_visible("Quill · 0% haste") and tab.value("Sentence to write") == ""
 }
 
+test "a family in the browser still opens, even if it would be refused as a file" {
+  saved = json.encode(family_with_twins())
+    .replace(`"next_id":3`, `"next_id":1000000001`)
+    .replace(`"sound":"o"`, `"sound":"O"`)
+  tab = open_with(json.decode<Family>(saved))
+  expect names_shown(tab) == ["Mother", "Daughter", "Granddaughter"]
+  expect stored_family(tab).next_id == 1_000_000_001
+    and stored_family(tab).originals[0].sound == "O"
+}
+
 type Step = use(Tool) | rename | undo | redo | reload | switch_tab
 
 // What one tab can undo and redo.

@@ -16,7 +16,7 @@ pub type Family {
   pub readonly ancestor_name: Text,
   pub readonly originals: List<Original> = [],
   pub readonly branches: Map<ScriptId, Branch> = Map(),
-  next_id: ScriptId = 1,
+  pub readonly next_id: ScriptId = 1,
 }
   claim @next_id > ancestor_id and @branches.size <= max_branches and @originals.size <= max_letters
   // Each branch has one parent, which is in the family and is older. So no script is its own
