@@ -98,7 +98,8 @@ that the file has another tab's latest changes are only tested. (`app.stet`, `st
 **A file is refused if it can't be used,** and then nothing is asked or changed. That includes one
 whose `next_id` is above a billion, or with a sound that *Add letter* wouldn't make, such as "O". A
 family that's already in the browser opens all the same, though a file of it that has such a sound
-won't until that's mended. This is only tested. (`family_file.stet`)
+won't until that's mended. One whose ids have passed a billion is renumbered in its file, which
+changes no stroke or mark. This is only tested. (`family_file.stet`)
 
 **A saved family always gives the same strokes and the same marks,** in every generation of every
 script, since a writer may have printed them. Only her choices are saved, so no later change may

@@ -13,4 +13,7 @@ pub fn read_family(text: Str) -> Family? {
   if has_usable_sounds and family.next_id <= max_next_id { family } else { none }
 }
 
-pub fn family_text(family: Family) -> Text { json.encode(family) }
+// A family that was opened at the limit passes it with its next daughter, and its file has to open.
+pub fn family_text(family: Family) -> Text {
+  json.encode(if family.next_id > max_next_id { family.renumbered() } else { family })
+}

@@ -1,8 +1,12 @@
+import random
 import unicode
 import ./ink/spelling { spell }
 import ./rules/ancestor { Original, Sound }
+import ./rules/example { example_family }
 import ./rules/family { Branch, ScriptId, ancestor_id, max_branches }
+import ./rules/founding { new_daughter }
 import ./rules/school { School }
+import ./rules/scripts { Scripts }
 
 fn family_with(sound: Sound) -> Family {
   var family = Family("Mother")
@@ -51,6 +55,27 @@ test "any file that opens has room for all its daughters" (next_id: ScriptId, sc
 test "a next_id may be a billion, and no more" {
   expect read_family(file_with_next_id(1_000_000_000)) is not none
   expect read_family(file_with_next_id(1_000_000_001)) is none
+}
+
+test "a family that grows past that limit is saved so that it opens, with the same scripts" {
+  saved = json.encode(example_family()).replace(`"next_id":7`, `"next_id":1000000000`)
+  var family = read_family(saved) else panic("it's within the limit"), luck = random.new(0)
+  family.remove_branch(1)
+  var youngest: ScriptId = 5
+  for _ in 0..2 {
+    youngest =
+      family.add_branch(new_daughter(family, youngest, edit luck)) else panic("there's room")
+  }
+
+  opened = read_family(family_text(family)) else panic("its own file was refused")
+  (before, after) = (Scripts(family), Scripts(opened))
+  expect opened.subtree(ancestor_id) == [0, 1, 2, 4, 5, 3]
+  for i, id in opened.subtree(ancestor_id) {
+    was = family.subtree(ancestor_id)[i]
+    expect opened.name_of(id) == family.name_of(was)
+      and opened.school_of(id) == family.school_of(was)
+    expect after.alphabet(id) == before.alphabet(was)
+  }
 }
 
 test "a sound has to be just as Add letter would have left it" {

@@ -151,6 +151,19 @@ pub fn Family.remove_branch(edit self, id: ScriptId) {
   @branches.retain((other, _) => not before.is_within(other, id))
 }
 
+// Returns the same family with its branches numbered from 1, in the same order.
+pub fn Family.renumbered(self) -> Family {
+  var fresh = Family { ancestor_name: @ancestor_name, originals: @originals }
+  ids = [ScriptId(ancestor_id)] + @branches.keys().sorted()
+  for id in ids[1..] {
+    branch = @branches.get(id) else panic("that's one of its ids")
+    parent = ids.find(branch.parent) else panic("a parent is in the family")
+    _ = fresh.add_branch(Branch { ..branch, parent }) else panic("the branches fitted before")
+  }
+
+  fresh
+}
+
 // Whether `after` has the letters of `before`, and each of its branches apart from `changed` and
 // that one's descendants.
 pub spec fn differs_only_within(before: Family, after: Family, changed: ScriptId) -> Bool {
