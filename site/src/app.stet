@@ -24,6 +24,8 @@ claim never uses studio.show except [
   studio.redo_change,
 ]
 
+claim never uses studio.open_family except [toolbar.Toolbar]
+
 // Starting or opening a family never replaces the writer's work without her say.
 claim before studio.replace_family(before, after) {
   before == after
