@@ -8,12 +8,6 @@ in Stet, whose pages are experimental, and it has only been tried in Chromium.
     stet test --scripts # some of the page tests need Chromium, as does the script in test/
     stet prove
 
-## Questions for the owner
-
-- **Should a letter that has worn away leave a dot?** One that's drawn under about a tenth of the
-  square's size can shrink to a point, where most tools leave no ink. A dot would change the look of
-  a saved family, so for now the pad and the script's caption only say that it has worn away.
-
 ## Using it
 
 - **Seed the ancestor.** Pick the top card to draw its letters, have them invented, or add sounds
@@ -29,8 +23,7 @@ in Stet, whose pages are experimental, and it has only been tried in Chromium.
 
 The family is kept in the browser, where it outlasts a crash, and can be saved to a file. Its last
 200 changes can be undone, until the page is reloaded or another tab changes it. Each change is made
-to the newest saved family, so two tabs can work on one school or letter. A browser has no lock on
-its storage, so of any two saves within a few milliseconds, one may be lost. If the save can't be read,
+to the newest saved family, so two tabs can work on one school or letter. If the save can't be read,
 the page shows the example, with a warning whose button downloads the saved text exactly as it is.
 Both go when the family is next changed or replaced.
 
@@ -74,6 +67,9 @@ it all. That a control names the script that's selected, and sets what its label
 tested. So is that clearing, inventing or deleting a letter reaches no other. (`reach.stet`,
 `app.stet`)
 
+**An invented letter avoids the writer's own.** *Invent* and *Add letter* try up to 100 drawings for
+one that's clearly unlike every letter, and otherwise keep the least like. This is only tested.
+
 **Changing one ancestral letter leaves the others' strokes alone.** It's proved that adding,
 redrawing or removing a letter does just that, and leaves the other letters, their order and the
 tree as they were. A new letter is refused only if its sound is taken or the alphabet is full. It's
@@ -92,8 +88,9 @@ are only tested. If the browser refuses a save, the page says so and keeps the c
 first, unless the open family is the unchanged example or the same as the new one. It's proved of
 every handler that any other family is only replaced once that question has been answered with
 *Replace*, or with *Save to a file and replace* and a download of the very family that's replaced.
-That each button gives the answer on its label, that nothing changes while the question is open, and
-that the file has another tab's latest changes are only tested. (`app.stet`, `studio.stet`)
+That each button gives the answer on its label, that nothing changes while the question is open,
+what's written in the file, and that another tab's latest changes are seen first are only tested.
+(`app.stet`, `studio.stet`)
 
 **A file is refused if it can't be used,** and then nothing is asked or changed. That includes one
 whose `next_id` is above a billion, or with a sound that *Add letter* wouldn't make, such as "O". A
@@ -136,8 +133,8 @@ That the page frames every word on that line, and draws them at one size, is onl
 that's wider than the page has a line to itself, and is drawn smaller. (`writing.stet`)
 
 Everything else is only tested: the ink, the pad, the replay, the order and layout of the tree, what
-the page draws, and the downloads. The fonts and pictures were also opened by hand in Chromium, but
-not in a word processor.
+the page draws, and the downloads. The fonts and pictures were also opened by hand in Chromium, and
+the fonts tried with HarfBuzz, but not in a word processor.
 
 ## Where the brief was silent
 
@@ -148,17 +145,27 @@ not in a word processor.
 - A daughter doesn't inherit a habit, only the shapes that it made. Letters turn round whenever the
   direction of writing changes. A font is always typed from left to right.
 - A letter that's too big for its cell or card is drawn smaller. The lines of a sentence or a font,
-  and the rows of a downloaded chart, grow to fit instead. The pad shows just the square.
-- In a word, a letter is at least as wide as its marks, even if that leaves a break in the line that
-  its script hangs from or stands on.
+  and the rows of a downloaded chart, grow to fit instead.
 - An accent that's ignored doesn't split a sound: "aé" is written as "ae", unless some sound has
   "é". Then it only joins the sounds that have it, and elsewhere takes its plain letter.
-- A column of the chart stays hidden until its script is renamed or the chart is left. The
-  downloaded chart has the alphabet's own order, however the table is sorted.
+- A column of the chart stays hidden until its script is renamed or the chart is left.
+
+## Limits
+
+The owner has settled that these stay as they are.
+
 - A family has up to 48 letters and 24 descendants, each of up to 20 generations. A drawn letter has
   up to 10 strokes. Opening the page or redrawing a letter works out every script again. That takes
   about a tenth of a second in the example. At those limits it takes a second with three strokes to
   a letter, five seconds with ten, and up to two minutes if every stroke is a long scribble.
+- A letter that has worn away leaves no dot. One that's drawn under about a tenth of the square's
+  size can shrink to a point, where most tools leave no ink. The pad and the script's caption say so.
+- A browser has no lock on its storage, so of two saves within a few milliseconds, one may be lost.
+- The downloaded chart has the alphabet's own order, however the table is sorted.
+- The pad shows only its square.
+- In a word, a letter is at least as wide as its marks, even if that leaves a break in the line that
+  its script hangs from or stands on.
+- A long name widens its column in the downloaded chart, and is shortened on its card.
 
 ## The code
 
