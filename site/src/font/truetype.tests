@@ -131,6 +131,12 @@ fn expect_same_as_page(typed_sounds: [Text], typed_words: [Text]) {
   expect_written(sounds, whole_words.map(word => (word, written_by_page(word, sounds))))
 }
 
+// Returns a template's words, with an accented letter for each A and its plain letter for each P.
+fn filled(template: Str, accented: Char) -> List<Text> {
+  plain = unicode.lower(unicode.nfd("{accented}").first_chars(1))
+  template.words().list().map(word => word.replace("A", "{accented}").replace("P", plain))
+}
+
 test "a font treats each accented Latin letter as the page does, whichever sounds have it" {
   set_time_limit(120s)
   template = each(
@@ -145,23 +151,10 @@ test "a font treats each accented Latin letter as the page does, whichever sound
     "q A qAq AA",
   )
   for code in 0xc0..=0x17f {
-    accented = "{Char(code)}"
-    plain = unicode.nfd(accented).first_chars(1)
-    fill = ["{template}", "A qA Aq qAq AA AP PA qP Pq"].map(text => {
-      text.words()
-        .list()
-        .map(
-          word => word.chars
-            .map(it => match it {
-              'A' => accented
-              'P' => plain
-              else => "q"
-            })
-            .join("")
-        )
-    })
-
-    expect_same_as_page(fill[0], fill[1])
+    expect_same_as_page(
+      filled(template, Char(code)),
+      filled("A qA Aq qAq AA AP PA qP Pq", Char(code)),
+    )
   }
 }
 
