@@ -15,6 +15,8 @@ in Stet, whose pages are experimental, and it has only been tried in Chromium.
   *Family* starts again.
 - **Grow the tree.** Press + under any script. Give the daughter one of six tools, a degree of
   haste, a number of generations and perhaps a habit, such as hanging letters from a line.
+- **Change a daughter's letters.** Her panel shows them. She can gain a letter from any of her
+  parent's, drop one and write a stand-in for it, or have one copied again.
 - **See what happened.** Type a sentence, compare the scripts in the chart, follow one letter
   through the generations, or see why each mark was added. *Watch it drift* replays the history on
   the tree and the sentences.
@@ -26,6 +28,30 @@ The family is kept in the browser, where it outlasts a crash, and can be saved t
 to the newest saved family, so two tabs can work on one school or letter. If the save can't be read,
 the page shows the example, with a warning whose button downloads the saved text exactly as it is.
 Both go when the family is next changed or replaced.
+
+## Gains, drops and fresh copies
+
+- **A gain** gives a new sound the strokes and marks of any letter of the parent, even one that's
+  dropped here. It drifts by its own chance, comes last in the alphabet, and is marked by the usual
+  rule. Neither the script nor its parent may have a letter for that sound, and a script has 48
+  letters at most.
+- **A drop** takes an inherited letter away before it's copied. Its stand-in is spelled once, when
+  the drop is made, with one to three of the script's other letters and nothing left out. If one of
+  those is dropped in its turn, its own stand-in takes its place, and no sound may come to need over
+  three letters. A descendant may gain the sound again.
+- Gains and drops take effect in the daughter's first generation, in the order that they were made,
+  and are handed down. She can have 20 in all. One that can't be made is refused with the reason.
+- One that a later change makes impossible **lapses**: it does nothing until it's possible again.
+  Her list says why, and her card shows it. Only *Take back* removes one.
+- ***Copy again*** copies one letter by fresh chance, with the branch's own tool, haste, habit and
+  look, and its descendants follow. *Restore* brings back its first copy.
+- Each script spells the sentence for itself, counting its dropped sounds as sounds. A stand-in
+  never joins its neighbors into a longer sound. What only some scripts leave out is listed beside
+  those. Pictures, fonts and the replay do the same.
+- The chart has the ancestor's rows, and then one for each gained sound, in the order of the columns
+  where they first appear. A cell has the letter, with "from t" where it was gained, or else the
+  stand-in, as in "as k-s", or else a dash.
+- *Life of a letter* follows a letter through each change of sound, or says where it was dropped.
 
 ## The rules
 
