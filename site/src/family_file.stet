@@ -9,7 +9,10 @@ const max_next_id = 1_000_000_000
 // if it breaks them.
 pub fn read_family(text: Str) -> Family? {
   family = try json.try_decode<Family>(text)
-  has_usable_sounds = family.originals.all(letter => sound_from(letter.sound) == letter.sound)
+  reforms = family.branches.values().flat_map(branch => branch.reforms)
+  sounds =
+    family.originals.map(letter => letter.sound) + reforms.flat_map(reform => reform.sounds())
+  has_usable_sounds = sounds.all(sound => sound_from(sound) == sound)
   if has_usable_sounds and family.next_id <= max_next_id { family } else { none }
 }
 

@@ -2,7 +2,8 @@ import random
 import unicode
 import ./ink/spelling { spell }
 import ./rules/ancestor { Original, Sound }
-import ./rules/example { example_family }
+import ./rules/example { example_family, example_with, river_hand }
+import ./rules/reforms { drop, gain }
 import ./rules/family { Branch, ScriptId, ancestor_id, max_branches }
 import ./rules/founding { new_daughter }
 import ./rules/school { School }
@@ -82,6 +83,31 @@ test "a sound has to be just as Add letter would have left it" {
   for sound in ["O", "tH", "e\u{301}", "t\u{a0}h", "a\t", "\u{feff}a"] {
     expect read_family(json.encode(family_with(Sound(sound)))) is none
   }
+}
+
+test "gains and drops go into the file, even if they have lapsed" {
+  var family = example_with([(river_hand, gain("ph", "p")), (river_hand, drop("f", ["ph"]))])
+  expect read_family(family_text(family)) == family
+  family.remove_letter("p")
+  expect read_family(family_text(family)) == family
+}
+
+test "a file is refused if it has a gain or a drop that the page would never make" {
+  saved = family_text(example_with([(river_hand, gain("ph", "p")), (river_hand, drop("f", ["v"]))]))
+  first = `{"gain":{"sound":"ph","source":"p"}},`
+  expect read_family(saved.replace(first, first.repeat(19))) is not none
+  for (good, bad) in [
+    (`"sound":"ph"`, `"sound":"PH"`),
+    (`"source":"p"`, `"source":"P"`),
+    (`"drop":{"sound":"f"`, `"drop":{"sound":"F"`),
+    (`["v"]`, `["V"]`),
+    (`["v"]`, `[]`),
+    (`["v"]`, `["v","v","v","v"]`),
+  ] {
+    expect read_family(saved.replace(good, bad)) is none
+  }
+
+  expect read_family(saved.replace(first, first.repeat(20))) is none
 }
 
 const saved_file: [u8] = embed "rules/saved_family.json"

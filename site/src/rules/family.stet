@@ -1,6 +1,7 @@
 // A family is all that the writer has decided: the ancestor's letters, and the tree of branches.
 import json { Json }
-import ./ancestor { Drawing, Original, max_letters }
+import ./ancestor { Drawing, Original, Sound, max_letters }
+import ./reforms { Inventory, Obstacle, Reform, Reforms }
 import ./school { School }
 
 pub type ScriptId = Size
@@ -10,7 +11,7 @@ pub const ancestor_id = 0
 // This limit keeps a whole family quick to work out again after each edit.
 pub const max_branches = 24
 
-pub data Branch is Json { name: Text, parent: ScriptId, school: School }
+pub data Branch is Json { name: Text, parent: ScriptId, school: School, reforms: Reforms = [] }
 
 pub type Family {
   pub readonly ancestor_name: Text,
@@ -43,6 +44,26 @@ pub fn Family.name_of(self, id: ScriptId) -> Text {
 
 // The ancestor has no school.
 pub fn Family.school_of(self, id: ScriptId) -> School? { @branches.get(id)?.school }
+
+// Works out which letters a script has, and how it writes the sounds that it has dropped.
+pub fn Family.inventory(self, id: ScriptId) -> Inventory {
+  claim terminates
+  decreases id
+
+  branch = @branches.get(id) else return Inventory.ancestral(@originals)
+  @inventory(branch.parent).reformed(branch.reforms)
+}
+
+// Every sound that a script can write, all its descendants can write.
+pub proof fn sounds_are_never_lost(family: Family, founder: ScriptId, id: ScriptId, sound: Sound) {
+  require family.is_within(id, founder) and family.inventory(founder).can_write(sound)
+  claim family.inventory(id).can_write(sound)
+  decreases id
+
+  if id != founder and family.branches.get(id) is some(branch) {
+    sounds_are_never_lost(family, founder, branch.parent, sound)
+  }
+}
 
 // Whether `id` is `founder` or descends from it.
 pub fn Family.is_within(self, id: ScriptId, founder: ScriptId) -> Bool {
@@ -118,6 +139,41 @@ pub fn Family.set_school(edit self, id: ScriptId, school: School) {
   if edit @branches.get(id) is some(branch) { branch.school = school }
 }
 
+// Adds a gain or a drop after a daughter's others, or else returns why it can't be made.
+pub fn Family.add_reform(edit self, id: ScriptId, reform: Reform) -> Obstacle? {
+  claim differs_only_at(old self, self, id)
+  claim if result is none and (old @branches).get(id) is some(was) {
+    @branches.get(id) is some(now)
+      and now == Branch { ..was, reforms: now.reforms }
+      and now.reforms == was.reforms + [reform]
+  } else {
+    identical(self, old self)
+  }
+
+  branch = @branches.get(id) else return none
+  reforms = Reforms.of(branch.reforms + [reform]) else return :too_many
+  trial = @inventory(branch.parent).reformed(reforms)
+  if trial.obstacles[reforms.size - 1] is some(obstacle) { return obstacle }
+  if edit @branches.get(id) is some(reformed) { reformed.reforms = reforms }
+  none
+}
+
+// Removes the reform in one place of a daughter's list.
+pub fn Family.take_back(edit self, id: ScriptId, at: Size) {
+  claim differs_only_at(old self, self, id)
+  claim if (old @branches).get(id) is some(was) and at < was.reforms.size {
+    @branches.get(id) is some(now)
+      and now == Branch { ..was, reforms: now.reforms }
+      and now.reforms == was.reforms[..at] + was.reforms[at + 1..]
+  } else {
+    identical(self, old self)
+  }
+
+  if edit @branches.get(id) is some(branch) and at < branch.reforms.size {
+    _ = branch.reforms.remove(at)
+  }
+}
+
 pub fn Family.rename(edit self, id: ScriptId, name: Str) {
   claim differs_only_at(old self, self, id) and differs_only_in_names(old self, self)
   claim if id == ancestor_id { @ancestor_name == name }
@@ -186,10 +242,11 @@ pub spec fn differs_only_in_names(before: Family, after: Family) -> Bool {
   after.originals == before.originals and every id: ScriptId {
     after.branches.get(id)?.parent == before.branches.get(id)?.parent
       and after.school_of(id) == before.school_of(id)
+      and after.branches.get(id)?.reforms == before.branches.get(id)?.reforms
   }
 }
 
-// Whether two families have the same scripts, by the same names and with the same schools.
+// Whether two families have the same scripts, by the same names and with the same choices.
 pub spec fn has_same_tree(a: Family, b: Family) -> Bool {
   a.ancestor_name == b.ancestor_name and identical(a.branches, b.branches)
 }

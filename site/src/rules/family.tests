@@ -1,4 +1,5 @@
-import ./example { example_family }
+import ./example { example_family, example_with, isle_round, river_hand }
+import ./reforms { drop, gain }
 import ./trees { TreeEdit, family_after }
 
 test "the tree is listed with daughters after their parent" {
@@ -36,4 +37,24 @@ test "a saved family reads back, unless it has been given a cycle, an orphan or 
   expect json.try_decode<Family>(saved.replace(`"parent":0`, `"parent":3`)) is none
   expect json.try_decode<Family>(saved.replace(`[1,`, `[7,`).replace(`id":7`, `id":8`)) is none
   expect json.try_decode<Family>(saved.replace(`"sound":"b"`, `"sound":"a"`)) is none
+}
+
+test "a daughter's 21st gain or drop is refused, even if some have lapsed" {
+  var family =
+    example_with(List.filled_by(20, i => (ScriptId(river_hand), gain(Sound("{i}"), "a"))))
+  family.remove_letter("a")
+  full = copy family
+  expect family.add_reform(river_hand, each(gain("th", "t"), drop("c", ["k"]))) == :too_many
+  expect family == full and family.add_reform(isle_round, gain("th", "t")) is none
+  family.take_back(river_hand, 3)
+  expect family.add_reform(river_hand, gain("th", "t")) is none
+}
+
+test "a drop is allowed even if a descendant's must lapse, and that resumes when it can" {
+  var family = example_with([(isle_round, drop("x", ["k", "s"]))])
+  expect family.add_reform(river_hand, drop("k", ["q"])) is none
+  expect family.inventory(isle_round).obstacles == [:no_other_letter("k")]
+  expect family.inventory(isle_round).has_letter("x")
+  family.take_back(river_hand, 0)
+  expect family == example_with([(isle_round, drop("x", ["k", "s"]))])
 }

@@ -31,6 +31,10 @@ pub data Letter {
 
 pub type Alphabet = List<Letter>
 
+pub fn letter_for(letters: [Letter], sound: Str) -> read Letter? {
+  letters.first_where(letter => letter.sound == sound)
+}
+
 // Two letters can be mistaken when their shapes are too similar and no mark tells them apart.
 pub fn are_confusable(a: Letter, b: Letter) -> Bool {
   a.marks == b.marks and likeness(a.shape, b.shape) >= too_similar

@@ -23,6 +23,7 @@ pub spec fn Reach.allows(self, before: Family, after: Family) -> Bool {
       and after.ancestor_name == before.ancestor_name
       and after.branches.get(id)?.name == before.branches.get(id)?.name
       and after.branches.get(id)?.parent == before.branches.get(id)?.parent
+      and after.branches.get(id)?.reforms == before.branches.get(id)?.reforms
       and if before.school_of(id) is some(was) {
         after.school_of(id) is some(now) and differs_only_in(setting, was, now)
       }
@@ -74,6 +75,7 @@ pub proof fn controls_spare_relatives(reach: Reach, before: Scripts, after: Scri
   require reach.allows(before.family, after.family)
   require before.family.has(id) and reach.spares(before.family, id)
   claim after.alphabet(id) == before.alphabet(id)
+  claim after.family.inventory(id) == before.family.inventory(id)
   decreases id
 
   if before.family.branches.get(id) is some(branch) {

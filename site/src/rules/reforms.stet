@@ -20,6 +20,13 @@ pub data Dropped is Json { sound: Sound, stand_in: StandIn }
 pub type Reform = gain(Origin) | drop(Dropped)
 pub Reform is Json
 
+pub fn Reform.sounds(self) -> List<Sound> {
+  match self {
+    :gain(letter) => [letter.sound, letter.source]
+    :drop(gone) => [gone.sound] + gone.stand_in
+  }
+}
+
 pub type Reforms = List<Reform> where it.size <= max_reforms
 
 // Why a gain or a drop is refused, or has lapsed.
@@ -61,6 +68,12 @@ pub fn Inventory.ancestral(originals: [Original]) -> Inventory {
 }
 
 pub fn Inventory.has_letter(self, sound: Str) -> Bool { has_sound(@letters, sound) }
+
+pub fn Inventory.place_of(self, sound: Str) -> Size? {
+  @letters.find_where(letter => letter.sound == sound)
+}
+
+pub fn Inventory.origin_of(self, sound: Str) -> Origin? { @letters[try @place_of(sound)] }
 
 pub fn Inventory.can_write(self, sound: Str) -> Bool {
   @has_letter(sound) or @dropped.any(gone => gone.sound == sound)

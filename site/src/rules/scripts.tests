@@ -4,7 +4,8 @@ import sha256
 import ../ink/glyphs { Glyph, path_data, whole }
 import ../ink/outlines { Contour }
 import ./letters { Sign }
-import ./example { example_family }
+import ./example { court_veshti, example_family, example_with, isle_round, river_hand, temple_aru }
+import ./reforms { drop, gain }
 import ./school { Habit, Tool }
 import ./strokes { sketch }
 
@@ -30,6 +31,55 @@ test "redrawing one ancestral letter reshapes that letter alone, in every script
       expect (letter.shape != before.alphabet(id)[i].shape) == (letter.sound == "k")
     }
   }
+}
+
+fn sounds_in(scripts: Scripts, id: ScriptId) -> Text {
+  scripts.alphabet(id).map(letter => letter.sound).join("")
+}
+
+fn letter_in(scripts: Scripts, id: ScriptId, sound: Str) -> Letter {
+  letter_for(scripts.alphabet(id), sound) else panic("no such letter")
+}
+
+test "a gained letter starts as its source, is marked at once, and changes no other letter" {
+  before = Scripts(example_family())
+  after = before.updated(example_with([(temple_aru, gain("th", "t"))]))
+  expect List.filled_by(7, id => Int(after.alphabet(id).size)) == [26, 27, 26, 27, 27, 26, 26]
+  for id in 0..7 { expect after.alphabet(id)[..26] == before.alphabet(id) }
+  history = after.history(temple_aru)
+  expect history[0][26] == Letter { ..letter_in(after, ancestor_id, "t"), sound: "th" }
+  expect history[1][26].marks.size == 1
+  expect letter_in(after, temple_aru, "th").shape != letter_in(after, temple_aru, "t").shape
+}
+
+test "a gained letter starts with its source's marks, even if that is dropped" {
+  scripts = Scripts(example_with([(isle_round, drop("z", ["s"])), (isle_round, gain("zh", "z"))]))
+  source = letter_in(scripts, river_hand, "z")
+  expect source.marks == [:dot] and sounds_in(scripts, isle_round).ends_with("xyzh")
+  expect scripts.history(isle_round)[0][25] == Letter { ..source, sound: "zh" }
+}
+
+test "a dropped letter causes no mark, but one that it caused earlier stays" {
+  dotted = letter_in(Scripts(example_family()), river_hand, "z")
+  expect dotted.marks == [:dot]
+  early = Scripts(example_with([(river_hand, drop("b", ["p"]))]))
+  expect letter_in(early, river_hand, "z") == Letter { ..dotted, marks: [] }
+  late = Scripts(example_with([(court_veshti, drop("b", ["p"]))]))
+  expect letter_in(late, river_hand, "z") == dotted
+    and letter_in(late, court_veshti, "z").marks == [:dot]
+  expect sounds_in(late, court_veshti).starts_with("acd")
+}
+
+test "a gain gives way to an inherited letter, and comes back with the strokes that it had" {
+  var family = example_with([(isle_round, gain("ng", "n"))])
+  before = Scripts(family)
+  expect family.add_letter(Original { sound: "ng", drawing: sketch("00 66") })
+  during = before.updated(family)
+  expect family.inventory(isle_round).obstacles == [:parent_has("ng")]
+  expect sounds_in(during, isle_round).ends_with("zng")
+  expect during.history(isle_round)[0][26] == letter_in(during, river_hand, "ng")
+  family.remove_letter("ng")
+  expect during.updated(family).alphabet(isle_round) == before.alphabet(isle_round)
 }
 
 // A saved family has to give the same strokes and marks for good, since its writer may have printed
