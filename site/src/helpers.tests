@@ -36,6 +36,30 @@ pub fn first_word(tab: BrowserTab, name: Str) -> List<Text> {
   List.filled_by(tab.count(css(letters)), i => ink_in(tab, "{letters}:nth-child({i + 1})"))
 }
 
+// Returns the sounds of the letters in which a script writes the sentence, as in "th-e c-a-t". Each
+// is known by its ink, among the letters of `shown`, and there's a _ for any other.
+pub fn sounds_written(tab: BrowserTab, name: Str, scripts: Scripts, shown: ScriptId) -> Text {
+  school = scripts.family.school_of(shown)
+  sound_of = Map.of(scripts.alphabet(shown), letter => (ink_of(letter, school), letter.sound))
+  words = "{labeled("Written in {name}")} .writing svg"
+  List
+    .filled_by(tab.count(css(words)), word => {
+      letters = "{words}:nth-child({word + 1}) g"
+      List
+        .filled_by(tab.count(css(letters)), i => {
+          "{sound_of.get(ink_in(tab, "{letters}:nth-child({i + 1})")) else "_"}"
+        })
+        .join("-")
+    })
+    .join(" ")
+}
+
+// Returns how a script of the saved family writes the sentence.
+pub fn spelled_by(tab: BrowserTab, id: ScriptId) -> Text {
+  scripts = Scripts(stored_family(tab))
+  sounds_written(tab, scripts.family.name_of(id), scripts, id)
+}
+
 // Opens the page as someone who has saved this family would find it.
 pub fn open_with(family: Family) -> BrowserTab {
   tab = open_tab("/")

@@ -4,11 +4,11 @@ import storage
 import extra/undo
 import widgets/toasts
 import ./downloads
-import ./ink/spelling { spell }
 import ./rules/example { example_family }
 import ./rules/family { Family, ScriptId, ancestor_id, max_branches }
 import ./rules/founding { new_daughter }
 import ./rules/reach { Reach }
+import ./rules/reforms { Inventory }
 import ./rules/scripts { Scripts }
 
 // Earlier versions of the page saved in :local. What's there stands in until the next save.
@@ -35,11 +35,15 @@ pub var scripts = Scripts(@saved_family.value)
 pub live family = @scripts.family
 pub live script_ids = @family.subtree(ancestor_id)
 
+live inventories = Map.of(@script_ids, id => (id, @family.inventory(id)))
+
+// A view may outlast its script for a moment.
+pub fn inventory(id: ScriptId) -> Inventory { @inventories.get(id) else @family.inventory(id) }
+
 // This is checked after every event of every page test.
 tested claim @family == @saved_family.value
 
 pub live sentence = @saved_sentence.value
-pub live spelling = spell(@sentence, @family.originals.map(original => original.sound))
 
 pub fn set_sentence(text: Str) { @saved_sentence.set(text) }
 

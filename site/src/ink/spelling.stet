@@ -1,8 +1,9 @@
 // Spells a sentence with an alphabet's sounds.
 import unicode
 import ../rules/ancestor { Sound }
+import ../rules/reforms { Inventory }
 
-// `letters` are positions in the alphabet, which are the same in every script of a family.
+// `letters` are positions in the alphabet that the word was spelled with.
 pub data Word { text: Text, letters: List<Size> }
 
 // `missing` has the characters that were left out, because no letter stands for them.
@@ -22,6 +23,29 @@ pub fn sound_from(typed: Str) -> Sound? {
 
 // Some bytes of a run, and the letter that stands for them, if there is one.
 data Piece { start: Size, text: Text, letter: Size? }
+
+// A stand-in is only put in once the sounds have been found, so it never joins its neighbors.
+pub fn spell_in(script: Inventory, sentence: Str) -> Spelling {
+  spec heard = spell(sentence, script.sounds())
+  claim result.missing == heard.missing and result.words.size == heard.words.size
+  claim every i, word in result.words {
+    word.text == heard.words[i].text
+      and word.letters
+        == heard.words[i].letters.flat_map(at => script.places_for(script.sounds()[at]))
+  }
+
+  claim every word in result.words {
+    every letter in word.letters { letter < script.letters.size }
+  }
+
+  sounds = script.sounds()
+  spelling = spell(sentence, sounds)
+  words = spelling.words.map(word => {
+    Word { text: word.text, letters: word.letters.flat_map(at => script.places_for(sounds[at])) }
+  })
+
+  Spelling { words, missing: spelling.missing }
+}
 
 pub fn spell(sentence: Str, sounds: [Sound]) -> Spelling {
   spec typed = unicode.words(sentence)

@@ -1,3 +1,5 @@
+import ../rules/reforms { drop, inventory_of }
+
 const sounds: List<Sound> = ["t", "h", "e", "th", "ñ", "n"]
 
 fn letters_of(sentence: Str) -> List<List<Size>> {
@@ -109,4 +111,12 @@ test "spelling agrees with replacing each sound by its number, the longest first
 
 test "any text can be spelled with any sounds" (sentence: Text, any_sounds: List<Sound>) {
   expect spell(sentence, any_sounds).words.all(word => sentence.contains(word.text))
+}
+
+test "a dropped sound still counts as a sound, for its length and for its accents" {
+  script = inventory_of(sounds).reformed([drop("th", ["e"]), drop("ñ", ["n", "h"])])
+  spelling = spell_in(script, "Thñ tḧ ţ?")
+  expect spelling.words.map(word => word.letters.map(at => script.letters[at].sound).join("-"))
+    == ["e-n-h", "t-h", "t"]
+  expect spelling.missing == ["?"]
 }

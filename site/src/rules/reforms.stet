@@ -75,8 +75,36 @@ pub fn Inventory.place_of(self, sound: Str) -> Size? {
 
 pub fn Inventory.origin_of(self, sound: Str) -> Origin? { @letters[try @place_of(sound)] }
 
+pub fn Inventory.stand_in_for(self, sound: Str) -> StandIn? {
+  @dropped.first_where(gone => gone.sound == sound)?.stand_in
+}
+
 pub fn Inventory.can_write(self, sound: Str) -> Bool {
   @has_letter(sound) or @dropped.any(gone => gone.sound == sound)
+}
+
+// Lists the sounds that a script can write: its letters', and then those that were dropped.
+pub fn Inventory.sounds(self) -> List<Sound> {
+  claim every sound: Sound { result.has(sound) == @can_write(sound) }
+
+  @letters.map(letter => letter.sound) + @dropped.map(gone => gone.sound)
+}
+
+// Returns where in the alphabet the letters are that a sound is written with.
+pub fn Inventory.places_for(self, sound: Sound) -> List<Size> {
+  claim result.size <= 3 and result.is_empty() == not @can_write(sound)
+  claim every place in result { place < @letters.size }
+  claim if @has_letter(sound) { result is [place] and @letters[place].sound == sound }
+  claim if @stand_in_for(sound) is some(stand_in) {
+    result.size == stand_in.size
+      and every i, place in result { @letters[place].sound == stand_in[i] }
+  }
+
+  claim never panics
+
+  if @place_of(sound) is some(place) { return [place] }
+  stand_in = @stand_in_for(sound) else return []
+  stand_in.map(letter => @place_of(letter) else panic("a stand-in has the script's own letters"))
 }
 
 // Returns the inventory of a daughter who makes these reforms, in order.

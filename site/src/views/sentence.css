@@ -20,7 +20,7 @@ figure {
 
 figure .download { color: inherit }
 figcaption { display: grid; color: inherit; overflow-wrap: anywhere }
-.worn { font-weight: 600 }
+.worn, .missing { font-weight: 600 }
 figcaption strong { font: 600 1.1rem var(--font-heading) }
 
 .writing { display: flex; flex-wrap: wrap; gap: 0.25em 0.4em; font-size: var(--writing-size, clamp(2.3rem, 3.3vw, 3.4rem)) }

@@ -5,7 +5,7 @@ import ../downloads
 import ../ink/frames { Frame }
 import ../ink/glyphs { has_worn_away }
 import ../ink/pictures { sentence_picture }
-import ../ink/spelling { Word }
+import ../ink/spelling { Word, spell_in }
 import ../ink/writing { is_leftward, letters_in, line_frame, write }
 import ../rules/family { ScriptId }
 import ../rules/letters { Letter }
@@ -15,6 +15,14 @@ import ./letter { Ink, surface_of }
 import ./replay
 
 pub view Sentences() {
+  live inventories = studio.script_ids.map(id => studio.inventory(replay.stage_of(id).id))
+
+  // Scripts with the same inventory share one spelling, to keep typing quick.
+  live spellings = Map.of(Set.of(@inventories).keys(), it => (it, spell_in(it, studio.sentence)))
+
+  live missing_from_all = @spellings.values()[0].missing
+    .filter(text => { @spellings.all((_, spelling) => spelling.missing.has(text)) })
+
   <label class="sentence-field">
     <span class="sr-only">"Sentence to write"</span>
     <input
@@ -25,18 +33,26 @@ pub view Sentences() {
     />
   </label>
   <p class="spelling-note" role="status">
-    if not studio.spelling.missing.is_empty() {
-      "Left out, for want of a letter: {studio.spelling.missing.join(" ")}"
+    if not @missing_from_all.is_empty() {
+      "Left out, for want of a letter: {@missing_from_all.join(" ")}"
     } else {
       "Type anything, and every script will write it."
     }
   </p>
   <div class="inscriptions">
-    for id in studio.script_ids { <Inscription id={id}/> }
+    for i, id in studio.script_ids key id {
+      spelling = @spellings.get(@inventories[i]) else continue
+      <Inscription
+        id={id}
+        words={spelling.words}
+        missing={spelling.missing.filter(text => not @missing_from_all.has(text))}
+      />
+    }
   </div>
 }
 
-view Inscription(id: ScriptId) {
+// `missing` has what this script leaves out and some other doesn't.
+view Inscription(id: ScriptId, words: [Word], missing: [Text]) {
   live name = studio.family.name_of(id)
   live stage = replay.stage_of(id)
   live school = studio.family.school_of(@stage.id)
@@ -46,7 +62,7 @@ view Inscription(id: ScriptId) {
   fn download_picture() {
     downloads.save_picture(
       "{@stage.name(studio.family)} sentence",
-      sentence_picture(studio.spelling.words, @alphabet, @school),
+      sentence_picture(words, @alphabet, @school),
     )
   }
 
@@ -63,15 +79,18 @@ view Inscription(id: ScriptId) {
         }
       </small>
       if not @worn.is_empty() { <small class="worn">"Worn away: {@worn.join(" ")}"</small> }
+      if not missing.is_empty() {
+        <small class="missing">"Left out: {missing.join(" ")}"</small>
+      }
     </figcaption>
-    <Writing words={studio.spelling.words} alphabet={@alphabet} school={@school}/>
+    <Writing words={words} alphabet={@alphabet} school={@school}/>
     <menus.Menu
       class="ghost icon download"
       aria-label="Download {@name}"
       data-tip="Download a picture or a font"
     >
       view label() { <Icon name={icons.download}/> }
-      <menus.MenuItem disabled={studio.spelling.words.is_empty()} on.click={download_picture()}>
+      <menus.MenuItem disabled={words.is_empty()} on.click={download_picture()}>
         "This sentence, as a picture (SVG)"
       </menus.MenuItem>
       <menus.MenuItem

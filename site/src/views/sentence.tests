@@ -2,11 +2,12 @@ import random
 import test_tabs { css, open_tab }
 import ../helpers {
   expected_ink, family_of_look_alikes, first_word, ink_of_look_alikes, is_clear_above, labeled,
-  open_with, open_with_tails,
+  open_with, open_with_tails, sounds_written, spelled_by,
 }
 import ../ink/glyphs { Glyph }
 import ../rules/ancestor { Drawing, Original, latin_sounds }
-import ../rules/example { example_family }
+import ../rules/example { example_family, example_with, isle_round, river_hand, temple_aru }
+import ../rules/reforms { drop, gain }
 import ../rules/family { Branch, Family }
 import ../rules/school { Habit, Tool }
 import ../rules/scripts { Scripts }
@@ -42,6 +43,58 @@ test "the page says what it can't write, and copes with nothing to write" {
   tab.type("Sentence to write", "")
   expect tab.count(css("figure .writing svg")) == 0
   expect tab.is_visible("Type anything, and every script will write it.")
+}
+
+test "a gained sound is written by the script that gained it, and by its descendants" {
+  tab = open_with(example_with([(temple_aru, gain("th", "t"))]))
+  tab.type("Sentence to write", "the")
+  expect List.filled_by(7, id => spelled_by(tab, id))
+    == ["t-h-e", "th-e", "t-h-e", "th-e", "th-e", "t-h-e", "t-h-e"]
+}
+
+test "a stand-in is written from a script's first generation on, and goes into its picture" {
+  family = example_with([
+    (river_hand, drop("c", ["k"])),
+    (river_hand, drop("x", ["k", "s"])),
+    (isle_round, drop("k", ["q"])),
+  ])
+  (tab, scripts) = (open_with(family), Scripts(family))
+  tab.type("Sentence to write", "exact")
+  expect [0, 2, 5, 6].map(id => spelled_by(tab, ScriptId(id)))
+    == ["e-x-a-c-t", "e-k-s-a-k-t", "e-k-s-a-k-t", "e-q-s-a-q-t"]
+  tab.click("Download Isle Round")
+  tab.click("This sentence, as a picture (SVG)")
+  paths = tab.downloads()[0].text().split_text(" d='").list()[1..].map(it => "{it.cut('\'').0}")
+  expect paths == first_word(tab, "Isle Round")
+
+  tab.type("Time", "0")
+  for name in ["River Hand", "Court Veshti", "Isle Round"] {
+    expect sounds_written(tab, name, scripts, 0) == "e-x-a-c-t"
+  }
+
+  tab.type("Time", "1")
+  expect first_word(tab, "River Hand").size == 6
+  tab.type("Time", "8")
+  expect sounds_written(tab, "Isle Round", scripts, river_hand) == "e-k-s-a-k-t"
+}
+
+test "a stand-in joins no longer sound, and what only some scripts leave out is listed by them" {
+  tab = open_with(example_with([
+    (river_hand, drop("q", ["k"])),
+    (river_hand, gain("þ", "q")),
+    (river_hand, gain("sh", "s")),
+    (river_hand, drop("c", ["s"])),
+    (isle_round, gain("c", "g")),
+  ]))
+  tab.type("Sentence to write", "chin shin qþ!")
+  expect spelled_by(tab, river_hand) == "s-h-i-n sh-i-n k-þ"
+  expect spelled_by(tab, isle_round) == "c-h-i-n sh-i-n k-þ"
+  expect tab.is_visible("Left out, for want of a letter: !")
+  expect tab.texts(css("figcaption:has(.missing) strong"))
+    == ["Old Aru", "Temple Aru", "Skarn Runes", "Ledger Wedge"]
+  expect tab.texts(css(".missing")) == List.filled(4, "Left out: þ")
+  tab.type("Time", "0")
+  expect tab.is_visible("Left out, for want of a letter: þ !") and tab.count(css(".missing")) == 0
 }
 
 test "all the ink of one line is above all the ink of the next" {
