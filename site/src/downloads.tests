@@ -1,7 +1,11 @@
 import json
-import test_tabs { TestFile, css, role }
-import ./helpers { family_with_twins, first_word, labeled, open_with }
+import test_tabs { BrowserTab, TestFile, css, role }
+import ./font/reader { CharacterTable, written_by }
+import ./helpers { family_with_twins, first_word, labeled, open_with, stored_family }
 import ./ink/pictures { chart_picture }
+import ./rules/example { court_veshti, example_with, isle_round, river_hand }
+import ./rules/family { ScriptId }
+import ./rules/reforms { drop, gain }
 import ./rules/scripts { Scripts }
 
 with test_tabs
@@ -39,6 +43,52 @@ test "each script downloads as its own font" {
   scripts = Scripts(family)
   expect tab.downloads()[0].name == "daughter.ttf"
   expect tab.downloads()[0].body == font_file("Daughter", scripts.alphabet(1), family.school_of(1))
+}
+
+// Downloads the font that's offered beside one script, and reads it as having another's letters.
+fn expect_font_writes(tab: BrowserTab, beside: ScriptId, shown: ScriptId, cases: [(Text, Text)]) {
+  scripts = Scripts(stored_family(tab))
+  tab.click("Download {scripts.family.name_of(beside)}")
+  tab.click("This script, as a font (TTF)")
+  font = tab.downloads().last()?.body else panic("nothing was downloaded")
+  for (word, letters) in cases {
+    for characters in CharacterTable.all {
+      expect written_by(
+        font,
+        characters,
+        word,
+        scripts.alphabet(shown),
+        scripts.family.school_of(shown),
+      ) == letters
+    }
+  }
+}
+
+test "a font has its script's stand-ins, or in a replay those of the script that's shown" {
+  tab = open_with(example_with([
+    (river_hand, drop("c", ["k"])),
+    (river_hand, drop("x", ["k", "s"])),
+  ]))
+  for id in [ScriptId(river_hand), court_veshti, isle_round] {
+    expect_font_writes(tab, id, id, [("exact", "e-k-s-a-k-t"), ("XÇ", "k-s-k")])
+  }
+
+  tab.type("Time", "0")
+  expect_font_writes(tab, isle_round, ancestor_id, [("exact", "e-x-a-c-t")])
+}
+
+test "a font has its script's gains, and no stand-in joins its neighbor" {
+  tab = open_with(example_with([
+    (river_hand, drop("q", ["k"])),
+    (river_hand, gain("þ", "q")),
+    (river_hand, gain("sh", "s")),
+    (river_hand, drop("c", ["s"])),
+    (isle_round, gain("c", "g")),
+  ]))
+  expect_font_writes(tab, river_hand, river_hand, [
+    ("chin", "s-h-i-n"), ("shin", "sh-i-n"), ("qþ", "k-þ"),
+  ])
+  expect_font_writes(tab, isle_round, isle_round, [("chin", "c-h-i-n")])
 }
 
 test "a font from partway through a replay isn't passed off as the finished script's" {

@@ -31,18 +31,21 @@ fn format_12(pairs: [(Int, Int)]) -> List<u8> {
 // A sound such as "th" is a ligature, whose glyph replaces those of its parts.
 pub data Ligature { parts: List<Int>, glyph: Int }
 
-// A character that counts as several has a glyph that's replaced by theirs.
+// A character that counts as several has a glyph that's replaced by theirs, and so has a sound
+// that's written with several letters.
 pub data Split { glyph: Int, parts: List<Int> }
 
 // Every language has one feature, which makes the splits and then tries each ligature, the longest
-// first. A font that has neither needs no table.
-pub fn substitutions(splits: [Split], ligatures: [Ligature]) -> Table? {
+// first. Stand-ins are parted last, so that their letters join nothing. A font that has none of
+// these needs no table.
+pub fn substitutions(splits: [Split], ligatures: [Ligature], stand_ins: [Split]) -> Table? {
   var lookups = List<List<u8>>()
   if not splits.is_empty() { lookups.push(listed([2, 0], splits.map(split_rule))) }
   if not ligatures.is_empty() {
     lookups.push(listed([4, 0], ligatures.sorted_by(it => -it.parts.size).map(ligature_rule)))
   }
 
+  if not stand_ins.is_empty() { lookups.push(listed([2, 0], stand_ins.map(split_rule))) }
   if lookups.is_empty() { return none }
   scripts = concat([words([2]), "DFLT", words([14]), "latn", words([14, 4, 0, 0, 0xffff, 1, 0])])
   every_lookup = words([lookups.size] + List.filled_by(lookups.size, i => Int(i)))

@@ -20,14 +20,25 @@ pub fn Extent.bytes(self) -> List<u8> { words([@left, @bottom, @right, @top]) }
 // `contour_ends` has the position of each contour's last point.
 pub data FontGlyph { advance: Int, points: List<(Int, Int)> = [], contour_ends: List<Int> = [] }
 
-pub fn FontGlyph.new(glyph: Glyph) -> FontGlyph {
-  var converted = FontGlyph { advance: glyph.right - glyph.left }
-  for contour in glyph.body + glyph.marks {
-    for point in contour.points {
-      converted.points.push((whole(point.x) - glyph.left, whole(baseline - point.y)))
-    }
+pub fn FontGlyph.new(glyph: Glyph) -> FontGlyph { FontGlyph.side_by_side([glyph]) }
 
-    converted.contour_ends.push(converted.points.size - 1)
+// A glyph's coordinates have 16 bits, and its ink may lean past its advance.
+const widest_glyph = 30_000
+
+// Only letters with dozens of marks each are too wide to share a glyph.
+pub fn FontGlyph.side_by_side(glyphs: [Glyph]) -> FontGlyph {
+  var converted = FontGlyph { advance: 0 }
+  for i, glyph in glyphs {
+    x = converted.advance - glyph.left
+    if i > 0 and x + glyph.right > widest_glyph { break }
+    converted.advance = x + glyph.right
+    for contour in glyph.body + glyph.marks {
+      for point in contour.points {
+        converted.points.push((whole(point.x) + x, whole(baseline - point.y)))
+      }
+
+      converted.contour_ends.push(converted.points.size - 1)
+    }
   }
 
   converted

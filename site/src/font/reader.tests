@@ -45,6 +45,11 @@ pub fn written_by(
   sounds.join("-")
 }
 
+// Whether a character has this drawing in a program that makes no substitutions.
+pub fn is_plainly_drawn(font: [u8], character: Char, drawn: FontGlyph) -> Bool {
+  looks_like(font, glyph_for(font, :format_4, Int(character)), drawn)
+}
+
 fn looks_like(font: [u8], glyph: Int, drawn: FontGlyph) -> Bool {
   offsets = table_in(font, "loca")
   word(table_in(font, "hmtx"), 4 * glyph) == drawn.advance

@@ -1,12 +1,13 @@
 import unicode
-import ../ink/spelling { sound_from, spell }
+import ../ink/spelling { sound_from, spell, spell_in }
 import ../rules/ancestor { latin_sounds, max_letters }
 import ../rules/example { example_family }
 import ../rules/letters { Sign }
 import ../rules/likeness { Shape }
+import ../rules/reforms { Inventory, StandIn, drop, inventory_of }
 import ../rules/scripts { Scripts }
 import ../rules/strokes { Stroke, sketch }
-import ./reader { CharacterTable, table_in, written_by }
+import ./reader { CharacterTable, is_plainly_drawn, table_in, written_by }
 
 fn font_of(sounds: [Str]) -> List<u8> {
   school = School { tool: :knife, habit: :plain, haste: 0, generations: 1, seed: 0 }
@@ -184,6 +185,44 @@ test "a font writes any Latin word as the page does, with any sounds" (
   )
 }
 
+fn font_for(script: Inventory) -> (List<u8>, List<Letter>) {
+  alphabet = alphabet_of(script.letters.map(letter => letter.sound))
+  (font_file("Skarn", alphabet, none, dropped: script.dropped), alphabet)
+}
+
+test "a font writes stand-ins as the page does, whichever sounds are dropped" (
+  sound_keys: SoundKeys,
+  drops: List<(u8, Keys)>,
+  word_keys: List<Key>,
+) {
+  typed = keys[..3] + sound_keys.map(sound => sound.map(key => keys[key]).join(""))
+  sounds = Set.of(typed.filter_map(it => sound_from(it))).keys()
+  script = inventory_of(sounds).reformed(drops.map(((pick, picks)) => {
+    drop(sounds[pick % sounds.size], StandIn(picks.map(it => sounds[it % sounds.size])))
+  }))
+
+  (font, alphabet) = font_for(script)
+  extra = word_keys.map(key => keys[key]).join("")
+  for joined in [extra]
+      + typed.flat_map(first => typed.map(next => "{first}{next}{extra.first_chars(1)}")) {
+    word = joined.replace("i\u{307}", "İ").replace("\u{307}", "")
+    spelling = spell_in(script, word)
+    if not spelling.missing.is_empty() { continue }
+    letters = spelling.words.flat_map(it => it.letters).map(at => alphabet[at].sound)
+    expect written_by(font, :format_4, word, alphabet, none) == letters.join("-")
+  }
+}
+
+test "with ligatures off, a dropped letter is still drawn as its whole stand-in" {
+  (font, alphabet) = font_for(inventory_of(["k", "s", "x"]).reformed([drop("x", ["k", "s"])]))
+  (k, s) = (FontGlyph(Glyph(alphabet[0], none)), FontGlyph(Glyph(alphabet[1], none)))
+  expect is_plainly_drawn(font, 'X', FontGlyph {
+    advance: k.advance + s.advance,
+    points: k.points + s.points.map(((x, y)) => (x + k.advance, y)),
+    contour_ends: k.contour_ends + s.contour_ends.map(end => end + k.points.size),
+  })
+}
+
 fn signed_word(font: [u8], tag: Str, at: Size) -> Int {
   Int(i16.wrap(table_in(font, tag).be16(at) else panic("the table is too short")))
 }
@@ -213,7 +252,8 @@ test "a script with a very long name still has a font" {
   expect name_in(font_file("Aru".repeat(9000), [], none), 1).starts_with(utf16("AruAru"))
 }
 
-// A letter only gains a mark when an earlier one has the same marks, so the nth has fewer than n.
+// A letter only gains a mark when an earlier one has the same marks, so unless letters are dropped,
+// the nth has fewer than n.
 type Marks = List<Sign> where it.size < max_letters
 
 test "a font can hold the most marks that a letter can have" {
@@ -221,6 +261,16 @@ test "a font can hold the most marks that a letter can have" {
   font = font_file("Skarn", [Letter { sound: "a", shape: Shape(sketch("30 36")), marks }], none)
   (left, right) = (signed_word(font, "head", 36), signed_word(font, "head", 40))
   expect 0 < left and 10_000 < right < signed_word(font, "hhea", 10)
+}
+
+test "a font can hold a stand-in whose letters have dozens of marks" {
+  alphabet = [
+    Letter { sound: "a", shape: Shape(sketch("30 36")), marks: List.filled(80, Sign.bar) },
+  ]
+  font =
+    font_file("Skarn", alphabet, none, dropped: [Dropped { sound: "b", stand_in: ["a", "a", "a"] }])
+  expect written_by(font, :format_4, "b", alphabet, none) == "a-a-a"
+  expect 10_000 < signed_word(font, "head", 40) < signed_word(font, "hhea", 10)
 }
 
 test "a font's lines have room for all its ink, by each of its three sets of metrics" (

@@ -8,9 +8,9 @@ import ./characters { Ligature, Split }
 // Glyph 0 is for characters that the font lacks, and glyph 1 is the space.
 pub const first_letter = 2
 
-// `looks` has the letter that each glyph looks like, from `first_letter` on. After the alphabet
-// come stand-ins, which differ from its glyphs in the ligatures that they join. One with no letter
-// is blank.
+// `looks` has the sound that each glyph looks like, from `first_letter` on. After the sounds' own
+// glyphs come doubles, which differ from them in the ligatures that they join. One with no sound is
+// blank.
 pub data Typing {
   looks: List<Size?>,
   glyph_of: Map<Char, Int> = Map(),
@@ -35,7 +35,7 @@ pub fn Typing.new(sounds: [Sound]) -> Typing {
 
     if glyphs.size > 1 {
       // İ is an i and a dot, if some sound has that dot.
-      glyph = typing.add_stand_in(letter_for(typed, sounds))
+      glyph = typing.add_double(letter_for(typed, sounds))
       typing.glyph_of[typed] = glyph
       typing.splits.push(Split { glyph, parts: glyphs })
     } else if glyphs is [glyph] {
@@ -74,7 +74,7 @@ fn Typing.add_ligatures(edit self, sounds: [Sound]) -> Map<Char, Int> {
       // A part that isn't a sound by itself still needs a glyph, for the ligature to replace.
       part = glyph_of_part.get(character)
         else sounds.find_where(it => it == "{character}").map(letter => first_letter + letter)
-        else @add_stand_in(letter_for(character, sounds))
+        else @add_double(letter_for(character, sounds))
       glyph_of_part[character] = part
       parts.push(part)
     }
@@ -88,10 +88,10 @@ fn Typing.add_ligatures(edit self, sounds: [Sound]) -> Map<Char, Int> {
 // Returns a glyph that looks like this letter, and joins no ligature.
 fn Typing.lone_glyph(edit self, letter: Size) -> Int {
   own = first_letter + letter
-  if @ligatures.any(ligature => ligature.parts.has(own)) { @add_stand_in(letter) } else { own }
+  if @ligatures.any(ligature => ligature.parts.has(own)) { @add_double(letter) } else { own }
 }
 
-fn Typing.add_stand_in(edit self, letter: Size?) -> Int {
+fn Typing.add_double(edit self, letter: Size?) -> Int {
   @looks.push(letter)
   first_letter + @looks.size - 1
 }

@@ -66,6 +66,11 @@ view Inscription(id: ScriptId, words: [Word], missing: [Text]) {
     )
   }
 
+  fn download_font() {
+    dropped = studio.inventory(@stage.id).dropped
+    downloads.save_font(@stage.name(studio.family), @alphabet, @school, dropped)
+  }
+
   <figure class={surface_of(@school)} aria-label="Written in {@name}">
     <figcaption>
       <strong>{@name}</strong>
@@ -93,11 +98,7 @@ view Inscription(id: ScriptId, words: [Word], missing: [Text]) {
       <menus.MenuItem disabled={words.is_empty()} on.click={download_picture()}>
         "This sentence, as a picture (SVG)"
       </menus.MenuItem>
-      <menus.MenuItem
-        on.click={downloads.save_font(@stage.name(studio.family), @alphabet, @school)}
-      >
-        "This script, as a font (TTF)"
-      </menus.MenuItem>
+      <menus.MenuItem on.click={download_font()}>"This script, as a font (TTF)"</menus.MenuItem>
     </menus.Menu>
   </figure>
 }
