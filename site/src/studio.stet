@@ -7,6 +7,7 @@ import ./downloads
 import ./rules/example { example_family }
 import ./rules/family { Family, ScriptId, ancestor_id, max_branches }
 import ./rules/founding { new_daughter }
+import ./rules/life { life_of }
 import ./rules/reach { Reach }
 import ./rules/reforms { Inventory }
 import ./rules/scripts { Scripts }
@@ -52,7 +53,20 @@ var chosen_sound = "a"
 
 // If what was chosen has been removed, the ancestor or the first letter stands in for it.
 pub live selected_id: ScriptId = if @family.has(@chosen_id) { @chosen_id } else { ancestor_id }
-pub live letter_index: Size = @family.find_letter(@chosen_sound) else 0
+live writable = inventory(@selected_id).sounds()
+
+pub live selected_sound =
+  @writable.first_where(sound => sound == @chosen_sound) else @writable.first()
+
+pub live selected_life = life_of(@family, @selected_id, @selected_sound else "")
+
+// Returns the place of the selected sound's letter in a script, or else of the first of its
+// stand-in. A script that never had the sound has the ancestor's letter that it came from.
+pub fn letter_index(id: ScriptId) -> Size {
+  script = inventory(id)
+  sounds = [@selected_sound, @selected_life.ancestral_sound()].filter_map(sound => sound)
+  sounds.flat_map(sound => script.places_for(sound)).first() else 0
+}
 
 pub fn select_script(id: ScriptId) { @chosen_id = id }
 pub fn select_letter(sound: Str) { @chosen_sound = sound }

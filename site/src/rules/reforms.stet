@@ -17,6 +17,9 @@ pub type StandIn = List<Sound> where 1 <= it.size <= max_stand_in
 
 pub data Dropped is Json { sound: Sound, stand_in: StandIn }
 
+// Describes how a dropped sound is written, such as "as k-s".
+pub fn written_as(stand_in: [Sound]) -> Text { "as {stand_in.join("-")}" }
+
 pub type Reform = gain(Origin) | drop(Dropped)
 pub Reform is Json
 

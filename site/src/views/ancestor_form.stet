@@ -13,7 +13,7 @@ import ./letter_picker { LetterPicker }
 import ./pad { Pad, PadKeys }
 
 pub view AncestorForm() {
-  if studio.scripts.alphabet(ancestor_id).get(studio.letter_index) is some(letter) {
+  if studio.scripts.alphabet(ancestor_id).get(studio.letter_index(ancestor_id)) is some(letter) {
     <LetterEditor key={letter.sound} letter={letter}/>
   } else {
     <p>"This alphabet has no letters. Add one below."</p>
@@ -55,7 +55,7 @@ view LetterEditor(letter: Letter) {
     </div>
     <small role="status">
       alphabet = studio.scripts.alphabet(ancestor_id)
-      if studio.script_ids.first_where(id => is_worn_away_in(id)) is some(id) {
+      if studio.script_ids.first_where(id => is_worn_away_in(id, letter.sound)) is some(id) {
         "This wears away to nothing in {studio.family.name_of(id)}, so draw it larger."
       } else if alphabet.first_where(it => it.sound != letter.sound and are_confusable(it, letter))
           is some(twin) {
@@ -68,9 +68,18 @@ view LetterEditor(letter: Letter) {
   </div>
 }
 
-fn is_worn_away_in(id: ScriptId) -> Bool {
-  studio.scripts.alphabet(id).get(studio.letter_index) is some(letter)
-    and has_worn_away(letter, studio.family.school_of(id))
+fn is_worn_away_in(id: ScriptId, ancestral_sound: Str) -> Bool {
+  sounds = heirs_in(id, ancestral_sound)
+  studio.scripts.alphabet(id).any(letter => {
+    sounds.has(letter.sound) and has_worn_away(letter, studio.family.school_of(id))
+  })
+}
+
+// Returns the sounds of a script's letters that descend from one of the ancestor's.
+fn heirs_in(id: ScriptId, ancestral_sound: Str) -> List<Text> {
+  branch = studio.family.branches.get(id) else return [ancestral_sound]
+  sources = heirs_in(branch.parent, ancestral_sound)
+  studio.inventory(id).letters.filter(it => sources.has(it.source)).map(it => "{it.sound}")
 }
 
 // These start from the letter that's saved, which another tab may have changed since it was drawn.

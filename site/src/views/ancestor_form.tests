@@ -1,7 +1,8 @@
 import test_tabs { BrowserTab, css, open_tab }
-import ../helpers { expected_ink, first_word, ink_in, labeled, stored_family }
-import ../rules/example { example_family }
+import ../helpers { expected_ink, first_word, ink_in, labeled, open_with, stored_family }
+import ../rules/example { example_family, example_with, temple_aru }
 import ../rules/likeness { Shape }
+import ../rules/reforms { drop, gain }
 import ../rules/scripts { Scripts }
 import ../rules/strokes { sketch }
 
@@ -99,6 +100,15 @@ test "the page says so if a letter is drawn too small to survive" {
   draw(tab, letter_l)
   expect tab.is_visible("Draw on the square to add a stroke.")
   expect not tab.has_text(css(labeled("Written in Temple Aru")), "Worn away")
+}
+
+test "the pad warns of a letter that only wears away under another sound" {
+  tab = open_with(example_with([(temple_aru, drop("k", ["q"])), (temple_aru, gain("kh", "k"))]))
+  for label in ["Old Aru", "Edit k", "Clear"] { tab.click(label) }
+  draw(tab, [(500.0, 700.0), (500.0, 770.0)])
+  expect tab.is_visible("This wears away to nothing in Temple Aru, so draw it larger.")
+  tab.click("Edit l")
+  expect tab.is_visible("Draw on the square to add a stroke.")
 }
 
 test "inventing a letter can be undone" {

@@ -67,7 +67,7 @@ view Cell(id: ScriptId, index: Size) {
   <button
     class="plain tile"
     aria-label="{letter.sound} in {studio.family.name_of(id)}"
-    aria-pressed={id == studio.selected_id and index == studio.letter_index}
+    aria-pressed={id == studio.selected_id and letter.sound == studio.selected_sound}
     on.click={
       studio.select_script(id)
       studio.select_letter(letter.sound)

@@ -2,18 +2,29 @@ import ../rules/family { ScriptId }
 import ../studio
 import ./letter { LetterPicture }
 
-// A script's whole alphabet, from which to select a letter.
+// A script's whole alphabet and then its dropped sounds, from which to select one.
 pub view LetterPicker(id: ScriptId, verb: Str) {
   <div class="letter-picker">
-    for i, letter in studio.scripts.alphabet(id) key letter.sound {
+    for letter in studio.scripts.alphabet(id) key letter.sound {
       <button
         class="plain tile"
         aria-label="{verb} {letter.sound}"
-        aria-pressed={i == studio.letter_index}
+        aria-pressed={letter.sound == studio.selected_sound}
         on.click={studio.select_letter(letter.sound)}
       >
         <LetterPicture letter={letter} school={studio.family.school_of(id)}/>
         <i class="sound">{letter.sound}</i>
+      </button>
+    }
+    for gone in studio.inventory(id).dropped key gone.sound {
+      <button
+        class="plain tile"
+        aria-label="{verb} dropped {gone.sound}"
+        aria-pressed={gone.sound == studio.selected_sound}
+        on.click={studio.select_letter(gone.sound)}
+      >
+        <span class="gap">"—"</span>
+        <del class="sound">{gone.sound}</del>
       </button>
     }
   </div>

@@ -29,7 +29,7 @@ pub view SchoolForm(id: ScriptId, branch: Branch) {
           aria-pressed={tool == @school.tool}
           on.click={change_school(id, :tool, it => it.tool = tool)}
         >
-          if studio.scripts.alphabet(branch.parent).get(studio.letter_index) is some(model) {
+          if studio.scripts.alphabet_after(id, 0).get(studio.letter_index(id)) is some(model) {
             <Preview model={model} school={trial}/>
           }
           {tool.label}

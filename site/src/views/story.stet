@@ -1,28 +1,46 @@
 // Follows one letter from the ancestor to the selected script, a generation at a time.
 import ../rules/chronicle { markings_in }
 import ../rules/family { ScriptId }
+import ../rules/letters { letter_for }
+import ../rules/reforms { Origin, written_as }
 import ../studio
 import ./letter { LetterPicture, surface_of }
 import ./letter_picker { LetterPicker }
 
 pub view Story() {
-  if studio.family.originals.get(studio.letter_index) is some(original) {
+  live life = studio.selected_life
+
+  if studio.selected_sound is some(sound) {
+    name = studio.family.name_of(studio.selected_id)
     <div class="panel-intro">
       <p>
-        "How “{original.sound}” came to be in {studio.family.name_of(studio.selected_id)}. "
+        if @life.dropped_in is none {
+          "How “{sound}” came to be in {name}. "
+        } else {
+          "Why {name} has no letter for “{sound}”. "
+        }
         "Pick another letter here, or another script in the tree."
       </p>
     </div>
     <div class="story stack">
       <LetterPicker id={studio.selected_id} verb="Follow"/>
-      for id in studio.family.lineage(studio.selected_id) { <Chapter id={id}/> }
+      for chapter in @life.chapters key chapter.id {
+        <Chapter id={chapter.id} origin={chapter.letter}/>
+      }
+      if @life.dropped_in is some(id)
+          and studio.inventory(studio.selected_id).stand_in_for(sound) is some(stand_in) {
+        <p class="ending">
+          "“{sound}” was dropped in {studio.family.name_of(id)}. "
+          "{name} writes it {written_as(stand_in)}."
+        </p>
+      }
     </div>
   } else {
     <p>"Give the ancestor a letter, and you can follow it here."</p>
   }
 }
 
-view Chapter(id: ScriptId) {
+view Chapter(id: ScriptId, origin: Origin) {
   live name = studio.family.name_of(id)
   live school = studio.family.school_of(id)
   live markings = markings_in(studio.scripts, id)
@@ -33,11 +51,12 @@ view Chapter(id: ScriptId) {
       if @school is some(known) {
         <small>{known.generations.with_noun("generation", "generations")}</small>
       }
+      if origin.is_gained() { <small>"“{origin.source}” gives “{origin.sound}”"</small> }
     </h2>
     <ol class="frames {surface_of(@school)}">
       for generation in 1..=(@school?.generations else 1) {
         letter =
-          studio.scripts.alphabet_after(id, generation).get(studio.letter_index) else continue
+          letter_for(studio.scripts.alphabet_after(id, generation), origin.sound) else continue
         <li>
           <LetterPicture letter={letter} school={@school}/>
           for i, change in letter.changes key i { <small>{change.label}</small> }

@@ -3,7 +3,10 @@ import ../helpers {
   expected_ink, family_with_twins, ink_in, ink_of, is_clear_above, labeled, open_with,
   open_with_tails,
 }
-import ../rules/example { example_family }
+import ../rules/example {
+  example_family, example_with, isle_round, river_hand, skarn_runes, temple_aru,
+}
+import ../rules/reforms { drop, gain }
 import ../rules/scripts { Scripts }
 
 with test_tabs
@@ -30,6 +33,41 @@ test "a letter is followed through each generation of its own line" {
     expect tab.texts(css("{shown} small")).filter(it => it.contains("stroke"))
       == letter.changes.map(it => "{it.label}")
   }
+}
+
+test "a gained letter is followed back through each change of sound" {
+  family = example_with([(temple_aru, gain("th", "t")), (skarn_runes, gain("dh", "th"))])
+  (tab, scripts) = (open_with(family), Scripts(family))
+  tab.click("Life of a letter")
+  tab.click("Skarn Runes")
+  for sound in ["th", "dh"] {
+    tab.click("Follow {sound}")
+    expect ink_in(tab, frame("Old Aru", 1)) == expected_ink(scripts, 0, "t")
+    expect ink_in(tab, frame("Temple Aru", 6)) == expected_ink(scripts, temple_aru, "th")
+    expect ink_in(tab, frame("Skarn Runes", 8)) == expected_ink(scripts, skarn_runes, sound)
+  }
+
+  expect tab.texts(css(".script-heading small"))
+    == ["6 generations", "“t” gives “th”", "8 generations", "“th” gives “dh”"]
+  expect tab.texts(css("{frame("Temple Aru", 1)} b")) == ["Marked apart from “t”"]
+  tab.click("River Hand")
+  expect tab.has_text(css(".panel-intro"), "How “a” came to be in River Hand.")
+}
+
+test "a dropped letter's life ends where it was dropped, and one that's gained again has another" {
+  family = example_with([(river_hand, drop("c", ["k", "s"])), (isle_round, gain("c", "g"))])
+  (tab, scripts) = (open_with(family), Scripts(family))
+  tab.click("Life of a letter")
+  tab.click("Court Veshti")
+  tab.click("Follow dropped c")
+  expect tab.is_visible("“c” was dropped in River Hand. Court Veshti writes it as k-s.")
+  expect tab.count(css(".frames li")) == 1
+  expect ink_in(tab, frame("Old Aru", 1)) == expected_ink(scripts, 0, "c")
+  tab.click("Isle Round")
+  expect tab.count(css(".ending")) == 0 and tab.count(css(".frames li")) == 1 + 8 + 6
+  expect ink_in(tab, frame("Old Aru", 1)) == expected_ink(scripts, 0, "g")
+  expect ink_in(tab, frame("River Hand", 8)) == expected_ink(scripts, river_hand, "g")
+  expect ink_in(tab, frame("Isle Round", 6)) == expected_ink(scripts, isle_round, "c")
 }
 
 test "a mark is noted once, on the letter that got it" {

@@ -81,6 +81,7 @@ view Card(id: ScriptId) {
   live name = studio.family.name_of(id)
   live stage = replay.stage_of(id)
   live school = studio.family.school_of(@stage.id)
+  live first = studio.letter_index(@stage.id)
 
   <button
     class="plain script-card {surface_of(@school)}"
@@ -93,10 +94,7 @@ view Card(id: ScriptId) {
       // The selected letter comes first, so that the tree shows what becomes of it.
       alphabet = studio.scripts.alphabet_after(@stage.id, @stage.generation)
       for i in 0..min(letters_on_card, alphabet.size) {
-        <LetterPicture
-          letter={alphabet[(studio.letter_index + i) % alphabet.size]}
-          school={@school}
-        />
+        <LetterPicture letter={alphabet[(@first + i) % alphabet.size]} school={@school}/>
       }
     </span>
     <strong>{@name}</strong>

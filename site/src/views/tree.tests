@@ -1,6 +1,8 @@
 import test_tabs { css, open_tab, wait }
-import ../helpers { expected_ink, ink_in, labeled }
-import ../rules/example { example_family }
+import ../helpers { expected_ink, ink_in, ink_of, labeled, open_with }
+import ../rules/example { example_family, example_with, river_hand, temple_aru }
+import ../rules/letters { Letter }
+import ../rules/reforms { drop, gain }
 import ../rules/scripts { Scripts }
 
 with test_tabs
@@ -24,6 +26,28 @@ test "the cards begin with the letter that's chosen in the chart" {
     first = ".script-card{labeled(scripts.family.name_of(id))} .letter:first-child"
     expect ink_in(tab, first) == expected_ink(scripts, id, "c")
   }
+}
+
+test "a card without the chosen letter begins with its stand-in, or with the letter that gave it" {
+  family = example_with([(temple_aru, gain("th", "t")), (river_hand, drop("c", ["k"]))])
+  (tab, scripts) = (open_with(family), Scripts(family))
+  tab.click("Life of a letter")
+  tab.click("Temple Aru")
+  for (chosen, shown) in [
+    ("c", ["c", "c", "k"]),
+    ("m", ["m", "m", "m"]),
+    ("th", ["t", "th", "t"]),
+  ] {
+    tab.click("Follow {chosen}")
+    for id, sound in shown {
+      first = ".script-card{labeled(family.name_of(id))} .letter:first-child"
+      expect ink_in(tab, first) == expected_ink(scripts, id, sound)
+    }
+  }
+
+  // A preview is copied by itself, so it earns no mark.
+  unmarked = Letter { ..scripts.alphabet(temple_aru)[26], marks: [] }
+  expect ink_in(tab, ".tools .on-chisel") == ink_of(unmarked, family.school_of(temple_aru))
 }
 
 test "a new daughter at the edge of a wide tree is brought into view" {

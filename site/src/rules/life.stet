@@ -1,0 +1,29 @@
+// Traces a letter back to the ancestor, through each change of sound.
+import ./ancestor { Sound }
+import ./family { Family, ScriptId }
+import ./reforms { Origin }
+
+// The letter as one script has it.
+pub data Chapter { id: ScriptId, letter: Origin }
+
+// The chapters run from the ancestor to the script that was asked about, or else to the parent of
+// the one that dropped the letter. There are none for a sound that the script can't write.
+pub data Life { chapters: List<Chapter> = [], dropped_in: ScriptId? = none }
+
+pub fn life_of(family: Family, id: ScriptId, sound: Str) -> Life {
+  letter = family.inventory(id).origin_of(sound)
+  var life = match family.branches.get(id) {
+    some(branch) => life_of(family, branch.parent, letter?.source else sound)
+    none => Life {}
+  }
+
+  if letter is some(own) {
+    life.chapters.push(Chapter { id, letter: own })
+  } else if life.dropped_in is none and not life.chapters.is_empty() {
+    life.dropped_in = id
+  }
+
+  life
+}
+
+pub fn Life.ancestral_sound(self) -> Sound? { @chapters.first()?.letter.sound }
