@@ -1,5 +1,6 @@
 // SVG files of a sentence and of the comparison chart, for use outside the page.
 import markup
+import ../rules/comparison { chart_note, chart_rows }
 import ../rules/family { ScriptId }
 import ../rules/letters { Letter }
 import ../rules/school { School }
@@ -13,6 +14,7 @@ import ./writing { is_leftward, letters_in, line_frame, word_space, write }
 const margin = 400
 const gap = 250
 const longest_line = 18_000
+const note_height = 500
 
 // The picture is in one color on a clear background, to suit a map or a book's page.
 pub fn sentence_picture(words: [Word], alphabet: [Letter], school: School?) -> Text {
@@ -52,26 +54,41 @@ pub fn chart_picture(scripts: Scripts, columns: [ScriptId]) -> Text {
 
   var cell = square
   for glyphs in alphabets { cell = cell.holding_all(glyphs) }
-  row_height = cell.height() + gap
+  inventories = columns.map(id => scripts.family.inventory(id))
+  has_gains = inventories.any(script => script.letters.any(letter => letter.is_gained()))
+  row_height = cell.height() + gap + if has_gains { note_height } else { 0 }
 
+  sounds = chart_rows(scripts.family)
   var shapes = List<Html>(), x = 1000
-  for row, original in scripts.family.originals {
-    shapes.push(caption(original.sound, 500, (row + 1) * row_height - cell.top))
+  for row, sound in sounds {
+    shapes.push(caption(sound, 500, (row + 1) * row_height - cell.top))
   }
 
   for column, id in columns {
     name = scripts.family.name_of(id)
-    width = max(cell.width() + 4 * gap, room_for(name))
+    notes = sounds.map(sound => chart_note(inventories[column], sound))
+    widest_note = notes.filter_map(note => note).map(note => room_for(note)).max() else 0
+    width = max(cell.width() + 4 * gap, max(room_for(name), widest_note))
     shapes.push(caption(name, x + width / 2, 0))
     left = x + (width - cell.width()) / 2
-    for row, glyph in alphabets[column] {
-      shapes.push(placed(glyph, left - cell.left, (row + 1) * row_height - cell.top))
+    for row, sound in sounds {
+      top = (row + 1) * row_height - cell.top
+      place = inventories[column].place_of(sound)
+      if place is some(at) {
+        shapes.push(placed(alphabets[column][at], left - cell.left, top))
+      }
+
+      if notes[row] is some(note) {
+        shapes.push(
+          caption(note, x + width / 2, if place is none { top } else { top + cell.bottom - gap })
+        )
+      }
     }
 
     x += width
   }
 
-  svg_file(x, (scripts.family.originals.size + 1) * row_height, shapes)
+  svg_file(x, (sounds.size + 1) * row_height, shapes)
 }
 
 // The picture's font depends on what opens it, so this is a generous guess at a caption's width.

@@ -1,8 +1,9 @@
-import ../rules/ancestor { Drawing, Original, latin_sounds }
+import ../rules/ancestor { Drawing, Original, Sound, latin_sounds }
 import ../rules/family { Branch, Family }
 import ../rules/geometry { Bounds, point }
 import ../rules/letters { Sign }
 import ../rules/likeness { Shape }
+import ../rules/reforms { drop, gain }
 import ../rules/strokes { Stroke, sketch }
 
 test "words wrap, and one that's too long has a line to itself" {
@@ -96,6 +97,51 @@ test "the chart's picture has all its ink, with each letter clear of the others 
   parts = ink_of(picture) + captions
   expect shows_all_its_ink(picture) and parts.size == if drawing.is_empty() { 12 } else { 32 }
   for i, part in parts { expect parts[..i].all(other => are_apart(part, other)) }
+}
+
+test "the chart's picture has each letter and note in its own cell, clear of the others" (
+  drawing: Drawing,
+  school: School,
+) {
+  if drawing.is_empty() { return }
+  var family = Family("M")
+  for sound in [Sound("a"), "b", "語語語"] { _ = family.add_letter(Original { sound, drawing }) }
+  _ = family.add_branch(Branch { name: "D", parent: 0, school })
+  for reform in [drop("a", ["語語語", "語語語", "b"]), gain("c", "語語語"), gain("d", "a")] {
+    expect family.add_reform(1, reform) is none
+  }
+
+  scripts = Scripts(family)
+  picture = chart_picture(scripts, [0, 1])
+  texts =
+    picture.split_text("</text>").list().filter_map(it => it.cut_last('>').1.map(text => "{text}"))
+  expect texts[..13] == [
+    "a", "b", "語語語", "c", "d", "M", "—", "—", "D", "as 語語語-語語語-b", "from 語語語", "from a",
+    "",
+  ]
+
+  var captions = List<Bounds>()
+  for i, at in numbers_in(picture, "<text", ">") {
+    half = F64(texts[i].chars.list().sum(c => if c == '語' { 180 } else { 100 }))
+    captions.push(Bounds {
+      left: at[0] - half,
+      top: at[1] - 360.0,
+      right: at[0] + half,
+      bottom: at[1] + 120.0,
+    })
+  }
+
+  ink = ink_of(picture)
+  parts = ink + captions
+  expect shows_all_its_ink(picture) and ink.size == 3 + 4
+  for i, part in parts { expect parts[..i].all(other => are_apart(part, other)) }
+
+  // The daughter's letters are in the last four rows, and her first note is level with "a".
+  expect captions[9].top == captions[0].top
+  for i, letter in scripts.alphabet(1) {
+    expect picture.split_text("<path").list()[4 + i].contains(path_data(Glyph(letter, school).body))
+    expect numbers_in(picture, "translate(", ")")[3 + i][1] == captions[1 + i].top + 360.0 - 620.0
+  }
 }
 
 test "the chart's picture has room for names whose every character is as wide as it's tall" {

@@ -1,20 +1,20 @@
-// The comparison chart has a row for each letter and a column for each script.
+// The comparison chart has a row for each sound and a column for each script.
 import fields
 import icons { Icon }
 import extra/data_table
 import ../downloads
 import ../ink/pictures { chart_picture }
+import ../rules/comparison { chart_note, chart_rows }
 import ../rules/family { ScriptId, ancestor_id }
+import ../rules/letters { letter_for }
 import ../studio
 import ./letter { LetterPicture }
 
-pub data ChartRow { sound: Text, index: Size }
+pub data ChartRow { sound: Text }
 pub ChartRow is fields.Fields
 
 pub view Chart() {
-  live rows = List.filled_by(studio.family.originals.size, index => {
-    ChartRow { sound: studio.family.originals[index].sound, index }
-  })
+  live rows = chart_rows(studio.family).map(sound => ChartRow { sound })
 
   live columns = [data_table.column("sound", "Sound", width: 84)] + studio.script_ids.map(id => {
     data_table.column(field_of(id), studio.family.name_of(id), width: 110, has_data: false)
@@ -48,7 +48,7 @@ pub view Chart() {
   >
     view cell(row, field) {
       if script_of(field) is some(id) {
-        <Cell id={id} index={row.index}/>
+        <Cell id={id} sound={row.sound}/>
       } else {
         <i class="sound">{row.sound}</i>
       }
@@ -61,18 +61,19 @@ pub view Chart() {
 fn field_of(id: ScriptId) -> Text { "{id} {studio.family.name_of(id)}" }
 fn script_of(field: Str) -> ScriptId? { ScriptId.of(try field.cut(' ').0.to_int()) }
 
-view Cell(id: ScriptId, index: Size) {
-  letter = studio.scripts.alphabet(id).get(index) else return
-
-  <button
-    class="plain tile"
-    aria-label="{letter.sound} in {studio.family.name_of(id)}"
-    aria-pressed={id == studio.selected_id and letter.sound == studio.selected_sound}
-    on.click={
-      studio.select_script(id)
-      studio.select_letter(letter.sound)
-    }
-  >
-    <LetterPicture letter={letter} school={studio.family.school_of(id)}/>
-  </button>
+view Cell(id: ScriptId, sound: Str) {
+  if letter_for(studio.scripts.alphabet(id), sound) is some(letter) {
+    <button
+      class="plain tile"
+      aria-label="{sound} in {studio.family.name_of(id)}"
+      aria-pressed={id == studio.selected_id and sound == studio.selected_sound}
+      on.click={
+        studio.select_script(id)
+        studio.select_letter(sound)
+      }
+    >
+      <LetterPicture letter={letter} school={studio.family.school_of(id)}/>
+    </button>
+  }
+  if chart_note(studio.inventory(id), sound) is some(note) { <i class="note">{note}</i> }
 }

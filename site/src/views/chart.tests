@@ -1,11 +1,14 @@
 import random
 import test_tabs { BrowserTab, css, open_tab, role }
 import ../helpers {
-  family_of_look_alikes, family_with_twins, ink_in, ink_of, ink_of_look_alikes, is_clear_above,
-  is_inside, labeled, open_with, open_with_tails, with_rim,
+  expected_ink, family_of_look_alikes, family_with_twins, ink_in, ink_of, ink_of_look_alikes,
+  is_clear_above, is_inside, labeled, open_with, open_with_tails, with_rim,
 }
 import ../ink/glyphs { Glyph, path_data }
-import ../rules/example { example_family }
+import ../rules/example {
+  court_veshti, example_family, example_with, isle_round, river_hand, skarn_runes, temple_aru,
+}
+import ../rules/reforms { drop, gain }
 import ../rules/scripts { Scripts }
 
 with test_tabs
@@ -28,6 +31,53 @@ test "each cell shows its own script's letter, in that script's ink" {
       expect tab.count(css("{cell} .mark")) == min(letter.marks.size, 1)
       expect ink_in(tab, cell) == ink_of(letter, family.school_of(id))
     }
+  }
+}
+
+fn row_texts(tab: BrowserTab, number: Int) -> List<Text> {
+  tab.texts(css(".chart tbody tr > *"))[8 * (number - 1)..8 * number]
+}
+
+test "a gained sound has a row after the ancestor's, in the order of the columns" {
+  set_time_limit(120s)
+  family = example_with([
+    (river_hand, gain("sh", "s")),
+    (skarn_runes, gain("ng", "n")),
+    (temple_aru, gain("th", "t")),
+    (court_veshti, gain("ng", "g")),
+    (isle_round, drop("sh", ["s", "h"])),
+  ])
+  (tab, scripts) = (open_with(family), Scripts(family))
+  tab.click("Comparison chart")
+  expect tab.count(css(".chart tbody tr")) == 29
+  expect row_texts(tab, 27) == ["th", "—", "from t", "", "", "—", "—", "—"]
+  expect row_texts(tab, 28) == ["ng", "—", "—", "from n", "—", "—", "from g", "—"]
+  expect row_texts(tab, 29) == ["sh", "—", "—", "—", "—", "from s", "", "as s-h"]
+  expect ink_in(tab, labeled("th in Skarn Runes")) == expected_ink(scripts, skarn_runes, "th")
+  expect ink_in(tab, labeled("ng in Court Veshti")) == expected_ink(scripts, court_veshti, "ng")
+  expect is_clear_above(
+    tab,
+    "{labeled("th in Temple Aru")} path",
+    "{labeled("th in Temple Aru")} + i",
+  )
+}
+
+test "a dropped letter's cell has its stand-in, until the sound is gained again" {
+  set_time_limit(120s)
+  family = example_with([
+    (river_hand, drop("c", ["k"])),
+    (river_hand, drop("x", ["k", "s"])),
+    (isle_round, drop("k", ["q"])),
+    (court_veshti, gain("c", "g")),
+  ])
+  (tab, scripts) = (open_with(family), Scripts(family))
+  tab.click("Comparison chart")
+  expect tab.count(css(".chart tbody tr")) == 26
+  expect row_texts(tab, 3) == ["c", "", "", "", "", "as k", "from g", "as q"]
+  expect row_texts(tab, 24) == ["x", "", "", "", "", "as k-s", "as k-s", "as q-s"]
+  for sound in ["c", "d", "z"] {
+    expect ink_in(tab, labeled("{sound} in Court Veshti"))
+      == expected_ink(scripts, court_veshti, sound)
   }
 }
 
