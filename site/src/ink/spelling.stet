@@ -1,7 +1,7 @@
 // Spells a sentence with an alphabet's sounds.
 import unicode
 import ../rules/ancestor { Sound }
-import ../rules/reforms { Inventory }
+import ../rules/reforms { Inventory, Obstacle, StandIn }
 
 // `letters` are positions in the alphabet that the word was spelled with.
 pub data Word { text: Text, letters: List<Size> }
@@ -19,6 +19,16 @@ fn normalized(text: Str) -> Text {
 pub fn sound_from(typed: Str) -> Sound? {
   [word] = unicode.words(typed) else return none
   Sound.of(normalized(word))
+}
+
+// Spells what's typed for a letter that's to be dropped, with a script's other letters.
+pub fn stand_in_from(typed: Str, dropped: Sound, script: Inventory) -> StandIn {
+  others = script.letters.map(letter => letter.sound).filter(sound => sound != dropped)
+  spelling = spell(typed, others)
+  if spelling.missing.first() is some(text) { fail Obstacle.no_other_letter(text) }
+  if spelling.words.is_empty() { fail Obstacle.no_stand_in }
+  letters = spelling.words.flat_map(word => word.letters)
+  StandIn.of(letters.map(at => others[at])) else fail Obstacle.too_long(dropped)
 }
 
 // Some bytes of a run, and the letter that stands for them, if there is one.

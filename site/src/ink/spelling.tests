@@ -120,3 +120,13 @@ test "a dropped sound still counts as a sound, for its length and for its accent
     == ["e-n-h", "t-h", "t"]
   expect spelling.missing == ["?"]
 }
+
+test "a stand-in is spelled like a sentence, but only with the other letters" {
+  script = inventory_of(sounds).reformed([drop("e", ["n"])])
+  expect stand_in_from(" Thñ ", "n", script) == ["th", "ñ"]
+  expect stand_in_from("t h", "n", script) == ["t", "h"]
+  expect stand_in_from("th", "th", script) == ["t", "h"]
+    and stand_in_from("ñ", "ñ", script) == ["n"]
+  expect stand_in_from("te", "n", script) fails Obstacle.no_other_letter("e")
+  expect stand_in_from("\u{301}", "n", script) fails Obstacle.no_stand_in
+}

@@ -11,6 +11,7 @@ pub type Setting = tool | habit | haste | generations | seed
 pub type Reach =
   | name(ScriptId)
   | school(ScriptId, Setting)
+  | reforms(ScriptId)
   | removal(ScriptId)
   | new_daughter
   | letters
@@ -27,6 +28,11 @@ pub spec fn Reach.allows(self, before: Family, after: Family) -> Bool {
       and if before.school_of(id) is some(was) {
         after.school_of(id) is some(now) and differs_only_in(setting, was, now)
       }
+    :reforms(id) => differs_only_at(before, after, id)
+      and after.ancestor_name == before.ancestor_name
+      and after.branches.get(id)?.name == before.branches.get(id)?.name
+      and after.branches.get(id)?.parent == before.branches.get(id)?.parent
+      and after.school_of(id) == before.school_of(id)
     :removal(id) => differs_only_within(before, after, id) and is_part_of(after, before)
     :new_daughter => is_part_of(before, after)
     :letters => has_same_tree(before, after)
@@ -65,7 +71,7 @@ spec fn is_part_of(smaller: Family, whole: Family) -> Bool {
 pub spec fn Reach.spares(self, family: Family, id: ScriptId) -> Bool {
   match self {
     :name(_) | :new_daughter => true
-    :school(changed, _) | :removal(changed) => not family.is_within(id, changed)
+    :school(changed, _) | :reforms(changed) | :removal(changed) => not family.is_within(id, changed)
     :letters | :last_stroke(_) => false
   }
 }

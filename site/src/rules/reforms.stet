@@ -39,6 +39,7 @@ pub type Obstacle =
   | already_has(Sound)
   | alphabet_full
   | not_inherited(Sound)
+  | no_stand_in
   | no_other_letter(Text)
   | too_long(Sound)
   | too_many

@@ -10,6 +10,8 @@
   outline: none;
 }
 
+header p { overflow-wrap: anywhere }
+
 header input {
   width: 100%;
   margin-bottom: 0.2rem;

@@ -4,6 +4,7 @@ import widgets/toasts
 import ../rules/family { ScriptId, max_branches }
 import ../studio
 import ./ancestor_form { AncestorForm }
+import ./letters_form { LettersForm }
 import ./school_form { SchoolForm }
 
 pub view Inspector(id: ScriptId) {
@@ -27,7 +28,10 @@ pub view Inspector(id: ScriptId) {
         }
       </p>
     </header>
-    if @branch is some(branch) { <SchoolForm id={id} branch={branch}/> } else { <AncestorForm/> }
+    if @branch is some(branch) {
+      <SchoolForm id={id} branch={branch}/>
+      <LettersForm key={id} id={id} branch={branch}/>
+    } else { <AncestorForm/> }
     <footer>
       <button
         class="primary"

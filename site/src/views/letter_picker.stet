@@ -24,7 +24,7 @@ pub view LetterPicker(id: ScriptId, verb: Str) {
         on.click={studio.select_letter(gone.sound)}
       >
         <span class="gap">"—"</span>
-        <del class="sound">{gone.sound}</del>
+        <i class="sound">{gone.sound}</i>
       </button>
     }
   </div>

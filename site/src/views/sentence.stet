@@ -35,6 +35,8 @@ pub view Sentences() {
   <p class="spelling-note" role="status">
     if not @missing_from_all.is_empty() {
       "Left out, for want of a letter: {@missing_from_all.join(" ")}"
+    } else if @spellings.any((_, spelling) => not spelling.missing.is_empty()) {
+      "What some scripts leave out is listed beside them."
     } else {
       "Type anything, and every script will write it."
     }

@@ -93,8 +93,10 @@ test "a stand-in joins no longer sound, and what only some scripts leave out is 
   expect tab.texts(css("figcaption:has(.missing) strong"))
     == ["Old Aru", "Temple Aru", "Skarn Runes", "Ledger Wedge"]
   expect tab.texts(css(".missing")) == List.filled(4, "Left out: þ")
+  tab.type("Sentence to write", "þ")
+  expect tab.is_visible("What some scripts leave out is listed beside them.")
   tab.type("Time", "0")
-  expect tab.is_visible("Left out, for want of a letter: þ !") and tab.count(css(".missing")) == 0
+  expect tab.is_visible("Left out, for want of a letter: þ") and tab.count(css(".missing")) == 0
 }
 
 test "all the ink of one line is above all the ink of the next" {

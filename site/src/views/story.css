@@ -1,4 +1,4 @@
-.story { --letter-size: 2.2rem }
+.story { overflow-wrap: anywhere; --letter-size: 2.2rem }
 
 .frames {
   display: flex;

@@ -40,6 +40,19 @@
   white-space: nowrap;
 }
 
+.lapses {
+  position: absolute;
+  right: -0.2rem;
+  bottom: calc(100% - 0.2rem);
+  padding: 0 0.4rem;
+  border-radius: 1rem;
+  background: var(--rubric);
+  color: white;
+  font-size: 0.7rem;
+  font-weight: 600;
+  white-space: nowrap;
+}
+
 .add {
   position: absolute;
   top: calc(100% - 1px);

@@ -81,12 +81,14 @@ view Card(id: ScriptId) {
   live name = studio.family.name_of(id)
   live stage = replay.stage_of(id)
   live school = studio.family.school_of(@stage.id)
+  live lapses = studio.inventory(id).obstacles.count(obstacle => obstacle is not none)
   live first = studio.letter_index(@stage.id)
 
   <button
     class="plain script-card {surface_of(@school)}"
     class.unborn={@stage.id != id}
     aria-label={@name}
+    aria-describedby={if @lapses > 0 { "lapses-{id}" } else { none }}
     aria-pressed={id == studio.selected_id}
     on.click={studio.select_script(id)}
   >
@@ -107,5 +109,6 @@ view Card(id: ScriptId) {
         "Draw its letters"
       }
     </small>
+    if @lapses > 0 { <span id="lapses-{id}" class="lapses">"{@lapses} lapsed"</span> }
   </button>
 }
