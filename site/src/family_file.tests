@@ -3,7 +3,7 @@ import unicode
 import ./ink/spelling { spell }
 import ./rules/ancestor { Original, Sound }
 import ./rules/example { example_family, example_with, river_hand }
-import ./rules/reforms { drop, gain }
+import ./rules/reforms { Origin, drop, gain }
 import ./rules/family { Branch, ScriptId, ancestor_id, max_branches }
 import ./rules/founding { new_daughter }
 import ./rules/school { School }
@@ -85,8 +85,9 @@ test "a sound has to be just as Add letter would have left it" {
   }
 }
 
-test "gains and drops go into the file, even if they have lapsed" {
+test "gains, drops and fresh copies go into the file, even if they have lapsed" {
   var family = example_with([(river_hand, gain("ph", "p")), (river_hand, drop("f", ["ph"]))])
+  family.recopy(river_hand, Origin { sound: "ph", source: "p" }, 7)
   expect read_family(family_text(family)) == family
   family.remove_letter("p")
   expect read_family(family_text(family)) == family

@@ -5,7 +5,9 @@
 import random { Rng }
 import ./geometry { pi }
 import ./habits
-import ./letters { Alphabet, Change, Letter, are_distinct, has_rival, is_fairly_marked, tell_apart }
+import ./letters {
+  Alphabet, Chance, Change, Letter, are_distinct, has_rival, is_fairly_marked, tell_apart,
+}
 import ./likeness { Shape }
 import ./school { School, Tool }
 import ./shortcuts
@@ -62,7 +64,7 @@ pub fn copy_letter(model: Letter, school: School, generation: Int) -> Letter {
 
   if model.shape.strokes.is_empty() { return model }
   as_read = habits.as_read(model.shape.strokes, model.habit, school.habit)
-  (strokes, changes) = copy_strokes(as_read, model.sound, school, generation)
+  (strokes, changes) = copy_strokes(as_read, model.sound, model.chance, school, generation)
   Letter { ..model, shape: Shape(strokes), habit: school.habit, changes }
 }
 
@@ -70,12 +72,13 @@ pub fn copy_letter(model: Letter, school: School, generation: Int) -> Letter {
 fn copy_strokes(
   take strokes: List<Stroke>,
   sound: Str,
+  chance: Chance,
   school: School,
   generation: Int,
 ) -> (List<Stroke>, List<Change>) {
   claim if not (old strokes).is_empty() { not result.0.is_empty() }
 
-  var luck = luck_of(sound, school, generation)
+  var luck = luck_of(sound, chance, school, generation)
   slip(edit strokes, school, edit luck)
   var changes = take_shortcuts(edit strokes, school, edit luck)
   tools.suit_to_tool(edit strokes, school.tool)
@@ -95,8 +98,8 @@ fn copy_strokes(
 
 // Each copying of each letter has random numbers of its own, so that adding a letter or a
 // generation doesn't change what happens to the others.
-fn luck_of(sound: Str, school: School, generation: Int) -> Rng {
-  var seed: u32 = school.seed
+fn luck_of(sound: Str, chance: Chance, school: School, generation: Int) -> Rng {
+  var seed: u32 = school.seed ^ chance
   for byte in sound.bytes { seed = (seed *% 16_777_619) ^ byte }
   random.stream(seed, generation)
 }
@@ -165,7 +168,7 @@ pub proof fn marks_have_rivals(
 
 // Whether two letters are the same, apart from their marks.
 pub spec fn is_same_but_for_marks(a: Letter, b: Letter) -> Bool {
-  a.sound == b.sound and a.shape == b.shape and a.habit == b.habit
+  a.sound == b.sound and a.shape == b.shape and a.habit == b.habit and a.chance == b.chance
 }
 
 // What a school makes of a letter's strokes doesn't depend on the alphabet that it's in.

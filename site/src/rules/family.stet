@@ -1,7 +1,8 @@
 // A family is all that the writer has decided: the ancestor's letters, and the tree of branches.
 import json { Json }
 import ./ancestor { Drawing, Original, Sound, max_letters }
-import ./reforms { Inventory, Obstacle, Reform, Reforms }
+import ./letters { Chance, first_copy }
+import ./reforms { Inventory, Obstacle, Origin, Reform, Reforms }
 import ./school { School }
 
 pub type ScriptId = Size
@@ -11,7 +12,17 @@ pub const ancestor_id = 0
 // This limit keeps a whole family quick to work out again after each edit.
 pub const max_branches = 24
 
-pub data Branch is Json { name: Text, parent: ScriptId, school: School, reforms: Reforms = [] }
+// `recopies` goes by origin, since a gained letter may give way to an inherited one of the same
+// sound.
+pub data Branch is Json {
+  name: Text,
+  parent: ScriptId,
+  school: School,
+  reforms: Reforms = [],
+  recopies: Map<Origin, Chance> = Map(),
+}
+
+pub fn Branch.chance_of(self, letter: Origin) -> Chance { @recopies.get(letter) else first_copy }
 
 pub type Family {
   pub readonly ancestor_name: Text,
@@ -158,19 +169,58 @@ pub fn Family.add_reform(edit self, id: ScriptId, reform: Reform) -> Obstacle? {
   none
 }
 
-// Removes the reform in one place of a daughter's list.
+// Removes the reform in one place of a daughter's list. A gain takes its letter's fresh copy with
+// it.
 pub fn Family.take_back(edit self, id: ScriptId, at: Size) {
   claim differs_only_at(old self, self, id)
   claim if (old @branches).get(id) is some(was) and at < was.reforms.size {
     @branches.get(id) is some(now)
-      and now == Branch { ..was, reforms: now.reforms }
+      and now == Branch { ..was, reforms: now.reforms, recopies: now.recopies }
       and now.reforms == was.reforms[..at] + was.reforms[at + 1..]
+      and keeps_copies(was, now)
   } else {
     identical(self, old self)
   }
 
   if edit @branches.get(id) is some(branch) and at < branch.reforms.size {
-    _ = branch.reforms.remove(at)
+    removed = branch.reforms.remove(at)
+    if removed is :gain(letter) and letter.is_gained() and not branch.reforms.has(removed) {
+      _ = branch.recopies.swap_remove(letter)
+    }
+  }
+}
+
+// Whether each letter that a branch can still have is copied by the chance that it was.
+pub spec fn keeps_copies(was: Branch, now: Branch) -> Bool {
+  every letter: Origin {
+    now.chance_of(letter) == was.chance_of(letter)
+      or (letter.is_gained() and not now.reforms.has(:gain(letter)))
+  }
+}
+
+// Has one of a daughter's letters copied by another chance, or restores it with `first_copy`.
+pub fn Family.recopy(edit self, id: ScriptId, letter: Origin, chance: Chance) {
+  claim differs_only_at(old self, self, id)
+  claim if (old @branches).get(id) is some(was) and (old self).inventory(id).letters.has(letter) {
+    @branches.get(id) is some(now)
+      and differs_only_in_copy(was, now, letter)
+      and now.chance_of(letter) == chance
+  } else {
+    identical(self, old self)
+  }
+
+  if not @inventory(id).letters.has(letter) { return }
+  edit branch = @branches.get(id) else return
+  if chance == first_copy {
+    _ = branch.recopies.swap_remove(letter)
+  } else {
+    branch.recopies[letter] = chance
+  }
+}
+
+pub spec fn differs_only_in_copy(was: Branch, now: Branch, letter: Origin) -> Bool {
+  now == Branch { ..was, recopies: now.recopies } and every other: Origin {
+    other == letter or now.chance_of(other) == was.chance_of(other)
   }
 }
 
@@ -214,7 +264,7 @@ pub fn Family.renumbered(self) -> Family {
   for id in ids[1..] {
     branch = @branches.get(id) else panic("that's one of its ids")
     parent = ids.find(branch.parent) else panic("a parent is in the family")
-    _ = fresh.add_branch(Branch { ..branch, parent }) else panic("the branches fitted before")
+    _ = fresh.add_branch(Branch { ..copy branch, parent }) else panic("the branches fitted before")
   }
 
   fresh
@@ -243,6 +293,7 @@ pub spec fn differs_only_in_names(before: Family, after: Family) -> Bool {
     after.branches.get(id)?.parent == before.branches.get(id)?.parent
       and after.school_of(id) == before.school_of(id)
       and after.branches.get(id)?.reforms == before.branches.get(id)?.reforms
+      and after.branches.get(id)?.recopies == before.branches.get(id)?.recopies
   }
 }
 

@@ -20,13 +20,20 @@ pub table Change | label: Str {
   dropped        | "Dropped a stroke"
 }
 
-// `habit` and `changes` are those of the generation that wrote it, but `marks` are inherited too.
+// Picks one of the copies that the same scribes could have made of a letter.
+pub type Chance = u32
+
+pub const first_copy: Chance = 0
+
+// `habit` and `changes` are those of the generation that wrote it, and `chance` that of its branch,
+// but `marks` are inherited too.
 pub data Letter {
   sound: Text,
   shape: Shape,
   marks: List<Sign> = [],
   habit: Habit = :plain,
   changes: List<Change> = [],
+  chance: Chance = first_copy,
 }
 
 pub type Alphabet = List<Letter>
@@ -53,6 +60,7 @@ pub spec fn is_fairly_marked(marked: Letter, plain: Letter, others: [Letter]) ->
     and marked.shape == plain.shape
     and marked.habit == plain.habit
     and marked.changes == plain.changes
+    and marked.chance == plain.chance
     and marked.marks.size >= plain.marks.size
     and marked.marks[..plain.marks.size] == plain.marks
     and every added in plain.marks.size..marked.marks.size { has_rival(marked, added, others) }

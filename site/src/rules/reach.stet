@@ -1,7 +1,9 @@
 // How far a control's change to the family may go.
 import ./family {
-  Family, ScriptId, differs_only_at, differs_only_in_names, differs_only_within, has_same_tree,
+  Branch, Family, ScriptId, differs_only_at, differs_only_in_copy, keeps_copies,
+  differs_only_in_names, differs_only_within, has_same_tree,
 }
+import ./reforms { Origin }
 import ./school { School }
 import ./scripts { Scripts }
 import ./strokes { Stroke }
@@ -12,6 +14,7 @@ pub type Reach =
   | name(ScriptId)
   | school(ScriptId, Setting)
   | reforms(ScriptId)
+  | copy_of(ScriptId, Origin)
   | removal(ScriptId)
   | new_daughter
   | letters
@@ -20,19 +23,12 @@ pub type Reach =
 pub spec fn Reach.allows(self, before: Family, after: Family) -> Bool {
   match self {
     :name(id) => differs_only_at(before, after, id) and differs_only_in_names(before, after)
-    :school(id, setting) => differs_only_at(before, after, id)
+    :school(id, _) | :reforms(id) | :copy_of(id, _) => differs_only_at(before, after, id)
       and after.ancestor_name == before.ancestor_name
-      and after.branches.get(id)?.name == before.branches.get(id)?.name
-      and after.branches.get(id)?.parent == before.branches.get(id)?.parent
-      and after.branches.get(id)?.reforms == before.branches.get(id)?.reforms
-      and if before.school_of(id) is some(was) {
-        after.school_of(id) is some(now) and differs_only_in(setting, was, now)
+      and match before.branches.get(id) {
+        some(was) => after.branches.get(id) is some(now) and @allows_of_branch(was, now)
+        none => not after.branches.has(id)
       }
-    :reforms(id) => differs_only_at(before, after, id)
-      and after.ancestor_name == before.ancestor_name
-      and after.branches.get(id)?.name == before.branches.get(id)?.name
-      and after.branches.get(id)?.parent == before.branches.get(id)?.parent
-      and after.school_of(id) == before.school_of(id)
     :removal(id) => differs_only_within(before, after, id) and is_part_of(after, before)
     :new_daughter => is_part_of(before, after)
     :letters => has_same_tree(before, after)
@@ -43,6 +39,17 @@ pub spec fn Reach.allows(self, before: Family, after: Family) -> Bool {
         now == was
           or (now.sound == was.sound == sound and differ_by_last_stroke(was.drawing, now.drawing))
       }
+  }
+}
+
+spec fn Reach.allows_of_branch(self, was: Branch, now: Branch) -> Bool {
+  match self {
+    :school(_, setting) => now == Branch { ..was, school: now.school }
+      and differs_only_in(setting, was.school, now.school)
+    :reforms(_) => now == Branch { ..was, reforms: now.reforms, recopies: now.recopies }
+      and keeps_copies(was, now)
+    :copy_of(_, letter) => differs_only_in_copy(was, now, letter)
+    else => false
   }
 }
 
@@ -71,7 +78,8 @@ spec fn is_part_of(smaller: Family, whole: Family) -> Bool {
 pub spec fn Reach.spares(self, family: Family, id: ScriptId) -> Bool {
   match self {
     :name(_) | :new_daughter => true
-    :school(changed, _) | :reforms(changed) | :removal(changed) => not family.is_within(id, changed)
+    :school(changed, _) | :reforms(changed) | :copy_of(changed, _) | :removal(changed) =>
+      not family.is_within(id, changed)
     :letters | :last_stroke(_) => false
   }
 }

@@ -51,7 +51,7 @@ spec fn is_current(
   descents.get(id) is some(descent)
     and descent.school == branch.school
     and has_sounds_of(final_alphabet(first, descents, id), origins)
-    and are_models(descent.alphabets[0], parent, origins)
+    and are_models(descent.alphabets[0], parent, origins, branch)
 }
 
 spec fn has_sounds_of(letters: [Letter], origins: [Origin]) -> Bool {
@@ -59,10 +59,10 @@ spec fn has_sounds_of(letters: [Letter], origins: [Origin]) -> Bool {
 }
 
 // Whether each model is one letter of the parent, with its strokes and marks, under its new sound.
-spec fn are_models(models: [Letter], parent: [Letter], origins: [Origin]) -> Bool {
+spec fn are_models(models: [Letter], parent: [Letter], origins: [Origin], branch: Branch) -> Bool {
   models.size == origins.size and every i, origin in origins {
     letter_for(parent, origin.source) is some(source)
-      and models[i] == Letter { ..source, sound: origin.sound }
+      and models[i] == Letter { ..source, sound: origin.sound, chance: branch.chance_of(origin) }
   }
 }
 
@@ -105,7 +105,7 @@ pub fn Scripts.history(self, id: ScriptId) -> [Alphabet] {
   }
 
   claim if @family.branches.get(id) is some(branch) {
-    are_models(result[0], @alphabet(branch.parent), @family.inventory(id).letters)
+    are_models(result[0], @alphabet(branch.parent), @family.inventory(id).letters, branch)
   }
 
   claim every n, alphabet in result { alphabet == @alphabet_after(id, n) }
@@ -141,8 +141,11 @@ fn grow(family: Family, earlier: Descents) -> Scripts {
     }
 
     branch = family.branches.get(id) else panic("the id is one of the keys")
-    models =
-      models_from(final_alphabet(first, descents, branch.parent), family.inventory(id).letters)
+    models = models_from(
+      final_alphabet(first, descents, branch.parent),
+      family.inventory(id).letters,
+      branch,
+    )
     descents[id] = descend(models, branch.school, earlier.get(id))
   }
 
@@ -150,12 +153,12 @@ fn grow(family: Family, earlier: Descents) -> Scripts {
 }
 
 // Returns the letters that a daughter's first scribes set out to copy.
-fn models_from(parent: [Letter], origins: [Origin]) -> Alphabet {
-  claim are_models(result, parent, origins)
+fn models_from(parent: [Letter], origins: [Origin], branch: Branch) -> Alphabet {
+  claim are_models(result, parent, origins, branch)
 
   origins.map(origin => {
     source = letter_for(parent, origin.source) else panic("a source is one of the parent's letters")
-    Letter { ..source, sound: origin.sound }
+    Letter { ..source, sound: origin.sound, chance: branch.chance_of(origin) }
   })
 }
 
@@ -219,7 +222,7 @@ pub proof fn sounds_keep_their_places(scripts: Scripts, id: ScriptId, generation
 }
 
 // Whether a script has a letter for this sound in both families, which has come down from the same
-// drawing, by the same sounds and through the same schools.
+// drawing, by the same sounds, schools and chances.
 pub spec fn has_same_descent(a: Family, b: Family, id: ScriptId, sound: Sound) -> Bool {
   decreases id
 
@@ -233,6 +236,7 @@ pub spec fn has_same_descent(a: Family, b: Family, id: ScriptId, sound: Sound) -
     and now.school == was.school
     and a.inventory(id).origin_of(sound) is some(origin)
     and b.inventory(id).origin_of(sound) == origin
+    and now.chance_of(origin) == was.chance_of(origin)
     and has_same_descent(a, b, was.parent, origin.source)
 }
 

@@ -4,6 +4,7 @@ import sha256
 import ../ink/glyphs { Glyph, path_data, whole }
 import ../ink/outlines { Contour }
 import ./letters { Sign }
+import ./likeness { likeness }
 import ./example { court_veshti, example_family, example_with, isle_round, river_hand, temple_aru }
 import ./reforms { drop, gain }
 import ./school { Habit, Tool }
@@ -80,6 +81,35 @@ test "a gain gives way to an inherited letter, and comes back with the strokes t
   expect during.history(isle_round)[0][26] == letter_in(during, river_hand, "ng")
   family.remove_letter("ng")
   expect during.updated(family).alphabet(isle_round) == before.alphabet(isle_round)
+}
+
+test "a gained letter and an inherited one of the same sound each keep their own copy" {
+  var family = example_with([(isle_round, gain("ng", "n"))])
+  family.recopy(isle_round, Origin { sound: "ng", source: "n" }, 7)
+  gained = letter_in(Scripts(family), isle_round, "ng")
+  var plain = example_family()
+  original = Original { sound: "ng", drawing: sketch("00 66") }
+  expect family.add_letter(original) and plain.add_letter(original)
+  expect Scripts(family).alphabet(isle_round) == Scripts(plain).alphabet(isle_round)
+  family.recopy(isle_round, Origin.inherited("ng"), 8)
+  family.remove_letter("ng")
+  expect letter_in(Scripts(family), isle_round, "ng") == gained
+}
+
+test "a fresh copy keeps its branch's look, and so is nearer the first than other scribes' is" {
+  var recopied = example_family(), reseeded = example_family()
+  calm = School { tool: :quill, habit: :plain, haste: 0, generations: 20, seed: 1 }
+  recopied.set_school(river_hand, calm)
+  reseeded.set_school(river_hand, School { ..calm, seed: calm.seed ^ 77 })
+  first = Scripts(recopied)
+  for letter in recopied.inventory(river_hand).letters { recopied.recopy(river_hand, letter, 77) }
+  [by_chance, by_others] = [recopied, reseeded].map(family => {
+    Scripts(family)
+      .alphabet(river_hand)
+      .sum(it => likeness(it.shape, letter_in(first, river_hand, it.sound).shape))
+  }) else panic("there are two")
+
+  expect by_others < by_chance < 26 * 100
 }
 
 // A saved family has to give the same strokes and marks for good, since its writer may have printed
@@ -196,6 +226,20 @@ test "each mark is inked in the shape that it always has been, by every tool at 
   expect prints == [
     "86f262cc", "86f262cc", "f3883e4b", "77f1cfe6", "2badfd39", "f3883e4b", "28b7d095", "f842da4f",
   ]
+}
+
+// This is written out, so that a change to the way that reforms are saved can't go unnoticed.
+const saved_reforms = `"reforms":[{"drop":{"sound":"c","stand_in":["k","s"]}},`
+  + `{"gain":{"sound":"þ","source":"c"}},{"gain":{"sound":"zh","source":"z"}}],`
+  + `"recopies":[[{"sound":"e","source":"e"},4000000000],[{"sound":"þ","source":"c"},1]],`
+
+test "saved gains, drops and fresh copies give the strokes and marks that they always have" {
+  name = `"name":"River Hand",`
+  scripts =
+    Scripts(json.decode<Family>(saved_file.utf8_lossy().replace(name, name + saved_reforms)))
+  expect scripts.family.inventory(river_hand).obstacles == [none, none, none]
+  expect [ScriptId(river_hand), isle_round].map(id => fingerprint(scripts.history(id)))
+    == ["6ff454f4", "640325c1"]
 }
 
 // The example isn't saved until it's changed, but it may have been printed all the same.

@@ -31,7 +31,9 @@ pub view Inspector(id: ScriptId) {
     if @branch is some(branch) {
       <SchoolForm id={id} branch={branch}/>
       <LettersForm key={id} id={id} branch={branch}/>
-    } else { <AncestorForm/> }
+    } else {
+      <AncestorForm/>
+    }
     <footer>
       <button
         class="primary"

@@ -11,10 +11,10 @@
 .letters h2 { margin: 0 }
 .name { margin: 0; font: italic 1.1rem var(--font-heading) }
 
-form { display: grid; grid-template-columns: minmax(0, 1fr) 5rem; gap: 0.4rem }
+form, .copies { display: grid; grid-template-columns: minmax(0, 1fr) 5rem; gap: 0.4rem }
 form small { grid-column: 1 / -1 }
 form label { align-self: center }
-form button, form select { width: 100%; min-width: 0 }
+.copies button, form button, form select { width: 100%; min-width: 0 }
 .gain { margin-top: 0.35rem }
 
 ol { margin: 0; padding: 0; list-style: none }

@@ -1,7 +1,9 @@
 // The controls for a daughter's own letters.
+import icons { Icon }
 import ../ink/spelling { sound_from, stand_in_from }
 import ../rules/ancestor { Sound, max_letters }
 import ../rules/family { Branch, ScriptId }
+import ../rules/letters { Chance, first_copy }
 import ../rules/reforms { Dropped, Obstacle, Origin, Reform, max_reforms, max_stand_in, written_as }
 import ../studio
 import ./letter_picker { LetterPicker }
@@ -18,6 +20,17 @@ pub view LettersForm(id: ScriptId, branch: Branch) {
           "The letter “{sound}”"
           if letter.is_gained() { ", from “{letter.source}”" }
         </p>
+        <div class="copies">
+          <button on.click={recopy(id, letter, fresh_chance())}>
+            <Icon name={icons.dices}/>"Copy again"
+          </button>
+          <button
+            disabled={branch.chance_of(letter) == first_copy}
+            on.click={recopy(id, letter, first_copy)}
+          >
+            "Restore"
+          </button>
+        </div>
         if not letter.is_gained() {
           <DropForm key={sound} id={id} parent={branch.parent} sound={sound}/>
         }
@@ -48,6 +61,12 @@ pub view LettersForm(id: ScriptId, branch: Branch) {
       </ol>
     }
   </section>
+}
+
+fn fresh_chance() -> Chance { Chance(1 + Random.below((1 << 32) - 1)) }
+
+fn recopy(id: ScriptId, letter: Origin, chance: Chance) {
+  studio.change(:copy_of(id, letter), it => it.recopy(id, letter, chance))
 }
 
 fn described(reform: Reform) -> Text {

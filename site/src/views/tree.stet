@@ -109,6 +109,8 @@ view Card(id: ScriptId) {
         "Draw its letters"
       }
     </small>
-    if @lapses > 0 { <span id="lapses-{id}" class="lapses">"{@lapses} lapsed"</span> }
+    if @lapses > 0 {
+      <span id="lapses-{id}" class="lapses">"{@lapses} lapsed"</span>
+    }
   </button>
 }
