@@ -9,7 +9,6 @@ import ./rules/family { Family, ScriptId, ancestor_id, max_branches }
 import ./rules/founding { new_daughter }
 import ./rules/life { life_of }
 import ./rules/reach { Reach }
-import ./rules/reforms { Inventory }
 import ./rules/scripts { Scripts }
 
 // Earlier versions of the page saved in :local. What's there stands in until the next save.
@@ -36,11 +35,6 @@ pub var scripts = Scripts(@saved_family.value)
 pub live family = @scripts.family
 pub live script_ids = @family.subtree(ancestor_id)
 
-live inventories = Map.of(@script_ids, id => (id, @family.inventory(id)))
-
-// A view may outlast its script for a moment.
-pub fn inventory(id: ScriptId) -> Inventory { @inventories.get(id) else @family.inventory(id) }
-
 // This is checked after every event of every page test.
 tested claim @family == @saved_family.value
 
@@ -53,17 +47,17 @@ var chosen_sound = "a"
 
 // If what was chosen has been removed, the ancestor or the first letter stands in for it.
 pub live selected_id: ScriptId = if @family.has(@chosen_id) { @chosen_id } else { ancestor_id }
-live writable = inventory(@selected_id).sounds()
+live writable = @scripts.inventory(@selected_id).sounds()
 
 pub live selected_sound =
   @writable.first_where(sound => sound == @chosen_sound) else @writable.first()
 
-pub live selected_life = life_of(@family, @selected_id, @selected_sound else "")
+pub live selected_life = life_of(@scripts, @selected_id, @selected_sound else "")
 
 // Returns the place of the selected sound's letter in a script, or else of the first of its
 // stand-in. A script that never had the sound has the ancestor's letter that it came from.
 pub fn letter_index(id: ScriptId) -> Size {
-  script = inventory(id)
+  script = @scripts.inventory(id)
   sounds = [@selected_sound, @selected_life.ancestral_sound()].filter_map(sound => sound)
   sounds.flat_map(sound => script.places_for(sound)).first() else 0
 }

@@ -54,11 +54,11 @@ pub fn chart_picture(scripts: Scripts, columns: [ScriptId]) -> Text {
 
   var cell = square
   for glyphs in alphabets { cell = cell.holding_all(glyphs) }
-  inventories = columns.map(id => scripts.family.inventory(id))
+  inventories = columns.map(id => scripts.inventory(id))
   has_gains = inventories.any(script => script.letters.any(letter => letter.is_gained()))
   row_height = cell.height() + gap + if has_gains { note_height } else { 0 }
 
-  sounds = chart_rows(scripts.family)
+  sounds = chart_rows(scripts)
   var shapes = List<Html>(), x = 1000
   for row, sound in sounds {
     shapes.push(caption(sound, 500, (row + 1) * row_height - cell.top))

@@ -1,11 +1,12 @@
 // What the comparison chart says, on the page and in its picture.
 import ./ancestor { Sound }
-import ./family { Family, ancestor_id }
+import ./family { ancestor_id }
 import ./reforms { Inventory, written_as }
+import ./scripts { Scripts }
 
 // The ancestor's sounds come first, and then those that were gained, in the order of the columns.
-pub fn chart_rows(family: Family) -> List<Sound> {
-  letters = family.subtree(ancestor_id).flat_map(id => family.inventory(id).letters)
+pub fn chart_rows(scripts: Scripts) -> List<Sound> {
+  letters = scripts.family.subtree(ancestor_id).flat_map(id => scripts.inventory(id).letters)
   Set.of(letters.map(letter => letter.sound)).keys()
 }
 

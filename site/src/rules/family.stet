@@ -1,6 +1,6 @@
 // A family is all that the writer has decided: the ancestor's letters, and the tree of branches.
 import json { Json }
-import ./ancestor { Drawing, Original, Sound, max_letters }
+import ./ancestor { Drawing, Original, max_letters }
 import ./letters { Chance, first_copy }
 import ./reforms { Inventory, Obstacle, Origin, Reform, Reforms }
 import ./school { School }
@@ -56,24 +56,52 @@ pub fn Family.name_of(self, id: ScriptId) -> Text {
 // The ancestor has no school.
 pub fn Family.school_of(self, id: ScriptId) -> School? { @branches.get(id)?.school }
 
-// Works out which letters a script has, and how it writes the sounds that it has dropped.
-pub fn Family.inventory(self, id: ScriptId) -> Inventory {
-  claim terminates
-  decreases id
+pub type Inventories = Map<ScriptId, Inventory>
 
-  branch = @branches.get(id) else return Inventory.ancestral(@originals)
-  @inventory(branch.parent).reformed(branch.reforms)
+// Works out which letters each script has, and how it writes the sounds that it has dropped.
+pub fn Family.inventories(self) -> Inventories {
+  claim are_inventories_of(result, self)
+
+  var inventories = Map<ScriptId, Inventory>()
+  inventories[ancestor_id] = Inventory.ancestral(@originals)
+
+  // A parent's id is less than its daughters', so it's worked out before them.
+  ids = @branches.keys().sorted()
+  for at, id in ids {
+    invariant has_ancestral_inventory(inventories, @originals)
+    invariant every done, branch in @branches {
+      if at == ids.size or done < ids[at] { is_reformed(inventories, done, branch) }
+    }
+
+    branch = @branches.get(id) else panic("the id is one of the keys")
+    parent = inventories.get(branch.parent) else panic("a parent is worked out first")
+    inventory = parent.reformed(branch.reforms)
+    inventories[id] = inventory
+  }
+
+  inventories
 }
 
-// Every sound that a script can write, all its descendants can write.
-pub proof fn sounds_are_never_lost(family: Family, founder: ScriptId, id: ScriptId, sound: Sound) {
-  require family.is_within(id, founder) and family.inventory(founder).can_write(sound)
-  claim family.inventory(id).can_write(sound)
-  decreases id
+pub fn Family.inventory(self, id: ScriptId) -> Inventory {
+  @inventories().get(id) else Inventory.empty()
+}
 
-  if id != founder and family.branches.get(id) is some(branch) {
-    sounds_are_never_lost(family, founder, branch.parent, sound)
-  }
+pub spec fn are_inventories_of(inventories: Inventories, family: Family) -> Bool {
+  has_ancestral_inventory(inventories, family.originals)
+    and every id, branch in family.branches { is_reformed(inventories, id, branch) }
+}
+
+spec fn has_ancestral_inventory(inventories: Inventories, originals: [Original]) -> Bool {
+  inventories.get(ancestor_id) is some(first)
+    and first.letters == originals.map(original => Origin.inherited(original.sound))
+    and first.dropped.is_empty()
+    and first.obstacles.is_empty()
+}
+
+spec fn is_reformed(inventories: Inventories, id: ScriptId, branch: Branch) -> Bool {
+  inventories.get(branch.parent) is some(parent)
+    and parent.reformed(branch.reforms) returns _
+    and inventories.get(id) == parent.reformed(branch.reforms)
 }
 
 // Whether `id` is `founder` or descends from it.

@@ -1,3 +1,4 @@
+import ./ancestor { Sound }
 import ./example { example_family, example_with, isle_round, river_hand }
 import ./reforms { drop, gain }
 import ./trees { TreeEdit, family_after }

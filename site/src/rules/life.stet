@@ -1,7 +1,8 @@
 // Traces a letter back to the ancestor, through each change of sound.
 import ./ancestor { Sound }
-import ./family { Family, ScriptId }
+import ./family { ScriptId }
 import ./reforms { Origin }
+import ./scripts { Scripts }
 
 // The letter as one script has it.
 pub data Chapter { id: ScriptId, letter: Origin }
@@ -10,10 +11,10 @@ pub data Chapter { id: ScriptId, letter: Origin }
 // the one that dropped the letter. There are none for a sound that the script can't write.
 pub data Life { chapters: List<Chapter> = [], dropped_in: ScriptId? = none }
 
-pub fn life_of(family: Family, id: ScriptId, sound: Str) -> Life {
-  letter = family.inventory(id).origin_of(sound)
-  var life = match family.branches.get(id) {
-    some(branch) => life_of(family, branch.parent, letter?.source else sound)
+pub fn life_of(scripts: Scripts, id: ScriptId, sound: Str) -> Life {
+  letter = scripts.inventory(id).origin_of(sound)
+  var life = match scripts.family.branches.get(id) {
+    some(branch) => life_of(scripts, branch.parent, letter?.source else sound)
     none => Life {}
   }
 

@@ -1,11 +1,12 @@
 // How far a control's change to the family may go.
+import ./ancestor { Sound }
 import ./family {
-  Branch, Family, ScriptId, differs_only_at, differs_only_in_copy, keeps_copies,
+  Branch, Family, ScriptId, ancestor_id, differs_only_at, differs_only_in_copy, keeps_copies,
   differs_only_in_names, differs_only_within, has_same_tree,
 }
 import ./reforms { Origin }
 import ./school { School }
-import ./scripts { Scripts }
+import ./scripts { Scripts, follows_from_parent, has_same_descent }
 import ./strokes { Stroke }
 
 pub type Setting = tool | habit | haste | generations | seed
@@ -89,10 +90,99 @@ pub proof fn controls_spare_relatives(reach: Reach, before: Scripts, after: Scri
   require reach.allows(before.family, after.family)
   require before.family.has(id) and reach.spares(before.family, id)
   claim after.alphabet(id) == before.alphabet(id)
-  claim after.family.inventory(id) == before.family.inventory(id)
+  claim after.inventory(id) == before.inventory(id)
   decreases id
 
   if before.family.branches.get(id) is some(branch) {
     controls_spare_relatives(reach, before, after, branch.parent)
+    follows_from_parent(before, after, id)
+  }
+}
+
+// Whether a script has a letter for this sound in both families, which has come down by the same
+// sounds. One that was dropped, or that lapsed and gave way to another, hasn't.
+spec fn has_same_line(a: Scripts, b: Scripts, id: ScriptId, sound: Sound) -> Bool {
+  decreases id
+
+  a.inventory(id).origin_of(sound) is some(letter)
+    and b.inventory(id).origin_of(sound) == letter
+    and if a.family.branches.get(id) is some(branch) {
+      has_same_line(a, b, branch.parent, letter.source)
+    }
+}
+
+// A gain, a drop or Take back leaves the descent of every letter that it neither adds nor takes
+// away as it was. So by `other_letters_keep_their_strokes`, it changes none of their strokes.
+pub proof fn reforms_spare_other_letters(
+  before: Scripts,
+  after: Scripts,
+  changed: ScriptId,
+  id: ScriptId,
+  sound: Sound,
+) {
+  require Reach.reforms(changed).allows(before.family, after.family)
+  require before.family.has(id) and has_same_line(before, after, id, sound)
+  claim has_same_descent(before, after, id, sound)
+  decreases id
+
+  if before.family.branches.get(id) is some(branch)
+      and before.inventory(id).origin_of(sound) is some(letter) {
+    reforms_spare_other_letters(before, after, changed, branch.parent, letter.source)
+  }
+}
+
+// Whether a script's letter is one of `founder`'s, or descends from that.
+spec fn descends_from(
+  scripts: Scripts,
+  id: ScriptId,
+  sound: Sound,
+  founder: ScriptId,
+  forebear: Origin,
+) -> Bool {
+  decreases id
+
+  branch = scripts.family.branches.get(id) else return false
+  letter = scripts.inventory(id).origin_of(sound) else return false
+  (id == founder and letter == forebear)
+    or descends_from(scripts, branch.parent, letter.source, founder, forebear)
+}
+
+// Copy again and Restore likewise spare every letter that doesn't descend from the one that's
+// copied.
+pub proof fn recopies_spare_other_letters(
+  before: Scripts,
+  after: Scripts,
+  changed: ScriptId,
+  copied: Origin,
+  id: ScriptId,
+  sound: Sound,
+) {
+  require Reach.copy_of(changed, copied).allows(before.family, after.family)
+  require before.family.has(id) and before.inventory(id).has_letter(sound)
+  require not descends_from(before, id, sound, changed, copied)
+  claim has_same_descent(before, after, id, sound)
+  decreases id
+
+  recopies_keep_inventories(before, after, changed, copied, id)
+  if before.family.branches.get(id) is some(branch)
+      and before.inventory(id).origin_of(sound) is some(letter) {
+    recopies_spare_other_letters(before, after, changed, copied, branch.parent, letter.source)
+  }
+}
+
+proof fn recopies_keep_inventories(
+  before: Scripts,
+  after: Scripts,
+  changed: ScriptId,
+  copied: Origin,
+  id: ScriptId,
+) {
+  require Reach.copy_of(changed, copied).allows(before.family, after.family)
+  require before.family.has(id)
+  claim after.inventory(id) == before.inventory(id)
+  decreases id
+
+  if before.family.branches.get(id) is some(branch) {
+    recopies_keep_inventories(before, after, changed, copied, branch.parent)
   }
 }

@@ -63,6 +63,8 @@ pub type Inventory {
 
 fn has_sound(letters: [Origin], sound: Str) -> Bool { letters.any(letter => letter.sound == sound) }
 
+pub fn Inventory.empty() -> Inventory { Inventory { letters: [] } }
+
 pub fn Inventory.ancestral(originals: [Original]) -> Inventory {
   proved require originals.size <= max_letters and every later in 0..originals.size {
     every earlier in 0..later { originals[earlier].sound != originals[later].sound }

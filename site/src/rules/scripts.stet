@@ -2,11 +2,12 @@
 import ./ancestor { Original, Sound }
 import ./copying { drifts_alone, hand_down, has_same_letters, is_copy_of, is_same_but_for_marks }
 import ./family {
-  Branch, Family, ScriptId, ancestor_id, differs_only_in_names, differs_only_within, has_same_tree,
+  Branch, Family, Inventories, ScriptId, ancestor_id, are_inventories_of, differs_only_in_names,
+  differs_only_within, has_same_tree,
 }
-import ./letters { Alphabet, Letter, are_distinct, letter_for }
+import ./letters { Alphabet, Letter, are_distinct, first_copy, letter_for }
 import ./likeness { Shape }
-import ./reforms { Origin }
+import ./reforms { Inventory, Origin }
 import ./school { School }
 
 // One school's work on the alphabet that it was given, which is the first of `alphabets`.
@@ -19,13 +20,19 @@ fn Descent.new(models: [Letter], school: School) -> Descent {
   Descent { school, alphabets: hand_down(models, school) }
 }
 
-pub type Scripts { pub readonly family: Family, ancestor: Alphabet, descents: Descents }
+pub type Scripts {
+  pub readonly family: Family,
+  ancestor: Alphabet,
+  descents: Descents,
+  inventories: Inventories,
+}
   claim @ancestor == ancestral_letters(@family.originals)
-  claim is_as_drawn(@ancestor, @family.originals)
+  claim is_as_drawn(@ancestor, @family.originals) and not @descents.has(ancestor_id)
+  claim are_inventories_of(@inventories, @family)
   // Each branch shows its own school's work on the letters that it takes from its parent, so
   // nothing is out of date.
   claim every id, branch in @family.branches {
-    is_current(@family, @ancestor, @descents, id, branch)
+    is_current(@inventories, @ancestor, @descents, id, branch)
   }
 
 type Descents = Map<ScriptId, Frozen<Descent>>
@@ -37,21 +44,23 @@ spec fn is_as_drawn(letters: [Letter], originals: [Original]) -> Bool {
       and letter.shape.strokes == originals[i].drawing
       and letter.marks.is_empty()
       and letter.habit is :plain
+      and letter.chance == first_copy
   }
 }
 
 spec fn is_current(
-  family: Family,
+  inventories: Inventories,
   first: [Letter],
   descents: Descents,
   id: ScriptId,
   branch: Branch,
 ) -> Bool {
-  (parent, origins) = (final_alphabet(first, descents, branch.parent), family.inventory(id).letters)
+  parent = final_alphabet(first, descents, branch.parent)
   descents.get(id) is some(descent)
+    and inventories.get(id) is some(inventory)
     and descent.school == branch.school
-    and has_sounds_of(final_alphabet(first, descents, id), origins)
-    and are_models(descent.alphabets[0], parent, origins, branch)
+    and has_sounds_of(final_alphabet(first, descents, id), inventory.letters)
+    and are_models(descent.alphabets[0], parent, inventory.letters, branch)
 }
 
 spec fn has_sounds_of(letters: [Letter], origins: [Origin]) -> Bool {
@@ -84,6 +93,10 @@ pub fn Scripts.updated(self, family: Family) -> Scripts {
   grow(family, @descents)
 }
 
+pub fn Scripts.inventory(self, id: ScriptId) -> Inventory {
+  @inventories.get(id) else Inventory.empty()
+}
+
 pub fn Scripts.alphabet(self, id: ScriptId) -> [Letter] { final_alphabet(@ancestor, @descents, id) }
 
 // Returns a script as it was after some generations of its own school. After none, it has the
@@ -105,7 +118,7 @@ pub fn Scripts.history(self, id: ScriptId) -> [Alphabet] {
   }
 
   claim if @family.branches.get(id) is some(branch) {
-    are_models(result[0], @alphabet(branch.parent), @family.inventory(id).letters, branch)
+    are_models(result[0], @alphabet(branch.parent), @inventory(id).letters, branch)
   }
 
   claim every n, alphabet in result { alphabet == @alphabet_after(id, n) }
@@ -130,31 +143,38 @@ fn final_alphabet(first: [Letter], descents: Descents, id: ScriptId) -> [Letter]
 fn grow(family: Family, earlier: Descents) -> Scripts {
   claim identical(result.family, family)
 
-  first = ancestral_letters(family.originals)
+  (first, inventories) = (ancestral_letters(family.originals), family.inventories())
   var descents = Map<ScriptId, Frozen<Descent>>()
 
   // A parent's id is less than its daughters', so it's worked out before them.
   ids = family.branches.keys().sorted()
   for at, id in ids {
     invariant every done, branch in family.branches {
-      if at == ids.size or done < ids[at] { is_current(family, first, descents, done, branch) }
+      if at == ids.size or done < ids[at] { is_current(inventories, first, descents, done, branch) }
     }
 
+    invariant not descents.has(ancestor_id)
+
     branch = family.branches.get(id) else panic("the id is one of the keys")
-    models = models_from(
-      final_alphabet(first, descents, branch.parent),
-      family.inventory(id).letters,
-      branch,
-    )
+    inventory = inventories.get(id) else panic("every script has one")
+    prove inventories.get(branch.parent) is some(parent)
+      and has_sounds_of(final_alphabet(first, descents, branch.parent), parent.letters)
+      and every origin in inventory.letters { parent.has_letter(origin.source) }
+    models = models_from(final_alphabet(first, descents, branch.parent), inventory.letters, branch)
     descents[id] = descend(models, branch.school, earlier.get(id))
   }
 
-  Scripts { family, ancestor: first, descents }
+  Scripts { family, ancestor: first, descents, inventories }
 }
 
 // Returns the letters that a daughter's first scribes set out to copy.
 fn models_from(parent: [Letter], origins: [Origin], branch: Branch) -> Alphabet {
+  proved require every origin in origins {
+    any letter in parent { letter.sound == origin.source }
+  }
+
   claim are_models(result, parent, origins, branch)
+  claim never panics
 
   origins.map(origin => {
     source = letter_for(parent, origin.source) else panic("a source is one of the parent's letters")
@@ -172,6 +192,20 @@ fn descend(models: [Letter], school: School, earlier: Frozen<Descent>?) -> Froze
   Frozen.of(Descent(models, school))
 }
 
+// A daughter's letters follow from her parent's and her own choices.
+pub proof fn follows_from_parent(before: Scripts, after: Scripts, id: ScriptId) {
+  require before.family.branches.get(id) is some(was)
+    and after.family.branches.get(id) is some(now)
+    and now == Branch { ..was, name: now.name }
+    and after.alphabet(was.parent) == before.alphabet(was.parent)
+    and after.inventory(was.parent) == before.inventory(was.parent)
+  claim after.alphabet(id) == before.alphabet(id)
+  claim after.inventory(id) == before.inventory(id)
+
+  prove after.inventory(id) == before.inventory(id)
+  prove after.alphabet_after(id, 0) == before.alphabet_after(id, 0)
+}
+
 // Changing or removing one branch leaves every script that doesn't descend from it as it was.
 pub proof fn relatives_are_untouched(
   before: Scripts,
@@ -182,11 +216,12 @@ pub proof fn relatives_are_untouched(
   require differs_only_within(before.family, after.family, changed)
   require before.family.has(id) and not before.family.is_within(id, changed)
   claim after.alphabet(id) == before.alphabet(id)
-  claim after.family.inventory(id) == before.family.inventory(id)
+  claim after.inventory(id) == before.inventory(id)
   decreases id
 
   if before.family.branches.get(id) is some(branch) {
     relatives_are_untouched(before, after, changed, branch.parent)
+    follows_from_parent(before, after, id)
   }
 }
 
@@ -195,11 +230,12 @@ pub proof fn relatives_are_untouched(
 pub proof fn choices_decide_alphabets(before: Scripts, after: Scripts, id: ScriptId) {
   require differs_only_in_names(before.family, after.family) and before.family.has(id)
   claim after.alphabet(id) == before.alphabet(id)
-  claim after.family.inventory(id) == before.family.inventory(id)
+  claim after.inventory(id) == before.inventory(id)
   decreases id
 
   if before.family.branches.get(id) is some(branch) {
     choices_decide_alphabets(before, after, branch.parent)
+    follows_from_parent(before, after, id)
   }
 }
 
@@ -217,21 +253,45 @@ pub proof fn daughters_are_complete(scripts: Scripts, id: ScriptId) {
 pub proof fn sounds_keep_their_places(scripts: Scripts, id: ScriptId, generation: Size) {
   require scripts.family.has(id)
   require generation <= (scripts.family.school_of(id)?.generations else 0)
-  claim has_sounds_of(scripts.alphabet(id), scripts.family.inventory(id).letters)
-  claim has_sounds_of(scripts.alphabet_after(id, generation), scripts.family.inventory(id).letters)
+  claim has_sounds_of(scripts.alphabet(id), scripts.inventory(id).letters)
+  claim has_sounds_of(scripts.alphabet_after(id, generation), scripts.inventory(id).letters)
+}
+
+proof fn letter_is_in_its_place(scripts: Scripts, id: ScriptId, place: Size) {
+  require scripts.family.has(id) and place < scripts.inventory(id).letters.size
+  claim scripts.alphabet(id).get(place) is some(letter)
+    and letter_for(scripts.alphabet(id), scripts.inventory(id).letters[place].sound) == letter
+}
+
+// Every sound that a script can write, all its descendants can write.
+pub proof fn sounds_are_never_lost(
+  scripts: Scripts,
+  founder: ScriptId,
+  id: ScriptId,
+  sound: Sound,
+) {
+  require scripts.family.is_within(id, founder) and scripts.inventory(founder).can_write(sound)
+  claim scripts.inventory(id).can_write(sound)
+  decreases id
+
+  if id != founder and scripts.family.branches.get(id) is some(branch) {
+    sounds_are_never_lost(scripts, founder, branch.parent, sound)
+  }
 }
 
 // Whether a script has a letter for this sound in both families, which has come down from the same
 // drawing, by the same sounds, schools and chances.
-pub spec fn has_same_descent(a: Family, b: Family, id: ScriptId, sound: Sound) -> Bool {
+pub spec fn has_same_descent(a: Scripts, b: Scripts, id: ScriptId, sound: Sound) -> Bool {
   decreases id
 
   if id == ancestor_id {
-    return any original in a.originals { original.sound == sound and b.originals.has(original) }
+    return any original in a.family.originals {
+      original.sound == sound and b.family.originals.has(original)
+    }
   }
 
-  a.branches.get(id) is some(was)
-    and b.branches.get(id) is some(now)
+  a.family.branches.get(id) is some(was)
+    and b.family.branches.get(id) is some(now)
     and now.parent == was.parent
     and now.school == was.school
     and a.inventory(id).origin_of(sound) is some(origin)
@@ -248,17 +308,19 @@ pub proof fn other_letters_keep_their_strokes(
   id: ScriptId,
   sound: Sound,
 ) {
-  require has_same_descent(before.family, after.family, id, sound)
+  require has_same_descent(before, after, id, sound)
   claim letter_for(before.alphabet(id), sound) is some(was)
     and letter_for(after.alphabet(id), sound) is some(now)
     and is_same_but_for_marks(was, now)
   decreases id
 
   if before.family.branches.get(id) is some(branch)
-      and before.family.inventory(id).place_of(sound) is some(i)
-      and after.family.inventory(id).place_of(sound) is some(j) {
-    source = before.family.inventory(id).letters[i].source
+      and before.inventory(id).place_of(sound) is some(i)
+      and after.inventory(id).place_of(sound) is some(j) {
+    source = before.inventory(id).letters[i].source
     other_letters_keep_their_strokes(before, after, branch.parent, source)
+    letter_is_in_its_place(before, id, i)
+    letter_is_in_its_place(after, id, j)
     drifts_alone(
       before.alphabet_after(id, 0),
       i,
@@ -267,5 +329,31 @@ pub proof fn other_letters_keep_their_strokes(
       branch.school,
       branch.school.generations,
     )
+  }
+}
+
+// Adding, redrawing or removing the ancestor's other letters leaves this one's descent as it was,
+// in every script whose line hasn't dropped it.
+pub proof fn other_originals_keep_their_descent(
+  before: Scripts,
+  after: Scripts,
+  id: ScriptId,
+  original: Original,
+) {
+  require has_same_tree(before.family, after.family) and before.family.has(id)
+  require before.family.originals.has(original) and after.family.originals.has(original)
+  require every forebear, branch in before.family.branches {
+    if before.family.is_within(id, forebear) {
+      every reform in branch.reforms {
+        not (reform is :drop(gone) and gone.sound == original.sound)
+      }
+    }
+  }
+
+  claim has_same_descent(before, after, id, original.sound)
+  decreases id
+
+  if before.family.branches.get(id) is some(branch) {
+    other_originals_keep_their_descent(before, after, branch.parent, original)
   }
 }

@@ -79,7 +79,7 @@ fn is_worn_away_in(id: ScriptId, ancestral_sound: Str) -> Bool {
 fn heirs_in(id: ScriptId, ancestral_sound: Str) -> List<Text> {
   branch = studio.family.branches.get(id) else return [ancestral_sound]
   sources = heirs_in(branch.parent, ancestral_sound)
-  studio.inventory(id).letters.filter(it => sources.has(it.source)).map(it => "{it.sound}")
+  studio.scripts.inventory(id).letters.filter(it => sources.has(it.source)).map(it => "{it.sound}")
 }
 
 // These start from the letter that's saved, which another tab may have changed since it was drawn.

@@ -14,7 +14,7 @@ pub data ChartRow { sound: Text }
 pub ChartRow is fields.Fields
 
 pub view Chart() {
-  live rows = chart_rows(studio.family).map(sound => ChartRow { sound })
+  live rows = chart_rows(studio.scripts).map(sound => ChartRow { sound })
 
   live columns = [data_table.column("sound", "Sound", width: 84)] + studio.script_ids.map(id => {
     data_table.column(field_of(id), studio.family.name_of(id), width: 110, has_data: false)
@@ -75,5 +75,5 @@ view Cell(id: ScriptId, sound: Str) {
       <LetterPicture letter={letter} school={studio.family.school_of(id)}/>
     </button>
   }
-  if chart_note(studio.inventory(id), sound) is some(note) { <i class="note">{note}</i> }
+  if chart_note(studio.scripts.inventory(id), sound) is some(note) { <i class="note">{note}</i> }
 }

@@ -16,7 +16,7 @@ pub view LetterPicker(id: ScriptId, verb: Str) {
         <i class="sound">{letter.sound}</i>
       </button>
     }
-    for gone in studio.inventory(id).dropped key gone.sound {
+    for gone in studio.scripts.inventory(id).dropped key gone.sound {
       <button
         class="plain tile"
         aria-label="{verb} dropped {gone.sound}"

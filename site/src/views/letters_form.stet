@@ -9,7 +9,7 @@ import ../studio
 import ./letter_picker { LetterPicker }
 
 pub view LettersForm(id: ScriptId, branch: Branch) {
-  live script = studio.inventory(id)
+  live script = studio.scripts.inventory(id)
 
   <section class="letters" aria-label="Letters">
     <h2 class="script-heading">{@script.letters.size.with_noun("letter", "letters")}</h2>
@@ -127,11 +127,11 @@ fn drop(id: ScriptId, sound: Sound, typed: Str) -> Obstacle? {
 view GainForm(id: ScriptId, parent: ScriptId) {
   var typed = ""
   var problem: Text? = none
-  live sources = studio.inventory(parent).letters.map(letter => letter.sound)
+  live sources = studio.scripts.inventory(parent).letters.map(letter => letter.sound)
 
   // This follows the selected letter, so a source can be picked by its shape or from the list.
   live source = @sources.first_where(
-    it => it == studio.inventory(id).origin_of(studio.selected_sound else "")?.source
+    it => it == studio.scripts.inventory(id).origin_of(studio.selected_sound else "")?.source
   ) else @sources.get(studio.letter_index(parent))
 
   if @source is some(source) {

@@ -15,7 +15,7 @@ import ./letter { Ink, surface_of }
 import ./replay
 
 pub view Sentences() {
-  live inventories = studio.script_ids.map(id => studio.inventory(replay.stage_of(id).id))
+  live inventories = studio.script_ids.map(id => studio.scripts.inventory(replay.stage_of(id).id))
 
   // Scripts with the same inventory share one spelling, to keep typing quick.
   live spellings = Map.of(Set.of(@inventories).keys(), it => (it, spell_in(it, studio.sentence)))
@@ -69,7 +69,7 @@ view Inscription(id: ScriptId, words: [Word], missing: [Text]) {
   }
 
   fn download_font() {
-    dropped = studio.inventory(@stage.id).dropped
+    dropped = studio.scripts.inventory(@stage.id).dropped
     downloads.save_font(@stage.name(studio.family), @alphabet, @school, dropped)
   }
 

@@ -28,7 +28,7 @@ pub view Story() {
         <Chapter id={chapter.id} origin={chapter.letter}/>
       }
       if @life.dropped_in is some(id)
-          and studio.inventory(studio.selected_id).stand_in_for(sound) is some(stand_in) {
+          and studio.scripts.inventory(studio.selected_id).stand_in_for(sound) is some(stand_in) {
         <p class="ending">
           "“{sound}” was dropped in {studio.family.name_of(id)}. "
           "{name} writes it {written_as(stand_in)}."

@@ -81,7 +81,7 @@ view Card(id: ScriptId) {
   live name = studio.family.name_of(id)
   live stage = replay.stage_of(id)
   live school = studio.family.school_of(@stage.id)
-  live lapses = studio.inventory(id).obstacles.count(obstacle => obstacle is not none)
+  live lapses = studio.scripts.inventory(id).obstacles.count(obstacle => obstacle is not none)
   live first = studio.letter_index(@stage.id)
 
   <button
