@@ -92,6 +92,7 @@ button.tile {
 
   th, td { padding: 0.2rem 0.5rem; text-align: center }
   .tile { margin-inline: auto }
+  td:has(.tile) { vertical-align: top }
   .note { display: block; color: var(--muted-foreground); white-space: normal; overflow-wrap: anywhere }
 
   /* The scripts share the spare width, all of which the table would give to the last. */
