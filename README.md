@@ -60,11 +60,26 @@ drawn. That covers the copying, the measure and the marking. Most of the other p
 calls that return, and it's only tested that inking a letter and drawing the page never panic. Those
 about the page's handlers rest on Stet's model of a page, which is experimental.
 
-**Every letter descends from exactly one letter of the parent script.** It's proved that in each
-generation, each letter's strokes are the scribes' copy of the one letter in its place in the
-generation before, made without sight of any other. No letter is lost, gained, given another's sound
-or left with no strokes. What a copy looks like is only tested. A stroke may have no length, and
-it's only tested that the page reports each letter that has worn away like that. (`copying.stet`)
+**Every letter descends from exactly one letter of the parent script.** It's proved that each of a
+daughter's letters starts with the strokes and marks of one of her parent's, which has the same
+sound unless she gained it. In each generation, its strokes are the scribes' copy of the one letter
+in its place in the generation before, made without sight of any other. No letter is lost or gained
+but by her own drops and gains, or left with no strokes. What a copy looks like is only tested. A
+stroke may have no length, and it's only tested that the page reports each letter that has worn away
+like that. (`copying.stet`, `scripts.stet`, `reforms.stet`)
+
+**Every sound that a script can write, all its descendants can write,** with one to three letters
+that they really have, in every generation. That's proved, and so is that no script has over 48
+letters. It's also proved just when one gain or drop is possible, what it then does, and that a
+refused one changes nothing. That they're made in order, that one is refused only if it would lapse
+or be the 21st, the reasons given, the spelling of a typed stand-in, and putting one stand-in into
+another are only tested. (`reforms.stet`, `family.stet`, `scripts.stet`)
+
+**Gaining, dropping or recopying a letter never changes the strokes of one that doesn't descend from
+it.** For *Copy again* and *Restore*, that's proved of every such letter. For a gain, a drop or
+*Take back*, it's proved of every letter that's there before and after, and has come down by the
+same sounds. When a gain lapses or resumes, its sound may pass to another letter, with that one's
+strokes. That a fresh copy differs from the first is only tested. (`reach.stet`, `scripts.stet`)
 
 **A mark is added only when two letters become too similar.** It's proved that each new mark goes on
 a letter that was at least 80% like an earlier one with the same marks, that marks are inherited,
@@ -80,11 +95,11 @@ round. That it gives the figures just described, and that different marks look d
 tested. (`likeness.stet`)
 
 **Changing one branch leaves its ancestors and cousins untouched.** It's proved that adding,
-changing or removing a branch leaves the alphabet of every script outside it exactly as it was, and
-that a branch which is reused, and not worked out again, is never out of date. It's also proved that
-each of those edits does just what was asked, that a name makes no difference to any alphabet, that
-the tree has no cycles or orphans, and that no two letters share a sound. (`scripts.stet`,
-`family.stet`)
+changing or removing a branch leaves the letters and stand-ins of every script outside it exactly as
+they were, and that a branch which is reused, and not worked out again, is never out of date. It's
+also proved that each of those edits does just what was asked, that a name makes no difference to
+any alphabet, that the tree has no cycles or orphans, and that no two letters share a sound.
+(`scripts.stet`, `family.stet`)
 
 Each control says how far its change may reach, such as one branch's tool or one letter's last
 stroke. It's proved of every handler on the page that it stays within that, and that a branch's
@@ -99,8 +114,8 @@ one that's clearly unlike every letter, and otherwise keep the least like. This 
 **Changing one ancestral letter leaves the others' strokes alone.** It's proved that adding,
 redrawing or removing a letter does just that, and leaves the other letters, their order and the
 tree as they were. A new letter is refused only if its sound is taken or the alphabet is full. It's
-also proved that a letter which is left alone keeps its strokes in every script. Its marks can
-change, since it may gain or lose a look-alike. (`family.stet`, `scripts.stet`)
+also proved that a letter which is left alone keeps its strokes in every script that hasn't dropped
+it. Its marks can change, since it may gain or lose a look-alike. (`family.stet`, `scripts.stet`)
 
 **The family shown is the one that's saved.** It's proved that no handler turns the page to a family
 without first saving or loading it, and that each one that's saved is also shown. That includes an
@@ -119,17 +134,18 @@ what's written in the file, and that another tab's latest changes are seen first
 (`app.stet`, `studio.stet`)
 
 **A file is refused if it can't be used,** and then nothing is asked or changed. That includes one
-whose `next_id` is above a billion, or with a sound that *Add letter* wouldn't make, such as "O". A
-family that's already in the browser opens all the same, though a file of it that has such a sound
-won't until that's mended. One whose ids have passed a billion is renumbered in its file, which
-changes no stroke or mark. This is only tested. (`family_file.stet`)
+whose `next_id` is above a billion, or with a sound that *Add letter* wouldn't make, such as "O",
+among the ancestor's letters or in a gain or a drop. A family that's already in the browser opens
+all the same, though a file of it that has such a sound won't until that's mended. One whose ids
+have passed a billion is renumbered in its file, which changes no stroke or mark. This is only
+tested. (`family_file.stet`)
 
 **A saved family always gives the same strokes and the same marks,** in every generation of every
 script, since a writer may have printed them. Only her choices are saved, so no later change may
 alter what the copying makes of them, or the shape in which a stroke or a mark is inked, though it
-may move where a mark is drawn. This is only tested, against fingerprints of one saved family, of
-every tool with every habit, and of every mark in every tool's ink. Those must never be updated to
-fit new code. (`scripts.tests`)
+may move where a mark is drawn. This is only tested, against fingerprints of one saved family, with
+and without gains, drops and fresh copies, of every tool with every habit, and of every mark in
+every tool's ink. Those must never be updated to fit new code. (`scripts.tests`)
 
 **Wherever a letter is shown, all its marks show whole,** clear of captions and of other rows and
 lines. It's proved that the frame which is worked out for a letter, a word or an alphabet holds
@@ -144,23 +160,26 @@ into runs around such a character, come first and are only tested. It's proved t
 up from its start with nothing skipped or used twice, that each piece is the longest sound that fits
 there or else one character, and that the words keep their order. A character with no letter takes
 that of its first part, as "が" takes "か". Failing that it's left out, and is proved to be listed
-once. It's also proved that a sound has the same place in every script, so one spelling serves for
-all. (`spelling.stet`, `scripts.stet`)
+once. It's also proved that each sound that's found is then written with the script's own letter or
+stand-in, which joins nothing. Where the page lists what's left out is only tested.
+(`spelling.stet`, `scripts.stet`)
 
 **A font writes a Latin word with the letters that the page does,** whenever the page can write all
 of it. That covers a to z and each letter from U+00C0 to U+017F that's typed as one character, with
-capitals, longer sounds and the diaeresis. A longer sound is a ligature, so a program has to have
-those turned on. This is only tested, by reading fonts back through both of their character tables,
-for each of those letters and for generated alphabets. (`typing.stet`, `truetype.tests`)
+capitals, longer sounds, stand-ins and the diaeresis. A longer sound is a ligature, so a program has
+to have those turned on. A dropped sound of one character is drawn as its stand-in either way. This
+is only tested, by reading fonts back through both of their character tables, for each of those
+letters and for generated alphabets. (`typing.stet`, `truetype.tests`)
 
 **All the words of a sentence stand level.** It's proved that each word has its own letters' ink, in
 the direction of writing, and that its frame has the same top and bottom as the sentence's line.
 That the page frames every word on that line, and draws them at one size, is only tested. A word
 that's wider than the page has a line to itself, and is drawn smaller. (`writing.stet`)
 
-Everything else is only tested: the ink, the pad, the replay, the order and layout of the tree, what
-the page draws, and the downloads. The fonts and pictures were also opened by hand in Chromium, and
-the fonts tried with HarfBuzz, but not in a word processor.
+Everything else is only tested: the ink, the pad, the replay, the order and layout of the tree, the
+chart's rows and notes, a letter's life, what the page draws, and the downloads. The fonts and
+pictures were also opened by hand in Chromium, and the fonts tried with HarfBuzz, but not in a word
+processor.
 
 ## Where the brief was silent
 
@@ -174,7 +193,17 @@ the fonts tried with HarfBuzz, but not in a word processor.
   and the rows of a downloaded chart, grow to fit instead.
 - An accent that's ignored doesn't split a sound: "aé" is written as "ae", unless some sound has
   "é". Then it only joins the sounds that have it, and elsewhere takes its plain letter.
-- A column of the chart stays hidden until its script is renamed or the chart is left.
+- A column of the chart stays hidden until its script is renamed or the chart is left. Hiding one
+  hides no row, on the page or in the download.
+- A stand-in is typed with the letters that the script has then, so it can't use a dropped sound. A
+  space in it parts two letters, so "t h" is t-h even where there's a "th".
+- A letter that's gained here is taken back, not dropped, and its fresh copy goes with it. One that
+  has lapsed still counts toward the 20.
+- A letter that was copied again stays so after *Try other scribes*, which changes it with the rest,
+  and while it's dropped or has lapsed.
+- A card that has no letter for the selected sound begins with its stand-in, or else with the
+  ancestor's letter that it came from. Selecting a script that can't write it selects its first
+  letter.
 
 ## Limits
 
@@ -201,5 +230,6 @@ and `views/` draws it.
 
 The page uses Stet's look, data_table, undo, uploads, icons, tabs, menus, dialog, toasts, tooltips
 and shortcuts. It leaves out tree_view, which draws an indented outline and not a pedigree with
-cousins side by side; zoomable, since a wide tree just scrolls; and panes, since the side panel has
-one useful width and stacks on a phone.
+cousins side by side; zoomable, since a wide tree just scrolls; panes, since the side panel has
+one useful width and stacks on a phone; and combobox, since a plain select is enough to pick one of
+the parent's letters.
