@@ -16,7 +16,7 @@ in Stet, whose pages are experimental, and it has only been tried in Chromium.
 - **Grow the tree.** Press + under any script. Give the daughter one of six tools, a degree of
   haste, a number of generations and perhaps a habit, such as hanging letters from a line.
 - **Change a daughter's letters.** Her panel shows them. She can gain a letter from any of her
-  parent's, drop one and write a stand-in for it, or have one copied again.
+  parent's, drop one and write a stand-in for it, have one copied again, or leave off its marks.
 - **See what happened.** Type a sentence, compare the scripts in the chart, follow one letter
   through the generations, or see why each mark was added. *Watch it drift* replays the history on
   the tree and the sentences.
@@ -52,6 +52,21 @@ Both go when the family is next changed or replaced.
   where they first appear. A cell has the letter, with "from t" where it was gained, or else the
   stand-in, as in "as k-s", or else a dash.
 - *Life of a letter* follows a letter through each change of sound, or says where it was dropped.
+
+## Leaving off marks
+
+- ***Leave off marks*** is offered for a daughter's letter that has marks. Her last generation then
+  writes it bare, without any mark, inherited or her own. That's what her card, her panel, the
+  sentence, the chart, the pictures and the font show. Her other letters don't change, even if the
+  bare one now looks like one of them.
+- Earlier generations keep their marks, in the replay and in *Life of a letter*, where the last
+  frame says "Marks left off". The Marks panel still says why each was added.
+- Her daughters start from the bare letter, and their scribes mark look-alikes by the usual rule.
+- ***Put marks back*** reverses it, and is offered even if the letter no longer has marks to lose.
+- The choice outlasts *Try other scribes*, *Copy again*, *New letters* and the branch's settings.
+  It's kept while the letter is dropped or has lapsed, and goes when its gain is taken back. It
+  doesn't count toward the 20 gains and drops.
+- Neither button changes a stroke anywhere, or a mark outside that script and its descendants.
 
 ## The rules
 
