@@ -93,6 +93,14 @@ test "gains, drops and fresh copies go into the file, even if they have lapsed" 
   expect read_family(family_text(family)) == family
 }
 
+test "the letters whose marks are left off go into the file, even if they have gone" {
+  var family = example_family()
+  family.set_bare(river_hand, Origin.inherited("z"), true)
+  expect read_family(family_text(family)) == family and family != example_family()
+  family.remove_letter("z")
+  expect read_family(family_text(family)) == family
+}
+
 test "a file is refused if it has a gain or a drop that the page would never make" {
   saved = family_text(example_with([(river_hand, gain("ph", "p")), (river_hand, drop("f", ["v"]))]))
   first = `{"gain":{"sound":"ph","source":"p"}},`

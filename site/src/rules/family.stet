@@ -12,14 +12,15 @@ pub const ancestor_id = 0
 // This limit keeps a whole family quick to work out again after each edit.
 pub const max_branches = 24
 
-// `recopies` goes by origin, since a gained letter may give way to an inherited one of the same
-// sound.
+// `bare` has the letters whose marks are left off. It and `recopies` go by origin, since a gained
+// letter may give way to an inherited one of the same sound.
 pub data Branch is Json {
   name: Text,
   parent: ScriptId,
   school: School,
   reforms: Reforms = [],
   recopies: Map<Origin, Chance> = Map(),
+  bare: Set<Origin> = Set(),
 }
 
 pub fn Branch.chance_of(self, letter: Origin) -> Chance { @recopies.get(letter) else first_copy }
@@ -197,15 +198,15 @@ pub fn Family.add_reform(edit self, id: ScriptId, reform: Reform) -> Obstacle? {
   none
 }
 
-// Removes the reform in one place of a daughter's list. A gain takes its letter's fresh copy with
-// it.
+// Removes the reform in one place of a daughter's list. A gain takes with it its letter's fresh
+// copy, and the choice to leave off its marks.
 pub fn Family.take_back(edit self, id: ScriptId, at: Size) {
   claim differs_only_at(old self, self, id)
   claim if (old @branches).get(id) is some(was) and at < was.reforms.size {
     @branches.get(id) is some(now)
-      and now == Branch { ..was, reforms: now.reforms, recopies: now.recopies }
+      and now == Branch { ..was, reforms: now.reforms, recopies: now.recopies, bare: now.bare }
       and now.reforms == was.reforms[..at] + was.reforms[at + 1..]
-      and keeps_copies(was, now)
+      and keeps_choices(was, now)
   } else {
     identical(self, old self)
   }
@@ -214,14 +215,17 @@ pub fn Family.take_back(edit self, id: ScriptId, at: Size) {
     removed = branch.reforms.remove(at)
     if removed is :gain(letter) and letter.is_gained() and not branch.reforms.has(removed) {
       _ = branch.recopies.swap_remove(letter)
+      branch.bare.swap_remove(letter)
     }
   }
 }
 
-// Whether each letter that a branch can still have is copied by the chance that it was.
-pub spec fn keeps_copies(was: Branch, now: Branch) -> Bool {
+// Whether each letter that a branch can still have is copied by the chance that it was, and is bare
+// just if it was.
+pub spec fn keeps_choices(was: Branch, now: Branch) -> Bool {
   every letter: Origin {
-    now.chance_of(letter) == was.chance_of(letter)
+    (now.chance_of(letter) == was.chance_of(letter)
+        and now.bare.has(letter) == was.bare.has(letter))
       or (letter.is_gained() and not now.reforms.has(:gain(letter)))
   }
 }
@@ -249,6 +253,28 @@ pub fn Family.recopy(edit self, id: ScriptId, letter: Origin, chance: Chance) {
 pub spec fn differs_only_in_copy(was: Branch, now: Branch, letter: Origin) -> Bool {
   now == Branch { ..was, recopies: now.recopies } and every other: Origin {
     other == letter or now.chance_of(other) == was.chance_of(other)
+  }
+}
+
+// Leaves off the marks of one of a daughter's letters, or puts them back.
+pub fn Family.set_bare(edit self, id: ScriptId, letter: Origin, is_bare: Bool) {
+  claim differs_only_at(old self, self, id)
+  claim if (old @branches).get(id) is some(was) and (old self).inventory(id).letters.has(letter) {
+    @branches.get(id) is some(now)
+      and differs_only_in_bareness(was, now, letter)
+      and now.bare.has(letter) == is_bare
+  } else {
+    identical(self, old self)
+  }
+
+  if not @inventory(id).letters.has(letter) { return }
+  edit branch = @branches.get(id) else return
+  if is_bare { branch.bare.add(letter) } else { branch.bare.swap_remove(letter) }
+}
+
+pub spec fn differs_only_in_bareness(was: Branch, now: Branch, letter: Origin) -> Bool {
+  now == Branch { ..was, bare: now.bare } and every other: Origin {
+    other == letter or now.bare.has(other) == was.bare.has(other)
   }
 }
 
@@ -322,6 +348,7 @@ pub spec fn differs_only_in_names(before: Family, after: Family) -> Bool {
       and after.school_of(id) == before.school_of(id)
       and after.branches.get(id)?.reforms == before.branches.get(id)?.reforms
       and after.branches.get(id)?.recopies == before.branches.get(id)?.recopies
+      and after.branches.get(id)?.bare == before.branches.get(id)?.bare
   }
 }
 

@@ -51,6 +51,46 @@ test "a daughter's 21st gain or drop is refused, even if some have lapsed" {
   expect family.add_reform(river_hand, gain("th", "t")) is none
 }
 
+fn bare_in(family: Family, id: ScriptId) -> List<Origin> {
+  family.branches.get(id)?.bare.keys() else []
+}
+
+test "leaving off marks doesn't count toward the 20, and putting them back leaves no trace" {
+  var family =
+    example_with(List.filled_by(19, i => (ScriptId(river_hand), gain(Sound("{i}"), "a"))))
+  (y, z) = (Origin.inherited("y"), Origin.inherited("z"))
+  family.set_bare(river_hand, z, true)
+  expect family.add_reform(river_hand, gain("th", "t")) is none
+  full = copy family
+  family.set_bare(river_hand, y, true)
+  expect bare_in(family, river_hand) == [z, y]
+  family.set_bare(river_hand, y, false)
+  expect family == full
+}
+
+test "only a letter that a daughter has can be made bare" {
+  var family = example_with([(river_hand, drop("z", ["s"]))])
+  before = copy family
+  family.set_bare(each(ancestor_id, river_hand, isle_round, 99), Origin.inherited("z"), true)
+  family.set_bare(river_hand, Origin { sound: "a", source: "b" }, true)
+  expect family == before
+}
+
+test "a letter stays bare while it's dropped or has lapsed, but not once its gain is taken back" {
+  var family = example_with([(isle_round, gain("ch", "c"))])
+  (ch, z) = (Origin { sound: "ch", source: "c" }, Origin.inherited("z"))
+  for letter in [ch, z] { family.set_bare(isle_round, letter, true) }
+  chosen = copy family
+  expect family.add_reform(isle_round, drop("z", ["s"])) is none
+  expect family.add_reform(river_hand, drop("c", ["k"])) is none
+  expect family.inventory(isle_round).obstacles == [:parent_lacks("c"), none]
+  family.take_back(isle_round, 1)
+  family.take_back(river_hand, 0)
+  expect family == chosen
+  family.take_back(isle_round, 0)
+  expect bare_in(family, isle_round) == [z]
+}
+
 test "a drop is allowed even if a descendant's must lapse, and that resumes when it can" {
   var family = example_with([(isle_round, drop("x", ["k", "s"]))])
   expect family.add_reform(river_hand, drop("k", ["q"])) is none

@@ -1,7 +1,7 @@
 // How far a control's change to the family may go.
 import ./ancestor { Sound }
 import ./family {
-  Branch, Family, ScriptId, ancestor_id, differs_only_at, differs_only_in_copy, keeps_copies,
+  Branch, Family, ScriptId, ancestor_id, differs_only_at, differs_only_in_copy, keeps_choices,
   differs_only_in_names, differs_only_within, has_same_tree,
 }
 import ./reforms { Origin }
@@ -47,8 +47,8 @@ spec fn Reach.allows_of_branch(self, was: Branch, now: Branch) -> Bool {
   match self {
     :school(_, setting) => now == Branch { ..was, school: now.school }
       and differs_only_in(setting, was.school, now.school)
-    :reforms(_) => now == Branch { ..was, reforms: now.reforms, recopies: now.recopies }
-      and keeps_copies(was, now)
+    :reforms(_) => now == Branch { ..was, reforms: now.reforms, recopies: now.recopies, bare: now.bare }
+      and keeps_choices(was, now)
     :copy_of(_, letter) => differs_only_in_copy(was, now, letter)
     else => false
   }
