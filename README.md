@@ -57,8 +57,12 @@ Both go when the family is next changed or replaced.
 
 - ***Leave off marks*** is offered for a daughter's letter that has marks. Her last generation then
   writes it bare, without any mark, inherited or her own. That's what her card, her panel, the
-  sentence, the chart, the pictures and the font show. Her other letters don't change, even if the
-  bare one now looks like one of them.
+  sentence, the chart, the pictures and the font show. Her other letters don't change.
+- **No daughter is left with two confusable letters, so marks that are still needed stay on.** The
+  button is refused, with the reason, if the letter is at least 80% like another of hers that has no
+  marks. If a later change makes that so, the choice lapses: the marks show, and the letter's panel
+  says why, until the two part again. Of two such letters that were both chosen, the later in the
+  alphabet keeps its marks.
 - Earlier generations keep their marks, in the replay and in *Life of a letter*, where the last
   frame says "Marks left off". The Marks panel still says why each was added.
 - Her daughters start from the bare letter, and their scribes mark look-alikes by the usual rule.

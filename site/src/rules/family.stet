@@ -12,7 +12,7 @@ pub const ancestor_id = 0
 // This limit keeps a whole family quick to work out again after each edit.
 pub const max_branches = 24
 
-// `bare` has the letters whose marks are left off. It and `recopies` go by origin, since a gained
+// `bare` has the letters whose marks are to be left off. It and `recopies` go by origin, since a gained
 // letter may give way to an inherited one of the same sound.
 pub data Branch is Json {
   name: Text,
@@ -24,6 +24,10 @@ pub data Branch is Json {
 }
 
 pub fn Branch.chance_of(self, letter: Origin) -> Chance { @recopies.get(letter) else first_copy }
+
+pub fn Branch.bare_places(self, letters: [Origin]) -> List<Bool> {
+  letters.map(letter => @bare.has(letter))
+}
 
 pub type Family {
   pub readonly ancestor_name: Text,

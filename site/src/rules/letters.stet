@@ -36,6 +36,8 @@ pub data Letter {
   chance: Chance = first_copy,
 }
 
+pub fn Letter.bare(self) -> Letter { Letter { ..self, marks: [] } }
+
 pub type Alphabet = List<Letter>
 
 pub fn letter_for(letters: [Letter], sound: Str) -> read Letter? {
@@ -110,4 +112,54 @@ fn best_sign(letter: Letter, others: [Letter]) -> Sign {
   })
 
   best else panic("there's always a sign")
+}
+
+// Whether the letter in one place is at least 80% like another that has no marks.
+pub spec fn needs_marks(letters: [Letter], place: Int) -> Bool {
+  0 <= place < letters.size and any other in 0..letters.size {
+    other != place
+      and letters[other].marks.is_empty()
+      and likeness(letters[other].shape, letters[place].shape) >= 80
+  }
+}
+
+// Returns the place of a letter that this one could be mistaken for, if it had no marks.
+pub fn look_alike_if_bare(letters: [Letter], place: Size) -> Size? {
+  require place < letters.size
+  claim (result is not none) == needs_marks(letters, place)
+
+  bare = letters[place].bare()
+  for other in 0..letters.size {
+    if other != place and are_confusable(letters[other], bare) { return other }
+  }
+
+  none
+}
+
+// Whether `finished` is `marked` with no other change than that each chosen letter has lost all its
+// marks, unless it needs them.
+pub spec fn is_finished(finished: [Letter], marked: [Letter], is_chosen: [Bool]) -> Bool {
+  finished.size == marked.size == is_chosen.size and every i, letter in marked {
+    finished[i]
+      == if is_chosen[i] and not needs_marks(finished, i) {
+        Letter { ..letter, marks: [] }
+      } else {
+        letter
+      }
+  }
+}
+
+// Leaves off the marks of the letters in the chosen places, but never so that two are confusable.
+// Of two chosen look-alikes, it's the later that keeps its marks.
+pub fn leave_off_marks(marked: [Letter], is_chosen: [Bool]) -> Alphabet {
+  proved require is_chosen.size == marked.size and are_distinct(marked)
+  claim is_finished(result, marked, is_chosen)
+  claim are_distinct(result)
+
+  var letters: Alphabet = marked
+  for place in 0..marked.size {
+    if is_chosen[place] and look_alike_if_bare(letters, place) is none { letters[place].marks = [] }
+  }
+
+  letters
 }

@@ -40,3 +40,25 @@ test "fifty copies of one letter all get different marks, and at most two each" 
   marks = marks_given(List.filled(50, letter(stem)))
   expect Set.of(marks).size == 50 and marks.all(signs => signs.size <= 2)
 }
+
+fn marks_left(letters: [Letter], is_chosen: [Bool]) -> List<List<Sign>> {
+  leave_off_marks(letters, is_chosen).map(it => it.marks)
+}
+
+test "a chosen letter loses all its marks, and the others keep theirs" {
+  letters = [letter(stem, marks: [:dot, :bar]), letter(stem, marks: [:dot]), letter(ring)]
+  expect marks_left(letters, [true, false, true]) == [[], [:dot], []]
+  expect marks_left([], []) == []
+}
+
+test "marks stay on a letter that's like an unmarked one, before it or after it" {
+  (plain, dotted) = (letter(stem), letter(shorter_stem, marks: [:dot]))
+  expect marks_left([plain, dotted], [false, true]) == [[], [:dot]]
+  expect marks_left([dotted, plain], [true, each(true, false)]) == [[:dot], []]
+}
+
+test "of two chosen look-alikes, the later keeps its marks" {
+  letters = [letter(stem, marks: [:dot]), letter(stem, marks: [:bar])]
+  expect marks_left(letters, [true, true]) == [[], [:bar]]
+  expect marks_left(letters, [false, true]) == [[:dot], []]
+}

@@ -47,7 +47,8 @@ spec fn Reach.allows_of_branch(self, was: Branch, now: Branch) -> Bool {
   match self {
     :school(_, setting) => now == Branch { ..was, school: now.school }
       and differs_only_in(setting, was.school, now.school)
-    :reforms(_) => now == Branch { ..was, reforms: now.reforms, recopies: now.recopies, bare: now.bare }
+    :reforms(_) => now
+        == Branch { ..was, reforms: now.reforms, recopies: now.recopies, bare: now.bare }
       and keeps_choices(was, now)
     :copy_of(_, letter) => differs_only_in_copy(was, now, letter)
     else => false

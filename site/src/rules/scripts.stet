@@ -5,19 +5,34 @@ import ./family {
   Branch, Family, Inventories, ScriptId, ancestor_id, are_inventories_of, differs_only_in_names,
   differs_only_within, has_same_tree,
 }
-import ./letters { Alphabet, Letter, are_distinct, first_copy, letter_for }
+import ./letters {
+  Alphabet, Letter, are_distinct, first_copy, is_finished, leave_off_marks, letter_for,
+}
 import ./likeness { Shape }
 import ./reforms { Inventory, Origin }
 import ./school { School }
 
 // One school's work on the alphabet that it was given, which is the first of `alphabets`.
-pub type Descent { pub readonly school: School, pub readonly alphabets: List<Alphabet> }
+// `finished` is the last of them, once marks are left off in the places that are true in `bare`.
+// That comes after the marking, so that the other letters' marks don't depend on it.
+pub type Descent {
+  pub readonly school: School,
+  pub readonly alphabets: List<Alphabet>,
+  bare: List<Bool>,
+  finished: Alphabet,
+}
   claim @alphabets.size >= 2 and @alphabets == hand_down(@alphabets[0], @school)
   claim @alphabets.size == @school.generations + 1
   claim every n in 1..@alphabets.size { is_copy_of(@alphabets[n], @alphabets[n - 1], @school, n) }
+  claim is_finished(@finished, @alphabets[@school.generations], @bare) and are_distinct(@finished)
+  claim @finished == leave_off_marks(@alphabets[@school.generations], @bare)
 
-fn Descent.new(models: [Letter], school: School) -> Descent {
-  Descent { school, alphabets: hand_down(models, school) }
+fn Descent.new(models: [Letter], school: School, bare: [Bool]) -> Descent {
+  proved require bare.size == models.size
+
+  alphabets = hand_down(models, school)
+  finished = leave_off_marks(alphabets[school.generations], bare)
+  Descent { school, alphabets, bare, finished }
 }
 
 pub type Scripts {
@@ -59,6 +74,7 @@ spec fn is_current(
   descents.get(id) is some(descent)
     and inventories.get(id) is some(inventory)
     and descent.school == branch.school
+    and descent.bare == branch.bare_places(inventory.letters)
     and has_sounds_of(final_alphabet(first, descents, id), inventory.letters)
     and are_models(descent.alphabets[0], parent, inventory.letters, branch)
 }
@@ -103,15 +119,17 @@ pub fn Scripts.alphabet(self, id: ScriptId) -> [Letter] { final_alphabet(@ancest
 // letters that it takes from its parent.
 pub fn Scripts.alphabet_after(self, id: ScriptId, generations: Int) -> [Letter] {
   descent = @descents.get(id) else return @ancestor
+  if generations == descent.school.generations { return descent.finished }
   descent.alphabets[generations]
 }
 
 // Returns the letters that a script takes from its parent, and then the alphabet of each
-// generation. The ancestor has none.
+// generation as its scribes marked it, before any marks are left off. The ancestor has none.
 pub fn Scripts.history(self, id: ScriptId) -> [Alphabet] {
   claim if @family.school_of(id) is some(school) {
     result.size == school.generations + 1
-      and result[school.generations] == @alphabet(id)
+      and @alphabet_after(id, school.generations) == @alphabet(id)
+      and (every n in 0..school.generations { result[n] == @alphabet_after(id, n) })
       and every n in 1..result.size { is_copy_of(result[n], result[n - 1], school, n) }
   } else {
     result.is_empty()
@@ -119,9 +137,12 @@ pub fn Scripts.history(self, id: ScriptId) -> [Alphabet] {
 
   claim if @family.branches.get(id) is some(branch) {
     are_models(result[0], @alphabet(branch.parent), @inventory(id).letters, branch)
+      and is_finished(
+        @alphabet(id),
+        result[result.size - 1],
+        branch.bare_places(@inventory(id).letters),
+      )
   }
-
-  claim every n, alphabet in result { alphabet == @alphabet_after(id, n) }
 
   if not @family.branches.has(id) { return [] }
   descent = @descents.get(id) else panic("every branch has been worked out")
@@ -137,7 +158,7 @@ fn ancestral_letters(originals: [Original]) -> Alphabet {
 fn final_alphabet(first: [Letter], descents: Descents, id: ScriptId) -> [Letter] {
   if id == ancestor_id { return first }
   descent = descents.get(id) else return []
-  descent.alphabets[descent.alphabets.size - 1]
+  descent.finished
 }
 
 fn grow(family: Family, earlier: Descents) -> Scripts {
@@ -161,7 +182,8 @@ fn grow(family: Family, earlier: Descents) -> Scripts {
       and has_sounds_of(final_alphabet(first, descents, branch.parent), parent.letters)
       and every origin in inventory.letters { parent.has_letter(origin.source) }
     models = models_from(final_alphabet(first, descents, branch.parent), inventory.letters, branch)
-    descents[id] = descend(models, branch.school, earlier.get(id))
+    bare = branch.bare_places(inventory.letters)
+    descents[id] = descend(models, branch.school, bare, earlier.get(id))
   }
 
   Scripts { family, ancestor: first, descents, inventories }
@@ -182,14 +204,23 @@ fn models_from(parent: [Letter], origins: [Origin], branch: Branch) -> Alphabet 
   })
 }
 
-fn descend(models: [Letter], school: School, earlier: Frozen<Descent>?) -> Frozen<Descent> {
-  claim result.school == school and result.alphabets[0] == models
+fn descend(
+  models: [Letter],
+  school: School,
+  bare: [Bool],
+  earlier: Frozen<Descent>?,
+) -> Frozen<Descent> {
+  proved require bare.size == models.size
+  claim result.school == school and result.bare == bare and result.alphabets[0] == models
 
-  if earlier is some(known) and known.school == school and known.alphabets[0] == models {
+  if earlier is some(known)
+      and known.school == school
+      and known.bare == bare
+      and known.alphabets[0] == models {
     return known
   }
 
-  Frozen.of(Descent(models, school))
+  Frozen.of(Descent(models, school, bare))
 }
 
 // A daughter's letters follow from her parent's and her own choices.

@@ -5,9 +5,11 @@ import ../ink/glyphs { Glyph, path_data, whole }
 import ../ink/outlines { Contour }
 import ./letters { Sign }
 import ./likeness { likeness }
-import ./example { court_veshti, example_family, example_with, isle_round, river_hand, temple_aru }
+import ./example {
+  court_veshti, example_family, example_with, isle_round, river_hand, skarn_runes, temple_aru,
+}
 import ./reforms { drop, gain }
-import ./school { Habit, Tool }
+import ./school { Generations, Habit, Tool }
 import ./strokes { sketch }
 
 fn changed_scripts(before: Scripts, after: Scripts) -> List<ScriptId> {
@@ -110,6 +112,61 @@ test "a fresh copy keeps its branch's look, and so is nearer the first than othe
   }) else panic("there are two")
 
   expect by_others < by_chance < 26 * 100
+}
+
+fn set_generations(edit family: Family, id: ScriptId, generations: Generations) {
+  family.set_school(id, School { ..family.school_of(id) else panic("no school"), generations })
+}
+
+// Lists each letter whose marks differ, with those that it has afterward. No stroke may differ.
+fn remarked(before: Scripts, after: Scripts) -> List<Text> {
+  var found = List<Text>()
+  for id in after.family.subtree(ancestor_id) {
+    for i, letter in after.alphabet(id) {
+      expect letter.bare() == before.alphabet(id)[i].bare()
+      if letter.marks != before.alphabet(id)[i].marks {
+        signs = letter.marks.map(sign => sign.name).join(" ")
+        found.push("{letter.sound} in {after.family.name_of(id)}: [{signs}]")
+      }
+    }
+  }
+
+  found
+}
+
+test "a bare letter loses its marks in the last generation alone, and no other letter changes" {
+  var family = example_family()
+  before = Scripts(family)
+  family.set_bare(skarn_runes, Origin.inherited("l"), true)
+  after = before.updated(family)
+  expect remarked(before, after) == ["l in Skarn Runes: []"]
+  expect List.filled_by(9, n => Int(after.alphabet_after(skarn_runes, n)[11].marks.size))
+    == [0, 0, 1, 1, 1, 1, 1, 1, 0]
+  family.set_bare(skarn_runes, Origin.inherited("l"), false)
+  expect remarked(before, after.updated(family)) == []
+}
+
+test "daughters start from the bare letter, and mark it again if they need to" {
+  var family = example_family()
+  set_generations(edit family, river_hand, 10)
+  before = Scripts(family)
+  family.set_bare(river_hand, Origin.inherited("z"), true)
+  after = before.updated(family)
+  expect remarked(before, after)
+    == ["z in River Hand: []", "z in Court Veshti: [bar]", "z in Isle Round: []"]
+  expect [0, 1].map(n => after.alphabet_after(court_veshti, n)[25].marks) == [[], [:bar]]
+}
+
+test "a letter keeps its marks for just as long as it would be mistaken without them" {
+  var family = example_family()
+  family.set_bare(river_hand, Origin.inherited("z"), true)
+  for (generations, percent, marks) in [(8, 80, 1), (9, 79, 0)] {
+    set_generations(edit family, river_hand, Generations(generations))
+    scripts = Scripts(family)
+    z = letter_in(scripts, river_hand, "z")
+    expect likeness(z.shape, letter_in(scripts, river_hand, "b").shape) == percent
+    expect z.marks.size == marks
+  }
 }
 
 // A saved family has to give the same strokes and marks for good, since its writer may have printed
@@ -240,6 +297,19 @@ test "saved gains, drops and fresh copies give the strokes and marks that they a
   expect scripts.family.inventory(river_hand).obstacles == [none, none, none]
   expect [ScriptId(river_hand), isle_round].map(id => fingerprint(scripts.history(id)))
     == ["6ff454f4", "640325c1"]
+}
+
+// River Hand's "sh" is like its earlier "th", its z is like its b, and its e has no marks to lose.
+const saved_bare = `"bare":[{"sound":"sh","source":"sh"},{"sound":"th","source":"th"},`
+  + `{"sound":"z","source":"z"},{"sound":"e","source":"e"}],`
+
+test "saved bare letters give the strokes and marks that they always have" {
+  name = `"name":"River Hand",`
+  scripts = Scripts(json.decode<Family>(saved_file.utf8_lossy().replace(name, name + saved_bare)))
+  expect ["th", "sh", "z", "e"].map(it => Int(letter_in(scripts, river_hand, it).marks.size))
+    == [0, 1, 1, 0]
+  expect [ScriptId(river_hand), isle_round].map(id => fingerprint([scripts.alphabet(id).list()]))
+    == ["e66312f3", "d9a90634"]
 }
 
 // The example isn't saved until it's changed, but it may have been printed all the same.
