@@ -1,7 +1,7 @@
 // How far a control's change to the family may go.
 import ./ancestor { Sound }
 import ./family {
-  Branch, Family, ScriptId, ancestor_id, differs_only_at, differs_only_in_copy, keeps_choices,
+  Branch, Family, ScriptId, ancestor_id, differs_only_at, differs_only_in_bareness, differs_only_in_copy, keeps_choices,
   differs_only_in_names, differs_only_within, has_same_tree,
 }
 import ./reforms { Origin }
@@ -16,6 +16,7 @@ pub type Reach =
   | school(ScriptId, Setting)
   | reforms(ScriptId)
   | copy_of(ScriptId, Origin)
+  | marks_of(ScriptId, Origin)
   | removal(ScriptId)
   | new_daughter
   | letters
@@ -24,7 +25,7 @@ pub type Reach =
 pub spec fn Reach.allows(self, before: Family, after: Family) -> Bool {
   match self {
     :name(id) => differs_only_at(before, after, id) and differs_only_in_names(before, after)
-    :school(id, _) | :reforms(id) | :copy_of(id, _) => differs_only_at(before, after, id)
+    :school(id, _) | :reforms(id) | :copy_of(id, _) | :marks_of(id, _) => differs_only_at(before, after, id)
       and after.ancestor_name == before.ancestor_name
       and match before.branches.get(id) {
         some(was) => after.branches.get(id) is some(now) and @allows_of_branch(was, now)
@@ -51,6 +52,7 @@ spec fn Reach.allows_of_branch(self, was: Branch, now: Branch) -> Bool {
         == Branch { ..was, reforms: now.reforms, recopies: now.recopies, bare: now.bare }
       and keeps_choices(was, now)
     :copy_of(_, letter) => differs_only_in_copy(was, now, letter)
+    :marks_of(_, letter) => differs_only_in_bareness(was, now, letter)
     else => false
   }
 }
@@ -80,7 +82,7 @@ spec fn is_part_of(smaller: Family, whole: Family) -> Bool {
 pub spec fn Reach.spares(self, family: Family, id: ScriptId) -> Bool {
   match self {
     :name(_) | :new_daughter => true
-    :school(changed, _) | :reforms(changed) | :copy_of(changed, _) | :removal(changed) =>
+    :school(changed, _) | :reforms(changed) | :copy_of(changed, _) | :marks_of(changed, _) | :removal(changed) =>
       not family.is_within(id, changed)
     :letters | :last_stroke(_) => false
   }

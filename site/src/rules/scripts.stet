@@ -149,6 +149,13 @@ pub fn Scripts.history(self, id: ScriptId) -> [Alphabet] {
   descent.alphabets
 }
 
+// Whether a letter's marks are left off, by a choice that hasn't lapsed.
+pub fn Scripts.is_bare(self, id: ScriptId, sound: Str) -> Bool {
+  descent = @descents.get(id) else return false
+  place = descent.finished.find_where(letter => letter.sound == sound) else return false
+  descent.bare[place] and descent.finished[place].marks.is_empty()
+}
+
 fn ancestral_letters(originals: [Original]) -> Alphabet {
   claim is_as_drawn(result, originals)
 

@@ -3,7 +3,8 @@ import icons { Icon }
 import ../ink/spelling { sound_from, stand_in_from }
 import ../rules/ancestor { Sound, max_letters }
 import ../rules/family { Branch, ScriptId }
-import ../rules/letters { Chance, first_copy }
+import ../rules/letters { Chance, first_copy, letter_for, look_alike_if_bare }
+import ../rules/likeness { likeness }
 import ../rules/reforms { Dropped, Obstacle, Origin, Reform, max_reforms, max_stand_in, written_as }
 import ../studio
 import ./letter_picker { LetterPicker }
@@ -31,6 +32,7 @@ pub view LettersForm(id: ScriptId, branch: Branch) {
             "Restore"
           </button>
         </div>
+        <MarksButton key={sound} id={id} letter={letter} is_chosen={branch.bare.has(letter)}/>
         if not letter.is_gained() {
           <DropForm key={sound} id={id} parent={branch.parent} sound={sound}/>
         }
@@ -67,6 +69,44 @@ fn fresh_chance() -> Chance { Chance(1 + Random.below((1 << 32) - 1)) }
 
 fn recopy(id: ScriptId, letter: Origin, chance: Chance) {
   studio.change(:copy_of(id, letter), it => it.recopy(id, letter, chance))
+}
+
+view MarksButton(id: ScriptId, letter: Origin, is_chosen: Bool) {
+  var was_refused = false
+  live has_marks = letter_for(studio.scripts.alphabet(id), letter.sound)?.marks.is_empty() == false
+
+  if is_chosen or @has_marks {
+    <button on.click={@was_refused = not set_bare(id, letter, not is_chosen)}>
+      if is_chosen { "Put marks back" } else { "Leave off marks" }
+    </button>
+    if need_for_marks(id, letter.sound) is some(need) {
+      if is_chosen {
+        <small class="danger">"Lapsed. {need}"</small>
+      } else if @was_refused {
+        <small class="danger" role="alert">{need}</small>
+      }
+    }
+  }
+}
+
+// Returns false if the marks are needed. That goes by the family that's saved, which another tab
+// may have changed.
+fn set_bare(id: ScriptId, letter: Origin, is_bare: Bool) -> Bool {
+  var is_allowed = true
+  studio.change(:marks_of(id, letter), family => {
+    is_allowed = not is_bare or need_for_marks(id, letter.sound) is none
+    if is_allowed { family.set_bare(id, letter, is_bare) }
+  })
+
+  is_allowed
+}
+
+fn need_for_marks(id: ScriptId, sound: Str) -> Text? {
+  letters = studio.scripts.alphabet(id)
+  place = try studio.scripts.inventory(id).place_of(sound)
+  other = letters[try look_alike_if_bare(letters, place)]
+  percent = likeness(letters[place].shape, other.shape)
+  "“{sound}” needs its marks while it’s {percent}% like “{other.sound}”, which has none."
 }
 
 fn described(reform: Reform) -> Text {

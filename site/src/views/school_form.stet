@@ -30,7 +30,8 @@ pub view SchoolForm(id: ScriptId, branch: Branch) {
           on.click={change_school(id, :tool, it => it.tool = tool)}
         >
           if studio.scripts.alphabet_after(id, 0).get(studio.letter_index(id)) is some(model) {
-            <Preview model={model} school={trial}/>
+            is_bare = studio.scripts.is_bare(id, model.sound)
+            <Preview model={if is_bare { model.bare() } else { model }} school={trial}/>
           }
           {tool.label}
         </button>
