@@ -13,7 +13,7 @@ pub view Marks() {
       "Scribes add a mark only when two letters are at least {too_similar}% alike, and no mark tells "
       "them apart yet. To measure that, both are laid on a grid of {grid_size} by {grid_size}. Their "
       "likeness is how much of each runs beside the other at about the same slope, whichever is less. "
-      "Once added, a mark is handed down for good."
+      "Once added, a mark is handed down, unless you have a daughter leave it off."
     </p>
   </div>
   <div class="stack">

@@ -3,8 +3,9 @@ import ../helpers {
   family_of_look_alikes, family_with_twins, ink_in, ink_of_look_alikes, labeled, open_with,
   open_with_tails,
 }
-import ../rules/example { example_family }
+import ../rules/example { example_family, skarn_runes }
 import ../rules/likeness { likeness }
+import ../rules/reforms { drop, gain }
 import ../rules/scripts { Scripts }
 
 with test_tabs
@@ -50,6 +51,27 @@ test "every mark in the example has a likeness of at least 80%" {
   early = Scripts(example_family()).alphabet_after(1, 1).map(letter => letter.shape)
   expect tab.texts(css(".markings p"))[0]
     == "In generation 1, “z” was {likeness(early[25], early[1])}% like “b”, and was given a dot above."
+}
+
+test "a mark that's left off is still explained" {
+  tab = open_tab("/")
+  tab.click("Marks")
+  causes = tab.texts(css(".markings p"))
+  for label in ["Skarn Runes", "Pick l", "Leave off marks"] { tab.click(label) }
+  expect tab.is_visible("Put marks back") and tab.texts(css(".markings p")) == causes
+  expect causes.any(it => it.starts_with("In generation 2, “l”") and it.ends_with("a dot below."))
+  expect not tab.has_text(css(".panel-intro"), "for good")
+}
+
+test "so is one that's added and left off in the same generation" {
+  var family = family_with_twins()
+  for reform in [drop("i", ["o"]), gain("ll", "l")] { expect family.add_reform(2, reform) is none }
+  tab = open_with(family)
+  tab.type("Generations of copying", "1")
+  for label in ["Marks", "Pick ll", "Leave off marks"] { tab.click(label) }
+  expect tab.count(css("{labeled("Pick ll")} .mark")) == 0
+  [cause] = tab.texts(css("{labeled("Marks added in Granddaughter")} p")) else panic("there's one")
+  expect cause.starts_with("In generation 1, “ll”") and cause.contains("like “l”")
 }
 
 test "with tails, Isle Round has eight new marks" {

@@ -65,6 +65,9 @@ view Chapter(id: ScriptId, origin: Origin) {
               <small><b>"Marked apart from “{marking.rival.sound}”"</b></small>
             }
           }
+          if generation == @school?.generations and studio.scripts.is_bare(id, origin.sound) {
+            <small><b>"Marks left off"</b></small>
+          }
         </li>
       }
     </ol>

@@ -6,7 +6,7 @@ import ../helpers {
 import ../rules/example {
   example_family, example_with, isle_round, river_hand, skarn_runes, temple_aru,
 }
-import ../rules/reforms { drop, gain }
+import ../rules/reforms { Origin, drop, gain }
 import ../rules/scripts { Scripts }
 
 with test_tabs
@@ -78,6 +78,31 @@ test "a mark is noted once, on the letter that got it" {
   expect tab.count(css("{frame("Daughter", 1)} small")) == 1
   tab.click("Follow i")
   expect tab.texts(css(".frames small")) == []
+}
+
+test "a bare letter has its marks until the last frame, which says that they're left off" {
+  var family = example_family()
+  family.set_bare(skarn_runes, Origin.inherited("l"), true)
+  tab = open_with(family)
+  for label in ["Life of a letter", "Skarn Runes", "Follow l"] { tab.click(label) }
+  expect List.filled_by(8, i => Int(tab.count(css("{frame("Skarn Runes", i + 1)} .mark"))))
+    == [0, 1, 1, 1, 1, 1, 1, 0]
+  expect tab.texts(css("{frame("Skarn Runes", 8)} b")) == ["Marks left off"]
+  expect tab.count(css(".frames b")) == 2
+  tab.click("Follow s")
+  expect not tab.is_visible("Marks left off")
+}
+
+test "a descendant's life says where marks were left off, unless that has lapsed" {
+  var family = example_family()
+  family.set_bare(river_hand, Origin.inherited("z"), true)
+  tab = open_with(family)
+  for label in ["Life of a letter", "Follow z"] { tab.click(label) }
+  expect tab.texts(css(".frames b")) == ["Marked apart from “b”"]
+  tab.type("Generations of copying", "10")
+  tab.click("Isle Round")
+  expect tab.texts(css(".frames b")) == ["Marked apart from “b”", "Marks left off"]
+  expect tab.texts(css("{frame("River Hand", 10)} b")) == ["Marks left off"]
 }
 
 test "a mark below a tail is clear of its caption, its label and its script's name" {
