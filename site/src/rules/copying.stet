@@ -184,6 +184,26 @@ pub proof fn drifts_alone(a: [Letter], i: Size, b: [Letter], j: Size, school: Sc
   }
 }
 
+pub spec fn differ_only_in_marks(a: [Letter], b: [Letter]) -> Bool {
+  a.size == b.size and every i in 0..a.size { is_same_but_for_marks(a[i], b[i]) }
+}
+
+// Two histories that begin with the same strokes have the same strokes in every generation.
+pub proof fn strokes_ignore_marks(a: [Alphabet], b: [Alphabet], school: School, n: Size) {
+  require n < a.size and n < b.size and differ_only_in_marks(a[0], b[0])
+  require every k in 1..a.size { is_copy_of(a[k], a[k - 1], school, k) }
+  require every k in 1..b.size { is_copy_of(b[k], b[k - 1], school, k) }
+  claim differ_only_in_marks(a[n], b[n])
+  decreases n
+
+  if n > 0 {
+    strokes_ignore_marks(a, b, school, n - 1)
+    prove every i in 0..a[n].size { is_same_but_for_marks(a[n][i], b[n][i]) } by {
+      copying_ignores_marks(a[n - 1][i], b[n - 1][i], school, n)
+    }
+  }
+}
+
 proof fn copying_ignores_marks(a: Letter, b: Letter, school: School, generation: Int) {
   require is_same_but_for_marks(a, b)
   claim is_same_but_for_marks(

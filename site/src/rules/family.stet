@@ -12,8 +12,8 @@ pub const ancestor_id = 0
 // This limit keeps a whole family quick to work out again after each edit.
 pub const max_branches = 24
 
-// `bare` has the letters whose marks are to be left off. It and `recopies` go by origin, since a gained
-// letter may give way to an inherited one of the same sound.
+// `bare` has the letters whose marks are to be left off. It and `recopies` go by origin, since a
+// gained letter may give way to an inherited one of the same sound.
 pub data Branch is Json {
   name: Text,
   parent: ScriptId,

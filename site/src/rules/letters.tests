@@ -62,3 +62,19 @@ test "of two chosen look-alikes, the later keeps its marks" {
   expect marks_left(letters, [true, true]) == [[], [:bar]]
   expect marks_left(letters, [false, true]) == [[:dot], []]
 }
+
+test "leaving off marks that aren't needed changes no other letter, even one that's chosen too" (
+  picks: List<(u8, Bool)>,
+) {
+  // Each of these stems is like those of about its own length, but not like all the others.
+  marked = tell_apart(picks.map(((length, _)) => stem_down_to(300.0 + 2.5 * F64(length))))
+  is_chosen = picks.map(pick => pick.1)
+  before = leave_off_marks(marked, is_chosen)
+  for place in 0..marked.size {
+    if look_alike_if_bare(before, place) is not none { continue }
+    var more = copy is_chosen, expected = copy before
+    more[place] = true
+    expected[place].marks = []
+    expect leave_off_marks(marked, more) == expected
+  }
+}

@@ -1,12 +1,16 @@
 // How far a control's change to the family may go.
 import ./ancestor { Sound }
+import ./copying { differ_only_in_marks }
 import ./family {
-  Branch, Family, ScriptId, ancestor_id, differs_only_at, differs_only_in_bareness, differs_only_in_copy, keeps_choices,
-  differs_only_in_names, differs_only_within, has_same_tree,
+  Branch, Family, ScriptId, ancestor_id, differs_only_at, differs_only_in_bareness,
+  differs_only_in_copy, keeps_choices, differs_only_in_names, differs_only_within, has_same_tree,
 }
 import ./reforms { Origin }
 import ./school { School }
-import ./scripts { Scripts, follows_from_parent, has_same_descent }
+import ./scripts {
+  Scripts, follows_from_parent, has_same_descent,
+  same_task_gives_same_history, same_task_gives_same_inventory, same_task_gives_same_strokes,
+}
 import ./strokes { Stroke }
 
 pub type Setting = tool | habit | haste | generations | seed
@@ -25,7 +29,9 @@ pub type Reach =
 pub spec fn Reach.allows(self, before: Family, after: Family) -> Bool {
   match self {
     :name(id) => differs_only_at(before, after, id) and differs_only_in_names(before, after)
-    :school(id, _) | :reforms(id) | :copy_of(id, _) | :marks_of(id, _) => differs_only_at(before, after, id)
+    :school(id, _) | :reforms(id) | :copy_of(id, _) | :marks_of(id, _) => differs_only_at(
+      before, after, id,
+    )
       and after.ancestor_name == before.ancestor_name
       and match before.branches.get(id) {
         some(was) => after.branches.get(id) is some(now) and @allows_of_branch(was, now)
@@ -82,8 +88,11 @@ spec fn is_part_of(smaller: Family, whole: Family) -> Bool {
 pub spec fn Reach.spares(self, family: Family, id: ScriptId) -> Bool {
   match self {
     :name(_) | :new_daughter => true
-    :school(changed, _) | :reforms(changed) | :copy_of(changed, _) | :marks_of(changed, _) | :removal(changed) =>
-      not family.is_within(id, changed)
+    :school(changed, _)
+      | :reforms(changed)
+      | :copy_of(changed, _)
+      | :marks_of(changed, _)
+      | :removal(changed) => not family.is_within(id, changed)
     :letters | :last_stroke(_) => false
   }
 }
@@ -92,7 +101,7 @@ pub spec fn Reach.spares(self, family: Family, id: ScriptId) -> Bool {
 pub proof fn controls_spare_relatives(reach: Reach, before: Scripts, after: Scripts, id: ScriptId) {
   require reach.allows(before.family, after.family)
   require before.family.has(id) and reach.spares(before.family, id)
-  claim after.alphabet(id) == before.alphabet(id)
+  claim after.alphabet(id) == before.alphabet(id) and after.history(id) == before.history(id)
   claim after.inventory(id) == before.inventory(id)
   decreases id
 
@@ -187,5 +196,54 @@ proof fn recopies_keep_inventories(
 
   if before.family.branches.get(id) is some(branch) {
     recopies_keep_inventories(before, after, changed, copied, branch.parent)
+  }
+}
+
+// Leaving off marks or putting them back changes no stroke, in any generation of any script.
+pub proof fn bareness_spares_strokes(
+  before: Scripts,
+  after: Scripts,
+  changed: ScriptId,
+  letter: Origin,
+  id: ScriptId,
+  generation: Size,
+) {
+  require Reach.marks_of(changed, letter).allows(before.family, after.family)
+  require before.family.has(id) and generation <= (before.family.school_of(id)?.generations else 0)
+  claim after.inventory(id) == before.inventory(id)
+  claim differ_only_in_marks(
+    before.alphabet_after(id, generation),
+    after.alphabet_after(id, generation),
+  )
+  decreases id
+
+  if before.family.branches.get(id) is some(branch) {
+    last = before.family.school_of(branch.parent)?.generations else 0
+    bareness_spares_strokes(before, after, changed, letter, branch.parent, last)
+    prove differ_only_in_marks(before.alphabet(branch.parent), after.alphabet(branch.parent))
+    same_task_gives_same_inventory(before, after, id)
+    same_task_gives_same_strokes(before, after, id, generation)
+  }
+}
+
+// In the script itself, the scribes' work is as it was, and so is each letter that isn't chosen.
+pub proof fn bareness_spares_other_letters(
+  before: Scripts,
+  after: Scripts,
+  id: ScriptId,
+  letter: Origin,
+) {
+  require Reach.marks_of(id, letter).allows(before.family, after.family)
+  claim after.history(id) == before.history(id)
+  claim if before.family.branches.get(id) is some(branch) {
+    every i, other in before.inventory(id).letters {
+      other == letter or branch.bare.has(other) or after.alphabet(id)[i] == before.alphabet(id)[i]
+    }
+  }
+
+  if before.family.branches.get(id) is some(branch) {
+    controls_spare_relatives(:marks_of(id, letter), before, after, branch.parent)
+    same_task_gives_same_inventory(before, after, id)
+    same_task_gives_same_history(before, after, id)
   }
 }

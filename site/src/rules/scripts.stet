@@ -1,6 +1,6 @@
 // The alphabets that follow from a family's tree.
 import ./ancestor { Original, Sound }
-import ./copying { drifts_alone, hand_down, has_same_letters, is_copy_of, is_same_but_for_marks }
+import ./copying { differ_only_in_marks, drifts_alone, hand_down, has_same_letters, is_copy_of, is_same_but_for_marks, strokes_ignore_marks }
 import ./family {
   Branch, Family, Inventories, ScriptId, ancestor_id, are_inventories_of, differs_only_in_names,
   differs_only_within, has_same_tree,
@@ -230,6 +230,46 @@ fn descend(
   Frozen.of(Descent(models, school, bare))
 }
 
+// Whether a daughter has the same letters to copy in both families, by the same school and chances.
+pub spec fn has_same_task(before: Scripts, after: Scripts, id: ScriptId) -> Bool {
+  before.family.branches.get(id) is some(was)
+    and after.family.branches.get(id) is some(now)
+    and now.parent == was.parent
+    and now.school == was.school
+    and now.reforms == was.reforms
+    and now.recopies == was.recopies
+    and after.inventory(was.parent) == before.inventory(was.parent)
+}
+
+pub proof fn same_task_gives_same_inventory(before: Scripts, after: Scripts, id: ScriptId) {
+  require has_same_task(before, after, id)
+  claim after.inventory(id) == before.inventory(id)
+}
+
+proof fn history_is_handed_down(scripts: Scripts, id: ScriptId, school: School) {
+  require scripts.family.school_of(id) == school
+  claim scripts.history(id) == hand_down(scripts.history(id)[0], school)
+}
+
+// What a daughter's scribes make doesn't depend on which of her own letters are to be bare.
+pub proof fn same_task_gives_same_history(before: Scripts, after: Scripts, id: ScriptId) {
+  require has_same_task(before, after, id)
+  require before.family.branches.get(id) is some(branch)
+    and after.alphabet(branch.parent) == before.alphabet(branch.parent)
+  claim after.history(id) == before.history(id)
+
+  same_task_gives_same_inventory(before, after, id)
+  if before.family.branches.get(id) is some(branch) {
+    prove every i in 0..before.history(id)[0].size {
+      after.history(id)[0][i] == before.history(id)[0][i]
+    }
+
+    prove after.history(id)[0] == before.history(id)[0]
+    history_is_handed_down(before, id, branch.school)
+    history_is_handed_down(after, id, branch.school)
+  }
+}
+
 // A daughter's letters follow from her parent's and her own choices.
 pub proof fn follows_from_parent(before: Scripts, after: Scripts, id: ScriptId) {
   require before.family.branches.get(id) is some(was)
@@ -239,9 +279,11 @@ pub proof fn follows_from_parent(before: Scripts, after: Scripts, id: ScriptId) 
     and after.inventory(was.parent) == before.inventory(was.parent)
   claim after.alphabet(id) == before.alphabet(id)
   claim after.inventory(id) == before.inventory(id)
+  claim after.history(id) == before.history(id)
 
-  prove after.inventory(id) == before.inventory(id)
-  prove after.alphabet_after(id, 0) == before.alphabet_after(id, 0)
+  same_task_gives_same_inventory(before, after, id)
+  same_task_gives_same_history(before, after, id)
+  prove after.descents.get(id)?.bare == before.descents.get(id)?.bare
 }
 
 // Changing or removing one branch leaves every script that doesn't descend from it as it was.
@@ -368,6 +410,56 @@ pub proof fn other_letters_keep_their_strokes(
       branch.school.generations,
     )
   }
+}
+
+// Whatever marks a school is given, it makes the same strokes in every generation.
+pub proof fn same_task_gives_same_strokes(
+  before: Scripts,
+  after: Scripts,
+  id: ScriptId,
+  generation: Size,
+) {
+  require has_same_task(before, after, id)
+  require before.family.branches.get(id) is some(branch)
+    and generation <= branch.school.generations
+    and differ_only_in_marks(before.alphabet(branch.parent), after.alphabet(branch.parent))
+  claim differ_only_in_marks(
+    before.alphabet_after(id, generation),
+    after.alphabet_after(id, generation),
+  )
+
+  same_task_gives_same_inventory(before, after, id)
+  if before.family.branches.get(id) is some(branch) {
+    (was, now) = (before.history(id), after.history(id))
+    prove every i, origin in before.inventory(id).letters {
+      is_same_but_for_marks(was[0][i], now[0][i])
+    } by {
+      same_letter_is_found(
+        before.alphabet(branch.parent),
+        after.alphabet(branch.parent),
+        origin.source,
+      )
+    }
+
+    strokes_ignore_marks(was, now, branch.school, generation)
+    finishing_spares_strokes(before, id, generation)
+    finishing_spares_strokes(after, id, generation)
+  }
+}
+
+proof fn same_letter_is_found(a: [Letter], b: [Letter], sound: Sound) {
+  require differ_only_in_marks(a, b)
+  claim if letter_for(a, sound) is some(was) {
+    letter_for(b, sound) is some(now) and is_same_but_for_marks(was, now)
+  }
+}
+
+proof fn finishing_spares_strokes(scripts: Scripts, id: ScriptId, generation: Size) {
+  require generation < scripts.history(id).size
+  claim differ_only_in_marks(
+    scripts.history(id)[generation],
+    scripts.alphabet_after(id, generation),
+  )
 }
 
 // Adding, redrawing or removing the ancestor's other letters leaves this one's descent as it was,
