@@ -196,12 +196,7 @@ pub proof fn strokes_ignore_marks(a: [Alphabet], b: [Alphabet], school: School, 
   claim differ_only_in_marks(a[n], b[n])
   decreases n
 
-  if n > 0 {
-    strokes_ignore_marks(a, b, school, n - 1)
-    prove every i in 0..a[n].size { is_same_but_for_marks(a[n][i], b[n][i]) } by {
-      copying_ignores_marks(a[n - 1][i], b[n - 1][i], school, n)
-    }
-  }
+  if n > 0 { strokes_ignore_marks(a, b, school, n - 1) }
 }
 
 proof fn copying_ignores_marks(a: Letter, b: Letter, school: School, generation: Int) {

@@ -8,8 +8,8 @@ import ./family {
 import ./reforms { Origin }
 import ./school { School }
 import ./scripts {
-  Scripts, follows_from_parent, has_same_descent,
-  same_task_gives_same_history, same_task_gives_same_inventory, same_task_gives_same_strokes,
+  Scripts, follows_from_parent, has_same_descent, same_task_gives_same_history,
+  same_task_gives_same_inventory, same_task_gives_same_strokes,
 }
 import ./strokes { Stroke }
 

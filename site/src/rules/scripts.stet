@@ -1,6 +1,9 @@
 // The alphabets that follow from a family's tree.
 import ./ancestor { Original, Sound }
-import ./copying { differ_only_in_marks, drifts_alone, hand_down, has_same_letters, is_copy_of, is_same_but_for_marks, strokes_ignore_marks }
+import ./copying {
+  differ_only_in_marks, drifts_alone, hand_down, has_same_letters, is_copy_of,
+  is_same_but_for_marks, strokes_ignore_marks,
+}
 import ./family {
   Branch, Family, Inventories, ScriptId, ancestor_id, are_inventories_of, differs_only_in_names,
   differs_only_within, has_same_tree,
@@ -401,10 +404,14 @@ pub proof fn other_letters_keep_their_strokes(
     other_letters_keep_their_strokes(before, after, branch.parent, source)
     letter_is_in_its_place(before, id, i)
     letter_is_in_its_place(after, id, j)
+
+    // With these, the rest of the proof needs no long search.
+    history_is_handed_down(before, id, branch.school)
+    history_is_handed_down(after, id, branch.school)
     drifts_alone(
-      before.alphabet_after(id, 0),
+      before.history(id)[0],
       i,
-      after.alphabet_after(id, 0),
+      after.history(id)[0],
       j,
       branch.school,
       branch.school.generations,
@@ -442,8 +449,6 @@ pub proof fn same_task_gives_same_strokes(
     }
 
     strokes_ignore_marks(was, now, branch.school, generation)
-    finishing_spares_strokes(before, id, generation)
-    finishing_spares_strokes(after, id, generation)
   }
 }
 
@@ -452,14 +457,6 @@ proof fn same_letter_is_found(a: [Letter], b: [Letter], sound: Sound) {
   claim if letter_for(a, sound) is some(was) {
     letter_for(b, sound) is some(now) and is_same_but_for_marks(was, now)
   }
-}
-
-proof fn finishing_spares_strokes(scripts: Scripts, id: ScriptId, generation: Size) {
-  require generation < scripts.history(id).size
-  claim differ_only_in_marks(
-    scripts.history(id)[generation],
-    scripts.alphabet_after(id, generation),
-  )
 }
 
 // Adding, redrawing or removing the ancestor's other letters leaves this one's descent as it was,
