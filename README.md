@@ -70,7 +70,11 @@ Both go when the family is next changed or replaced.
 - The choice outlasts *Try other scribes*, *Copy again*, *New letters* and the branch's settings.
   It's kept while the letter is dropped or has lapsed, and goes when its gain is taken back. It
   doesn't count toward the 20 gains and drops.
-- Neither button changes a stroke anywhere, or a mark outside that script and its descendants.
+
+**A question for the owner:** should a writer be able to leave off marks that are still needed? The
+request for this button made no exception, but nor did it lift the rule against confusable letters,
+so that rule was kept. It refuses 11 of the example's 18 marked letters, such as Skarn Runes' h,
+which is 100% like its f. Skarn Runes' l and s aren't among them.
 
 ## The rules
 
@@ -101,8 +105,9 @@ same sounds. When a gain lapses or resumes, its sound may pass to another letter
 strokes. That a fresh copy differs from the first is only tested. (`reach.stet`, `scripts.stet`)
 
 **A mark is added only when two letters become too similar.** It's proved that each new mark goes on
-a letter that was at least 80% like an earlier one with the same marks, that marks are inherited,
-and that no daughter is left with two such letters. (`letters.stet`)
+a letter that was at least 80% like an earlier one with the same marks, that marks are inherited
+unless the writer has them left off, and that even then no daughter is left with two such letters.
+(`letters.stet`, `scripts.stet`)
 
 It's also proved that the list behind the Marks panel has each new mark exactly once, oldest first,
 with an earlier letter of that generation which had the same marks and was at least 80% like it.
@@ -112,6 +117,16 @@ The measure lays both letters' strokes on a grid of 24 by 24, finds what share o
 the other at about the same slope, and takes the smaller share. It's proved to be the same both ways
 round. That it gives the figures just described, and that different marks look different, is only
 tested. (`likeness.stet`)
+
+**Leaving off marks or putting them back changes no stroke, and no mark outside that script and its
+descendants.** That's proved of every generation of every script. It's also proved that a chosen
+letter loses all its marks unless it's at least 80% like an unmarked one, in which case it keeps
+them all, and that the script's earlier generations and the letters that weren't chosen stay as they
+were. The choice is proved to outlast a branch's settings, fresh copies, drops and changes to the
+ancestor's letters. That it goes with its gain, when the button is offered or refused, that leaving
+off one letter's marks spares another that was chosen, which of two chosen look-alikes keeps its
+marks, and what the page and the downloads show are only tested. (`letters.stet`, `scripts.stet`,
+`reach.stet`)
 
 **Changing one branch leaves its ancestors and cousins untouched.** It's proved that adding,
 changing or removing a branch leaves the letters and stand-ins of every script outside it exactly as
@@ -163,8 +178,8 @@ tested. (`family_file.stet`)
 script, since a writer may have printed them. Only her choices are saved, so no later change may
 alter what the copying makes of them, or the shape in which a stroke or a mark is inked, though it
 may move where a mark is drawn. This is only tested, against fingerprints of one saved family, with
-and without gains, drops and fresh copies, of every tool with every habit, and of every mark in
-every tool's ink. Those must never be updated to fit new code. (`scripts.tests`)
+and without gains, drops, fresh copies and bare letters, of every tool with every habit, and of
+every mark in every tool's ink. Those must never be updated to fit new code. (`scripts.tests`)
 
 **Wherever a letter is shown, all its marks show whole,** clear of captions and of other rows and
 lines. It's proved that the frame which is worked out for a letter, a word or an alphabet holds
@@ -220,6 +235,10 @@ processor.
   has lapsed still counts toward the 20.
 - A letter that was copied again stays so after *Try other scribes*, which changes it with the rest,
   and while it's dropped or has lapsed.
+- A letter's life says "Marks left off" even if it had none to lose, but not while that choice has
+  lapsed. A card counts only lapsed gains and drops. The Marks panel draws a letter as it was when
+  it was marked.
+- Putting one letter's marks back can let a look-alike's lapsed choice resume.
 - A card that has no letter for the selected sound begins with its stand-in, or else with the
   ancestor's letter that it came from. Selecting a script that can't write it selects its first
   letter.
