@@ -78,94 +78,98 @@ which is 100% like its f. Skarn Runes' l and s aren't among them.
 
 ## The rules
 
-It's proved that working out a family's scripts never panics and always finishes, whatever has been
-drawn. That covers the copying, the measure and the marking. Most of the other proofs are about
-calls that return, and it's only tested that inking a letter and drawing the page never panic. Those
-about the page's handlers rest on Stet's model of a page, which is experimental.
+Each rule says which part of it is proved, and which is only tested. These hold for all of them:
+
+- It's proved that working out a family's scripts always finishes and never crashes, whatever has
+  been drawn. For inking a letter and drawing the page, that's only tested.
+- The proofs are about the letters that are worked out. That the page and the downloads then show
+  those letters is only tested.
+- The proofs about the page's controls rest on Stet's model of a page, which is experimental. They
+  take it on trust that a change starts from the family that's open. That's only tested, and so is
+  that a control acts on the selected script and does what its label says.
 
 **Every letter descends from exactly one letter of the parent script.** It's proved that each of a
 daughter's letters starts with the strokes and marks of one of her parent's, which has the same
-sound unless she gained it. In each generation, its strokes are the scribes' copy of the one letter
-in its place in the generation before, made without sight of any other. No letter is lost or gained
-but by her own drops and gains, or left with no strokes. What a copy looks like is only tested. A
-stroke may have no length, and it's only tested that the page reports each letter that has worn away
-like that. (`copying.stet`, `scripts.stet`, `reforms.stet`)
+sound unless she gained it. Each generation then copies its strokes from that letter alone. No
+letter is lost or gained but by her own drops and gains, and none loses all its strokes. What a copy
+looks like is only tested. A small letter can still shrink to a point, and it's only tested that the
+page says so. (`copying.stet`, `scripts.stet`, `reforms.stet`)
 
 **Every sound that a script can write, all its descendants can write,** with one to three letters
 that they really have, in every generation. That's proved, and so is that no script has over 48
-letters. It's also proved just when one gain or drop is possible, what it then does, and that a
-refused one changes nothing. That they're made in order, that one is refused only if it would lapse
-or be the 21st, the reasons given, the spelling of a typed stand-in, and putting one stand-in into
-another are only tested. (`reforms.stet`, `family.stet`, `scripts.stet`)
+letters. It's also proved when a single gain or drop is possible, what it then does, and that a
+refused one changes nothing. The rest is only tested: that they're made in order, that one is
+refused only if it would lapse or be the 21st, the reasons given, and how a stand-in is spelled and
+respelled. (`reforms.stet`, `family.stet`, `scripts.stet`)
 
 **Gaining, dropping or recopying a letter never changes the strokes of one that doesn't descend from
-it.** For *Copy again* and *Restore*, that's proved of every such letter. For a gain, a drop or
-*Take back*, it's proved of every letter that's there before and after, and has come down by the
-same sounds. When a gain lapses or resumes, its sound may pass to another letter, with that one's
-strokes. That a fresh copy differs from the first is only tested. (`reach.stet`, `scripts.stet`)
+it.** That's proved of each script's last generation, with one exception. If a gain, a drop or *Take
+back* makes another gain lapse or resume, that gain's sound may pass to a different letter, with
+different strokes. That a fresh copy differs from the first is only tested. (`reach.stet`,
+`scripts.stet`)
 
-**A mark is added only when two letters become too similar.** It's proved that each new mark goes on
-a letter that was at least 80% like an earlier one with the same marks, that marks are inherited
-unless the writer has them left off, and that even then no daughter is left with two such letters.
-(`letters.stet`, `scripts.stet`)
+**A mark is added only when two letters become too similar.** Two letters are *confusable* if
+they're at least 80% alike and have the same marks, or none. It's proved that each new mark goes on
+a letter that was confusable with an earlier one in the alphabet, and that marks are inherited
+unless the writer leaves them off. It's also proved that no daughter is left with two confusable
+letters, and that the Marks panel's list has each new mark once, oldest first, with a letter that it
+really was confusable with. (`letters.stet`, `scripts.stet`, `chronicle.stet`)
 
-It's also proved that the list behind the Marks panel has each new mark exactly once, oldest first,
-with an earlier letter of that generation which had the same marks and was at least 80% like it.
-That the panel shows that list is only tested. (`chronicle.stet`)
-
-The measure lays both letters' strokes on a grid of 24 by 24, finds what share of each runs beside
-the other at about the same slope, and takes the smaller share. It's proved to be the same both ways
-round. That it gives the figures just described, and that different marks look different, is only
-tested. (`likeness.stet`)
+To measure how alike two letters are, the page lays their strokes on a grid of 24 by 24, finds what
+share of each runs beside the other at about the same slope, and takes the smaller share. It's
+proved to be the same both ways round. That it measures as described, and that different marks look
+different, is only tested. (`likeness.stet`)
 
 **Leaving off marks or putting them back changes no stroke, and no mark outside that script and its
-descendants.** That's proved of every generation of every script. It's also proved that a chosen
-letter loses all its marks unless it's at least 80% like an unmarked one, in which case it keeps
-them all, and that the script's earlier generations and the letters that weren't chosen stay as they
-were. The choice is proved to outlast a branch's settings, fresh copies, drops and changes to the
-ancestor's letters. That it goes with its gain, when the button is offered or refused, that leaving
-off one letter's marks spares another that was chosen, which of two chosen look-alikes keeps its
-marks, and what the page and the downloads show are only tested. (`letters.stet`, `scripts.stet`,
+descendants.** That's proved of every generation of every script. (`letters.stet`, `scripts.stet`,
 `reach.stet`)
 
-**Changing one branch leaves its ancestors and cousins untouched.** It's proved that adding,
-changing or removing a branch leaves the letters and stand-ins of every script outside it exactly as
-they were, and that a branch which is reused, and not worked out again, is never out of date. It's
-also proved that each of those edits does just what was asked, that a name makes no difference to
-any alphabet, that the tree has no cycles or orphans, and that no two letters share a sound.
-(`scripts.stet`, `family.stet`)
+- Also proved: the script's earlier generations stay as they were, and so do the letters that
+  weren't chosen. No letter loses just some of its marks. The choice is kept through a branch's
+  settings, fresh copies, drops and changes to the ancestor's letters, though those can make it
+  lapse, so that the marks show again.
+- A chosen letter is bare unless it's at least 80% like an unmarked one. That's proved once the
+  chosen letters have been looked up, and looking them up is only tested.
+- Only tested: when the button is offered or refused, what happens between two chosen letters, and
+  that the choice goes when its gain is taken back. That last fails for a choice made in a
+  descendant of the script that gained the letter (see REVIEWS.md).
 
-Each control says how far its change may reach, such as one branch's tool or one letter's last
-stroke. It's proved of every handler on the page that it stays within that, and that a branch's
-reach spares its ancestors and cousins. Only opening or starting a family, Undo and Redo may replace
-it all. That a control names the script that's selected, and sets what its label says, is only
-tested. So is that clearing, inventing or deleting a letter reaches no other. (`reach.stet`,
-`app.stet`)
+**Changing one branch leaves its ancestors and cousins untouched.** It's proved that adding,
+changing or removing a branch does just what was asked, and leaves the letters and stand-ins of
+every script outside it exactly as they were. It's also proved that no script is ever out of date,
+that a name makes no difference to any alphabet, that the tree has no cycles or orphans, and that no
+two letters of a script share a sound. (`scripts.stet`, `family.stet`)
+
+It's proved that each control changes only its own part of the family, such as one branch's tool or
+one letter's last stroke. Only opening or starting a family, Undo and Redo may replace it all. For
+*Clear*, *Invent* and *Delete*, that part is the ancestor's whole alphabet, so it's only tested that
+they change just one letter. (`reach.stet`, `app.stet`)
 
 **An invented letter avoids the writer's own.** *Invent* and *Add letter* try up to 100 drawings for
 one that's clearly unlike every letter, and otherwise keep the least like. This is only tested.
 
 **Changing one ancestral letter leaves the others' strokes alone.** It's proved that adding,
-redrawing or removing a letter does just that, and leaves the other letters, their order and the
-tree as they were. A new letter is refused only if its sound is taken or the alphabet is full. It's
-also proved that a letter which is left alone keeps its strokes in every script that hasn't dropped
-it. Its marks can change, since it may gain or lose a look-alike. (`family.stet`, `scripts.stet`)
+redrawing or removing a letter leaves the ancestor's other letters, their order and the tree as they
+were. A new letter is refused only if its sound is taken or the alphabet is full. It's also proved
+that each of the others keeps its strokes in the last generation of every script whose line hasn't
+dropped it. Its marks can change, since it may gain or lose a look-alike. Gained letters aren't
+covered: adding "th" to the ancestor replaces a daughter's gained "th", until it's deleted again.
+(`family.stet`, `scripts.stet`)
 
-**The family shown is the one that's saved.** It's proved that no handler turns the page to a family
-without first saving or loading it, and that each one that's saved is also shown. That includes an
-undo and another tab's change. The proof stops at the three one-line functions that save, load and
-show, so the page tests also compare the two families after every event. That it outlasts a crash,
-that a tab catches up with another before it makes a change, and that Undo picks the right family
-are only tested. If the browser refuses a save, the page says so and keeps the change on the screen.
-(`app.stet`, `studio.stet`)
+**The family shown is the one that's saved.** It's proved that the page's one function for showing a
+family is only given one that has been saved or loaded, and that each one that's saved is also
+shown. That includes an undo and another tab's change. That nothing shows a family in some other way
+is only tested, by comparing the two after every event of the page tests. It's also only tested that
+the family outlasts a crash, that a tab catches up with another before it makes a change, and that
+Undo picks the right family. If the browser refuses a save, the page says so, and keeps the change
+on the screen until it's reloaded. (`app.stet`, `studio.stet`)
 
 **Starting or opening a family never replaces the writer's work without her say.** The page asks
-first, unless the open family is the unchanged example or the same as the new one. It's proved of
-every handler that any other family is only replaced once that question has been answered with
-*Replace*, or with *Save to a file and replace* and a download of the very family that's replaced.
-That each button gives the answer on its label, that nothing changes while the question is open,
-what's written in the file, and that another tab's latest changes are seen first are only tested.
-(`app.stet`, `studio.stet`)
+first, unless the open family is the unchanged example or the same as the new one. It's proved that
+any other family is replaced only after the answer *Replace*, or after *Save to a file and replace*
+and a download of that family. It's only tested that this check is given the family that's really
+open, with another tab's latest changes, that nothing changes while the question is open, and what's
+written in the file. (`app.stet`, `studio.stet`)
 
 **A file is refused if it can't be used,** and then nothing is asked or changed. That includes one
 whose `next_id` is above a billion, or with a sound that *Add letter* wouldn't make, such as "O",
@@ -184,19 +188,20 @@ every mark in every tool's ink. Those must never be updated to fit new code. (`s
 **Wherever a letter is shown, all its marks show whole,** clear of captions and of other rows and
 lines. It's proved that the frame which is worked out for a letter, a word or an alphabet holds
 every stroke and mark, with space to spare. That the page, the pictures and the fonts keep those
-frames clear is only tested, and so is the gap between a mark and any other ink. (`frames.stet`,
-`writing.stet`)
+frames clear is only tested, and so is the gap between a mark and any other ink. The tool previews
+show only the marks that a letter inherits. (`frames.stet`, `writing.stet`)
 
-**A sentence is spelled with the longest sounds that fit.** Capitals are ignored, and so is an
-accent that no sound has on that character. But if that accent is a diaeresis, the character takes
-its plain letter and stands alone, so "Fëanor" has no "ea". Setting those aside, and parting a word
-into runs around such a character, come first and are only tested. It's proved that each run is cut
-up from its start with nothing skipped or used twice, that each piece is the longest sound that fits
-there or else one character, and that the words keep their order. A character with no letter takes
-that of its first part, as "が" takes "か". Failing that it's left out, and is proved to be listed
-once. It's also proved that each sound that's found is then written with the script's own letter or
-stand-in, which joins nothing. Where the page lists what's left out is only tested.
-(`spelling.stet`, `scripts.stet`)
+**A sentence is spelled with the longest sounds that fit.** (`spelling.stet`, `scripts.stet`)
+
+- Capitals are ignored, and so is an accent that no sound has on that character. If that accent is a
+  diaeresis, the character takes its plain letter and stands alone, so "Fëanor" has no "ea". This
+  step comes first, and is only tested.
+- It's proved that a word is then read from its start, taking the longest sound that fits each time,
+  with nothing skipped or used twice, and that the words keep their order.
+- It's proved that a character with no letter takes that of its first part, as "が" takes "か", and
+  that failing that it's left out and listed once.
+- It's proved that each sound is written with the script's own letter or stand-in, and that a
+  stand-in never joins its neighbors.
 
 **A font writes a Latin word with the letters that the page does,** whenever the page can write all
 of it. That covers a to z and each letter from U+00C0 to U+017F that's typed as one character, with
