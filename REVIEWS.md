@@ -56,3 +56,58 @@ and README.md now calls those parts only tested.
 - `change` starts every edit from the example, and so throws away all her other changes.
 - `select_letter` shows a family that was never saved, by setting `scripts` itself.
 - `Branch.bare_places` ignores the choice for every gained letter.
+
+## 2027-01-08, of b9627d8
+
+The code is as it was for the review above, so I looked elsewhere. In Chromium I tried hand-drawn
+rings, dots and ticks under habits, touch, strokes that leave the pad, the keys for undo, typing
+with an input method, pasted text, sorting the chart and changing the tree under it, markup and
+control characters in the downloaded chart, a file with a byte order mark, the Back button, blocked
+storage, a refused download, dark mode and high contrast. With 48 letters and 24 daughters in a
+line, opening any panel, typing a name or moving the replay took about a second at most.
+
+In scratch tests, none of 27,300 invented letters in 150 random families wore away, and every
+script made a font. Each character from U+0021 to U+1EFFF that *Add letter* takes, alone or with
+some accents, could be written and passed a file's check on sounds.
+
+Each case starts from the example.
+
+### Two bugs
+
+**1. A letter that wears away isn't reported if its script hangs from a line or stands on one.**
+
+- Input: clear Old Aru's i, and draw one upright tick in the middle, 7% of the square's height. The
+  pad warns that it wears away in Temple Aru, whose caption says "Worn away: i". Now give Temple Aru
+  the habit *Hang letters from a line*, and type "kin kn".
+- Right answer: both warnings stay, since the tick still shrinks to a point and leaves no ink.
+  README.md says of such a letter that "the pad and the script's caption say so".
+- What happened: both warnings go. All that's left of the i is a short piece of the line that every
+  letter hangs from, so "kin" reads as "kn", a little wider.
+- *Link letters along the foot* silences the warnings too. The letter in question 1 below also
+  vanishes into the line unreported.
+
+**2. In a dark high-contrast theme, the selected letter can't be seen.**
+
+- Input: turn on forced colors with a dark scheme, as Windows' contrast themes do. I used Chromium's
+  emulation of that. Open the chart, and pick River Hand's b.
+- Right answer: the letter shows, as all the others do.
+- What happened: it's black on black, in the chart and in the script's panel. The tree's lines all
+  but vanish too, except those that lead to the selected script.
+
+### For the owner to decide
+
+1. **Should a full-size letter made of dots survive?** Draw i as three rings, each 7% of the square
+   across, in a triangle that reaches both guide lines. It's gone from Temple Aru after one
+   generation at 0% haste. The pad says "draw it larger", though only its dots are small. README.md
+   gives this limit just for a letter under about a tenth of the square.
+2. **Should the notice of a failed save come back?** With storage full, add a daughter, and dismiss
+   "Your changes couldn't be saved on this device". Add three more, and nothing is said. After a
+   reload, all four are gone. With storage blocked, the notice also comes only once.
+3. **Should *Save to a file and replace* wait until she has the file?** With the browser set to
+   refuse downloads, it replaces the family all the same, and after a reload her work is gone.
+4. **Should ’ count as '?** Add the sound "k'", and paste "k’a", as a word processor would have it.
+   That sound isn't used, and ’ is listed as left out.
+5. **Should a dash part two words?** "ink—outlives" is written as one word of 11 letters, with the
+   dash listed as left out.
+6. **Should the page say that a sentence was cut?** Paste 300 characters, and the first 200 are kept
+   and written. Neither the page nor README.md gives that limit.
