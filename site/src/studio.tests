@@ -1,5 +1,6 @@
 import json
 import test_tabs { BrowserTab, css, open_blank_tab, open_tab, role }
+import ./family_file { read_family }
 import ./helpers {
   change_unheard, expected_ink, family_with_twins, first_word, names_shown, open_with,
   stored_family,
@@ -107,6 +108,32 @@ test "changes that can't be saved are reported, stay on the page, and are saved 
   tab.type("Haste", "10")
   tab.reload()
   expect tab.is_visible("Quill · 10% haste")
+}
+
+const unsaved_warning = css("[role=alert]", showing: "couldn't be saved")
+
+fn download_from_warning(tab: BrowserTab) -> Family? {
+  tab.click("Download the family")
+  read_family(tab.downloads().last()?.text() else "")
+}
+
+test "a failed save has a warning that can't be dismissed, until the family is saved" {
+  set_time_limit(120s)
+  tab = open_tab("/")
+  tab.set_storage_full(true)
+  for _ in 0..4 {
+    tab.click("Add a daughter of Old Aru")
+    expect tab.texts(css("[role=alert] button")) == ["Download the family"]
+    tab.press("escape")
+    expect tab.is_visible(unsaved_warning)
+  }
+
+  expect download_from_warning(tab)?.branches.size == 10 and tab.is_visible(unsaved_warning)
+  tab.set_storage_full(false)
+  tab.type("Haste", "5")
+  expect not tab.is_visible(unsaved_warning)
+  tab.reload()
+  expect names_shown(tab).size == 11
 }
 
 test "what an earlier version of the page saved is still there, and can be built on" {
