@@ -136,6 +136,58 @@ test "a failed save has a warning that can't be dismissed, until the family is s
   expect names_shown(tab).size == 11
 }
 
+type Event =
+  | rename
+  | add_daughter
+  | undo
+  | redo
+  | start_again
+  | type_sentence
+  | dismiss
+  | fill_storage
+  | free_storage
+  | other_tab_saves
+  | reload
+
+// Every change here shows in the scripts' names.
+test "the page warns whenever a reload would lose a change, and not once it's saved or loaded" {
+  set_time_limit(120s)
+  var rng = random.new(each(0..4)), is_full = false, times_unsaved = 0
+  tab = open_with(family_with_twins())
+  for number in 0..60 {
+    (event, before) = (Event.all[rng.below(Event.all.size)], names_shown(tab))
+    match event {
+      :rename => tab.type("Name", "{number}")
+      :add_daughter => tab.click("Add a daughter")
+      :undo => if tab.is_enabled("Undo") { tab.click("Undo") }
+      :redo => if tab.is_enabled("Redo") { tab.click("Redo") }
+      :start_again => {
+        for label in ["Family", "Start from a blank alphabet", "Replace"] { tab.click(label) }
+      }
+      :type_sentence => if not is_full { tab.type("Sentence to write", "{number}") }
+      :dismiss => if tab.is_visible(css("[role=alert] button", text: "Dismiss")) {
+        tab.click(css("[role=alert] button", text: "Dismiss"))
+      }
+      :fill_storage | :free_storage => {
+        is_full = event is :fill_storage
+        tab.set_storage_full(is_full)
+      }
+      :other_tab_saves => tab.store(:unsent, "family", json.encode(Family("Theirs {number}")))
+      :reload => tab.reload()
+    }
+
+    saved = stored_family(tab)
+    if names_shown(tab) != saved.subtree(ancestor_id).map(id => saved.name_of(id)) {
+      times_unsaved += 1
+      expect tab.is_visible(unsaved_warning)
+    } else if event is :reload or (not is_full and names_shown(tab) != before) {
+      expect not tab.is_visible(unsaved_warning)
+    }
+  }
+
+  expect times_unsaved > 0
+}
+
 test "what an earlier version of the page saved is still there, and can be built on" {
   tab = open_blank_tab()
   tab.store(:local, "family", json.encode(family_with_twins()))
