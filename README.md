@@ -161,8 +161,12 @@ family is only given one that has been saved or loaded, and that each one that's
 shown. That includes an undo and another tab's change. That nothing shows a family in some other way
 is only tested, by comparing the two after every event of the page tests. It's also only tested that
 the family outlasts a crash, that a tab catches up with another before it makes a change, and that
-Undo picks the right family. If the browser refuses a save, the page says so, and keeps the change
-on the screen until it's reloaded. (`app.stet`, `studio.stet`)
+Undo picks the right family. (`app.stet`, `studio.stet`)
+
+**Whenever a reload would lose a change to the family, the page is saying so.** If the browser's
+storage is full or blocked, the change stays on the screen, under a warning that can't be dismissed.
+That stays in view until the family is next saved or loaded, and its button downloads the family on
+the screen. This is only tested. (`studio.tests`, `app.tests`)
 
 **Starting or opening a family never replaces the writer's work without her say.** The page asks
 first, unless the open family is the unchanged example or the same as the new one. It's proved that
@@ -243,6 +247,9 @@ processor.
 - A letter's life says "Marks left off" even if it had none to lose, but not while that choice has
   lapsed. A card counts only lapsed gains and drops. The Marks panel draws a letter as it was when
   it was marked.
+- A tab whose save has failed keeps its own family, whatever another tab saves meanwhile, and its
+  next save replaces that. The sentence isn't part of the family, so failing to save it only brings
+  a notice that can be dismissed.
 - Putting one letter's marks back can let a look-alike's lapsed choice resume.
 - A card that has no letter for the selected sound begins with its stand-in, or else with the
   ancestor's letter that it came from. Selecting a script that can't write it selects its first

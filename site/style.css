@@ -30,19 +30,38 @@ html, body { background: var(--desk); color: var(--ink) }
 .toolbar { --gap: 0.1rem }
 .page > .alert { margin-bottom: 0.75rem }
 
+/* This warning stays in view, so the side panel and whatever is scrolled to keep below it. */
+.unsaved {
+  position: sticky;
+  top: 0;
+  z-index: 10;
+  display: flex;
+  gap: 0.75rem;
+  align-items: center;
+  justify-content: space-between;
+  padding-block: 0.5rem;
+  border: 1px solid var(--rubric);
+
+  button { flex: none }
+}
+
+html { --warning-room: 0rem; scroll-padding-top: var(--warning-room) }
+html:has(.unsaved) { --warning-room: 7rem }
+
 /* A question can hold a long name. */
 dialog h2 { overflow-wrap: anywhere }
 
 main { display: grid; grid-template-columns: minmax(0, 1fr); gap: 0.5rem 1.5rem; align-items: start }
 
 @media (min-width: 60rem) {
+  html:has(.unsaved) { --warning-room: 3rem }
   main { grid-template-columns: minmax(0, 1fr) 21.5rem; grid-template-rows: auto 1fr }
 
   main > aside {
     position: sticky;
-    top: 0.75rem;
+    top: calc(var(--warning-room) + 0.75rem);
     grid-area: 1 / 2 / 3;
-    max-height: calc(100dvh - 1.5rem);
+    max-height: calc(100dvh - var(--warning-room) - 1.5rem);
     overflow-y: auto;
   }
 }

@@ -79,6 +79,14 @@ view Page() {
       </hgroup>
       <Toolbar/>
     </header>
+    if studio.is_unsaved {
+      <div class="alert danger unsaved" role="alert">
+        <p>"Your changes couldn't be saved. A reload would lose them."</p>
+        <button class="small" on.click={downloads.save_family(studio.family)}>
+          "Download the family"
+        </button>
+      </div>
+    }
     if studio.is_save_unreadable {
       <div class="alert warning row">
         <p>"The family in this browser couldn’t be read, so this is the example."</p>

@@ -13,6 +13,33 @@ test "every panel fits a phone" {
   }
 }
 
+test "the warning of unsaved work stays in view, and covers no control that has the focus" {
+  set_time_limit(120s)
+  (width, height) = (each(320, 390, 960, 1400), 600)
+  tab = open_tab("/")
+  tab.resize(width, height)
+  tab.set_storage_full(true)
+  tab.click("Add a daughter of Old Aru")
+  tab.scroll_by(css("figure:last-child"), 0.0, 9999.0)
+  warning = tab.bounding_box(css(".unsaved"))
+  expect tab.bounding_box(css(".masthead")).y < -500.0
+  expect warning.y == 0.0 and warning.height < 100.0
+  expect not tab.overflows_horizontally(css("html, .unsaved"))
+
+  // Going backward brings each control in from the top, where the warning is.
+  tab.focus("Download Old Aru")
+  var has_reached_warning = false
+  for _ in 0..80 {
+    tab.press("shift+tab")
+    has_reached_warning = tab.is_focused("Download the family")
+    if has_reached_warning { break }
+    control = tab.bounding_box(css(":focus"))
+    expect not control.overlaps(tab.bounding_box(css(".unsaved"))) and control.y < F64(height)
+  }
+
+  expect has_reached_warning
+}
+
 test "every panel has something to say about a family with no letters or daughters" {
   tab = open_with(Family("Silence"))
   expect tab.is_visible("Press + under the ancestor to hand it down to its first daughter.")

@@ -15,10 +15,18 @@ import ./rules/scripts { Scripts }
 live older_family = storage.slot("family", example_family(), on.outside_change: follow_other_tab())
 live older_sentence = storage.slot<Text>("sentence", "Ink outlives kings")
 
-live saved_family =
-  storage.slot("family", @older_family.value, area: :unsent, on.outside_change: follow_other_tab())
+live saved_family = storage.slot(
+  "family",
+  @older_family.value,
+  area: :unsent,
+  shows_notice: false,
+  on.outside_change: follow_other_tab(),
+)
 
 live saved_sentence = storage.slot<Text>("sentence", @older_sentence.value, area: :unsent)
+
+// Until a save succeeds, the slot keeps the refused family, whatever another tab saves.
+pub live is_unsaved = @saved_family.has_failed
 
 pub live is_save_unreadable =
   @saved_family.is_unreadable or (@saved_family.found is none and @older_family.is_unreadable)
