@@ -102,6 +102,25 @@ test "the page says so if a letter is drawn too small to survive" {
   expect not tab.has_text(css(labeled("Written in Temple Aru")), "Worn away")
 }
 
+test "a letter has worn away if all that's left is the line that it hangs from or stands on" {
+  set_time_limit(120s)
+  tab = open_ancestor()
+  for label in ["Edit i", "Clear"] { tab.click(label) }
+  draw(tab, [(500.0, 465.0), (500.0, 535.0)])
+  for habit in ["Hang letters from a line", "Link letters along the foot"] {
+    tab.click("Temple Aru")
+    tab.type("Habit", habit)
+    tab.click("Old Aru")
+    expect tab.is_visible("This wears away to nothing in Temple Aru, so draw it larger.")
+    expect tab.texts(css("figcaption:has(.worn) strong")) == ["Temple Aru"]
+    expect tab.texts(css(".worn")) == ["Worn away: i"]
+  }
+
+  tab.click("Temple Aru")
+  tab.type("Habit", "End letters with a tail")
+  expect tab.texts(css(".worn")) == []
+}
+
 test "the pad warns of a letter that only wears away under another sound" {
   tab = open_with(example_with([(temple_aru, drop("k", ["q"])), (temple_aru, gain("kh", "k"))]))
   for label in ["Old Aru", "Edit k", "Clear"] { tab.click(label) }
