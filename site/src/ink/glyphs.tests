@@ -1,5 +1,8 @@
+import random { Rng }
+import ../rules/copying { hand_down }
 import ../rules/likeness { Shape }
 import ../rules/school { Habit }
+import ../rules/strokes { Knot }
 
 fn using(tool: Tool) -> School {
   School { tool, habit: :plain, haste: 0, generations: 1, seed: 0 }
@@ -151,4 +154,61 @@ test "any marks are clear of their letter, of each other and of the letters besi
   }
 
   expect separate_marks == marks.size and (marks.is_empty() or reached < F64(glyph.right))
+}
+
+// Whether an outline has some breadth, and doesn't lie along one line.
+pub fn can_be_seen(contour: Contour) -> Bool {
+  contour.points.any(a => contour.points.any(b => {
+    (a - contour.points[0]).cross(b - contour.points[0]).abs() > 1.0
+  }))
+}
+
+// This goes by the ink alone. No tool's line reaches 100 from its middle.
+fn shows_apart_from_line(letter: Letter, school: School) -> Bool {
+  Glyph(letter, school).body.filter(can_be_seen).flat_map(contour => contour.points).any(place => {
+    match school.habit {
+      :headline => (place.y - 200.0).abs() > 100.0
+      :baseline => (place.y - 800.0).abs() > 100.0
+      else => true
+    }
+  })
+}
+
+// Returns a tick, a dot or a dash, anywhere between the lines.
+fn small_stroke(edit rng: Rng) -> Stroke {
+  (start, span) = (point(rng.float(), rng.float()) * 600.0 + 200.0, 10.0 + 110.0 * rng.float())
+  if rng.chance(0.2) { return Stroke.line(start, start + point(3.0 * span, 0.0)) }
+  var knots = List.filled_by(Size(rng.between(2, 6)), _ => {
+    Knot.at(start + point(rng.float(), rng.float()) * span, is_round: rng.chance(0.5))
+  })
+
+  if rng.chance(0.5) { knots.push(knots[0]) }
+  Stroke { knots }
+}
+
+test "with any tool and habit, a letter has worn away just if it has no ink but its script's line" {
+  set_time_limit(120s)
+  var rng = random.new(0), times_worn = 0
+  for _ in 0..2000 {
+    drawing = List.filled_by(Size(rng.between(1, 4)), _ => small_stroke(edit rng))
+    var letter = Letter { sound: "i", shape: Shape(drawing) }
+    for _ in 0..3 {
+      (tool, habit) = (Tool.all[rng.below(Tool.all.size)], Habit.all[rng.below(Habit.all.size)])
+      school = School {
+        tool,
+        habit,
+        haste: rng.below(101),
+        generations: 2,
+        seed: u32(rng.below(99)),
+      }
+
+      for alphabet in hand_down([letter], school)[1..] {
+        letter = alphabet[0]
+        expect has_worn_away(letter, school) == not shows_apart_from_line(letter, school)
+        if has_worn_away(letter, school) { times_worn += 1 }
+      }
+    }
+  }
+
+  expect times_worn > 0
 }

@@ -4,7 +4,7 @@ import ../helpers {
   expected_ink, family_of_look_alikes, first_word, ink_of_look_alikes, is_clear_above, labeled,
   open_with, open_with_tails, sounds_written, spelled_by,
 }
-import ../ink/glyphs { Glyph }
+import ../ink/glyphs { Glyph, can_be_seen }
 import ../rules/ancestor { Drawing, Original, latin_sounds }
 import ../rules/example { example_family, example_with, isle_round, river_hand, temple_aru }
 import ../rules/reforms { drop, gain }
@@ -137,13 +137,6 @@ test "with any tool, habit and mark, all of a script's words have the same top a
   }
 }
 
-// Whether any outline has some breadth, and doesn't lie along one line.
-fn can_be_seen(glyph: Glyph) -> Bool {
-  glyph.body.any(contour => contour.points.any(a => contour.points.any(b => {
-    (a - contour.points[0]).cross(b - contour.points[0]).abs() > 1.0
-  })))
-}
-
 test "every letter that's drawn can be seen in each script, or else is listed as worn away" {
   set_time_limit(120s)
   var rng = random.new(each(0..4)), family = Family("Mother")
@@ -167,7 +160,7 @@ test "every letter that's drawn can be seen in each script, or else is listed as
   (tab, scripts) = (open_with(family), Scripts(family))
   for id, branch in family.branches {
     unseen = scripts.alphabet(id).filter(letter => {
-      not letter.shape.strokes.is_empty() and not can_be_seen(Glyph(letter, branch.school))
+      not letter.shape.strokes.is_empty() and not Glyph(letter, branch.school).body.any(can_be_seen)
     })
 
     listed = tab.texts(css("{labeled("Written in {branch.name}")} .worn"))
