@@ -264,7 +264,9 @@ The owner has settled that these stay as they are.
   about a tenth of a second in the example. At those limits it takes a second with three strokes to
   a letter, five seconds with ten, and up to two minutes if every stroke is a long scribble.
 - A letter that has worn away leaves no dot. One that's drawn under about a tenth of the square's
-  size can shrink to a point, where most tools leave no ink. The pad and the script's caption say so.
+  size can shrink to a point, where most tools leave no ink. It has also worn away if its only ink is
+  the line that its script hangs from or stands on, but a loop or a tail that leaves ink counts as a
+  letter. The pad and the script's caption say when one has worn away.
 - A browser has no lock on its storage, so of two saves within a few milliseconds, one may be lost.
 - The downloaded chart has the alphabet's own order, however the table is sorted.
 - The pad shows only its square.

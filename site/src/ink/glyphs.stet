@@ -1,5 +1,6 @@
 // A glyph is a letter in ink: its strokes and marks as a school's tool leaves them.
 import ../rules/geometry { Bounds, Point, point }
+import ../rules/habits { lies_along_line }
 import ../rules/letters { Letter, Sign }
 import ../rules/school { School, Tool }
 import ../rules/strokes { Stroke, baseline, bounds_of, headline, middle, sketch, warp }
@@ -36,10 +37,11 @@ pub fn Glyph.new(letter: Letter, school: School?) -> Glyph {
   }
 }
 
-// A very small letter can shrink to a point, where most tools leave no trace.
+// A very small letter can shrink to a point, where most tools leave no trace. The line that all of
+// a script's letters share doesn't count, and nor does a stroke that's lost in it.
 pub fn has_worn_away(letter: Letter, school: School?) -> Bool {
-  strokes = letter.shape.strokes
-  not strokes.is_empty()
+  strokes = letter.shape.strokes.filter(stroke => not lies_along_line(stroke, letter.habit))
+  not letter.shape.strokes.is_empty()
     and strokes.all(stroke => stroke.knots.all(knot => knot.place() == stroke.start()))
     and ink(strokes, school?.tool, 1.0).all(contour => contour.is_flat())
 }

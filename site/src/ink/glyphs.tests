@@ -212,3 +212,13 @@ test "with any tool and habit, a letter has worn away just if it has no ink but 
 
   expect times_worn > 0
 }
+
+test "a dash that's lost in the line is no letter, but one that stands clear of it is" {
+  strokes = sketch("10 50, 16 16, 00 60")
+  expect has_worn_away(
+    Letter { sound: "i", shape: Shape(strokes), habit: :headline },
+    using(:quill),
+  )
+  clear = Shape(sketch("10 50, 16 16, 06 66"))
+  expect not has_worn_away(Letter { sound: "i", shape: clear, habit: :baseline }, using(:quill))
+}

@@ -46,6 +46,15 @@ pub fn flourish(body: [Stroke], habit: Habit, is_round: Bool) -> Stroke? {
   Stroke { knots: places.map(place => Knot.at(place, is_round: is_round)) }
 }
 
+// Whether a stroke lies along the line that a habit hangs letters from or stands them on.
+pub fn lies_along_line(stroke: Stroke, habit: Habit) -> Bool {
+  match habit {
+    :headline => stroke.knots.all(knot => knot.place().y == headline)
+    :baseline => stroke.knots.all(knot => knot.place().y == baseline)
+    :plain | :loops | :tails | :sideways | :leftward => false
+  }
+}
+
 // Returns the path of the stroke that begins or ends nearest the top left, starting from there.
 fn highest_end(body: [Stroke]) -> List<Point> {
   both_ways = body + body.map(stroke => stroke.reversed())
