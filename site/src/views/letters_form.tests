@@ -376,6 +376,50 @@ test "a gained letter's marks can be left off, until the gain is taken back" {
   for id in [ScriptId(river_hand), court_veshti, isle_round] { expect_marks(tab, id, "ch", [:dot]) }
 }
 
+// River Hand gains "ch" from c, and Isle Round leaves off its marks and copies it again.
+fn open_with_choices_for_ch() -> BrowserTab {
+  tab = open_tab("/")
+  try_gain(tab, "ch", "c")
+  click_all(tab, ["Isle Round", "Leave off marks", "Copy again"])
+  tab
+}
+
+test "a new letter doesn't get the choices that a descendant made for one that was taken back" {
+  set_time_limit(120s)
+  tab = open_with_choices_for_ch()
+  chosen = stored_family(tab)
+  click_all(tab, ["River Hand", "Take back: Gains “ch” from c"])
+  try_gain(tab, "ch", "e")
+  for id in [ScriptId(river_hand), court_veshti, isle_round] { expect_marks(tab, id, "ch", [:dot]) }
+  expect mark_buttons(tab) == ["Leave off marks"] and tab.is_disabled("Restore")
+  click_all(tab, ["Undo", "Undo", "Pick ch"])
+  expect stored_family(tab) == chosen
+  expect mark_buttons(tab) == ["Put marks back"] and tab.is_enabled("Restore")
+}
+
+test "a descendant's choices outlast a lapse of the gain" {
+  set_time_limit(120s)
+  tab = open_with_choices_for_ch()
+  click_all(tab, ["Old Aru", "Edit c", "Delete"])
+  expect lapsed_cards(tab) == ["River Hand"]
+  tab.type("New sound", "c")
+  click_all(tab, ["Add letter", "Isle Round", "Pick ch"])
+  expect mark_buttons(tab) == ["Put marks back"] and tab.is_enabled("Restore")
+}
+
+test "a descendant that still has a letter for the sound keeps its choices" {
+  set_time_limit(120s)
+  tab = open_tab("/")
+  try_gain(tab, "ch", "c")
+  tab.click("Old Aru")
+  tab.type("New sound", "ch")
+  click_all(tab, ["Add letter", "Isle Round", "Copy again"])
+  before = Scripts(stored_family(tab))
+  click_all(tab, ["River Hand", "Take back: Gains “ch” from c", "Isle Round", "Pick ch"])
+  expect Scripts(stored_family(tab)).alphabet(isle_round) == before.alphabet(isle_round)
+  expect tab.is_enabled("Restore")
+}
+
 test "marks can be put back even if there are none to lose" {
   set_time_limit(120s)
   tab = open_tab("/")
