@@ -1,6 +1,6 @@
 // A family is all that the writer has decided: the ancestor's letters, and the tree of branches.
 import json { Json }
-import ./ancestor { Drawing, Original, max_letters }
+import ./ancestor { Drawing, Original, Sound, max_letters }
 import ./letters { Chance, first_copy }
 import ./reforms { Inventory, Obstacle, Origin, Reform, Reforms }
 import ./school { School }
@@ -215,11 +215,31 @@ pub fn Family.take_back(edit self, id: ScriptId, at: Size) {
     identical(self, old self)
   }
 
+  claim if (old @branches).get(id)?.reforms.get(at) is some(:gain(letter))
+      and letter.is_gained()
+      and @branches.get(id) is some(now)
+      and not now.reforms.has(:gain(letter)) {
+    not now.has_choice_for(letter) and leaves_no_stray_choice(self, id, letter.sound)
+  }
+
   if edit @branches.get(id) is some(branch) and at < branch.reforms.size {
     removed = branch.reforms.remove(at)
     if removed is :gain(letter) and letter.is_gained() and not branch.reforms.has(removed) {
       _ = branch.recopies.swap_remove(letter)
       branch.bare.swap_remove(letter)
+    }
+  }
+}
+
+spec fn Branch.has_choice_for(self, letter: Origin) -> Bool {
+  @chance_of(letter) != first_copy or @bare.has(letter)
+}
+
+// Whether no descendant that lacks a letter for this sound has a choice waiting for the next one.
+spec fn leaves_no_stray_choice(family: Family, founder: ScriptId, sound: Sound) -> Bool {
+  every id, branch in family.branches {
+    if id != founder and family.is_within(id, founder) {
+      family.inventory(id).has_letter(sound) or not branch.has_choice_for(Origin.inherited(sound))
     }
   }
 }
