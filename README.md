@@ -45,6 +45,10 @@ Both go when the family is next changed or replaced.
   Her list says why, and her card shows it. Only *Take back* removes one.
 - ***Copy again*** copies one letter by fresh chance, with the branch's own tool, haste, habit and
   look, and its descendants follow. *Restore* brings back its first copy.
+- ***Take back*** of a gain also clears its letter's fresh copy and the choice to leave off its
+  marks, there and in each descendant that's then left with no letter for the sound. One Undo brings
+  them all back. A descendant's own gains and drops stay, and so do the choices for the letters that
+  she gained. A lapse or a drop clears nothing.
 - Each script spells the sentence for itself, counting its dropped sounds as sounds. A stand-in
   never joins its neighbors into a longer sound. What only some scripts leave out is listed beside
   those. Pictures, fonts and the replay do the same.
@@ -130,9 +134,12 @@ descendants.** That's proved of every generation of every script. (`letters.stet
   lapse, so that the marks show again.
 - A chosen letter is bare unless it's at least 80% like an unmarked one. That's proved once the
   chosen letters have been looked up, and looking them up is only tested.
-- Only tested: when the button is offered or refused, what happens between two chosen letters, and
-  that the choice goes when its gain is taken back. That last fails for a choice made in a
-  descendant of the script that gained the letter (see REVIEWS.md).
+- Only tested: when the button is offered or refused, and what happens between two chosen letters.
+
+**Taking back a gain changes nothing outside that script and its descendants.** That's proved. So is
+that it clears both choices for the letter, there and in each descendant that's left with no letter
+for the sound, and that a descendant loses nothing else. It's also proved that making a gain or a
+drop, or taking back a drop, changes no descendant's choices. (`family.stet`, `reach.stet`)
 
 **Changing one branch leaves its ancestors and cousins untouched.** It's proved that adding,
 changing or removing a branch does just what was asked, and leaves the letters and stand-ins of
@@ -240,8 +247,10 @@ processor.
   hides no row, on the page or in the download.
 - A stand-in is typed with the letters that the script has then, so it can't use a dropped sound. A
   space in it parts two letters, so "t h" is t-h even where there's a "th".
-- A letter that's gained here is taken back, not dropped, and its fresh copy goes with it. One that
-  has lapsed still counts toward the 20.
+- A letter that's gained here is taken back, not dropped. One that has lapsed still counts toward
+  the 20. If a list has the very same gain twice, its choices go with the last.
+- When a gain is taken back, a descendant that has dropped the sound has no letter for it, and so
+  loses both choices. One whose own gain of the sound resumes has a letter, and loses none.
 - A letter that was copied again stays so after *Try other scribes*, which changes it with the rest,
   and while it's dropped or has lapsed.
 - A letter's life says "Marks left off" even if it had none to lose, but not while that choice has

@@ -2,10 +2,11 @@
 import ./ancestor { Sound }
 import ./copying { differ_only_in_marks }
 import ./family {
-  Branch, Family, ScriptId, ancestor_id, differs_only_at, differs_only_in_bareness,
-  differs_only_in_copy, keeps_choices, differs_only_in_names, differs_only_within, has_same_tree,
+  Branch, Family, ScriptId, ancestor_id, differs_only_at, differs_only_by_taking_back,
+  differs_only_in_bareness, differs_only_in_copy, differs_only_in_names, differs_only_within,
+  has_same_tree,
 }
-import ./reforms { Origin }
+import ./reforms { Origin, Reform }
 import ./school { School }
 import ./scripts {
   Scripts, follows_from_parent, has_same_descent, same_task_gives_same_history,
@@ -19,6 +20,7 @@ pub type Reach =
   | name(ScriptId)
   | school(ScriptId, Setting)
   | reforms(ScriptId)
+  | taking_back(ScriptId, Reform)
   | copy_of(ScriptId, Origin)
   | marks_of(ScriptId, Origin)
   | removal(ScriptId)
@@ -37,6 +39,7 @@ pub spec fn Reach.allows(self, before: Family, after: Family) -> Bool {
         some(was) => after.branches.get(id) is some(now) and @allows_of_branch(was, now)
         none => not after.branches.has(id)
       }
+    :taking_back(id, reform) => differs_only_by_taking_back(before, after, id, reform)
     :removal(id) => differs_only_within(before, after, id) and is_part_of(after, before)
     :new_daughter => is_part_of(before, after)
     :letters => has_same_tree(before, after)
@@ -54,9 +57,7 @@ spec fn Reach.allows_of_branch(self, was: Branch, now: Branch) -> Bool {
   match self {
     :school(_, setting) => now == Branch { ..was, school: now.school }
       and differs_only_in(setting, was.school, now.school)
-    :reforms(_) => now
-        == Branch { ..was, reforms: now.reforms, recopies: now.recopies, bare: now.bare }
-      and keeps_choices(was, now)
+    :reforms(_) => now == Branch { ..was, reforms: now.reforms }
     :copy_of(_, letter) => differs_only_in_copy(was, now, letter)
     :marks_of(_, letter) => differs_only_in_bareness(was, now, letter)
     else => false
@@ -90,6 +91,7 @@ pub spec fn Reach.spares(self, family: Family, id: ScriptId) -> Bool {
     :name(_) | :new_daughter => true
     :school(changed, _)
       | :reforms(changed)
+      | :taking_back(changed, _)
       | :copy_of(changed, _)
       | :marks_of(changed, _)
       | :removal(changed) => not family.is_within(id, changed)
@@ -126,20 +128,30 @@ spec fn has_same_line(a: Scripts, b: Scripts, id: ScriptId, sound: Sound) -> Boo
 // A gain, a drop or Take back leaves the descent of every letter that it neither adds nor takes
 // away as it was. So by `other_letters_keep_their_strokes`, it changes none of their strokes.
 pub proof fn reforms_spare_other_letters(
+  reach: Reach,
   before: Scripts,
   after: Scripts,
-  changed: ScriptId,
   id: ScriptId,
   sound: Sound,
 ) {
-  require Reach.reforms(changed).allows(before.family, after.family)
+  require reach is :reforms(_) | :taking_back(_, _) and reach.allows(before.family, after.family)
   require before.family.has(id) and has_same_line(before, after, id, sound)
   claim has_same_descent(before, after, id, sound)
   decreases id
 
   if before.family.branches.get(id) is some(branch)
       and before.inventory(id).origin_of(sound) is some(letter) {
-    reforms_spare_other_letters(before, after, changed, branch.parent, letter.source)
+    prove after.inventory(id).has_letter(letter.sound)
+    prove after.inventory(id).letters.has(letter)
+    prove after.family.branches.get(id) is some(now)
+      and now.parent == branch.parent
+      and now.school == branch.school
+    prove if letter.is_gained() {
+      after.family.branches.get(id)?.reforms.has(:gain(letter)) == true
+    }
+
+    prove after.family.branches.get(id)?.chance_of(letter) == branch.chance_of(letter)
+    reforms_spare_other_letters(reach, before, after, branch.parent, letter.source)
   }
 }
 

@@ -210,7 +210,7 @@ fn gain(id: ScriptId, parent: ScriptId, source: Sound, typed: Str) -> Text? {
 
 // Another tab may have moved the reform since it was drawn, and a list can have the same one twice.
 fn take_back(id: ScriptId, at: Size, reform: Reform) {
-  studio.change(:reforms(id), family => {
+  studio.change(:taking_back(id, reform), family => {
     saved = family.branches.get(id)?.reforms else return
     place = if saved.get(at) == reform { at } else { saved.find(reform) else return }
     family.take_back(id, place)
