@@ -74,6 +74,25 @@ await withSite(site => visitAndKill(site, async (run, command) => {
     await expectToShow(scheme, ".tile[aria-pressed=true] .body")
     await expectSelected(scheme, ".tile[aria-pressed=true]")
     await expectToShow(scheme, ".lines path")
+
+    // Every panel is tried with a marked letter selected, each time in another script.
+    for (const [panel, script, letter] of [
+      ["Comparison chart", "Ledger Wedge", "Pick z"],
+      ["Your sentence", "Skarn Runes", "Pick l"],
+      ["Life of a letter", "Isle Round", "Pick z"],
+      ["Marks", "Old Aru", "Edit b"],
+    ]) {
+      for (const label of [panel, script, letter]) await click(label)
+      for (const ink of ["svg .body", "svg .mark", ".lines path", ".script-card small, .tile .sound"]) await expectToShow(scheme, ink)
+      await expectSelected(scheme, "[aria-pressed=true]")
+    }
+
+    await expectToShow(scheme, ".overlaid path")
+    await click("Clear")
+    await expectToShow(scheme, ".undrawn")
+    await click("Undo")
+    await run(`${all("[aria-label=Time]")}.forEach(it => (it.value = 0, it.dispatchEvent(new Event("input", { bubbles: true }))))`)
+    await expectToShow(scheme, ".unborn .body")
   }
 
   assert.deepEqual([...new Set(faults)], [])
