@@ -5,7 +5,7 @@ drift into a family of alphabets. It's a web page made of HTML and SVG, with no 
 in Stet, whose pages are experimental, and it has only been tried in Chromium.
 
     stet run --watch    # serves the page, and needs Node 22.15 or later
-    stet test --scripts # some of the page tests need Chromium, as does the script in test/
+    stet test --scripts # some of the page tests need Chromium, as do the scripts in test/
     stet prove
 
 ## Using it
@@ -225,6 +225,10 @@ letters and for generated alphabets. (`typing.stet`, `truetype.tests`)
 the direction of writing, and that its frame has the same top and bottom as the sentence's line.
 That the page frames every word on that line, and draws them at one size, is only tested. A word
 that's wider than the page has a line to itself, and is drawn smaller. (`writing.stet`)
+
+**In a high-contrast theme, every letter, mark and tree line shows,** and whatever is selected has
+the theme's highlight color. This is only tested, by the pixels of Chromium's dark and light forced
+colors. (`test/high_contrast.mjs`)
 
 Everything else is only tested: the ink, the pad, the replay, the order and layout of the tree, the
 chart's rows and notes, a letter's life, what the page draws, and the downloads. The fonts and

@@ -159,3 +159,22 @@ button.tile {
 
   small { margin-inline-start: 0.6rem; color: var(--muted-foreground); font: 0.85rem var(--font-sans) }
 }
+
+/* A high-contrast theme doesn't recolor ink or what's selected, so they take its colors here. */
+@media (forced-colors: active) {
+  .mark { fill: color-mix(in srgb, red, currentColor) }
+  .undrawn { opacity: 1 }
+  .surface small { color: CanvasText; opacity: 1 }
+  .surface :is(.letter, .writing) { filter: none }
+
+  button:is(.tile, .surface)[aria-pressed="true"] {
+    forced-color-adjust: none;
+    border-color: Highlight;
+    outline-color: CanvasText;
+    background: Highlight;
+    color: HighlightText;
+    box-shadow: none;
+
+    small, .sound, .gap { color: HighlightText }
+  }
+}

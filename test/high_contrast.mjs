@@ -88,11 +88,11 @@ await withSite(site => visitAndKill(site, async (run, command) => {
     }
 
     await expectToShow(scheme, ".overlaid path")
+    await run(`${all("[aria-label=Time]")}.forEach(it => (it.value = 0, it.dispatchEvent(new Event("input", { bubbles: true }))))`)
+    await expectToShow(scheme, ".unborn .body")
     await click("Clear")
     await expectToShow(scheme, ".undrawn")
     await click("Undo")
-    await run(`${all("[aria-label=Time]")}.forEach(it => (it.value = 0, it.dispatchEvent(new Event("input", { bubbles: true }))))`)
-    await expectToShow(scheme, ".unborn .body")
   }
 
   assert.deepEqual([...new Set(faults)], [])

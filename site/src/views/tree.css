@@ -82,3 +82,9 @@
   .specimen :global(.letter + .letter), .script-card small { display: none }
   .script-card strong { max-height: 2.3em; font-size: 0.85rem; white-space: normal }
 }
+
+@media (forced-colors: active) {
+  .lines { stroke: CanvasText }
+  .lines .followed { stroke: Highlight; stroke-width: 5 }
+  .script-card.unborn { opacity: 0.6 }
+}
