@@ -101,6 +101,7 @@ test "what can't be done is refused with its reason, and changes nothing" {
   for (stand_in, problem) in [
     ("c", "There’s no other letter for “c”."),
     ("k!", "There’s no other letter for “!”."),
+    ("й", "There’s no other letter for “й”."),
     ("kkkk", "“c” would need more than 3 letters."),
     ("", "Type a stand-in of 1 to 3 letters."),
   ] {

@@ -45,6 +45,36 @@ test "the page says what it can't write, and copes with nothing to write" {
   expect tab.is_visible("Type anything, and every script will write it.")
 }
 
+test "what's left out is listed once, in lower case, with the accents that were typed" {
+  tab = open_with(example_family())
+  tab.type("Sentence to write", "мой ёж Й")
+  expect tab.is_visible("Left out, for want of a letter: м о й ё ж")
+  tab.type("Sentence to write", "Fëanor café")
+  expect spelled_by(tab, 0) == "f-e-a-n-o-r c-a-f-e"
+  expect tab.is_visible("Type anything, and every script will write it.")
+}
+
+test "an accented letter is listed with its accent, however that was typed" {
+  var family = example_family()
+  family.remove_letter("e")
+  tab = open_with(family)
+  for typed in ["caf\u{e9}", "cafe\u{301}"] {
+    tab.type("Sentence to write", typed)
+    expect spelled_by(tab, 0) == "c-a-f"
+      and tab.is_visible("Left out, for want of a letter: \u{e9}")
+  }
+
+  tab.type("Sentence to write", "É é e è")
+  expect tab.is_visible("Left out, for want of a letter: é e è")
+}
+
+test "the lists beside the scripts have the accents too" {
+  tab = open_with(example_with([(river_hand, gain("и", "i"))]))
+  tab.type("Sentence to write", "Йё")
+  expect tab.is_visible("Left out, for want of a letter: ё")
+  expect tab.texts(css(".missing")) == List.filled(4, "Left out: й")
+}
+
 test "a gained sound is written by the script that gained it, and by its descendants" {
   tab = open_with(example_with([(temple_aru, gain("th", "t"))]))
   tab.type("Sentence to write", "the")
