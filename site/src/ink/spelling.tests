@@ -75,23 +75,26 @@ test "an accent that only a longer sound has is dropped where that sound doesn't
   expect spell("éa ét", ["e", "t", "éa"]).words.map(word => word.letters) == [[2], [0, 1]]
 }
 
-// What's typed, and what that counts as in `sounds`. No sound reaches across a |.
-table Key        | typed: Str | plain: Str {
-  t              | "t"        | "t"
-  capital_t      | "Ţ"        | "t"
-  h              | "h"        | "h"
-  accented_h     | "h\u{303}" | "h"
-  e              | "é"        | "e"
-  n              | "N"        | "n"
-  enye           | "N\u{303}" | "ñ"
-  lone_t         | "T\u{308}" | "|t|"
-  lone_h         | "ḧ"        | "|h|"
-  lone_enye      | "ñ\u{308}" | "|ñ|"
-  lone_x         | "ẍ"        | "|x|"
-  dragon         | "🐉"       | "🐉"
-  x              | "X"        | "x"
-  space          | " "        | " "
-  no_break_space | "\u{a0}"   | " "
+// What's typed, what that counts as in `sounds`, and how it's listed if it's left out. No sound
+// reaches across a |.
+table Key        | typed: Str | plain: Str | listed: Str {
+  t              | "t"        | "t"        | ""
+  capital_t      | "Ţ"        | "t"        | ""
+  h              | "h"        | "h"        | ""
+  accented_h     | "h\u{303}" | "h"        | ""
+  e              | "é"        | "e"        | ""
+  n              | "N"        | "n"        | ""
+  enye           | "N\u{303}" | "ñ"        | ""
+  lone_t         | "T\u{308}" | "|t|"      | ""
+  lone_h         | "ḧ"        | "|h|"      | ""
+  lone_enye      | "ñ\u{308}" | "|ñ|"      | ""
+  lone_x         | "ẍ"        | "|x|"      | "ẍ"
+  lone_capital_x | "X\u{308}" | "|x|"      | "ẍ"
+  accented_x     | "X\u{303}" | "x"        | "x\u{303}"
+  dragon         | "🐉"       | "🐉"       | "🐉"
+  x              | "X"        | "x"        | "x"
+  space          | " "        | " "        | ""
+  no_break_space | "\u{a0}"   | " "        | ""
 }
 
 test "spelling agrees with replacing each sound by its number, the longest first" (
@@ -104,9 +107,22 @@ test "spelling agrees with replacing each sound by its number, the longest first
   numbers = spelling.words.map(word => word.letters.map(letter => "{letter}").join(""))
   expect numbers == model.replace("🐉", "").replace("x", "").words().list().map(word => "{word}")
   expect spelling.missing
-    == Set.of(
-      keys.filter(key => key is :dragon | :x | :lone_x).map(key => key.plain.replace("|", ""))
-    ).keys()
+    == Set.of(keys.map(key => "{key.listed}").filter(text => not text.is_empty())).keys()
+}
+
+test "any character that's left out is listed once and whole, however it's typed" {
+  accents = each("", "\u{301}", "\u{323}\u{308}", "\u{5b8}")
+  for code in 0xc0..0x3100 {
+    if not unicode.is_letter(Char(code)) { continue }
+    typed = "{Char(code)}{accents}"
+    if unicode.grapheme_count("1{typed}2") != 3 { continue }
+    expect spell("1{typed}2 {unicode.nfd(typed)} {unicode.lower(typed)}", ["1", "2", "12"]).missing
+      == [unicode.nfc(unicode.lower(typed))]
+  }
+}
+
+test "of a character that's partly written, only the rest is listed" {
+  expect spell("कि खि", ["क"]).missing == ["ि", "खि"]
 }
 
 test "any text can be spelled with any sounds" (sentence: Text, any_sounds: List<Sound>) {
