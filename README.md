@@ -210,7 +210,9 @@ show only the marks that a letter inherits. (`frames.stet`, `writing.stet`)
 - It's proved that a word is then read from its start, taking the longest sound that fits each time,
   with nothing skipped or used twice, and that the words keep their order.
 - It's proved that a character with no letter takes that of its first part, as "が" takes "か", and
-  that failing that it's left out and listed once.
+  that failing that it's left out and listed once. It's listed in lower case, with the accents that
+  were typed on it, and a stand-in that's refused names it in the same way. Finding the character
+  that was typed is only tested.
 - It's proved that each sound is written with the script's own letter or stand-in, and that a
   stand-in never joins its neighbors.
 
@@ -247,6 +249,8 @@ processor.
   and the rows of a downloaded chart, grow to fit instead.
 - An accent that's ignored doesn't split a sound: "aé" is written as "ae", unless some sound has
   "é". Then it only joins the sounds that have it, and elsewhere takes its plain letter.
+- A character that's left out is listed as it's seen, so a flag or a syllable with its vowel sign is
+  one item. If its first part is written, only the rest is listed.
 - A column of the chart stays hidden until its script is renamed or the chart is left. Hiding one
   hides no row, on the page or in the download.
 - A stand-in is typed with the letters that the script has then, so it can't use a dropped sound. A

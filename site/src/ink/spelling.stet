@@ -6,7 +6,8 @@ import ../rules/reforms { Inventory, Obstacle, StandIn }
 // `letters` are positions in the alphabet that the word was spelled with.
 pub data Word { text: Text, letters: List<Size> }
 
-// `missing` has the characters that were left out, because no letter stands for them.
+// `missing` has the characters that were left out, because no letter stands for them. They're in
+// lower case, with the accents that were typed.
 pub data Spelling { words: List<Word> = [], missing: List<Text> = [] }
 
 // Capitals make no difference to a sound, and nor does the way that an accent was typed. Left to
@@ -69,14 +70,14 @@ pub fn spell(sentence: Str, sounds: [Sound]) -> Spelling {
 
   // Whatever is left out is listed once, and nothing else is.
   claim every word in typed {
-    every piece in pieces_of(word, sounds) {
-      piece.letter is not none or result.missing.has(piece.text)
+    every run in runs_of(word, sounds) {
+      every text in run.left_out(sounds) { result.missing.has(text) }
     }
   }
 
   claim every text in result.missing {
     any word in typed {
-      any piece in pieces_of(word, sounds) { piece.letter is none and piece.text == text }
+      any run in runs_of(word, sounds) { run.left_out(sounds).has(text) }
     }
   }
 
@@ -85,8 +86,10 @@ pub fn spell(sentence: Str, sounds: [Sound]) -> Spelling {
   words = unicode.words(sentence)
   var missing = List<Text>()
   for word in words {
-    for piece in pieces_of(word, sounds) {
-      if piece.letter is none and not missing.has(piece.text) { missing.push(piece.text) }
+    for run in runs_of(word, sounds) {
+      for text in run.left_out(sounds) {
+        if not missing.has(text) { missing.push(text) }
+      }
     }
   }
 
@@ -114,7 +117,30 @@ fn pieces_of(typed: Str, sounds: [Sound]) -> List<Piece> {
 }
 
 // A stretch of a word, without its capitals and spare accents. No sound reaches beyond it.
-pub data Run { text: Text, stands_alone: Bool }
+pub type Run {
+  pub readonly text: Text = "",
+  pub readonly stands_alone: Bool,
+  characters: List<Character> = [],
+}
+
+// A character with all the accents that were typed on it, and where it starts in its run's text.
+data Character { start: Size, typed: Text }
+
+// Names each piece that has no letter by the character that was typed there. But if the start of
+// that character is written, only the piece itself is named.
+fn Run.left_out(self, sounds: [Sound]) -> List<Text> {
+  spec unwritten = cut_up(@text, sounds).filter(piece => piece.letter is none)
+  claim result.size == unwritten.size and every i, text in result {
+    text == unwritten[i].text or any character in @characters { text == character.typed }
+  }
+
+  pieces = cut_up(@text, sounds).filter(piece => piece.letter is none)
+  pieces.map(piece => {
+    character = @characters.last_where(it => it.start <= piece.start)
+      else panic("a run starts with a character")
+    if pieces.any(it => it.start == character.start) { character.typed } else { piece.text }
+  })
+}
 
 // A character whose diaeresis is spare is a run by itself.
 pub fn runs_of(typed: Str, sounds: [Sound]) -> List<Run> {
@@ -122,11 +148,10 @@ pub fn runs_of(typed: Str, sounds: [Sound]) -> List<Run> {
   for character in unicode.graphemes(normalized(typed)) {
     text = without_spare_accents(character, sounds)
     stands_alone = has_diaeresis(character) and not has_diaeresis(text)
-    if stands_alone or runs.last()?.stands_alone != false {
-      runs.push(Run { text, stands_alone })
-    } else {
-      runs[runs.size - 1].text.add(text)
-    }
+    if stands_alone or runs.last()?.stands_alone != false { runs.push(Run { stands_alone }) }
+    edit run = runs[runs.size - 1]
+    run.characters.push(Character { start: run.text.size, typed: character })
+    run.text.add(text)
   }
 
   runs
