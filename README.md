@@ -75,11 +75,6 @@ Both go when the family is next changed or replaced.
   It's kept while the letter is dropped or has lapsed, and goes when its gain is taken back. It
   doesn't count toward the 20 gains and drops.
 
-**A question for the owner:** should a writer be able to leave off marks that are still needed? The
-request for this button made no exception, but nor did it lift the rule against confusable letters,
-so that rule was kept. It refuses 11 of the example's 18 marked letters, such as Skarn Runes' h,
-which is 100% like its f. Skarn Runes' l and s aren't among them.
-
 ## The rules
 
 Each rule says which part of it is proved, and which is only tested. These hold for all of them:
@@ -284,6 +279,10 @@ The owner has settled that these stay as they are.
   size can shrink to a point, where most tools leave no ink. It has also worn away if its only ink is
   the line that its script hangs from or stands on, but a loop or a tail that leaves ink counts as a
   letter. The pad and the script's caption say when one has worn away.
+- A letter that's made only of dots can wear away, however large it's drawn.
+- *New letters* doesn't ask first, and a double click on *Take back* can take two. Undo mends both.
+- A download that the browser refuses goes unnoticed, even by *Save to a file and replace*.
+- A sentence has 200 characters at most. In it, ’ isn't ', and a dash doesn't part words.
 - A browser has no lock on its storage, so of two saves within a few milliseconds, one may be lost.
 - The downloaded chart has the alphabet's own order, however the table is sorted.
 - The pad shows only its square.
