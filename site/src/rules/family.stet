@@ -231,8 +231,6 @@ pub fn Family.take_back(edit self, id: ScriptId, at: Size) {
         parents_decide_descent(old self, self, other, id)
       }
 
-      spec middle = self
-      prove differs_only_at(old self, middle, id)
       @clear_stray_choices(id, letter.sound)
       prove differs_only_within(old self, self, id)
       prove every other: ScriptId {
@@ -249,6 +247,7 @@ fn Branch.clear_choices(edit self, letter: Origin) {
   @bare.swap_remove(letter)
 }
 
+// Clears the choices for an inherited letter in each descendant that has no letter for its sound.
 fn Family.clear_stray_choices(edit self, founder: ScriptId, sound: Sound) {
   claim leaves_no_stray_choice(self, founder, sound)
   claim differs_only_within(old self, self, founder) and @ancestor_name == old @ancestor_name
@@ -277,6 +276,7 @@ fn Family.clear_stray_choices(edit self, founder: ScriptId, sound: Sound) {
     }
   }
 
+  // Clearing choices changes neither the tree nor the letters that any script has.
   prove are_inventories_of(inventories, self)
   prove every id, _ in @branches {
     @is_within(id, founder) == before.is_within(id, founder)
@@ -347,6 +347,7 @@ spec fn loses_only_stray_choices(
       and lacks_letter(after, id, sound))
 }
 
+// A family has just one set of inventories. Put this way, a proof can use whichever copy it has.
 spec fn lacks_letter(family: Family, id: ScriptId, sound: Sound) -> Bool {
   every inventories: Inventories {
     if are_inventories_of(inventories, family) { inventories.get(id)?.has_letter(sound) == false }

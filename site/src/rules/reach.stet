@@ -141,11 +141,8 @@ pub proof fn reforms_spare_other_letters(
 
   if before.family.branches.get(id) is some(branch)
       and before.inventory(id).origin_of(sound) is some(letter) {
+    // The script still has this letter, so none of its choices for it was cleared.
     prove after.inventory(id).has_letter(letter.sound)
-    prove after.inventory(id).letters.has(letter)
-    prove after.family.branches.get(id) is some(now)
-      and now.parent == branch.parent
-      and now.school == branch.school
     prove if letter.is_gained() {
       after.family.branches.get(id)?.reforms.has(:gain(letter)) == true
     }
