@@ -1,4 +1,5 @@
-// What the page tests share.
+// What the page tests share: the steps that a writer takes, ways to read the page back, some
+// families, and measures of the layout.
 import json
 import test_tabs { BoundingBox, BrowserTab, css, open_tab }
 import ./ink/glyphs { Glyph, path_data }
@@ -8,6 +9,59 @@ import ./rules/letters { Letter, Sign }
 import ./rules/school { Habit, School, Tool }
 import ./rules/scripts { Scripts }
 import ./rules/strokes { Coordinate, Knot, Stroke, sketch }
+
+// Opens the page as someone who has saved this family would find it.
+pub fn open_with(family: Family) -> BrowserTab {
+  tab = open_tab("/")
+  tab.store(:unsent, "family", json.encode(family), is_heard: false)
+  tab.reload()
+  tab
+}
+
+// Opens the example in a window of this width, and gives Isle Round tails.
+pub fn open_with_tails(width: Int) -> BrowserTab {
+  tab = open_tab("/")
+  tab.resize(width, 900)
+  tab.click("Isle Round")
+  tab.type("Habit", "End letters with a tail")
+  tab
+}
+
+pub fn click_all(tab: BrowserTab, labels: [Text]) {
+  for label in labels { tab.click(label) }
+}
+
+pub fn choose_from_menu(tab: BrowserTab, item: Str) { click_all(tab, ["Family", item]) }
+
+pub fn open_file(tab: BrowserTab, contents: [u8]) {
+  tab.add_file("family.json", "application/json", contents)
+  choose_from_menu(tab, "Open a file…")
+  tab.type("Choose a file", "family.json")
+}
+
+// Tries to give the ancestor a letter, and returns the reasons for any refusal.
+pub fn add_sound(tab: BrowserTab, sound: Str) -> List<Text> {
+  tab.type("New sound", sound)
+  tab.click("Add letter")
+  tab.texts(css("form [role=alert]"))
+}
+
+// Draws on the pad with the pointer.
+pub fn draw_stroke(tab: BrowserTab, points: [(F64, F64)]) {
+  for i, (x, y) in points {
+    tab.point_at(css(".pad"), x, y)
+    if i == 0 { tab.pointer_down() }
+  }
+
+  tab.pointer_up()
+}
+
+// Saves a change as another tab would, but before this one has had word of it.
+pub fn change_unheard(tab: BrowserTab, make_change: fn(edit Family)) {
+  var theirs = stored_family(tab)
+  make_change(edit theirs)
+  tab.store(:unsent, "family", json.encode(theirs), is_heard: false)
+}
 
 pub fn labeled(label: Str) -> Text { "[aria-label='{label}']" }
 
@@ -60,26 +114,11 @@ pub fn spelled_by(tab: BrowserTab, id: ScriptId) -> Text {
   sounds_written(tab, scripts.family.name_of(id), scripts, id)
 }
 
-// Opens the page as someone who has saved this family would find it.
-pub fn open_with(family: Family) -> BrowserTab {
-  tab = open_tab("/")
-  tab.store(:unsent, "family", json.encode(family), is_heard: false)
-  tab.reload()
-  tab
-}
-
 pub fn stored_family(tab: BrowserTab) -> Family {
   json.try_decode<Family>(tab.stored(:unsent, "family") else "") else panic("no family is saved")
 }
 
 pub fn names_shown(tab: BrowserTab) -> List<Text> { tab.texts(css(".script-card strong")) }
-
-// Saves a change as another tab would, but before this one has had word of it.
-pub fn change_unheard(tab: BrowserTab, make_change: fn(edit Family)) {
-  var theirs = stored_family(tab)
-  make_change(edit theirs)
-  tab.store(:unsent, "family", json.encode(theirs), is_heard: false)
-}
 
 // A family small enough to work out by hand. Its "i" and "l" are the same stem, and "o" is a ring.
 pub fn family_with_twins() -> Family {
@@ -136,15 +175,6 @@ pub fn ink_of_look_alikes(family: Family, id: ScriptId) -> List<Text> {
   List.filled_by(look_alike_marks.size, i => {
     ink_of(Letter { ..scripts.alphabet(id)[i], marks: look_alike_marks[i] }, family.school_of(id))
   })
-}
-
-// Opens the example in a window of this width, and gives Isle Round tails.
-pub fn open_with_tails(width: Int) -> BrowserTab {
-  tab = open_tab("/")
-  tab.resize(width, 900)
-  tab.click("Isle Round")
-  tab.type("Habit", "End letters with a tail")
-  tab
 }
 
 // Returns a box with a pixel more on every side, so that it overlaps whatever the box touches.

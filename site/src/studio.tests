@@ -2,8 +2,8 @@ import json
 import test_tabs { BrowserTab, css, open_blank_tab, open_tab, role }
 import ./family_file { read_family }
 import ./helpers {
-  change_unheard, expected_ink, family_with_twins, first_word, names_shown, open_with,
-  stored_family,
+  add_sound, change_unheard, choose_from_menu, click_all, draw_stroke, expected_ink,
+  family_with_twins, first_word, names_shown, open_with, stored_family,
 }
 import ./rules/ancestor { Drawing, Original, Sound, max_letters }
 import ./rules/school { School, Tool }
@@ -27,7 +27,7 @@ test "a change keeps another tab's work, even if this tab hasn't yet heard of th
 
 test "undo and redo keep another tab's work, even if this tab hasn't yet heard of that" {
   tab = open_with(family_with_twins())
-  for label in ["Quill", "Brush", "Undo"] { tab.click(label) }
+  click_all(tab, ["Quill", "Brush", "Undo"])
   rename_unheard(tab, "Theirs")
   theirs = stored_family(tab)
   tab.click(each("Undo", "Redo"))
@@ -71,10 +71,7 @@ test "drawing or lifting a stroke keeps those that another tab has drawn" {
   tab.click("Mother")
   change_unheard(tab, it => it.redraw("o", Drawing(sketch("00 60, 03 63, 06 66"))))
   if each(true, false) {
-    tab.point_at(css(".pad"), 200.0, 200.0)
-    tab.pointer_down()
-    tab.point_at(css(".pad"), 200.0, 800.0)
-    tab.pointer_up()
+    draw_stroke(tab, [(200.0, 200.0), (200.0, 800.0)])
     expect stored_family(tab).originals[0].drawing == sketch("00 60, 03 63, 06 66, 00 06")
   } else {
     tab.click("Lift stroke")
@@ -85,7 +82,6 @@ test "drawing or lifting a stroke keeps those that another tab has drawn" {
 test "a letter is refused aloud if another tab has just filled the alphabet" {
   tab = open_with(family_with_twins())
   tab.click("Mother")
-  tab.type("New sound", "th")
   change_unheard(
     tab,
     it => for number in 0..max_letters {
@@ -93,8 +89,8 @@ test "a letter is refused aloud if another tab has just filled the alphabet" {
     },
   )
 
-  tab.click("Add letter")
-  expect tab.is_visible("An alphabet has room for 48 letters.") and tab.value("New sound") == "th"
+  expect add_sound(tab, "th") == ["An alphabet has room for 48 letters."]
+  expect tab.value("New sound") == "th"
 }
 
 test "changes that can't be saved are reported, stay on the page, and are saved with the next" {
@@ -162,7 +158,8 @@ test "the page warns whenever a reload would lose a change, and not once it's sa
       :undo => if tab.is_enabled("Undo") { tab.click("Undo") }
       :redo => if tab.is_enabled("Redo") { tab.click("Redo") }
       :start_again => {
-        for label in ["Family", "Start from a blank alphabet", "Replace"] { tab.click(label) }
+        choose_from_menu(tab, "Start from a blank alphabet")
+        tab.click("Replace")
       }
       :type_sentence => if not is_full { tab.type("Sentence to write", "{number}") }
       :dismiss => if tab.is_visible(css("[role=alert] button", text: "Dismiss")) {

@@ -1,5 +1,8 @@
 import test_tabs { BrowserTab, css, open_tab }
-import ../helpers { expected_ink, first_word, ink_in, labeled, open_with, stored_family }
+import ../helpers {
+  add_sound, click_all, draw_stroke, expected_ink, first_word, ink_in, labeled, open_with,
+  stored_family,
+}
 import ../rules/example { example_family, example_with, temple_aru }
 import ../rules/likeness { Shape }
 import ../rules/reforms { drop, gain }
@@ -17,15 +20,6 @@ fn open_ancestor() -> BrowserTab {
   tab
 }
 
-fn draw(tab: BrowserTab, points: [(F64, F64)]) {
-  for i, (x, y) in points {
-    tab.point_at(square, x, y)
-    if i == 0 { tab.pointer_down() }
-  }
-
-  tab.pointer_up()
-}
-
 test "a letter that's drawn is handed down to every script" {
   set_time_limit(120s)
   tab = open_ancestor()
@@ -33,7 +27,7 @@ test "a letter that's drawn is handed down to every script" {
   tab.click("Edit k")
   tab.click("Clear")
   expect tab.count(css("figure .undrawn")) == 7 and tab.is_disabled("Lift stroke")
-  draw(tab, letter_l)
+  draw_stroke(tab, letter_l)
 
   var family = example_family()
   family.redraw("k", sketch("00 06 46"))
@@ -55,7 +49,7 @@ test "a letter can be drawn with the keyboard alone" {
 test "the stroke that's lifted is the latest" {
   tab = open_ancestor()
   before = ink_in(tab, ".pad")
-  draw(tab, letter_l)
+  draw_stroke(tab, letter_l)
   tab.click("Lift stroke")
   expect ink_in(tab, ".pad") == before
 }
@@ -63,7 +57,7 @@ test "the stroke that's lifted is the latest" {
 test "a click draws nothing, and nor does a second finger" {
   set_time_limit(120s)
   tab = open_ancestor()
-  draw(tab, [(500.0, 500.0)])
+  draw_stroke(tab, [(500.0, 500.0)])
   tab.finger_down(square, 300.0, 300.0)
   tab.finger_down(square, 700.0, 300.0, finger: 2)
   tab.finger_move(square, 700.0, 800.0, finger: 2)
@@ -80,11 +74,11 @@ test "the pad warns of a look-alike, and refuses an eleventh stroke" {
   for sound in ["a", "b"] {
     tab.click("Edit {sound}")
     tab.click("Clear")
-    draw(tab, letter_l)
+    draw_stroke(tab, letter_l)
   }
 
   expect tab.is_visible("This is 100% like “a”, so scribes may add a mark.")
-  for _ in 0..10 { draw(tab, letter_l[..2]) }
+  for _ in 0..10 { draw_stroke(tab, letter_l[..2]) }
   expect tab.is_visible("A letter can have at most 10 strokes.")
   for _ in 0..10 { tab.click("Lift stroke") }
   expect tab.is_disabled("Lift stroke")
@@ -94,10 +88,10 @@ test "the page says so if a letter is drawn too small to survive" {
   tab = open_ancestor()
   tab.click("Edit k")
   tab.click("Clear")
-  draw(tab, [(500.0, 700.0), (500.0, 770.0)])
+  draw_stroke(tab, [(500.0, 700.0), (500.0, 770.0)])
   expect tab.is_visible("This wears away to nothing in Temple Aru, so draw it larger.")
   expect tab.has_text(css(labeled("Written in Temple Aru")), "Worn away: k")
-  draw(tab, letter_l)
+  draw_stroke(tab, letter_l)
   expect tab.is_visible("Draw on the square to add a stroke.")
   expect not tab.has_text(css(labeled("Written in Temple Aru")), "Worn away")
 }
@@ -105,8 +99,8 @@ test "the page says so if a letter is drawn too small to survive" {
 test "a letter has worn away if all that's left is the line that it hangs from or stands on" {
   set_time_limit(120s)
   tab = open_ancestor()
-  for label in ["Edit i", "Clear"] { tab.click(label) }
-  draw(tab, [(500.0, 465.0), (500.0, 535.0)])
+  click_all(tab, ["Edit i", "Clear"])
+  draw_stroke(tab, [(500.0, 465.0), (500.0, 535.0)])
   for habit in ["Hang letters from a line", "Link letters along the foot"] {
     tab.click("Temple Aru")
     tab.type("Habit", habit)
@@ -123,8 +117,8 @@ test "a letter has worn away if all that's left is the line that it hangs from o
 
 test "the pad warns of a letter that only wears away under another sound" {
   tab = open_with(example_with([(temple_aru, drop("k", ["q"])), (temple_aru, gain("kh", "k"))]))
-  for label in ["Old Aru", "Edit k", "Clear"] { tab.click(label) }
-  draw(tab, [(500.0, 700.0), (500.0, 770.0)])
+  click_all(tab, ["Old Aru", "Edit k", "Clear"])
+  draw_stroke(tab, [(500.0, 700.0), (500.0, 770.0)])
   expect tab.is_visible("This wears away to nothing in Temple Aru, so draw it larger.")
   tab.click("Edit l")
   expect tab.is_visible("Draw on the square to add a stroke.")
@@ -156,12 +150,6 @@ test "an invented letter is unlike all the others" {
     tab.click("Invent")
     expect look_alikes(tab, "k") == []
   }
-}
-
-fn add_sound(tab: BrowserTab, sound: Str) -> List<Text> {
-  tab.type("New sound", sound)
-  tab.click("Add letter")
-  tab.texts(css("form [role=alert]"))
 }
 
 test "a new sound is written as one letter, until it's deleted" {

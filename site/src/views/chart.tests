@@ -1,8 +1,9 @@
 import random
 import test_tabs { BrowserTab, css, open_tab, role }
 import ../helpers {
-  expected_ink, family_of_look_alikes, family_with_twins, ink_in, ink_of, ink_of_look_alikes,
-  is_clear_above, is_inside, labeled, open_with, open_with_tails, with_rim,
+  choose_from_menu, expected_ink, family_of_look_alikes, family_with_twins, ink_in, ink_of,
+  ink_of_look_alikes, is_clear_above, is_inside, labeled, names_shown, open_with, open_with_tails,
+  with_rim,
 }
 import ../ink/glyphs { Glyph, path_data }
 import ../rules/example {
@@ -169,8 +170,7 @@ test "hiding a script's column doesn't hide a script of the next family" {
   tab = open_with(family_with_twins())
   tab.click("Comparison chart")
   hide_column(tab, "Daughter")
-  tab.click("Family")
-  tab.click("Start from the example")
+  choose_from_menu(tab, "Start from the example")
   tab.click("Replace")
   expect tab.texts(css("thead th"))[..3] == ["Sound", "Old Aru", "Temple Aru"]
 }
@@ -192,14 +192,13 @@ test "however the tree changes, the chart has a column for every script but thos
     match rng.below(4) {
       0 => if tab.is_enabled("Undo") { tab.click("Undo") }
       1 => {
-        tab.click("Family")
-        tab.click("Start from a blank alphabet")
+        choose_from_menu(tab, "Start from a blank alphabet")
         tab.click("Replace")
       }
       else => tab.click("Add a daughter")
     }
 
-    names = tab.texts(css(".script-card strong"))
+    names = names_shown(tab)
     expect tab.texts(css("thead th"))[1..] == names.filter(name => not hidden.has(name))
   }
 }

@@ -1,5 +1,5 @@
 import test_tabs { BrowserTab, css, open_tab }
-import ../helpers { expected_ink, first_word, ink_in, stored_family }
+import ../helpers { expected_ink, first_word, ink_in, names_shown, stored_family }
 import ../rules/ancestor { latin_sounds }
 import ../rules/example { example_family }
 import ../rules/family { ScriptId }
@@ -126,14 +126,14 @@ test "a daughter is added under her parent, and naming her is one step to undo" 
   expect tab.is_visible("Daughter of Skarn Runes")
   given_name = tab.value("Name")
   tab.type("Name", "Frost")
-  expect tab.texts(css(".script-card strong"))[2..5] == ["Skarn Runes", "Frost", "Ledger Wedge"]
+  expect names_shown(tab)[2..5] == ["Skarn Runes", "Frost", "Ledger Wedge"]
   tab.click("Undo")
   expect tab.value("Name") == given_name
   tab.press("ctrl+z")
-  expect tab.texts(css(".script-card strong")) == names and tab.is_disabled("Undo")
+  expect names_shown(tab) == names and tab.is_disabled("Undo")
   tab.click("Redo")
   tab.type("Name", " ")
-  expect tab.texts(css(".script-card strong"))[3] == "Unnamed script" and tab.is_disabled("Redo")
+  expect names_shown(tab)[3] == "Unnamed script" and tab.is_disabled("Redo")
 }
 
 test "removing a branch removes its descendants, until that's undone" {
@@ -141,7 +141,7 @@ test "removing a branch removes its descendants, until that's undone" {
   before = first_word(tab, "Isle Round")
   tab.click("Remove branch")
   expect tab.is_visible("Removed River Hand and 2 descendants. You can undo that.")
-  expect tab.texts(css(".script-card strong")) == names[..4]
+  expect names_shown(tab) == names[..4]
   expect tab.value("Name") == "Old Aru" and not tab.is_visible("Remove branch")
   tab.click("Undo")
   expect first_word(tab, "Isle Round") == before
@@ -163,6 +163,6 @@ test "a full family says so" {
   set_time_limit(120s)
   tab = open_tab("/")
   for _ in 6..24 { tab.click("Add a daughter") }
-  expect tab.is_disabled("Add a daughter") and tab.count(css(".script-card")) == 25
+  expect tab.is_disabled("Add a daughter") and names_shown(tab).size == 25
   expect tab.is_visible("A family has room for 24 descendants.")
 }

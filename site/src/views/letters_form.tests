@@ -1,7 +1,7 @@
 import test_tabs { BrowserTab, css, open_tab }
 import ../helpers {
-  change_unheard, expected_ink, first_word, ink_in, ink_of, labeled, open_with, spelled_by,
-  stored_family,
+  add_sound, change_unheard, choose_from_menu, click_all, expected_ink, first_word, ink_in, ink_of,
+  labeled, open_file, open_with, spelled_by, stored_family,
 }
 import ../font/reader { written_by }
 import ../rules/ancestor { Original }
@@ -157,12 +157,11 @@ test "a gain or a drop lapses while it's impossible, and then resumes" {
   expect spelled_by(tab, isle_round) == "k-a-t" and lapsed_cards(tab) == []
 
   tab.click("Old Aru")
-  tab.type("New sound", "ng")
-  tab.click("Add letter")
+  expect add_sound(tab, "ng") == []
   tab.click("Isle Round")
   expect listed(tab)[1] == "Lapsed. River Hand already has a letter for “ng”."
   expect tab.count(css(labeled("Pick ng"))) == 1 and tab.is_visible("The letter “ng”")
-  for label in ["Old Aru", "Delete", "Isle Round"] { tab.click(label) }
+  click_all(tab, ["Old Aru", "Delete", "Isle Round"])
   expect ink_in(tab, labeled("Pick ng")) == gained and lapsed_cards(tab) == []
 }
 
@@ -180,14 +179,10 @@ test "a stand-in isn't spelled again when its letter goes, and all of it is save
   tab.reload()
   expect spelled_by(tab, court_veshti) == "ph-a-n"
 
-  tab.click("Family")
-  tab.click("Save to a file")
+  choose_from_menu(tab, "Save to a file")
   other = open_tab("/", browser: "phone")
   other.type("Sentence to write", "fan")
-  other.add_file("family.json", "application/json", tab.downloads()[0].body)
-  other.click("Family")
-  other.click("Open a file…")
-  other.type("Choose a file", "family.json")
+  open_file(other, tab.downloads()[0].body)
   expect spelled_by(other, court_veshti) == "ph-a-n"
 }
 
@@ -241,7 +236,7 @@ test "a gained letter can be copied again, and taking it back leaves no trace" {
 test "other scribes, new letters and a branch's settings keep every gain and drop" {
   made = [reforms.gain("th", "t"), reforms.drop("c", ["k"])]
   tab = open_with(example_with(made.map(reform => (ScriptId(river_hand), reform))))
-  for label in ["Try other scribes", "New letters", "Knife"] { tab.click(label) }
+  click_all(tab, ["Try other scribes", "New letters", "Knife"])
   tab.type("Generations of copying", "1")
   expect stored_family(tab).branches.get(river_hand)?.reforms == made and lapsed_cards(tab) == []
 }
@@ -277,10 +272,6 @@ test "the panel and a lapse fit a phone, however long the names and sounds" {
     tab.click(label)
     expect not tab.overflows_horizontally(css("html, .letters, .letters li"))
   }
-}
-
-fn click_all(tab: BrowserTab, labels: [Text]) {
-  for label in labels { tab.click(label) }
 }
 
 fn mark_buttons(tab: BrowserTab) -> List<Text> { tab.texts(css(".letters > button")) }
@@ -356,11 +347,9 @@ test "an inherited mark is left off in one script's last generation, and that's 
   tab.reload()
   expect_marks(tab, isle_round, "z", [])
 
-  click_all(tab, ["Family", "Save to a file"])
+  choose_from_menu(tab, "Save to a file")
   other = open_tab("/", browser: "phone")
-  other.add_file("family.json", "application/json", tab.downloads()[0].body)
-  click_all(other, ["Family", "Open a file…"])
-  other.type("Choose a file", "family.json")
+  open_file(other, tab.downloads()[0].body)
   expect_marks(other, isle_round, "z", [])
 }
 
@@ -403,8 +392,8 @@ test "a descendant's choices outlast a lapse of the gain" {
   tab = open_with_choices_for_ch()
   click_all(tab, ["Old Aru", "Edit c", "Delete"])
   expect lapsed_cards(tab) == ["River Hand"]
-  tab.type("New sound", "c")
-  click_all(tab, ["Add letter", "Isle Round", "Pick ch"])
+  expect add_sound(tab, "c") == []
+  click_all(tab, ["Isle Round", "Pick ch"])
   expect mark_buttons(tab) == ["Put marks back"] and tab.is_enabled("Restore")
 }
 
@@ -413,8 +402,8 @@ test "a descendant that still has a letter for the sound keeps its choices" {
   tab = open_tab("/")
   try_gain(tab, "ch", "c")
   tab.click("Old Aru")
-  tab.type("New sound", "ch")
-  click_all(tab, ["Add letter", "Isle Round", "Copy again"])
+  expect add_sound(tab, "ch") == []
+  click_all(tab, ["Isle Round", "Copy again"])
   before = Scripts(stored_family(tab))
   click_all(tab, ["River Hand", "Take back: Gains “ch” from c", "Isle Round", "Pick ch"])
   expect Scripts(stored_family(tab)).alphabet(isle_round) == before.alphabet(isle_round)

@@ -1,7 +1,7 @@
 import test_tabs { css, open_tab }
 import ../helpers {
-  family_of_look_alikes, family_with_twins, ink_in, ink_of_look_alikes, labeled, open_with,
-  open_with_tails,
+  click_all, family_of_look_alikes, family_with_twins, ink_in, ink_of_look_alikes, labeled,
+  open_with, open_with_tails,
 }
 import ../rules/example { example_family, skarn_runes }
 import ../rules/likeness { likeness }
@@ -57,7 +57,7 @@ test "a mark that's left off is still explained" {
   tab = open_tab("/")
   tab.click("Marks")
   causes = tab.texts(css(".markings p"))
-  for label in ["Skarn Runes", "Pick l", "Leave off marks"] { tab.click(label) }
+  click_all(tab, ["Skarn Runes", "Pick l", "Leave off marks"])
   expect tab.is_visible("Put marks back") and tab.texts(css(".markings p")) == causes
   expect causes.any(it => it.starts_with("In generation 2, “l”") and it.ends_with("a dot below."))
   expect not tab.has_text(css(".panel-intro"), "for good")
@@ -68,7 +68,7 @@ test "so is one that's added and left off in the same generation" {
   for reform in [drop("i", ["o"]), gain("ll", "l")] { expect family.add_reform(2, reform) is none }
   tab = open_with(family)
   tab.type("Generations of copying", "1")
-  for label in ["Marks", "Pick ll", "Leave off marks"] { tab.click(label) }
+  click_all(tab, ["Marks", "Pick ll", "Leave off marks"])
   expect tab.count(css("{labeled("Pick ll")} .mark")) == 0
   [cause] = tab.texts(css("{labeled("Marks added in Granddaughter")} p")) else panic("there's one")
   expect cause.starts_with("In generation 1, “ll”") and cause.contains("like “l”")

@@ -1,6 +1,6 @@
 import test_tabs { css, open_tab }
 import ../helpers {
-  expected_ink, family_with_twins, ink_in, ink_of, is_clear_above, labeled, open_with,
+  click_all, expected_ink, family_with_twins, ink_in, ink_of, is_clear_above, labeled, open_with,
   open_with_tails,
 }
 import ../rules/example {
@@ -84,7 +84,7 @@ test "a bare letter has its marks until the last frame, which says that they're 
   var family = example_family()
   family.set_bare(skarn_runes, Origin.inherited("l"), true)
   tab = open_with(family)
-  for label in ["Life of a letter", "Skarn Runes", "Follow l"] { tab.click(label) }
+  click_all(tab, ["Life of a letter", "Skarn Runes", "Follow l"])
   expect List.filled_by(8, i => Int(tab.count(css("{frame("Skarn Runes", i + 1)} .mark"))))
     == [0, 1, 1, 1, 1, 1, 1, 0]
   expect tab.texts(css("{frame("Skarn Runes", 8)} b")) == ["Marks left off"]
@@ -97,7 +97,7 @@ test "a descendant's life says where marks were left off, unless that has lapsed
   var family = example_family()
   family.set_bare(river_hand, Origin.inherited("z"), true)
   tab = open_with(family)
-  for label in ["Life of a letter", "Follow z"] { tab.click(label) }
+  click_all(tab, ["Life of a letter", "Follow z"])
   expect tab.texts(css(".frames b")) == ["Marked apart from “b”"]
   tab.type("Generations of copying", "10")
   tab.click("Isle Round")

@@ -2,28 +2,18 @@ import json
 import random
 import test_tabs { BrowserTab, css, open_tab, wait }
 import ../helpers {
-  change_unheard, family_with_twins, first_word, names_shown, open_with, stored_family,
+  change_unheard, choose_from_menu, click_all, family_with_twins, first_word, names_shown,
+  open_file, open_with, stored_family,
 }
 import ../rules/family { Family }
 
 with test_tabs
-
-fn choose(tab: BrowserTab, item: Str) {
-  tab.click("Family")
-  tab.click(item)
-}
 
 // Opens the example, and renames River Hand.
 fn open_mine() -> BrowserTab {
   tab = open_tab("/")
   tab.type("Name", "Mine")
   tab
-}
-
-fn open_file(tab: BrowserTab, text: Str) {
-  tab.add_file("family.json", "application/json", text)
-  choose(tab, "Open a file…")
-  tab.type("Choose a file", "family.json")
 }
 
 table Start | label: Str {
@@ -35,7 +25,11 @@ table Start | label: Str {
 
 // The file has the unchanged example.
 fn start(tab: BrowserTab, how: Start) {
-  if how is :file { open_file(tab, json.encode(example_family())) } else { choose(tab, how.label) }
+  if how is :file {
+    open_file(tab, json.encode(example_family()))
+  } else {
+    choose_from_menu(tab, how.label)
+  }
 }
 
 fn dialog_titles(tab: BrowserTab) -> List<Text> { tab.texts(css("dialog h2")) }
@@ -101,7 +95,7 @@ test "whatever can't be read is downloaded exactly, wherever it was saved" {
 
 test "choosing to start again, and then reloading, doesn't lose the family" {
   tab = open_mine()
-  choose(tab, "Start from a blank alphabet")
+  choose_from_menu(tab, "Start from a blank alphabet")
   tab.reload()
   expect names_shown(tab).size == 7 and names_shown(tab).has("Mine")
 }
@@ -120,7 +114,7 @@ test "every way to start again asks first, and changes nothing if it's canceled"
 
 test "the keys for undo and redo change nothing while the question is open" {
   tab = open_mine()
-  for label in ["Quill", "Undo"] { tab.click(label) }
+  click_all(tab, ["Quill", "Undo"])
   mine = stored_family(tab)
   start(tab, :blank)
   key = each("ctrl+z", "ctrl+shift+z")
@@ -196,30 +190,30 @@ test "the question fits a phone, however long the ancestor's name" {
 test "starting again can be undone" {
   tab = open_tab("/")
   tab.type("Name", "Mine")
-  choose(tab, "Start from a blank alphabet")
+  choose_from_menu(tab, "Start from a blank alphabet")
   tab.click("Replace")
-  expect tab.count(css(".script-card")) == 1 and tab.count(css(".originals .undrawn")) == 26
-  choose(tab, "Start from an invented alphabet")
+  expect names_shown(tab).size == 1 and tab.count(css(".originals .undrawn")) == 26
+  choose_from_menu(tab, "Start from an invented alphabet")
   tab.click("Replace")
-  expect tab.count(css(".script-card")) == 1 and tab.count(css(".originals .body")) == 26
-  choose(tab, "Start from the example")
+  expect names_shown(tab).size == 1 and tab.count(css(".originals .body")) == 26
+  choose_from_menu(tab, "Start from the example")
   tab.click("Replace")
-  expect tab.texts(css(".script-card strong"))[4] == "River Hand"
+  expect names_shown(tab)[4] == "River Hand"
   for _ in 0..3 { tab.click("Undo") }
-  expect tab.texts(css(".script-card strong"))[4] == "Mine"
+  expect names_shown(tab)[4] == "Mine"
 }
 
 test "a saved file opens in another browser, and a damaged one changes nothing" {
   tab = open_tab("/")
   tab.click("New letters")
-  choose(tab, "Save to a file")
+  choose_from_menu(tab, "Save to a file")
   saved = tab.downloads()[0]
   expect saved.name == "old-aru-family.json"
 
   other = open_tab("/", browser: "phone")
   other.add_file("cut.json", "application/json", saved.body[..500])
   other.add_file("whole.json", "application/json", saved.body)
-  choose(other, "Open a file…")
+  choose_from_menu(other, "Open a file…")
   other.drop_files(css(".drop-zone"), ["cut.json"])
   expect other.is_visible("That isn’t a family from this page, so nothing has changed.")
   expect other.stored(:unsent, "family") is none
