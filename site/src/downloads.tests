@@ -1,9 +1,9 @@
 import json
 import test_tabs { BrowserTab, TestFile, css, role }
 import ./font/reader { CharacterTable, written_by }
-import ./helpers { family_with_twins, first_word, labeled, open_with, stored_family }
+import ./helpers { daughter, family_with_twins, first_word, labeled, open_with, stored_family }
 import ./ink/pictures { chart_picture }
-import ./rules/example { court_veshti, example_with, isle_round, river_hand }
+import ./rules/example { court_veshti, example_with, isle_round, old_aru, river_hand }
 import ./rules/family { ScriptId }
 import ./rules/reforms { drop, gain }
 import ./rules/scripts { Scripts }
@@ -42,7 +42,8 @@ test "each script downloads as its own font" {
   tab.click("This script, as a font (TTF)")
   scripts = Scripts(family)
   expect tab.downloads()[0].name == "daughter.ttf"
-  expect tab.downloads()[0].body == font_file("Daughter", scripts.alphabet(1), family.school_of(1))
+  expect tab.downloads()[0].body
+    == font_file("Daughter", scripts.alphabet(daughter), family.school_of(daughter))
 }
 
 // Downloads the font that's offered beside one script, and reads it as having another's letters.
@@ -69,12 +70,12 @@ test "a font has its script's stand-ins, or in a replay those of the script that
     (river_hand, drop("c", ["k"])),
     (river_hand, drop("x", ["k", "s"])),
   ]))
-  for id in [ScriptId(river_hand), court_veshti, isle_round] {
+  for id in [river_hand, court_veshti, isle_round] {
     expect_font_writes(tab, id, id, [("exact", "e-k-s-a-k-t"), ("XÇ", "k-s-k")])
   }
 
   tab.type("Time", "0")
-  expect_font_writes(tab, isle_round, ancestor_id, [("exact", "e-x-a-c-t")])
+  expect_font_writes(tab, isle_round, old_aru, [("exact", "e-x-a-c-t")])
 }
 
 test "a font has its script's gains, and no stand-in joins its neighbor" {

@@ -2,7 +2,7 @@ import random
 import unicode
 import ./ink/spelling { spell }
 import ./rules/ancestor { Original, Sound }
-import ./rules/example { example_family, example_with, river_hand }
+import ./rules/example { court_veshti, example_family, example_with, river_hand, temple_aru }
 import ./rules/reforms { Origin, drop, gain }
 import ./rules/family { Branch, ScriptId, ancestor_id, max_branches }
 import ./rules/founding { new_daughter }
@@ -61,8 +61,8 @@ test "a next_id may be a billion, and no more" {
 test "a family that grows past that limit is saved so that it opens, with the same scripts" {
   saved = json.encode(example_family()).replace(`"next_id":7`, `"next_id":1000000000`)
   var family = read_family(saved) else panic("it's within the limit"), luck = random.new(0)
-  family.remove_branch(1)
-  var youngest: ScriptId = 5
+  family.remove_branch(temple_aru)
+  var youngest: ScriptId = court_veshti
   for _ in 0..2 {
     youngest =
       family.add_branch(new_daughter(family, youngest, edit luck)) else panic("there's room")

@@ -4,7 +4,7 @@ import json
 import test_tabs { BoundingBox, BrowserTab, css, open_tab }
 import ./ink/glyphs { Glyph, path_data }
 import ./rules/ancestor { Original, latin_sounds }
-import ./rules/family { Branch, Family, ScriptId }
+import ./rules/family { Branch, Family, ScriptId, ancestor_id }
 import ./rules/letters { Letter, Sign }
 import ./rules/school { Habit, School, Tool }
 import ./rules/scripts { Scripts }
@@ -120,6 +120,10 @@ pub fn stored_family(tab: BrowserTab) -> Family {
 
 pub fn names_shown(tab: BrowserTab) -> List<Text> { tab.texts(css(".script-card strong")) }
 
+// The descendants in `family_with_twins`.
+pub const daughter: ScriptId = 1
+pub const granddaughter: ScriptId = 2
+
 // A family small enough to work out by hand. Its "i" and "l" are the same stem, and "o" is a ring.
 pub fn family_with_twins() -> Family {
   var family = Family("Mother")
@@ -127,10 +131,10 @@ pub fn family_with_twins() -> Family {
   _ = family.add_letter(Original { sound: "i", drawing: sketch("30 36") })
   _ = family.add_letter(Original { sound: "l", drawing: sketch("30 36") })
   school = School { tool: :chisel, habit: :plain, haste: 0, generations: 2, seed: 0 }
-  _ = family.add_branch(Branch { name: "Daughter", parent: 0, school })
+  _ = family.add_branch(Branch { name: "Daughter", parent: ancestor_id, school })
   _ = family.add_branch(Branch {
     name: "Granddaughter",
-    parent: 1,
+    parent: daughter,
     school: School { ..school, tool: :knife },
   })
 
@@ -147,7 +151,7 @@ pub fn family_of_look_alikes(habit: Habit, letter_count: Size) -> Family {
 
   for tool in Tool.all {
     school = School { tool, habit, haste: 0, generations: 1, seed: 0 }
-    _ = family.add_branch(Branch { name: tool.label, parent: 0, school })
+    _ = family.add_branch(Branch { name: tool.label, parent: ancestor_id, school })
   }
 
   family

@@ -3,7 +3,7 @@ import test_tabs { BrowserTab, css, open_blank_tab, open_tab, role }
 import ./family_file { read_family }
 import ./helpers {
   add_sound, change_unheard, choose_from_menu, click_all, draw_stroke, expected_ink,
-  family_with_twins, first_word, names_shown, open_with, stored_family,
+  family_with_twins, first_word, granddaughter, names_shown, open_with, stored_family,
 }
 import ./rules/ancestor { Drawing, Original, Sound, max_letters }
 import ./rules/school { School, Tool }
@@ -20,7 +20,7 @@ test "a change keeps another tab's work, even if this tab hasn't yet heard of th
   rename_unheard(tab, "Theirs")
   tab.click("Quill")
   expect stored_family(tab).ancestor_name == "Theirs" and names_shown(tab)[0] == "Theirs"
-  expect stored_family(tab).school_of(2)?.tool == :quill
+  expect stored_family(tab).school_of(granddaughter)?.tool == :quill
   tab.click("Undo")
   expect stored_family(tab).ancestor_name == "Theirs" and tab.is_visible("Knife · 0% haste")
 }
@@ -38,7 +38,7 @@ test "undo and redo keep another tab's work, even if this tab hasn't yet heard o
 test "changing one of a school's settings keeps another tab's changes to the others" {
   tab = open_with(family_with_twins())
   theirs = School { tool: :brush, habit: :loops, haste: 70, generations: 5, seed: 9 }
-  change_unheard(tab, it => it.set_school(2, theirs))
+  change_unheard(tab, it => it.set_school(granddaughter, theirs))
   var expected = copy theirs
   match each("Quill", "Haste", "Generations", "Habit", "Seed") {
     "Quill" => {
@@ -59,11 +59,12 @@ test "changing one of a school's settings keeps another tab's changes to the oth
     }
     else => {
       tab.click("Try other scribes")
-      expected.seed = stored_family(tab).school_of(2)?.seed else panic("a daughter has a school")
+      expected.seed =
+        stored_family(tab).school_of(granddaughter)?.seed else panic("a daughter has a school")
     }
   }
 
-  expect stored_family(tab).school_of(2) == expected
+  expect stored_family(tab).school_of(granddaughter) == expected
 }
 
 test "drawing or lifting a stroke keeps those that another tab has drawn" {
@@ -223,12 +224,18 @@ fn compare_with_model(steps: [Step]) {
     match step {
       :use(tool) => {
         tab.click(tool.label)
-        model.set_school(2, School { tool, habit: :plain, haste: 0, generations: 2, seed: 0 })
+        model.set_school(granddaughter, School {
+          tool,
+          habit: :plain,
+          haste: 0,
+          generations: 2,
+          seed: 0,
+        })
       }
       :rename => {
         tab.type("Name", "Name {number}")
         tab.focus("Sentence to write")
-        model.rename(2, "Name {number}")
+        model.rename(granddaughter, "Name {number}")
       }
       :undo => if memories[active].past.pop() is some(earlier) {
         tab.click("Undo")
@@ -253,9 +260,9 @@ fn compare_with_model(steps: [Step]) {
     }
 
     expect stored_family(tab) == model
-    ink = ["o", "i", "l"].map(sound => expected_ink(Scripts(model), 2, sound))
+    ink = ["o", "i", "l"].map(sound => expected_ink(Scripts(model), granddaughter, sound))
     for i, shown in tabs {
-      expect first_word(shown, model.name_of(2)) == ink
+      expect first_word(shown, model.name_of(granddaughter)) == ink
       expect shown.is_disabled("Undo") == memories[i].past.is_empty()
       expect shown.is_disabled("Redo") == memories[i].future.is_empty()
     }

@@ -1,7 +1,7 @@
 import unicode
 import ../ink/spelling { sound_from, spell, spell_in }
 import ../rules/ancestor { latin_sounds, max_letters }
-import ../rules/example { example_family }
+import ../rules/example { example_family, example_ids }
 import ../rules/letters { Sign }
 import ../rules/likeness { Shape }
 import ../rules/reforms { Inventory, StandIn, drop, inventory_of }
@@ -82,7 +82,7 @@ fn expect_written(sounds: [Sound], cases: [(Text, Text)]) {
 
 test "each font of the example gives each character its own letter, by either table" {
   scripts = Scripts(example_family())
-  for id in 0..7 {
+  for id in example_ids {
     (alphabet, school) = (scripts.alphabet(id), scripts.family.school_of(id))
     font = font_file("Skarn", alphabet, school)
     for characters in CharacterTable.all {

@@ -1,13 +1,15 @@
 import ./example {
-  court_veshti, example_family, example_with, isle_round, river_hand, skarn_runes, temple_aru,
+  court_veshti, example_family, example_with, isle_round, ledger_wedge, old_aru, river_hand,
+  skarn_runes, temple_aru,
 }
 import ./reforms { drop, gain }
 import ./trees { TreeEdit, family_after }
 
 test "the tree is listed with daughters after their parent" {
   family = example_family()
-  expect family.subtree(0) == [0, 1, 3, 4, 2, 5, 6]
-  expect family.lineage(5) == [0, 2, 5]
+  expect family.subtree(old_aru)
+    == [old_aru, temple_aru, skarn_runes, ledger_wedge, river_hand, court_veshti, isle_round]
+  expect family.lineage(court_veshti) == [old_aru, river_hand, court_veshti]
 }
 
 test "any tree lists each of its scripts once, after all its forebears" (edits: List<TreeEdit>) {
@@ -22,9 +24,10 @@ test "any tree lists each of its scripts once, after all its forebears" (edits: 
 
 test "a branch takes its descendants with it, and the ancestor stays" {
   var family = example_family()
-  family.remove_branch(1)
-  family.remove_branch(ancestor_id)
-  expect family.subtree(0) == [0, 2, 5, 6] and family.branches.size == 3
+  family.remove_branch(temple_aru)
+  family.remove_branch(old_aru)
+  expect family.subtree(old_aru) == [old_aru, river_hand, court_veshti, isle_round]
+  expect family.branches.size == 3
 }
 
 test "a sound can't be used twice" {
@@ -42,8 +45,7 @@ test "a saved family reads back, unless it has been given a cycle, an orphan or 
 }
 
 test "a daughter's 21st gain or drop is refused, even if some have lapsed" {
-  var family =
-    example_with(List.filled_by(20, i => (ScriptId(river_hand), gain(Sound("{i}"), "a"))))
+  var family = example_with(List.filled_by(20, i => (river_hand, gain(Sound("{i}"), "a"))))
   family.remove_letter("a")
   full = copy family
   expect family.add_reform(river_hand, each(gain("th", "t"), drop("c", ["k"]))) == :too_many
@@ -57,8 +59,7 @@ fn bare_in(family: Family, id: ScriptId) -> List<Origin> {
 }
 
 test "leaving off marks doesn't count toward the 20, and putting them back leaves no trace" {
-  var family =
-    example_with(List.filled_by(19, i => (ScriptId(river_hand), gain(Sound("{i}"), "a"))))
+  var family = example_with(List.filled_by(19, i => (river_hand, gain(Sound("{i}"), "a"))))
   (y, z) = (Origin.inherited("y"), Origin.inherited("z"))
   family.set_bare(river_hand, z, true)
   expect family.add_reform(river_hand, gain("th", "t")) is none
@@ -72,7 +73,7 @@ test "leaving off marks doesn't count toward the 20, and putting them back leave
 test "only a letter that a daughter has can be made bare" {
   var family = example_with([(river_hand, drop("z", ["s"]))])
   before = copy family
-  family.set_bare(each(ancestor_id, river_hand, isle_round, 99), Origin.inherited("z"), true)
+  family.set_bare(each(old_aru, river_hand, isle_round, 99), Origin.inherited("z"), true)
   family.set_bare(river_hand, Origin { sound: "a", source: "b" }, true)
   expect family == before
 }

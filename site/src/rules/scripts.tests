@@ -6,7 +6,8 @@ import ../ink/outlines { Contour }
 import ./letters { Sign }
 import ./likeness { likeness }
 import ./example {
-  court_veshti, example_family, example_with, isle_round, river_hand, skarn_runes, temple_aru,
+  court_veshti, example_family, example_ids, example_with, isle_round, ledger_wedge, old_aru,
+  river_hand, skarn_runes, temple_aru,
 }
 import ./reforms { drop, gain }
 import ./school { Generations, Habit, Tool }
@@ -19,8 +20,15 @@ fn changed_scripts(before: Scripts, after: Scripts) -> List<ScriptId> {
 test "a new school changes its branch and that one's descendants, and no others" {
   var family = example_family()
   before = Scripts(family)
-  family.set_school(1, School { tool: :quill, habit: :tails, haste: 9, generations: 2, seed: 0 })
-  expect changed_scripts(before, before.updated(family)) == [1, 3, 4]
+  family.set_school(temple_aru, School {
+    tool: :quill,
+    habit: :tails,
+    haste: 9,
+    generations: 2,
+    seed: 0,
+  })
+
+  expect changed_scripts(before, before.updated(family)) == [temple_aru, skarn_runes, ledger_wedge]
   expect changed_scripts(Scripts(family), before.updated(family)) == []
 }
 
@@ -47,10 +55,10 @@ fn letter_in(scripts: Scripts, id: ScriptId, sound: Str) -> Letter {
 test "a gained letter starts as its source, is marked at once, and changes no other letter" {
   before = Scripts(example_family())
   after = before.updated(example_with([(temple_aru, gain("th", "t"))]))
-  expect List.filled_by(7, id => Int(after.alphabet(id).size)) == [26, 27, 26, 27, 27, 26, 26]
-  for id in 0..7 { expect after.alphabet(id)[..26] == before.alphabet(id) }
+  expect example_ids.map(id => Int(after.alphabet(id).size)) == [26, 27, 26, 27, 27, 26, 26]
+  for id in example_ids { expect after.alphabet(id)[..26] == before.alphabet(id) }
   history = after.history(temple_aru)
-  expect history[0][26] == Letter { ..letter_in(after, ancestor_id, "t"), sound: "th" }
+  expect history[0][26] == Letter { ..letter_in(after, old_aru, "t"), sound: "th" }
   expect history[1][26].marks.size == 1
   expect letter_in(after, temple_aru, "th").shape != letter_in(after, temple_aru, "t").shape
 }
@@ -295,7 +303,7 @@ test "saved gains, drops and fresh copies give the strokes and marks that they a
   scripts =
     Scripts(json.decode<Family>(saved_file.utf8_lossy().replace(name, name + saved_reforms)))
   expect scripts.family.inventory(river_hand).obstacles == [none, none, none]
-  expect [ScriptId(river_hand), isle_round].map(id => fingerprint(scripts.history(id)))
+  expect [river_hand, isle_round].map(id => fingerprint(scripts.history(id)))
     == ["6ff454f4", "640325c1"]
 }
 
@@ -308,7 +316,7 @@ test "saved bare letters give the strokes and marks that they always have" {
   scripts = Scripts(json.decode<Family>(saved_file.utf8_lossy().replace(name, name + saved_bare)))
   expect ["th", "sh", "z", "e"].map(it => Int(letter_in(scripts, river_hand, it).marks.size))
     == [0, 1, 1, 0]
-  expect [ScriptId(river_hand), isle_round].map(id => fingerprint([scripts.alphabet(id).list()]))
+  expect [river_hand, isle_round].map(id => fingerprint([scripts.alphabet(id).list()]))
     == ["e66312f3", "d9a90634"]
 }
 

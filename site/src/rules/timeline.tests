@@ -1,11 +1,17 @@
-import ./example { example_family }
+import ./example { court_veshti, example_family, old_aru, river_hand }
 import ./trees { TreeEdit, family_after }
 
 test "Court Veshti has 6 generations, after River Hand's 8" {
   family = example_family()
-  stages = [0, 1, 8, 9, 14, 99].map(time => stage_at(family, 5, time))
-  expect stages.map(it => (it.id, it.generation))
-    == [(0, 0), (2, 1), (2, 8), (5, 1), (5, 6), (5, 6)]
+  stages = [0, 1, 8, 9, 14, 99].map(time => stage_at(family, court_veshti, time))
+  expect stages.map(it => (it.id, it.generation)) == [
+    (old_aru, 0),
+    (river_hand, 1),
+    (river_hand, 8),
+    (court_veshti, 1),
+    (court_veshti, 6),
+    (court_veshti, 6),
+  ]
   expect total_generations(family) == 14 and total_generations(Family("Alone")) == 0
 }
 

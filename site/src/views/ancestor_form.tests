@@ -3,7 +3,7 @@ import ../helpers {
   add_sound, click_all, draw_stroke, expected_ink, first_word, ink_in, labeled, open_with,
   stored_family,
 }
-import ../rules/example { example_family, example_with, temple_aru }
+import ../rules/example { example_family, example_ids, example_with, temple_aru }
 import ../rules/likeness { Shape }
 import ../rules/reforms { drop, gain }
 import ../rules/scripts { Scripts }
@@ -32,7 +32,7 @@ test "a letter that's drawn is handed down to every script" {
   var family = example_family()
   family.redraw("k", sketch("00 06 46"))
   scripts = Scripts(family)
-  for id in 0..7 {
+  for id in example_ids {
     expect first_word(tab, family.name_of(id)) == [expected_ink(scripts, id, "k")]
   }
 }

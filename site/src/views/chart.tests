@@ -7,7 +7,8 @@ import ../helpers {
 }
 import ../ink/glyphs { Glyph, path_data }
 import ../rules/example {
-  court_veshti, example_family, example_with, isle_round, river_hand, skarn_runes, temple_aru,
+  court_veshti, example_family, example_ids, example_with, isle_round, river_hand, skarn_runes,
+  temple_aru,
 }
 import ../rules/reforms { drop, gain }
 import ../rules/scripts { Scripts }
@@ -24,7 +25,7 @@ test "each cell shows its own script's letter, in that script's ink" {
     "Sound", "Old Aru", "Temple Aru", "Skarn Runes", "Ledger Wedge", "River Hand", "Court Veshti",
     "Isle Round",
   ]
-  for id in 0..7 {
+  for id in example_ids {
     for letter in scripts.alphabet(id) {
       cell = `.chart [aria-label="` + "{letter.sound} in {family.name_of(id)}" + `"]`
       glyph = Glyph(letter, family.school_of(id))

@@ -1,8 +1,7 @@
 import test_tabs { BrowserTab, css, open_tab }
 import ../helpers { expected_ink, first_word, ink_in, names_shown, stored_family }
 import ../rules/ancestor { latin_sounds }
-import ../rules/example { example_family }
-import ../rules/family { ScriptId }
+import ../rules/example { example_family, ledger_wedge, river_hand, temple_aru }
 import ../rules/school { School }
 import ../rules/scripts { Scripts }
 
@@ -51,7 +50,7 @@ test "adding, naming and removing a branch changes no stroke or mark outside it"
 test "each control saves one setting of the script that's selected, and nothing else" {
   set_time_limit(120s)
   var family = example_family()
-  id = ScriptId(each(1, 4))
+  id = each(temple_aru, ledger_wedge)
   var school = family.school_of(id) else panic("a daughter has a school")
   tab = open_tab("/")
   tab.click(family.name_of(id))
@@ -106,7 +105,7 @@ test "the sentence is written by the school that the controls describe" {
   expect tab.texts(css(".reading span")) == ["90%, frantic", "3"]
 
   var family = example_family()
-  family.set_school(2, School {
+  family.set_school(river_hand, School {
     tool: :quill,
     habit: :leftward,
     haste: 90,
@@ -115,9 +114,10 @@ test "the sentence is written by the school that the controls describe" {
   })
 
   scripts = Scripts(family)
-  expect first_word(tab, "River Hand") == ["k", "n", "i"].map(it => expected_ink(scripts, 2, it))
+  expect first_word(tab, "River Hand")
+    == ["k", "n", "i"].map(it => expected_ink(scripts, river_hand, it))
   expect tab.count(css(".writing.leftward")) == 1
-  expect preview == expected_ink(scripts, 2, "a")
+  expect preview == expected_ink(scripts, river_hand, "a")
 }
 
 test "a daughter is added under her parent, and naming her is one step to undo" {

@@ -6,7 +6,8 @@ import ../helpers {
 import ../font/reader { written_by }
 import ../rules/ancestor { Original }
 import ../rules/example {
-  court_veshti, example_family, example_with, isle_round, river_hand, skarn_runes, temple_aru,
+  court_veshti, example_family, example_with, isle_round, old_aru, river_hand, skarn_runes,
+  temple_aru,
 }
 import ../rules/letters { Letter, Sign }
 import ../rules/reforms
@@ -189,7 +190,7 @@ test "a stand-in isn't spelled again when its letter goes, and all of it is save
 // Lists the letters whose strokes differ from the example's.
 fn reshaped(tab: BrowserTab) -> List<Text> {
   (before, after) = (Scripts(example_family()), Scripts(stored_family(tab)))
-  after.family.subtree(0).flat_map(id => {
+  after.family.subtree(old_aru).flat_map(id => {
     after.alphabet(id)
       .filter(letter => letter.shape != letter_for(before.alphabet(id), letter.sound)?.shape)
       .map(letter => "{letter.sound} in {after.family.name_of(id)}")
@@ -235,7 +236,7 @@ test "a gained letter can be copied again, and taking it back leaves no trace" {
 
 test "other scribes, new letters and a branch's settings keep every gain and drop" {
   made = [reforms.gain("th", "t"), reforms.drop("c", ["k"])]
-  tab = open_with(example_with(made.map(reform => (ScriptId(river_hand), reform))))
+  tab = open_with(example_with(made.map(reform => (river_hand, reform))))
   click_all(tab, ["Try other scribes", "New letters", "Knife"])
   tab.type("Generations of copying", "1")
   expect stored_family(tab).branches.get(river_hand)?.reforms == made and lapsed_cards(tab) == []
@@ -262,7 +263,7 @@ test "the panel and a lapse fit a phone, however long the names and sounds" {
     (river_hand, reforms.drop("x", ["語語語", "語語語", "語語語"])),
     (river_hand, reforms.gain("mmm", "a")),
   ])
-  family.rename(0, "W".repeat(32))
+  family.rename(old_aru, "W".repeat(32))
   family.remove_letter("a")
   tab = open_with(family)
   tab.resize(360, 740)
@@ -334,7 +335,7 @@ test "an inherited mark is left off in one script's last generation, and that's 
   expect tab.count(css(".tools .mark")) == 6
   tab.click("Leave off marks")
   expect tab.count(css(".tools .mark")) == 0
-  for id in [ScriptId(river_hand), court_veshti] { expect_marks(tab, id, "z", [:dot]) }
+  for id in [river_hand, court_veshti] { expect_marks(tab, id, "z", [:dot]) }
   dot = css("{labeled("Written in Isle Round")} .mark")
   tab.type("Time", "13")
   expect tab.is_visible("Generation 13 of 14") and tab.count(dot) == 1
@@ -363,7 +364,7 @@ test "a gained letter's marks can be left off, until the gain is taken back" {
   expect_marks(tab, river_hand, "ch", [])
   tab.click("Take back: Gains “ch” from c")
   try_gain(tab, "ch", "c")
-  for id in [ScriptId(river_hand), court_veshti, isle_round] { expect_marks(tab, id, "ch", [:dot]) }
+  for id in [river_hand, court_veshti, isle_round] { expect_marks(tab, id, "ch", [:dot]) }
 }
 
 // River Hand gains "ch" from c, and Isle Round leaves off its marks and copies it again.
@@ -380,7 +381,7 @@ test "a new letter doesn't get the choices that a descendant made for one that w
   chosen = stored_family(tab)
   click_all(tab, ["River Hand", "Take back: Gains “ch” from c"])
   try_gain(tab, "ch", "e")
-  for id in [ScriptId(river_hand), court_veshti, isle_round] { expect_marks(tab, id, "ch", [:dot]) }
+  for id in [river_hand, court_veshti, isle_round] { expect_marks(tab, id, "ch", [:dot]) }
   expect mark_buttons(tab) == ["Leave off marks"] and tab.is_disabled("Restore")
   click_all(tab, ["Undo", "Undo", "Pick ch"])
   expect stored_family(tab) == chosen

@@ -1,9 +1,9 @@
 import test_tabs { css, open_tab }
 import ../helpers {
-  click_all, family_of_look_alikes, family_with_twins, ink_in, ink_of_look_alikes, labeled,
-  open_with, open_with_tails,
+  click_all, family_of_look_alikes, family_with_twins, granddaughter, ink_in, ink_of_look_alikes,
+  labeled, open_with, open_with_tails,
 }
-import ../rules/example { example_family, skarn_runes }
+import ../rules/example { example_family, temple_aru }
 import ../rules/likeness { likeness }
 import ../rules/reforms { drop, gain }
 import ../rules/scripts { Scripts }
@@ -48,7 +48,7 @@ test "every mark in the example has a likeness of at least 80%" {
   expect figures.size >= 5 and figures.all(percent => 80 <= percent <= 100)
 
   // The first is Temple Aru's, and is measured on the letters as they were when it was added.
-  early = Scripts(example_family()).alphabet_after(1, 1).map(letter => letter.shape)
+  early = Scripts(example_family()).alphabet_after(temple_aru, 1).map(letter => letter.shape)
   expect tab.texts(css(".markings p"))[0]
     == "In generation 1, “z” was {likeness(early[25], early[1])}% like “b”, and was given a dot above."
 }
@@ -65,7 +65,10 @@ test "a mark that's left off is still explained" {
 
 test "so is one that's added and left off in the same generation" {
   var family = family_with_twins()
-  for reform in [drop("i", ["o"]), gain("ll", "l")] { expect family.add_reform(2, reform) is none }
+  for reform in [drop("i", ["o"]), gain("ll", "l")] {
+    expect family.add_reform(granddaughter, reform) is none
+  }
+
   tab = open_with(family)
   tab.type("Generations of copying", "1")
   click_all(tab, ["Marks", "Pick ll", "Leave off marks"])

@@ -1,6 +1,6 @@
 import test_tabs { css, open_tab, wait }
 import ../helpers { expected_ink, first_word, ink_in, labeled }
-import ../rules/example { example_family }
+import ../rules/example { example_family, isle_round }
 import ../rules/school { School }
 import ../rules/scripts { Scripts }
 
@@ -27,12 +27,12 @@ test "partway through, a script looks as if its scribes had stopped there" {
   tab = open_tab("/")
   tab.type("Time", "10")
   var family = example_family()
-  school = family.school_of(6) else panic("Isle Round has a school")
-  family.set_school(6, School { ..school, generations: 2 })
+  school = family.school_of(isle_round) else panic("Isle Round has a school")
+  family.set_school(isle_round, School { ..school, generations: 2 })
   scripts = Scripts(family)
-  expect first_word(tab, "Isle Round")[0] == expected_ink(scripts, 6, "i")
+  expect first_word(tab, "Isle Round")[0] == expected_ink(scripts, isle_round, "i")
   card = ".script-card{labeled("Isle Round")}"
-  expect ink_in(tab, "{card} .letter:first-child") == expected_ink(scripts, 6, "a")
+  expect ink_in(tab, "{card} .letter:first-child") == expected_ink(scripts, isle_round, "a")
 }
 
 test "an edit in the middle of a replay returns to the present" {

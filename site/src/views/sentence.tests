@@ -6,7 +6,10 @@ import ../helpers {
 }
 import ../ink/glyphs { Glyph, can_be_seen }
 import ../rules/ancestor { Drawing, Original, latin_sounds }
-import ../rules/example { example_family, example_with, isle_round, river_hand, temple_aru }
+import ../rules/example {
+  court_veshti, example_family, example_ids, example_with, isle_round, old_aru, river_hand,
+  temple_aru,
+}
 import ../rules/reforms { drop, gain }
 import ../rules/family { Branch, Family }
 import ../rules/school { Habit, Tool }
@@ -20,7 +23,7 @@ test "every script writes what's typed, with its own letters" {
   tab.type("Sentence to write", "Fox den")
   scripts = Scripts(example_family())
   expect tab.count(css("figure .writing svg")) == 7 * 2
-  for id in 0..7 {
+  for id in example_ids {
     expected = ["f", "o", "x"].map(sound => expected_ink(scripts, id, sound))
     expect first_word(tab, scripts.family.name_of(id)) == expected
   }
@@ -50,7 +53,7 @@ test "what's left out is listed once, in lower case, with the accents that were 
   tab.type("Sentence to write", "мой ёж Й")
   expect tab.is_visible("Left out, for want of a letter: м о й ё ж")
   tab.type("Sentence to write", "Fëanor café")
-  expect spelled_by(tab, 0) == "f-e-a-n-o-r c-a-f-e"
+  expect spelled_by(tab, old_aru) == "f-e-a-n-o-r c-a-f-e"
   expect tab.is_visible("Type anything, and every script will write it.")
 }
 
@@ -60,7 +63,7 @@ test "an accented letter is listed with its accent, however that was typed" {
   tab = open_with(family)
   for typed in ["caf\u{e9}", "cafe\u{301}"] {
     tab.type("Sentence to write", typed)
-    expect spelled_by(tab, 0) == "c-a-f"
+    expect spelled_by(tab, old_aru) == "c-a-f"
       and tab.is_visible("Left out, for want of a letter: \u{e9}")
   }
 
@@ -78,7 +81,7 @@ test "the lists beside the scripts have the accents too" {
 test "a gained sound is written by the script that gained it, and by its descendants" {
   tab = open_with(example_with([(temple_aru, gain("th", "t"))]))
   tab.type("Sentence to write", "the")
-  expect List.filled_by(7, id => spelled_by(tab, id))
+  expect example_ids.map(id => spelled_by(tab, id))
     == ["t-h-e", "th-e", "t-h-e", "th-e", "th-e", "t-h-e", "t-h-e"]
 }
 
@@ -90,7 +93,7 @@ test "a stand-in is written from a script's first generation on, and goes into i
   ])
   (tab, scripts) = (open_with(family), Scripts(family))
   tab.type("Sentence to write", "exact")
-  expect [0, 2, 5, 6].map(id => spelled_by(tab, ScriptId(id)))
+  expect [old_aru, river_hand, court_veshti, isle_round].map(id => spelled_by(tab, id))
     == ["e-x-a-c-t", "e-k-s-a-k-t", "e-k-s-a-k-t", "e-q-s-a-q-t"]
   tab.click("Download Isle Round")
   tab.click("This sentence, as a picture (SVG)")
@@ -99,7 +102,7 @@ test "a stand-in is written from a script's first generation on, and goes into i
 
   tab.type("Time", "0")
   for name in ["River Hand", "Court Veshti", "Isle Round"] {
-    expect sounds_written(tab, name, scripts, 0) == "e-x-a-c-t"
+    expect sounds_written(tab, name, scripts, old_aru) == "e-x-a-c-t"
   }
 
   tab.type("Time", "1")

@@ -4,7 +4,7 @@ import ../helpers {
   open_with_tails,
 }
 import ../rules/example {
-  example_family, example_with, isle_round, river_hand, skarn_runes, temple_aru,
+  example_family, example_with, isle_round, old_aru, river_hand, skarn_runes, temple_aru,
 }
 import ../rules/reforms { Origin, drop, gain }
 import ../rules/scripts { Scripts }
@@ -24,12 +24,12 @@ test "a letter is followed through each generation of its own line" {
   expect tab.count(css(".frames li")) == 1 + 6 + 8 and tab.count(css(".frames small")) > 0
 
   scripts = Scripts(example_family())
-  expect ink_in(tab, frame("Old Aru", 1)) == expected_ink(scripts, 0, "m")
-  expect ink_in(tab, frame("Temple Aru", 6)) == expected_ink(scripts, 1, "m")
+  expect ink_in(tab, frame("Old Aru", 1)) == expected_ink(scripts, old_aru, "m")
+  expect ink_in(tab, frame("Temple Aru", 6)) == expected_ink(scripts, temple_aru, "m")
   for generation in 1..=8 {
-    letter = scripts.alphabet_after(3, generation)[12]
+    letter = scripts.alphabet_after(skarn_runes, generation)[12]
     shown = frame("Skarn Runes", generation)
-    expect ink_in(tab, shown) == ink_of(letter, scripts.family.school_of(3))
+    expect ink_in(tab, shown) == ink_of(letter, scripts.family.school_of(skarn_runes))
     expect tab.texts(css("{shown} small")).filter(it => it.contains("stroke"))
       == letter.changes.map(it => "{it.label}")
   }
@@ -42,7 +42,7 @@ test "a gained letter is followed back through each change of sound" {
   tab.click("Skarn Runes")
   for sound in ["th", "dh"] {
     tab.click("Follow {sound}")
-    expect ink_in(tab, frame("Old Aru", 1)) == expected_ink(scripts, 0, "t")
+    expect ink_in(tab, frame("Old Aru", 1)) == expected_ink(scripts, old_aru, "t")
     expect ink_in(tab, frame("Temple Aru", 6)) == expected_ink(scripts, temple_aru, "th")
     expect ink_in(tab, frame("Skarn Runes", 8)) == expected_ink(scripts, skarn_runes, sound)
   }
@@ -62,10 +62,10 @@ test "a dropped letter's life ends where it was dropped, and one that's gained a
   tab.click("Follow dropped c")
   expect tab.is_visible("“c” was dropped in River Hand. Court Veshti writes it as k-s.")
   expect tab.count(css(".frames li")) == 1
-  expect ink_in(tab, frame("Old Aru", 1)) == expected_ink(scripts, 0, "c")
+  expect ink_in(tab, frame("Old Aru", 1)) == expected_ink(scripts, old_aru, "c")
   tab.click("Isle Round")
   expect tab.count(css(".ending")) == 0 and tab.count(css(".frames li")) == 1 + 8 + 6
-  expect ink_in(tab, frame("Old Aru", 1)) == expected_ink(scripts, 0, "g")
+  expect ink_in(tab, frame("Old Aru", 1)) == expected_ink(scripts, old_aru, "g")
   expect ink_in(tab, frame("River Hand", 8)) == expected_ink(scripts, river_hand, "g")
   expect ink_in(tab, frame("Isle Round", 6)) == expected_ink(scripts, isle_round, "c")
 }

@@ -5,6 +5,7 @@ import ../helpers {
   change_unheard, choose_from_menu, click_all, family_with_twins, first_word, names_shown,
   open_file, open_with, stored_family,
 }
+import ../rules/example { old_aru, river_hand, temple_aru }
 import ../rules/family { Family }
 
 with test_tabs
@@ -145,7 +146,7 @@ test "nothing is asked if the new family is the same as the open one" {
 
 test "another tab's work on the example is asked about, even if this tab hasn't yet heard of it" {
   tab = open_with(example_family())
-  change_unheard(tab, it => it.rename(ancestor_id, "Theirs"))
+  change_unheard(tab, it => it.rename(old_aru, "Theirs"))
   start(tab, each(:blank, :example))
   expect dialog_titles(tab) == ["Replace the family of Theirs?"]
 }
@@ -159,12 +160,12 @@ test "the file and the undo have what another tab changed while the question was
     other.click("Temple Aru")
     other.type("Name", "Theirs")
   } else {
-    change_unheard(tab, it => it.rename(1, "Theirs"))
+    change_unheard(tab, it => it.rename(temple_aru, "Theirs"))
   }
 
   var both = example_family()
-  both.rename(1, "Theirs")
-  both.rename(2, "Mine")
+  both.rename(temple_aru, "Theirs")
+  both.rename(river_hand, "Mine")
   if each(true, false) {
     tab.click("Save to a file and replace")
     [file] = tab.downloads() else panic("there should be one download")

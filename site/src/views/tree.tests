@@ -1,6 +1,8 @@
 import test_tabs { css, open_tab, wait }
 import ../helpers { expected_ink, ink_in, ink_of, labeled, open_with }
-import ../rules/example { example_family, example_with, river_hand, temple_aru }
+import ../rules/example {
+  example_family, example_ids, example_with, old_aru, river_hand, temple_aru,
+}
 import ../rules/letters { Letter }
 import ../rules/reforms { drop, gain }
 import ../rules/scripts { Scripts }
@@ -22,7 +24,7 @@ test "the cards begin with the letter that's chosen in the chart" {
   tab.click("c in Isle Round")
   expect tab.attribute("Isle Round", "aria-pressed") == "true"
   scripts = Scripts(example_family())
-  for id in 0..7 {
+  for id in example_ids {
     first = ".script-card{labeled(scripts.family.name_of(id))} .letter:first-child"
     expect ink_in(tab, first) == expected_ink(scripts, id, "c")
   }
@@ -39,9 +41,9 @@ test "a card without the chosen letter begins with its stand-in, or with the let
     ("th", ["t", "th", "t"]),
   ] {
     tab.click("Follow {chosen}")
-    for id, sound in shown {
+    for i, id in [old_aru, temple_aru, river_hand] {
       first = ".script-card{labeled(family.name_of(id))} .letter:first-child"
-      expect ink_in(tab, first) == expected_ink(scripts, id, sound)
+      expect ink_in(tab, first) == expected_ink(scripts, id, shown[i])
     }
   }
 
