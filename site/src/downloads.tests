@@ -1,4 +1,3 @@
-import json
 import test_tabs { BrowserTab, TestFile, css, role }
 import ./font/reader { CharacterTable, written_by }
 import ./helpers { daughter, family_with_twins, first_word, labeled, open_with, stored_family }
@@ -6,6 +5,7 @@ import ./ink/pictures { chart_picture }
 import ./rules/example { court_veshti, example_with, isle_round, old_aru, river_hand }
 import ./rules/family { ScriptId }
 import ./rules/reforms { drop, gain }
+import ./rules/saved_family { saved_family }
 import ./rules/scripts { Scripts }
 
 with test_tabs
@@ -129,12 +129,10 @@ test "a script with no letters in its name still gets a file with a name" {
   expect tab.downloads()[0].name == "script.ttf"
 }
 
-const saved_file: [u8] = embed "rules/saved_family.json"
-
 // Its fingerprints are checked on native code, but a writer's browser runs JavaScript.
 test "the page draws the family that has fingerprints just as the other tests do" {
   set_time_limit(180s)
-  family = json.decode<Family>(saved_file.utf8_lossy())
+  family = saved_family()
   tab = open_with(family)
   tab.click("Comparison chart")
   tab.click("Download chart")

@@ -6,6 +6,7 @@ import ./rules/example { court_veshti, example_family, example_with, river_hand,
 import ./rules/reforms { Origin, drop, gain }
 import ./rules/family { Branch, ScriptId, ancestor_id, max_branches }
 import ./rules/founding { new_daughter }
+import ./rules/saved_family { saved_family, saved_text }
 import ./rules/school { School }
 import ./rules/scripts { Scripts }
 
@@ -119,8 +120,6 @@ test "a file is refused if it has a gain or a drop that the page would never mak
   expect read_family(saved.replace(first, first.repeat(20))) is none
 }
 
-const saved_file: [u8] = embed "rules/saved_family.json"
-
 test "the file that has fingerprints opens as the same family" {
-  expect read_family(saved_file.utf8_lossy()) == json.decode<Family>(saved_file.utf8_lossy())
+  expect read_family(saved_text()) == saved_family()
 }

@@ -30,7 +30,7 @@ fn numbers_in(picture: Str, opening: Str, closing: Str) -> List<List<F64>> {
 }
 
 // Reads back where a picture puts the ink of each letter.
-fn ink_of(picture: Str) -> List<Bounds> {
+fn ink_bounds(picture: Str) -> List<Bounds> {
   numbers_in(picture, "<path", ">").filter_map(numbers => {
     points = numbers.chunks(2).map(pair => point(pair[0], pair[1]))
     Bounds.around(points[1..].map(place => place + points[0]))
@@ -39,7 +39,7 @@ fn ink_of(picture: Str) -> List<Bounds> {
 
 fn shows_all_its_ink(picture: Str) -> Bool {
   [x, y, width, height] = numbers_in(picture, `viewBox="`, `"`)[0] else return false
-  ink_of(picture)
+  ink_bounds(picture)
     .all(ink => x < ink.left and ink.right < x + width and y < ink.top and ink.bottom < y + height)
 }
 
@@ -60,7 +60,7 @@ test "a sentence's picture has all its ink, with each line above the next" (
   words =
     [Size(0), 1].map(letter => Word { text: "", letters: [letter] + List.filled(49, Size(2)) })
   picture = sentence_picture(words, alphabet + [stem], school)
-  ink = ink_of(picture)
+  ink = ink_bounds(picture)
   expect shows_all_its_ink(picture)
   expect ink.size == 100
     and ink[..50].all(upper => ink[50..].all(lower => upper.bottom < lower.top))
@@ -94,7 +94,7 @@ test "the chart's picture has all its ink, with each letter clear of the others 
     Bounds { left: at[0] - 180.0, top: at[1] - 360.0, right: at[0] + 180.0, bottom: at[1] + 120.0 }
   })
 
-  parts = ink_of(picture) + captions
+  parts = ink_bounds(picture) + captions
   expect shows_all_its_ink(picture) and parts.size == if drawing.is_empty() { 12 } else { 32 }
   for i, part in parts { expect parts[..i].all(other => are_apart(part, other)) }
 }
@@ -131,7 +131,7 @@ test "the chart's picture has each letter and note in its own cell, clear of the
     })
   }
 
-  ink = ink_of(picture)
+  ink = ink_bounds(picture)
   parts = ink + captions
   expect shows_all_its_ink(picture) and ink.size == 3 + 4
   for i, part in parts { expect parts[..i].all(other => are_apart(part, other)) }

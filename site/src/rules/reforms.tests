@@ -61,7 +61,7 @@ test "a script has room for 48 letters, and a drop makes room for a later gain" 
   expect daughter.obstacles == [none, :alphabet_full, none, none] and daughter.letters.size == 48
 }
 
-// A plain model, from the ticket's words. Each sound is one character, and `spellings` has the
+// A plain model, from README.md's words. Each sound is one character, and `spellings` has the
 // characters that each is written with, so a script has a letter for those that spell themselves.
 fn has_own(spellings: Map<Text, Text>, sound: Str) -> Bool { spellings.get(sound) == sound }
 

@@ -10,6 +10,7 @@ import ./example {
   river_hand, skarn_runes, temple_aru,
 }
 import ./reforms { drop, gain }
+import ./saved_family { saved_family, saved_text }
 import ./school { Generations, Habit, Tool }
 import ./strokes { sketch }
 
@@ -178,12 +179,7 @@ test "a letter keeps its marks for just as long as it would be mistaken without 
 }
 
 // A saved family has to give the same strokes and marks for good, since its writer may have printed
-// them. So if a test below fails, mend the code, and never the file or a fingerprint.
-const saved_file: [u8] = embed "saved_family.json"
-
-fn saved_family() -> Family {
-  json.try_decode<Family>(saved_file.utf8_lossy()) else panic("a saved family no longer opens")
-}
+// them. So if a test below fails, mend the code, and never saved_family.json or a fingerprint.
 
 // Sums up every knot and mark of some alphabets.
 fn fingerprint(alphabets: [Alphabet]) -> Text {
@@ -300,8 +296,7 @@ const saved_reforms = `"reforms":[{"drop":{"sound":"c","stand_in":["k","s"]}},`
 
 test "saved gains, drops and fresh copies give the strokes and marks that they always have" {
   name = `"name":"River Hand",`
-  scripts =
-    Scripts(json.decode<Family>(saved_file.utf8_lossy().replace(name, name + saved_reforms)))
+  scripts = Scripts(json.decode<Family>(saved_text().replace(name, name + saved_reforms)))
   expect scripts.family.inventory(river_hand).obstacles == [none, none, none]
   expect [river_hand, isle_round].map(id => fingerprint(scripts.history(id)))
     == ["6ff454f4", "640325c1"]
@@ -313,7 +308,7 @@ const saved_bare = `"bare":[{"sound":"sh","source":"sh"},{"sound":"th","source":
 
 test "saved bare letters give the strokes and marks that they always have" {
   name = `"name":"River Hand",`
-  scripts = Scripts(json.decode<Family>(saved_file.utf8_lossy().replace(name, name + saved_bare)))
+  scripts = Scripts(json.decode<Family>(saved_text().replace(name, name + saved_bare)))
   expect ["th", "sh", "z", "e"].map(it => Int(letter_in(scripts, river_hand, it).marks.size))
     == [0, 1, 1, 0]
   expect [river_hand, isle_round].map(id => fingerprint([scripts.alphabet(id).list()]))

@@ -60,7 +60,8 @@ test "a mark that's left off is still explained" {
   click_all(tab, ["Skarn Runes", "Pick l", "Leave off marks"])
   expect tab.is_visible("Put marks back") and tab.texts(css(".markings p")) == causes
   expect causes.any(it => it.starts_with("In generation 2, “l”") and it.ends_with("a dot below."))
-  expect not tab.has_text(css(".panel-intro"), "for good")
+  expect tab.texts(css(".panel-intro"))[0]
+    .ends_with("Once added, a mark is handed down, unless you have a daughter leave it off.")
 }
 
 test "so is one that's added and left off in the same generation" {
