@@ -133,6 +133,17 @@ test "a failed save has a warning that can't be dismissed, until the family is s
   expect names_shown(tab).size == 11
 }
 
+test "a sentence that can't be saved only brings a notice that can be dismissed" {
+  tab = open_tab("/")
+  tab.set_storage_full(true)
+  tab.type("Sentence to write", "A much longer sentence than before")
+  expect tab.has_text(role(:alert), "Your changes couldn't be saved on this device.")
+  expect tab.texts(css("[role=alert] button")) == ["Dismiss"]
+  expect not tab.is_visible("Download the family")
+  tab.reload()
+  expect tab.value("Sentence to write") == "Ink outlives kings"
+}
+
 type Event =
   | rename
   | add_daughter

@@ -1,9 +1,9 @@
 import random
 import test_tabs { BrowserTab, css, open_tab, role }
 import ../helpers {
-  choose_from_menu, expected_ink, family_of_look_alikes, family_with_twins, ink_in, ink_of,
-  ink_of_look_alikes, is_clear_above, is_inside, labeled, names_shown, open_with, open_with_tails,
-  with_rim,
+  choose_from_menu, click_all, expected_ink, family_of_look_alikes, family_with_twins, ink_in,
+  ink_of, ink_of_look_alikes, is_clear_above, is_inside, labeled, names_shown, open_with,
+  open_with_tails, with_rim,
 }
 import ../ink/glyphs { Glyph, path_data }
 import ../rules/example {
@@ -165,6 +165,20 @@ fn hide_column(tab: BrowserTab, name: Str) {
   tab.click("Columns")
   tab.click(role(:checkbox, name))
   tab.press("escape")
+}
+
+test "a hidden column comes back when its script is renamed, or the chart is left" {
+  set_time_limit(120s)
+  tab = open_tab("/")
+  tab.click("Comparison chart")
+  hide_column(tab, "River Hand")
+  expect not tab.texts(css("thead th")).has("River Hand")
+  tab.type("Name", "Reed Hand")
+  expect tab.texts(css("thead th"))[5] == "Reed Hand"
+  hide_column(tab, "Isle Round")
+  expect tab.texts(css("thead th"))[1..] == names_shown(tab)[..6]
+  click_all(tab, ["Marks", "Comparison chart"])
+  expect tab.texts(css("thead th"))[1..] == names_shown(tab) and names_shown(tab).size == 7
 }
 
 test "hiding a script's column doesn't hide a script of the next family" {

@@ -1,5 +1,5 @@
 import test_tabs { BrowserTab, css, open_tab }
-import ../helpers { expected_ink, first_word, ink_in, names_shown, stored_family }
+import ../helpers { click_all, expected_ink, first_word, ink_in, names_shown, stored_family }
 import ../rules/ancestor { latin_sounds }
 import ../rules/example { example_family, ledger_wedge, river_hand, temple_aru }
 import ../rules/school { School }
@@ -145,6 +145,27 @@ test "removing a branch removes its descendants, until that's undone" {
   expect tab.value("Name") == "Old Aru" and not tab.is_visible("Remove branch")
   tab.click("Undo")
   expect first_word(tab, "Isle Round") == before
+}
+
+test "a removal's notice counts the descendants, if there are any" {
+  tab = open_tab("/")
+  click_all(tab, ["Isle Round", "Remove branch"])
+  expect tab.is_visible("Removed Isle Round. You can undo that.")
+  click_all(tab, ["River Hand", "Remove branch"])
+  expect tab.is_visible("Removed River Hand and 1 descendant. You can undo that.")
+  expect tab.texts(css(".script-card[aria-pressed=true] strong")) == ["Old Aru"]
+}
+
+test "each degree of haste has its word" {
+  set_time_limit(120s)
+  tab = open_tab("/")
+  for (haste, pace) in [
+    (0, "reverent"), (15, "reverent"), (20, "careful"), (40, "careful"), (45, "brisk"),
+    (65, "brisk"), (70, "hurried"), (85, "hurried"), (90, "frantic"),
+  ] {
+    tab.type("Haste", "{haste}")
+    expect tab.texts(css(".reading span"))[0] == "{haste}%, {pace}"
+  }
 }
 
 test "each drag of a slider is one step to undo" {

@@ -4,7 +4,9 @@ import test_tabs { BrowserTab, css, open_tab }
 import ../helpers {
   change_unheard, expected_ink, ink_in, ink_of, labeled, open_with, stored_family,
 }
-import ../rules/example { example_family, example_with, old_aru, river_hand, temple_aru }
+import ../rules/example {
+  example_family, example_with, isle_round, old_aru, river_hand, temple_aru,
+}
 import ../rules/letters { Letter, Sign }
 import ../rules/reforms
 import ../rules/scripts { Scripts }
@@ -59,6 +61,40 @@ test "the panel shows a daughter's letters, and a gained one comes last and is s
   expect tab.value("Sound to gain") == "" and tab.value("Gain a letter from") == "t"
   tab.click("Undo")
   expect stored_family(tab) == example_family() and tab.is_visible("Drop")
+}
+
+test "each form keeps its own text and reason, until it's typed in or is for another letter" {
+  (no_sound, no_stand_in) =
+    ("A sound is 1 to 3 characters, with no spaces.", "Type a stand-in of 1 to 3 letters.")
+  taken = "Old Aru already has a letter for “e”."
+  tab = open_tab("/")
+  tab.click("Gain")
+  expect problems(tab) == [no_sound]
+  tab.click("Drop")
+  expect problems(tab) == [no_stand_in, no_sound]
+  tab.type("Sound to gain", "e")
+  expect problems(tab) == [no_stand_in]
+  tab.click("Gain")
+  expect problems(tab) == [no_stand_in, taken] and tab.value("Sound to gain") == "e"
+  tab.type("Stand-in for a", "o")
+  tab.click("Pick b")
+  expect tab.value("Stand-in for b") == ""
+  expect problems(tab) == [taken] and tab.value("Sound to gain") == "e"
+  tab.click("Old Aru")
+  expect tab.is_disabled("Add letter") and tab.is_disabled("Undo")
+}
+
+test "the letter to gain from follows the selected sound, even one that has been dropped" {
+  tab = open_with(example_with([
+    (river_hand, reforms.drop("x", ["k", "s"])),
+    (isle_round, reforms.drop("c", ["s"])),
+    (isle_round, reforms.gain("th", "t")),
+  ]))
+  tab.click("Isle Round")
+  for (picked, source) in [("m", "m"), ("th", "t"), ("dropped c", "c"), ("dropped x", "k")] {
+    tab.click("Pick {picked}")
+    expect tab.value("Gain a letter from") == source
+  }
 }
 
 test "gains, drops and Take back start from what another tab has just saved" {

@@ -35,6 +35,19 @@ test "partway through, a script looks as if its scribes had stopped there" {
   expect ink_in(tab, "{card} .letter:first-child") == expected_ink(scripts, isle_round, "a")
 }
 
+test "a script's card and caption say whether it has begun" {
+  tab = open_tab("/")
+  tab.type("Time", "7")
+  for (name, card, caption) in [
+    ("Court Veshti", "Yet to come", "Still River Hand"),
+    ("Isle Round", "Yet to come", "Still River Hand"),
+    ("Skarn Runes", "Knife · 60% haste", "Knife on wood"),
+  ] {
+    expect tab.texts(css(".script-card{labeled(name)} small")) == [card]
+    expect tab.texts(css("{labeled("Written in {name}")} figcaption small")) == [caption]
+  }
+}
+
 test "an edit in the middle of a replay returns to the present" {
   tab = open_tab("/")
   tab.type("Time", "7")

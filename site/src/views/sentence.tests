@@ -57,6 +57,13 @@ test "what's left out is listed once, in lower case, with the accents that were 
   expect tab.is_visible("Type anything, and every script will write it.")
 }
 
+test "a curly apostrophe and a dash part no words, and a flag is left out as one character" {
+  tab = open_with(example_family())
+  tab.type("Sentence to write", "don’t go—now 🇫🇷")
+  for id in example_ids { expect spelled_by(tab, id) == "d-o-n-t g-o-n-o-w" }
+  expect tab.is_visible("Left out, for want of a letter: ’ — 🇫🇷")
+}
+
 test "an accented letter is listed with its accent, however that was typed" {
   var family = example_family()
   family.remove_letter("e")

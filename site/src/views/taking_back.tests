@@ -64,3 +64,20 @@ test "a descendant that still has a letter for the sound keeps its choices" {
   expect Scripts(stored_family(tab)).alphabet(isle_round) == before.alphabet(isle_round)
   expect tab.is_enabled("Restore")
 }
+
+test "a descendant whose own gain resumes keeps what it chose for the letter that was taken back" {
+  set_time_limit(120s)
+  tab = open_tab("/")
+  tab.click("Isle Round")
+  try_gain(tab, "ch", "k")
+  tab.click("River Hand")
+  try_gain(tab, "ch", "c")
+  expect lapsed_cards(tab) == ["Isle Round"]
+  click_all(tab, ["Isle Round", "Copy again", "River Hand", "Take back: Gains “ch” from c"])
+  tab.click("Isle Round")
+  expect tab.is_visible("The letter “ch”, from “k”") and tab.is_disabled("Restore")
+  tab.click("River Hand")
+  try_gain(tab, "ch", "e")
+  tab.click("Isle Round")
+  expect tab.is_visible("The letter “ch”") and tab.is_enabled("Restore")
+}
