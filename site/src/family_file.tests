@@ -88,7 +88,7 @@ test "a sound has to be just as Add letter would have left it" {
 
 test "gains, drops and fresh copies go into the file, even if they have lapsed" {
   var family = example_with([(river_hand, gain("ph", "p")), (river_hand, drop("f", ["ph"]))])
-  family.recopy(river_hand, Origin { sound: "ph", source: "p" }, 7)
+  family.choose(river_hand, Origin { sound: "ph", source: "p" }, :chance(7))
   expect read_family(family_text(family)) == family
   family.remove_letter("p")
   expect read_family(family_text(family)) == family
@@ -96,7 +96,7 @@ test "gains, drops and fresh copies go into the file, even if they have lapsed" 
 
 test "the letters whose marks are left off go into the file, even if they have gone" {
   var family = example_family()
-  family.set_bare(river_hand, Origin.inherited("z"), true)
+  family.choose(river_hand, Origin.inherited("z"), :bare(true))
   expect read_family(family_text(family)) == family and family != example_family()
   family.remove_letter("z")
   expect read_family(family_text(family)) == family

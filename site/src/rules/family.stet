@@ -5,6 +5,8 @@ import ./letters { Chance, first_copy }
 import ./reforms { Inventory, Obstacle, Origin, Reform, Reforms }
 import ./school { School }
 
+part choices
+
 pub type ScriptId = Size
 
 pub const ancestor_id = 0
@@ -21,12 +23,6 @@ pub data Branch is Json {
   reforms: Reforms = [],
   recopies: Map<Origin, Chance> = Map(),
   bare: Set<Origin> = Set(),
-}
-
-pub fn Branch.chance_of(self, letter: Origin) -> Chance { @recopies.get(letter) else first_copy }
-
-pub fn Branch.bare_places(self, letters: [Origin]) -> List<Bool> {
-  letters.map(letter => @bare.has(letter))
 }
 
 pub type Family {
@@ -240,13 +236,6 @@ pub fn Family.take_back(edit self, id: ScriptId, at: Size) {
   }
 }
 
-fn Branch.clear_choices(edit self, letter: Origin) {
-  claim differs_only_in_choices(old self, self, letter) and not @has_choice_for(letter)
-
-  _ = @recopies.swap_remove(letter)
-  @bare.swap_remove(letter)
-}
-
 // Clears the choices for an inherited letter in each descendant that has no letter for its sound.
 fn Family.clear_stray_choices(edit self, founder: ScriptId, sound: Sound) {
   claim leaves_no_stray_choice(self, founder, sound)
@@ -323,14 +312,23 @@ pub spec fn differs_only_by_taking_back(
     and after.ancestor_name == before.ancestor_name
     and every id: ScriptId {
       if id == changed and before.branches.get(id) is some(was) {
-        after.branches.get(id) is some(now)
-          and now == Branch { ..was, reforms: now.reforms, recopies: now.recopies, bare: now.bare }
-          and keeps_choices(was, now)
+        after.branches.get(id) is some(now) and loses_only_own_choices(was, now, reform)
       } else {
         after.branches.get(id) == before.branches.get(id)
           or (reform is :gain(letter) and loses_only_stray_choices(before, after, id, letter.sound))
       }
     }
+}
+
+// Whether a branch is as it was, but for its reforms and its choices for a letter that it no longer
+// gains.
+spec fn loses_only_own_choices(was: Branch, now: Branch, removed: Reform) -> Bool {
+  reformed = Branch { ..was, reforms: now.reforms }
+  now == reformed
+    or (removed is :gain(letter)
+      and letter.is_gained()
+      and not now.reforms.has(removed)
+      and differs_only_in_choices(reformed, now, letter))
 }
 
 // Whether a branch is as it was, but for its choices for an inherited letter that it now lacks.
@@ -354,82 +352,12 @@ spec fn lacks_letter(family: Family, id: ScriptId, sound: Sound) -> Bool {
   }
 }
 
-spec fn differs_only_in_choices(was: Branch, now: Branch, letter: Origin) -> Bool {
-  now == Branch { ..was, recopies: now.recopies, bare: now.bare } and every other: Origin {
-    other == letter
-      or (now.chance_of(other) == was.chance_of(other)
-        and now.bare.has(other) == was.bare.has(other))
-  }
-}
-
-spec fn Branch.has_choice_for(self, letter: Origin) -> Bool {
-  @chance_of(letter) != first_copy or @bare.has(letter)
-}
-
 // Whether no descendant that lacks a letter for this sound has a choice waiting for the next one.
 spec fn leaves_no_stray_choice(family: Family, founder: ScriptId, sound: Sound) -> Bool {
   every id, branch in family.branches {
     if id != founder and family.is_within(id, founder) and lacks_letter(family, id, sound) {
       not branch.has_choice_for(Origin.inherited(sound))
     }
-  }
-}
-
-// Whether each letter that a branch can still have is copied by the chance that it was, and is bare
-// just if it was.
-spec fn keeps_choices(was: Branch, now: Branch) -> Bool {
-  every letter: Origin {
-    (now.chance_of(letter) == was.chance_of(letter)
-        and now.bare.has(letter) == was.bare.has(letter))
-      or (letter.is_gained() and not now.reforms.has(:gain(letter)))
-  }
-}
-
-// Has one of a daughter's letters copied by another chance, or restores it with `first_copy`.
-pub fn Family.recopy(edit self, id: ScriptId, letter: Origin, chance: Chance) {
-  claim differs_only_at(old self, self, id)
-  claim if (old @branches).get(id) is some(was) and (old self).inventory(id).letters.has(letter) {
-    @branches.get(id) is some(now)
-      and differs_only_in_copy(was, now, letter)
-      and now.chance_of(letter) == chance
-  } else {
-    identical(self, old self)
-  }
-
-  if not @inventory(id).letters.has(letter) { return }
-  edit branch = @branches.get(id) else return
-  if chance == first_copy {
-    _ = branch.recopies.swap_remove(letter)
-  } else {
-    branch.recopies[letter] = chance
-  }
-}
-
-pub spec fn differs_only_in_copy(was: Branch, now: Branch, letter: Origin) -> Bool {
-  now == Branch { ..was, recopies: now.recopies } and every other: Origin {
-    other == letter or now.chance_of(other) == was.chance_of(other)
-  }
-}
-
-// Leaves off the marks of one of a daughter's letters, or puts them back.
-pub fn Family.set_bare(edit self, id: ScriptId, letter: Origin, is_bare: Bool) {
-  claim differs_only_at(old self, self, id)
-  claim if (old @branches).get(id) is some(was) and (old self).inventory(id).letters.has(letter) {
-    @branches.get(id) is some(now)
-      and differs_only_in_bareness(was, now, letter)
-      and now.bare.has(letter) == is_bare
-  } else {
-    identical(self, old self)
-  }
-
-  if not @inventory(id).letters.has(letter) { return }
-  edit branch = @branches.get(id) else return
-  if is_bare { branch.bare.add(letter) } else { branch.bare.swap_remove(letter) }
-}
-
-pub spec fn differs_only_in_bareness(was: Branch, now: Branch, letter: Origin) -> Bool {
-  now == Branch { ..was, bare: now.bare } and every other: Origin {
-    other == letter or now.bare.has(other) == was.bare.has(other)
   }
 }
 
@@ -499,11 +427,10 @@ pub spec fn differs_only_at(before: Family, after: Family, changed: ScriptId) ->
 
 pub spec fn differs_only_in_names(before: Family, after: Family) -> Bool {
   after.originals == before.originals and every id: ScriptId {
-    after.branches.get(id)?.parent == before.branches.get(id)?.parent
-      and after.school_of(id) == before.school_of(id)
-      and after.branches.get(id)?.reforms == before.branches.get(id)?.reforms
-      and after.branches.get(id)?.recopies == before.branches.get(id)?.recopies
-      and after.branches.get(id)?.bare == before.branches.get(id)?.bare
+    match before.branches.get(id) {
+      some(was) => after.branches.get(id) is some(now) and now == Branch { ..was, name: now.name }
+      none => not after.branches.has(id)
+    }
   }
 }
 

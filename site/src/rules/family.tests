@@ -61,27 +61,27 @@ fn bare_in(family: Family, id: ScriptId) -> List<Origin> {
 test "leaving off marks doesn't count toward the 20, and putting them back leaves no trace" {
   var family = example_with(List.filled_by(19, i => (river_hand, gain(Sound("{i}"), "a"))))
   (y, z) = (Origin.inherited("y"), Origin.inherited("z"))
-  family.set_bare(river_hand, z, true)
+  family.choose(river_hand, z, :bare(true))
   expect family.add_reform(river_hand, gain("th", "t")) is none
   full = copy family
-  family.set_bare(river_hand, y, true)
+  family.choose(river_hand, y, :bare(true))
   expect bare_in(family, river_hand) == [z, y]
-  family.set_bare(river_hand, y, false)
+  family.choose(river_hand, y, :bare(false))
   expect family == full
 }
 
 test "only a letter that a daughter has can be made bare" {
   var family = example_with([(river_hand, drop("z", ["s"]))])
   before = copy family
-  family.set_bare(each(old_aru, river_hand, isle_round, 99), Origin.inherited("z"), true)
-  family.set_bare(river_hand, Origin { sound: "a", source: "b" }, true)
+  family.choose(each(old_aru, river_hand, isle_round, 99), Origin.inherited("z"), :bare(true))
+  family.choose(river_hand, Origin { sound: "a", source: "b" }, :bare(true))
   expect family == before
 }
 
 test "a letter stays bare while it's dropped or has lapsed, but not once its gain is taken back" {
   var family = example_with([(isle_round, gain("ch", "c"))])
   (ch, z) = (Origin { sound: "ch", source: "c" }, Origin.inherited("z"))
-  for letter in [ch, z] { family.set_bare(isle_round, letter, true) }
+  for letter in [ch, z] { family.choose(isle_round, letter, :bare(true)) }
   chosen = copy family
   expect family.add_reform(isle_round, drop("z", ["s"])) is none
   expect family.add_reform(river_hand, drop("c", ["k"])) is none
@@ -95,8 +95,8 @@ test "a letter stays bare while it's dropped or has lapsed, but not once its gai
 
 fn choose_for(edit family: Family, id: ScriptId, sound: Sound) {
   letter = family.inventory(id).origin_of(sound) else panic("no such letter")
-  family.set_bare(id, letter, true)
-  family.recopy(id, letter, 7)
+  family.choose(id, letter, :bare(true))
+  family.choose(id, letter, :chance(7))
 }
 
 test "taking back a gain clears its letter's choices all the way down, and no others" {

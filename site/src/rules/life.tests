@@ -42,7 +42,7 @@ test "after any edits, no sound is lost, and a letter with the same life has the
     match rng.below(6) {
       0 => family.take_back(id, rng.below(3))
       1 => if rng.choice(before.inventory(id).letters) is some(letter) {
-        family.recopy(id, letter, u32(step))
+        family.choose(id, letter, :chance(u32(step)))
         copied = Chapter { id, letter }
       }
       else => if family.add_reform(id, random_reform(6, edit rng)) is not none {

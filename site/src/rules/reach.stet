@@ -2,9 +2,8 @@
 import ./ancestor { Sound }
 import ./copying { differ_only_in_marks }
 import ./family {
-  Branch, Family, ScriptId, ancestor_id, differs_only_at, differs_only_by_taking_back,
-  differs_only_in_bareness, differs_only_in_copy, differs_only_in_names, differs_only_within,
-  has_same_tree,
+  Branch, Family, ScriptId, differs_only_at, differs_only_by_taking_back, differs_only_in_choices,
+  differs_only_in_names, differs_only_within, has_same_tree,
 }
 import ./reforms { Origin, Reform }
 import ./school { School }
@@ -58,8 +57,9 @@ spec fn Reach.allows_of_branch(self, was: Branch, now: Branch) -> Bool {
     :school(_, setting) => now == Branch { ..was, school: now.school }
       and differs_only_in(setting, was.school, now.school)
     :reforms(_) => now == Branch { ..was, reforms: now.reforms }
-    :copy_of(_, letter) => differs_only_in_copy(was, now, letter)
-    :marks_of(_, letter) => differs_only_in_bareness(was, now, letter)
+    :copy_of(_, letter) => differs_only_in_choices(was, now, letter) and now.bare == was.bare
+    :marks_of(_, letter) =>
+      differs_only_in_choices(was, now, letter) and now.recopies == was.recopies
     else => false
   }
 }

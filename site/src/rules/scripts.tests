@@ -96,13 +96,13 @@ test "a gain gives way to an inherited letter, and comes back with the strokes t
 
 test "a gained letter and an inherited one of the same sound each keep their own copy" {
   var family = example_with([(isle_round, gain("ng", "n"))])
-  family.recopy(isle_round, Origin { sound: "ng", source: "n" }, 7)
+  family.choose(isle_round, Origin { sound: "ng", source: "n" }, :chance(7))
   gained = letter_in(Scripts(family), isle_round, "ng")
   var plain = example_family()
   original = Original { sound: "ng", drawing: sketch("00 66") }
   expect family.add_letter(original) and plain.add_letter(original)
   expect Scripts(family).alphabet(isle_round) == Scripts(plain).alphabet(isle_round)
-  family.recopy(isle_round, Origin.inherited("ng"), 8)
+  family.choose(isle_round, Origin.inherited("ng"), :chance(8))
   family.remove_letter("ng")
   expect letter_in(Scripts(family), isle_round, "ng") == gained
 }
@@ -113,7 +113,10 @@ test "a fresh copy keeps its branch's look, and so is nearer the first than othe
   recopied.set_school(river_hand, calm)
   reseeded.set_school(river_hand, School { ..calm, seed: calm.seed ^ 77 })
   first = Scripts(recopied)
-  for letter in recopied.inventory(river_hand).letters { recopied.recopy(river_hand, letter, 77) }
+  for letter in recopied.inventory(river_hand).letters {
+    recopied.choose(river_hand, letter, :chance(77))
+  }
+
   [by_chance, by_others] = [recopied, reseeded].map(family => {
     Scripts(family)
       .alphabet(river_hand)
@@ -146,12 +149,12 @@ fn remarked(before: Scripts, after: Scripts) -> List<Text> {
 test "a bare letter loses its marks in the last generation alone, and no other letter changes" {
   var family = example_family()
   before = Scripts(family)
-  family.set_bare(skarn_runes, Origin.inherited("l"), true)
+  family.choose(skarn_runes, Origin.inherited("l"), :bare(true))
   after = before.updated(family)
   expect remarked(before, after) == ["l in Skarn Runes: []"]
   expect List.filled_by(9, n => Int(after.alphabet_after(skarn_runes, n)[11].marks.size))
     == [0, 0, 1, 1, 1, 1, 1, 1, 0]
-  family.set_bare(skarn_runes, Origin.inherited("l"), false)
+  family.choose(skarn_runes, Origin.inherited("l"), :bare(false))
   expect remarked(before, after.updated(family)) == []
 }
 
@@ -159,7 +162,7 @@ test "daughters start from the bare letter, and mark it again if they need to" {
   var family = example_family()
   set_generations(edit family, river_hand, 10)
   before = Scripts(family)
-  family.set_bare(river_hand, Origin.inherited("z"), true)
+  family.choose(river_hand, Origin.inherited("z"), :bare(true))
   after = before.updated(family)
   expect remarked(before, after)
     == ["z in River Hand: []", "z in Court Veshti: [bar]", "z in Isle Round: []"]
@@ -168,7 +171,7 @@ test "daughters start from the bare letter, and mark it again if they need to" {
 
 test "a letter keeps its marks for just as long as it would be mistaken without them" {
   var family = example_family()
-  family.set_bare(river_hand, Origin.inherited("z"), true)
+  family.choose(river_hand, Origin.inherited("z"), :bare(true))
   for (generations, percent, marks) in [(8, 80, 1), (9, 79, 0)] {
     set_generations(edit family, river_hand, Generations(generations))
     scripts = Scripts(family)

@@ -80,7 +80,7 @@ test "an inherited mark is left off in one script's last generation, and that's 
 
 test "neither button is offered for an unmarked letter, a dropped sound or the ancestor" {
   var family = example_family()
-  family.set_bare(skarn_runes, Origin.inherited("l"), true)
+  family.choose(skarn_runes, Origin.inherited("l"), :bare(true))
   tab = open_with(family)
   tab.click("Skarn Runes")
   try_drop(tab, "l", "r")
@@ -145,7 +145,10 @@ test "leaving off marks starts from what another tab has just saved" {
 
   click_all(tab, ["Skarn Runes", "Pick l"])
   theirs = [Origin.inherited("l"), Origin.inherited("s")]
-  change_unheard(tab, family => for letter in theirs { family.set_bare(skarn_runes, letter, true) })
+  change_unheard(
+    tab,
+    family => for letter in theirs { family.choose(skarn_runes, letter, :bare(true)) },
+  )
   tab.click("Leave off marks")
   for letter in theirs { expect_marks(tab, skarn_runes, letter.sound, []) }
 }

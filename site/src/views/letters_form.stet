@@ -68,7 +68,7 @@ pub view LettersForm(id: ScriptId, branch: Branch) {
 fn fresh_chance() -> Chance { Chance(1 + Random.below((1 << 32) - 1)) }
 
 fn recopy(id: ScriptId, letter: Origin, chance: Chance) {
-  studio.change(:copy_of(id, letter), it => it.recopy(id, letter, chance))
+  studio.change(:copy_of(id, letter), it => it.choose(id, letter, :chance(chance)))
 }
 
 view MarksButton(id: ScriptId, letter: Origin, is_chosen: Bool) {
@@ -95,7 +95,7 @@ fn set_bare(id: ScriptId, letter: Origin, is_bare: Bool) -> Bool {
   var is_allowed = true
   studio.change(:marks_of(id, letter), family => {
     is_allowed = not is_bare or need_for_marks(id, letter.sound) is none
-    if is_allowed { family.set_bare(id, letter, is_bare) }
+    if is_allowed { family.choose(id, letter, :bare(is_bare)) }
   })
 
   is_allowed

@@ -82,7 +82,7 @@ test "a mark is noted once, on the letter that got it" {
 
 test "a bare letter has its marks until the last frame, which says that they're left off" {
   var family = example_family()
-  family.set_bare(skarn_runes, Origin.inherited("l"), true)
+  family.choose(skarn_runes, Origin.inherited("l"), :bare(true))
   tab = open_with(family)
   click_all(tab, ["Life of a letter", "Skarn Runes", "Follow l"])
   expect List.filled_by(8, i => Int(tab.count(css("{frame("Skarn Runes", i + 1)} .mark"))))
@@ -95,7 +95,7 @@ test "a bare letter has its marks until the last frame, which says that they're 
 
 test "a descendant's life says where marks were left off, unless that has lapsed" {
   var family = example_family()
-  family.set_bare(river_hand, Origin.inherited("z"), true)
+  family.choose(river_hand, Origin.inherited("z"), :bare(true))
   tab = open_with(family)
   click_all(tab, ["Life of a letter", "Follow z"])
   expect tab.texts(css(".frames b")) == ["Marked apart from “b”"]
