@@ -30,14 +30,19 @@ pub type Reach =
 pub spec fn Reach.allows(self, before: Family, after: Family) -> Bool {
   match self {
     :name(id) => differs_only_at(before, after, id) and differs_only_in_names(before, after)
-    :school(id, _) | :reforms(id) | :copy_of(id, _) | :marks_of(id, _) => differs_only_at(
-      before, after, id,
-    )
-      and after.ancestor_name == before.ancestor_name
-      and match before.branches.get(id) {
-        some(was) => after.branches.get(id) is some(now) and @allows_of_branch(was, now)
-        none => not after.branches.has(id)
-      }
+    :school(id, setting) => differs_only_in_branch(before, after, id, (was, now) => {
+      now == Branch { ..was, school: now.school }
+        and differs_only_in(setting, was.school, now.school)
+    })
+    :reforms(id) => differs_only_in_branch(before, after, id, (was, now) => {
+      now == Branch { ..was, reforms: now.reforms }
+    })
+    :copy_of(id, letter) => differs_only_in_branch(before, after, id, (was, now) => {
+      differs_only_in_choices(was, now, letter) and now.bare == was.bare
+    })
+    :marks_of(id, letter) => differs_only_in_branch(before, after, id, (was, now) => {
+      differs_only_in_choices(was, now, letter) and now.recopies == was.recopies
+    })
     :taking_back(id, reform) => differs_only_by_taking_back(before, after, id, reform)
     :removal(id) => differs_only_within(before, after, id) and is_part_of(after, before)
     :new_daughter => is_part_of(before, after)
@@ -52,16 +57,19 @@ pub spec fn Reach.allows(self, before: Family, after: Family) -> Bool {
   }
 }
 
-spec fn Reach.allows_of_branch(self, was: Branch, now: Branch) -> Bool {
-  match self {
-    :school(_, setting) => now == Branch { ..was, school: now.school }
-      and differs_only_in(setting, was.school, now.school)
-    :reforms(_) => now == Branch { ..was, reforms: now.reforms }
-    :copy_of(_, letter) => differs_only_in_choices(was, now, letter) and now.bare == was.bare
-    :marks_of(_, letter) =>
-      differs_only_in_choices(was, now, letter) and now.recopies == was.recopies
-    else => false
-  }
+// Whether nothing differs but one branch, which has neither come nor gone, and differs as allowed.
+spec fn differs_only_in_branch(
+  before: Family,
+  after: Family,
+  id: ScriptId,
+  is_allowed: fn(Branch, Branch) -> Bool,
+) -> Bool {
+  differs_only_at(before, after, id)
+    and after.ancestor_name == before.ancestor_name
+    and match before.branches.get(id) {
+      some(was) => after.branches.get(id) is some(now) and is_allowed(was, now)
+      none => not after.branches.has(id)
+    }
 }
 
 spec fn differs_only_in(setting: Setting, was: School, now: School) -> Bool {
