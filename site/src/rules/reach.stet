@@ -8,8 +8,8 @@ import ./family {
 import ./reforms { Origin, Reform }
 import ./school { School }
 import ./scripts {
-  Scripts, follows_from_parent, has_same_descent, same_task_gives_same_history,
-  same_task_gives_same_inventory, same_task_gives_same_strokes,
+  Scripts, follows_from_forebears, forebears_are_outside, has_same_descent, is_untouched,
+  same_task_gives_same_history, same_task_gives_same_inventory, same_task_gives_same_strokes,
 }
 import ./strokes { Stroke }
 
@@ -111,14 +111,10 @@ pub spec fn Reach.spares(self, family: Family, id: ScriptId) -> Bool {
 pub proof fn controls_spare_relatives(reach: Reach, before: Scripts, after: Scripts, id: ScriptId) {
   require reach.allows(before.family, after.family)
   require before.family.has(id) and reach.spares(before.family, id)
-  claim after.alphabet(id) == before.alphabet(id) and after.history(id) == before.history(id)
-  claim after.inventory(id) == before.inventory(id)
-  decreases id
+  claim is_untouched(before, after, id)
 
-  if before.family.branches.get(id) is some(branch) {
-    controls_spare_relatives(reach, before, after, branch.parent)
-    follows_from_parent(before, after, id)
-  }
+  forebears_are_outside(before.family, id)
+  follows_from_forebears(before, after, id)
 }
 
 // Whether a script has a letter for this sound in both families, which has come down by the same

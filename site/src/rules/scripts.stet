@@ -2,7 +2,7 @@
 import ./ancestor { Original, Sound }
 import ./copying {
   differ_only_in_marks, drifts_alone, hand_down, has_same_letters, is_copy_of,
-  is_same_but_for_marks, strokes_ignore_marks,
+  is_same_but_for_marks,
 }
 import ./family {
   Branch, Family, Inventories, ScriptId, ancestor_id, are_inventories_of, differs_only_in_names,
@@ -273,20 +273,59 @@ pub proof fn same_task_gives_same_history(before: Scripts, after: Scripts, id: S
   }
 }
 
+// Whether a script has the same letters and stand-ins in both families, in every generation.
+pub spec fn is_untouched(before: Scripts, after: Scripts, id: ScriptId) -> Bool {
+  after.alphabet(id) == before.alphabet(id)
+    and after.history(id) == before.history(id)
+    and after.inventory(id) == before.inventory(id)
+}
+
 // A daughter's letters follow from her parent's and her own choices.
-pub proof fn follows_from_parent(before: Scripts, after: Scripts, id: ScriptId) {
+proof fn follows_from_parent(before: Scripts, after: Scripts, id: ScriptId) {
   require before.family.branches.get(id) is some(was)
     and after.family.branches.get(id) is some(now)
     and now == Branch { ..was, name: now.name }
     and after.alphabet(was.parent) == before.alphabet(was.parent)
     and after.inventory(was.parent) == before.inventory(was.parent)
-  claim after.alphabet(id) == before.alphabet(id)
-  claim after.inventory(id) == before.inventory(id)
-  claim after.history(id) == before.history(id)
+  claim is_untouched(before, after, id)
 
   same_task_gives_same_inventory(before, after, id)
   same_task_gives_same_history(before, after, id)
   prove after.descents.get(id)?.bare == before.descents.get(id)?.bare
+}
+
+// So a script follows from the ancestor's letters and the branches that lead to it, whatever their
+// names.
+pub proof fn follows_from_forebears(before: Scripts, after: Scripts, id: ScriptId) {
+  require before.family.has(id) and after.family.originals == before.family.originals
+  require every forebear, was in before.family.branches {
+    if before.family.is_within(id, forebear) {
+      after.family.branches.get(forebear) is some(now) and now == Branch { ..was, name: now.name }
+    }
+  }
+
+  claim is_untouched(before, after, id)
+  decreases id
+
+  if before.family.branches.get(id) is some(branch) {
+    follows_from_forebears(before, after, branch.parent)
+    follows_from_parent(before, after, id)
+  }
+}
+
+// A script that's outside a branch has all its forebears outside it too.
+pub proof fn forebears_are_outside(family: Family, id: ScriptId) {
+  claim every founder: ScriptId {
+    every forebear: ScriptId {
+      if family.is_within(id, forebear) and not family.is_within(id, founder) {
+        not family.is_within(forebear, founder)
+      }
+    }
+  }
+
+  decreases id
+
+  if family.branches.get(id) is some(branch) { forebears_are_outside(family, branch.parent) }
 }
 
 // Changing or removing one branch leaves every script that doesn't descend from it as it was.
@@ -298,28 +337,19 @@ pub proof fn relatives_are_untouched(
 ) {
   require differs_only_within(before.family, after.family, changed)
   require before.family.has(id) and not before.family.is_within(id, changed)
-  claim after.alphabet(id) == before.alphabet(id)
-  claim after.inventory(id) == before.inventory(id)
-  decreases id
+  claim is_untouched(before, after, id)
 
-  if before.family.branches.get(id) is some(branch) {
-    relatives_are_untouched(before, after, changed, branch.parent)
-    follows_from_parent(before, after, id)
-  }
+  forebears_are_outside(before.family, id)
+  follows_from_forebears(before, after, id)
 }
 
 // A name makes no difference to any alphabet. Nor does anything outside the family, such as the
 // changes that led to it, so an undo or a reload brings back the very same letters.
 pub proof fn choices_decide_alphabets(before: Scripts, after: Scripts, id: ScriptId) {
   require differs_only_in_names(before.family, after.family) and before.family.has(id)
-  claim after.alphabet(id) == before.alphabet(id)
-  claim after.inventory(id) == before.inventory(id)
-  decreases id
+  claim is_untouched(before, after, id)
 
-  if before.family.branches.get(id) is some(branch) {
-    choices_decide_alphabets(before, after, branch.parent)
-    follows_from_parent(before, after, id)
-  }
+  follows_from_forebears(before, after, id)
 }
 
 // A daughter has one letter for each that it takes from its parent, and no two of them are
@@ -404,18 +434,8 @@ pub proof fn other_letters_keep_their_strokes(
     other_letters_keep_their_strokes(before, after, branch.parent, source)
     letter_is_in_its_place(before, id, i)
     letter_is_in_its_place(after, id, j)
-
-    // With these, the rest of the proof needs no long search.
-    history_is_handed_down(before, id, branch.school)
-    history_is_handed_down(after, id, branch.school)
-    drifts_alone(
-      before.history(id)[0],
-      i,
-      after.history(id)[0],
-      j,
-      branch.school,
-      branch.school.generations,
-    )
+    (was, now) = (before.history(id), after.history(id))
+    drifts_alone(was, i, now, j, branch.school, branch.school.generations)
   }
 }
 
@@ -448,7 +468,13 @@ pub proof fn same_task_gives_same_strokes(
       )
     }
 
-    strokes_ignore_marks(was, now, branch.school, generation)
+    prove every i in 0..was[0].size {
+      i < was[generation].size
+        and i < now[generation].size
+        and is_same_but_for_marks(was[generation][i], now[generation][i])
+    } by {
+      drifts_alone(was, i, now, i, branch.school, generation)
+    }
   }
 }
 
