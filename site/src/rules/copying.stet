@@ -165,37 +165,3 @@ pub proof fn marks_have_rivals(
   require i < next.size and model[i].marks.size <= mark < next[i].marks.size
   claim has_rival(next[i], mark, next[..i])
 }
-
-// Whether two letters are the same, apart from their marks.
-pub spec fn is_same_but_for_marks(a: Letter, b: Letter) -> Bool {
-  a.sound == b.sound and a.shape == b.shape and a.habit == b.habit and a.chance == b.chance
-}
-
-pub spec fn differ_only_in_marks(a: [Letter], b: [Letter]) -> Bool {
-  a.size == b.size and every i in 0..a.size { is_same_but_for_marks(a[i], b[i]) }
-}
-
-// What a school makes of a letter's strokes depends neither on its marks nor on the alphabet that
-// it's in. `a` and `b` are two histories, and the letter is in place `i` of one and `j` of the
-// other.
-pub proof fn drifts_alone(a: [Alphabet], i: Size, b: [Alphabet], j: Size, school: School, n: Size) {
-  require n < a.size and n < b.size and i < a[0].size and j < b[0].size
-  require is_same_but_for_marks(a[0][i], b[0][j])
-  require every k in 1..a.size { is_copy_of(a[k], a[k - 1], school, k) }
-  require every k in 1..b.size { is_copy_of(b[k], b[k - 1], school, k) }
-  claim i < a[n].size and j < b[n].size and is_same_but_for_marks(a[n][i], b[n][j])
-  decreases n
-
-  if n > 0 {
-    drifts_alone(a, i, b, j, school, n - 1)
-    copying_ignores_marks(a[n - 1][i], b[n - 1][j], school, n)
-  }
-}
-
-proof fn copying_ignores_marks(a: Letter, b: Letter, school: School, generation: Int) {
-  require is_same_but_for_marks(a, b)
-  claim is_same_but_for_marks(
-    copy_letter(a, school, generation),
-    copy_letter(b, school, generation),
-  )
-}
