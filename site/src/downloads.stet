@@ -4,7 +4,7 @@ import ./family_file { family_text }
 import ./font/truetype { font_file }
 import ./rules/family { Family, ancestor_id }
 import ./rules/letters { Letter }
-import ./rules/reforms { Dropped }
+import ./rules/reforms { Inventory }
 import ./rules/school { School }
 
 pub fn save_family(family: Family) {
@@ -17,8 +17,8 @@ pub fn save_unreadable_family(text: Str) {
 
 pub fn save_picture(title: Str, svg: Str) { download(title, "svg", "image/svg+xml", svg) }
 
-pub fn save_font(name: Str, alphabet: [Letter], school: School?, dropped: [Dropped]) {
-  download(name, "ttf", "font/ttf", font_file(name, alphabet, school, dropped: dropped))
+pub fn save_font(name: Str, script: Inventory, alphabet: [Letter], school: School?) {
+  download(name, "ttf", "font/ttf", font_file(name, script, alphabet, school))
 }
 
 fn download(title: Str, extension: Str, content_type: Str, contents: [u8]) {

@@ -42,8 +42,12 @@ test "each script downloads as its own font" {
   tab.click("This script, as a font (TTF)")
   scripts = Scripts(family)
   expect tab.downloads()[0].name == "daughter.ttf"
-  expect tab.downloads()[0].body
-    == font_file("Daughter", scripts.alphabet(daughter), family.school_of(daughter))
+  expect tab.downloads()[0].body == font_file(
+    "Daughter",
+    scripts.inventory(daughter),
+    scripts.alphabet(daughter),
+    family.school_of(daughter),
+  )
 }
 
 // Downloads the font that's offered beside one script, and reads it as having another's letters.

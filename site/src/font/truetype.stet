@@ -5,12 +5,11 @@ import sha256
 import ../ink/frames { Frame, square }
 import ../ink/glyphs { Glyph, whole }
 import ../ink/writing { word_space }
-import ../rules/ancestor { Sound }
 import ../rules/letters { Letter }
-import ../rules/reforms { Dropped }
+import ../rules/reforms { Inventory }
 import ../rules/school { School }
 import ../rules/strokes { baseline, square_size }
-import ./characters { Split, character_map, substitutions }
+import ./characters { character_map, substitutions }
 import ./drawings { Extent, FontGlyph }
 import ./sfnt { Table, assemble, longs, words, zero_words }
 import ./typing { Typing, first_letter }
@@ -18,43 +17,25 @@ import ./typing { Typing, first_letter }
 // A line is this tall, unless some letter needs more.
 const usual_line = Frame { ..square, top: -100, bottom: 1150 }
 
-pub fn font_file(
-  name: Str,
-  alphabet: [Letter],
-  school: School?,
-  dropped: [Dropped] = [],
-) -> List<u8> {
+// `alphabet` has the script's letters, as one of its generations wrote them.
+pub fn font_file(name: Str, script: Inventory, alphabet: [Letter], school: School?) -> List<u8> {
+  require alphabet.size == script.letters.size
+
   glyphs = alphabet.map(letter => Glyph(letter, school))
   line = usual_line.holding_all(glyphs)
   (ascent, descent) = (whole(baseline) - line.top, line.bottom - whole(baseline))
 
-  sounds = alphabet.map(letter => Sound(letter.sound))
-  typed = Typing(sounds + dropped.map(gone => gone.sound))
-  letters_of_sound = List.filled_by(sounds.size, i => List.filled(1, Size(i)))
-    + dropped.map(gone => {
-      gone.stand_in.map(
-        sound => sounds.find(sound) else panic("a stand-in has the script's letters")
-      )
-    })
-
-  var drawn = List.filled(first_letter, FontGlyph { advance: word_space })
-  var stand_ins = List<Split>()
-  for look in typed.looks {
-    letters: [Size] = if look is some(sound) { letters_of_sound[sound] } else { [] }
-    if letters.size > 1 {
-      stand_ins.push(Split {
-        glyph: drawn.size,
-        parts: letters.map(letter => first_letter + letter),
-      })
-    }
-
-    // A stand-in is drawn whole too, for programs that have ligatures off and so won't part it.
-    drawn.push(FontGlyph.side_by_side(letters.map(letter => glyphs[letter])))
-  }
+  // A stand-in is drawn whole too, for programs that have ligatures off and so won't part it.
+  typed = Typing(script)
+  drawn = List.filled(first_letter, FontGlyph { advance: word_space })
+    + typed.looks.map(letters => FontGlyph.side_by_side(letters.map(letter => glyphs[letter])))
 
   var tables = outline_tables(drawn) + metric_tables(drawn, ascent, descent)
   tables.append([character_map(typed.glyph_of), names(name), style(ascent, descent), postscript()])
-  if substitutions(typed.splits, typed.ligatures, stand_ins) is some(rules) { tables.push(rules) }
+  if substitutions(typed.splits, typed.ligatures, typed.stand_ins()) is some(rules) {
+    tables.push(rules)
+  }
+
   assemble(tables)
 }
 

@@ -1,6 +1,6 @@
 import unicode
 import ../ink/spelling { sound_from, spell, spell_in }
-import ../rules/ancestor { latin_sounds, max_letters }
+import ../rules/ancestor { Sound, latin_sounds, max_letters }
 import ../rules/example { example_family, example_ids }
 import ../rules/letters { Sign }
 import ../rules/likeness { Shape }
@@ -9,9 +9,14 @@ import ../rules/scripts { Scripts }
 import ../rules/strokes { Stroke, sketch }
 import ./reader { CharacterTable, is_plainly_drawn, table_in, written_by }
 
+// Makes a font of a script that has dropped nothing.
+fn font_with(alphabet: [Letter], school: School?) -> List<u8> {
+  font_file("Skarn", inventory_of(alphabet.map(letter => Sound(letter.sound))), alphabet, school)
+}
+
 fn font_of(sounds: [Str]) -> List<u8> {
   school = School { tool: :knife, habit: :plain, haste: 0, generations: 1, seed: 0 }
-  font_file("Skarn", sounds.map(sound => Letter { sound, shape: Shape(sketch("30 36")) }), school)
+  font_with(sounds.map(sound => Letter { sound, shape: Shape(sketch("30 36")) }), school)
 }
 
 test "the checksum and the fixed tables' sizes are as the specification says" {
@@ -71,7 +76,7 @@ fn written_by_page(word: Str, sounds: [Sound]) -> Text {
 // Expects that the page writes each word as given, and that a font of these sounds does too.
 fn expect_written(sounds: [Sound], cases: [(Text, Text)]) {
   alphabet = alphabet_of(sounds)
-  font = font_file("Skarn", alphabet, none)
+  font = font_with(alphabet, none)
   for (word, letters) in cases {
     expect written_by_page(word, sounds) == letters
     for characters in CharacterTable.all {
@@ -84,7 +89,7 @@ test "each font of the example gives each character its own letter, by either ta
   scripts = Scripts(example_family())
   for id in example_ids {
     (alphabet, school) = (scripts.alphabet(id), scripts.family.school_of(id))
-    font = font_file("Skarn", alphabet, school)
+    font = font_file("Skarn", scripts.inventory(id), alphabet, school)
     for characters in CharacterTable.all {
       expect written_by(font, characters, "abc", alphabet, school) == "a-b-c"
       expect written_by(font, characters, "Númenor", alphabet, school) == "n-u-m-e-n-o-r"
@@ -187,7 +192,7 @@ test "a font writes any Latin word as the page does, with any sounds" (
 
 fn font_for(script: Inventory) -> (List<u8>, List<Letter>) {
   alphabet = alphabet_of(script.letters.map(letter => letter.sound))
-  (font_file("Skarn", alphabet, none, dropped: script.dropped), alphabet)
+  (font_file("Skarn", script, alphabet, none), alphabet)
 }
 
 test "a font writes stand-ins as the page does, whichever sounds are dropped" (
@@ -235,21 +240,23 @@ fn name_in(font: [u8], number: Size) -> [u8] {
   table_in(font, "name")[start..start + signed_word(font, "name", record + 8)]
 }
 
+fn font_named(name: Str) -> List<u8> { font_file(name, Inventory.empty(), [], none) }
+
 test "scripts whose names aren't in Latin letters can be installed side by side" {
-  expect name_in(font_file("Эльф", [], none), 6) != name_in(font_file("Гном", [], none), 6)
+  expect name_in(font_named("Эльф"), 6) != name_in(font_named("Гном"), 6)
 }
 
 test "any name gives a valid PostScript name of its own" (name: Text, extra: Char, repeats: u8) {
   long = name.repeat(repeats)
-  first = name_in(font_file(long, [], none), 6).list()
-  second = name_in(font_file("{long}{extra}", [], none), 6).list()
+  first = name_in(font_named(long), 6).list()
+  second = name_in(font_named("{long}{extra}"), 6).list()
   expect first != second and first.size <= 2 * 63
   expect first.all(byte => byte is 0 | '-' | 'a'..='z' | 'A'..='Z' | '0'..='9')
 }
 
 // A family's file may have been edited by hand.
 test "a script with a very long name still has a font" {
-  expect name_in(font_file("Aru".repeat(9000), [], none), 1).starts_with(utf16("AruAru"))
+  expect name_in(font_named("Aru".repeat(9000)), 1).starts_with(utf16("AruAru"))
 }
 
 // A letter only gains a mark when an earlier one has the same marks, so unless letters are dropped,
@@ -258,7 +265,7 @@ type Marks = List<Sign> where it.size < max_letters
 
 test "a font can hold the most marks that a letter can have" {
   marks = List.filled(max_letters - 1, Sign.bar)
-  font = font_file("Skarn", [Letter { sound: "a", shape: Shape(sketch("30 36")), marks }], none)
+  font = font_with([Letter { sound: "a", shape: Shape(sketch("30 36")), marks }], none)
   (left, right) = (signed_word(font, "head", 36), signed_word(font, "head", 40))
   expect 0 < left and 10_000 < right < signed_word(font, "hhea", 10)
 }
@@ -267,8 +274,8 @@ test "a font can hold a stand-in whose letters have dozens of marks" {
   alphabet = [
     Letter { sound: "a", shape: Shape(sketch("30 36")), marks: List.filled(80, Sign.bar) },
   ]
-  font =
-    font_file("Skarn", alphabet, none, dropped: [Dropped { sound: "b", stand_in: ["a", "a", "a"] }])
+  script = inventory_of(["a", "b"]).reformed([drop("b", ["a", "a", "a"])])
+  font = font_file("Skarn", script, alphabet, none)
   expect written_by(font, :format_4, "b", alphabet, none) == "a-a-a"
   expect 10_000 < signed_word(font, "head", 40) < signed_word(font, "hhea", 10)
 }
@@ -277,8 +284,11 @@ test "a font's lines have room for all its ink, by each of its three sets of met
   drawn: List<(Stroke, Marks)>,
   school: School?,
 ) {
-  alphabet = drawn.map(((stroke, marks)) => Letter { sound: "a", shape: Shape([stroke]), marks })
-  font = font_file("Skarn", alphabet, school)
+  alphabet = List.filled_by(min(drawn.size, max_letters), i => {
+    Letter { sound: "{i}", shape: Shape([drawn[i].0]), marks: drawn[i].1 }
+  })
+
+  font = font_with(alphabet, school)
   (lowest, highest) = (signed_word(font, "head", 38), signed_word(font, "head", 42))
   expect signed_word(font, "hhea", 4) > highest and signed_word(font, "hhea", 6) < lowest
   expect signed_word(font, "OS/2", 68) > highest and signed_word(font, "OS/2", 70) < lowest

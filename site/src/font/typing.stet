@@ -3,23 +3,25 @@
 import unicode
 import ../ink/spelling { runs_of, spell }
 import ../rules/ancestor { Sound }
+import ../rules/reforms { Inventory }
 import ./characters { Ligature, Split }
 
 // Glyph 0 is for characters that the font lacks, and glyph 1 is the space.
 pub const first_letter = 2
 
-// `looks` has the sound that each glyph looks like, from `first_letter` on. After the sounds' own
-// glyphs come doubles, which differ from them in the ligatures that they join. One with no sound is
-// blank.
+// `looks` has the letters that each glyph shows, from `first_letter` on. Each of the script's
+// sounds has a glyph, in order, and after those come doubles, which differ from them in the
+// ligatures that they join. One with no letters is blank.
 pub data Typing {
-  looks: List<Size?>,
+  looks: List<List<Size>>,
   glyph_of: Map<Char, Int> = Map(),
   splits: List<Split> = [],
   ligatures: List<Ligature> = [],
 }
 
-pub fn Typing.new(sounds: [Sound]) -> Typing {
-  var typing = Typing { looks: List.filled_by(sounds.size, i => some(Size(i))) }
+pub fn Typing.new(script: Inventory) -> Typing {
+  sounds = script.sounds()
+  var typing = Typing { looks: sounds.map(sound => script.places_for(sound)) }
   parts = typing.add_ligatures(sounds)
   typing.glyph_of[' '] = 1
   for typed in characters_to_type(sounds) {
@@ -28,14 +30,14 @@ pub fn Typing.new(sounds: [Sound]) -> Typing {
     for character in run.text.chars {
       if not run.stands_alone and parts.get(character) is some(part) {
         glyphs.push(part)
-      } else if letter_for(character, sounds) is some(letter) {
-        glyphs.push(typing.lone_glyph(letter))
+      } else if sound_heard(character, sounds) is some(sound) {
+        glyphs.push(typing.lone_glyph(sound))
       }
     }
 
     if glyphs.size > 1 {
       // İ is an i and a dot, if some sound has that dot.
-      glyph = typing.add_double(letter_for(typed, sounds))
+      glyph = typing.add_double(sound_heard(typed, sounds))
       typing.glyph_of[typed] = glyph
       typing.splits.push(Split { glyph, parts: glyphs })
     } else if glyphs is [glyph] {
@@ -44,6 +46,18 @@ pub fn Typing.new(sounds: [Sound]) -> Typing {
   }
 
   typing
+}
+
+// A glyph that shows several letters is parted into theirs.
+pub fn Typing.stand_ins(self) -> List<Split> {
+  var stand_ins = List<Split>()
+  for i, letters in @looks {
+    if letters.size > 1 {
+      stand_ins.push(Split { glyph: first_letter + i, parts: letters.map(at => first_letter + at) })
+    }
+  }
+
+  stand_ins
 }
 
 // These are the accented Latin letters, and the sounds' own characters with their capitals.
@@ -60,7 +74,8 @@ fn characters_to_type(sounds: [Sound]) -> Set<Char> {
   characters
 }
 
-fn letter_for(character: Char, sounds: [Sound]) -> Size? {
+// Returns the place of the sound that the page takes a character for, when it stands by itself.
+fn sound_heard(character: Char, sounds: [Sound]) -> Size? {
   spell("{character}", sounds).words.first().map(word => word.letters[0])
 }
 
@@ -73,8 +88,8 @@ fn Typing.add_ligatures(edit self, sounds: [Sound]) -> Map<Char, Int> {
     for character in sound.chars {
       // A part that isn't a sound by itself still needs a glyph, for the ligature to replace.
       part = glyph_of_part.get(character)
-        else sounds.find_where(it => it == "{character}").map(letter => first_letter + letter)
-        else @add_double(letter_for(character, sounds))
+        else sounds.find_where(it => it == "{character}").map(at => first_letter + at)
+        else @add_double(sound_heard(character, sounds))
       glyph_of_part[character] = part
       parts.push(part)
     }
@@ -85,13 +100,13 @@ fn Typing.add_ligatures(edit self, sounds: [Sound]) -> Map<Char, Int> {
   glyph_of_part
 }
 
-// Returns a glyph that looks like this letter, and joins no ligature.
-fn Typing.lone_glyph(edit self, letter: Size) -> Int {
-  own = first_letter + letter
-  if @ligatures.any(ligature => ligature.parts.has(own)) { @add_double(letter) } else { own }
+// Returns a glyph that looks like this sound's, and joins no ligature.
+fn Typing.lone_glyph(edit self, sound: Size) -> Int {
+  own = first_letter + sound
+  if @ligatures.any(ligature => ligature.parts.has(own)) { @add_double(sound) } else { own }
 }
 
-fn Typing.add_double(edit self, letter: Size?) -> Int {
-  @looks.push(letter)
+fn Typing.add_double(edit self, sound: Size?) -> Int {
+  @looks.push(sound.map(at => copy @looks[at]) else [])
   first_letter + @looks.size - 1
 }

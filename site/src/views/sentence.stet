@@ -69,8 +69,8 @@ view Inscription(id: ScriptId, words: [Word], missing: [Text]) {
   }
 
   fn download_font() {
-    dropped = studio.scripts.inventory(@stage.id).dropped
-    downloads.save_font(@stage.name(studio.family), @alphabet, @school, dropped)
+    script = studio.scripts.inventory(@stage.id)
+    downloads.save_font(@stage.name(studio.family), script, @alphabet, @school)
   }
 
   <figure class={surface_of(@school)} aria-label="Written in {@name}">
