@@ -1,4 +1,4 @@
-// Traces a letter back to the ancestor, through each change of sound.
+// Traces a letter back to the ancestor, or on to its heirs, through each change of sound.
 import ./ancestor { Sound }
 import ./family { ScriptId }
 import ./reforms { Origin }
@@ -28,3 +28,10 @@ pub fn life_of(scripts: Scripts, id: ScriptId, sound: Str) -> Life {
 }
 
 pub fn Life.ancestral_sound(self) -> Sound? { @chapters.first()?.letter.sound }
+
+// Returns the sounds of a script's letters that descend from one of the ancestor's.
+pub fn heirs_in(scripts: Scripts, id: ScriptId, ancestral_sound: Str) -> List<Text> {
+  branch = scripts.family.branches.get(id) else return [ancestral_sound]
+  sources = heirs_in(scripts, branch.parent, ancestral_sound)
+  scripts.inventory(id).letters.filter(it => sources.has(it.source)).map(it => "{it.sound}")
+}

@@ -1,10 +1,26 @@
 import random
 import ../ink/spelling { spell_in }
 import ./ancestor { invent_alphabet, latin_sounds }
+import ./example { example_with, old_aru, skarn_runes, temple_aru }
 import ./family { Branch, Family }
 import ./letters { letter_for }
-import ./reforms { random_reform }
+import ./reforms { drop, gain, random_reform }
 import ./school { School }
+
+test "an ancestral letter's heirs are those whose lives begin with it" {
+  scripts = Scripts(example_with([
+    (temple_aru, drop("t", ["d"])),
+    (temple_aru, gain("th", "t")),
+    (skarn_runes, gain("t", "k")),
+    (skarn_runes, gain("dh", "th")),
+  ]))
+  expect [old_aru, temple_aru, skarn_runes].map(id => heirs_in(scripts, id, "t").join(" "))
+    == ["t", "th", "th dh"]
+  for letter in scripts.alphabet(skarn_runes) {
+    expect heirs_in(scripts, skarn_runes, "k").has(letter.sound)
+      == (life_of(scripts, skarn_runes, letter.sound).ancestral_sound() == "k")
+  }
+}
 
 // Four letters are handed down through a line of three daughters, and to one cousin.
 fn small_family() -> Family {

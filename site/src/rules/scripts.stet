@@ -5,8 +5,9 @@ import ./copying { hand_down, is_copy_of }
 import ./family { Branch, Family, Inventories, ScriptId, ancestor_id, are_inventories_of }
 import ./letters {
   Alphabet, Letter, are_distinct, first_copy, is_finished, leave_off_marks, letter_for,
+  look_alike_if_bare,
 }
-import ./likeness { Shape }
+import ./likeness { Percent, Shape, likeness }
 import ./reforms { Inventory, Origin }
 import ./school { School }
 
@@ -152,6 +153,17 @@ pub fn Scripts.is_bare(self, id: ScriptId, sound: Str) -> Bool {
   descent = @descents.get(id) else return false
   place = descent.finished.find_where(letter => letter.sound == sound) else return false
   descent.bare[place] and descent.finished[place].marks.is_empty()
+}
+
+// A letter that has no marks, and is too like another for that one to do without its own.
+pub data LookAlike { sound: Text, likeness: Percent }
+
+// Returns why a letter needs its marks, if it does.
+pub fn Scripts.need_for_marks(self, id: ScriptId, sound: Str) -> LookAlike? {
+  letters = @alphabet(id)
+  place = try @inventory(id).place_of(sound)
+  other = letters[try look_alike_if_bare(letters, place)]
+  LookAlike { sound: other.sound, likeness: likeness(letters[place].shape, other.shape) }
 }
 
 fn ancestral_letters(originals: [Original]) -> Alphabet {

@@ -4,7 +4,6 @@ import sha256
 import ../ink/glyphs { Glyph, path_data, whole }
 import ../ink/outlines { Contour }
 import ./letters { Sign }
-import ./likeness { likeness }
 import ./example {
   court_veshti, example_family, example_ids, example_with, isle_round, ledger_wedge, old_aru,
   river_hand, skarn_runes, temple_aru,
@@ -178,6 +177,8 @@ test "a letter keeps its marks for just as long as it would be mistaken without 
     z = letter_in(scripts, river_hand, "z")
     expect likeness(z.shape, letter_in(scripts, river_hand, "b").shape) == percent
     expect z.marks.size == marks
+    expect scripts.need_for_marks(river_hand, "z")
+      == if marks > 0 { LookAlike { sound: "b", likeness: 80 } } else { none }
   }
 }
 

@@ -6,6 +6,7 @@ import ../ink/spelling { sound_from }
 import ../rules/ancestor { Drawing, Original, invent_drawing, max_letters, max_strokes }
 import ../rules/family { ScriptId, ancestor_id }
 import ../rules/letters { Letter, are_confusable }
+import ../rules/life { heirs_in }
 import ../rules/likeness { likeness }
 import ../rules/strokes { Stroke }
 import ../studio
@@ -69,17 +70,10 @@ view LetterEditor(letter: Letter) {
 }
 
 fn is_worn_away_in(id: ScriptId, ancestral_sound: Str) -> Bool {
-  sounds = heirs_in(id, ancestral_sound)
+  sounds = heirs_in(studio.scripts, id, ancestral_sound)
   studio.scripts.alphabet(id).any(letter => {
     sounds.has(letter.sound) and has_worn_away(letter, studio.family.school_of(id))
   })
-}
-
-// Returns the sounds of a script's letters that descend from one of the ancestor's.
-fn heirs_in(id: ScriptId, ancestral_sound: Str) -> List<Text> {
-  branch = studio.family.branches.get(id) else return [ancestral_sound]
-  sources = heirs_in(branch.parent, ancestral_sound)
-  studio.scripts.inventory(id).letters.filter(it => sources.has(it.source)).map(it => "{it.sound}")
 }
 
 // These start from the letter that's saved, which another tab may have changed since it was drawn.

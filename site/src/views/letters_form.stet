@@ -3,8 +3,7 @@ import icons { Icon }
 import ../ink/spelling { sound_from, stand_in_from }
 import ../rules/ancestor { Sound, max_letters }
 import ../rules/family { Branch, ScriptId }
-import ../rules/letters { Chance, first_copy, letter_for, look_alike_if_bare }
-import ../rules/likeness { likeness }
+import ../rules/letters { Chance, first_copy, letter_for }
 import ../rules/reforms { Dropped, Obstacle, Origin, Reform, max_reforms, max_stand_in, written_as }
 import ../studio
 import ./letter_picker { LetterPicker }
@@ -75,11 +74,22 @@ view MarksButton(id: ScriptId, letter: Origin, is_chosen: Bool) {
   var was_refused = false
   live has_marks = letter_for(studio.scripts.alphabet(id), letter.sound)?.marks.is_empty() == false
 
+  // Marks that are needed stay on. That goes by the family that's saved, which another tab may have
+  // changed.
+  fn toggle() {
+    is_bare = not is_chosen
+    studio.change(:marks_of(id, letter), family => {
+      @was_refused = is_bare and studio.scripts.need_for_marks(id, letter.sound) is not none
+      if not @was_refused { family.choose(id, letter, :bare(is_bare)) }
+    })
+  }
+
   if is_chosen or @has_marks {
-    <button on.click={@was_refused = not set_bare(id, letter, not is_chosen)}>
+    <button on.click={toggle()}>
       if is_chosen { "Put marks back" } else { "Leave off marks" }
     </button>
-    if need_for_marks(id, letter.sound) is some(need) {
+    if studio.scripts.need_for_marks(id, letter.sound) is some(twin) {
+      need = "“{letter.sound}” needs its marks while it’s {twin.likeness}% like “{twin.sound}”, which has none."
       if is_chosen {
         <small class="danger">"Lapsed. {need}"</small>
       } else if @was_refused {
@@ -87,26 +97,6 @@ view MarksButton(id: ScriptId, letter: Origin, is_chosen: Bool) {
       }
     }
   }
-}
-
-// Returns false if the marks are needed. That goes by the family that's saved, which another tab
-// may have changed.
-fn set_bare(id: ScriptId, letter: Origin, is_bare: Bool) -> Bool {
-  var is_allowed = true
-  studio.change(:marks_of(id, letter), family => {
-    is_allowed = not is_bare or need_for_marks(id, letter.sound) is none
-    if is_allowed { family.choose(id, letter, :bare(is_bare)) }
-  })
-
-  is_allowed
-}
-
-fn need_for_marks(id: ScriptId, sound: Str) -> Text? {
-  letters = studio.scripts.alphabet(id)
-  place = try studio.scripts.inventory(id).place_of(sound)
-  other = letters[try look_alike_if_bare(letters, place)]
-  percent = likeness(letters[place].shape, other.shape)
-  "“{sound}” needs its marks while it’s {percent}% like “{other.sound}”, which has none."
 }
 
 fn described(reform: Reform) -> Text {
