@@ -7,7 +7,7 @@ import ./downloads
 import ./rules/example { example_family }
 import ./rules/family { Family, ScriptId, ancestor_id, max_branches }
 import ./rules/founding { new_daughter }
-import ./rules/life { life_of }
+import ./rules/life { Life, life_of }
 import ./rules/reach { Reach }
 import ./rules/scripts { Scripts }
 
@@ -60,7 +60,8 @@ live writable = @scripts.inventory(@selected_id).sounds()
 pub live selected_sound =
   @writable.first_where(sound => sound == @chosen_sound) else @writable.first()
 
-pub live selected_life = life_of(@scripts, @selected_id, @selected_sound else "")
+pub live selected_life = @selected_sound.map(sound => life_of(@scripts, @selected_id, sound))
+  else Life {}
 
 // Returns the place of the selected sound's letter in a script, or else of the first of its
 // stand-in. A script that never had the sound has the ancestor's letter that it came from.

@@ -6,6 +6,3 @@
 .actions button { flex-direction: column; gap: 0.15rem; height: auto; padding-inline: 0.3rem; white-space: nowrap }
 
 .originals { --letter-size: 2.1rem }
-
-form { display: grid; grid-template-columns: minmax(0, 1fr) auto; gap: 0.4rem }
-form small { grid-column: 1 / -1 }

@@ -3,7 +3,7 @@ import icons { Icon }
 import widgets/toasts
 import ../ink/glyphs { has_worn_away }
 import ../ink/spelling { sound_from }
-import ../rules/ancestor { Drawing, Original, invent_drawing, max_letters, max_strokes }
+import ../rules/ancestor { Drawing, Original, invent_drawing, max_strokes }
 import ../rules/family { ScriptId, ancestor_id }
 import ../rules/letters { Letter, are_confusable }
 import ../rules/life { heirs_in }
@@ -12,6 +12,8 @@ import ../rules/strokes { Stroke }
 import ../studio
 import ./letter_picker { LetterPicker }
 import ./pad { Pad, PadKeys }
+import ./refusals
+import ./sound_form { SoundForm }
 
 pub view AncestorForm() {
   if studio.scripts.alphabet(ancestor_id).get(studio.letter_index(ancestor_id)) is some(letter) {
@@ -20,7 +22,13 @@ pub view AncestorForm() {
     <p>"This alphabet has no letters. Add one below."</p>
   }
   <div class="originals"><LetterPicker id={ancestor_id} verb="Edit"/></div>
-  <NewLetterForm/>
+  <SoundForm
+    label="New sound"
+    placeholder="Another sound, such as th"
+    verb="Add letter"
+    attempt={add_letter}
+    needs_text={true}
+  />
 }
 
 view LetterEditor(letter: Letter) {
@@ -106,31 +114,9 @@ fn invented() -> Drawing {
   invent_drawing(studio.family.originals, edit luck)
 }
 
-view NewLetterForm() {
-  var typed = ""
-  var problem: Text? = none
-
-  <form
-    on.submit={
-      @problem = add_letter(@typed)
-      if @problem is none { @typed = "" }
-    }
-    on.input={@problem = none}
-  >
-    <input
-      aria-label="New sound"
-      placeholder="Another sound, such as th"
-      autocapitalize="none"
-      value={edit @typed}
-    />
-    <button disabled={@typed.is_blank()}>"Add letter"</button>
-    if @problem is some(problem) { <small class="danger" role="alert">{problem}</small> }
-  </form>
-}
-
 // Returns what's wrong, if the letter can't be added.
 fn add_letter(typed: Str) -> Text? {
-  sound = sound_from(typed) else return "A sound is 1 to 3 characters, with no spaces."
+  sound = sound_from(typed) else return refusals.not_a_sound
   letter = Original { sound, drawing: invented() }
   var is_added = false
   studio.change(:letters, it => is_added = it.add_letter(letter))
@@ -138,8 +124,8 @@ fn add_letter(typed: Str) -> Text? {
     studio.select_letter(sound)
     none
   } else if studio.family.find_letter(sound) is not none {
-    "There’s already a letter for “{sound}”."
+    refusals.already_has(sound)
   } else {
-    "An alphabet has room for {max_letters} letters."
+    refusals.alphabet_full()
   }
 }

@@ -6,15 +6,15 @@
   border-top: 1px solid var(--rule);
   overflow-wrap: anywhere;
   --letter-size: 2.1rem;
+  --button-width: 5rem;
 }
 
 .letters h2 { margin: 0 }
 .name { margin: 0; font: italic 1.1rem var(--font-heading) }
 
-form, .copies { display: grid; grid-template-columns: minmax(0, 1fr) 5rem; gap: 0.4rem }
-form small { grid-column: 1 / -1 }
-form label { align-self: center }
-.copies button, form button, form select { width: 100%; min-width: 0 }
+.copies { display: grid; grid-template-columns: minmax(0, 1fr) var(--button-width); gap: 0.4rem }
+label { align-self: center }
+.copies button, .letters :global(form button), select { width: 100%; min-width: 0 }
 .gain { margin-top: 0.35rem }
 
 ol { margin: 0; padding: 0; list-style: none }

@@ -1,12 +1,14 @@
 // The controls for a daughter's own letters.
 import icons { Icon }
 import ../ink/spelling { sound_from, stand_in_from }
-import ../rules/ancestor { Sound, max_letters }
+import ../rules/ancestor { Sound }
 import ../rules/family { Branch, ScriptId }
 import ../rules/letters { Chance, first_copy, letter_for }
-import ../rules/reforms { Dropped, Obstacle, Origin, Reform, max_reforms, max_stand_in, written_as }
+import ../rules/reforms { Dropped, Obstacle, Origin, Reform, written_as }
 import ../studio
 import ./letter_picker { LetterPicker }
+import ./refusals
+import ./sound_form { Entry, SoundForm }
 
 pub view LettersForm(id: ScriptId, branch: Branch) {
   live script = studio.scripts.inventory(id)
@@ -33,7 +35,13 @@ pub view LettersForm(id: ScriptId, branch: Branch) {
         </div>
         <MarksButton key={sound} id={id} letter={letter} is_chosen={branch.bare.has(letter)}/>
         if not letter.is_gained() {
-          <DropForm key={sound} id={id} parent={branch.parent} sound={sound}/>
+          <SoundForm
+            key={sound}
+            label="Stand-in for {sound}"
+            placeholder="What to write instead"
+            verb="Drop"
+            attempt={typed => drop(id, branch.parent, sound, typed)}
+          />
         }
       } else if @script.stand_in_for(sound) is some(stand_in) {
         <p class="name">"“{sound}” is written {written_as(stand_in)}"</p>
@@ -47,7 +55,7 @@ pub view LettersForm(id: ScriptId, branch: Branch) {
             <div>
               <span>{described(reform)}</span>
               if @script.obstacles.get(at) is some(some(obstacle)) {
-                <small class="danger">"Lapsed. {reason(obstacle, branch.parent)}"</small>
+                <small class="danger">"Lapsed. {refusals.reason(obstacle, branch.parent)}"</small>
               }
             </div>
             <button
@@ -74,22 +82,12 @@ view MarksButton(id: ScriptId, letter: Origin, is_chosen: Bool) {
   var was_refused = false
   live has_marks = letter_for(studio.scripts.alphabet(id), letter.sound)?.marks.is_empty() == false
 
-  // Marks that are needed stay on. That goes by the family that's saved, which another tab may have
-  // changed.
-  fn toggle() {
-    is_bare = not is_chosen
-    studio.change(:marks_of(id, letter), family => {
-      @was_refused = is_bare and studio.scripts.need_for_marks(id, letter.sound) is not none
-      if not @was_refused { family.choose(id, letter, :bare(is_bare)) }
-    })
-  }
-
   if is_chosen or @has_marks {
-    <button on.click={toggle()}>
+    <button on.click={@was_refused = not try_choosing_bare(id, letter, not is_chosen)}>
       if is_chosen { "Put marks back" } else { "Leave off marks" }
     </button>
     if studio.scripts.need_for_marks(id, letter.sound) is some(twin) {
-      need = "“{letter.sound}” needs its marks while it’s {twin.likeness}% like “{twin.sound}”, which has none."
+      need = refusals.needs_marks(letter.sound, twin)
       if is_chosen {
         <small class="danger">"Lapsed. {need}"</small>
       } else if @was_refused {
@@ -99,6 +97,18 @@ view MarksButton(id: ScriptId, letter: Origin, is_chosen: Bool) {
   }
 }
 
+// Returns false if the marks are needed. That goes by the family that's saved, which another tab
+// may have changed.
+fn try_choosing_bare(id: ScriptId, letter: Origin, is_bare: Bool) -> Bool {
+  var is_allowed = true
+  studio.change(:marks_of(id, letter), family => {
+    is_allowed = not is_bare or studio.scripts.need_for_marks(id, letter.sound) is none
+    if is_allowed { family.choose(id, letter, :bare(is_bare)) }
+  })
+
+  is_allowed
+}
+
 fn described(reform: Reform) -> Text {
   match reform {
     :gain(letter) => "Gains “{letter.sound}” from {letter.source}"
@@ -106,41 +116,8 @@ fn described(reform: Reform) -> Text {
   }
 }
 
-fn reason(obstacle: Obstacle, parent: ScriptId) -> Text {
-  match obstacle {
-    :parent_lacks(sound) => "{studio.family.name_of(parent)} has no letter for “{sound}”."
-    :parent_has(sound) => "{studio.family.name_of(parent)} already has a letter for “{sound}”."
-    :already_has(sound) => "There’s already a letter for “{sound}”."
-    :alphabet_full => "An alphabet has room for {max_letters} letters."
-    :not_inherited(sound) => "There’s no inherited letter for “{sound}”."
-    :no_stand_in => "Type a stand-in of 1 to {max_stand_in} letters."
-    :no_other_letter(text) => "There’s no other letter for “{text}”."
-    :too_long(sound) => "“{sound}” would need more than {max_stand_in} letters."
-    :too_many => "A daughter can have {max_reforms} gains and drops in all."
-  }
-}
-
-view DropForm(id: ScriptId, parent: ScriptId, sound: Sound) {
-  var typed = ""
-  var problem: Text? = none
-
-  <form
-    on.submit={@problem = drop(id, sound, @typed).map(obstacle => reason(obstacle, parent))}
-    on.input={@problem = none}
-  >
-    <input
-      aria-label="Stand-in for {sound}"
-      placeholder="What to write instead"
-      autocapitalize="none"
-      value={edit @typed}
-    />
-    <button>"Drop"</button>
-    if @problem is some(problem) { <small class="danger" role="alert">{problem}</small> }
-  </form>
-}
-
 // The stand-in is spelled with the letters that are saved, which another tab may have changed.
-fn drop(id: ScriptId, sound: Sound, typed: Str) -> Obstacle? {
+fn drop(id: ScriptId, parent: ScriptId, sound: Sound, typed: Str) -> Text? {
   var obstacle: Obstacle? = none
   studio.change(:reforms(id), family => {
     obstacle = family.add_reform(id, :drop(Dropped {
@@ -151,51 +128,46 @@ fn drop(id: ScriptId, sound: Sound, typed: Str) -> Obstacle? {
     }
   })
 
-  obstacle
+  obstacle.map(it => refusals.reason(it, parent))
 }
 
 view GainForm(id: ScriptId, parent: ScriptId) {
-  var typed = ""
-  var problem: Text? = none
-  live sources = studio.scripts.inventory(parent).letters.map(letter => letter.sound)
+  // What's typed is kept even while the parent has no letter to offer.
+  var entry = Entry {}
 
-  // This follows the selected letter, so a source can be picked by its shape or from the list.
-  live source = @sources.first_where(
-    it => it == studio.scripts.inventory(id).origin_of(studio.selected_sound else "")?.source
-  ) else @sources.get(studio.letter_index(parent))
-
-  if @source is some(source) {
-    <form
+  if source_to_offer(id, parent) is some(source) {
+    <SoundForm
       class="gain"
-      on.submit={
-        @problem = gain(id, parent, source, @typed)
-        if @problem is none { @typed = "" }
-      }
-      on.input={@problem = none}
+      label="Sound to gain"
+      placeholder="Its sound, such as th"
+      verb="Gain"
+      attempt={typed => gain(id, parent, source, typed)}
+      entry={edit @entry}
     >
       <label for="source">"Gain a letter from"</label>
       <select id="source" value="{source}" on.change={studio.select_letter(value)}>
-        for sound in @sources { <option value={sound}>{sound}</option> }
+        for letter in studio.scripts.inventory(parent).letters key letter.sound {
+          <option value={letter.sound}>{letter.sound}</option>
+        }
       </select>
-      <input
-        aria-label="Sound to gain"
-        placeholder="Its sound, such as th"
-        autocapitalize="none"
-        value={edit @typed}
-      />
-      <button>"Gain"</button>
-      if @problem is some(problem) { <small class="danger" role="alert">{problem}</small> }
-    </form>
+    </SoundForm>
   }
 }
 
-// Returns what's wrong, if the letter can't be gained.
+// The list shows the parent's letter that the selected one came from, so a source can be picked by
+// its shape too. A dropped sound has no letter here, so that gets the one on the parent's card.
+fn source_to_offer(id: ScriptId, parent: ScriptId) -> Sound? {
+  sound = try studio.selected_sound
+  if studio.scripts.inventory(id).origin_of(sound) is some(letter) { return letter.source }
+  studio.scripts.inventory(parent).letters.get(studio.letter_index(parent))?.sound
+}
+
 fn gain(id: ScriptId, parent: ScriptId, source: Sound, typed: Str) -> Text? {
-  sound = sound_from(typed) else return "A sound is 1 to 3 characters, with no spaces."
+  sound = sound_from(typed) else return refusals.not_a_sound
   var obstacle: Obstacle? = none
   studio.change(:reforms(id), it => obstacle = it.add_reform(id, :gain(Origin { sound, source })))
   if obstacle is none { studio.select_letter(sound) }
-  obstacle.map(it => reason(it, parent))
+  obstacle.map(it => refusals.reason(it, parent))
 }
 
 // Another tab may have moved the reform since it was drawn, and a list can have the same one twice.

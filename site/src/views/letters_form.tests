@@ -2,7 +2,8 @@
 // gains_and_drops.tests, fresh_copies.tests, bare_letters.tests and taking_back.tests.
 import test_tabs { BrowserTab, css, open_tab }
 import ../helpers {
-  change_unheard, expected_ink, ink_in, ink_of, labeled, open_with, stored_family,
+  add_sound, change_unheard, expected_ink, family_with_twins, ink_in, ink_of, labeled, open_with,
+  stored_family,
 }
 import ../rules/example {
   example_family, example_with, isle_round, old_aru, river_hand, temple_aru,
@@ -82,6 +83,20 @@ test "each form keeps its own text and reason, until it's typed in or is for ano
   expect problems(tab) == [taken] and tab.value("Sound to gain") == "e"
   tab.click("Old Aru")
   expect tab.is_disabled("Add letter") and tab.is_disabled("Undo")
+}
+
+test "what's typed for a gain is kept while there's no letter to gain from" {
+  var family = family_with_twins()
+  for sound in ["o", "i", "l"] { family.remove_letter(sound) }
+  tab = open_with(family)
+  tab.click("Mother")
+  expect add_sound(tab, "a") == []
+  tab.click("Daughter")
+  tab.type("Sound to gain", "th")
+  tab.click("Undo")
+  expect not tab.is_visible("Gain")
+  tab.click("Redo")
+  expect tab.value("Sound to gain") == "th"
 }
 
 test "the letter to gain from follows the selected sound, even one that has been dropped" {
