@@ -6,6 +6,7 @@ import ./downloads
 import ./rules/example { example_family }
 import ./rules/scripts { Scripts }
 import ./studio
+import ./studio/selection
 import ./views/inspector { Inspector }
 import ./views/toolbar { Toolbar }
 import ./views/chart { Chart }
@@ -97,7 +98,7 @@ view Page() {
     }
     <main>
       <Tree/>
-      <Inspector id={studio.selected_id}/>
+      <Inspector id={selection.script_id}/>
       <Results/>
     </main>
     <toasts.ToastList/>

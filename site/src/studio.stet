@@ -1,5 +1,4 @@
 // The page's state: the family that's open, what's selected in it, and its history.
-import random { Rng }
 import storage
 import extra/undo
 import widgets/toasts
@@ -7,9 +6,10 @@ import ./downloads
 import ./rules/example { example_family }
 import ./rules/family { Family, ScriptId, ancestor_id, max_branches }
 import ./rules/founding { new_daughter }
-import ./rules/life { Life, life_of }
 import ./rules/reach { Reach }
 import ./rules/scripts { Scripts }
+import ./studio/luck
+import ./studio/selection
 
 // Earlier versions of the page saved in :local. What's there stands in until the next save.
 live older_family = storage.slot("family", example_family(), on.outside_change: follow_other_tab())
@@ -49,30 +49,6 @@ tested claim @family == @saved_family.value
 pub live sentence = @saved_sentence.value
 
 pub fn set_sentence(text: Str) { @saved_sentence.set(text) }
-
-var chosen_id: ScriptId = 2
-var chosen_sound = "a"
-
-// If what was chosen has been removed, the ancestor or the first letter stands in for it.
-pub live selected_id: ScriptId = if @family.has(@chosen_id) { @chosen_id } else { ancestor_id }
-live writable = @scripts.inventory(@selected_id).sounds()
-
-pub live selected_sound =
-  @writable.first_where(sound => sound == @chosen_sound) else @writable.first()
-
-pub live selected_life = @selected_sound.map(sound => life_of(@scripts, @selected_id, sound))
-  else Life {}
-
-// Returns the place of the selected sound's letter in a script, or else of the first of its
-// stand-in. A script that never had the sound has the ancestor's letter that it came from.
-pub fn letter_index(id: ScriptId) -> Size {
-  script = @scripts.inventory(id)
-  sounds = [@selected_sound, @selected_life.ancestral_sound()].filter_map(sound => sound)
-  sounds.flat_map(sound => script.places_for(sound)).first() else 0
-}
-
-pub fn select_script(id: ScriptId) { @chosen_id = id }
-pub fn select_letter(sound: Str) { @chosen_sound = sound }
 
 // Dragging a slider or typing a name makes many changes, which are undone as one.
 pub type Gesture = name(ScriptId) | haste(ScriptId) | generations(ScriptId)
@@ -181,17 +157,15 @@ fn replace_family(before: Family, after: Family) {
   }
 
   take_step(before, after, none)
-  select_script(ancestor_id)
+  selection.select_script(ancestor_id)
 }
-
-pub fn fresh_luck() -> Rng { random.new(Random.below(1 << 32)) }
 
 pub live has_room_for_branch = @family.branches.size < max_branches
 
 pub fn add_daughter(parent: ScriptId) {
-  var luck = fresh_luck()
-  daughter = new_daughter(@family, parent, edit luck)
+  var rng = luck.fresh_rng()
+  daughter = new_daughter(@family, parent, edit rng)
   var added: ScriptId? = none
   change(:new_daughter, it => added = it.add_branch(daughter))
-  if added is some(id) { select_script(id) }
+  if added is some(id) { selection.select_script(id) }
 }

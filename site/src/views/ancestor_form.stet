@@ -10,13 +10,15 @@ import ../rules/life { heirs_in }
 import ../rules/likeness { likeness }
 import ../rules/strokes { Stroke }
 import ../studio
+import ../studio/luck
+import ../studio/selection
 import ./letter_picker { LetterPicker }
 import ./pad { Pad, PadKeys }
 import ./refusals
 import ./sound_form { SoundForm }
 
 pub view AncestorForm() {
-  if studio.scripts.alphabet(ancestor_id).get(studio.letter_index(ancestor_id)) is some(letter) {
+  if studio.scripts.alphabet(ancestor_id).get(selection.letter_index(ancestor_id)) is some(letter) {
     <LetterEditor key={letter.sound} letter={letter}/>
   } else {
     <p>"This alphabet has no letters. Add one below."</p>
@@ -110,8 +112,8 @@ fn lift_stroke(sound: Str) {
 }
 
 fn invented() -> Drawing {
-  var luck = studio.fresh_luck()
-  invent_drawing(studio.family.originals, edit luck)
+  var rng = luck.fresh_rng()
+  invent_drawing(studio.family.originals, edit rng)
 }
 
 // Returns what's wrong, if the letter can't be added.
@@ -121,7 +123,7 @@ fn add_letter(typed: Str) -> Text? {
   var is_added = false
   studio.change(:letters, it => is_added = it.add_letter(letter))
   if is_added {
-    studio.select_letter(sound)
+    selection.select_letter(sound)
     none
   } else if studio.family.find_letter(sound) is not none {
     refusals.already_has(sound)

@@ -8,6 +8,7 @@ import ../rules/comparison { chart_note, chart_rows }
 import ../rules/family { ScriptId, ancestor_id }
 import ../rules/letters { letter_for }
 import ../studio
+import ../studio/selection
 import ./letter { LetterPicture }
 
 pub data ChartRow { sound: Text }
@@ -66,10 +67,10 @@ view Cell(id: ScriptId, sound: Str) {
     <button
       class="plain tile"
       aria-label="{sound} in {studio.family.name_of(id)}"
-      aria-pressed={id == studio.selected_id and sound == studio.selected_sound}
+      aria-pressed={id == selection.script_id and sound == selection.sound}
       on.click={
-        studio.select_script(id)
-        studio.select_letter(sound)
+        selection.select_script(id)
+        selection.select_letter(sound)
       }
     >
       <LetterPicture letter={letter} school={studio.family.school_of(id)}/>

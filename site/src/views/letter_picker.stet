@@ -1,5 +1,6 @@
 import ../rules/family { ScriptId }
 import ../studio
+import ../studio/selection
 import ./letter { LetterPicture }
 
 // A script's whole alphabet and then its dropped sounds, from which to select one.
@@ -9,8 +10,8 @@ pub view LetterPicker(id: ScriptId, verb: Str) {
       <button
         class="plain tile"
         aria-label="{verb} {letter.sound}"
-        aria-pressed={letter.sound == studio.selected_sound}
-        on.click={studio.select_letter(letter.sound)}
+        aria-pressed={letter.sound == selection.sound}
+        on.click={selection.select_letter(letter.sound)}
       >
         <LetterPicture letter={letter} school={studio.family.school_of(id)}/>
         <i class="sound">{letter.sound}</i>
@@ -20,8 +21,8 @@ pub view LetterPicker(id: ScriptId, verb: Str) {
       <button
         class="plain tile"
         aria-label="{verb} dropped {gone.sound}"
-        aria-pressed={gone.sound == studio.selected_sound}
-        on.click={studio.select_letter(gone.sound)}
+        aria-pressed={gone.sound == selection.sound}
+        on.click={selection.select_letter(gone.sound)}
       >
         <span class="gap">"—"</span>
         <i class="sound">{gone.sound}</i>

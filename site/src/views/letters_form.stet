@@ -6,6 +6,8 @@ import ../rules/family { Branch, ScriptId }
 import ../rules/letters { Chance, first_copy, letter_for }
 import ../rules/reforms { Dropped, Obstacle, Origin, Reform, written_as }
 import ../studio
+import ../studio/luck
+import ../studio/selection
 import ./letter_picker { LetterPicker }
 import ./refusals
 import ./sound_form { Entry, SoundForm }
@@ -16,14 +18,14 @@ pub view LettersForm(id: ScriptId, branch: Branch) {
   <section class="letters" aria-label="Letters">
     <h2 class="script-heading">{@script.letters.size.with_noun("letter", "letters")}</h2>
     <LetterPicker id={id} verb="Pick"/>
-    if studio.selected_sound is some(sound) {
+    if selection.sound is some(sound) {
       if @script.origin_of(sound) is some(letter) {
         <p class="name">
           "The letter “{sound}”"
           if letter.is_gained() { ", from “{letter.source}”" }
         </p>
         <div class="copies">
-          <button on.click={recopy(id, letter, fresh_chance())}>
+          <button on.click={recopy(id, letter, luck.fresh_chance())}>
             <Icon name={icons.dices}/>"Copy again"
           </button>
           <button
@@ -71,8 +73,6 @@ pub view LettersForm(id: ScriptId, branch: Branch) {
     }
   </section>
 }
-
-fn fresh_chance() -> Chance { Chance(1 + Random.below((1 << 32) - 1)) }
 
 fn recopy(id: ScriptId, letter: Origin, chance: Chance) {
   studio.change(:copy_of(id, letter), it => it.choose(id, letter, :chance(chance)))
@@ -145,7 +145,7 @@ view GainForm(id: ScriptId, parent: ScriptId) {
       entry={edit @entry}
     >
       <label for="source">"Gain a letter from"</label>
-      <select id="source" value="{source}" on.change={studio.select_letter(value)}>
+      <select id="source" value="{source}" on.change={selection.select_letter(value)}>
         for letter in studio.scripts.inventory(parent).letters key letter.sound {
           <option value={letter.sound}>{letter.sound}</option>
         }
@@ -157,16 +157,16 @@ view GainForm(id: ScriptId, parent: ScriptId) {
 // The list shows the parent's letter that the selected one came from, so a source can be picked by
 // its shape too. A dropped sound has no letter here, so that gets the one on the parent's card.
 fn source_to_offer(id: ScriptId, parent: ScriptId) -> Sound? {
-  sound = try studio.selected_sound
+  sound = try selection.sound
   if studio.scripts.inventory(id).origin_of(sound) is some(letter) { return letter.source }
-  studio.scripts.inventory(parent).letters.get(studio.letter_index(parent))?.sound
+  studio.scripts.inventory(parent).letters.get(selection.letter_index(parent))?.sound
 }
 
 fn gain(id: ScriptId, parent: ScriptId, source: Sound, typed: Str) -> Text? {
   sound = sound_from(typed) else return refusals.not_a_sound
   var obstacle: Obstacle? = none
   studio.change(:reforms(id), it => obstacle = it.add_reform(id, :gain(Origin { sound, source })))
-  if obstacle is none { studio.select_letter(sound) }
+  if obstacle is none { selection.select_letter(sound) }
   obstacle.map(it => refusals.reason(it, parent))
 }
 

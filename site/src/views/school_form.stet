@@ -6,6 +6,8 @@ import ../rules/letters { Letter }
 import ../rules/reach { Setting }
 import ../rules/school { Habit, Haste, School, Tool, max_generations }
 import ../studio { Gesture }
+import ../studio/luck
+import ../studio/selection
 import ./letter { LetterPicture, surface_of }
 
 table pace(haste: Haste) -> Str {
@@ -29,7 +31,7 @@ pub view SchoolForm(id: ScriptId, branch: Branch) {
           aria-pressed={tool == @school.tool}
           on.click={change_school(id, :tool, it => it.tool = tool)}
         >
-          if studio.scripts.alphabet_after(id, 0).get(studio.letter_index(id)) is some(model) {
+          if studio.scripts.alphabet_after(id, 0).get(selection.letter_index(id)) is some(model) {
             is_bare = studio.scripts.is_bare(id, model.sound)
             <Preview model={if is_bare { model.bare() } else { model }} school={trial}/>
           }
@@ -75,7 +77,7 @@ pub view SchoolForm(id: ScriptId, branch: Branch) {
       for habit in Habit.all { <option value={habit.name}>{habit.label}</option> }
     </select>
   </label>
-  <button on.click={change_school(id, :seed, it => it.seed = u32(Random.below(1 << 32)))}>
+  <button on.click={change_school(id, :seed, it => it.seed = luck.fresh_seed())}>
     <Icon name={icons.dices}/>"Try other scribes"
   </button>
 }

@@ -4,14 +4,15 @@ import ../rules/family { ScriptId }
 import ../rules/letters { letter_for }
 import ../rules/reforms { Origin, written_as }
 import ../studio
+import ../studio/selection
 import ./letter { LetterPicture, surface_of }
 import ./letter_picker { LetterPicker }
 
 pub view Story() {
-  live life = studio.selected_life
+  live life = selection.life
 
-  if studio.selected_sound is some(sound) {
-    name = studio.family.name_of(studio.selected_id)
+  if selection.sound is some(sound) {
+    name = studio.family.name_of(selection.script_id)
     <div class="panel-intro">
       <p>
         if @life.dropped_in is none {
@@ -23,12 +24,12 @@ pub view Story() {
       </p>
     </div>
     <div class="story stack">
-      <LetterPicker id={studio.selected_id} verb="Follow"/>
+      <LetterPicker id={selection.script_id} verb="Follow"/>
       for chapter in @life.chapters key chapter.id {
         <Chapter id={chapter.id} origin={chapter.letter}/>
       }
       if @life.dropped_in is some(id)
-          and studio.scripts.inventory(studio.selected_id).stand_in_for(sound) is some(stand_in) {
+          and studio.scripts.inventory(selection.script_id).stand_in_for(sound) is some(stand_in) {
         <p class="ending">
           "“{sound}” was dropped in {studio.family.name_of(id)}. "
           "{name} writes it {written_as(stand_in)}."

@@ -10,6 +10,7 @@ import ../rules/example { blank_ancestor, example_family, lone_ancestor }
 import ../rules/family { ancestor_id }
 import ../rules/founding { reinvent_letters, unused_name }
 import ../studio
+import ../studio/luck
 
 pub view Toolbar() {
   var is_opening = false
@@ -24,9 +25,7 @@ pub view Toolbar() {
     <button class="ghost" on.click={reinvent()}><Icon name={icons.dices}/>"New letters"</button>
     <menus.Menu class="ghost">
       view label() { "Family" <Icon name={icons.chevron_down}/> }
-      <menus.MenuItem
-        on.click={studio.open_family(lone_ancestor(new_name(), Random.below(1 << 32)))}
-      >
+      <menus.MenuItem on.click={studio.open_family(lone_ancestor(new_name(), luck.fresh_seed()))}>
         "Start from an invented alphabet"
       </menus.MenuItem>
       <menus.MenuItem on.click={studio.open_family(blank_ancestor(new_name()))}>
@@ -47,12 +46,12 @@ pub view Toolbar() {
 }
 
 fn new_name() -> Text {
-  var luck = studio.fresh_luck()
-  "Old {unused_name(studio.family, edit luck)}"
+  var rng = luck.fresh_rng()
+  "Old {unused_name(studio.family, edit rng)}"
 }
 
 fn reinvent() {
-  seed = Random.below(1 << 32)
+  seed = luck.fresh_seed()
   studio.change(:letters, it => reinvent_letters(edit it, seed))
   toasts.show("The ancestor has all new letters. Undo brings the old ones back.")
 }

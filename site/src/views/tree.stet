@@ -3,6 +3,7 @@ import icons { Icon }
 import ../rules/family { ScriptId }
 import ../rules/tree_layout { Place, lay_out }
 import ../studio
+import ../studio/selection
 import ./letter { LetterPicture, surface_of }
 import ./replay
 
@@ -17,14 +18,14 @@ pub view Tree() {
   live script_count = @places.size
   live columns = @places[0].columns
   live height = (@places.map(place => place.row).max() else 0) * row_height + card_height
-  live lineage = studio.family.lineage(studio.selected_id)
+  live lineage = studio.family.lineage(selection.script_id)
 
   // A wide tree scrolls, and a new daughter may be out of sight. Only a change in the tree's size
   // moves it, since scripts are also selected from further down the page.
   task reveal_newcomer {
     restart on @script_count
 
-    Window.scroll_into_view("script-{studio.selected_id}")
+    Window.scroll_into_view("script-{selection.script_id}")
   }
 
   <section class="family" aria-label="Family tree">
@@ -82,15 +83,15 @@ view Card(id: ScriptId) {
   live stage = replay.stage_of(id)
   live school = studio.family.school_of(@stage.id)
   live lapses = studio.scripts.inventory(id).obstacles.count(obstacle => obstacle is not none)
-  live first = studio.letter_index(@stage.id)
+  live first = selection.letter_index(@stage.id)
 
   <button
     class="plain script-card {surface_of(@school)}"
     class.unborn={@stage.id != id}
     aria-label={@name}
     aria-describedby={if @lapses > 0 { "lapses-{id}" } else { none }}
-    aria-pressed={id == studio.selected_id}
-    on.click={studio.select_script(id)}
+    aria-pressed={id == selection.script_id}
+    on.click={selection.select_script(id)}
   >
     <span class="specimen">
       // The selected letter comes first, so that the tree shows what becomes of it.
