@@ -6,6 +6,8 @@ import ./downloads
 import ./rules/example { example_family }
 import ./rules/scripts { Scripts }
 import ./studio
+import ./studio/replacing
+import ./studio/saving
 import ./studio/selection
 import ./views/inspector { Inspector }
 import ./views/toolbar { Toolbar }
@@ -15,35 +17,38 @@ import ./views/sentence { Sentences }
 import ./views/story { Story }
 import ./views/tree { Tree }
 
+// studio.stet has the steps of a change that these claims name.
+
 // Every control changes no more than it says. Only opening a family, undo and redo replace it all.
-claim before studio.take_step_within(reach, before, after, _) { reach.allows(before, after) }
+claim before studio.take_step(reach, before, after, _) { reach.allows(before, after) }
 
 claim never uses studio.show except [
-  studio.take_step_within,
+  studio.take_step,
   studio.replace_family,
   studio.undo_change,
   studio.redo_change,
 ]
 
-claim never uses studio.open_family except [toolbar.Toolbar]
+claim never uses replacing.open_family except [toolbar.Toolbar]
 
 // Starting or opening a family never replaces the writer's work without her say.
 claim before studio.replace_family(before, after) {
   before == after
     or before == example_family()
-    or studio.close_question(:replace) returned some(after)
-    or (studio.close_question(:save_and_replace) returned some(after)
+    or replacing.close_question(:replace) returned some(after)
+    or (replacing.close_question(:save_and_replace) returned some(after)
       and downloads.save_family(before) returned _)
 }
 
-claim never uses studio.close_question except [toolbar.ReplaceDialog]
+claim never uses studio.replace_family except [replacing.open_family, replacing.answer]
+claim never uses replacing.close_question except [toolbar.ReplaceDialog]
 
 // The page only turns to a family that it has just saved or loaded, and shows each that it saves.
-claim before studio.draw(shown) { studio.save(shown) returned _ or studio.load returned shown }
+claim before studio.draw(shown) { saving.save(shown) returned _ or saving.load returned shown }
 
 claim never uses Scripts.updated except [studio.draw]
-claim never uses studio.save except [studio.show]
-claim never uses Storage.set except [studio.save, studio.set_sentence]
+claim never uses saving.save except [studio.show]
+claim never uses Storage.set except [saving.save, saving.set_sentence]
 
 table Panel | label: Str {
   sentence  | "Your sentence"
@@ -80,7 +85,7 @@ view Page() {
       </hgroup>
       <Toolbar/>
     </header>
-    if studio.is_unsaved {
+    if saving.is_unsaved {
       <div class="alert danger unsaved" role="alert">
         <p>"Your changes couldn't be saved. A reload would lose them."</p>
         <button class="small" on.click={downloads.save_family(studio.family)}>
@@ -88,10 +93,10 @@ view Page() {
         </button>
       </div>
     }
-    if studio.is_save_unreadable {
+    if saving.is_save_unreadable {
       <div class="alert warning row">
         <p>"The family in this browser couldn’t be read, so this is the example."</p>
-        <button class="small" on.click={studio.download_unreadable_save()}>
+        <button class="small" on.click={saving.download_unreadable_save()}>
           "Download the saved text"
         </button>
       </div>

@@ -11,6 +11,7 @@ import ../rules/family { ScriptId }
 import ../rules/letters { Letter }
 import ../rules/school { School }
 import ../studio
+import ../studio/saving
 import ./letter { Ink, surface_of }
 import ./replay
 
@@ -18,7 +19,7 @@ pub view Sentences() {
   live inventories = studio.script_ids.map(id => studio.scripts.inventory(replay.stage_of(id).id))
 
   // Scripts with the same inventory share one spelling, to keep typing quick.
-  live spellings = Map.of(Set.of(@inventories).keys(), it => (it, spell_in(it, studio.sentence)))
+  live spellings = Map.of(Set.of(@inventories).keys(), it => (it, spell_in(it, saving.sentence)))
 
   live missing_from_all = @spellings.values()[0].missing
     .filter(text => { @spellings.all((_, spelling) => spelling.missing.has(text)) })
@@ -28,8 +29,8 @@ pub view Sentences() {
     <input
       maxlength="200"
       placeholder="Write something here"
-      value={studio.sentence}
-      on.input={studio.set_sentence(value)}
+      value={saving.sentence}
+      on.input={saving.set_sentence(value)}
     />
   </label>
   <p class="spelling-note" role="status">

@@ -11,6 +11,7 @@ import ../rules/family { ancestor_id }
 import ../rules/founding { reinvent_letters, unused_name }
 import ../studio
 import ../studio/luck
+import ../studio/replacing
 
 pub view Toolbar() {
   var is_opening = false
@@ -25,13 +26,15 @@ pub view Toolbar() {
     <button class="ghost" on.click={reinvent()}><Icon name={icons.dices}/>"New letters"</button>
     <menus.Menu class="ghost">
       view label() { "Family" <Icon name={icons.chevron_down}/> }
-      <menus.MenuItem on.click={studio.open_family(lone_ancestor(new_name(), luck.fresh_seed()))}>
+      <menus.MenuItem
+        on.click={replacing.open_family(lone_ancestor(new_name(), luck.fresh_seed()))}
+      >
         "Start from an invented alphabet"
       </menus.MenuItem>
-      <menus.MenuItem on.click={studio.open_family(blank_ancestor(new_name()))}>
+      <menus.MenuItem on.click={replacing.open_family(blank_ancestor(new_name()))}>
         "Start from a blank alphabet"
       </menus.MenuItem>
-      <menus.MenuItem on.click={studio.open_family(example_family())}>
+      <menus.MenuItem on.click={replacing.open_family(example_family())}>
         "Start from the example"
       </menus.MenuItem>
       <hr/>
@@ -42,7 +45,7 @@ pub view Toolbar() {
     </menus.Menu>
   </div>
   if @is_opening { <OpenDialog on.close={@is_opening = false}/> }
-  if studio.is_asking { <ReplaceDialog/> }
+  if replacing.is_asking { <ReplaceDialog/> }
 }
 
 fn new_name() -> Text {
@@ -59,18 +62,18 @@ fn reinvent() {
 view ReplaceDialog() {
   live question = "Replace the family of {studio.family.name_of(ancestor_id)}?"
 
-  <dialog.AlertDialog aria-label={@question} on.close={studio.answer(:cancel)}>
+  <dialog.AlertDialog aria-label={@question} on.close={replacing.answer(:cancel)}>
     <div class="stack">
       <h2>{@question}</h2>
       <p>
         "Undo can bring it back, but not once the page is reloaded or another tab makes a change."
       </p>
       <div class="row">
-        <button class="primary" on.click={studio.answer(:save_and_replace)}>
+        <button class="primary" on.click={replacing.answer(:save_and_replace)}>
           "Save to a file and replace"
         </button>
-        <button on.click={studio.answer(:replace)}>"Replace"</button>
-        <button on.click={studio.answer(:cancel)}>"Cancel"</button>
+        <button on.click={replacing.answer(:replace)}>"Replace"</button>
+        <button on.click={replacing.answer(:cancel)}>"Cancel"</button>
       </div>
     </div>
   </dialog.AlertDialog>
@@ -84,7 +87,7 @@ view OpenDialog(on.close) {
 
     text = await Files.read_text(file)
     if read_family(text else "") is some(opened) {
-      studio.open_family(opened)
+      replacing.open_family(opened)
       await on.close()
     } else {
       @is_refused = true
