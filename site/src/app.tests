@@ -1,8 +1,39 @@
 import test_tabs { css, open_tab }
-import ./helpers { family_with_twins, open_with }
-import ./rules/family { Family }
+import ./font/reader { written_by }
+import ./helpers {
+  click_all, family_with_twins, labeled, names_shown, open_with, spelled_by, stored_family,
+}
+import ./rules/family { Family, ancestor_id }
 
 with test_tabs
+
+test "README.md's example runs as shown" {
+  set_time_limit(120s)
+  tab = open_tab("/")
+  expect names_shown(tab)[0] == "Old Aru" and tab.count(css("figure")) == 7
+  expect tab.value("Sentence to write") == "Ink outlives kings"
+  tab.click("Add a daughter of River Hand")
+  expect tab.is_visible("Daughter of River Hand")
+  tab.type("Name", "Marsh Hand")
+  tab.click("Quill")
+  tab.type("Haste", "70")
+  expect tab.texts(css(".script-card{labeled("Marsh Hand")} small")) == ["Quill · 70% haste"]
+  tab.type("Sentence to write", "The tide keeps no ledger")
+  scripts = Scripts(stored_family(tab))
+  ids = scripts.family.subtree(ancestor_id)
+  expect ids.map(id => spelled_by(tab, id))
+    == List.filled(8, "t-h-e t-i-d-e k-e-e-p-s n-o l-e-d-g-e-r")
+  click_all(tab, ["Download Marsh Hand", "This script, as a font (TTF)"])
+  [font] = tab.downloads() else panic("there should be one download")
+  expect font.name == "marsh-hand.ttf"
+  expect written_by(
+    font.body,
+    :format_4,
+    "tide",
+    scripts.alphabet(ids[7]),
+    scripts.family.school_of(ids[7]),
+  ) == "t-i-d-e"
+}
 
 test "every panel fits a phone" {
   tab = open_tab("/")
