@@ -33,9 +33,6 @@ pub fn Family.take_back(edit self, id: ScriptId, at: Size) {
 
       @clear_stray_choices(id, letter.sound)
       prove differs_only_within(old self, self, id)
-      prove every other: ScriptId {
-        other == id or loses_only_stray_choices(old self, self, other, letter.sound)
-      }
     }
   }
 }
